@@ -1,0 +1,73 @@
+// With only three queues, random steps often use the same one.
+type Line = Int where 0 <= it < 3
+
+// A step's u8 picks one of the items that are in the table.
+type Step = add(Line) | move(u8, Line) | step_out(u8) | remove(u8)
+type Listed { slot: Size, item: Int, queue: Line? }
+
+fn Queues.drain(edit self, queue: Int) -> List<Size> {
+  var slots = List<Size>()
+  while @first(queue) is some(slot) {
+    slots.push(slot)
+    @step_out(slot)
+  }
+
+  slots
+}
+
+test "the queues agree with one plain list" (steps: List<Step>) {
+  var queues = Queues<Int>.new(), model = List<Listed>()
+  for item, step in steps {
+    match step {
+      :add(queue) => {
+        slot = queues.add(item)
+        queues.join(slot, queue)
+        model.push(Listed { slot, item, queue })
+      }
+      :move(pick, queue) => if not model.is_empty() {
+        listed = model.remove(Int(pick) % model.size)
+        queues.step_out(listed.slot)
+        queues.join(listed.slot, queue)
+        model.push(Listed { ..listed, queue })
+      }
+      :step_out(pick) => if not model.is_empty() {
+        at = Int(pick) % model.size
+        queues.step_out(model[at].slot)
+        model[at].queue = none
+      }
+      :remove(pick) => if not model.is_empty() {
+        slot = model.remove(Int(pick) % model.size).slot
+        queues.remove(slot)
+        expect queues.get(slot) is none
+      }
+    }
+
+    expect queues.size() == model.size
+    expect model.all(listed => queues.at(listed.slot) == listed.item)
+    var drained = copy queues
+    for queue in 0..3 {
+      expected = model.filter(listed => listed.queue == queue).map(listed => listed.slot)
+      expect queues.has_items(queue) == not expected.is_empty()
+      expect drained.drain(queue) == expected
+    }
+  }
+}
+
+test "a steady turnover of items needs no more memory" {
+  var queues = Queues<Int>.new()
+  _ = queues.add(0)
+  for queue in 0..1000 {
+    slot = queues.add(queue)
+    queues.join(slot, queue)
+    queues.remove(slot)
+  }
+
+  expect queues.nodes.size == 2 and queues.heads.is_empty()
+}
+
+test "a crowd's memory is given back when the last of it leaves" {
+  var queues = Queues<Int>.new()
+  for item in 0..1000 { queues.join(queues.add(item), 7) }
+  while queues.first(7) is some(slot) { queues.remove(slot) }
+  expect queues.nodes.is_empty() and queues.vacant.is_empty()
+}
