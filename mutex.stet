@@ -1,0 +1,33 @@
+part of parking
+
+// A group of mutexes, numbered from 0. Keep the group and use your objects' own indexes, and each
+// mutex costs only its byte in the lot.
+pub type Mutexes { span: Span }
+
+// Refers to a mutex. Copies refer to the same one.
+pub type Mutex { address: Int, lot: Notify }
+
+// Holds a mutex until it's dropped, even if that's by a failure or a panic.
+pub unique type Guard { address: Int, lot: Notify } cleanup Lot.unlock(address, lot)
+
+pub fn Mutexes.new(size: Size) -> Mutexes uses Lot { Mutexes { span: reserve(size) } }
+
+pub fn Mutexes.size(self) -> Size { @span.size }
+
+pub fn Mutexes.at(self, index: Int) -> Mutex {
+  require 0 <= index < @size()
+
+  Mutex { address: @span.first + index, lot: @span.lot }
+}
+
+pub fn Mutex.new() -> Mutex uses Lot { Mutexes.new(1).at(0) }
+
+// Takes the lock if that needs no wait.
+pub fn Mutex.try_lock(self) -> Guard? uses Lot {
+  if Lot.try_lock(@address, @lot) { @guard() } else { none }
+}
+
+// Unlocks now, without waiting for the end of the guard's block.
+pub fn Guard.unlock(take self) uses Lot { _ = take self }
+
+fn Mutex.guard(self) -> Guard { Guard { address: @address, lot: @lot } }
