@@ -22,6 +22,20 @@ pub fn Mutexes.at(self, index: Int) -> Mutex {
 
 pub fn Mutex.new() -> Mutex uses Lot { Mutexes.new(1).at(0) }
 
+// Takes the lock, and sleeps while someone else has it. If this fails, the lock isn't held. A lock
+// that arrives just as the time runs out is kept, and the call succeeds.
+//
+// A thread that locks a mutex which it already holds waits for itself.
+pub fn Mutex.lock(self, timeout: Duration = forever) -> Guard fails Interrupted uses Lot, tasks {
+  if Lot.lock_or_queue(@address, @lot) is some(seat) {
+    ticket = Ticket { seat }
+    ticket.sleep(timeout)
+    ticket.redeem()
+  }
+
+  @guard()
+}
+
 // Takes the lock if that needs no wait.
 pub fn Mutex.try_lock(self) -> Guard? uses Lot {
   if Lot.try_lock(@address, @lot) { @guard() } else { none }

@@ -6,7 +6,7 @@ pub module
 part mutex
 
 import tasks { Notify }
-import ./stripe { Span, Stripe, stripe_count }
+import ./stripe { Seat, Span, Stripe, stripe_count }
 
 // Holds the state of every object. Provide it once, around the call that starts the threads:
 //
@@ -14,6 +14,19 @@ import ./stripe { Span, Stripe, stripe_count }
 //
 // An object works only in the lot that it was made in, and using it in another ends the program.
 pub locked port Lot = Stripe
+
+// Why a wait gave up. `timed_out` is for the call's own timeout, and `canceled` for a task that was
+// canceled or is past its deadline.
+pub type Interrupted = timed_out | canceled
+
+Interrupted is Shown {
+  fn text(self) -> Text {
+    match self {
+      :timed_out => "the wait timed out"
+      :canceled => "the wait was canceled"
+    }
+  }
+}
 
 pub fn new_lot() -> List<Stripe> uses tasks {
   lot = Notify.new()
@@ -29,4 +42,22 @@ fn reserve(size: Size) -> Span {
   for address in max(span.first, end - stripe_count)..end { Lot.make_room(address) }
 
   span
+}
+
+// Gives up its seat if a panic or a limit stops its owner in the middle of a wait.
+unique type Ticket { seat: Seat } cleanup Lot.abandon(seat.address, seat.slot, seat.bell)
+
+// Sleeps until the wait is over, the time runs out or the task is canceled.
+fn Ticket.sleep(self, timeout: Duration) {
+  _ = @seat.bell.wait_until(timeout, () => Lot.poll(@seat.address, @seat.slot))
+}
+
+// Ends the wait, and fails unless it got what it was for. If that's a lock, the caller has to build
+// its Guard before it waits or calls the lot again, since those are where a thread can be stopped.
+fn Ticket.redeem(take self) fails Interrupted {
+  is_granted = Lot.leave(@seat.address, @seat.slot)
+  @cancel_cleanup()
+  if not is_granted {
+    fail if tasks.is_canceled() { Interrupted.canceled } else { :timed_out }
+  }
 }
