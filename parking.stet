@@ -28,9 +28,13 @@ Interrupted is Shown {
   }
 }
 
-pub fn new_lot() -> List<Stripe> uses tasks {
+// Newcomers may take a lock ahead of its sleepers until the oldest has waited for `patience`. With
+// 0s they never do, and with `forever` they always may.
+pub fn new_lot(patience: Duration = 1ms) -> List<Stripe> uses tasks {
+  require patience >= 0s
+
   lot = Notify.new()
-  List.filled_by(stripe_count, _ => stripe.new(lot))
+  List.filled_by(stripe_count, _ => stripe.new(lot, patience))
 }
 
 // Gives a new group of objects their addresses and their bytes.

@@ -22,6 +22,7 @@ const has_lock_queue: u8 = 2
 pub port type Stripe {
   // Tells this stripe's lot from any other. Nobody waits on it.
   lot: Notify,
+  patience: Duration,
   bytes: List<u8> = [],
   // A mutex's queue is numbered by its address.
   sleepers: Queues<Sleeper> = Queues.new(),
@@ -32,8 +33,9 @@ pub port type Stripe {
 // The addresses of a group of objects.
 internal data Span { lot: Notify, first: Size, size: Size }
 
-// A waiting thread, and the object that it's waiting for.
-type Sleeper { address: Int, bell: Notify, state: State }
+// A waiting thread, the object that it's waiting for, and when it joined that object's queue. The
+// clock is only read under the stripe's guard, so a queue's first sleeper is its oldest.
+type Sleeper { address: Int, bell: Notify, state: State, since: MonotonicTime }
 
 // A sleeper that's `roused` has been woken to try for the lock, and keeps its place in the queue in
 // case a newcomer gets there first. One that's `granted` has what it waited for, and is in no
@@ -43,7 +45,7 @@ type State = asleep | roused | granted
 // How a thread finds its Sleeper, and what it sleeps on.
 internal data Seat { address: Int, slot: Size, bell: Notify }
 
-internal fn new(lot: Notify) -> Stripe { Stripe { lot } }
+internal fn new(lot: Notify, patience: Duration) -> Stripe { Stripe { lot, patience } }
 
 internal fn Stripe.reserve(edit self, _first_stripe: Int, size: Size) -> Span {
   span = Span { lot: @lot, first: @next_address, size }
@@ -56,20 +58,23 @@ internal fn Stripe.make_room(edit self, address: Int) {
   @bytes.grow_to(address / stripe_count + 1, 0)
 }
 
-internal fn Stripe.try_lock(edit self, mutex: Int, lot: Notify) -> Bool {
+internal fn Stripe.try_lock(edit self, mutex: Int, lot: Notify) -> Bool uses Clock, tasks {
   @check_lot(lot)
+
+  // A sleeper may have run out of patience since the unlock that roused it.
+  @offer_lock(mutex)
   if @has(mutex, locked) { return false }
   @byte(mutex) |= locked
   true
 }
 
-internal fn Stripe.unlock(edit self, mutex: Int, lot: Notify) uses tasks {
+internal fn Stripe.unlock(edit self, mutex: Int, lot: Notify) uses tasks, Clock {
   @check_lot(lot)
   @release(mutex)
 }
 
 // Takes the lock and returns none, or else gives the caller a seat at the back of the queue.
-internal fn Stripe.lock_or_queue(edit self, mutex: Int, lot: Notify) -> Seat? uses tasks {
+internal fn Stripe.lock_or_queue(edit self, mutex: Int, lot: Notify) -> Seat? uses tasks, Clock {
   if @try_lock(mutex, lot) { return none }
   seat = @add_sleeper(mutex)
   @join_lock_queue(seat.slot)
@@ -87,7 +92,7 @@ internal fn Stripe.poll(edit self, address: Int, slot: Size) -> Bool {
 
 // Ends a wait, and returns whether the sleeper got what it waited for. This is the last word, since
 // that can happen between its last poll and now.
-internal fn Stripe.leave(edit self, address: Int, slot: Size) -> Bool uses tasks {
+internal fn Stripe.leave(edit self, address: Int, slot: Size) -> Bool uses tasks, Clock {
   state = @sleepers.at(slot).state
   if state is :asleep | :roused {
     @leave_lock_queue(slot)
@@ -101,7 +106,7 @@ internal fn Stripe.leave(edit self, address: Int, slot: Size) -> Bool uses tasks
 }
 
 // Ends the wait of a thread that was stopped in its sleep, and passes on what it had been given.
-internal fn Stripe.abandon(edit self, address: Int, slot: Size, bell: Notify) uses tasks {
+internal fn Stripe.abandon(edit self, address: Int, slot: Size, bell: Notify) uses tasks, Clock {
   // A cleanup can run twice, and by then the slot may be someone else's.
   if @sleepers.get(slot)?.bell != bell { return }
   if @leave(address, slot) { @release(address) }
@@ -112,11 +117,14 @@ fn Stripe.release(edit self, mutex: Int) {
   @offer_lock(mutex)
 }
 
-// If the lock is free, sees that its oldest sleeper is on the way to take it.
+// If the lock is free, sees that its oldest sleeper is on the way to it. Usually the lock stays
+// free meanwhile, since a running thread can use it many times before a sleeping one has woken. But
+// once the sleeper's patience has run out, the lock is its own at once.
 fn Stripe.offer_lock(edit self, mutex: Int) {
   if @has(mutex, locked) or not @has(mutex, has_lock_queue) { return }
   slot = @sleepers.first(mutex) else panic("has_lock_queue is cleared with the last sleeper")
   @rouse(slot)
+  if Clock.monotonic() - @sleepers.at(slot).since >= @patience { @grant_lock(slot) }
 }
 
 fn Stripe.rouse(edit self, slot: Size) {
@@ -134,7 +142,8 @@ fn Stripe.grant_lock(edit self, slot: Size) {
 
 fn Stripe.add_sleeper(edit self, address: Int) -> Seat {
   bell = Notify.new()
-  Seat { address, slot: @sleepers.add(Sleeper { address, bell, state: :asleep }), bell }
+  slot = @sleepers.add(Sleeper { address, bell, state: :asleep, since: Clock.monotonic() })
+  Seat { address, slot, bell }
 }
 
 fn Stripe.join_lock_queue(edit self, slot: Size) {

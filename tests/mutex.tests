@@ -64,7 +64,8 @@ test "a wait ends at its timeout, or when its task is out of time" {
   expect mutex.try_lock() is not none
 }
 
-test "threads on several cores hold the lock one at a time, and all get it" {
+test "threads on several cores hold the lock one at a time, and all get it"
+    with parking.Lot = parking.new_lot(each(0s, 1ms, forever)) {
   mutex = Mutex.new()
   simulate(only: [], () => cores.each(3, core => {
     for _ in 0..2 { visit(mutex, "{core}", core * 1ms) }
@@ -73,24 +74,21 @@ test "threads on several cores hold the lock one at a time, and all get it" {
   expect Journal.lines().size == 12 and has_one_visitor_at_a_time()
 }
 
-test "a wakeup that races with a timeout or a cancel reaches the next sleeper" {
+test "a wakeup or a handoff that races with a timeout or a cancel isn't lost"
+    with parking.Lot = parking.new_lot(each(0s, forever)) {
   sim.set_max_delay(0ms)
   mutex = Mutex.new()
   is_cancel = each(false, true)
-  stay = each(300us, 5ms)
   simulate(only: [], () => cores.each(3, core => {
-    pause(core * 100us)
-    if core != 1 { return visit(mutex, "{core}", stay) }
+    pause(core * 1ms)
+    if core != 1 { return visit(mutex, "{core}", 5ms) }
 
     // This one's time runs out at the very moment of the first unlock.
-    limit = stay - 100us
-    {
-      if is_cancel {
-        tasks.limit_waits(limit, () => visit(mutex, "1", stay))
-      } else {
-        visit(mutex, "1", stay, limit)
-      }
-    } catch _ {}
+    _ = (if is_cancel {
+      tasks.limit_waits(4ms, () => visit(mutex, "1", 5ms))
+    } else {
+      visit(mutex, "1", 5ms, timeout: 4ms)
+    }) catch _ {}
   }))
 
   expect Journal.lines().has("2 in") and has_one_visitor_at_a_time()
@@ -108,7 +106,8 @@ test "a panic releases the lock" {
   expect mutex.try_lock() is not none
 }
 
-test "a sleeper that's stopped by a panic doesn't hold up the next" {
+test "a sleeper that's stopped by a panic doesn't hold up the next"
+    with parking.Lot = parking.new_lot(each(0s, forever)) {
   sim.set_max_delay(0ms)
   sim.allow_panics(1)
   mutex = Mutex.new()
