@@ -29,7 +29,7 @@ pub fn Mutex.new() -> Mutex uses Lot { Mutexes.new(1).at(0) }
 pub fn Mutex.lock(self, timeout: Duration = forever) -> Guard fails Interrupted uses Lot, tasks {
   if Lot.lock_or_queue(@address, @lot) is some(seat) {
     ticket = Ticket { seat }
-    ticket.sleep(timeout)
+    _ = ticket.sleep(timeout)
     ticket.redeem()
   }
 

@@ -3,7 +3,7 @@
 
 pub module
 
-part mutex
+part mutex, condition
 
 import tasks { Notify }
 import ./stripe { Seat, Span, Stripe, stripe_count }
@@ -51,9 +51,9 @@ fn reserve(size: Size) -> Span {
 // Gives up its seat if a panic or a limit stops its owner in the middle of a wait.
 unique type Ticket { seat: Seat } cleanup Lot.abandon(seat.address, seat.slot, seat.bell)
 
-// Sleeps until the wait is over, the time runs out or the task is canceled.
-fn Ticket.sleep(self, timeout: Duration) {
-  _ = @seat.bell.wait_until(timeout, () => Lot.poll(@seat.address, @seat.slot))
+// Returns true once the wait is over, or false if the time runs out or the task is canceled.
+fn Ticket.sleep(self, timeout: Duration) -> Bool {
+  @seat.bell.wait_until(timeout, () => Lot.poll(@seat.address, @seat.slot))
 }
 
 // Ends the wait, and fails unless it got what it was for. If that's a lock, the caller has to build

@@ -18,14 +18,17 @@ internal const stripe_count = 127
 // The bits of a state byte.
 const locked: u8 = 1
 const has_lock_queue: u8 = 2
+const has_listeners: u8 = 4
 
 pub port type Stripe {
   // Tells this stripe's lot from any other. Nobody waits on it.
   lot: Notify,
   patience: Duration,
   bytes: List<u8> = [],
-  // A mutex's queue is numbered by its address.
+  // A mutex's queue is numbered by its address, and a condition's by `listeners_of`.
   sleepers: Queues<Sleeper> = Queues.new(),
+  // Has an entry for each of this stripe's conditions that a thread is waiting on.
+  bindings: Map<Int, Binding> = Map(),
   // The lot's first stripe gives out the addresses.
   next_address: Size = 0,
 }
@@ -35,12 +38,28 @@ internal data Span { lot: Notify, first: Size, size: Size }
 
 // A waiting thread, the object that it's waiting for, and when it joined that object's queue. The
 // clock is only read under the stripe's guard, so a queue's first sleeper is its oldest.
-type Sleeper { address: Int, bell: Notify, state: State, since: MonotonicTime }
+type Sleeper {
+  address: Int,
+  bell: Notify,
+  state: State,
+  since: MonotonicTime,
+  // The condition whose `notify_one` chose this sleeper. If it gives up, another has to be chosen.
+  chosen_by: Int? = none,
+}
 
-// A sleeper that's `roused` has been woken to try for the lock, and keeps its place in the queue in
-// case a newcomer gets there first. One that's `granted` has what it waited for, and is in no
-// queue.
-type State = asleep | roused | granted
+type State =
+  // It's waiting for a notification.
+  | listening
+  // It's in a mutex's queue.
+  | asleep
+  // It has been woken to try for the lock, and keeps its place in case a newcomer gets there first.
+  | roused
+  // It has the lock, and is in no queue.
+  | granted
+
+// A condition's listeners sleep in the stripe of their mutex, and this says which that is. So going
+// to sleep as the mutex is unlocked, and moving onto its queue, each take one stripe and one step.
+type Binding { mutex: Int, waiters: Size }
 
 // How a thread finds its Sleeper, and what it sleeps on.
 internal data Seat { address: Int, slot: Size, bell: Notify }
@@ -92,24 +111,101 @@ internal fn Stripe.poll(edit self, address: Int, slot: Size) -> Bool {
 
 // Ends a wait, and returns whether the sleeper got what it waited for. This is the last word, since
 // that can happen between its last poll and now.
-internal fn Stripe.leave(edit self, address: Int, slot: Size) -> Bool uses tasks, Clock {
-  state = @sleepers.at(slot).state
-  if state is :asleep | :roused {
-    @leave_lock_queue(slot)
-
-    // This may be the sleeper that the last unlock woke, so the next one has to get its turn.
-    @offer_lock(address)
-  }
-
+internal fn Stripe.leave(edit self, _address: Int, slot: Size) -> Bool uses Clock, tasks {
+  is_granted = @sleepers.at(slot).state is :granted
+  if not is_granted { @give_up(slot) }
   @sleepers.remove(slot)
-  state is :granted
+  is_granted
 }
 
-// Ends the wait of a thread that was stopped in its sleep, and passes on what it had been given.
-internal fn Stripe.abandon(edit self, address: Int, slot: Size, bell: Notify) uses tasks, Clock {
+// Ends the wait of a thread that was stopped in its sleep.
+internal fn Stripe.abandon(edit self, _address: Int, slot: Size, bell: Notify) uses Clock, tasks {
   // A cleanup can run twice, and by then the slot may be someone else's.
   if @sleepers.get(slot)?.bell != bell { return }
-  if @leave(address, slot) { @release(address) }
+  @give_up(slot)
+  @sleepers.remove(slot)
+}
+
+// Counts one more waiter on a condition, or returns false if its waiters have another mutex.
+internal fn Stripe.bind(edit self, condition: Int, lot: Notify, mutex: Int) -> Bool {
+  @check_lot(lot)
+  edit binding = @bindings.get_or_insert(condition, Binding { mutex, waiters: 0 })
+  if binding.mutex != mutex { return false }
+  binding.waiters += 1
+  @byte(condition) |= has_listeners
+  true
+}
+
+internal fn Stripe.unbind(edit self, condition: Int) {
+  edit binding = @bindings.get(condition) else panic("each unbind follows a bind")
+  binding.waiters -= 1
+  if binding.waiters > 0 { return }
+  @bindings.swap_remove(condition)
+  @byte(condition) &= ~has_listeners
+
+  // This gives back the memory that a crowd of conditions may have taken.
+  if @bindings.is_empty() { @bindings = Map() }
+}
+
+// Returns the mutex that a condition's waiters have, or none if there are no waiters.
+internal fn Stripe.bound_mutex(self, condition: Int, lot: Notify) -> Int? {
+  @check_lot(lot)
+  if @has(condition, has_listeners) { @bindings.get(condition)?.mutex } else { none }
+}
+
+internal fn Stripe.unlock_and_listen(edit self, mutex: Int, lot: Notify, condition: Int) -> Seat
+    uses Clock, tasks {
+  @unlock(mutex, lot)
+  seat = @add_sleeper(mutex)
+  @sleepers.join(seat.slot, listeners_of(condition))
+  seat
+}
+
+// Returns true if a listener has been notified. Otherwise no notification can reach it from now on.
+internal fn Stripe.stop_listening(edit self, _mutex: Int, slot: Size) -> Bool {
+  if @sleepers.at(slot).state is not :listening { return true }
+  @sleepers.step_out(slot)
+  false
+}
+
+internal fn Stripe.notify_one(edit self, _mutex: Int, condition: Int) -> Bool uses Clock, tasks {
+  slot = @sleepers.first(listeners_of(condition)) else return false
+  @sleepers.at(slot).chosen_by = condition
+  @requeue(slot)
+  true
+}
+
+internal fn Stripe.notify_all(edit self, _mutex: Int, condition: Int) -> Size uses Clock, tasks {
+  var count: Size = 0
+  while @sleepers.first(listeners_of(condition)) is some(slot) {
+    @requeue(slot)
+    count += 1
+  }
+
+  count
+}
+
+// Moves a listener to the back of its mutex's queue. It's woken only when its turn comes.
+fn Stripe.requeue(edit self, slot: Size) {
+  @sleepers.step_out(slot)
+  @sleepers.at(slot).since = Clock.monotonic()
+  @join_lock_queue(slot)
+  @offer_lock(@sleepers.at(slot).address)
+}
+
+// Takes a sleeper out of its queue, and passes on whatever it had been given.
+fn Stripe.give_up(edit self, slot: Size) {
+  sleeper = @sleepers.at(slot)
+  match sleeper.state {
+    :listening => @sleepers.step_out(slot)
+    :asleep | :roused => {
+      @leave_lock_queue(slot)
+      @offer_lock(sleeper.address)
+    }
+    :granted => @release(sleeper.address)
+  }
+
+  if sleeper.chosen_by is some(condition) { _ = @notify_one(sleeper.address, condition) }
 }
 
 fn Stripe.release(edit self, mutex: Int) {
@@ -142,12 +238,13 @@ fn Stripe.grant_lock(edit self, slot: Size) {
 
 fn Stripe.add_sleeper(edit self, address: Int) -> Seat {
   bell = Notify.new()
-  slot = @sleepers.add(Sleeper { address, bell, state: :asleep, since: Clock.monotonic() })
+  slot = @sleepers.add(Sleeper { address, bell, state: :listening, since: Clock.monotonic() })
   Seat { address, slot, bell }
 }
 
 fn Stripe.join_lock_queue(edit self, slot: Size) {
   mutex = @sleepers.at(slot).address
+  @sleepers.at(slot).state = :asleep
   @sleepers.join(slot, mutex)
   @byte(mutex) |= has_lock_queue
 }
@@ -169,3 +266,6 @@ fn Stripe.check_lot(self, lot: Notify) {
 fn Stripe.byte(self, address: Int) -> edit u8 { @bytes[address / stripe_count] }
 
 fn Stripe.has(self, address: Int, bits: u8) -> Bool { (@byte(address) & bits) != 0 }
+
+// These numbers are negative, so that none is also an address.
+fn listeners_of(address: Int) -> Int { -1 - address }

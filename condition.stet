@@ -1,0 +1,76 @@
+part of parking
+
+// A group of conditions, numbered from 0.
+pub type Conditions { span: Span }
+
+// Lets a thread that holds a mutex sleep until another has changed what that mutex protects. Copies
+// refer to the same condition.
+pub type Condition { address: Int, lot: Notify }
+
+// Keeps a condition bound to a mutex for the length of one wait.
+unique type Bond { condition: Int } cleanup Lot.unbind(condition)
+
+pub fn Conditions.new(size: Size) -> Conditions uses Lot { Conditions { span: reserve(size) } }
+
+pub fn Conditions.size(self) -> Size { @span.size }
+
+pub fn Conditions.at(self, index: Int) -> Condition {
+  require 0 <= index < @size()
+
+  Condition { address: @span.first + index, lot: @span.lot }
+}
+
+pub fn Condition.new() -> Condition uses Lot { Conditions.new(1).at(0) }
+
+// Returns the guard once `is_ready` is true. That's tested with the lock held, at once and after
+// each notification. If this fails, the lock isn't held.
+pub fn Condition.wait_until<E>(
+  self,
+  take guard: Guard,
+  timeout: Duration = forever,
+  is_ready: fn() -> Bool fails E,
+) -> Guard fails Interrupted | E uses Clock, Lot, tasks {
+  start = Clock.monotonic()
+  var held = take guard
+  while not is_ready() { held = @wait(held, timeout - (Clock.monotonic() - start)) }
+  held
+}
+
+// Unlocks the mutex and goes to sleep in one step, and returns a new guard after a notification.
+// Another thread may have had the lock in between, so test the state again, as `wait_until` does.
+//
+// The timeout is only for the notification. One that comes in time is never dropped, however long
+// the mutex then takes. If this fails, the lock isn't held.
+//
+// It panics if a wait on this condition with another mutex hasn't returned yet.
+pub fn Condition.wait(self, take guard: Guard, timeout: Duration = forever) -> Guard
+    fails Interrupted uses Lot, tasks {
+  mutex = Mutex { address: guard.address, lot: guard.lot }
+  if not Lot.bind(@address, @lot, mutex.address) {
+    panic("a condition was waited on with two mutexes at once")
+  }
+
+  _bond = Bond { condition: @address }
+  ticket = Ticket { seat: Lot.unlock_and_listen(mutex.address, mutex.lot, @address) }
+  guard.cancel_cleanup()
+  if not ticket.sleep(timeout) and Lot.stop_listening(mutex.address, ticket.seat.slot) {
+    _ = ticket.sleep(forever)
+  }
+
+  ticket.redeem()
+  mutex.guard()
+}
+
+// Notifies the thread that has waited longest, and returns false if none is waiting. If that thread
+// is canceled before it has the lock again, the notification goes to the next.
+pub fn Condition.notify_one(self) -> ignorable Bool uses Lot {
+  mutex = Lot.bound_mutex(@address, @lot) else return false
+  Lot.notify_one(mutex, @address)
+}
+
+// Notifies every waiting thread, and returns how many there were. They move onto the mutex's queue
+// in their sleep, and each is woken when it's their turn for the lock.
+pub fn Condition.notify_all(self) -> ignorable Size uses Lot {
+  mutex = Lot.bound_mutex(@address, @lot) else return 0
+  Lot.notify_all(mutex, @address)
+}
