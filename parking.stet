@@ -3,7 +3,7 @@
 
 pub module
 
-part mutex, condition
+part mutex, condition, event
 
 import tasks { Notify }
 import ./stripe { Seat, Span, Stripe, stripe_count }
@@ -59,9 +59,9 @@ fn Ticket.sleep(self, timeout: Duration) -> Bool {
 // Ends the wait, and fails unless it got what it was for. If that's a lock, the caller has to build
 // its Guard before it waits or calls the lot again, since those are where a thread can be stopped.
 fn Ticket.redeem(take self) fails Interrupted {
-  is_granted = Lot.leave(@seat.address, @seat.slot)
+  has_succeeded = Lot.leave(@seat.address, @seat.slot)
   @cancel_cleanup()
-  if not is_granted {
+  if not has_succeeded {
     fail if tasks.is_canceled() { Interrupted.canceled } else { :timed_out }
   }
 }

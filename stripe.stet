@@ -15,17 +15,18 @@ import ./queues { Queues }
 // a round number apart are spread out too, and under 128 so that each stripe gets its own guard.
 internal const stripe_count = 127
 
-// The bits of a state byte.
+// The bits of a state byte. An event uses the first two as well, for a lock around its initializer.
 const locked: u8 = 1
 const has_lock_queue: u8 = 2
-const has_listeners: u8 = 4
+const is_bound: u8 = 4
+const has_happened: u8 = 8
 
 pub port type Stripe {
   // Tells this stripe's lot from any other. Nobody waits on it.
   lot: Notify,
   patience: Duration,
   bytes: List<u8> = [],
-  // A mutex's queue is numbered by its address, and a condition's by `listeners_of`.
+  // A mutex's queue is numbered by its address, and a condition's or an event's by `listeners_of`.
   sleepers: Queues<Sleeper> = Queues.new(),
   // Has an entry for each of this stripe's conditions that a thread is waiting on.
   bindings: Map<Int, Binding> = Map(),
@@ -48,7 +49,7 @@ type Sleeper {
 }
 
 type State =
-  // It's waiting for a notification.
+  // It's waiting for a notification or an event.
   | listening
   // It's in a mutex's queue.
   | asleep
@@ -56,6 +57,8 @@ type State =
   | roused
   // It has the lock, and is in no queue.
   | granted
+  // Its event has been set, and it's in no queue.
+  | dismissed
 
 // A condition's listeners sleep in the stripe of their mutex, and this says which that is. So going
 // to sleep as the mutex is unlocked, and moving onto its queue, each take one stripe and one step.
@@ -106,16 +109,16 @@ internal fn Stripe.poll(edit self, address: Int, slot: Size) -> Bool {
     if @has(address, locked) { @sleepers.at(slot).state = :asleep } else { @grant_lock(slot) }
   }
 
-  @sleepers.at(slot).state is :granted
+  @sleepers.at(slot).state is :granted | :dismissed
 }
 
 // Ends a wait, and returns whether the sleeper got what it waited for. This is the last word, since
 // that can happen between its last poll and now.
 internal fn Stripe.leave(edit self, _address: Int, slot: Size) -> Bool uses Clock, tasks {
-  is_granted = @sleepers.at(slot).state is :granted
-  if not is_granted { @give_up(slot) }
+  has_succeeded = @sleepers.at(slot).state is :granted | :dismissed
+  if not has_succeeded { @give_up(slot) }
   @sleepers.remove(slot)
-  is_granted
+  has_succeeded
 }
 
 // Ends the wait of a thread that was stopped in its sleep.
@@ -132,7 +135,7 @@ internal fn Stripe.bind(edit self, condition: Int, lot: Notify, mutex: Int) -> B
   edit binding = @bindings.get_or_insert(condition, Binding { mutex, waiters: 0 })
   if binding.mutex != mutex { return false }
   binding.waiters += 1
-  @byte(condition) |= has_listeners
+  @byte(condition) |= is_bound
   true
 }
 
@@ -141,7 +144,7 @@ internal fn Stripe.unbind(edit self, condition: Int) {
   binding.waiters -= 1
   if binding.waiters > 0 { return }
   @bindings.swap_remove(condition)
-  @byte(condition) &= ~has_listeners
+  @byte(condition) &= ~is_bound
 
   // This gives back the memory that a crowd of conditions may have taken.
   if @bindings.is_empty() { @bindings = Map() }
@@ -150,7 +153,7 @@ internal fn Stripe.unbind(edit self, condition: Int) {
 // Returns the mutex that a condition's waiters have, or none if there are no waiters.
 internal fn Stripe.bound_mutex(self, condition: Int, lot: Notify) -> Int? {
   @check_lot(lot)
-  if @has(condition, has_listeners) { @bindings.get(condition)?.mutex } else { none }
+  if @has(condition, is_bound) { @bindings.get(condition)?.mutex } else { none }
 }
 
 internal fn Stripe.unlock_and_listen(edit self, mutex: Int, lot: Notify, condition: Int) -> Seat
@@ -185,6 +188,33 @@ internal fn Stripe.notify_all(edit self, _mutex: Int, condition: Int) -> Size us
   count
 }
 
+internal fn Stripe.is_set(self, event: Int, lot: Notify) -> Bool {
+  @check_lot(lot)
+  @has(event, has_happened)
+}
+
+// Returns none if the event is set, or else gives the caller a seat until it is.
+internal fn Stripe.listen_unless_set(edit self, event: Int, lot: Notify) -> Seat?
+    uses Clock, tasks {
+  if @is_set(event, lot) { return none }
+  seat = @add_sleeper(event)
+  @sleepers.join(seat.slot, listeners_of(event))
+  seat
+}
+
+// Returns false if the event was set already.
+internal fn Stripe.set(edit self, event: Int, lot: Notify) -> Bool uses tasks {
+  if @is_set(event, lot) { return false }
+  @byte(event) |= has_happened
+  while @sleepers.first(listeners_of(event)) is some(slot) {
+    @sleepers.step_out(slot)
+    @sleepers.at(slot).state = :dismissed
+    @sleepers.at(slot).bell.wake_all()
+  }
+
+  true
+}
+
 // Moves a listener to the back of its mutex's queue. It's woken only when its turn comes.
 fn Stripe.requeue(edit self, slot: Size) {
   @sleepers.step_out(slot)
@@ -203,6 +233,7 @@ fn Stripe.give_up(edit self, slot: Size) {
       @offer_lock(sleeper.address)
     }
     :granted => @release(sleeper.address)
+    :dismissed => {}
   }
 
   if sleeper.chosen_by is some(condition) { _ = @notify_one(sleeper.address, condition) }

@@ -1,0 +1,53 @@
+part of parking
+
+// A group of events, numbered from 0.
+pub type Events { span: Span }
+
+// Something that happens once, and that threads can wait for. Copies refer to the same event.
+pub type Event { address: Int, lot: Notify }
+
+pub fn Events.new(size: Size) -> Events uses Lot { Events { span: reserve(size) } }
+
+pub fn Events.size(self) -> Size { @span.size }
+
+pub fn Events.at(self, index: Int) -> Event {
+  require 0 <= index < @size()
+
+  Event { address: @span.first + index, lot: @span.lot }
+}
+
+pub fn Event.new() -> Event uses Lot { Events.new(1).at(0) }
+
+pub fn Event.is_set(self) -> Bool uses Lot { Lot.is_set(@address, @lot) }
+
+// Sets the event for good, and wakes every thread in `wait`. Only the first call returns true.
+pub fn Event.set(self) -> ignorable Bool uses Lot { Lot.set(@address, @lot) }
+
+// Sleeps until the event is set.
+pub fn Event.wait(self, timeout: Duration = forever) fails Interrupted uses Lot, tasks {
+  ticket = Ticket { seat: Lot.listen_unless_set(@address, @lot) else return }
+  _ = ticket.sleep(timeout)
+  ticket.redeem()
+}
+
+// Unless the event is set, calls `initialize` and then sets it. Returns whether this call did so.
+//
+// One initializer runs at a time, and other callers sleep until it ends, for at most `timeout`. If
+// it fails or panics, the event isn't set and the next caller runs its own. So an initializer that
+// is canceled halfway has to fail, and not just return.
+pub fn Event.run_once<E>(
+  self,
+  timeout: Duration = forever,
+  initialize: fn() fails E,
+) -> ignorable Bool fails Interrupted | E uses Lot, tasks {
+  if @is_set() { return false }
+  _guard = Mutex { address: @address, lot: @lot }.lock(timeout) catch e {
+    if @is_set() { return false }
+    fail e
+  }
+
+  if @is_set() { return false }
+  initialize()
+  @set()
+  true
+}

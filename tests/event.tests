@@ -1,0 +1,83 @@
+import cores
+import parking { Event, Events }
+import sim
+import tasks
+import ./helpers { Journal, Notes, pause }
+
+with parking.Lot = parking.new_lot(each(0s, 1ms, forever)), Journal = Notes {}
+
+data Broken {}
+
+test "an event is set once, and by itself" {
+  events = Events.new(200)
+  event = events.at(0)
+  expect event.wait(1s) fails :timed_out
+  expect event.set() and not event.set() and event.is_set()
+  expect event.wait(0s) succeeds
+  expect not event.run_once(() => Journal.note("ran")) and Journal.lines().is_empty()
+  expect every index in 1..events.size() { not events.at(index).is_set() }
+}
+
+test "setting an event wakes all its waiters, even as another times out" {
+  sim.set_max_delay(0ms)
+  event = Event.new()
+  simulate(only: [], () => cores.each(4, core => {
+    if core == 0 {
+      pause(5ms)
+      event.set()
+      return
+    }
+
+    event.wait(if core == 1 { 5ms } else { forever }) catch :timed_out { return }
+    expect event.is_set()
+    Journal.note("{core}")
+  }))
+
+  expect Journal.lines().has("2") and Journal.lines().has("3")
+}
+
+test "nobody gets past run_once until one initializer has succeeded" {
+  event = Event.new()
+  simulate(only: [], () => cores.each(4, core => {
+    if core == 3 {
+      event.wait()
+    } else {
+      event.run_once(() => {
+        Journal.note("start")
+        pause(2ms)
+        if Journal.lines().size == 1 { fail Broken {} }
+        Journal.note("done")
+      }) catch Broken(_) {
+        return Journal.note("failed")
+      }
+    }
+
+    expect Journal.lines().has("done")
+  }))
+
+  expect Journal.lines().filter(line => line != "failed").join(", ") == "start, start, done"
+}
+
+test "a panic in an initializer leaves the event for the next caller" {
+  sim.allow_panics(1)
+  event = Event.new()
+  expect tasks.isolated(() => event.run_once(() => panic("a bug"))) fails tasks.StopReport { .. }
+  expect not event.is_set() and event.run_once(() => {}) and event.is_set()
+}
+
+test "a caller that runs out of time behind an initializer fails unless the event is set" {
+  sim.set_max_delay(0ms)
+  event = Event.new()
+  _ = tasks.all(
+    () => event.run_once(() => {
+      pause(10ms)
+      event.set()
+      pause(1s)
+    }),
+    () => {
+      pause(1ms)
+      expect event.run_once(5ms, () => {}) fails :timed_out
+      expect event.run_once(5ms, () => {}) returns false
+    },
+  )
+}
