@@ -1,0 +1,28 @@
+import sim
+
+with Lot = new_lot(each(0s, forever))
+
+// A sleeper polls once as it lies down, and once each time that it's woken.
+test "a broadcast wakes nobody until the mutex is free, and then one sleeper at a time" {
+  sim.set_max_delay(0ms)
+  mutex = Mutex.new()
+  condition = Condition.new()
+  tasks.each_index(21, n => {
+    if n < 20 {
+      _guard = condition.wait(mutex.lock())
+      _ = tasks.sleep(1s)
+      return
+    }
+
+    _ = tasks.sleep(1s)
+    guard = mutex.lock()
+    expect condition.notify_all() == 20
+    _ = tasks.sleep(1s)
+    expect Lot.poll.calls.size == 20
+    guard.unlock()
+    _ = tasks.sleep(500ms)
+    expect Lot.poll.calls.size == 21
+  })
+
+  expect Lot.poll.calls.size == 40
+}

@@ -1,0 +1,213 @@
+// Runs a stripe beside a plain model that's written from the spec's words. Each step is one that a
+// thread could take at any moment, so a list of them is one way for threads to interleave.
+
+import random
+import sim
+import tasks
+
+type Which = Int where 0 <= it < 2
+type Millis = Int where 0 <= it <= 4
+
+// A step's u8 picks one of the waiting threads.
+type Step =
+  | lock(Which)
+  | try_lock(Which)
+  | unlock(Which)
+  | listen(Which)
+  | notify_one(Which)
+  | notify_all(Which)
+  | poll(u8)
+  | stop_listening(u8)
+  | leave(u8)
+  | abandon(u8)
+  | pass(Millis)
+
+// Two mutexes and a condition for each, all in one stripe.
+fn mutex_address(which: Which) -> Int { which * stripe_count }
+
+fn condition_address(which: Which) -> Int { (2 + which) * stripe_count }
+
+type Stage = wants_notification | timed_out | wants_lock | has_lock
+type Thread { seat: Seat, which: Which, stage: Stage, since: Int, was_chosen: Bool = false }
+
+// The threads are in the order that they began their current stage. A mutex `is_held` if a thread
+// that isn't waiting has it.
+type Model {
+  patience: Int,
+  now: Int = 0,
+  is_held: [Bool; 2] = [false; 2],
+  threads: List<Thread> = [],
+}
+
+fn Model.oldest(self, which: Which, stage: Stage) -> Size? {
+  @threads.find_where(thread => thread.which == which and thread.stage == stage)
+}
+
+fn Model.holders(self, which: Which) -> Int {
+  Int(@is_held[which])
+    + @threads.count(thread => thread.which == which and thread.stage == :has_lock)
+}
+
+fn Model.hand_off_if_due(edit self, which: Which) {
+  at = @oldest(which, :wants_lock) else return
+  if @holders(which) == 0 and @now - @threads[at].since >= @patience {
+    @threads[at].stage = :has_lock
+  }
+}
+
+fn Model.try_lock(edit self, which: Which) -> Bool {
+  @hand_off_if_due(which)
+  if @holders(which) > 0 { return false }
+  @is_held[which] = true
+  true
+}
+
+fn Model.unlock(edit self, which: Which) {
+  @is_held[which] = false
+  @hand_off_if_due(which)
+}
+
+fn Model.notify(edit self, which: Which, was_chosen: Bool) -> Bool {
+  thread = @threads.remove(@oldest(which, :wants_notification) else return false)
+  @threads.push(Thread { ..thread, stage: :wants_lock, since: @now, was_chosen })
+  @hand_off_if_due(which)
+  true
+}
+
+fn Model.give_up(edit self, at: Size) {
+  thread = @threads.remove(at)
+  if thread.stage is :wants_lock | :has_lock { @hand_off_if_due(thread.which) }
+  if thread.was_chosen { _ = @notify(thread.which, true) }
+}
+
+fn Model.pick(self, pick: u8) -> Size? {
+  if @threads.is_empty() { none } else { Int(pick) % @threads.size }
+}
+
+// Takes a step in both, and returns whether they gave the same answer.
+fn agree_on(step: Step, edit stripe: Stripe, edit model: Model) -> Bool {
+  lot = stripe.lot
+  match step {
+    :lock(which) => {
+      is_taken = model.try_lock(which)
+      seat = stripe.lock_or_queue(mutex_address(which), lot) else return is_taken
+      model.threads.push(Thread { seat, which, stage: :wants_lock, since: model.now })
+      return not is_taken
+    }
+    :try_lock(which) => return stripe.try_lock(mutex_address(which), lot) == model.try_lock(which)
+    :unlock(which) => if model.is_held[which] {
+      stripe.unlock(mutex_address(which), lot)
+      model.unlock(which)
+    }
+    :listen(which) => if model.is_held[which] {
+      seat = stripe.unlock_and_listen(mutex_address(which), lot, condition_address(which))
+      model.unlock(which)
+      model.threads.push(Thread { seat, which, stage: :wants_notification, since: model.now })
+    }
+    :notify_one(which) => {
+      return stripe.notify_one(0, condition_address(which)) == model.notify(which, true)
+    }
+    :notify_all(which) => {
+      var count = 0
+      while model.notify(which, false) { count += 1 }
+      return stripe.notify_all(0, condition_address(which)) == count
+    }
+    :poll(pick) => if model.pick(pick) is some(at) {
+      Thread { seat, which, .. } = model.threads[at]
+      if model.holders(which) == 0 and model.oldest(which, :wants_lock) == at {
+        model.threads[at].stage = :has_lock
+      }
+
+      return stripe.poll(seat.address, seat.slot) == (model.threads[at].stage == :has_lock)
+    }
+    :stop_listening(pick) => if model.pick(pick) is some(at) {
+      edit thread = model.threads[at]
+      if thread.stage == :wants_notification { thread.stage = :timed_out }
+      return stripe.stop_listening(0, thread.seat.slot) == (thread.stage != :timed_out)
+    }
+    :leave(pick) => if model.pick(pick) is some(at) {
+      Thread { seat, which, stage, .. } = model.threads[at]
+      if stage == :has_lock {
+        _ = model.threads.remove(at)
+        model.is_held[which] = true
+      } else {
+        model.give_up(at)
+      }
+
+      return stripe.leave(0, seat.slot) == (stage == :has_lock)
+    }
+    :abandon(pick) => if model.pick(pick) is some(at) {
+      seat = model.threads[at].seat
+      model.give_up(at)
+      for _ in 0..2 { stripe.abandon(0, seat.slot, seat.bell) }
+    }
+    :pass(millis) => {
+      _ = tasks.sleep(millis * 1ms)
+      model.now += millis
+    }
+  }
+
+  true
+}
+
+fn check(patience: Millis, steps: [Step]) {
+  sim.set_max_delay(0ms)
+  var stripe = new(Notify.new(), patience * 1ms), model = Model { patience }
+  stripe.make_room(condition_address(1))
+  for step in steps {
+    expect agree_on(step, edit stripe, edit model)
+    expect stripe.sleepers.size() == model.threads.size
+    for which in 0..2 {
+      // There's one holder at most, and the byte says so.
+      expect model.holders(which) == Int(stripe.has(mutex_address(which), locked))
+
+      // Only the oldest sleeper is ever woken to try for a lock, and it always is if that's free.
+      oldest = model.oldest(which, :wants_lock)
+      expect stripe.has(mutex_address(which), has_lock_queue) == (oldest is not none)
+      for at, thread in model.threads {
+        if thread.which != which { continue }
+        state = stripe.sleepers.at(thread.seat.slot).state
+        expect (state == :granted) == (thread.stage == :has_lock)
+        expect if state == :roused { oldest == at }
+        expect if oldest == at and model.holders(which) == 0 { state == :roused }
+      }
+    }
+  }
+}
+
+test "a stripe agrees with the model" (patience: Millis, steps: List<Step>) {
+  check(patience, steps)
+}
+
+// Generated lists are too short to fill both kinds of queue and then empty them.
+test "a stripe agrees with the model over a long run" (patience: Millis, seed: u32) {
+  var rng = random.new(seed)
+  check(patience, List.filled_by(500, _ => {
+    which: Which = rng.below(2)
+    pick = u8(rng.below(256))
+    match rng.below(16) {
+      0 | 1 => :lock(which)
+      2 | 3 => :try_lock(which)
+      4 => :unlock(which)
+      5 | 6 => :listen(which)
+      7 => :notify_one(which)
+      8 => if pick < 64 { :notify_all(which) } else { :stop_listening(pick) }
+      9..=11 => :poll(pick)
+      12 | 13 => :leave(pick)
+      14 => :abandon(pick)
+      else => :pass(rng.below(3))
+    }
+  }))
+}
+
+test "a cleanup that runs again leaves the slot's next sleeper alone" {
+  var stripe = new(Notify.new(), 1ms)
+  stripe.make_room(0)
+  lot = stripe.lot
+  expect stripe.try_lock(0, lot)
+  first = try stripe.lock_or_queue(0, lot)
+  stripe.abandon(0, first.slot, first.bell)
+  second = try stripe.lock_or_queue(0, lot)
+  stripe.abandon(0, first.slot, first.bell)
+  expect second.slot == first.slot and stripe.sleepers.first(0) == second.slot
+}
