@@ -10,7 +10,10 @@ pub type Condition { address: Int, lot: Notify }
 // Keeps a condition bound to a mutex for the length of one wait.
 unique type Bond { condition: Int } cleanup Lot.unbind(condition)
 
-pub fn Conditions.new(size: Size) -> Conditions uses Lot { Conditions { span: reserve(size) } }
+// The name is for contention reports.
+pub fn Conditions.new(name: Str, size: Size) -> Conditions uses Lot {
+  Conditions { span: reserve(:condition, name, size) }
+}
 
 pub fn Conditions.size(self) -> Size { @span.size }
 
@@ -20,7 +23,9 @@ pub fn Conditions.at(self, index: Int) -> Condition {
   Condition { address: @span.first + index, lot: @span.lot }
 }
 
-pub fn Condition.new() -> Condition uses Lot { Conditions.new(1).at(0) }
+// Makes a group of one. A group's name takes far more than a byte, so make many conditions
+// together.
+pub fn Condition.new(name: Str) -> Condition uses Lot { Conditions.new(name, 1).at(0) }
 
 // Returns the guard once `is_ready` is true. That's tested with the lock held, at once and after
 // each notification. If this fails, the lock isn't held.

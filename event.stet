@@ -6,7 +6,10 @@ pub type Events { span: Span }
 // Something that happens once, and that threads can wait for. Copies refer to the same event.
 pub type Event { address: Int, lot: Notify }
 
-pub fn Events.new(size: Size) -> Events uses Lot { Events { span: reserve(size) } }
+// The name is for contention reports.
+pub fn Events.new(name: Str, size: Size) -> Events uses Lot {
+  Events { span: reserve(:event, name, size) }
+}
 
 pub fn Events.size(self) -> Size { @span.size }
 
@@ -16,7 +19,8 @@ pub fn Events.at(self, index: Int) -> Event {
   Event { address: @span.first + index, lot: @span.lot }
 }
 
-pub fn Event.new() -> Event uses Lot { Events.new(1).at(0) }
+// Makes a group of one. A group's name takes far more than a byte, so make many events together.
+pub fn Event.new(name: Str) -> Event uses Lot { Events.new(name, 1).at(0) }
 
 pub fn Event.is_set(self) -> Bool uses Lot { Lot.is_set(@address, @lot) }
 

@@ -10,7 +10,10 @@ pub type Mutex { address: Int, lot: Notify }
 // Holds a mutex until it's dropped, even if that's by a failure or a panic.
 pub unique type Guard { address: Int, lot: Notify } cleanup Lot.unlock(address, lot)
 
-pub fn Mutexes.new(size: Size) -> Mutexes uses Lot { Mutexes { span: reserve(size) } }
+// The name is for contention reports.
+pub fn Mutexes.new(name: Str, size: Size) -> Mutexes uses Lot {
+  Mutexes { span: reserve(:mutex, name, size) }
+}
 
 pub fn Mutexes.size(self) -> Size { @span.size }
 
@@ -20,7 +23,8 @@ pub fn Mutexes.at(self, index: Int) -> Mutex {
   Mutex { address: @span.first + index, lot: @span.lot }
 }
 
-pub fn Mutex.new() -> Mutex uses Lot { Mutexes.new(1).at(0) }
+// Makes a group of one. A group's name takes far more than a byte, so make many mutexes together.
+pub fn Mutex.new(name: Str) -> Mutex uses Lot { Mutexes.new(name, 1).at(0) }
 
 // Takes the lock, and sleeps while someone else has it. If this fails, the lock isn't held. A lock
 // that arrives just as the time runs out is kept, and the call succeeds.

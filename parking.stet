@@ -3,10 +3,11 @@
 
 pub module
 
-part mutex, condition, event
+part mutex, condition, event, report
 
 import tasks { Notify }
 import ./stripe { Seat, Span, Stripe, stripe_count }
+import ./tally
 
 // Holds the state of every object. Provide it once, around the call that starts the threads:
 //
@@ -38,8 +39,8 @@ pub fn new_lot(patience: Duration = 1ms) -> List<Stripe> uses tasks {
 }
 
 // Gives a new group of objects their addresses and their bytes.
-fn reserve(size: Size) -> Span {
-  span = Lot.reserve(0, size)
+fn reserve(kind: Kind, name: Str, size: Size) -> Span {
+  span = Lot.reserve(0, kind, name, size)
   end = span.first + size
 
   // These are the group's last addresses in each stripe that it reaches.

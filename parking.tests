@@ -5,8 +5,8 @@ with Lot = new_lot(each(0s, forever))
 // A sleeper polls once as it lies down, and once each time that it's woken.
 test "a broadcast wakes nobody until the mutex is free, and then one sleeper at a time" {
   sim.set_max_delay(0ms)
-  mutex = Mutex.new()
-  condition = Condition.new()
+  mutex = Mutex.new("mutex")
+  condition = Condition.new("condition")
   tasks.each_index(21, n => {
     if n < 20 {
       _guard = condition.wait(mutex.lock())

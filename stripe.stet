@@ -10,6 +10,7 @@ pub module
 
 import tasks { Notify }
 import ./queues { Queues }
+import ./tally { Count, Tally }
 
 // Consecutive addresses belong to consecutive stripes. The count is prime so that objects that are
 // a round number apart are spread out too, and under 128 so that each stripe gets its own guard.
@@ -30,9 +31,13 @@ pub port type Stripe {
   sleepers: Queues<Sleeper> = Queues.new(),
   // Has an entry for each of this stripe's conditions that a thread is waiting on.
   bindings: Map<Int, Binding> = Map(),
-  // The lot's first stripe gives out the addresses.
-  next_address: Size = 0,
+  tally: Tally = Tally.new(),
+  // Only the lot's first stripe has these, in the order of their addresses.
+  groups: List<Group> = [],
 }
+
+pub type Kind = mutex | condition | event
+internal data Group { kind: Kind, name: Text, first: Size, size: Size }
 
 // The addresses of a group of objects.
 internal data Span { lot: Notify, first: Size, size: Size }
@@ -69,10 +74,20 @@ internal data Seat { address: Int, slot: Size, bell: Notify }
 
 internal fn new(lot: Notify, patience: Duration) -> Stripe { Stripe { lot, patience } }
 
-internal fn Stripe.reserve(edit self, _first_stripe: Int, size: Size) -> Span {
-  span = Span { lot: @lot, first: @next_address, size }
-  @next_address += size
-  span
+internal fn Stripe.reserve(
+  edit self,
+  _first_stripe: Int,
+  kind: Kind,
+  name: Str,
+  size: Size,
+) -> Span {
+  first: Size = if @groups.last() is some(last) { last.first + last.size } else { 0 }
+  @groups.push(Group { kind, name, first, size })
+  Span { lot: @lot, first, size }
+}
+
+internal fn Stripe.group_of(self, _first_stripe: Int, address: Int) -> Group {
+  @groups[@groups.partition_point(group => group.first <= address) - 1]
 }
 
 // Makes a byte for each of this stripe's addresses, up to this one.
@@ -104,7 +119,7 @@ internal fn Stripe.lock_or_queue(edit self, mutex: Int, lot: Notify) -> Seat? us
 }
 
 // Returns true if a sleeper's wait is over. Otherwise it will be woken when it should look again.
-internal fn Stripe.poll(edit self, address: Int, slot: Size) -> Bool {
+internal fn Stripe.poll(edit self, address: Int, slot: Size) -> Bool uses Clock {
   if @sleepers.at(slot).state is :roused {
     if @has(address, locked) { @sleepers.at(slot).state = :asleep } else { @grant_lock(slot) }
   }
@@ -135,6 +150,7 @@ internal fn Stripe.bind(edit self, condition: Int, lot: Notify, mutex: Int) -> B
   edit binding = @bindings.get_or_insert(condition, Binding { mutex, waiters: 0 })
   if binding.mutex != mutex { return false }
   binding.waiters += 1
+  @tally.add_wait(condition)
   @byte(condition) |= is_bound
   true
 }
@@ -199,6 +215,7 @@ internal fn Stripe.listen_unless_set(edit self, event: Int, lot: Notify) -> Seat
   if @is_set(event, lot) { return none }
   seat = @add_sleeper(event)
   @sleepers.join(seat.slot, listeners_of(event))
+  @tally.add_wait(event)
   seat
 }
 
@@ -214,6 +231,12 @@ internal fn Stripe.set(edit self, event: Int, lot: Notify) -> Bool uses tasks {
 
   true
 }
+
+internal fn Stripe.wait_counts(self, _stripe: Int) -> List<Count> { @tally.counts }
+
+internal fn Stripe.reset_wait_counts(edit self, _stripe: Int) { @tally = Tally.new() }
+
+internal fn Stripe.sleeper_count(self, _stripe: Int) -> Int { @sleepers.size() }
 
 // Moves a listener to the back of its mutex's queue. It's woken only when its turn comes.
 fn Stripe.requeue(edit self, slot: Size) {
@@ -275,6 +298,9 @@ fn Stripe.add_sleeper(edit self, address: Int) -> Seat {
 
 fn Stripe.join_lock_queue(edit self, slot: Size) {
   mutex = @sleepers.at(slot).address
+
+  // A listener that's notified while nobody wants the lock doesn't have to wait for it.
+  if @has(mutex, locked | has_lock_queue) { @tally.add_wait(mutex) }
   @sleepers.at(slot).state = :asleep
   @sleepers.join(slot, mutex)
   @byte(mutex) |= has_lock_queue
@@ -282,6 +308,7 @@ fn Stripe.join_lock_queue(edit self, slot: Size) {
 
 fn Stripe.leave_lock_queue(edit self, slot: Size) {
   mutex = @sleepers.at(slot).address
+  @tally.add_time(mutex, Clock.monotonic() - @sleepers.at(slot).since)
   @sleepers.step_out(slot)
   if not @sleepers.has_items(mutex) { @byte(mutex) &= ~has_lock_queue }
 }

@@ -14,8 +14,8 @@ fn listen(mutex: Mutex, condition: Condition, name: Str, timeout: Duration = for
 }
 
 test "a notification isn't kept for a later waiter" {
-  mutex = Mutex.new()
-  condition = Condition.new()
+  mutex = Mutex.new("mutex")
+  condition = Condition.new("condition")
   expect not condition.notify_one() and condition.notify_all() == 0
   expect condition.wait(mutex.lock(), 1s) fails :timed_out
   expect mutex.try_lock() is not none
@@ -23,8 +23,8 @@ test "a notification isn't kept for a later waiter" {
 
 test "notify_one picks the oldest waiter, and notify_all the rest" {
   sim.set_max_delay(0ms)
-  mutex = Mutex.new()
-  condition = Condition.new()
+  mutex = Mutex.new("mutex")
+  condition = Condition.new("condition")
   tasks.each_index(4, n => {
     pause(n * 1ms)
     if n < 3 { return listen(mutex, condition, "{n}") }
@@ -38,8 +38,8 @@ test "notify_one picks the oldest waiter, and notify_all the rest" {
 
 test "a waiter that's notified in time outwaits its timeout for the mutex" {
   sim.set_max_delay(0ms)
-  mutex = Mutex.new()
-  condition = Condition.new()
+  mutex = Mutex.new("mutex")
+  condition = Condition.new("condition")
   _ = tasks.all(
     () => listen(mutex, condition, "waiter", 5ms),
     () => {
@@ -56,8 +56,8 @@ test "a waiter that's notified in time outwaits its timeout for the mutex" {
 
 test "a notification that races with a timeout or a cancel reaches exactly one waiter" {
   sim.set_max_delay(0ms)
-  mutex = Mutex.new()
-  condition = Condition.new()
+  mutex = Mutex.new("mutex")
+  condition = Condition.new("condition")
   is_cancel = each(false, true)
   notify_at = each(4ms, 5ms)
   simulate(only: [], () => cores.each(3, core => match core {
@@ -85,8 +85,8 @@ test "a notification that races with a timeout or a cancel reaches exactly one w
 test "a waiter that's stopped by a panic passes its notification on" {
   sim.set_max_delay(0ms)
   sim.allow_panics(1)
-  mutex = Mutex.new()
-  condition = Condition.new()
+  mutex = Mutex.new("mutex")
+  condition = Condition.new("condition")
   tasks.each_index(3, n => {
     pause(n * 1ms)
     match n {
@@ -113,8 +113,8 @@ test "a waiter that's stopped by a panic passes its notification on" {
 
 test "wait_until's timeout covers all of its waits" {
   sim.set_max_delay(0ms)
-  mutex = Mutex.new()
-  condition = Condition.new()
+  mutex = Mutex.new("mutex")
+  condition = Condition.new("condition")
   start = Clock.monotonic()
   tasks.cancel_when(
     () => {
@@ -129,8 +129,8 @@ test "wait_until's timeout covers all of its waits" {
 }
 
 test "a producer and two consumers pass on every item once" {
-  mutex = Mutex.new()
-  changed = Condition.new()
+  mutex = Mutex.new("mutex")
+  changed = Condition.new("changed")
   simulate(only: [], () => cores.each(3, core => {
     for _ in 0..if core == 0 { 4 } else { 2 } {
       // The shelf has room for one item, so it's empty after an even number of notes.
@@ -147,9 +147,9 @@ test "a producer and two consumers pass on every item once" {
 test "a condition takes one mutex at a time" {
   sim.set_max_delay(0ms)
   sim.allow_panics(1)
-  first = Mutex.new()
-  second = Mutex.new()
-  condition = Condition.new()
+  first = Mutex.new("first")
+  second = Mutex.new("second")
+  condition = Condition.new("condition")
   _ = tasks.all(
     () => listen(first, condition, "first", 1s),
     () => {

@@ -9,7 +9,7 @@ with parking.Lot = parking.new_lot(each(0s, 1ms, forever)), Journal = Notes {}
 data Broken {}
 
 test "an event is set once, and by itself" {
-  events = Events.new(200)
+  events = Events.new("events", 200)
   event = events.at(0)
   expect event.wait(1s) fails :timed_out
   expect event.set() and not event.set() and event.is_set()
@@ -20,7 +20,7 @@ test "an event is set once, and by itself" {
 
 test "setting an event wakes all its waiters, even as another times out" {
   sim.set_max_delay(0ms)
-  event = Event.new()
+  event = Event.new("event")
   simulate(only: [], () => cores.each(4, core => {
     if core == 0 {
       pause(5ms)
@@ -37,7 +37,7 @@ test "setting an event wakes all its waiters, even as another times out" {
 }
 
 test "nobody gets past run_once until one initializer has succeeded" {
-  event = Event.new()
+  event = Event.new("event")
   simulate(only: [], () => cores.each(4, core => {
     if core == 3 {
       event.wait()
@@ -60,14 +60,14 @@ test "nobody gets past run_once until one initializer has succeeded" {
 
 test "a panic in an initializer leaves the event for the next caller" {
   sim.allow_panics(1)
-  event = Event.new()
+  event = Event.new("event")
   expect tasks.isolated(() => event.run_once(() => panic("a bug"))) fails tasks.StopReport { .. }
   expect not event.is_set() and event.run_once(() => {}) and event.is_set()
 }
 
 test "a caller that runs out of time behind an initializer fails unless the event is set" {
   sim.set_max_delay(0ms)
-  event = Event.new()
+  event = Event.new("event")
   _ = tasks.all(
     () => event.run_once(() => {
       pause(10ms)

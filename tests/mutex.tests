@@ -7,7 +7,7 @@ import ./helpers { Journal, Notes, pause }
 with parking.Lot = parking.new_lot(), Journal = Notes {}
 
 test "a mutex is held until its guard is dropped" {
-  mutex = Mutex.new()
+  mutex = Mutex.new("mutex")
   guard = try mutex.try_lock()
   expect mutex.try_lock() is none
   guard.unlock()
@@ -17,7 +17,7 @@ test "a mutex is held until its guard is dropped" {
 
 test "every mutex of every group has its own byte" {
   var guards = List<parking.Guard>()
-  groups = [0, 1, 126, 127, 128, 1, 1000].map(size => Mutexes.new(size))
+  groups = [0, 1, 126, 127, 128, 1, 1000].map(size => Mutexes.new("group", size))
   for group in groups {
     for index in 0..group.size() { guards.push(try group.at(index).try_lock()) }
   }
@@ -42,7 +42,7 @@ fn has_one_visitor_at_a_time() -> Bool {
 
 test "sleepers get the lock in the order that they came" {
   sim.set_max_delay(0ms)
-  mutex = Mutex.new()
+  mutex = Mutex.new("mutex")
   tasks.each_index(3, n => {
     pause(n * 1ms)
     visit(mutex, "{n}", 1s)
@@ -53,7 +53,7 @@ test "sleepers get the lock in the order that they came" {
 
 test "a wait ends at its timeout, or when its task is out of time" {
   sim.set_max_delay(0ms)
-  mutex = Mutex.new()
+  mutex = Mutex.new("mutex")
   guard = mutex.lock()
   start = Clock.monotonic()
   expect mutex.lock(5s) fails :timed_out
@@ -66,7 +66,7 @@ test "a wait ends at its timeout, or when its task is out of time" {
 
 test "threads on several cores hold the lock one at a time, and all get it"
     with parking.Lot = parking.new_lot(each(0s, 1ms, forever)) {
-  mutex = Mutex.new()
+  mutex = Mutex.new("mutex")
   simulate(only: [], () => cores.each(3, core => {
     for _ in 0..2 { visit(mutex, "{core}", core * 1ms) }
   }))
@@ -77,7 +77,7 @@ test "threads on several cores hold the lock one at a time, and all get it"
 test "a wakeup or a handoff that races with a timeout or a cancel isn't lost"
     with parking.Lot = parking.new_lot(each(0s, forever)) {
   sim.set_max_delay(0ms)
-  mutex = Mutex.new()
+  mutex = Mutex.new("mutex")
   is_cancel = each(false, true)
   simulate(only: [], () => cores.each(3, core => {
     pause(core * 1ms)
@@ -97,7 +97,7 @@ test "a wakeup or a handoff that races with a timeout or a cancel isn't lost"
 
 test "a panic releases the lock" {
   sim.allow_panics(1)
-  mutex = Mutex.new()
+  mutex = Mutex.new("mutex")
   expect tasks.isolated(() => {
     _guard = mutex.lock()
     panic("a bug in the holder")
@@ -110,7 +110,7 @@ test "a sleeper that's stopped by a panic doesn't hold up the next"
     with parking.Lot = parking.new_lot(each(0s, forever)) {
   sim.set_max_delay(0ms)
   sim.allow_panics(1)
-  mutex = Mutex.new()
+  mutex = Mutex.new("mutex")
   stop_at = each(3ms, 5ms)
   simulate(only: [], () => tasks.each_index(3, n => {
     pause(n * 1ms)

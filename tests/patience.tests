@@ -10,7 +10,7 @@ with Journal = Notes {}
 fn can_slip_ahead(patience: Duration, waited: Duration) -> Bool {
   sim.set_max_delay(0ms)
   with parking.Lot = parking.new_lot(patience) {
-    mutex = Mutex.new()
+    mutex = Mutex.new("mutex")
     (has_slipped, _) = tasks.all(
       () => {
         guard = mutex.lock()
@@ -39,7 +39,7 @@ test can_slip_ahead {
 test "no newcomer gets in once a sleeper that was woken has run out of patience"
     with parking.Lot = parking.new_lot(10ms) {
   sim.set_max_delay(0ms)
-  mutex = Mutex.new()
+  mutex = Mutex.new("mutex")
   _ = tasks.all(
     () => {
       guard = mutex.lock()
@@ -60,7 +60,7 @@ test "no newcomer gets in once a sleeper that was woken has run out of patience"
 test "a thread that keeps retaking the lock can't starve a sleeper, or send it to the back"
     with parking.Lot = parking.new_lot(10ms) {
   sim.set_max_delay(0ms)
-  mutex = Mutex.new()
+  mutex = Mutex.new("mutex")
   tasks.each_index(3, n => {
     pause(n * 1ms)
     for _ in 0..if n == 0 { 5 } else { 1 } {

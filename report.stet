@@ -1,0 +1,59 @@
+part of parking
+
+pub type Kind = stripe.Kind
+
+// How much one object has been waited for. It's number `index` of the group called `name`.
+//
+// Only the busiest objects have counts, so that a report's memory doesn't grow with the objects.
+// One that lost its count for a while may have had up to `missed_waits` more than `waits`.
+// `time_queued` adds up the finished waits for its lock, and leaves out those for a notification or
+// an event.
+pub data Contention {
+  kind: Kind,
+  name: Text,
+  index: Size,
+  waits: Size,
+  missed_waits: Size,
+  time_queued: Duration,
+}
+
+Contention is Shown {
+  fn text(self) -> Text {
+    var line = "{@kind} {@name}[{@index}]: "
+    if @missed_waits > 0 { line.add("at least ") }
+    line.add(@waits.with_noun("wait", "waits"))
+    if @time_queued > 0s { line.add(", {@time_queued} queued") }
+    line
+  }
+}
+
+// Returns up to `count` of the objects that were waited for most often, busiest first. A wait
+// counts from when it begins. The stripes are read one by one, so other threads carry on meanwhile.
+pub fn hottest(count: Size) -> List<Contention> uses Lot {
+  var counts = List<tally.Count>()
+  for index in 0..stripe_count { counts.append(Lot.wait_counts(index)) }
+  counts.sort_by(each => (-each.waits, each.address))
+  counts.first_items(count).map(each => {
+    group = Lot.group_of(0, each.address)
+    Contention {
+      kind: group.kind,
+      name: group.name,
+      index: each.address - group.first,
+      waits: each.waits,
+      missed_waits: each.missed_waits,
+      time_queued: each.time_queued,
+    }
+  })
+}
+
+// Forgets the waits so far, so that the next report is of a new period.
+pub fn reset_contention() uses Lot {
+  for index in 0..stripe_count { Lot.reset_wait_counts(index) }
+}
+
+// Counts the threads that are in the table of wait queues.
+pub fn sleeper_count() -> Int uses Lot {
+  var count = 0
+  for index in 0..stripe_count { count += Lot.sleeper_count(index) }
+  count
+}

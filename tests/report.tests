@@ -1,0 +1,75 @@
+import parking { Condition, Events, Mutex, Mutexes }
+import sim
+import tasks
+import ./helpers { pause }
+
+with parking.Lot = parking.new_lot()
+
+fn wait_in_vain(mutex: Mutex, times: Int) {
+  _guard = mutex.lock()
+  for _ in 0..times { expect mutex.lock(1ms) fails :timed_out }
+}
+
+fn report(count: Size) -> List<Text> { parking.hottest(count).map(each => "{each}") }
+
+test "a report names the busiest objects of every kind, busiest first" {
+  sim.set_max_delay(0ms)
+  accounts = Mutexes.new("accounts", 1000)
+  _ = Mutexes.new("none", 0)
+  pages = Events.new("pages", 10)
+  changed = Condition.new("changed")
+  wait_in_vain(accounts.at(999), 3)
+  wait_in_vain(accounts.at(0), 4)
+  for _ in 0..2 { expect pages.at(0).wait(1s) fails :timed_out }
+  expect changed.wait(accounts.at(5).lock(), 1s) fails :timed_out
+  expect report(9) == [
+    "mutex accounts[0]: 4 waits, 4ms queued",
+    "mutex accounts[999]: 3 waits, 3ms queued",
+    "event pages[0]: 2 waits",
+    "condition changed[0]: 1 wait",
+  ]
+
+  expect report(1) == report(9)[..1]
+  parking.reset_contention()
+  expect report(9).is_empty()
+}
+
+test "a lock that nobody had to wait for isn't reported" {
+  mutex = Mutex.new("quiet")
+  changed = Condition.new("changed")
+  _ = tasks.all(
+    () => changed.wait(mutex.lock()).unlock(),
+    () => {
+      pause(1s)
+      expect changed.notify_one()
+    },
+  )
+
+  _guard = mutex.lock()
+  expect mutex.try_lock() is none
+  expect report(9) == ["condition changed[0]: 1 wait"]
+}
+
+test "a wait is reported while it's still going on" {
+  mutex = Mutex.new("stuck")
+  guard = mutex.lock()
+  tasks.each_index(4, n => {
+    if n > 0 { return expect_timeout(mutex) }
+    pause(1s)
+    expect report(9) == ["mutex stuck[0]: 3 waits"] and parking.sleeper_count() == 3
+  })
+
+  guard.unlock()
+  expect parking.sleeper_count() == 0
+}
+
+fn expect_timeout(mutex: Mutex) { expect mutex.lock(1h) fails :timed_out }
+
+test "a hot object stands out among more objects than have counts" {
+  sim.set_max_delay(0ms)
+  mutexes = Mutexes.new("cells", 3000)
+  for index in 0..3000 { wait_in_vain(mutexes.at(index), 1) }
+  wait_in_vain(mutexes.at(7), 5)
+  expect report(1) == ["mutex cells[7]: at least 5 waits, 5ms queued"]
+  expect parking.hottest(3000).size == 127 * 16
+}
