@@ -26,3 +26,10 @@ test "a broadcast wakes nobody until the mutex is free, and then one sleeper at 
 
   expect Lot.poll.calls.size == 40
 }
+
+test "a million mutexes take a byte each" {
+  bytes = sim.bytes_allocated(() => { _ = Mutexes.new("many", 1_000_000) })
+
+  // The test runner allocates a little to follow each call of the lot.
+  expect 1_000_000 <= bytes <= 1_100_000
+}
