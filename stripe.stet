@@ -35,6 +35,12 @@ pub port type Stripe {
   // Only the lot's first stripe has these, in the order of their addresses.
   groups: List<Group> = [],
 }
+  // An event that has been set stays set.
+  claim every method except [byte] {
+    @bytes.size >= old @bytes.size and every at, byte in old @bytes {
+      if (byte & has_happened) != 0 { (@bytes[at] & has_happened) != 0 }
+    }
+  }
 
 pub type Kind = mutex | condition | event
 internal data Group { kind: Kind, name: Text, first: Size, size: Size }
@@ -96,6 +102,12 @@ internal fn Stripe.make_room(edit self, address: Int) {
 }
 
 internal fn Stripe.try_lock(edit self, mutex: Int, lot: Notify) -> Bool uses Clock, tasks {
+  // A newcomer never gets a lock that's held, and always gets one that nobody has or wants.
+  claim if result { not (old self).has(mutex, locked) and @has(mutex, locked) }
+  claim if not (old self).has(mutex, locked) and not (old self).has(mutex, has_lock_queue) {
+    result
+  }
+
   @check_lot(lot)
 
   // A sleeper may have run out of patience since the unlock that roused it.
@@ -221,6 +233,8 @@ internal fn Stripe.listen_unless_set(edit self, event: Int, lot: Notify) -> Seat
 
 // Returns false if the event was set already.
 internal fn Stripe.set(edit self, event: Int, lot: Notify) -> Bool uses tasks {
+  claim result == not (old self).has(event, has_happened) and @has(event, has_happened)
+
   if @is_set(event, lot) { return false }
   @byte(event) |= has_happened
   while @sleepers.first(listeners_of(event)) is some(slot) {
@@ -263,6 +277,8 @@ fn Stripe.give_up(edit self, slot: Size) {
 }
 
 fn Stripe.release(edit self, mutex: Int) {
+  require @has(mutex, locked)
+
   @byte(mutex) &= ~locked
   @offer_lock(mutex)
 }
@@ -285,6 +301,9 @@ fn Stripe.rouse(edit self, slot: Size) {
 }
 
 fn Stripe.grant_lock(edit self, slot: Size) {
+  // A sleeper is never given a lock that's held.
+  require not @has(@sleepers.at(slot).address, locked)
+
   @leave_lock_queue(slot)
   @sleepers.at(slot).state = :granted
   @byte(@sleepers.at(slot).address) |= locked
