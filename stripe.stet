@@ -233,7 +233,8 @@ internal fn Stripe.listen_unless_set(edit self, event: Int, lot: Notify) -> Seat
 
 // Returns false if the event was set already.
 internal fn Stripe.set(edit self, event: Int, lot: Notify) -> Bool uses tasks {
-  claim result == not (old self).has(event, has_happened) and @has(event, has_happened)
+  claim result != (old self).has(event, has_happened)
+  claim @has(event, has_happened)
 
   if @is_set(event, lot) { return false }
   @byte(event) |= has_happened

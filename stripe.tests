@@ -211,3 +211,14 @@ test "a cleanup that runs again leaves the slot's next sleeper alone" {
   stripe.abandon(0, first.slot, first.bell)
   expect second.slot == first.slot and stripe.sleepers.first(0) == second.slot
 }
+
+test "an event's waiter that's stopped leaves the initializer's lock alone" {
+  var stripe = new(Notify.new(), 1ms)
+  stripe.make_room(0)
+  lot = stripe.lot
+  expect stripe.try_lock(0, lot)
+  seat = try stripe.listen_unless_set(0, lot)
+  if each(false, true) { expect stripe.set(0, lot) }
+  stripe.abandon(0, seat.slot, seat.bell)
+  expect stripe.sleepers.size() == 0 and not stripe.try_lock(0, lot)
+}
