@@ -12,5 +12,23 @@
 3. Once the oldest waiter passes the patience limit, the next unlock hands the lock directly to it, and no newcomer gets in first.
 4. A broadcast doesn't wake everyone at once. Its sleepers move onto the mutex's queue, and are woken one at a time.
 5. An event happens once: it's never unset, and its initializer never succeeds twice.
-6. An object costs one byte. All other memory grows with the waiting threads, and not with the objects or the number of past waits.
+6. An object costs one byte, besides its group's name. All other memory grows with the waiting threads, and not with the objects or the number of past waits.
 7. A contention report never blames an object for waits that didn't happen.
+
+## Other rules
+- A sleeper has passed the patience limit once it has waited exactly that long.
+- Sleepers get a lock in the order that they joined its queue. Only newcomers slip ahead.
+- A condition's waiter joins the mutex's queue when it's notified, and its patience counts from then.
+- A lock that's handed over just as a wait times out or is canceled is kept, and the call succeeds. A canceled task can also take a lock that needs no wait.
+- Mutexes aren't reentrant, so a thread that locks one twice waits for itself.
+- A panic releases its task's locks, and doesn't mark them as poisoned.
+- A condition's timeout is only for the notification. A waiter that's notified in time waits for the mutex for as long as that takes.
+- `notify_one` picks the oldest waiter. If that one is canceled or stopped before it has the lock again, the next gets the notification, even if it began to wait later.
+- A notification with no waiter isn't kept.
+- A condition takes one mutex at a time. A wait with another mutex panics until all the earlier waits have returned.
+- If an initializer fails or panics, the event isn't set, and the next caller runs its own.
+- `set` doesn't interrupt a running initializer, and the `run_once` calls that are queued behind it still wait for it to end or for their timeouts.
+- Waits for conditions and events count in a report too. A failed `try_lock` doesn't.
+- An object is sure to have a count if it has over a sixteenth of its stripe's waits. A report is ranked by the waits that are certain, and ties go to the object that was made first.
+- A stripe gives back the memory for a crowd of sleepers when its last sleeper leaves.
+- An index outside its group, or a negative patience, panics.
