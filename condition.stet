@@ -58,11 +58,12 @@ pub fn Condition.wait(self, take guard: Guard, timeout: Duration = forever) -> G
   _bond = Bond { condition: @address }
   ticket = Ticket { seat: Lot.unlock_and_listen(mutex.address, mutex.lot, @address) }
   guard.cancel_cleanup()
-  if not ticket.sleep(timeout) and Lot.stop_listening(mutex.address, ticket.seat.slot) {
-    _ = ticket.sleep(forever)
+  var is_over = ticket.sleep(timeout)
+  if not is_over and Lot.stop_listening(mutex.address, ticket.seat.slot) {
+    is_over = Lot.resume(mutex.address, ticket.seat.slot) is none or ticket.sleep(forever)
   }
 
-  ticket.redeem()
+  ticket.redeem(is_over)
   mutex.guard()
 }
 

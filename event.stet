@@ -30,8 +30,8 @@ pub fn Event.set(self) -> ignorable Bool uses Lot { Lot.set(@address, @lot) }
 // Sleeps until the event is set.
 pub fn Event.wait(self, timeout: Duration = forever) fails Interrupted uses Lot, tasks {
   ticket = Ticket { seat: Lot.listen_unless_set(@address, @lot) else return }
-  _ = ticket.sleep(timeout)
-  ticket.redeem()
+  is_over = ticket.sleep(timeout)
+  ticket.redeem(is_over)
 }
 
 // Unless the event is set, calls `initialize` and then sets it. Returns whether this call did so.

@@ -33,8 +33,8 @@ pub fn Mutex.new(name: Str) -> Mutex uses Lot { Mutexes.new(name, 1).at(0) }
 pub fn Mutex.lock(self, timeout: Duration = forever) -> Guard fails Interrupted uses Lot, tasks {
   if Lot.lock_or_queue(@address, @lot) is some(seat) {
     ticket = Ticket { seat }
-    _ = ticket.sleep(timeout)
-    ticket.redeem()
+    is_over = ticket.sleep(timeout)
+    ticket.redeem(is_over)
   }
 
   @guard()

@@ -52,15 +52,25 @@ fn reserve(kind: Kind, name: Str, size: Size) -> Span {
 // Gives up its seat if a panic or a limit stops its owner in the middle of a wait.
 unique type Ticket { seat: Seat } cleanup Lot.abandon(seat.address, seat.slot, seat.bell)
 
-// Returns true once the wait is over, or false if the time runs out or the task is canceled.
+// Returns true once the wait is over and the seat is gone, or false if the time runs out or the
+// task is canceled. Nothing may wait between the last call of the lot and this, or a wakeup could
+// be missed.
 fn Ticket.sleep(self, timeout: Duration) -> Bool {
-  @seat.bell.wait_until(timeout, () => Lot.poll(@seat.address, @seat.slot))
+  Seat { address, slot, bell } = @seat
+  var time_left = timeout
+  loop {
+    end = bell.wait(time_left)
+    if end is :canceled | :malformed { return false }
+    waited = Lot.resume(address, slot) else return true
+    if end is :timed_out { return false }
+    if timeout != forever { time_left = timeout - waited }
+  }
 }
 
 // Ends the wait, and fails unless it got what it was for. If that's a lock, the caller has to build
 // its Guard before it waits or calls the lot again, since those are where a thread can be stopped.
-fn Ticket.redeem(take self) fails Interrupted {
-  has_succeeded = Lot.leave(@seat.address, @seat.slot)
+fn Ticket.redeem(take self, is_over: Bool) fails Interrupted {
+  has_succeeded = is_over or Lot.leave(@seat.address, @seat.slot)
   @cancel_cleanup()
   if not has_succeeded {
     fail if tasks.is_canceled() { Interrupted.canceled } else { :timed_out }

@@ -2,7 +2,7 @@ import sim
 
 with Lot = new_lot(each(0s, forever))
 
-// A sleeper polls once as it lies down, and once each time that it's woken.
+// A sleeper resumes once each time that it's woken.
 test "a broadcast wakes nobody until the mutex is free, and then one sleeper at a time" {
   sim.set_max_delay(0ms)
   mutex = Mutex.new("mutex")
@@ -18,13 +18,13 @@ test "a broadcast wakes nobody until the mutex is free, and then one sleeper at 
     guard = mutex.lock()
     expect condition.notify_all() == 20
     _ = tasks.sleep(1s)
-    expect Lot.poll.calls.size == 20
+    expect Lot.resume.calls.size == 0
     guard.unlock()
     _ = tasks.sleep(500ms)
-    expect Lot.poll.calls.size == 21
+    expect Lot.resume.calls.size == 1
   })
 
-  expect Lot.poll.calls.size == 40
+  expect Lot.resume.calls.size == 20
 }
 
 test "a million mutexes take a byte each" {

@@ -130,13 +130,17 @@ internal fn Stripe.lock_or_queue(edit self, mutex: Int, lot: Notify) -> Seat? us
   seat
 }
 
-// Returns true if a sleeper's wait is over. Otherwise it will be woken when it should look again.
-internal fn Stripe.poll(edit self, address: Int, slot: Size) -> Bool uses Clock {
+// If a sleeper's wait is over, frees its seat and returns none. Otherwise returns how long it has
+// been in its queue, and it will be woken when it should look again.
+internal fn Stripe.resume(edit self, address: Int, slot: Size) -> Duration? uses Clock {
   if @sleepers.at(slot).state is :roused {
     if @has(address, locked) { @sleepers.at(slot).state = :asleep } else { @grant_lock(slot) }
   }
 
-  @sleepers.at(slot).state is :granted | :dismissed
+  sleeper = @sleepers.at(slot)
+  if sleeper.state is not :granted | :dismissed { return Clock.monotonic() - sleeper.since }
+  @sleepers.remove(slot)
+  none
 }
 
 // Ends a wait, and returns whether the sleeper got what it waited for. This is the last word, since

@@ -16,7 +16,7 @@ type Step =
   | listen(Which)
   | notify_one(Which)
   | notify_all(Which)
-  | poll(u8)
+  | resume(u8)
   | stop_listening(u8)
   | leave(u8)
   | abandon(u8)
@@ -112,13 +112,20 @@ fn agree_on(step: Step, edit stripe: Stripe, edit model: Model) -> Bool {
       while model.notify(which, false) { count += 1 }
       return stripe.notify_all(0, condition_address(which)) == count
     }
-    :poll(pick) => if model.pick(pick) is some(at) {
+    :resume(pick) => if model.pick(pick) is some(at) {
       Thread { seat, which, .. } = model.threads[at]
       if model.holders(which) == 0 and model.oldest(which, :wants_lock) == at {
         model.threads[at].stage = :has_lock
       }
 
-      return stripe.poll(seat.address, seat.slot) == (model.threads[at].stage == :has_lock)
+      has_lock = model.threads[at].stage == :has_lock
+      waited = if has_lock { none } else { (model.now - model.threads[at].since) * 1ms }
+      if has_lock {
+        _ = model.threads.remove(at)
+        model.is_held[which] = true
+      }
+
+      return stripe.resume(seat.address, seat.slot) == waited
     }
     :stop_listening(pick) => if model.pick(pick) is some(at) {
       edit thread = model.threads[at]
@@ -192,7 +199,7 @@ test "a stripe agrees with the model over a long run" (patience: Millis, seed: u
       5 | 6 => :listen(which)
       7 => :notify_one(which)
       8 => if pick < 64 { :notify_all(which) } else { :stop_listening(pick) }
-      9..=11 => :poll(pick)
+      9..=11 => :resume(pick)
       12 | 13 => :leave(pick)
       14 => :abandon(pick)
       else => :pass(rng.below(3))

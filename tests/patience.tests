@@ -74,3 +74,21 @@ test "a thread that keeps retaking the lock can't starve a sleeper, or send it t
   // The unlocks at 4 ms and 8 ms are too early for a handoff, and the one at 12 ms isn't.
   expect Journal.text() == "0, 0, 0, 1, 2, 0, 0"
 }
+
+test "a sleeper that's woken and beaten to the lock still gives up on time"
+    with parking.Lot = parking.new_lot(forever) {
+  sim.set_max_delay(0ms)
+  mutex = Mutex.new("mutex")
+  _ = tasks.all(
+    () => for _ in 0..10 {
+      _guard = mutex.lock()
+      pause(3ms)
+    },
+    () => {
+      pause(1ms)
+      start = Clock.monotonic()
+      expect mutex.lock(10ms) fails :timed_out
+      expect Clock.monotonic() - start == 10ms
+    },
+  )
+}
