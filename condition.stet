@@ -35,8 +35,13 @@ pub fn Condition.wait_until<E>(
   timeout: Duration = forever,
   is_ready: fn() -> Bool fails E,
 ) -> Guard fails Interrupted | E uses Clock, Lot, tasks {
-  start = Clock.monotonic()
   var held = take guard
+  if timeout == forever {
+    while not is_ready() { held = @wait(held) }
+    return held
+  }
+
+  start = Clock.monotonic()
   while not is_ready() { held = @wait(held, timeout - (Clock.monotonic() - start)) }
   held
 }

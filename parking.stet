@@ -5,9 +5,12 @@ pub module
 
 part mutex, condition, event, report
 
-import tasks { Notify }
+import tasks { Notify, WaitEnd }
 import ./stripe { Seat, Span, Stripe, stripe_count }
 import ./tally
+
+// On a thread that has nothing else to run, these take about 50 µs.
+const yields_per_watch = 500
 
 // Holds the state of every object. Provide it once, around the call that starts the threads:
 //
@@ -56,14 +59,31 @@ unique type Ticket { seat: Seat } cleanup Lot.abandon(seat.address, seat.slot, s
 // task is canceled. Nothing may wait between the last call of the lot and this, or a wakeup could
 // be missed.
 fn Ticket.sleep(self, timeout: Duration) -> Bool {
-  Seat { address, slot, bell } = @seat
-  var time_left = timeout
+  Seat { address, slot, bell, .. } = @seat
+  var time_left = timeout, is_lookout = @seat.is_lookout
   loop {
-    end = bell.wait(time_left)
+    end = if is_lookout { keep_watch(bell, time_left) } else { bell.wait(time_left) }
     if end is :canceled | :malformed { return false }
-    waited = Lot.resume(address, slot) else return true
-    if end is :timed_out { return false }
-    if timeout != forever { time_left = timeout - waited }
+    pending = Lot.resume(address, slot) else return true
+    if timeout != forever { time_left = timeout - pending.waited }
+    if end is :timed_out or time_left <= 0s { return false }
+    is_lookout = pending.is_lookout
+  }
+}
+
+// Waits as `bell.wait` does, but keeps the thread awake, and says `:woke` after a short while even
+// if the bell hasn't rung.
+fn keep_watch(bell: Notify, timeout: Duration) -> WaitEnd {
+  tasks.cancel_on_wake(bell, () => {
+    if timeout == forever { yield_awhile() } else { tasks.limit_waits(timeout, yield_awhile) }
+  })
+
+  if tasks.is_canceled() { :canceled } else { :woke }
+}
+
+fn yield_awhile() {
+  for _ in 0..yields_per_watch {
+    if tasks.sleep(0s) is not :woke { return }
   }
 }
 

@@ -33,3 +33,68 @@ test "a million mutexes take a byte each" {
   // The test runner allocates a little to follow each call of the lot.
   expect 1_000_000 <= bytes <= 1_100_000
 }
+
+// Returns the guard of a mutex that has just gone from another unit of work to this one, as it
+// would between real threads. Simulated threads are all one unit, so they never have lookouts.
+fn lock_after_crossing(mutex: Mutex) -> Guard {
+  (guard, _) = tasks.all(
+    () => {
+      _ = tasks.sleep(1ms)
+      mutex.lock()
+    },
+    () => tasks.isolated(() => {
+      _guard = mutex.lock()
+      _ = tasks.sleep(2ms)
+    }),
+  )
+
+  guard
+}
+
+fn was_lookout() -> Bool {
+  Lot.lock_or_queue.calls.last()?.result is some(some(seat)) and seat.is_lookout
+}
+
+test "a lookout gives up at its timeout or its deadline, even on a busy thread" {
+  sim.set_max_delay(0ms)
+  mutex = Mutex.new("mutex")
+  _guard = lock_after_crossing(mutex)
+  is_busy = each(false, true)
+  is_deadline = each(false, true)
+  start = Clock.monotonic()
+  tasks.cancel_when(
+    () => if is_deadline {
+      expect tasks.limit_waits(5ms, () => mutex.lock()) fails :canceled
+    } else {
+      expect mutex.lock(5ms) fails :timed_out
+    },
+    () => while is_busy and tasks.sleep(0s) is :woke or tasks.sleep(1h) is :woke {
+      sim.block_core(1ms)
+    },
+  )
+
+  expect was_lookout() and sleeper_count() == 0
+  expect 5ms <= Clock.monotonic() - start <= if is_busy { 7ms } else { 5ms }
+}
+
+test "a lookout gets the lock as soon as it's free, during its watch or after it" {
+  sim.set_max_delay(0ms)
+  mutex = Mutex.new("mutex")
+  ready = Notify.new()
+  yields = each(0, 1, 499, 500, 501, 1100)
+  _ = tasks.all(
+    () => {
+      guard = lock_after_crossing(mutex)
+      ready.wake_all()
+      for _ in 0..=yields { _ = tasks.sleep(0s) }
+      expect was_lookout()
+      guard.unlock()
+      for _ in 0..2 { _ = tasks.sleep(0s) }
+      expect sleeper_count() == 0
+    },
+    () => {
+      _ = ready.wait()
+      mutex.lock().unlock()
+    },
+  )
+}

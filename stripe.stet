@@ -8,7 +8,8 @@
 // A port's type has to be in a pub module, but programs have no need to import this one.
 pub module
 
-import tasks { Notify }
+import tasks { Notify, UnitId }
+import ./lookouts { Lookouts }
 import ./queues { Queues }
 import ./tally { Count, Tally }
 
@@ -32,6 +33,7 @@ pub port type Stripe {
   // Has an entry for each of this stripe's conditions that a thread is waiting on.
   bindings: Map<Int, Binding> = Map(),
   tally: Tally = Tally.new(),
+  lookouts: Lookouts = Lookouts.new(),
   // Only the lot's first stripe has these, in the order of their addresses.
   groups: List<Group> = [],
 }
@@ -53,6 +55,8 @@ internal data Span { lot: Notify, first: Size, size: Size }
 type Sleeper {
   address: Int,
   bell: Notify,
+  unit: UnitId,
+  is_lookout: Bool,
   state: State,
   since: MonotonicTime,
   // The condition whose `notify_one` chose this sleeper. If it gives up, another has to be chosen.
@@ -76,7 +80,10 @@ type State =
 type Binding { mutex: Int, waiters: Size }
 
 // How a thread finds its Sleeper, and what it sleeps on.
-internal data Seat { address: Int, slot: Size, bell: Notify }
+internal data Seat { address: Int, slot: Size, bell: Notify, is_lookout: Bool }
+
+// What a sleeper learns when it looks and its wait isn't over. `waited` is its time in its queue.
+internal data Pending { waited: Duration, is_lookout: Bool }
 
 internal fn new(lot: Notify, patience: Duration) -> Stripe { Stripe { lot, patience } }
 
@@ -130,17 +137,23 @@ internal fn Stripe.lock_or_queue(edit self, mutex: Int, lot: Notify) -> Seat? us
   seat
 }
 
-// If a sleeper's wait is over, frees its seat and returns none. Otherwise returns how long it has
-// been in its queue, and it will be woken when it should look again.
-internal fn Stripe.resume(edit self, address: Int, slot: Size) -> Duration? uses Clock {
+// If a sleeper's wait is over, frees its seat and returns none. Otherwise it will be woken when it
+// should look again.
+internal fn Stripe.resume(edit self, address: Int, slot: Size) -> Pending? uses Clock {
   if @sleepers.at(slot).state is :roused {
     if @has(address, locked) { @sleepers.at(slot).state = :asleep } else { @grant_lock(slot) }
   }
 
-  sleeper = @sleepers.at(slot)
-  if sleeper.state is not :granted | :dismissed { return Clock.monotonic() - sleeper.since }
-  @sleepers.remove(slot)
-  none
+  if @sleepers.at(slot).state is :granted | :dismissed {
+    @remove_sleeper(slot)
+    return none
+  }
+
+  now = Clock.monotonic()
+  edit sleeper = @sleepers.at(slot)
+  if sleeper.is_lookout { @lookouts.relieve(sleeper.unit) }
+  sleeper.is_lookout = @lookouts.post(sleeper.unit, address, now)
+  Pending { waited: now - sleeper.since, is_lookout: sleeper.is_lookout }
 }
 
 // Ends a wait, and returns whether the sleeper got what it waited for. This is the last word, since
@@ -148,7 +161,7 @@ internal fn Stripe.resume(edit self, address: Int, slot: Size) -> Duration? uses
 internal fn Stripe.leave(edit self, _address: Int, slot: Size) -> Bool uses Clock, tasks {
   has_succeeded = @sleepers.at(slot).state is :granted | :dismissed
   if not has_succeeded { @give_up(slot) }
-  @sleepers.remove(slot)
+  @remove_sleeper(slot)
   has_succeeded
 }
 
@@ -157,7 +170,7 @@ internal fn Stripe.abandon(edit self, _address: Int, slot: Size, bell: Notify) u
   // A cleanup can run twice, and by then the slot may be someone else's.
   if @sleepers.get(slot)?.bell != bell { return }
   @give_up(slot)
-  @sleepers.remove(slot)
+  @remove_sleeper(slot)
 }
 
 // Counts one more waiter on a condition, or returns false if its waiters have another mutex.
@@ -294,15 +307,12 @@ fn Stripe.release(edit self, mutex: Int) {
 fn Stripe.offer_lock(edit self, mutex: Int) {
   if @has(mutex, locked) or not @has(mutex, has_lock_queue) { return }
   slot = @sleepers.first(mutex) else panic("has_lock_queue is cleared with the last sleeper")
-  @rouse(slot)
-  if Clock.monotonic() - @sleepers.at(slot).since >= @patience { @grant_lock(slot) }
-}
-
-fn Stripe.rouse(edit self, slot: Size) {
-  edit sleeper = @sleepers.at(slot)
-  if sleeper.state is :roused { return }
-  sleeper.state = :roused
-  sleeper.bell.wake_all()
+  now = Clock.monotonic()
+  Sleeper { bell, unit, state, since, .. } = @sleepers.at(slot)
+  if now - since >= @patience { @grant_lock(slot) } else { @sleepers.at(slot).state = :roused }
+  if state is :roused { return }
+  @lookouts.note_wakeup(mutex, now, unit != tasks.current_unit())
+  bell.wake_all()
 }
 
 fn Stripe.grant_lock(edit self, slot: Size) {
@@ -316,8 +326,17 @@ fn Stripe.grant_lock(edit self, slot: Size) {
 
 fn Stripe.add_sleeper(edit self, address: Int) -> Seat {
   bell = Notify.new()
-  slot = @sleepers.add(Sleeper { address, bell, state: :listening, since: Clock.monotonic() })
-  Seat { address, slot, bell }
+  unit = tasks.current_unit()
+  since = Clock.monotonic()
+  is_lookout = @lookouts.post(unit, address, since)
+  slot = @sleepers.add(Sleeper { address, bell, unit, is_lookout, state: :listening, since })
+  Seat { address, slot, bell, is_lookout }
+}
+
+fn Stripe.remove_sleeper(edit self, slot: Size) {
+  sleeper = @sleepers.at(slot)
+  if sleeper.is_lookout { @lookouts.relieve(sleeper.unit) }
+  @sleepers.remove(slot)
 }
 
 fn Stripe.join_lock_queue(edit self, slot: Size) {

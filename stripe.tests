@@ -125,7 +125,7 @@ fn agree_on(step: Step, edit stripe: Stripe, edit model: Model) -> Bool {
         model.is_held[which] = true
       }
 
-      return stripe.resume(seat.address, seat.slot) == waited
+      return stripe.resume(seat.address, seat.slot)?.waited == waited
     }
     :stop_listening(pick) => if model.pick(pick) is some(at) {
       edit thread = model.threads[at]
