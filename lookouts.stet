@@ -13,6 +13,10 @@ const busy_time = 50us
 // and one was woken by another thread this recently.
 const shared_time = 10ms
 
+// If a lock goes quiet during a watch, the lookouts may have been keeping its holder off the
+// processor, as happens with more threads than cores. So none is posted for this long afterward.
+const rest_time = 1ms
+
 // A package can't tell threads apart, only units of work. Each core of `cores.each` is one, but so
 // is each request to a server, and this keeps a crowd of those from all yielding at once.
 const capacity = 8
@@ -22,6 +26,7 @@ internal type Lookouts {
   // The latest wakeup, and the latest that one unit of work sent to another.
   wakeup: Wakeup? = none,
   crossing: Wakeup? = none,
+  last_stall: MonotonicTime? = none,
 } where units.size <= capacity
 
 type Wakeup { mutex: Int, time: MonotonicTime }
@@ -37,9 +42,16 @@ internal fn Lookouts.note_wakeup(edit self, mutex: Int, time: MonotonicTime, is_
 internal fn Lookouts.post(edit self, unit: UnitId, mutex: Int, now: MonotonicTime) -> Bool {
   if not is_recent(@wakeup, mutex, now, busy_time) { return false }
   if not is_recent(@crossing, mutex, now, shared_time) { return false }
+  if @last_stall is some(time) and now - time < rest_time { return false }
   if @units.size == capacity or @units.has(unit) { return false }
   @units.push(unit)
   true
+}
+
+// Relieves a lookout whose wait isn't over at the end of its watch.
+internal fn Lookouts.end_watch(edit self, unit: UnitId, mutex: Int, now: MonotonicTime) {
+  @relieve(unit)
+  if not is_recent(@wakeup, mutex, now, busy_time) { @last_stall = now }
 }
 
 internal fn Lookouts.relieve(edit self, unit: UnitId) {

@@ -30,3 +30,18 @@ test "a unit has one lookout at a time, and a crowd of units has only a few" {
   lookouts.relieve(units[0])
   expect lookouts.post(units[99], 7, now)
 }
+
+test "lookouts rest for a while after a lock has gone quiet during a watch" {
+  unit = new_unit()
+  start = Clock.monotonic()
+  var lookouts = Lookouts.new()
+  lookouts.note_wakeup(7, start, is_crossing: true)
+  expect lookouts.post(unit, 7, start)
+  lookouts.end_watch(unit, 7, start + 10us)
+  expect lookouts.post(unit, 7, start + 10us)
+  lookouts.end_watch(unit, 7, start + 100us)
+  lookouts.note_wakeup(7, start + 200us, is_crossing: true)
+  expect not lookouts.post(unit, 7, start + 200us)
+  lookouts.note_wakeup(7, start + 2ms, is_crossing: true)
+  expect lookouts.post(unit, 7, start + 2ms)
+}

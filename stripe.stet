@@ -151,7 +151,7 @@ internal fn Stripe.resume(edit self, address: Int, slot: Size) -> Pending? uses 
 
   now = Clock.monotonic()
   edit sleeper = @sleepers.at(slot)
-  if sleeper.is_lookout { @lookouts.relieve(sleeper.unit) }
+  if sleeper.is_lookout { @lookouts.end_watch(sleeper.unit, address, now) }
   sleeper.is_lookout = @lookouts.post(sleeper.unit, address, now)
   Pending { waited: now - sleeper.since, is_lookout: sleeper.is_lookout }
 }
