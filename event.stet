@@ -29,9 +29,7 @@ pub fn Event.set(self) -> ignorable Bool uses Lot { Lot.set(@address, @lot) }
 
 // Sleeps until the event is set.
 pub fn Event.wait(self, timeout: Duration = forever) fails Interrupted uses Lot, tasks {
-  ticket = Ticket { seat: Lot.listen_unless_set(@address, @lot) else return }
-  is_over = ticket.sleep(timeout)
-  ticket.redeem(is_over)
+  if Lot.listen_unless_set(@address, @lot) is some(seat) { wait_at(seat, timeout) }
 }
 
 // Unless the event is set, calls `initialize` and then sets it. Returns whether this call did so.
@@ -45,13 +43,25 @@ pub fn Event.run_once<E>(
   initialize: fn() fails E,
 ) -> ignorable Bool fails Interrupted | E uses Lot, tasks {
   if @is_set() { return false }
-  _guard = Mutex { address: @address, lot: @lot }.lock(timeout) catch e {
-    if @is_set() { return false }
+  guard = if Lot.try_initialize(@address, @lot) {
+    Guard { address: @address, lot: @lot }
+  } else {
+    @wait_for_turn(timeout) else return false
+  }
+
+  initialize()
+  Lot.set_and_unlock(@address, @lot)
+  guard.cancel_cleanup()
+  true
+}
+
+// Returns the lock around the initializer, or none if the event is set by then.
+fn Event.wait_for_turn(self, timeout: Duration) -> Guard? fails Interrupted {
+  if @is_set() { return none }
+  guard = Mutex { address: @address, lot: @lot }.lock(timeout) catch e {
+    if @is_set() { return none }
     fail e
   }
 
-  if @is_set() { return false }
-  initialize()
-  @set()
-  true
+  if @is_set() { none } else { guard }
 }

@@ -31,12 +31,7 @@ pub fn Mutex.new(name: Str) -> Mutex uses Lot { Mutexes.new(name, 1).at(0) }
 //
 // A thread that locks a mutex which it already holds waits for itself.
 pub fn Mutex.lock(self, timeout: Duration = forever) -> Guard fails Interrupted uses Lot, tasks {
-  if Lot.lock_or_queue(@address, @lot) is some(seat) {
-    ticket = Ticket { seat }
-    is_over = ticket.sleep(timeout)
-    ticket.redeem(is_over)
-  }
-
+  if Lot.lock_or_queue(@address, @lot) is some(seat) { wait_at(seat, timeout) }
   @guard()
 }
 

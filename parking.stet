@@ -5,6 +5,7 @@ pub module
 
 part mutex, condition, event, report
 
+import hint
 import tasks { Notify, WaitEnd }
 import ./stripe { Seat, Span, Stripe, stripe_count }
 import ./tally
@@ -54,6 +55,14 @@ fn reserve(kind: Kind, name: Str, size: Size) -> Span {
 
 // Gives up its seat if a panic or a limit stops its owner in the middle of a wait.
 unique type Ticket { seat: Seat } cleanup Lot.abandon(seat.address, seat.slot, seat.bell)
+
+// Sleeps in a seat that the lot has just given, and ends the wait as `Ticket.redeem` does.
+fn wait_at(seat: Seat, timeout: Duration) fails Interrupted {
+  hint.no_inline()
+  ticket = Ticket { seat }
+  is_over = ticket.sleep(timeout)
+  ticket.redeem(is_over)
+}
 
 // Returns true once the wait is over and the seat is gone, or false if the time runs out or the
 // task is canceled. Nothing may wait between the last call of the lot and this, or a wakeup could

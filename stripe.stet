@@ -8,6 +8,7 @@
 // A port's type has to be in a pub module, but programs have no need to import this one.
 pub module
 
+import hint
 import tasks { Notify, UnitId }
 import ./lookouts { Lookouts }
 import ./queues { Queues }
@@ -22,6 +23,7 @@ const locked: u8 = 1
 const has_lock_queue: u8 = 2
 const is_bound: u8 = 4
 const has_happened: u8 = 8
+const had_listeners: u8 = 16
 
 pub port type Stripe {
   // Tells this stripe's lot from any other. Nobody waits on it.
@@ -245,7 +247,13 @@ internal fn Stripe.listen_unless_set(edit self, event: Int, lot: Notify) -> Seat
   seat = @add_sleeper(event)
   @sleepers.join(seat.slot, listeners_of(event))
   @tally.add_wait(event)
+  @byte(event) |= had_listeners
   seat
+}
+
+// Takes the lock around an event's initializer, if the event isn't set and that needs no wait.
+internal fn Stripe.try_initialize(edit self, event: Int, lot: Notify) -> Bool uses Clock, tasks {
+  not @is_set(event, lot) and @try_lock(event, lot)
 }
 
 // Returns false if the event was set already.
@@ -255,13 +263,23 @@ internal fn Stripe.set(edit self, event: Int, lot: Notify) -> Bool uses tasks {
 
   if @is_set(event, lot) { return false }
   @byte(event) |= has_happened
+  if @has(event, had_listeners) { @dismiss_listeners(event) }
+  true
+}
+
+fn Stripe.dismiss_listeners(edit self, event: Int) {
+  hint.no_inline()
   while @sleepers.first(listeners_of(event)) is some(slot) {
     @sleepers.step_out(slot)
     @sleepers.at(slot).state = :dismissed
     @sleepers.at(slot).bell.wake_all()
   }
+}
 
-  true
+// Ends a turn in which an initializer succeeded.
+internal fn Stripe.set_and_unlock(edit self, event: Int, lot: Notify) uses Clock, tasks {
+  _ = @set(event, lot)
+  @release(event)
 }
 
 internal fn Stripe.wait_counts(self, _stripe: Int) -> List<Count> { @tally.counts }
@@ -304,8 +322,12 @@ fn Stripe.release(edit self, mutex: Int) {
 // If the lock is free, sees that its oldest sleeper is on the way to it. Usually the lock stays
 // free meanwhile, since a running thread can use it many times before a sleeping one has woken. But
 // once the sleeper's patience has run out, the lock is its own at once.
-fn Stripe.offer_lock(edit self, mutex: Int) {
-  if @has(mutex, locked) or not @has(mutex, has_lock_queue) { return }
+inline fn Stripe.offer_lock(edit self, mutex: Int) {
+  if (@byte(mutex) & (locked | has_lock_queue)) == has_lock_queue { @rouse_first(mutex) }
+}
+
+fn Stripe.rouse_first(edit self, mutex: Int) {
+  hint.no_inline()
   slot = @sleepers.first(mutex) else panic("has_lock_queue is cleared with the last sleeper")
   now = Clock.monotonic()
   Sleeper { bell, unit, state, since, .. } = @sleepers.at(slot)
