@@ -4,7 +4,7 @@ part of parking
 pub type Events { span: Span }
 
 // Something that happens once, and that threads can wait for. Copies refer to the same event.
-pub type Event { address: Int, lot: Notify }
+pub type Event { address: Int, lot: Notify, likely_mutex: Int }
 
 // The name is for contention reports.
 pub fn Events.new(name: Str, size: Size) -> Events uses Lot {
@@ -16,13 +16,14 @@ pub fn Events.size(self) -> Size { @span.size }
 pub fn Events.at(self, index: Int) -> Event {
   require 0 <= index < @size()
 
-  Event { address: @span.first + index, lot: @span.lot }
+  address = @span.first + index
+  Event { address, lot: @span.lot, likely_mutex: address + @span.to_mutex }
 }
 
 // Makes a group of one. A group's name takes far more than a byte, so make many events together.
 pub fn Event.new(name: Str) -> Event uses Lot { Events.new(name, 1).at(0) }
 
-pub fn Event.is_set(self) -> Bool uses Lot { Lot.is_set(@address, @lot) }
+pub fn Event.is_set(self) -> Bool uses Lot { Lot.is_set_beside(@address, @lot, @likely_mutex) }
 
 // Sets the event for good, and wakes every thread in `wait`. Only the first call returns true.
 pub fn Event.set(self) -> ignorable Bool uses Lot { Lot.set(@address, @lot) }

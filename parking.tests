@@ -98,3 +98,17 @@ test "a lookout gets the lock as soon as it's free, during its watch or after it
     },
   )
 }
+
+test "a row's mutex and event share a stripe, and the event knows where the mutex is" {
+  _ = Mutex.new("offset")
+  (locks, events) = if each(false, true) {
+    (Mutexes.new("locks", 5000), Events.new("events", 5000))
+  } else {
+    made_first = Events.new("events", 5000)
+    (Mutexes.new("locks", 5000), made_first)
+  }
+
+  row = each(0, 4999)
+  expect events.at(row).likely_mutex == locks.at(row).address
+  expect events.at(row).address % stripe_count == locks.at(row).address % stripe_count
+}

@@ -18,6 +18,12 @@ import ./tally { Count, Tally }
 // a round number apart are spread out too, and under 128 so that each stripe gets its own guard.
 internal const stripe_count = 127
 
+// Groups of one size and of different kinds, made one after another, are usually the columns of one
+// table. So their objects with the same index get the same stripe, and a visit to a row has to
+// fetch only one guard from another core. That can skip 126 addresses, so it isn't done for small
+// groups.
+const min_aligned_size = 4096
+
 // The bits of a state byte. An event uses the first two as well, for a lock around its initializer.
 const locked: u8 = 1
 const has_lock_queue: u8 = 2
@@ -49,8 +55,9 @@ pub port type Stripe {
 pub type Kind = mutex | condition | event
 internal data Group { kind: Kind, name: Text, first: Size, size: Size }
 
-// The addresses of a group of objects.
-internal data Span { lot: Notify, first: Size, size: Size }
+// The addresses of a group of objects. `to_mutex` is a guess at how far it is from each to its
+// row's mutex, which is in the group before or else the one after. It's only used to prefetch.
+internal data Span { lot: Notify, first: Size, size: Size, to_mutex: Int }
 
 // A waiting thread, the object that it's waiting for, and when it joined that object's queue. The
 // clock is only read under the stripe's guard, so a queue's first sleeper is its oldest.
@@ -96,9 +103,16 @@ internal fn Stripe.reserve(
   name: Str,
   size: Size,
 ) -> Span {
-  first: Size = if @groups.last() is some(last) { last.first + last.size } else { 0 }
+  stride = size.round_up(stripe_count)
+  var first: Size = 0, to_mutex = stride
+  if @groups.last() is some(last) {
+    is_same_table = size == last.size and kind != last.kind and size >= min_aligned_size
+    first = last.first + if is_same_table { stride } else { last.size }
+    if is_same_table and last.kind is :mutex { to_mutex = -stride }
+  }
+
   @groups.push(Group { kind, name, first, size })
-  Span { lot: @lot, first, size }
+  Span { lot: @lot, first, size, to_mutex }
 }
 
 internal fn Stripe.group_of(self, _first_stripe: Int, address: Int) -> Group {
@@ -133,10 +147,7 @@ internal fn Stripe.unlock(edit self, mutex: Int, lot: Notify) uses tasks, Clock 
 
 // Takes the lock and returns none, or else gives the caller a seat at the back of the queue.
 internal fn Stripe.lock_or_queue(edit self, mutex: Int, lot: Notify) -> Seat? uses tasks, Clock {
-  if @try_lock(mutex, lot) { return none }
-  seat = @add_sleeper(mutex)
-  @join_lock_queue(seat.slot)
-  seat
+  if @try_lock(mutex, lot) { none } else { @queue_for_lock(mutex) }
 }
 
 // If a sleeper's wait is over, frees its seat and returns none. Otherwise it will be woken when it
@@ -238,6 +249,12 @@ internal fn Stripe.notify_all(edit self, _mutex: Int, condition: Int) -> Size us
 internal fn Stripe.is_set(self, event: Int, lot: Notify) -> Bool {
   @check_lot(lot)
   @has(event, has_happened)
+}
+
+// Tests an event, and meanwhile fetches the byte of the mutex that's likely to be locked next.
+internal fn Stripe.is_set_beside(self, event: Int, lot: Notify, mutex: Int) -> Bool {
+  @bytes.prefetch(mutex / stripe_count)
+  @is_set(event, lot)
 }
 
 // Returns none if the event is set, or else gives the caller a seat until it is.
@@ -344,6 +361,13 @@ fn Stripe.grant_lock(edit self, slot: Size) {
   @leave_lock_queue(slot)
   @sleepers.at(slot).state = :granted
   @byte(@sleepers.at(slot).address) |= locked
+}
+
+fn Stripe.queue_for_lock(edit self, mutex: Int) -> Seat {
+  hint.no_inline()
+  seat = @add_sleeper(mutex)
+  @join_lock_queue(seat.slot)
+  seat
 }
 
 fn Stripe.add_sleeper(edit self, address: Int) -> Seat {

@@ -1,5 +1,5 @@
 import cores
-import parking { Mutex, Mutexes }
+import parking { Events, Mutex, Mutexes }
 import sim
 import tasks
 import ./helpers { Journal, Notes, pause }
@@ -127,4 +127,31 @@ test "a sleeper that's stopped by a panic doesn't hold up the next"
   }))
 
   expect Journal.lines().has("2 in") and mutex.try_lock() is not none
+}
+
+test "the columns of a table don't overlap, in whatever order they're made" {
+  size = each(4095, 4096, 127 * 40)
+  _ = Mutexes.new("offset", each(0, 1, 126))
+  first = Events.new("first", size)
+  second = Mutexes.new("second", size)
+  third = Events.new("third", size)
+  fourth = Mutexes.new("fourth", size)
+  ends = [0, 1, size - 2, size - 1]
+  var guards = List<parking.Guard>()
+  for index in ends {
+    guards.push(try second.at(index).try_lock())
+    guards.push(try fourth.at(index).try_lock())
+  }
+
+  for index in ends {
+    expect first.at(index).run_once(0s, () => {}) and third.at(index).run_once(0s, () => {})
+  }
+
+  for index in ends {
+    expect third.at(index).wait(0s) succeeds
+    expect second.at(index).lock(0s) fails :timed_out
+  }
+
+  expect parking.hottest(9).map(each => "{each.name} {each.index}")
+    == ends.map(index => "second {index}")
 }
