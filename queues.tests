@@ -32,8 +32,9 @@ test "the queues agree with one plain list" (steps: List<Step>) {
       }
       :step_out(pick) => if not model.is_empty() {
         at = Int(pick) % model.size
-        queues.step_out(model[at].slot)
-        model[at].queue = none
+        queue = model[at].queue.take()
+        is_last = queue is not none and model.all(listed => listed.queue != queue)
+        expect queues.step_out(model[at].slot) == is_last
       }
       :remove(pick) => if not model.is_empty() {
         slot = model.remove(Int(pick) % model.size).slot
@@ -47,7 +48,7 @@ test "the queues agree with one plain list" (steps: List<Step>) {
     var drained = copy queues
     for queue in 0..3 {
       expected = model.filter(listed => listed.queue == queue).map(listed => listed.slot)
-      expect queues.has_items(queue) == not expected.is_empty()
+      expect queues.first(queue) == expected.first()
       expect drained.drain(queue) == expected
     }
   }
@@ -62,12 +63,12 @@ test "a steady turnover of items needs no more memory" {
     queues.remove(slot)
   }
 
-  expect queues.nodes.size == 2 and queues.heads.is_empty()
+  expect queues.slots.size == 2 and queues.ends.is_empty()
 }
 
 test "a crowd's memory is given back when the last of it leaves" {
   var queues = Queues<Int>.new()
   for item in 0..1000 { queues.join(queues.add(item), 7) }
   while queues.first(7) is some(slot) { queues.remove(slot) }
-  expect queues.nodes.is_empty() and queues.vacant.is_empty()
+  expect queues.slots.is_empty() and queues.first_vacant is none
 }

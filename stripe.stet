@@ -154,7 +154,11 @@ internal fn Stripe.lock_or_queue(edit self, mutex: Int, lot: Notify) -> Seat? us
 // should look again.
 internal fn Stripe.resume(edit self, address: Int, slot: Size) -> Pending? uses Clock {
   if @sleepers.at(slot).state is :roused {
-    if @has(address, locked) { @sleepers.at(slot).state = :asleep } else { @grant_lock(slot) }
+    if @has(address, locked) {
+      @sleepers.at(slot).state = :asleep
+    } else {
+      @grant_lock(slot, Clock.monotonic())
+    }
   }
 
   if @sleepers.at(slot).state is :granted | :dismissed {
@@ -232,14 +236,15 @@ internal fn Stripe.stop_listening(edit self, _mutex: Int, slot: Size) -> Bool {
 internal fn Stripe.notify_one(edit self, _mutex: Int, condition: Int) -> Bool uses Clock, tasks {
   slot = @sleepers.first(listeners_of(condition)) else return false
   @sleepers.at(slot).chosen_by = condition
-  @requeue(slot)
+  @requeue(slot, Clock.monotonic())
   true
 }
 
 internal fn Stripe.notify_all(edit self, _mutex: Int, condition: Int) -> Size uses Clock, tasks {
+  now = Clock.monotonic()
   var count: Size = 0
   while @sleepers.first(listeners_of(condition)) is some(slot) {
-    @requeue(slot)
+    @requeue(slot, now)
     count += 1
   }
 
@@ -306,9 +311,9 @@ internal fn Stripe.reset_wait_counts(edit self, _stripe: Int) { @tally = Tally.n
 internal fn Stripe.sleeper_count(self, _stripe: Int) -> Int { @sleepers.size() }
 
 // Moves a listener to the back of its mutex's queue. It's woken only when its turn comes.
-fn Stripe.requeue(edit self, slot: Size) {
+fn Stripe.requeue(edit self, slot: Size, now: MonotonicTime) {
   @sleepers.step_out(slot)
-  @sleepers.at(slot).since = Clock.monotonic()
+  @sleepers.at(slot).since = now
   @join_lock_queue(slot)
   @offer_lock(@sleepers.at(slot).address)
 }
@@ -319,7 +324,7 @@ fn Stripe.give_up(edit self, slot: Size) {
   match sleeper.state {
     :listening => @sleepers.step_out(slot)
     :asleep | :roused => {
-      @leave_lock_queue(slot)
+      @leave_lock_queue(slot, Clock.monotonic())
       @offer_lock(sleeper.address)
     }
     :granted => @release(sleeper.address)
@@ -348,17 +353,17 @@ fn Stripe.rouse_first(edit self, mutex: Int) {
   slot = @sleepers.first(mutex) else panic("has_lock_queue is cleared with the last sleeper")
   now = Clock.monotonic()
   Sleeper { bell, unit, state, since, .. } = @sleepers.at(slot)
-  if now - since >= @patience { @grant_lock(slot) } else { @sleepers.at(slot).state = :roused }
+  if now - since >= @patience { @grant_lock(slot, now) } else { @sleepers.at(slot).state = :roused }
   if state is :roused { return }
   @lookouts.note_wakeup(mutex, now, unit != tasks.current_unit())
   bell.wake_all()
 }
 
-fn Stripe.grant_lock(edit self, slot: Size) {
+fn Stripe.grant_lock(edit self, slot: Size, now: MonotonicTime) {
   // A sleeper is never given a lock that's held.
   require not @has(@sleepers.at(slot).address, locked)
 
-  @leave_lock_queue(slot)
+  @leave_lock_queue(slot, now)
   @sleepers.at(slot).state = :granted
   @byte(@sleepers.at(slot).address) |= locked
 }
@@ -395,11 +400,10 @@ fn Stripe.join_lock_queue(edit self, slot: Size) {
   @byte(mutex) |= has_lock_queue
 }
 
-fn Stripe.leave_lock_queue(edit self, slot: Size) {
+fn Stripe.leave_lock_queue(edit self, slot: Size, now: MonotonicTime) {
   mutex = @sleepers.at(slot).address
-  @tally.add_time(mutex, Clock.monotonic() - @sleepers.at(slot).since)
-  @sleepers.step_out(slot)
-  if not @sleepers.has_items(mutex) { @byte(mutex) &= ~has_lock_queue }
+  @tally.add_time(mutex, now - @sleepers.at(slot).since)
+  if @sleepers.step_out(slot) { @byte(mutex) &= ~has_lock_queue }
 }
 
 // In another lot the same address is some other object's, so carrying on could give a lock two
