@@ -23,7 +23,7 @@ pub fn Events.at(self, index: Int) -> Event {
 // Makes a group of one. A group's name takes far more than a byte, so make many events together.
 pub fn Event.new(name: Str) -> Event uses Lot { Events.new(name, 1).at(0) }
 
-pub fn Event.is_set(self) -> Bool uses Lot { Lot.is_set_beside(@address, @lot, @likely_mutex) }
+pub fn Event.is_set(self) -> Bool uses Lot { Lot.is_set(@address, @lot) }
 
 // Sets the event for good, and wakes every thread in `wait`. Only the first call returns true.
 pub fn Event.set(self) -> ignorable Bool uses Lot { Lot.set(@address, @lot) }
@@ -43,7 +43,7 @@ pub fn Event.run_once<E>(
   timeout: Duration = forever,
   initialize: fn() fails E,
 ) -> ignorable Bool fails Interrupted | E uses Lot, tasks {
-  if @is_set() { return false }
+  if Lot.is_set_beside(@address, @lot, @likely_mutex) { return false }
   guard = if Lot.try_initialize(@address, @lot) {
     Guard { address: @address, lot: @lot }
   } else {
