@@ -63,9 +63,12 @@ pub fn Condition.wait(self, take guard: Guard, timeout: Duration = forever) -> G
   _bond = Bond { condition: @address }
   ticket = Ticket { seat: Lot.unlock_and_listen(mutex.address, mutex.lot, @address) }
   guard.cancel_cleanup()
-  var is_over = ticket.sleep(timeout)
+  var is_over = ticket.sleep(timeout, ticket.seat.is_lookout)
   if not is_over and Lot.stop_listening(mutex.address, ticket.seat.slot) {
-    is_over = Lot.resume(mutex.address, ticket.seat.slot) is none or ticket.sleep(forever)
+    is_over = match Lot.resume(mutex.address, ticket.seat.slot) {
+      none => true
+      some(pending) => ticket.sleep(forever, pending.is_lookout)
+    }
   }
 
   ticket.redeem(is_over)

@@ -60,16 +60,16 @@ unique type Ticket { seat: Seat } cleanup Lot.abandon(seat.address, seat.slot, s
 fn wait_at(seat: Seat, timeout: Duration) fails Interrupted {
   hint.no_inline()
   ticket = Ticket { seat }
-  is_over = ticket.sleep(timeout)
+  is_over = ticket.sleep(timeout, seat.is_lookout)
   ticket.redeem(is_over)
 }
 
 // Returns true once the wait is over and the seat is gone, or false if the time runs out or the
 // task is canceled. Nothing may wait between the last call of the lot and this, or a wakeup could
 // be missed.
-fn Ticket.sleep(self, timeout: Duration) -> Bool {
+fn Ticket.sleep(self, timeout: Duration, starts_as_lookout: Bool) -> Bool {
   Seat { address, slot, bell, .. } = @seat
-  var time_left = timeout, is_lookout = @seat.is_lookout
+  var time_left = timeout, is_lookout = starts_as_lookout
   loop {
     end = if is_lookout { keep_watch(bell, time_left) } else { bell.wait(time_left) }
     if end is :canceled | :malformed { return false }

@@ -112,3 +112,21 @@ test "a row's mutex and event share a stripe, and the event knows where the mute
   expect events.at(row).likely_mutex == locks.at(row).address
   expect events.at(row).address % stripe_count == locks.at(row).address % stripe_count
 }
+
+test "a watch doesn't make the caller's work count as cut short" {
+  sim.set_max_delay(0ms)
+  mutex = Mutex.new("mutex")
+  ready = Notify.new()
+  _ = tasks.all(
+    () => {
+      _guard = lock_after_crossing(mutex)
+      ready.wake_all()
+      for _ in 0..5 { _ = tasks.sleep(0s) }
+    },
+    () => {
+      _ = ready.wait()
+      expect tasks.within(1h, () => mutex.lock(each(1s, forever)).unlock()) is :whole(_)
+      expect was_lookout() and not tasks.is_canceled()
+    },
+  )
+}

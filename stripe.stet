@@ -10,7 +10,7 @@ pub module
 
 import hint
 import tasks { Notify, UnitId }
-import ./lookouts { Lookouts }
+import ./lookouts { Lookouts, longest_watch }
 import ./queues { Queues }
 import ./tally { Count, Tally }
 
@@ -169,12 +169,13 @@ internal fn Stripe.resume(edit self, address: Int, slot: Size) -> Pending? uses 
   now = Clock.monotonic()
   edit sleeper = @sleepers.at(slot)
   if sleeper.is_lookout { @lookouts.end_watch(sleeper.unit, address, now) }
-  sleeper.is_lookout = @lookouts.post(sleeper.unit, address, now)
-  Pending { waited: now - sleeper.since, is_lookout: sleeper.is_lookout }
+  waited = now - sleeper.since
+  sleeper.is_lookout = waited < longest_watch and @lookouts.post(sleeper.unit, address, now)
+  Pending { waited, is_lookout: sleeper.is_lookout }
 }
 
 // Ends a wait, and returns whether the sleeper got what it waited for. This is the last word, since
-// that can happen between its last poll and now.
+// that can happen between its last look and now.
 internal fn Stripe.leave(edit self, _address: Int, slot: Size) -> Bool uses Clock, tasks {
   has_succeeded = @sleepers.at(slot).state is :granted | :dismissed
   if not has_succeeded { @give_up(slot) }

@@ -229,3 +229,17 @@ test "an event's waiter that's stopped leaves the initializer's lock alone" {
   stripe.abandon(0, seat.slot, seat.bell)
   expect stripe.sleepers.size() == 0 and not stripe.try_lock(0, lot)
 }
+
+test "a sleeper stops keeping watch in the end, however busy its lock stays" {
+  sim.set_max_delay(0ms)
+  var stripe = new(Notify.new(), forever)
+  stripe.make_room(0)
+  lot = stripe.lot
+  expect stripe.try_lock(0, lot)
+  seat = try stripe.lock_or_queue(0, lot)
+  for is_lookout in [true, false] {
+    stripe.lookouts.note_wakeup(0, Clock.monotonic(), is_crossing: true)
+    expect stripe.resume(0, seat.slot)?.is_lookout == is_lookout
+    _ = tasks.sleep(1ms)
+  }
+}
