@@ -243,3 +243,54 @@ test "a sleeper stops keeping watch in the end, however busy its lock stays" {
     _ = tasks.sleep(1ms)
   }
 }
+
+// A u8 picks one of the waiting threads.
+type EventStep = begin | succeed | give_up_turn | set | listen | look(u8) | leave(u8)
+
+test "an event agrees with two plain flags" (steps: List<EventStep>) {
+  var stripe = new(Notify.new(), 1ms), is_set = false, is_running = false, seats = List<Seat>()
+  stripe.make_room(stripe_count)
+  lot = stripe.lot
+  for step in steps {
+    match step {
+      :begin => {
+        may_begin = not is_set and not is_running
+        expect stripe.try_initialize(0, lot) == may_begin
+        if may_begin { is_running = true }
+      }
+      :succeed => if is_running {
+        stripe.set_and_unlock(0, lot)
+        (is_set, is_running) = (true, false)
+      }
+      :give_up_turn => if is_running {
+        stripe.unlock(0, lot)
+        is_running = false
+      }
+      :set => {
+        expect stripe.set(0, lot) == not is_set
+        is_set = true
+      }
+      :listen => {
+        seat = stripe.listen_unless_set(0, lot)
+        expect (seat is none) == is_set
+        if seat is some(given) { seats.push(given) }
+      }
+      :look(pick) => if not seats.is_empty() {
+        at = Int(pick) % seats.size
+        expect (stripe.resume(0, seats[at].slot) is none) == is_set
+        if is_set { _ = seats.remove(at) }
+      }
+      :leave(pick) => if not seats.is_empty() {
+        expect stripe.leave(0, seats.remove(Int(pick) % seats.size).slot) == is_set
+      }
+    }
+
+    // The guess at a row's mutex may be anywhere.
+    for guess in [-1000, stripe_count, 1 << 40] {
+      expect stripe.is_set_beside(0, lot, guess) == is_set
+    }
+
+    expect stripe.has(0, locked) == is_running and stripe.byte(stripe_count) == 0
+    expect stripe.sleepers.size() == seats.size
+  }
+}
