@@ -19,7 +19,7 @@ const rest_time = 1ms
 
 // A watch counts toward its unit's limit on CPU time, so a sleeper that has been in its queue for
 // this long leaves the job to a later one.
-internal const longest_watch = 1ms
+internal const longest_watch = 5ms
 
 // A package can't tell threads apart, only units of work. Each core of `cores.each` is one, but so
 // is each request to a server, and this keeps a crowd of those from all yielding at once.

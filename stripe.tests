@@ -240,7 +240,7 @@ test "a sleeper stops keeping watch in the end, however busy its lock stays" {
   for is_lookout in [true, false] {
     stripe.lookouts.note_wakeup(0, Clock.monotonic(), is_crossing: true)
     expect stripe.resume(0, seat.slot)?.is_lookout == is_lookout
-    _ = tasks.sleep(1ms)
+    _ = tasks.sleep(5ms)
   }
 }
 
