@@ -147,6 +147,11 @@ internal fn Stripe.unlock(edit self, mutex: Int, lot: Notify) uses tasks, Clock 
 
 // Takes the lock and returns none, or else gives the caller a seat at the back of the queue.
 internal fn Stripe.lock_or_queue(edit self, mutex: Int, lot: Notify) -> Seat? uses tasks, Clock {
+  claim if result is none { not (old self).has(mutex, locked) and @has(mutex, locked) }
+  claim if not (old self).has(mutex, locked) and not (old self).has(mutex, has_lock_queue) {
+    result is none
+  }
+
   if @try_lock(mutex, lot) { none } else { @queue_for_lock(mutex) }
 }
 
@@ -276,6 +281,13 @@ internal fn Stripe.listen_unless_set(edit self, event: Int, lot: Notify) -> Seat
 
 // Takes the lock around an event's initializer, if the event isn't set and that needs no wait.
 internal fn Stripe.try_initialize(edit self, event: Int, lot: Notify) -> Bool uses Clock, tasks {
+  // An initializer never starts at once if the event is set, or if another is running.
+  claim if result {
+    not (old self).has(event, has_happened) and not (old self).has(event, locked)
+  }
+
+  claim if result { @has(event, locked) }
+
   not @is_set(event, lot) and @try_lock(event, lot)
 }
 
