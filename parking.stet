@@ -5,7 +5,6 @@ pub module
 
 part mutex, condition, event, report
 
-import hint
 import tasks { Notify, WaitEnd }
 import ./stripe { Seat, Span, Stripe, stripe_count }
 import ./tally
@@ -58,7 +57,6 @@ unique type Ticket { seat: Seat } cleanup Lot.abandon(seat.address, seat.slot, s
 
 // Sleeps in a seat that the lot has just given, and ends the wait as `Ticket.redeem` does.
 fn wait_at(seat: Seat, timeout: Duration) fails Interrupted {
-  hint.no_inline()
   ticket = Ticket { seat }
   is_over = ticket.sleep(timeout, seat.is_lookout)
   ticket.redeem(is_over)

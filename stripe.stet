@@ -8,7 +8,6 @@
 // A port's type has to be in a pub module, but programs have no need to import this one.
 pub module
 
-import hint
 import tasks { Notify, UnitId }
 import ./lookouts { Lookouts, longest_watch }
 import ./queues { Queues }
@@ -303,7 +302,6 @@ internal fn Stripe.set(edit self, event: Int, lot: Notify) -> Bool uses tasks {
 }
 
 fn Stripe.dismiss_listeners(edit self, event: Int) {
-  hint.no_inline()
   while @sleepers.first(listeners_of(event)) is some(slot) {
     @sleepers.step_out(slot)
     @sleepers.at(slot).state = :dismissed
@@ -362,7 +360,6 @@ inline fn Stripe.offer_lock(edit self, mutex: Int) {
 }
 
 fn Stripe.rouse_first(edit self, mutex: Int) {
-  hint.no_inline()
   slot = @sleepers.first(mutex) else panic("has_lock_queue is cleared with the last sleeper")
   now = Clock.monotonic()
   Sleeper { bell, unit, state, since, .. } = @sleepers.at(slot)
@@ -382,7 +379,6 @@ fn Stripe.grant_lock(edit self, slot: Size, now: MonotonicTime) {
 }
 
 fn Stripe.queue_for_lock(edit self, mutex: Int) -> Seat {
-  hint.no_inline()
   seat = @add_sleeper(mutex)
   @join_lock_queue(seat.slot)
   seat
