@@ -4,6 +4,7 @@
 - **Is a "one-time event" a latch, or an initializer that runs once?** The spec could mean either, so an event is both: it has `set` and `wait`, and `run_once`.
 - **How long is the patience limit?** The spec gives no number. It's 1 ms unless the program chooses another for its lot.
 - **What makes an object "hottest"?** It's taken to be the number of times that someone had to wait for it.
+- **May an object take less than a byte?** The spec says one state byte per object, so each has a whole one. In a trial of the load's visits, packing a row's mutex and event into four bits saved 15 MB and about a third of one thread's time.
 - **Can an object be freed?** The spec doesn't say. A byte stays reserved for as long as its lot lasts. A mutex or a condition that nobody is using is as good as new, so it can serve another object.
 
 ## Rules that must always hold
@@ -12,7 +13,7 @@
 3. Once the oldest waiter passes the patience limit, the next unlock hands the lock directly to it, and no newcomer gets in first.
 4. A broadcast doesn't wake everyone at once. Its sleepers move onto the mutex's queue, and are woken one at a time.
 5. An event happens once: it's never unset, and its initializer never succeeds twice.
-6. An object costs one byte, besides its group's name. All other memory grows with the waiting threads, and not with the objects or the number of past waits.
+6. An object costs one byte, besides its group's name and padding. All other memory grows with the waiting threads, and not with the objects or the number of past waits.
 7. A contention report never blames an object for waits that didn't happen.
 
 ## Other rules
@@ -31,4 +32,6 @@
 - Waits for conditions and events count in a report too. A failed `try_lock` doesn't.
 - An object is sure to have a count if it has over a sixteenth of its stripe's waits. A report is ranked by the waits that are certain, and ties go to the object that was made first.
 - A stripe gives back the memory for a crowd of sleepers when its last sleeper leaves.
+- A group of 4,096 or more may be padded by up to 126 bytes, to line it up with the group before.
+- While a lock is passing quickly between threads, or between requests, a few of its sleepers use processor time, which counts toward their CPU limits. Each stops after about 5 ms in a queue.
 - An index outside its group, or a negative patience, panics.

@@ -48,7 +48,7 @@ fn main() {
 demo/main.stet is a larger one, a bank with a mutex for each of a million accounts. Build it with `stet build demo/main.stet -o tmp/demo`.
 
 ## The calls
-`Mutexes.new(name, size)`, `Conditions.new` and `Events.new` each make a group, and `group.at(index)` gives one of its objects. `Mutex.new(name)` and the like make a group of one. A group costs about 70 bytes, so make objects in bulk.
+`Mutexes.new(name, size)`, `Conditions.new` and `Events.new` each make a group, and `group.at(index)` gives one of its objects. `Mutex.new(name)` and the like make a group of one. A group costs about 70 bytes, so make objects in bulk. If each row of a table has several objects, make their groups one after another and of the same size, which makes a visit to a row faster.
 
 | Call | What it does |
 |-|-|
@@ -68,16 +68,27 @@ Every `timeout` can be left out. A wait that gives up fails with `:timed_out`, o
 ## How it works
 The bytes are spread over 127 stripes. Each stripe has its own guard, and its own part of the table of queues, so a wakeup and a timeout can't overlap (stripe.stet). A sleeper that's woken and beaten to the lock keeps its place and its age. A condition's waiters sleep in their mutex's stripe, which makes a broadcast one step. Each stripe counts waits for its 16 busiest objects, so reports take a fixed amount of memory.
 
+A row's mutex and event share a stripe, and `run_once` fetches both bytes at once. While a lock is passing quickly between threads, one sleeper on each thread yields in a loop, so that the next handoff doesn't have to wake that thread in the kernel (lookouts.stet). That trades idle processor time for speed.
+
 bench/main.stet gave these times on four x86-64 cores. Each is the wall time for a lock and an unlock, divided among all the threads' calls.
 
 | | 1 thread | 4 threads |
 |-|-:|-:|
-| A mutex for each thread | 26 ns | 24 ns |
-| Ten million mutexes, scattered | 34 ns | 46 ns |
-| One mutex for all | 36 ns | 244 ns |
-| One of std's semaphores for all | 126 ns | 3,183 ns |
+| A mutex for each thread | 18 ns | 15 ns |
+| Ten million mutexes, scattered | 23 ns | 37 ns |
+| One mutex for all | 16 ns | 164 ns |
+| One of std's semaphores for all | 67 ns | 745 ns |
 
-A broadcast to 50,000 sleepers took 4 ms. A program with 100 million mutexes peaked at 102 MB.
+A broadcast to 50,000 sleepers took 1.5 ms. A program with 100 million mutexes peaked at 102 MB.
+
+bench/load.stet is a whole program, with ten million rows that each have a mutex and an event. These are the medians of 11 runs on a shared machine. It peaks at 46 MB, of which 20 are the objects' bytes and most of the rest is the barrier's tasks.
+
+| | Time |
+|-|-:|
+| Ten million visits from one thread | 1.25 s |
+| Ten million visits from four threads | 1.26 s |
+| 200,000 items through a queue of four places | 0.47 s |
+| 10,000 tasks at a barrier, twenty times | 0.59 s |
 
 ## What's proved, checked and tested
 **Proved,** for each step of a stripe:
@@ -89,6 +100,7 @@ A broadcast to 50,000 sleepers took 4 ms. A program with 100 million mutexes pea
 - An object is used only in the lot that it was made in.
 
 **Only tested:** all the rest, including how those steps add up across threads.
-- That a lock never has two holders, no wakeup is lost, and a sleeper past the patience limit gets the lock next. A stripe is compared with a plain model, races with timeouts, cancels and panics are simulated in many orders, and test/threads.stet runs them on real threads.
+- That a lock never has two holders, no wakeup is lost, and a sleeper past the patience limit gets the lock next. A stripe is compared with plain models, races with timeouts, cancels and panics are simulated in many orders, and the scripts in test/ run them on real threads.
 - That a broadcast wakes one sleeper at a time, and an initializer succeeds once.
+- That a sleeper which is keeping its thread awake still times out, is canceled and gets the lock as any other does.
 - That a mutex takes a byte, the table's memory follows its sleepers, and a report's counts are within their stated bounds.
