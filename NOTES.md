@@ -21,6 +21,7 @@
 - Sleepers get a lock in the order that they joined its queue. Only newcomers slip ahead.
 - A condition's waiter joins the mutex's queue when it's notified, and its patience counts from then.
 - A lock that's handed over just as a wait times out or is canceled is kept, and the call succeeds. A canceled task can also take a lock that needs no wait.
+- A wait whose timeout is 0s or less, or has run out, gives up at once, and doesn't let other tasks run first. A loop of such waits still lets them run every few milliseconds.
 - Mutexes aren't reentrant, so a thread that locks one twice waits for itself.
 - A panic releases its task's locks, and doesn't mark them as poisoned.
 - A condition's timeout is only for the notification. A waiter that's notified in time waits for the mutex for as long as that takes.
@@ -29,7 +30,7 @@
 - A condition takes one mutex at a time. A wait with another mutex panics until all the earlier waits have returned.
 - If an initializer fails or panics, the event isn't set, and the next caller runs its own.
 - `set` doesn't interrupt a running initializer, and the `run_once` calls that are queued behind it still wait for it to end or for their timeouts.
-- Waits for conditions and events count in a report too. A failed `try_lock` doesn't.
+- Waits for conditions and events count in a report too. So does a wait that gives up at once, but a failed `try_lock` doesn't.
 - An object is sure to have a count if it has over a sixteenth of its stripe's waits. A report is ranked by the waits that are certain, and ties go to the object that was made first.
 - A stripe gives back the memory for a crowd of sleepers when its last sleeper leaves.
 - A group of 4,096 or more may be padded by up to 126 bytes, to line it up with the group before.

@@ -66,6 +66,13 @@ fn wait_at(seat: Seat, timeout: Duration) fails Interrupted {
 // task is canceled. Nothing may wait between the last call of the lot and this, or a wakeup could
 // be missed.
 fn Ticket.sleep(self, timeout: Duration, starts_as_lookout: Bool) -> Bool {
+  if timeout <= 0s {
+    // Even a wait of 0s would let every other task run first. This does so only every few
+    // milliseconds, which is enough that a loop of such calls can't shut out the lock's holder.
+    _ = tasks.may_wait()
+    return false
+  }
+
   Seat { address, slot, bell, .. } = @seat
   var time_left = timeout, is_lookout = starts_as_lookout
   loop {

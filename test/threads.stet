@@ -162,7 +162,22 @@ fn a_million_events() {
   insist(Cells.get(total) == events.size(), "each initializer runs once")
 }
 
-type Trial = locks | notifications | stops | broadcast | events
+// The holder is on the same thread, so it only runs if the waits with no time left let it now and
+// then. That goes by the time that a task has worked, which a simulation doesn't count.
+fn polling() {
+  mutex = Mutex.new("polled")
+  tasks.each_index(2, _ => {
+    start = Clock.monotonic()
+    loop {
+      insist(Clock.monotonic() - start < 1m, "polling doesn't shut out the holder")
+      _guard = mutex.lock(0s) catch :timed_out { continue }
+      _ = tasks.sleep(10ms)
+      return
+    }
+  })
+}
+
+type Trial = locks | notifications | stops | broadcast | events | polling
 
 fn run(trial: Trial, patience: Duration) {
   with parking.Lot = parking.new_lot(patience), Cells = Numbers {} {
@@ -173,6 +188,7 @@ fn run(trial: Trial, patience: Duration) {
       :stops => stopped_holders()
       :broadcast => a_large_broadcast()
       :events => a_million_events()
+      :polling => polling()
     })
 
     insist(parking.sleeper_count() == 0, "nobody is left in the table")
