@@ -16,7 +16,8 @@ const yields_per_watch = 500
 //
 //     with parking.Lot = parking.new_lot() { … }
 //
-// An object works only in the lot that it was made in, and using it in another ends the program.
+// An object works only in the lot that it was made in. Using it in another panics, and if the call
+// would have changed the lot, that ends the program.
 pub locked port Lot = Stripe
 
 // Why a wait gave up. `timed_out` is for the call's own timeout, and `canceled` for a task that was

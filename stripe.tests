@@ -219,6 +219,21 @@ test "a cleanup that runs again leaves the slot's next sleeper alone" {
   expect second.slot == first.slot and stripe.sleepers.first(0) == second.slot
 }
 
+test "a guard from another lot can't unlock this one's mutex" {
+  sim.allow_panics(1)
+  is_wait = each(false, true)
+  expect tasks.isolated(() => {
+    var stripe = new(Notify.new(), 1ms)
+    stripe.make_room(0)
+    _ = stripe.try_lock(0, stripe.lot)
+    if is_wait {
+      _ = stripe.unlock_and_listen(0, Notify.new(), 1)
+    } else {
+      stripe.unlock(0, Notify.new())
+    }
+  }) fails tasks.StopReport { .. }
+}
+
 test "an event's waiter that's stopped leaves the initializer's lock alone" {
   var stripe = new(Notify.new(), 1ms)
   stripe.make_room(0)

@@ -1,0 +1,27 @@
+// A caller's mistakes. test/wrong_lot.sh has those that end the whole program.
+
+import parking { Conditions, Events, Mutexes }
+import sim
+import tasks
+
+with parking.Lot = parking.new_lot()
+
+test "an index outside its group panics, though another group has a byte there" {
+  sim.allow_panics(3)
+  size = each(0, 1, 200)
+  index = each(-1, size, size + 1)
+  _ = Mutexes.new("before", 2)
+  mutexes = Mutexes.new("mutexes", size)
+  conditions = Conditions.new("conditions", size)
+  events = Events.new("events", size)
+  _ = Mutexes.new("after", 2)
+  expect tasks.isolated(() => mutexes.at(index)) fails tasks.StopReport { .. }
+  expect tasks.isolated(() => conditions.at(index)) fails tasks.StopReport { .. }
+  expect tasks.isolated(() => events.at(index)) fails tasks.StopReport { .. }
+}
+
+test "a negative patience panics" {
+  sim.allow_panics(1)
+  patience = each(-1us, -1h)
+  expect tasks.isolated(() => { _ = parking.new_lot(patience) }) fails tasks.StopReport { .. }
+}

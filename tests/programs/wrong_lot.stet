@@ -1,0 +1,43 @@
+// Makes the call that its argument names, on an object from another lot. test/wrong_lot.sh runs it.
+import parking { Condition, Event, Mutex }
+
+type Objects { mutex: Mutex, condition: Condition, event: Event }
+
+fn new_objects() -> Objects {
+  Objects {
+    mutex: Mutex.new("mutex"),
+    condition: Condition.new("changed"),
+    event: Event.new("event"),
+  }
+}
+
+type Call =
+  | lock
+  | try_lock
+  | wait
+  | notify_one
+  | notify_all
+  | is_set
+  | set
+  | wait_for_event
+  | run_once
+
+fn main() {
+  call = Call.from_name("{Env.args()[0]}") else panic("no such call")
+  stranger = with parking.Lot = parking.new_lot() { new_objects() }
+  with parking.Lot = parking.new_lot() {
+    // These have the same addresses as the strangers.
+    own = new_objects()
+    match call {
+      :lock => stranger.mutex.lock().unlock()
+      :try_lock => _ = stranger.mutex.try_lock()
+      :wait => stranger.condition.wait(own.mutex.lock(), 0s).unlock()
+      :notify_one => stranger.condition.notify_one()
+      :notify_all => stranger.condition.notify_all()
+      :is_set => _ = stranger.event.is_set()
+      :set => stranger.event.set()
+      :wait_for_event => stranger.event.wait(0s)
+      :run_once => stranger.event.run_once(() => {})
+    }
+  }
+}
