@@ -77,6 +77,21 @@ test "a lookout gives up at its timeout or its deadline, even on a busy thread" 
   expect 5ms <= Clock.monotonic() - start <= if is_busy { 7ms } else { 5ms }
 }
 
+test "a lookout that's canceled leaves without another look, or another watch" {
+  sim.set_max_delay(0ms)
+  mutex = Mutex.new("mutex")
+  _guard = lock_after_crossing(mutex)
+  looks = Lot.resume.calls.size
+  timeout = each(1s, forever)
+  tasks.cancel_when(
+    () => expect mutex.lock(timeout) fails :canceled,
+    () => for _ in 0..each(0, 5) { _ = tasks.sleep(0s) },
+  )
+
+  expect was_lookout() and sleeper_count() == 0
+  expect Lot.resume.calls.size == looks
+}
+
 test "a lookout gets the lock as soon as it's free, during its watch or after it" {
   sim.set_max_delay(0ms)
   mutex = Mutex.new("mutex")

@@ -259,6 +259,48 @@ test "a sleeper stops keeping watch in the end, however busy its lock stays" {
   }
 }
 
+// Returns a stripe whose mutex is held and busy, and the seat of a sleeper that keeps watch for it.
+fn stripe_with_lookout() -> (Stripe, Seat) {
+  sim.set_max_delay(0ms)
+  var stripe = new(Notify.new(), forever)
+  stripe.make_room(0)
+  expect stripe.try_lock(0, stripe.lot)
+  seat = stripe.queue_at_busy_lock()
+  expect seat.is_lookout
+  (stripe, seat)
+}
+
+fn Stripe.queue_at_busy_lock(edit self) -> Seat {
+  @lookouts.note_wakeup(0, Clock.monotonic(), is_crossing: true)
+  @lock_or_queue(0, @lot) else panic("the lock is held")
+}
+
+type Ending = gets_lock | gives_up | is_stopped
+
+test "however a lookout's wait ends, its thread can have another lookout" {
+  var (stripe, seat) = stripe_with_lookout()
+  expect not stripe.queue_at_busy_lock().is_lookout
+  match each(Ending.all) {
+    :gets_lock => {
+      stripe.unlock(0, stripe.lot)
+      expect stripe.resume(0, seat.slot) is none
+    }
+    :gives_up => expect not stripe.leave(0, seat.slot)
+    :is_stopped => stripe.abandon(0, seat.slot, seat.bell)
+  }
+
+  expect stripe.queue_at_busy_lock().is_lookout
+}
+
+test "a lookout that finds its lock stalled makes the others rest" {
+  var (stripe, seat) = stripe_with_lookout()
+  _ = tasks.sleep(100us)
+  expect stripe.resume(0, seat.slot)?.is_lookout == false
+  expect not stripe.queue_at_busy_lock().is_lookout
+  _ = tasks.sleep(1ms)
+  expect stripe.queue_at_busy_lock().is_lookout
+}
+
 // A u8 picks one of the waiting threads.
 type EventStep = begin | succeed | give_up_turn | set | listen | look(u8) | leave(u8)
 
