@@ -34,6 +34,19 @@ test "a million mutexes take a byte each" {
   expect 1_000_000 <= bytes <= 1_100_000
 }
 
+test "a group is only padded if it's large and lines up with the one before" {
+  size = each(0, 1, 128, 4095, 4096, 127 * 40, 127 * 40 + 1)
+  kind = each(Kind.all)
+  extra = each(0, 1)
+  before = reserve(:mutex, "before", size)
+  padding = reserve(kind, "after", size + extra).first - (before.first + size)
+  if size >= 4096 and extra == 0 and kind is not :mutex {
+    expect 0 <= padding <= 126 and (size + padding) % 127 == 0
+  } else {
+    expect padding == 0
+  }
+}
+
 // Returns the guard of a mutex that has just gone from another unit of work to this one, as it
 // would between real threads. Simulated threads are all one unit, so they never have lookouts.
 fn lock_after_crossing(mutex: Mutex) -> Guard {

@@ -259,6 +259,23 @@ test "a sleeper stops keeping watch in the end, however busy its lock stays" {
   }
 }
 
+test "a crowd of conditions gives its memory back, so the next has to ask for as much" {
+  var stripe = new(Notify.new(), 1ms)
+  stripe.make_room(1000 * stripe_count)
+  lot = stripe.lot
+  var sizes = List<Int>()
+  for _ in 0..2 {
+    sizes.push(
+      sim.bytes_allocated(() => for n in 1..=1000 { _ = stripe.bind(n * stripe_count, lot, 0) })
+    )
+
+    for n in 1..=1000 { stripe.unbind(n * stripe_count) }
+  }
+
+  // A binding is three numbers.
+  expect sizes.all(size => size >= 1000 * 24)
+}
+
 // Returns a stripe whose mutex is held and busy, and the seat of a sleeper that keeps watch for it.
 fn stripe_with_lookout() -> (Stripe, Seat) {
   sim.set_max_delay(0ms)
