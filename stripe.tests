@@ -28,7 +28,16 @@ fn mutex_address(which: Which) -> Int { which * stripe_count }
 fn condition_address(which: Which) -> Int { (2 + which) * stripe_count }
 
 type Stage = wants_notification | timed_out | wants_lock | has_lock
-type Thread { seat: Seat, which: Which, stage: Stage, since: Int, was_chosen: Bool = false }
+
+// A thread `is_awake` from when its bell is rung until it has looked.
+type Thread {
+  seat: Seat,
+  which: Which,
+  stage: Stage,
+  since: Int,
+  was_chosen: Bool = false,
+  is_awake: Bool = false,
+}
 
 // The threads are in the order that they began their current stage. A mutex `is_held` if a thread
 // that isn't waiting has it.
@@ -80,6 +89,21 @@ fn Model.give_up(edit self, at: Size) {
   if thread.was_chosen { _ = @notify(thread.which, true) }
 }
 
+// Wakes each sleeping thread that could go on if it looked, and returns their bells.
+fn Model.wake(edit self) -> List<Notify> {
+  var bells = List<Notify>()
+  for at in 0..@threads.size {
+    Thread { seat, which, stage, is_awake, .. } = @threads[at]
+    is_next = @holders(which) == 0 and @oldest(which, :wants_lock) == at
+    if not is_awake and (stage == :has_lock or is_next) {
+      @threads[at].is_awake = true
+      bells.push(seat.bell)
+    }
+  }
+
+  bells
+}
+
 fn Model.pick(self, pick: u8) -> Size? {
   if @threads.is_empty() { none } else { Int(pick) % @threads.size }
 }
@@ -114,6 +138,7 @@ fn agree_on(step: Step, edit stripe: Stripe, edit model: Model) -> Bool {
     }
     :resume(pick) => if model.pick(pick) is some(at) {
       Thread { seat, which, .. } = model.threads[at]
+      model.threads[at].is_awake = false
       if model.holders(which) == 0 and model.oldest(which, :wants_lock) == at {
         model.threads[at].stage = :has_lock
       }
@@ -157,12 +182,30 @@ fn agree_on(step: Step, edit stripe: Stripe, edit model: Model) -> Bool {
   true
 }
 
+// Returns those of the bells that were rung while `work` ran.
+fn bells_rung_by(bells: [Notify], work: fn()) -> List<Notify> {
+  bell = bells.first() else {
+    work()
+    return []
+  }
+
+  bell.watch(watch => {
+    others = bells_rung_by(bells[1..], work)
+    if watch.was_woken() { [bell] + others } else { others }
+  })
+}
+
 fn check(patience: Millis, steps: [Step]) {
   sim.set_max_delay(0ms)
   var stripe = new(Notify.new(), patience * 1ms), model = Model { patience }
   stripe.make_room(condition_address(1))
   for step in steps {
-    expect agree_on(step, edit stripe, edit model)
+    bells = model.threads.map(thread => thread.seat.bell)
+    rung = bells_rung_by(bells, () => expect agree_on(step, edit stripe, edit model))
+
+    // No wakeup is lost, and nobody is woken for nothing.
+    woken = model.wake()
+    expect rung == bells.filter(bell => woken.has(bell)) and rung.size == woken.size
     expect stripe.sleepers.size() == model.threads.size
     for which in 0..2 {
       // There's one holder at most, and the byte says so.
