@@ -21,13 +21,19 @@ type Step =
   | leave(u8)
   | abandon(u8)
   | pass(Millis)
+  | initialize(Which)
+  | succeed(Which)
+  | set(Which)
+  | await(Which)
 
-// Two mutexes and a condition for each, all in one stripe.
+// Two mutexes and a condition for each, all in one stripe. Each mutex is also an event, whose lock
+// is the one around its initializer. So `lock` queues a caller behind an initializer, and `unlock`
+// ends one that failed.
 fn mutex_address(which: Which) -> Int { which * stripe_count }
 
 fn condition_address(which: Which) -> Int { (2 + which) * stripe_count }
 
-type Stage = wants_notification | timed_out | wants_lock | has_lock
+type Stage = wants_notification | timed_out | wants_lock | has_lock | wants_event | has_event
 
 // A thread `is_awake` from when its bell is rung until it has looked.
 type Thread {
@@ -45,6 +51,7 @@ type Model {
   patience: Int,
   now: Int = 0,
   is_held: [Bool; 2] = [false; 2],
+  is_set: [Bool; 2] = [false; 2],
   threads: List<Thread> = [],
 }
 
@@ -83,10 +90,24 @@ fn Model.notify(edit self, which: Which, was_chosen: Bool) -> Bool {
   true
 }
 
+// Ends a thread's wait if it has what it waited for.
+fn Model.collect(edit self, at: Size) -> Bool {
+  Thread { which, stage, .. } = @threads[at]
+  if stage is not :has_lock | :has_event { return false }
+  if stage == :has_lock { @is_held[which] = true }
+  _ = @threads.remove(at)
+  true
+}
+
 fn Model.give_up(edit self, at: Size) {
   thread = @threads.remove(at)
   if thread.stage is :wants_lock | :has_lock { @hand_off_if_due(thread.which) }
   if thread.was_chosen { _ = @notify(thread.which, true) }
+}
+
+fn Model.set(edit self, which: Which) -> Bool {
+  while @oldest(which, :wants_event) is some(at) { @threads[at].stage = :has_event }
+  not replace(edit @is_set[which], true)
 }
 
 // Wakes each sleeping thread that could go on if it looked, and returns their bells.
@@ -95,7 +116,7 @@ fn Model.wake(edit self) -> List<Notify> {
   for at in 0..@threads.size {
     Thread { seat, which, stage, is_awake, .. } = @threads[at]
     is_next = @holders(which) == 0 and @oldest(which, :wants_lock) == at
-    if not is_awake and (stage == :has_lock or is_next) {
+    if not is_awake and (stage is :has_lock | :has_event or is_next) {
       @threads[at].is_awake = true
       bells.push(seat.bell)
     }
@@ -143,30 +164,21 @@ fn agree_on(step: Step, edit stripe: Stripe, edit model: Model) -> Bool {
         model.threads[at].stage = :has_lock
       }
 
-      has_lock = model.threads[at].stage == :has_lock
-      waited = if has_lock { none } else { (model.now - model.threads[at].since) * 1ms }
-      if has_lock {
-        _ = model.threads.remove(at)
-        model.is_held[which] = true
-      }
-
+      since = model.threads[at].since
+      waited = if model.collect(at) { none } else { (model.now - since) * 1ms }
       return stripe.resume(seat.address, seat.slot)?.waited == waited
     }
     :stop_listening(pick) => if model.pick(pick) is some(at) {
       edit thread = model.threads[at]
+      if thread.stage is :wants_event | :has_event { return true }
       if thread.stage == :wants_notification { thread.stage = :timed_out }
       return stripe.stop_listening(0, thread.seat.slot) == (thread.stage != :timed_out)
     }
     :leave(pick) => if model.pick(pick) is some(at) {
-      Thread { seat, which, stage, .. } = model.threads[at]
-      if stage == :has_lock {
-        _ = model.threads.remove(at)
-        model.is_held[which] = true
-      } else {
-        model.give_up(at)
-      }
-
-      return stripe.leave(0, seat.slot) == (stage == :has_lock)
+      seat = model.threads[at].seat
+      has_succeeded = model.collect(at)
+      if not has_succeeded { model.give_up(at) }
+      return stripe.leave(0, seat.slot) == has_succeeded
     }
     :abandon(pick) => if model.pick(pick) is some(at) {
       seat = model.threads[at].seat
@@ -176,6 +188,21 @@ fn agree_on(step: Step, edit stripe: Stripe, edit model: Model) -> Bool {
     :pass(millis) => {
       _ = tasks.sleep(millis * 1ms)
       model.now += millis
+    }
+    :initialize(which) => {
+      may_begin = not model.is_set[which] and model.try_lock(which)
+      return stripe.try_initialize(mutex_address(which), lot) == may_begin
+    }
+    :succeed(which) => if model.is_held[which] {
+      stripe.set_and_unlock(mutex_address(which), lot)
+      _ = model.set(which)
+      model.unlock(which)
+    }
+    :set(which) => return stripe.set(mutex_address(which), lot) == model.set(which)
+    :await(which) => {
+      seat = stripe.listen_unless_set(mutex_address(which), lot) else return model.is_set[which]
+      model.threads.push(Thread { seat, which, stage: :wants_event, since: model.now })
+      return not model.is_set[which]
     }
   }
 
@@ -210,6 +237,7 @@ fn check(patience: Millis, steps: [Step]) {
     for which in 0..2 {
       // There's one holder at most, and the byte says so.
       expect model.holders(which) == Int(stripe.has(mutex_address(which), locked))
+      expect stripe.is_set(mutex_address(which), stripe.lot) == model.is_set[which]
 
       // Only the oldest sleeper is ever woken to try for a lock, and it always is if that's free.
       oldest = model.oldest(which, :wants_lock)
@@ -244,6 +272,29 @@ test "a stripe agrees with the model over a long run" (patience: Millis, seed: u
       8 => if pick < 64 { :notify_all(which) } else { :stop_listening(pick) }
       9..=11 => :resume(pick)
       12 | 13 => :leave(pick)
+      14 => :abandon(pick)
+      else => :pass(rng.below(3))
+    }
+  }))
+}
+
+// An event is only set once, so these runs are shorter, and seldom set one.
+test "events agree with the model while callers queue behind their initializers" (
+  patience: Millis,
+  seed: u32,
+) {
+  var rng = random.new(seed)
+  check(patience, List.filled_by(80, _ => {
+    which: Which = rng.below(2)
+    pick = u8(rng.below(256))
+    match rng.below(16) {
+      0 | 1 => :initialize(which)
+      2..=4 => :lock(which)
+      5 | 6 => :unlock(which)
+      7 => if pick < 64 { :set(which) } else { :succeed(which) }
+      8 | 9 => :await(which)
+      10..=12 => :resume(pick)
+      13 => :leave(pick)
       14 => :abandon(pick)
       else => :pass(rng.below(3))
     }

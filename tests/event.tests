@@ -81,3 +81,28 @@ test "a caller that runs out of time behind an initializer fails unless the even
     },
   )
 }
+
+test "callers that are queued behind an initializer don't run theirs once the event is set" {
+  sim.set_max_delay(0ms)
+  event = Event.new("event")
+  is_set_meanwhile = each(false, true)
+  start = Clock.monotonic()
+  simulate(only: [], () => cores.each(4, core => {
+    if core == 0 {
+      event.run_once(() => {
+        pause(5ms)
+        if is_set_meanwhile { event.set() }
+        pause(5ms)
+        if is_set_meanwhile { fail Broken {} }
+      }) catch Broken(_) {}
+
+      return
+    }
+
+    pause(1ms)
+    expect event.run_once(() => Journal.note("ran again")) returns false
+    expect Clock.monotonic() - start >= 10ms
+  }))
+
+  expect Journal.lines().is_empty() and parking.sleeper_count() == 0
+}
