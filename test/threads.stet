@@ -171,7 +171,7 @@ fn polling() {
     loop {
       insist(Clock.monotonic() - start < 1m, "polling doesn't shut out the holder")
       _guard = mutex.lock(0s) catch :timed_out { continue }
-      _ = tasks.sleep(10ms)
+      insist(tasks.sleep(10ms) is :woke, "the holder gets to finish")
       return
     }
   })

@@ -30,7 +30,7 @@ fn main() {
     own = new_objects()
     match call {
       :lock => stranger.mutex.lock().unlock()
-      :try_lock => _ = stranger.mutex.try_lock()
+      :try_lock => if stranger.mutex.try_lock() is not none { Console.print("locked") }
       :wait => stranger.condition.wait(own.mutex.lock(), 0s).unlock()
       :notify_one => stranger.condition.notify_one()
       :notify_all => stranger.condition.notify_all()
