@@ -12,7 +12,23 @@ internal type Queues<T: Owned> {
   count: Size = 0,
   // Has an entry for each queue that isn't empty.
   ends: Map<Int, Ends> = Map(),
+  history: ProofOnly<History> = proof_only(History { turns: [], joins: 0 }),
 }
+  claim @count == @slots.count(slot => slot is :used(_))
+  claim @history.turns.size == @slots.size
+  // The ends and the links agree with the order in which the items joined.
+  claim every queue: Int {
+    if @ends.get(queue) is some(ends) {
+      @queue_of(ends.first) == queue and @queue_of(ends.last) == queue
+    }
+  }
+  claim every slot: Size { @is_linked(slot) }
+  claim every early: Size {
+    every late: Size { @links_keep_order(early, late) }
+  }
+
+// Joins are numbered in order, and a slot's turn is the number of its latest.
+spec data History { turns: List<Int>, joins: Int }
 
 // A vacant slot leads to the next one.
 type Slot<T: Owned> = vacant(Size?) | used(Node<T>)
@@ -23,16 +39,48 @@ type Ends { first: Size, last: Size }
 // first can leave without touching another item, which is often in another core's cache.
 type Place { queue: Int, previous: Size, next: Size }
 
-internal fn Queues.new() -> Queues<T> { Queues {} }
+// The claims describe a table by these three: a slot's item, its queue, and when it joined that.
+internal spec fn Queues.item(self, slot: Int) -> T? {
+  if @slots.get(slot) is some(:used(node)) { node.item } else { none }
+}
+
+internal spec fn Queues.queue_of(self, slot: Int) -> Int? { @place_of(slot)?.queue }
+
+internal spec fn Queues.turn(self, slot: Int) -> Int { @history.turns.get(slot) else 0 }
+
+spec fn Queues.place_of(self, slot: Int) -> Place? {
+  if @slots.get(slot) is some(:used(node)) { node.place } else { none }
+}
+
+// Every other slot has the same item, in the same queue and in the same order.
+internal spec fn Queues.differs_only_at(self, before: Queues<T>, slot: Int) -> Bool {
+  every other: Size {
+    if other != slot {
+      identical(@item(other), before.item(other))
+        and @queue_of(other) == before.queue_of(other)
+        and (@queue_of(other) is none or @turn(other) == before.turn(other))
+    }
+  }
+}
+
+internal fn Queues.new() -> Queues<T> {
+  claim every slot: Size { result.item(slot) is none and result.queue_of(slot) is none }
+
+  Queues {}
+}
 
 // Counts the items, whether or not they're in a queue.
 internal fn Queues.size(self) -> Int { @count }
 
 // Stores an item that isn't in any queue yet, and returns its slot.
 internal fn Queues.add(edit self, take item: T) -> Size {
+  claim (old self).item(result) is none and identical(@item(result), item)
+  claim @queue_of(result) is none and @differs_only_at(old self, result)
+
   @count += 1
   slot = @first_vacant else {
     @slots.push(:used(Node { item }))
+    @history = proof_only(History { turns: @history.turns + [0], joins: @history.joins })
     return @slots.size - 1
   }
 
@@ -49,20 +97,42 @@ internal fn Queues.get(self, slot: Size) -> edit T? {
 internal fn Queues.at(self, slot: Size) -> edit T { @node(slot).item }
 
 // Returns the slot of the item that has been in a queue for longest.
-internal fn Queues.first(self, queue: Int) -> Size? { @ends.get(queue)?.first }
+internal fn Queues.first(self, queue: Int) -> Size? {
+  claim if result is some(slot) { @queue_of(slot) == queue }
+  claim every other: Size {
+    if @queue_of(other) == queue {
+      result is some(slot) and (slot == other or @turn(slot) < @turn(other))
+    }
+  }
+
+  @ends.get(queue)?.first
+}
 
 // Puts an item at the back of a queue.
 internal fn Queues.join(edit self, slot: Size, queue: Int) {
   require @node(slot).place is none
+  claim @queue_of(slot) == queue and identical(@item(slot), (old self).item(slot))
+  claim every other: Size {
+    if other != slot and @queue_of(other) is not none { @turn(other) < @turn(slot) }
+  }
+
+  claim @differs_only_at(old self, slot)
 
   last = replace(edit @ends.get_or_insert(queue, Ends { first: slot, last: slot }).last, slot)
   if last != slot { @place(last).next = slot }
   @node(slot).place = Place { queue, previous: last, next: slot }
+  @history = proof_only(
+    History { turns: @history.turns.with_item_at(slot, @history.joins), joins: @history.joins + 1 }
+  )
 }
 
 // Takes an item out of its queue, if it's in one, and returns true if that leaves the queue empty.
 // The item keeps its slot.
 internal fn Queues.step_out(edit self, slot: Size) -> ignorable Bool {
+  claim @queue_of(slot) is none and identical(@item(slot), (old self).item(slot))
+  claim if (old self).queue_of(slot) is some(queue) { result == (@first(queue) is none) }
+  claim @differs_only_at(old self, slot)
+
   Place { queue, previous, next } = @node(slot).place.take() else return false
   edit ends = @ends.get(queue) else panic("a queue that has an item has ends")
   if ends.first == ends.last {
@@ -84,6 +154,8 @@ internal fn Queues.step_out(edit self, slot: Size) -> ignorable Bool {
 
 // Removes an item from its queue and from the table.
 internal fn Queues.remove(edit self, slot: Size) {
+  claim @item(slot) is none and @differs_only_at(old self, slot)
+
   @step_out(slot)
   @slots[slot] = :vacant(@first_vacant)
   @first_vacant = slot
@@ -98,4 +170,23 @@ fn Queues.node(self, slot: Size) -> edit Node<T> {
 
 fn Queues.place(self, slot: Size) -> edit Place {
   @node(slot).place else panic("an item's neighbors are in its queue")
+}
+
+// An item in a queue is between that queue's ends, and has a neighbor toward each.
+spec fn Queues.is_linked(self, slot: Int) -> Bool {
+  Place { queue, previous, next } = @place_of(slot) else return true
+  Ends { first, last } = @ends.get(queue) else return false
+  @turn(first) <= @turn(slot) <= @turn(last) < @history.joins
+    and (slot == first or (@queue_of(previous) == queue and @turn(previous) < @turn(slot)))
+    and (slot == last or (@queue_of(next) == queue and @turn(next) > @turn(slot)))
+}
+
+// Two items of a queue have different turns, and neither's link jumps over the other.
+spec fn Queues.links_keep_order(self, early: Int, late: Int) -> Bool {
+  front = @place_of(early) else return true
+  back = @place_of(late) else return true
+  if early == late or front.queue != back.queue or @turn(early) > @turn(late) { return true }
+  @turn(early) < @turn(late)
+    and @turn(front.next) <= @turn(late)
+    and @turn(early) <= @turn(back.previous)
 }
