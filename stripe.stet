@@ -30,12 +30,18 @@ const is_bound: u8 = 4
 const has_happened: u8 = 8
 const had_listeners: u8 = 16
 
+// The lock has been granted to a sleeper that hasn't come for it yet, so nobody may unlock it.
+const is_handed_over: u8 = 32
+
+// No stripe has this many bytes.
+const first_event_queue = 1 << 60
+
 pub port type Stripe {
   // Tells this stripe's lot from any other. Nobody waits on it.
   lot: Notify,
   patience: Duration,
   bytes: List<u8> = [],
-  // A mutex's queue is numbered by its address, and a condition's or an event's by `listeners_of`.
+  // The queues are numbered by `lock_queue`, `event_queue` and `condition_queue`.
   sleepers: Queues<Sleeper> = Queues.new(),
   // Has an entry for each of this stripe's conditions that a thread is waiting on.
   bindings: Map<Int, Binding> = Map(),
@@ -156,7 +162,8 @@ internal fn Stripe.lock_or_queue(edit self, mutex: Int, lot: Notify) -> Seat? us
 
 // If a sleeper's wait is over, frees its seat and returns none. Otherwise it will be woken when it
 // should look again.
-internal fn Stripe.resume(edit self, address: Int, slot: Size) -> Pending? uses Clock {
+internal fn Stripe.resume(edit self, _address: Int, slot: Size) -> Pending? uses Clock {
+  address = @sleepers.at(slot).address
   if @sleepers.at(slot).state is :roused {
     if @has(address, locked) {
       @sleepers.at(slot).state = :asleep
@@ -182,17 +189,14 @@ internal fn Stripe.resume(edit self, address: Int, slot: Size) -> Pending? uses 
 // that can happen between its last look and now.
 internal fn Stripe.leave(edit self, _address: Int, slot: Size) -> Bool uses Clock, tasks {
   has_succeeded = @sleepers.at(slot).state is :granted | :dismissed
-  if not has_succeeded { @give_up(slot) }
-  @remove_sleeper(slot)
+  if has_succeeded { @remove_sleeper(slot) } else { @give_up(slot) }
   has_succeeded
 }
 
 // Ends the wait of a thread that was stopped in its sleep.
 internal fn Stripe.abandon(edit self, _address: Int, slot: Size, bell: Notify) uses Clock, tasks {
   // A cleanup can run twice, and by then the slot may be someone else's.
-  if @sleepers.get(slot)?.bell != bell { return }
-  @give_up(slot)
-  @remove_sleeper(slot)
+  if @sleepers.get(slot)?.bell == bell { @give_up(slot) }
 }
 
 // Counts one more waiter on a condition, or returns false if its waiters have another mutex.
@@ -227,7 +231,7 @@ internal fn Stripe.unlock_and_listen(edit self, mutex: Int, lot: Notify, conditi
     uses Clock, tasks {
   @unlock(mutex, lot)
   seat = @add_sleeper(mutex)
-  @sleepers.join(seat.slot, listeners_of(condition))
+  @sleepers.join(seat.slot, condition_queue(condition))
   seat
 }
 
@@ -239,7 +243,7 @@ internal fn Stripe.stop_listening(edit self, _mutex: Int, slot: Size) -> Bool {
 }
 
 internal fn Stripe.notify_one(edit self, _mutex: Int, condition: Int) -> Bool uses Clock, tasks {
-  slot = @sleepers.first(listeners_of(condition)) else return false
+  slot = @sleepers.first(condition_queue(condition)) else return false
   @sleepers.at(slot).chosen_by = condition
   @requeue(slot, Clock.monotonic())
   true
@@ -248,7 +252,7 @@ internal fn Stripe.notify_one(edit self, _mutex: Int, condition: Int) -> Bool us
 internal fn Stripe.notify_all(edit self, _mutex: Int, condition: Int) -> Size uses Clock, tasks {
   now = Clock.monotonic()
   var count: Size = 0
-  while @sleepers.first(listeners_of(condition)) is some(slot) {
+  while @sleepers.first(condition_queue(condition)) is some(slot) {
     @requeue(slot, now)
     count += 1
   }
@@ -272,7 +276,7 @@ internal fn Stripe.listen_unless_set(edit self, event: Int, lot: Notify) -> Seat
     uses Clock, tasks {
   if @is_set(event, lot) { return none }
   seat = @add_sleeper(event)
-  @sleepers.join(seat.slot, listeners_of(event))
+  @sleepers.join(seat.slot, event_queue(event))
   @tally.add_wait(event)
   @byte(event) |= had_listeners
   seat
@@ -302,7 +306,7 @@ internal fn Stripe.set(edit self, event: Int, lot: Notify) -> Bool uses tasks {
 }
 
 fn Stripe.dismiss_listeners(edit self, event: Int) {
-  while @sleepers.first(listeners_of(event)) is some(slot) {
+  while @sleepers.first(event_queue(event)) is some(slot) {
     @sleepers.step_out(slot)
     @sleepers.at(slot).state = :dismissed
     @sleepers.at(slot).bell.wake_all()
@@ -329,24 +333,22 @@ fn Stripe.requeue(edit self, slot: Size, now: MonotonicTime) {
   @offer_lock(@sleepers.at(slot).address)
 }
 
-// Takes a sleeper out of its queue, and passes on whatever it had been given.
+// Removes a sleeper, and passes on whatever it had been given.
 fn Stripe.give_up(edit self, slot: Size) {
-  sleeper = @sleepers.at(slot)
-  match sleeper.state {
-    :listening => @sleepers.step_out(slot)
-    :asleep | :roused => {
-      @leave_lock_queue(slot, Clock.monotonic())
-      @offer_lock(sleeper.address)
-    }
-    :granted => @release(sleeper.address)
-    :dismissed => {}
+  Sleeper { address, state, chosen_by, .. } = @sleepers.at(slot)
+  if state is :asleep | :roused { @leave_lock_queue(slot, Clock.monotonic()) }
+  @remove_sleeper(slot)
+  match state {
+    :asleep | :roused => @offer_lock(address)
+    :granted => @release(address)
+    :listening | :dismissed => {}
   }
 
-  if sleeper.chosen_by is some(condition) { _ = @notify_one(sleeper.address, condition) }
+  if chosen_by is some(condition) { _ = @notify_one(address, condition) }
 }
 
 fn Stripe.release(edit self, mutex: Int) {
-  require @has(mutex, locked)
+  require (@byte(mutex) & (locked | is_handed_over)) == locked
 
   @byte(mutex) &= ~locked
   @offer_lock(mutex)
@@ -360,7 +362,8 @@ inline fn Stripe.offer_lock(edit self, mutex: Int) {
 }
 
 fn Stripe.rouse_first(edit self, mutex: Int) {
-  slot = @sleepers.first(mutex) else panic("has_lock_queue is cleared with the last sleeper")
+  slot =
+    @sleepers.first(lock_queue(mutex)) else panic("has_lock_queue is cleared with the last sleeper")
   now = Clock.monotonic()
   Sleeper { bell, unit, state, since, .. } = @sleepers.at(slot)
   if now - since >= @patience { @grant_lock(slot, now) } else { @sleepers.at(slot).state = :roused }
@@ -375,7 +378,7 @@ fn Stripe.grant_lock(edit self, slot: Size, now: MonotonicTime) {
 
   @leave_lock_queue(slot, now)
   @sleepers.at(slot).state = :granted
-  @byte(@sleepers.at(slot).address) |= locked
+  @byte(@sleepers.at(slot).address) |= locked | is_handed_over
 }
 
 fn Stripe.queue_for_lock(edit self, mutex: Int) -> Seat {
@@ -393,8 +396,10 @@ fn Stripe.add_sleeper(edit self, address: Int) -> Seat {
   Seat { address, slot, bell, is_lookout }
 }
 
+// If the sleeper was granted a lock, that's now its thread's to unlock.
 fn Stripe.remove_sleeper(edit self, slot: Size) {
   sleeper = @sleepers.at(slot)
+  if sleeper.state is :granted { @byte(sleeper.address) &= ~is_handed_over }
   if sleeper.is_lookout { @lookouts.relieve(sleeper.unit) }
   @sleepers.remove(slot)
 }
@@ -405,7 +410,7 @@ fn Stripe.join_lock_queue(edit self, slot: Size) {
   // A listener that's notified while nobody wants the lock doesn't have to wait for it.
   if @has(mutex, locked | has_lock_queue) { @tally.add_wait(mutex) }
   @sleepers.at(slot).state = :asleep
-  @sleepers.join(slot, mutex)
+  @sleepers.join(slot, lock_queue(mutex))
   @byte(mutex) |= has_lock_queue
 }
 
@@ -427,5 +432,14 @@ fn Stripe.byte(self, address: Int) -> edit u8 { @bytes[address / stripe_count] }
 
 fn Stripe.has(self, address: Int, bits: u8) -> Bool { (@byte(address) & bits) != 0 }
 
-// These numbers are negative, so that none is also an address.
-fn listeners_of(address: Int) -> Int { -1 - address }
+// A lock's queue and an event's go by their byte, as its bits do. A condition's byte is in another
+// stripe, so its queue goes by its address. The three kinds of number don't overlap.
+fn lock_queue(mutex: Int) -> Int { mutex / stripe_count }
+
+fn event_queue(event: Int) -> Int { first_event_queue + event / stripe_count }
+
+fn condition_queue(condition: Int) -> Int {
+  require condition >= 0
+
+  -1 - condition
+}

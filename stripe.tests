@@ -313,6 +313,18 @@ test "a cleanup that runs again leaves the slot's next sleeper alone" {
   expect second.slot == first.slot and stripe.sleepers.first(0) == second.slot
 }
 
+test "a lock can't be unlocked if it's free, or on its way to a sleeper" {
+  sim.allow_panics(1)
+  has_sleeper = each(false, true)
+  expect tasks.isolated(() => {
+    var stripe = new(Notify.new(), 0s)
+    stripe.make_room(0)
+    _ = stripe.try_lock(0, stripe.lot)
+    if has_sleeper { _ = stripe.lock_or_queue(0, stripe.lot) }
+    for _ in 0..2 { stripe.unlock(0, stripe.lot) }
+  }) fails tasks.StopReport { .. }
+}
+
 test "a guard from another lot can't unlock this one's mutex" {
   sim.allow_panics(1)
   is_wait = each(false, true)
