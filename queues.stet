@@ -16,16 +16,8 @@ internal type Queues<T: Owned> {
 }
   claim @count == @slots.count(slot => slot is :used(_))
   claim @history.turns.size == @slots.size
-  // The ends and the links agree with the order in which the items joined.
-  claim every queue: Int {
-    if @ends.get(queue) is some(ends) {
-      @queue_of(ends.first) == queue and @queue_of(ends.last) == queue
-    }
-  }
-  claim every slot: Size { @is_linked(slot) }
-  claim every early: Size {
-    every late: Size { @links_keep_order(early, late) }
-  }
+  claim @has_true_links()
+  claim @is_orderly()
 
 // Joins are numbered in order, and a slot's turn is the number of its latest.
 spec data History { turns: List<Int>, joins: Int }
@@ -41,12 +33,24 @@ type Place { queue: Int, previous: Size, next: Size }
 
 // The claims describe a table by these three: a slot's item, its queue, and when it joined that.
 internal spec fn Queues.item(self, slot: Int) -> T? {
+  opaque
   if @slots.get(slot) is some(:used(node)) { node.item } else { none }
 }
 
-internal spec fn Queues.queue_of(self, slot: Int) -> Int? { @place_of(slot)?.queue }
+internal spec fn Queues.queue_of(self, slot: Int) -> Int? {
+  opaque
+  @place_of(slot)?.queue
+}
 
-internal spec fn Queues.turn(self, slot: Int) -> Int { @history.turns.get(slot) else 0 }
+internal spec fn Queues.turn(self, slot: Int) -> Int {
+  opaque
+  @history.turns.get(slot) else 0
+}
+
+internal spec fn Queues.oldest(self, queue: Int) -> Size? {
+  opaque
+  @ends.get(queue)?.first
+}
 
 spec fn Queues.place_of(self, slot: Int) -> Place? {
   if @slots.get(slot) is some(:used(node)) { node.place } else { none }
@@ -63,7 +67,25 @@ internal spec fn Queues.differs_only_at(self, before: Queues<T>, slot: Int) -> B
   }
 }
 
+// A queue has the same oldest item as before, unless that was this one.
+internal spec fn Queues.keeps_oldest(self, before: Queues<T>, slot: Int) -> Bool {
+  every queue: Int {
+    before.oldest(queue) == slot or @oldest(queue) == before.oldest(queue)
+  }
+}
+
+// A queue has an oldest item exactly if it has any.
+internal spec fn Queues.is_orderly(self) -> Bool {
+  (every queue: Int {
+    if @oldest(queue) is some(slot) { @queue_of(slot) == queue }
+  })
+    and (every slot: Size {
+      if @queue_of(slot) is some(queue) { @item(slot) is not none and @oldest(queue) is not none }
+    })
+}
+
 internal fn Queues.new() -> Queues<T> {
+  claim every queue: Int { result.oldest(queue) is none }
   claim every slot: Size { result.item(slot) is none and result.queue_of(slot) is none }
 
   Queues {}
@@ -76,6 +98,7 @@ internal fn Queues.size(self) -> Int { @count }
 internal fn Queues.add(edit self, take item: T) -> Size {
   claim (old self).item(result) is none and identical(@item(result), item)
   claim @queue_of(result) is none and @differs_only_at(old self, result)
+  claim every queue: Int { @oldest(queue) == (old self).oldest(queue) }
 
   @count += 1
   slot = @first_vacant else {
@@ -90,15 +113,32 @@ internal fn Queues.add(edit self, take item: T) -> Size {
   slot
 }
 
-internal fn Queues.get(self, slot: Size) -> edit T? {
-  if edit (try @slots.get(slot)) is :used(node) { node.item } else { none }
+internal fn Queues.get(self, slot: Size) -> read T? {
+  claim identical(@item(slot), result)
+
+  if (try @slots.get(slot)) is :used(node) { node.item } else { none }
 }
 
-internal fn Queues.at(self, slot: Size) -> edit T { @node(slot).item }
+internal fn Queues.at(self, slot: Size) -> read T {
+  claim identical(@item(slot), result)
+
+  @node(slot).item
+}
+
+// Replaces an item, which keeps its place.
+internal fn Queues.put(edit self, slot: Size, take item: T) {
+  claim (old self).item(slot) is not none and identical(@item(slot), item)
+  claim @queue_of(slot) == (old self).queue_of(slot) and @turn(slot) == (old self).turn(slot)
+  claim @differs_only_at(old self, slot)
+  claim every queue: Int { @oldest(queue) == (old self).oldest(queue) }
+
+  @node(slot).item = item
+}
 
 // Returns the slot of the item that has been in a queue for longest.
 internal fn Queues.first(self, queue: Int) -> Size? {
-  claim if result is some(slot) { @queue_of(slot) == queue }
+  claim result == @oldest(queue)
+  claim if result is some(slot) { @queue_of(slot) == queue and @item(slot) is not none }
   claim every other: Size {
     if @queue_of(other) == queue {
       result is some(slot) and (slot == other or @turn(slot) < @turn(other))
@@ -111,6 +151,9 @@ internal fn Queues.first(self, queue: Int) -> Size? {
 // Puts an item at the back of a queue.
 internal fn Queues.join(edit self, slot: Size, queue: Int) {
   require @node(slot).place is none
+  claim (old self).queue_of(slot) is none and @item(slot) is not none
+  claim @oldest(queue) == ((old self).oldest(queue) else slot)
+  claim every other: Int { other == queue or @oldest(other) == (old self).oldest(other) }
   claim @queue_of(slot) == queue and identical(@item(slot), (old self).item(slot))
   claim every other: Size {
     if other != slot and @queue_of(other) is not none { @turn(other) < @turn(slot) }
@@ -130,7 +173,8 @@ internal fn Queues.join(edit self, slot: Size, queue: Int) {
 // The item keeps its slot.
 internal fn Queues.step_out(edit self, slot: Size) -> ignorable Bool {
   claim @queue_of(slot) is none and identical(@item(slot), (old self).item(slot))
-  claim if (old self).queue_of(slot) is some(queue) { result == (@first(queue) is none) }
+  claim if (old self).queue_of(slot) is some(queue) { result == (@oldest(queue) is none) }
+  claim @keeps_oldest(old self, slot)
   claim @differs_only_at(old self, slot)
 
   Place { queue, previous, next } = @node(slot).place.take() else return false
@@ -154,7 +198,8 @@ internal fn Queues.step_out(edit self, slot: Size) -> ignorable Bool {
 
 // Removes an item from its queue and from the table.
 internal fn Queues.remove(edit self, slot: Size) {
-  claim @item(slot) is none and @differs_only_at(old self, slot)
+  claim @item(slot) is none and @queue_of(slot) is none and @differs_only_at(old self, slot)
+  claim @keeps_oldest(old self, slot)
 
   @step_out(slot)
   @slots[slot] = :vacant(@first_vacant)
@@ -170,6 +215,20 @@ fn Queues.node(self, slot: Size) -> edit Node<T> {
 
 fn Queues.place(self, slot: Size) -> edit Place {
   @node(slot).place else panic("an item's neighbors are in its queue")
+}
+
+// The ends and the links agree with the order in which the items joined.
+spec fn Queues.has_true_links(self) -> Bool {
+  opaque
+  (every queue: Int {
+    if @ends.get(queue) is some(ends) {
+      @queue_of(ends.first) == queue and @queue_of(ends.last) == queue
+    }
+  })
+    and (every slot: Size { @is_linked(slot) })
+    and (every early: Size {
+      every late: Size { @links_keep_order(early, late) }
+    })
 }
 
 // An item in a queue is between that queue's ends, and has a neighbor toward each.

@@ -8,6 +8,8 @@
 // A port's type has to be in a pub module, but programs have no need to import this one.
 pub module
 
+part guarantees
+
 import tasks { Notify, UnitId }
 import ./lookouts { Lookouts, longest_watch }
 import ./queues { Queues }
@@ -49,9 +51,14 @@ pub port type Stripe {
   lookouts: Lookouts = Lookouts.new(),
   // Only the lot's first stripe has these, in the order of their addresses.
   groups: List<Group> = [],
+  // The slot of the sleeper that each lock was last granted to.
+  takers: ProofOnly<SpecMap<Int, Size>> = proof_only(SpecMap<Int, Size>()),
 }
+  claim every pub method {
+    if (old self).keeps_rules() { @keeps_rules() }
+  }
   // An event that has been set stays set.
-  claim every method except [byte] {
+  claim every method except [byte, clear_bits] {
     @bytes.size >= old @bytes.size and every at, byte in old @bytes {
       if (byte & has_happened) != 0 { (@bytes[at] & has_happened) != 0 }
     }
@@ -75,6 +82,8 @@ type Sleeper {
   since: MonotonicTime,
   // The condition whose `notify_one` chose this sleeper. If it gives up, another has to be chosen.
   chosen_by: Int? = none,
+  // Its bell has been rung since it last looked.
+  is_rung: ProofOnly<Bool> = proof_only(false),
 }
 
 type State =
@@ -99,7 +108,11 @@ internal data Seat { address: Int, slot: Size, bell: Notify, is_lookout: Bool }
 // What a sleeper learns when it looks and its wait isn't over. `waited` is its time in its queue.
 internal data Pending { waited: Duration, is_lookout: Bool }
 
-internal fn new(lot: Notify, patience: Duration) -> Stripe { Stripe { lot, patience } }
+internal fn new(lot: Notify, patience: Duration) -> Stripe {
+  claim result.keeps_rules()
+
+  Stripe { lot, patience }
+}
 
 internal fn Stripe.reserve(
   edit self,
@@ -141,7 +154,7 @@ internal fn Stripe.try_lock(edit self, mutex: Int, lot: Notify) -> Bool uses Clo
   // A sleeper may have run out of patience since the unlock that roused it.
   @offer_lock(mutex)
   if @has(mutex, locked) { return false }
-  @byte(mutex) |= locked
+  @set_bits(mutex, locked)
   true
 }
 
@@ -166,7 +179,11 @@ internal fn Stripe.resume(edit self, _address: Int, slot: Size) -> Pending? uses
   address = @sleepers.at(slot).address
   if @sleepers.at(slot).state is :roused {
     if @has(address, locked) {
-      @sleepers.at(slot).state = :asleep
+      @sleepers.put(slot, Sleeper {
+        ..@sleepers.at(slot),
+        state: :asleep,
+        is_rung: proof_only(false),
+      })
     } else {
       @grant_lock(slot, Clock.monotonic())
     }
@@ -178,11 +195,12 @@ internal fn Stripe.resume(edit self, _address: Int, slot: Size) -> Pending? uses
   }
 
   now = Clock.monotonic()
-  edit sleeper = @sleepers.at(slot)
+  sleeper = @sleepers.at(slot)
   if sleeper.is_lookout { @lookouts.end_watch(sleeper.unit, address, now) }
   waited = now - sleeper.since
-  sleeper.is_lookout = waited < longest_watch and @lookouts.post(sleeper.unit, address, now)
-  Pending { waited, is_lookout: sleeper.is_lookout }
+  is_lookout = waited < longest_watch and @lookouts.post(sleeper.unit, address, now)
+  @sleepers.put(slot, Sleeper { ..sleeper, is_lookout })
+  Pending { waited, is_lookout }
 }
 
 // Ends a wait, and returns whether the sleeper got what it waited for. This is the last word, since
@@ -206,7 +224,7 @@ internal fn Stripe.bind(edit self, condition: Int, lot: Notify, mutex: Int) -> B
   if binding.mutex != mutex { return false }
   binding.waiters += 1
   @tally.add_wait(condition)
-  @byte(condition) |= is_bound
+  @set_bits(condition, is_bound)
   true
 }
 
@@ -215,7 +233,7 @@ internal fn Stripe.unbind(edit self, condition: Int) {
   binding.waiters -= 1
   if binding.waiters > 0 { return }
   @bindings.swap_remove(condition)
-  @byte(condition) &= ~is_bound
+  @clear_bits(condition, is_bound)
 
   // This gives back the memory that a crowd of conditions may have taken.
   if @bindings.is_empty() { @bindings = Map() }
@@ -244,8 +262,7 @@ internal fn Stripe.stop_listening(edit self, _mutex: Int, slot: Size) -> Bool {
 
 internal fn Stripe.notify_one(edit self, _mutex: Int, condition: Int) -> Bool uses Clock, tasks {
   slot = @sleepers.first(condition_queue(condition)) else return false
-  @sleepers.at(slot).chosen_by = condition
-  @requeue(slot, Clock.monotonic())
+  @requeue(slot, Clock.monotonic(), chosen_by: condition)
   true
 }
 
@@ -253,7 +270,9 @@ internal fn Stripe.notify_all(edit self, _mutex: Int, condition: Int) -> Size us
   now = Clock.monotonic()
   var count: Size = 0
   while @sleepers.first(condition_queue(condition)) is some(slot) {
-    @requeue(slot, now)
+    invariant if (old self).keeps_rules() { @keeps_rules() }
+
+    @requeue(slot, now, chosen_by: none)
     count += 1
   }
 
@@ -278,7 +297,7 @@ internal fn Stripe.listen_unless_set(edit self, event: Int, lot: Notify) -> Seat
   seat = @add_sleeper(event)
   @sleepers.join(seat.slot, event_queue(event))
   @tally.add_wait(event)
-  @byte(event) |= had_listeners
+  @set_bits(event, had_listeners)
   seat
 }
 
@@ -300,16 +319,23 @@ internal fn Stripe.set(edit self, event: Int, lot: Notify) -> Bool uses tasks {
   claim @has(event, has_happened)
 
   if @is_set(event, lot) { return false }
-  @byte(event) |= has_happened
+  @set_bits(event, has_happened)
   if @has(event, had_listeners) { @dismiss_listeners(event) }
   true
 }
 
 fn Stripe.dismiss_listeners(edit self, event: Int) {
+  spec was_ready = (old self).keeps_rules_but_for(event_queue(event))
+    and (old self).flags(lock_queue(event)).has_happened
+  claim if was_ready { @keeps_rules() }
+
   while @sleepers.first(event_queue(event)) is some(slot) {
+    invariant if was_ready {
+      @keeps_rules_but_for(event_queue(event)) and @flags(lock_queue(event)).has_happened
+    }
+
     @sleepers.step_out(slot)
-    @sleepers.at(slot).state = :dismissed
-    @sleepers.at(slot).bell.wake_all()
+    @wake(slot, :dismissed)
   }
 }
 
@@ -326,22 +352,38 @@ internal fn Stripe.reset_wait_counts(edit self, _stripe: Int) { @tally = Tally.n
 internal fn Stripe.sleeper_count(self, _stripe: Int) -> Int { @sleepers.size() }
 
 // Moves a listener to the back of its mutex's queue. It's woken only when its turn comes.
-fn Stripe.requeue(edit self, slot: Size, now: MonotonicTime) {
+fn Stripe.requeue(edit self, slot: Size, now: MonotonicTime, chosen_by: Int?) {
+  claim if (old self).keeps_rules()
+      and (old @sleepers).queue_of(slot) is some(queue)
+      and queue < 0 {
+    @keeps_rules()
+  }
+
   @sleepers.step_out(slot)
-  @sleepers.at(slot).since = now
+  @sleepers.put(slot, Sleeper { ..@sleepers.at(slot), since: now, chosen_by })
+  prove if (old self).keeps_rules()
+      and (old @sleepers).queue_of(slot) is some(queue)
+      and queue < 0 {
+    @keeps_rules()
+  }
+
   @join_lock_queue(slot)
   @offer_lock(@sleepers.at(slot).address)
 }
 
 // Removes a sleeper, and passes on whatever it had been given.
 fn Stripe.give_up(edit self, slot: Size) {
+  claim if (old self).keeps_rules() { @keeps_rules() }
+
   Sleeper { address, state, chosen_by, .. } = @sleepers.at(slot)
-  if state is :asleep | :roused { @leave_lock_queue(slot, Clock.monotonic()) }
-  @remove_sleeper(slot)
-  match state {
-    :asleep | :roused => @offer_lock(address)
-    :granted => @release(address)
-    :listening | :dismissed => {}
+  if state is :asleep | :roused {
+    @leave_lock_queue(slot, Clock.monotonic())
+    @remove_sleeper(slot)
+    prove if (old self).keeps_rules() { @keeps_rules_but_for(lock_queue(address)) }
+    @offer_lock(address)
+  } else {
+    @remove_sleeper(slot)
+    if state is :granted { @release(address) }
   }
 
   if chosen_by is some(condition) { _ = @notify_one(address, condition) }
@@ -349,8 +391,9 @@ fn Stripe.give_up(edit self, slot: Size) {
 
 fn Stripe.release(edit self, mutex: Int) {
   require (@byte(mutex) & (locked | is_handed_over)) == locked
+  claim if (old self).keeps_rules() { @keeps_rules() }
 
-  @byte(mutex) &= ~locked
+  @clear_bits(mutex, locked)
   @offer_lock(mutex)
 }
 
@@ -358,36 +401,65 @@ fn Stripe.release(edit self, mutex: Int) {
 // free meanwhile, since a running thread can use it many times before a sleeping one has woken. But
 // once the sleeper's patience has run out, the lock is its own at once.
 inline fn Stripe.offer_lock(edit self, mutex: Int) {
+  claim if (old self).keeps_rules_but_for(lock_queue(mutex)) { @keeps_rules() }
+
   if (@byte(mutex) & (locked | has_lock_queue)) == has_lock_queue { @rouse_first(mutex) }
 }
 
 fn Stripe.rouse_first(edit self, mutex: Int) {
+  spec at = lock_queue(mutex)
+  spec was_ready = (old self).keeps_rules_but_for(at)
+    and (old self).flags(at).has_lock_queue
+    and not (old self).flags(at).is_locked
+  claim if was_ready { @keeps_rules() }
+
   slot =
     @sleepers.first(lock_queue(mutex)) else panic("has_lock_queue is cleared with the last sleeper")
   now = Clock.monotonic()
-  Sleeper { bell, unit, state, since, .. } = @sleepers.at(slot)
-  if now - since >= @patience { @grant_lock(slot, now) } else { @sleepers.at(slot).state = :roused }
-  if state is :roused { return }
-  @lookouts.note_wakeup(mutex, now, unit != tasks.current_unit())
-  bell.wake_all()
+  Sleeper { unit, state, since, .. } = @sleepers.at(slot)
+  if state is not :roused {
+    @lookouts.note_wakeup(mutex, now, unit != tasks.current_unit())
+    @wake(slot, :roused)
+  }
+
+  prove if was_ready { @keeps_rules() }
+  if now - since >= @patience { @grant_lock(slot, now) }
+}
+
+// This is the only place that rings a bell, and the only one that sets `is_rung`.
+fn Stripe.wake(edit self, slot: Size, state: State) {
+  sleeper = @sleepers.at(slot)
+  sleeper.bell.wake_all()
+  @sleepers.put(slot, Sleeper { ..sleeper, state, is_rung: proof_only(true) })
 }
 
 fn Stripe.grant_lock(edit self, slot: Size, now: MonotonicTime) {
   // A sleeper is never given a lock that's held.
   require not @has(@sleepers.at(slot).address, locked)
+  claim if (old self).keeps_rules() and (old self).state_of(slot) == :roused { @keeps_rules() }
+  claim @state_of(slot) == :granted
 
   @leave_lock_queue(slot, now)
-  @sleepers.at(slot).state = :granted
-  @byte(@sleepers.at(slot).address) |= locked | is_handed_over
+  sleeper = @sleepers.at(slot)
+  @set_bits(sleeper.address, locked | is_handed_over)
+  @takers = proof_only(@takers.with_entry(lock_queue(sleeper.address), slot))
+  @sleepers.put(slot, Sleeper { ..sleeper, state: :granted })
 }
 
 fn Stripe.queue_for_lock(edit self, mutex: Int) -> Seat {
+  claim if (old self).keeps_rules() and (old self).flags(lock_queue(mutex)).is_locked {
+    @keeps_rules()
+  }
+
   seat = @add_sleeper(mutex)
   @join_lock_queue(seat.slot)
   seat
 }
 
 fn Stripe.add_sleeper(edit self, address: Int) -> Seat {
+  claim if (old self).keeps_rules() and 0 <= lock_queue(address) < @bytes.size { @keeps_rules() }
+  claim @state_of(result.slot) == :listening and @lock_of(result.slot) == lock_queue(address)
+
   bell = Notify.new()
   unit = tasks.current_unit()
   since = Clock.monotonic()
@@ -398,26 +470,37 @@ fn Stripe.add_sleeper(edit self, address: Int) -> Seat {
 
 // If the sleeper was granted a lock, that's now its thread's to unlock.
 fn Stripe.remove_sleeper(edit self, slot: Size) {
+  claim if (old self).keeps_rules() and (old self).state_of(slot) is not some(:asleep | :roused) {
+    @keeps_rules()
+  }
+
   sleeper = @sleepers.at(slot)
-  if sleeper.state is :granted { @byte(sleeper.address) &= ~is_handed_over }
+  if sleeper.state is :granted { @clear_bits(sleeper.address, is_handed_over) }
   if sleeper.is_lookout { @lookouts.relieve(sleeper.unit) }
   @sleepers.remove(slot)
 }
 
 fn Stripe.join_lock_queue(edit self, slot: Size) {
+  claim if (old self).keeps_rules() and (old self).state_of(slot) == :listening {
+    @keeps_rules_but_for(@lock_of(slot))
+  }
+
+  claim @lock_of(slot) == (old self).lock_of(slot)
+  claim @flags(@lock_of(slot)).is_locked == (old self).flags(@lock_of(slot)).is_locked
+
   mutex = @sleepers.at(slot).address
 
   // A listener that's notified while nobody wants the lock doesn't have to wait for it.
   if @has(mutex, locked | has_lock_queue) { @tally.add_wait(mutex) }
-  @sleepers.at(slot).state = :asleep
+  @sleepers.put(slot, Sleeper { ..@sleepers.at(slot), state: :asleep })
   @sleepers.join(slot, lock_queue(mutex))
-  @byte(mutex) |= has_lock_queue
+  @set_bits(mutex, has_lock_queue)
 }
 
 fn Stripe.leave_lock_queue(edit self, slot: Size, now: MonotonicTime) {
   mutex = @sleepers.at(slot).address
   @tally.add_time(mutex, now - @sleepers.at(slot).since)
-  if @sleepers.step_out(slot) { @byte(mutex) &= ~has_lock_queue }
+  if @sleepers.step_out(slot) { @clear_bits(mutex, has_lock_queue) }
 }
 
 // In another lot the same address is some other object's, so carrying on could give a lock two
@@ -430,7 +513,24 @@ fn Stripe.check_lot(self, lot: Notify) {
 
 fn Stripe.byte(self, address: Int) -> edit u8 { @bytes[address / stripe_count] }
 
-fn Stripe.has(self, address: Int, bits: u8) -> Bool { (@byte(address) & bits) != 0 }
+inline fn Stripe.has(self, address: Int, bits: u8) -> Bool {
+  claim 0 <= lock_queue(address) < @bytes.size
+  claim @flags(lock_queue(address)) == flags_in(@byte(address))
+
+  (@byte(address) & bits) != 0
+}
+
+inline fn Stripe.set_bits(edit self, address: Int, bits: u8) {
+  claim @has_changed_bits(old self, lock_queue(address), bits, true)
+
+  @byte(address) |= bits
+}
+
+inline fn Stripe.clear_bits(edit self, address: Int, bits: u8) {
+  claim @has_changed_bits(old self, lock_queue(address), bits, false)
+
+  @byte(address) &= ~bits
+}
 
 // A lock's queue and an event's go by their byte, as its bits do. A condition's byte is in another
 // stripe, so its queue goes by its address. The three kinds of number don't overlap.

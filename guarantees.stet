@@ -1,0 +1,138 @@
+// The words for a stripe's claims. An object is known here by the position of its byte, `at`, which
+// is also the number of its lock's queue.
+
+part of stripe
+
+// What's true of a stripe between any two of its steps.
+spec fn Stripe.keeps_rules(self) -> Bool { @keeps_rules_but_for(-1) }
+
+// Of all the sleepers that want one lock, only one at a time has had its bell rung, even after a
+// broadcast. Only that one can have been granted the lock, and then no newcomer can take it.
+pub proof fn one_sleeper_at_a_time(stripe: Stripe, one: Size, other: Size) {
+  require stripe.keeps_rules()
+  claim if stripe.is_woken_for_lock(one) and stripe.is_woken_for_lock(other) {
+    one == other or stripe.lock_of(one) != stripe.lock_of(other)
+  }
+
+  claim if stripe.state_of(one) == :granted { stripe.flags(stripe.lock_of(one)).is_locked }
+}
+
+// If anyone is in the queue of a lock that no running thread holds, some sleeper's bell has been
+// rung for that lock since it last looked.
+pub proof fn no_wakeup_is_lost(stripe: Stripe, waiter: Size) {
+  spec at = stripe.lock_of(waiter)
+
+  require stripe.keeps_rules()
+
+  claim if stripe.state_of(waiter) == :asleep and not stripe.is_held(at) {
+    any slot: Size {
+      stripe.is_woken_for_lock(slot) and stripe.lock_of(slot) == at
+    }
+  }
+}
+
+// A running thread has the lock. It has been told so, and hasn't unlocked it.
+spec fn Stripe.is_held(self, at: Int) -> Bool {
+  @flags(at).is_locked and not @flags(at).is_handed_over
+}
+
+spec fn Stripe.is_woken_for_lock(self, slot: Int) -> Bool {
+  @sleepers.item(slot) is some(sleeper) and sleeper.is_rung and sleeper.state is not :dismissed
+}
+
+// In the middle of a step, one queue may have news that its sleepers haven't been given yet.
+spec fn Stripe.keeps_rules_but_for(self, queue: Int) -> Bool {
+  (every slot: Size { @is_in_its_place(slot) })
+    and (every at in 0..@bytes.size { @has_true_bits(at) })
+    and (every at in 0..@bytes.size { queue == at or @is_offered(at) })
+    and (every at in 0..@bytes.size { queue == first_event_queue + at or @is_announced(at) })
+}
+
+// Nobody sleeps on for an event that's set, and setting it would find those that wait.
+spec fn Stripe.is_announced(self, at: Int) -> Bool {
+  @sleepers.oldest(first_event_queue + at) is none
+    or (@flags(at).had_listeners and not @flags(at).has_happened)
+}
+
+// Nobody sleeps on for a free lock, since the first in its queue has been woken.
+spec fn Stripe.is_offered(self, at: Int) -> Bool {
+  slot = @sleepers.oldest(at) else return true
+  @flags(at).is_locked or @state_of(slot) == :roused
+}
+
+// A sleeper is in the queue that its state says, and its bell has rung exactly if it has news.
+spec fn Stripe.is_in_its_place(self, slot: Int) -> Bool {
+  sleeper = @sleepers.item(slot) else return true
+  at = lock_queue(sleeper.address)
+  queue = @sleepers.queue_of(slot)
+  0 <= at < @bytes.size and match sleeper.state {
+    :listening => not sleeper.is_rung and ((queue else -1) < 0 or queue == first_event_queue + at)
+    :asleep => not sleeper.is_rung and queue == at
+    :roused => sleeper.is_rung
+      and queue == at
+      and @sleepers.oldest(at) == slot
+      and not @flags(at).is_handed_over
+    :granted =>
+      sleeper.is_rung and queue is none and @flags(at).is_handed_over and @takers.get(at) == slot
+    :dismissed => sleeper.is_rung and queue is none and @flags(at).has_happened
+  }
+}
+
+// A byte says whether its lock has a queue. One that's handed over is locked, and has a taker.
+spec fn Stripe.has_true_bits(self, at: Int) -> Bool {
+  @flags(at).has_lock_queue == (@sleepers.oldest(at) is not none)
+    and (not @flags(at).is_handed_over
+      or (@flags(at).is_locked
+        and @takers.get(at) is some(slot)
+        and @state_of(slot) == :granted
+        and @lock_of(slot) == at))
+}
+
+spec fn Stripe.state_of(self, slot: Int) -> State? { @sleepers.item(slot)?.state }
+
+spec fn Stripe.lock_of(self, slot: Int) -> Int {
+  sleeper = @sleepers.item(slot) else return -1
+  lock_queue(sleeper.address)
+}
+
+// The bits of a byte, by name.
+spec data Flags {
+  is_locked: Bool,
+  has_lock_queue: Bool,
+  is_handed_over: Bool,
+  has_happened: Bool,
+  had_listeners: Bool,
+}
+
+spec fn flags_in(byte: u8) -> Flags {
+  Flags {
+    is_locked: (byte & locked) != 0,
+    has_lock_queue: (byte & has_lock_queue) != 0,
+    is_handed_over: (byte & is_handed_over) != 0,
+    has_happened: (byte & has_happened) != 0,
+    had_listeners: (byte & had_listeners) != 0,
+  }
+}
+
+spec fn Stripe.flags(self, at: Int) -> Flags { flags_at(@bytes, at) }
+
+spec fn flags_at(bytes: [u8], at: Int) -> Flags {
+  opaque
+  flags_in(bytes.get(at) else 0)
+}
+
+// One byte has had some bits set or cleared, and no other has changed.
+spec fn Stripe.has_changed_bits(self, before: Stripe, at: Int, bits: u8, to: Bool) -> Bool {
+  was = before.flags(at)
+  changed = flags_in(bits)
+  0 <= at < @bytes.size
+    and @bytes.size == before.bytes.size
+    and (every other: Int { other == at or @flags(other) == before.flags(other) })
+    and @flags(at) == Flags {
+      is_locked: if changed.is_locked { to } else { was.is_locked },
+      has_lock_queue: if changed.has_lock_queue { to } else { was.has_lock_queue },
+      is_handed_over: if changed.is_handed_over { to } else { was.is_handed_over },
+      has_happened: if changed.has_happened { to } else { was.has_happened },
+      had_listeners: if changed.had_listeners { to } else { was.had_listeners },
+    }
+}
