@@ -36,6 +36,27 @@ spec fn Stripe.is_held(self, at: Int) -> Bool {
   @flags(at).is_locked and not @flags(at).is_handed_over
 }
 
+// Running threads hold the same locks as before.
+spec fn Stripe.keeps_holders(self, before: Stripe) -> Bool {
+  every at: Int { @is_held(at) == before.is_held(at) }
+}
+
+spec fn Stripe.keeps_other_holders(self, before: Stripe, changed: Int) -> Bool {
+  every at: Int { at == changed or @is_held(at) == before.is_held(at) }
+}
+
+// If the caller was told that it has the lock, no running thread had that, and now one does.
+// Otherwise nobody has gained or lost a lock.
+spec fn Stripe.has_given(self, before: Stripe, at: Int, is_told: Bool) -> Bool {
+  if not is_told { return @keeps_holders(before) }
+  not before.is_held(at) and @is_held(at) and @keeps_other_holders(before, at)
+}
+
+// A running thread had the lock, and now none does.
+spec fn Stripe.has_taken_back(self, before: Stripe, at: Int) -> Bool {
+  before.is_held(at) and not @is_held(at) and @keeps_other_holders(before, at)
+}
+
 spec fn Stripe.is_woken_for_lock(self, slot: Int) -> Bool {
   @sleepers.item(slot) is some(sleeper) and sleeper.is_rung and sleeper.state is not :dismissed
 }

@@ -57,6 +57,19 @@ pub port type Stripe {
   claim every pub method {
     if (old self).keeps_rules() { @keeps_rules() }
   }
+  // Only these steps give a thread a lock or take one back, and each claims which.
+  claim every pub method except [
+    try_lock,
+    lock_or_queue,
+    try_initialize,
+    resume,
+    leave,
+    unlock,
+    unlock_and_listen,
+    set_and_unlock,
+  ] {
+    if (old self).keeps_rules() { @keeps_holders(old self) }
+  }
   // An event that has been set stays set.
   claim every method except [byte, clear_bits] {
     @bytes.size >= old @bytes.size and every at, byte in old @bytes {
@@ -143,6 +156,8 @@ internal fn Stripe.make_room(edit self, address: Int) {
 }
 
 internal fn Stripe.try_lock(edit self, mutex: Int, lot: Notify) -> Bool uses Clock, tasks {
+  claim if (old self).keeps_rules() { @has_given(old self, lock_queue(mutex), result) }
+
   // A newcomer never gets a lock that's held, and always gets one that nobody has or wants.
   claim if result { not (old self).has(mutex, locked) and @has(mutex, locked) }
   claim if not (old self).has(mutex, locked) and not (old self).has(mutex, has_lock_queue) {
@@ -159,12 +174,15 @@ internal fn Stripe.try_lock(edit self, mutex: Int, lot: Notify) -> Bool uses Clo
 }
 
 internal fn Stripe.unlock(edit self, mutex: Int, lot: Notify) uses tasks, Clock {
+  claim if (old self).keeps_rules() { @has_taken_back(old self, lock_queue(mutex)) }
+
   @check_lot(lot)
   @release(mutex)
 }
 
 // Takes the lock and returns none, or else gives the caller a seat at the back of the queue.
 internal fn Stripe.lock_or_queue(edit self, mutex: Int, lot: Notify) -> Seat? uses tasks, Clock {
+  claim if (old self).keeps_rules() { @has_given(old self, lock_queue(mutex), result is none) }
   claim if result is none { not (old self).has(mutex, locked) and @has(mutex, locked) }
   claim if not (old self).has(mutex, locked) and not (old self).has(mutex, has_lock_queue) {
     result is none
@@ -176,6 +194,14 @@ internal fn Stripe.lock_or_queue(edit self, mutex: Int, lot: Notify) -> Seat? us
 // If a sleeper's wait is over, frees its seat and returns none. Otherwise it will be woken when it
 // should look again.
 internal fn Stripe.resume(edit self, _address: Int, slot: Size) -> Pending? uses Clock {
+  claim if (old self).keeps_rules() {
+    @has_given(
+      old self,
+      (old self).lock_of(slot),
+      result is none and (old self).state_of(slot) != :dismissed,
+    )
+  }
+
   address = @sleepers.at(slot).address
   if @sleepers.at(slot).state is :roused {
     if @has(address, locked) {
@@ -206,6 +232,12 @@ internal fn Stripe.resume(edit self, _address: Int, slot: Size) -> Pending? uses
 // Ends a wait, and returns whether the sleeper got what it waited for. This is the last word, since
 // that can happen between its last look and now.
 internal fn Stripe.leave(edit self, _address: Int, slot: Size) -> Bool uses Clock, tasks {
+  claim if (old self).keeps_rules() {
+    @has_given(old self, (old self).lock_of(slot), (old self).state_of(slot) == :granted)
+  }
+
+  claim result == ((old self).state_of(slot) is some(:granted | :dismissed))
+
   has_succeeded = @sleepers.at(slot).state is :granted | :dismissed
   if has_succeeded { @remove_sleeper(slot) } else { @give_up(slot) }
   has_succeeded
@@ -247,6 +279,8 @@ internal fn Stripe.bound_mutex(self, condition: Int, lot: Notify) -> Int? {
 
 internal fn Stripe.unlock_and_listen(edit self, mutex: Int, lot: Notify, condition: Int) -> Seat
     uses Clock, tasks {
+  claim if (old self).keeps_rules() { @has_taken_back(old self, lock_queue(mutex)) }
+
   @unlock(mutex, lot)
   seat = @add_sleeper(mutex)
   @sleepers.join(seat.slot, condition_queue(condition))
@@ -271,6 +305,7 @@ internal fn Stripe.notify_all(edit self, _mutex: Int, condition: Int) -> Size us
   var count: Size = 0
   while @sleepers.first(condition_queue(condition)) is some(slot) {
     invariant if (old self).keeps_rules() { @keeps_rules() }
+    invariant @keeps_holders(old self)
 
     @requeue(slot, now, chosen_by: none)
     count += 1
@@ -303,6 +338,8 @@ internal fn Stripe.listen_unless_set(edit self, event: Int, lot: Notify) -> Seat
 
 // Takes the lock around an event's initializer, if the event isn't set and that needs no wait.
 internal fn Stripe.try_initialize(edit self, event: Int, lot: Notify) -> Bool uses Clock, tasks {
+  claim if (old self).keeps_rules() { @has_given(old self, lock_queue(event), result) }
+
   // An initializer never starts at once if the event is set, or if another is running.
   claim if result {
     not (old self).has(event, has_happened) and not (old self).has(event, locked)
@@ -327,9 +364,11 @@ internal fn Stripe.set(edit self, event: Int, lot: Notify) -> Bool uses tasks {
 fn Stripe.dismiss_listeners(edit self, event: Int) {
   spec was_ready = (old self).keeps_rules_but_for(event_queue(event))
     and (old self).flags(lock_queue(event)).has_happened
+  claim @keeps_holders(old self)
   claim if was_ready { @keeps_rules() }
 
   while @sleepers.first(event_queue(event)) is some(slot) {
+    invariant @keeps_holders(old self)
     invariant if was_ready {
       @keeps_rules_but_for(event_queue(event)) and @flags(lock_queue(event)).has_happened
     }
@@ -341,6 +380,8 @@ fn Stripe.dismiss_listeners(edit self, event: Int) {
 
 // Ends a turn in which an initializer succeeded.
 internal fn Stripe.set_and_unlock(edit self, event: Int, lot: Notify) uses Clock, tasks {
+  claim if (old self).keeps_rules() { @has_taken_back(old self, lock_queue(event)) }
+
   _ = @set(event, lot)
   @release(event)
 }
@@ -353,6 +394,7 @@ internal fn Stripe.sleeper_count(self, _stripe: Int) -> Int { @sleepers.size() }
 
 // Moves a listener to the back of its mutex's queue. It's woken only when its turn comes.
 fn Stripe.requeue(edit self, slot: Size, now: MonotonicTime, chosen_by: Int?) {
+  claim @keeps_holders(old self)
   claim if (old self).keeps_rules()
       and (old @sleepers).queue_of(slot) is some(queue)
       and queue < 0 {
@@ -373,6 +415,7 @@ fn Stripe.requeue(edit self, slot: Size, now: MonotonicTime, chosen_by: Int?) {
 
 // Removes a sleeper, and passes on whatever it had been given.
 fn Stripe.give_up(edit self, slot: Size) {
+  claim if (old self).keeps_rules() { @keeps_holders(old self) }
   claim if (old self).keeps_rules() { @keeps_rules() }
 
   Sleeper { address, state, chosen_by, .. } = @sleepers.at(slot)
@@ -391,6 +434,7 @@ fn Stripe.give_up(edit self, slot: Size) {
 
 fn Stripe.release(edit self, mutex: Int) {
   require (@byte(mutex) & (locked | is_handed_over)) == locked
+  claim if (old self).keeps_rules() { @has_taken_back(old self, lock_queue(mutex)) }
   claim if (old self).keeps_rules() { @keeps_rules() }
 
   @clear_bits(mutex, locked)
@@ -401,6 +445,7 @@ fn Stripe.release(edit self, mutex: Int) {
 // free meanwhile, since a running thread can use it many times before a sleeping one has woken. But
 // once the sleeper's patience has run out, the lock is its own at once.
 inline fn Stripe.offer_lock(edit self, mutex: Int) {
+  claim @keeps_holders(old self)
   claim if (old self).keeps_rules_but_for(lock_queue(mutex)) { @keeps_rules() }
 
   if (@byte(mutex) & (locked | has_lock_queue)) == has_lock_queue { @rouse_first(mutex) }
@@ -411,6 +456,7 @@ fn Stripe.rouse_first(edit self, mutex: Int) {
   spec was_ready = (old self).keeps_rules_but_for(at)
     and (old self).flags(at).has_lock_queue
     and not (old self).flags(at).is_locked
+  claim @keeps_holders(old self)
   claim if was_ready { @keeps_rules() }
 
   slot =
@@ -436,6 +482,7 @@ fn Stripe.wake(edit self, slot: Size, state: State) {
 fn Stripe.grant_lock(edit self, slot: Size, now: MonotonicTime) {
   // A sleeper is never given a lock that's held.
   require not @has(@sleepers.at(slot).address, locked)
+  claim @keeps_holders(old self)
   claim if (old self).keeps_rules() and (old self).state_of(slot) == :roused { @keeps_rules() }
   claim @state_of(slot) == :granted
 
@@ -447,6 +494,7 @@ fn Stripe.grant_lock(edit self, slot: Size, now: MonotonicTime) {
 }
 
 fn Stripe.queue_for_lock(edit self, mutex: Int) -> Seat {
+  claim @keeps_holders(old self)
   claim if (old self).keeps_rules() and (old self).flags(lock_queue(mutex)).is_locked {
     @keeps_rules()
   }
@@ -470,6 +518,10 @@ fn Stripe.add_sleeper(edit self, address: Int) -> Seat {
 
 // If the sleeper was granted a lock, that's now its thread's to unlock.
 fn Stripe.remove_sleeper(edit self, slot: Size) {
+  claim if (old self).keeps_rules() {
+    @has_given(old self, (old self).lock_of(slot), (old self).state_of(slot) == :granted)
+  }
+
   claim if (old self).keeps_rules() and (old self).state_of(slot) is not some(:asleep | :roused) {
     @keeps_rules()
   }
@@ -481,6 +533,7 @@ fn Stripe.remove_sleeper(edit self, slot: Size) {
 }
 
 fn Stripe.join_lock_queue(edit self, slot: Size) {
+  claim @keeps_holders(old self)
   claim if (old self).keeps_rules() and (old self).state_of(slot) == :listening {
     @keeps_rules_but_for(@lock_of(slot))
   }
