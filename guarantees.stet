@@ -57,6 +57,32 @@ spec fn Stripe.has_taken_back(self, before: Stripe, at: Int) -> Bool {
   before.is_held(at) and not @is_held(at) and @keeps_other_holders(before, at)
 }
 
+spec fn Stripe.keeps_sleepers(self, before: Stripe) -> Bool {
+  every slot: Size { @keeps_sleeper(before, slot) }
+}
+
+spec fn Stripe.keeps_other_sleepers(self, before: Stripe, caller: Int) -> Bool {
+  every slot: Size { slot == caller or @keeps_sleeper(before, slot) }
+}
+
+// A sleeper is still there. It has kept its place and its age, unless it got what it queued for.
+spec fn Stripe.keeps_sleeper(self, before: Stripe, slot: Int) -> Bool {
+  was = before.sleepers.item(slot) else return true
+  sleeper = @sleepers.item(slot) else return false
+  queue = before.sleepers.queue_of(slot)
+  if sleeper.address != was.address or sleeper.bell != was.bell { return false }
+  if was.state is :listening and sleeper.state is not :listening {
+    return queue is some(number) and (number < 0) == (sleeper.state is not :dismissed)
+  }
+
+  if sleeper.chosen_by != was.chosen_by { return false }
+  if was.state is :asleep | :roused and sleeper.state is :granted { return true }
+  (sleeper.state == was.state or (was.state is :asleep and sleeper.state is :roused))
+    and sleeper.since == was.since
+    and @sleepers.queue_of(slot) == queue
+    and (queue is none or @sleepers.turn(slot) == before.sleepers.turn(slot))
+}
+
 spec fn Stripe.is_woken_for_lock(self, slot: Int) -> Bool {
   @sleepers.item(slot) is some(sleeper) and sleeper.is_rung and sleeper.state is not :dismissed
 }

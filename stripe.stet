@@ -70,6 +70,10 @@ pub port type Stripe {
   ] {
     if (old self).keeps_rules() { @keeps_holders(old self) }
   }
+  // Only a sleeper's own steps can take it out of the table, or cost it its place.
+  claim every pub method except [resume, leave, abandon, stop_listening] {
+    if (old self).keeps_rules() { @keeps_sleepers(old self) }
+  }
   // An event that has been set stays set.
   claim every method except [byte, clear_bits] {
     @bytes.size >= old @bytes.size and every at, byte in old @bytes {
@@ -202,6 +206,8 @@ internal fn Stripe.resume(edit self, _address: Int, slot: Size) -> Pending? uses
     )
   }
 
+  claim if (old self).keeps_rules() { @keeps_other_sleepers(old self, slot) }
+
   address = @sleepers.at(slot).address
   if @sleepers.at(slot).state is :roused {
     if @has(address, locked) {
@@ -237,6 +243,7 @@ internal fn Stripe.leave(edit self, _address: Int, slot: Size) -> Bool uses Cloc
   }
 
   claim result == ((old self).state_of(slot) is some(:granted | :dismissed))
+  claim if (old self).keeps_rules() { @keeps_other_sleepers(old self, slot) }
 
   has_succeeded = @sleepers.at(slot).state is :granted | :dismissed
   if has_succeeded { @remove_sleeper(slot) } else { @give_up(slot) }
@@ -245,6 +252,8 @@ internal fn Stripe.leave(edit self, _address: Int, slot: Size) -> Bool uses Cloc
 
 // Ends the wait of a thread that was stopped in its sleep.
 internal fn Stripe.abandon(edit self, _address: Int, slot: Size, bell: Notify) uses Clock, tasks {
+  claim if (old self).keeps_rules() { @keeps_other_sleepers(old self, slot) }
+
   // A cleanup can run twice, and by then the slot may be someone else's.
   if @sleepers.get(slot)?.bell == bell { @give_up(slot) }
 }
@@ -289,6 +298,8 @@ internal fn Stripe.unlock_and_listen(edit self, mutex: Int, lot: Notify, conditi
 
 // Returns true if a listener has been notified. Otherwise no notification can reach it from now on.
 internal fn Stripe.stop_listening(edit self, _mutex: Int, slot: Size) -> Bool {
+  claim if (old self).keeps_rules() { @keeps_other_sleepers(old self, slot) }
+
   if @sleepers.at(slot).state is not :listening { return true }
   @sleepers.step_out(slot)
   false
@@ -304,7 +315,7 @@ internal fn Stripe.notify_all(edit self, _mutex: Int, condition: Int) -> Size us
   now = Clock.monotonic()
   var count: Size = 0
   while @sleepers.first(condition_queue(condition)) is some(slot) {
-    invariant if (old self).keeps_rules() { @keeps_rules() }
+    invariant if (old self).keeps_rules() { @keeps_rules() and @keeps_sleepers(old self) }
     invariant @keeps_holders(old self)
 
     @requeue(slot, now, chosen_by: none)
@@ -366,9 +377,11 @@ fn Stripe.dismiss_listeners(edit self, event: Int) {
     and (old self).flags(lock_queue(event)).has_happened
   claim @keeps_holders(old self)
   claim if was_ready { @keeps_rules() }
+  claim if was_ready { @keeps_sleepers(old self) }
 
   while @sleepers.first(event_queue(event)) is some(slot) {
     invariant @keeps_holders(old self)
+    invariant if was_ready { @keeps_sleepers(old self) }
     invariant if was_ready {
       @keeps_rules_but_for(event_queue(event)) and @flags(lock_queue(event)).has_happened
     }
@@ -394,22 +407,15 @@ internal fn Stripe.sleeper_count(self, _stripe: Int) -> Int { @sleepers.size() }
 
 // Moves a listener to the back of its mutex's queue. It's woken only when its turn comes.
 fn Stripe.requeue(edit self, slot: Size, now: MonotonicTime, chosen_by: Int?) {
+  spec was_ready = (old self).keeps_rules() and ((old @sleepers).queue_of(slot) else 0) < 0
+  claim if was_ready { @keeps_rules() and @keeps_sleepers(old self) }
   claim @keeps_holders(old self)
-  claim if (old self).keeps_rules()
-      and (old @sleepers).queue_of(slot) is some(queue)
-      and queue < 0 {
-    @keeps_rules()
-  }
 
   @sleepers.step_out(slot)
   @sleepers.put(slot, Sleeper { ..@sleepers.at(slot), since: now, chosen_by })
-  prove if (old self).keeps_rules()
-      and (old @sleepers).queue_of(slot) is some(queue)
-      and queue < 0 {
-    @keeps_rules()
-  }
-
+  prove if was_ready { @keeps_rules() }
   @join_lock_queue(slot)
+  prove if was_ready { @keeps_sleepers(old self) }
   @offer_lock(@sleepers.at(slot).address)
 }
 
@@ -417,6 +423,7 @@ fn Stripe.requeue(edit self, slot: Size, now: MonotonicTime, chosen_by: Int?) {
 fn Stripe.give_up(edit self, slot: Size) {
   claim if (old self).keeps_rules() { @keeps_holders(old self) }
   claim if (old self).keeps_rules() { @keeps_rules() }
+  claim if (old self).keeps_rules() { @keeps_other_sleepers(old self, slot) }
 
   Sleeper { address, state, chosen_by, .. } = @sleepers.at(slot)
   if state is :asleep | :roused {
@@ -436,6 +443,7 @@ fn Stripe.release(edit self, mutex: Int) {
   require (@byte(mutex) & (locked | is_handed_over)) == locked
   claim if (old self).keeps_rules() { @has_taken_back(old self, lock_queue(mutex)) }
   claim if (old self).keeps_rules() { @keeps_rules() }
+  claim if (old self).keeps_rules() { @keeps_sleepers(old self) }
 
   @clear_bits(mutex, locked)
   @offer_lock(mutex)
@@ -447,6 +455,7 @@ fn Stripe.release(edit self, mutex: Int) {
 inline fn Stripe.offer_lock(edit self, mutex: Int) {
   claim @keeps_holders(old self)
   claim if (old self).keeps_rules_but_for(lock_queue(mutex)) { @keeps_rules() }
+  claim if (old self).keeps_rules_but_for(lock_queue(mutex)) { @keeps_sleepers(old self) }
 
   if (@byte(mutex) & (locked | has_lock_queue)) == has_lock_queue { @rouse_first(mutex) }
 }
@@ -458,6 +467,7 @@ fn Stripe.rouse_first(edit self, mutex: Int) {
     and not (old self).flags(at).is_locked
   claim @keeps_holders(old self)
   claim if was_ready { @keeps_rules() }
+  claim if was_ready { @keeps_sleepers(old self) }
 
   slot =
     @sleepers.first(lock_queue(mutex)) else panic("has_lock_queue is cleared with the last sleeper")
@@ -485,6 +495,8 @@ fn Stripe.grant_lock(edit self, slot: Size, now: MonotonicTime) {
   claim @keeps_holders(old self)
   claim if (old self).keeps_rules() and (old self).state_of(slot) == :roused { @keeps_rules() }
   claim @state_of(slot) == :granted
+  claim @sleepers.differs_only_at(old @sleepers, slot)
+  claim if (old self).state_of(slot) == :roused { @keeps_sleeper(old self, slot) }
 
   @leave_lock_queue(slot, now)
   sleeper = @sleepers.at(slot)
@@ -499,6 +511,8 @@ fn Stripe.queue_for_lock(edit self, mutex: Int) -> Seat {
     @keeps_rules()
   }
 
+  claim if (old self).keeps_rules() { @keeps_sleepers(old self) }
+
   seat = @add_sleeper(mutex)
   @join_lock_queue(seat.slot)
   seat
@@ -507,6 +521,8 @@ fn Stripe.queue_for_lock(edit self, mutex: Int) -> Seat {
 fn Stripe.add_sleeper(edit self, address: Int) -> Seat {
   claim if (old self).keeps_rules() and 0 <= lock_queue(address) < @bytes.size { @keeps_rules() }
   claim @state_of(result.slot) == :listening and @lock_of(result.slot) == lock_queue(address)
+  claim (old @sleepers).item(result.slot) is none
+  claim @sleepers.differs_only_at(old @sleepers, result.slot)
 
   bell = Notify.new()
   unit = tasks.current_unit()
@@ -526,6 +542,8 @@ fn Stripe.remove_sleeper(edit self, slot: Size) {
     @keeps_rules()
   }
 
+  claim @sleepers.differs_only_at(old @sleepers, slot)
+
   sleeper = @sleepers.at(slot)
   if sleeper.state is :granted { @clear_bits(sleeper.address, is_handed_over) }
   if sleeper.is_lookout { @lookouts.relieve(sleeper.unit) }
@@ -540,6 +558,9 @@ fn Stripe.join_lock_queue(edit self, slot: Size) {
 
   claim @lock_of(slot) == (old self).lock_of(slot)
   claim @flags(@lock_of(slot)).is_locked == (old self).flags(@lock_of(slot)).is_locked
+  claim @sleepers.differs_only_at(old @sleepers, slot)
+  claim (old @sleepers).item(slot) is some(was)
+    and identical(@sleepers.item(slot), Sleeper { ..was, state: :asleep })
 
   mutex = @sleepers.at(slot).address
 
