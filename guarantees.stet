@@ -83,6 +83,34 @@ spec fn Stripe.keeps_sleeper(self, before: Stripe, slot: Int) -> Bool {
     and (queue is none or @sleepers.turn(slot) == before.sleepers.turn(slot))
 }
 
+// The step read the clock, and the lock's oldest sleeper has been granted it if its patience had
+// run out by then. Otherwise that sleeper has only been woken.
+spec fn Stripe.respects_patience(self, before: Stripe, at: Int) -> Bool {
+  if before.sleepers.oldest(at) is some(slot) and before.sleepers.item(slot) is some(oldest) {
+    any Clock.monotonic() returned now {
+      @state_of(slot) == if now - oldest.since >= before.patience { State.granted } else { :roused }
+    }
+  } else {
+    true
+  }
+}
+
+// The step read the clock, and the lock's oldest sleeper still had some patience then.
+spec fn Stripe.has_patient_queue(self, at: Int) -> Bool {
+  if @sleepers.oldest(at) is some(slot) and @sleepers.item(slot) is some(oldest) {
+    any Clock.monotonic() returned now { now - oldest.since < @patience }
+  } else {
+    true
+  }
+}
+
+// A sleeper is at the back of a queue, and its age counts from a time that this step read.
+spec fn Stripe.is_new_in_queue(self, slot: Int, queue: Int) -> Bool {
+  @sleepers.queue_of(slot) == queue
+    and @sleepers.is_newest(slot)
+    and any Clock.monotonic() returned now { @sleepers.item(slot)?.since == now }
+}
+
 spec fn Stripe.is_woken_for_lock(self, slot: Int) -> Bool {
   @sleepers.item(slot) is some(sleeper) and sleeper.is_rung and sleeper.state is not :dismissed
 }

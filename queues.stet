@@ -67,6 +67,13 @@ internal spec fn Queues.differs_only_at(self, before: Queues<T>, slot: Int) -> B
   }
 }
 
+// An item joined its queue after every other that's in one.
+internal spec fn Queues.is_newest(self, slot: Int) -> Bool {
+  every other: Size {
+    other == slot or @queue_of(other) is none or @turn(other) < @turn(slot)
+  }
+}
+
 // A queue has the same oldest item as before, unless that was this one.
 internal spec fn Queues.keeps_oldest(self, before: Queues<T>, slot: Int) -> Bool {
   every queue: Int {
@@ -155,9 +162,7 @@ internal fn Queues.join(edit self, slot: Size, queue: Int) {
   claim @oldest(queue) == ((old self).oldest(queue) else slot)
   claim every other: Int { other == queue or @oldest(other) == (old self).oldest(other) }
   claim @queue_of(slot) == queue and identical(@item(slot), (old self).item(slot))
-  claim every other: Size {
-    if other != slot and @queue_of(other) is not none { @turn(other) < @turn(slot) }
-  }
+  claim @is_newest(slot)
 
   claim @differs_only_at(old self, slot)
 

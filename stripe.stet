@@ -74,6 +74,7 @@ pub port type Stripe {
   claim every pub method except [resume, leave, abandon, stop_listening] {
     if (old self).keeps_rules() { @keeps_sleepers(old self) }
   }
+  claim every method except [byte] { @patience == old @patience }
   // An event that has been set stays set.
   claim every method except [byte, clear_bits] {
     @bytes.size >= old @bytes.size and every at, byte in old @bytes {
@@ -126,7 +127,7 @@ internal data Seat { address: Int, slot: Size, bell: Notify, is_lookout: Bool }
 internal data Pending { waited: Duration, is_lookout: Bool }
 
 internal fn new(lot: Notify, patience: Duration) -> Stripe {
-  claim result.keeps_rules()
+  claim result.keeps_rules() and result.patience == patience
 
   Stripe { lot, patience }
 }
@@ -168,6 +169,9 @@ internal fn Stripe.try_lock(edit self, mutex: Int, lot: Notify) -> Bool uses Clo
     result
   }
 
+  // Nor does it get in ahead of a sleeper that has run out of patience since the last unlock.
+  claim if (old self).keeps_rules() and result { (old self).has_patient_queue(lock_queue(mutex)) }
+
   @check_lot(lot)
 
   // A sleeper may have run out of patience since the unlock that roused it.
@@ -179,6 +183,7 @@ internal fn Stripe.try_lock(edit self, mutex: Int, lot: Notify) -> Bool uses Clo
 
 internal fn Stripe.unlock(edit self, mutex: Int, lot: Notify) uses tasks, Clock {
   claim if (old self).keeps_rules() { @has_taken_back(old self, lock_queue(mutex)) }
+  claim if (old self).keeps_rules() { @respects_patience(old self, lock_queue(mutex)) }
 
   @check_lot(lot)
   @release(mutex)
@@ -191,6 +196,13 @@ internal fn Stripe.lock_or_queue(edit self, mutex: Int, lot: Notify) -> Seat? us
   claim if not (old self).has(mutex, locked) and not (old self).has(mutex, has_lock_queue) {
     result is none
   }
+
+  claim if (old self).keeps_rules() and result is none {
+    (old self).has_patient_queue(lock_queue(mutex))
+  }
+
+  // A sleeper's patience counts from the step in which it queues.
+  claim if result is some(seat) { @is_new_in_queue(seat.slot, lock_queue(mutex)) }
 
   if @try_lock(mutex, lot) { none } else { @queue_for_lock(mutex) }
 }
@@ -289,6 +301,7 @@ internal fn Stripe.bound_mutex(self, condition: Int, lot: Notify) -> Int? {
 internal fn Stripe.unlock_and_listen(edit self, mutex: Int, lot: Notify, condition: Int) -> Seat
     uses Clock, tasks {
   claim if (old self).keeps_rules() { @has_taken_back(old self, lock_queue(mutex)) }
+  claim if (old self).keeps_rules() { @respects_patience(old self, lock_queue(mutex)) }
 
   @unlock(mutex, lot)
   seat = @add_sleeper(mutex)
@@ -357,6 +370,7 @@ internal fn Stripe.try_initialize(edit self, event: Int, lot: Notify) -> Bool us
   }
 
   claim if result { @has(event, locked) }
+  claim if (old self).keeps_rules() and result { (old self).has_patient_queue(lock_queue(event)) }
 
   not @is_set(event, lot) and @try_lock(event, lot)
 }
@@ -365,6 +379,9 @@ internal fn Stripe.try_initialize(edit self, event: Int, lot: Notify) -> Bool us
 internal fn Stripe.set(edit self, event: Int, lot: Notify) -> Bool uses tasks {
   claim result != (old self).has(event, has_happened)
   claim @has(event, has_happened)
+  claim if (old self).keeps_rules() {
+    every at in 0..@bytes.size { @sleepers.oldest(at) == (old @sleepers).oldest(at) }
+  }
 
   if @is_set(event, lot) { return false }
   @set_bits(event, has_happened)
@@ -378,9 +395,16 @@ fn Stripe.dismiss_listeners(edit self, event: Int) {
   claim @keeps_holders(old self)
   claim if was_ready { @keeps_rules() }
   claim if was_ready { @keeps_sleepers(old self) }
+  claim if was_ready {
+    every at in 0..@bytes.size { @sleepers.oldest(at) == (old @sleepers).oldest(at) }
+  }
 
   while @sleepers.first(event_queue(event)) is some(slot) {
     invariant @keeps_holders(old self)
+    invariant if was_ready {
+      every at in 0..@bytes.size { @sleepers.oldest(at) == (old @sleepers).oldest(at) }
+    }
+
     invariant if was_ready { @keeps_sleepers(old self) }
     invariant if was_ready {
       @keeps_rules_but_for(event_queue(event)) and @flags(lock_queue(event)).has_happened
@@ -394,6 +418,7 @@ fn Stripe.dismiss_listeners(edit self, event: Int) {
 // Ends a turn in which an initializer succeeded.
 internal fn Stripe.set_and_unlock(edit self, event: Int, lot: Notify) uses Clock, tasks {
   claim if (old self).keeps_rules() { @has_taken_back(old self, lock_queue(event)) }
+  claim if (old self).keeps_rules() { @respects_patience(old self, lock_queue(event)) }
 
   _ = @set(event, lot)
   @release(event)
@@ -444,8 +469,10 @@ fn Stripe.release(edit self, mutex: Int) {
   claim if (old self).keeps_rules() { @has_taken_back(old self, lock_queue(mutex)) }
   claim if (old self).keeps_rules() { @keeps_rules() }
   claim if (old self).keeps_rules() { @keeps_sleepers(old self) }
+  claim if (old self).keeps_rules() { @respects_patience(old self, lock_queue(mutex)) }
 
   @clear_bits(mutex, locked)
+  prove if (old self).keeps_rules() { @keeps_rules_but_for(lock_queue(mutex)) }
   @offer_lock(mutex)
 }
 
@@ -456,6 +483,10 @@ inline fn Stripe.offer_lock(edit self, mutex: Int) {
   claim @keeps_holders(old self)
   claim if (old self).keeps_rules_but_for(lock_queue(mutex)) { @keeps_rules() }
   claim if (old self).keeps_rules_but_for(lock_queue(mutex)) { @keeps_sleepers(old self) }
+  claim if (old self).keeps_rules_but_for(lock_queue(mutex))
+      and not (old self).flags(lock_queue(mutex)).is_locked {
+    @respects_patience(old self, lock_queue(mutex))
+  }
 
   if (@byte(mutex) & (locked | has_lock_queue)) == has_lock_queue { @rouse_first(mutex) }
 }
@@ -468,6 +499,7 @@ fn Stripe.rouse_first(edit self, mutex: Int) {
   claim @keeps_holders(old self)
   claim if was_ready { @keeps_rules() }
   claim if was_ready { @keeps_sleepers(old self) }
+  claim if was_ready { @respects_patience(old self, at) }
 
   slot =
     @sleepers.first(lock_queue(mutex)) else panic("has_lock_queue is cleared with the last sleeper")
@@ -512,6 +544,7 @@ fn Stripe.queue_for_lock(edit self, mutex: Int) -> Seat {
   }
 
   claim if (old self).keeps_rules() { @keeps_sleepers(old self) }
+  claim @is_new_in_queue(result.slot, lock_queue(mutex))
 
   seat = @add_sleeper(mutex)
   @join_lock_queue(seat.slot)
@@ -523,6 +556,7 @@ fn Stripe.add_sleeper(edit self, address: Int) -> Seat {
   claim @state_of(result.slot) == :listening and @lock_of(result.slot) == lock_queue(address)
   claim (old @sleepers).item(result.slot) is none
   claim @sleepers.differs_only_at(old @sleepers, result.slot)
+  claim any Clock.monotonic() returned now { @sleepers.item(result.slot)?.since == now }
 
   bell = Notify.new()
   unit = tasks.current_unit()
@@ -561,6 +595,7 @@ fn Stripe.join_lock_queue(edit self, slot: Size) {
   claim @sleepers.differs_only_at(old @sleepers, slot)
   claim (old @sleepers).item(slot) is some(was)
     and identical(@sleepers.item(slot), Sleeper { ..was, state: :asleep })
+  claim @sleepers.queue_of(slot) == @lock_of(slot) and @sleepers.is_newest(slot)
 
   mutex = @sleepers.at(slot).address
 
