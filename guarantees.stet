@@ -111,6 +111,44 @@ spec fn Stripe.is_new_in_queue(self, slot: Int, queue: Int) -> Bool {
     and any Clock.monotonic() returned now { @sleepers.item(slot)?.since == now }
 }
 
+// A listener has been moved onto its mutex's queue, and may have come to the front of it already.
+spec fn Stripe.is_notified(self, slot: Int, chosen_by: Int?) -> Bool {
+  @sleepers.item(slot) is some(sleeper)
+    and sleeper.state is :asleep | :roused | :granted
+    and sleeper.chosen_by == chosen_by
+}
+
+// If a sleeper that has left had been chosen by a `notify_one`, the next listener has been.
+spec fn Stripe.has_passed_on(self, before: Stripe, slot: Int) -> Bool {
+  condition = before.sleepers.item(slot)?.chosen_by else return true
+  next = before.sleepers.oldest(-1 - condition) else return true
+  next == slot or @is_notified(next, condition)
+}
+
+// Every other listener is still listening.
+spec fn Stripe.keeps_other_listeners(self, before: Stripe, moved: Int) -> Bool {
+  every slot: Size {
+    slot == moved or before.state_of(slot) != :listening or @state_of(slot) == :listening
+  }
+}
+
+// No other queue has a new oldest sleeper, and no sleeper outside this one has changed.
+spec fn Stripe.has_only_touched_queue(self, before: Stripe, queue: Int) -> Bool {
+  (every other: Int {
+    other == queue or @sleepers.oldest(other) == before.sleepers.oldest(other)
+  })
+    and every slot: Size {
+      before.sleepers.queue_of(slot) == queue
+        or identical(@sleepers.item(slot), before.sleepers.item(slot))
+    }
+}
+
+spec fn Stripe.adds_no_sleeper(self, before: Stripe) -> Bool {
+  every slot: Size {
+    before.sleepers.item(slot) is not none or @sleepers.item(slot) is none
+  }
+}
+
 spec fn Stripe.is_woken_for_lock(self, slot: Int) -> Bool {
   @sleepers.item(slot) is some(sleeper) and sleeper.is_rung and sleeper.state is not :dismissed
 }

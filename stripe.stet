@@ -220,6 +220,22 @@ internal fn Stripe.resume(edit self, _address: Int, slot: Size) -> Pending? uses
 
   claim if (old self).keeps_rules() { @keeps_other_sleepers(old self, slot) }
 
+  // A sleeper that's woken for a lock gets it if it's still free.
+  claim (result is none) == match (old self).state_of(slot) {
+    some(:granted | :dismissed) => true
+    some(:roused) => not (old self).flags((old self).lock_of(slot)).is_locked
+    else => false
+  }
+
+  // Otherwise it keeps its place and its age, and its bell will be rung again.
+  claim if result is not none {
+    @sleepers.item(slot) is some(sleeper)
+      and sleeper.state is :listening | :asleep
+      and (old @sleepers).item(slot)?.since == sleeper.since
+      and @sleepers.queue_of(slot) == (old @sleepers).queue_of(slot)
+      and @sleepers.turn(slot) == (old @sleepers).turn(slot)
+  }
+
   address = @sleepers.at(slot).address
   if @sleepers.at(slot).state is :roused {
     if @has(address, locked) {
@@ -256,6 +272,8 @@ internal fn Stripe.leave(edit self, _address: Int, slot: Size) -> Bool uses Cloc
 
   claim result == ((old self).state_of(slot) is some(:granted | :dismissed))
   claim if (old self).keeps_rules() { @keeps_other_sleepers(old self, slot) }
+  claim if (old self).keeps_rules() { result or @has_passed_on(old self, slot) }
+  claim if (old self).keeps_rules() { @sleepers.item(slot) is none }
 
   has_succeeded = @sleepers.at(slot).state is :granted | :dismissed
   if has_succeeded { @remove_sleeper(slot) } else { @give_up(slot) }
@@ -265,6 +283,9 @@ internal fn Stripe.leave(edit self, _address: Int, slot: Size) -> Bool uses Cloc
 // Ends the wait of a thread that was stopped in its sleep.
 internal fn Stripe.abandon(edit self, _address: Int, slot: Size, bell: Notify) uses Clock, tasks {
   claim if (old self).keeps_rules() { @keeps_other_sleepers(old self, slot) }
+  claim if (old self).keeps_rules() and (old @sleepers).item(slot)?.bell == bell {
+    @sleepers.item(slot) is none and @has_passed_on(old self, slot)
+  }
 
   // A cleanup can run twice, and by then the slot may be someone else's.
   if @sleepers.get(slot)?.bell == bell { @give_up(slot) }
@@ -302,6 +323,7 @@ internal fn Stripe.unlock_and_listen(edit self, mutex: Int, lot: Notify, conditi
     uses Clock, tasks {
   claim if (old self).keeps_rules() { @has_taken_back(old self, lock_queue(mutex)) }
   claim if (old self).keeps_rules() { @respects_patience(old self, lock_queue(mutex)) }
+  claim @is_new_in_queue(result.slot, condition_queue(condition))
 
   @unlock(mutex, lot)
   seat = @add_sleeper(mutex)
@@ -313,18 +335,41 @@ internal fn Stripe.unlock_and_listen(edit self, mutex: Int, lot: Notify, conditi
 internal fn Stripe.stop_listening(edit self, _mutex: Int, slot: Size) -> Bool {
   claim if (old self).keeps_rules() { @keeps_other_sleepers(old self, slot) }
 
+  // A notification that came first stands.
+  claim result == ((old self).state_of(slot) != :listening)
+  claim if result { identical(self, old self) } else { @sleepers.queue_of(slot) is none }
+
   if @sleepers.at(slot).state is not :listening { return true }
   @sleepers.step_out(slot)
   false
 }
 
 internal fn Stripe.notify_one(edit self, _mutex: Int, condition: Int) -> Bool uses Clock, tasks {
+  // It moves the condition's oldest listener, if there is one, and no other.
+  claim if (old self).keeps_rules() {
+    match (old @sleepers).oldest(condition_queue(condition)) {
+      none => not result
+      some(slot) =>
+        result and @is_notified(slot, condition) and @keeps_other_listeners(old self, slot)
+    }
+  }
+
+  claim if (old self).keeps_rules() { @adds_no_sleeper(old self) }
+
   slot = @sleepers.first(condition_queue(condition)) else return false
   @requeue(slot, Clock.monotonic(), chosen_by: condition)
   true
 }
 
 internal fn Stripe.notify_all(edit self, _mutex: Int, condition: Int) -> Size uses Clock, tasks {
+  // It moves every listener onto its mutex's queue, where `one_sleeper_at_a_time` applies.
+  claim if (old self).keeps_rules() {
+    every slot: Size {
+      (old @sleepers).queue_of(slot) != condition_queue(condition)
+        or @state_of(slot) is some(:asleep | :roused | :granted)
+    }
+  }
+
   now = Clock.monotonic()
   var count: Size = 0
   while @sleepers.first(condition_queue(condition)) is some(slot) {
@@ -352,6 +397,9 @@ internal fn Stripe.is_set_beside(self, event: Int, lot: Notify, mutex: Int) -> B
 // Returns none if the event is set, or else gives the caller a seat until it is.
 internal fn Stripe.listen_unless_set(edit self, event: Int, lot: Notify) -> Seat?
     uses Clock, tasks {
+  claim (result is none) == (old self).has(event, has_happened)
+  claim if result is some(seat) { @is_new_in_queue(seat.slot, event_queue(event)) }
+
   if @is_set(event, lot) { return none }
   seat = @add_sleeper(event)
   @sleepers.join(seat.slot, event_queue(event))
@@ -381,6 +429,13 @@ internal fn Stripe.set(edit self, event: Int, lot: Notify) -> Bool uses tasks {
   claim @has(event, has_happened)
   claim if (old self).keeps_rules() {
     every at in 0..@bytes.size { @sleepers.oldest(at) == (old @sleepers).oldest(at) }
+  }
+
+  // Everyone who was waiting for it is woken.
+  claim if (old self).keeps_rules() {
+    every slot: Size {
+      (old @sleepers).queue_of(slot) != event_queue(event) or @state_of(slot) == :dismissed
+    }
   }
 
   if @is_set(event, lot) { return false }
@@ -419,6 +474,7 @@ fn Stripe.dismiss_listeners(edit self, event: Int) {
 internal fn Stripe.set_and_unlock(edit self, event: Int, lot: Notify) uses Clock, tasks {
   claim if (old self).keeps_rules() { @has_taken_back(old self, lock_queue(event)) }
   claim if (old self).keeps_rules() { @respects_patience(old self, lock_queue(event)) }
+  claim @has(event, has_happened)
 
   _ = @set(event, lot)
   @release(event)
@@ -435,6 +491,11 @@ fn Stripe.requeue(edit self, slot: Size, now: MonotonicTime, chosen_by: Int?) {
   spec was_ready = (old self).keeps_rules() and ((old @sleepers).queue_of(slot) else 0) < 0
   claim if was_ready { @keeps_rules() and @keeps_sleepers(old self) }
   claim @keeps_holders(old self)
+  claim if was_ready {
+    @is_notified(slot, chosen_by) and @keeps_other_listeners(old self, slot)
+  }
+
+  claim if was_ready { @adds_no_sleeper(old self) }
 
   @sleepers.step_out(slot)
   @sleepers.put(slot, Sleeper { ..@sleepers.at(slot), since: now, chosen_by })
@@ -449,6 +510,8 @@ fn Stripe.give_up(edit self, slot: Size) {
   claim if (old self).keeps_rules() { @keeps_holders(old self) }
   claim if (old self).keeps_rules() { @keeps_rules() }
   claim if (old self).keeps_rules() { @keeps_other_sleepers(old self, slot) }
+  claim if (old self).keeps_rules() { @has_passed_on(old self, slot) }
+  claim if (old self).keeps_rules() { @sleepers.item(slot) is none }
 
   Sleeper { address, state, chosen_by, .. } = @sleepers.at(slot)
   if state is :asleep | :roused {
@@ -461,6 +524,7 @@ fn Stripe.give_up(edit self, slot: Size) {
     if state is :granted { @release(address) }
   }
 
+  prove if (old self).keeps_rules() { @keeps_rules() and @sleepers.item(slot) is none }
   if chosen_by is some(condition) { _ = @notify_one(address, condition) }
 }
 
@@ -470,6 +534,7 @@ fn Stripe.release(edit self, mutex: Int) {
   claim if (old self).keeps_rules() { @keeps_rules() }
   claim if (old self).keeps_rules() { @keeps_sleepers(old self) }
   claim if (old self).keeps_rules() { @respects_patience(old self, lock_queue(mutex)) }
+  claim if (old self).keeps_rules() { @has_only_touched_queue(old self, lock_queue(mutex)) }
 
   @clear_bits(mutex, locked)
   prove if (old self).keeps_rules() { @keeps_rules_but_for(lock_queue(mutex)) }
@@ -488,6 +553,10 @@ inline fn Stripe.offer_lock(edit self, mutex: Int) {
     @respects_patience(old self, lock_queue(mutex))
   }
 
+  claim if (old self).keeps_rules_but_for(lock_queue(mutex)) {
+    @has_only_touched_queue(old self, lock_queue(mutex))
+  }
+
   if (@byte(mutex) & (locked | has_lock_queue)) == has_lock_queue { @rouse_first(mutex) }
 }
 
@@ -500,6 +569,7 @@ fn Stripe.rouse_first(edit self, mutex: Int) {
   claim if was_ready { @keeps_rules() }
   claim if was_ready { @keeps_sleepers(old self) }
   claim if was_ready { @respects_patience(old self, at) }
+  claim if was_ready { @has_only_touched_queue(old self, at) }
 
   slot =
     @sleepers.first(lock_queue(mutex)) else panic("has_lock_queue is cleared with the last sleeper")
@@ -529,6 +599,7 @@ fn Stripe.grant_lock(edit self, slot: Size, now: MonotonicTime) {
   claim @state_of(slot) == :granted
   claim @sleepers.differs_only_at(old @sleepers, slot)
   claim if (old self).state_of(slot) == :roused { @keeps_sleeper(old self, slot) }
+  claim @sleepers.keeps_oldest(old @sleepers, slot)
 
   @leave_lock_queue(slot, now)
   sleeper = @sleepers.at(slot)
@@ -577,6 +648,7 @@ fn Stripe.remove_sleeper(edit self, slot: Size) {
   }
 
   claim @sleepers.differs_only_at(old @sleepers, slot)
+  claim @sleepers.keeps_oldest(old @sleepers, slot) and @sleepers.item(slot) is none
 
   sleeper = @sleepers.at(slot)
   if sleeper.state is :granted { @clear_bits(sleeper.address, is_handed_over) }
