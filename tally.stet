@@ -7,11 +7,27 @@ const capacity = 16
 // have had a count before and lost it to another object.
 internal data Count { address: Int, waits: Size, missed_waits: Size, time_queued: Duration = 0s }
 
-internal type Tally { pub readonly counts: List<Count> = [] } where counts.size <= capacity
+internal type Tally {
+  pub readonly counts: List<Count> = [],
+  // The object of each wait so far.
+  history: ProofOnly<List<Int>> = proof_only([]),
+} where counts.size <= capacity
+  // No object is blamed for a wait that didn't happen.
+  claim every count in @counts { 1 <= count.waits <= @history.count_of(count.address) }
+  claim every j in 0..@counts.size {
+    every i in 0..j { @counts[i].address != @counts[j].address }
+  }
 
-internal fn Tally.new() -> Tally { Tally {} }
+internal fn Tally.new() -> Tally {
+  claim result.history.is_empty()
+
+  Tally {}
+}
 
 internal fn Tally.add_wait(edit self, address: Int) {
+  claim @history == old @history + [address]
+  claim @counts.any(count => count.address == address)
+
   if @find(address) is some(at) {
     @counts[at].waits += 1
   } else if @counts.size < capacity {
@@ -20,10 +36,14 @@ internal fn Tally.add_wait(edit self, address: Int) {
     at = @counts.find_min_by(Count.most_waits) else panic("a full tally has counts")
     @counts[at] = Count { address, waits: 1, missed_waits: @counts[at].most_waits() }
   }
+
+  @history = proof_only(@history + [address])
 }
 
 // Does nothing for an object that has no count.
 internal fn Tally.add_time(edit self, address: Int, time: Duration) {
+  claim @history == old @history
+
   if @find(address) is some(at) { @counts[at].time_queued += time }
 }
 
