@@ -19,6 +19,7 @@ pub fn Conditions.size(self) -> Size { @span.size }
 
 pub fn Conditions.at(self, index: Int) -> Condition {
   require 0 <= index < @size()
+  claim result.address == @span.first + index and 0 <= index < @span.size
 
   Condition { address: @span.first + index, lot: @span.lot }
 }

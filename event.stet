@@ -15,6 +15,7 @@ pub fn Events.size(self) -> Size { @span.size }
 
 pub fn Events.at(self, index: Int) -> Event {
   require 0 <= index < @size()
+  claim result.address == @span.first + index and 0 <= index < @span.size
 
   address = @span.first + index
   Event { address, lot: @span.lot, likely_mutex: address + @span.to_mutex }

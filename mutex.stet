@@ -19,6 +19,7 @@ pub fn Mutexes.size(self) -> Size { @span.size }
 
 pub fn Mutexes.at(self, index: Int) -> Mutex {
   require 0 <= index < @size()
+  claim result.address == @span.first + index and 0 <= index < @span.size
 
   Mutex { address: @span.first + index, lot: @span.lot }
 }

@@ -74,7 +74,8 @@ pub port type Stripe {
   claim every pub method except [resume, leave, abandon, stop_listening] {
     if (old self).keeps_rules() { @keeps_sleepers(old self) }
   }
-  claim every method except [byte] { @patience == old @patience }
+  claim every method except [byte] { @patience == old @patience and @lot == old @lot }
+  claim every pub method except [reserve] { @groups == old @groups }
   // An event that has been set stays set.
   claim every method except [byte, clear_bits] {
     @bytes.size >= old @bytes.size and every at, byte in old @bytes {
@@ -139,6 +140,12 @@ internal fn Stripe.reserve(
   name: Str,
   size: Size,
 ) -> Span {
+  // A group begins where the last one ends, or if it's large, at most 126 bytes later.
+  spec end = if (old @groups).last() is some(last) { last.first + last.size } else { 0 }
+  claim end <= result.first <= if size >= 4096 { end + 126 } else { end }
+  claim result.size == size and result.lot == @lot
+  claim @groups == old @groups + [Group { kind, name, first: result.first, size }]
+
   stride = size.round_up(stripe_count)
   var first: Size = 0, to_mutex = stride
   if @groups.last() is some(last) {
@@ -687,6 +694,8 @@ fn Stripe.leave_lock_queue(edit self, slot: Size, now: MonotonicTime) {
 // In another lot the same address is some other object's, so carrying on could give a lock two
 // holders.
 fn Stripe.check_lot(self, lot: Notify) {
+  claim lot == @lot
+
   if lot != @lot {
     panic("an object was used outside the parking lot that it was made in")
   }
