@@ -56,6 +56,10 @@ pub fn Condition.wait_until<E>(
 // It panics if a wait on this condition with another mutex hasn't returned yet.
 pub fn Condition.wait(self, take guard: Guard, timeout: Duration = forever) -> Guard
     fails Interrupted uses Lot, tasks {
+  // It returns a guard exactly if the lot gave it the lock again.
+  claim if succeeds { result.address == guard.address and is_wait_over() }
+  claim if fails { not is_wait_over() and Lot.leave returned false }
+
   mutex = Mutex { address: guard.address, lot: guard.lot }
   if not Lot.bind(@address, @lot, mutex.address) {
     panic("a condition was waited on with two mutexes at once")

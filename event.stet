@@ -59,6 +59,11 @@ pub fn Event.run_once<E>(
 
 // Returns the lock around the initializer, or none if the event is set by then.
 fn Event.wait_for_turn(self, timeout: Duration) -> Guard? fails Interrupted {
+  // The event is tested again once the lock is held, so an initializer that has succeeded is seen.
+  claim if succeeds and result is not none {
+    Mutex.lock returned _ and after Mutex.lock returned _ { Lot.is_set(@address) returned false }
+  }
+
   if @is_set() { return none }
   guard = Mutex { address: @address, lot: @lot }.lock(timeout) catch e {
     if @is_set() { return none }

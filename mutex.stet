@@ -32,12 +32,23 @@ pub fn Mutex.new(name: Str) -> Mutex uses Lot { Mutexes.new(name, 1).at(0) }
 //
 // A thread that locks a mutex which it already holds waits for itself.
 pub fn Mutex.lock(self, timeout: Duration = forever) -> Guard fails Interrupted uses Lot, tasks {
+  // It returns a guard exactly if the lot gave it the lock. If it fails, it has left the queue.
+  claim if succeeds {
+    result.address == @address and (Lot.lock_or_queue(@address) returned none or is_wait_over())
+  }
+
+  claim if fails {
+    Lot.lock_or_queue never returned none and not is_wait_over() and Lot.leave returned false
+  }
+
   if Lot.lock_or_queue(@address, @lot) is some(seat) { wait_at(seat, timeout) }
   @guard()
 }
 
 // Takes the lock if that needs no wait.
 pub fn Mutex.try_lock(self) -> Guard? uses Lot {
+  claim (result is not none) == (Lot.try_lock(@address) returned true)
+
   if Lot.try_lock(@address, @lot) { @guard() } else { none }
 }
 

@@ -56,8 +56,13 @@ fn reserve(kind: Kind, name: Str, size: Size) -> Span {
 // Gives up its seat if a panic or a limit stops its owner in the middle of a wait.
 unique type Ticket { seat: Seat } cleanup Lot.abandon(seat.address, seat.slot, seat.bell)
 
+// The lot has said that a sleeper got what it waited for.
+spec fn is_wait_over() -> Bool { Lot.resume returned none or Lot.leave returned true }
+
 // Sleeps in a seat that the lot has just given, and ends the wait as `Ticket.redeem` does.
 fn wait_at(seat: Seat, timeout: Duration) fails Interrupted {
+  claim if succeeds { is_wait_over() } else { not is_wait_over() and Lot.leave returned false }
+
   ticket = Ticket { seat }
   is_over = ticket.sleep(timeout, seat.is_lookout)
   ticket.redeem(is_over)
@@ -67,6 +72,8 @@ fn wait_at(seat: Seat, timeout: Duration) fails Interrupted {
 // task is canceled. Nothing may wait between the last call of the lot and this, or a wakeup could
 // be missed.
 fn Ticket.sleep(self, timeout: Duration, starts_as_lookout: Bool) -> Bool {
+  claim result == (Lot.resume returned none)
+
   if timeout <= 0s {
     // Even a wait of 0s would let every other task run first. This does so only every few
     // milliseconds, which is enough that a loop of such calls can't shut out the lock's holder.
@@ -77,6 +84,8 @@ fn Ticket.sleep(self, timeout: Duration, starts_as_lookout: Bool) -> Bool {
   Seat { address, slot, bell, .. } = @seat
   var time_left = timeout, is_lookout = starts_as_lookout
   loop {
+    invariant Lot.resume never returned none
+
     end = if is_lookout { keep_watch(bell, time_left) } else { bell.wait(time_left) }
     if end is :canceled | :malformed { return false }
     pending = Lot.resume(address, slot) else return true
