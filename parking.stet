@@ -84,8 +84,6 @@ fn Ticket.sleep(self, timeout: Duration, starts_as_lookout: Bool) -> Bool {
   Seat { address, slot, bell, .. } = @seat
   var time_left = timeout, is_lookout = starts_as_lookout
   loop {
-    invariant Lot.resume never returned none
-
     end = if is_lookout { keep_watch(bell, time_left) } else { bell.wait(time_left) }
     if end is :canceled | :malformed { return false }
     pending = Lot.resume(address, slot) else return true

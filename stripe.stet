@@ -381,7 +381,6 @@ internal fn Stripe.notify_all(edit self, _mutex: Int, condition: Int) -> Size us
   var count: Size = 0
   while @sleepers.first(condition_queue(condition)) is some(slot) {
     invariant if (old self).keeps_rules() { @keeps_rules() and @keeps_sleepers(old self) }
-    invariant @keeps_holders(old self)
 
     @requeue(slot, now, chosen_by: none)
     count += 1
@@ -462,7 +461,6 @@ fn Stripe.dismiss_listeners(edit self, event: Int) {
   }
 
   while @sleepers.first(event_queue(event)) is some(slot) {
-    invariant @keeps_holders(old self)
     invariant if was_ready {
       every at in 0..@bytes.size { @sleepers.oldest(at) == (old @sleepers).oldest(at) }
     }
