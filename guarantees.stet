@@ -3,8 +3,58 @@
 
 part of stripe
 
+// ---- What holds between steps
+
 // What's true of a stripe between any two of its steps.
 spec fn Stripe.keeps_rules(self) -> Bool { @keeps_rules_but_for(-1) }
+
+// In the middle of a step, one queue may have news that its sleepers haven't been given yet.
+spec fn Stripe.keeps_rules_but_for(self, queue: Int) -> Bool {
+  (every slot: Size { @is_in_its_place(slot) })
+    and (every at in 0..@bytes.size { @has_true_bits(at) })
+    and (every at in 0..@bytes.size { queue == at or @is_offered(at) })
+    and (every at in 0..@bytes.size { queue == first_event_queue + at or @is_announced(at) })
+}
+
+// Nobody sleeps on for a free lock, since the first in its queue has been woken.
+spec fn Stripe.is_offered(self, at: Int) -> Bool {
+  slot = @sleepers.oldest(at) else return true
+  @flags(at).is_locked or @state_of(slot) == :roused
+}
+
+// Nobody sleeps on for an event that's set, and setting it would find those that wait.
+spec fn Stripe.is_announced(self, at: Int) -> Bool {
+  @sleepers.oldest(first_event_queue + at) is none
+    or (@flags(at).had_listeners and not @flags(at).has_happened)
+}
+
+// A sleeper is in the queue that its state says, and its bell has rung exactly if it has news.
+spec fn Stripe.is_in_its_place(self, slot: Int) -> Bool {
+  sleeper = @sleepers.item(slot) else return true
+  at = lock_queue(sleeper.address)
+  queue = @sleepers.queue_of(slot)
+  0 <= at < @bytes.size and match sleeper.state {
+    :listening => not sleeper.is_rung and ((queue else -1) < 0 or queue == first_event_queue + at)
+    :asleep => not sleeper.is_rung and queue == at
+    :roused => sleeper.is_rung
+      and queue == at
+      and @sleepers.oldest(at) == slot
+      and not @flags(at).is_handed_over
+    :granted =>
+      sleeper.is_rung and queue is none and @flags(at).is_handed_over and @takers.get(at) == slot
+    :dismissed => sleeper.is_rung and queue is none and @flags(at).has_happened
+  }
+}
+
+// A byte says whether its lock has a queue. One that's handed over is locked, and has a taker.
+spec fn Stripe.has_true_bits(self, at: Int) -> Bool {
+  @flags(at).has_lock_queue == (@sleepers.oldest(at) is not none)
+    and (not @flags(at).is_handed_over
+      or (@flags(at).is_locked
+        and @takers.get(at) is some(slot)
+        and @state_of(slot) == :granted
+        and @lock_of(slot) == at))
+}
 
 // Of all the sleepers that want one lock, only one at a time has had its bell rung, even after a
 // broadcast. Only that one can have been granted the lock, and then no newcomer can take it.
@@ -31,18 +81,15 @@ pub proof fn no_wakeup_is_lost(stripe: Stripe, waiter: Size) {
   }
 }
 
+spec fn Stripe.is_woken_for_lock(self, slot: Int) -> Bool {
+  @sleepers.item(slot) is some(sleeper) and sleeper.is_rung and sleeper.state is not :dismissed
+}
+
+// ---- Who holds a lock
+
 // A running thread has the lock. It has been told so, and hasn't unlocked it.
 spec fn Stripe.is_held(self, at: Int) -> Bool {
   @flags(at).is_locked and not @flags(at).is_handed_over
-}
-
-// Running threads hold the same locks as before.
-spec fn Stripe.keeps_holders(self, before: Stripe) -> Bool {
-  every at: Int { @is_held(at) == before.is_held(at) }
-}
-
-spec fn Stripe.keeps_other_holders(self, before: Stripe, changed: Int) -> Bool {
-  every at: Int { at == changed or @is_held(at) == before.is_held(at) }
 }
 
 // If the caller was told that it has the lock, no running thread had that, and now one does.
@@ -57,31 +104,16 @@ spec fn Stripe.has_taken_back(self, before: Stripe, at: Int) -> Bool {
   before.is_held(at) and not @is_held(at) and @keeps_other_holders(before, at)
 }
 
-spec fn Stripe.keeps_sleepers(self, before: Stripe) -> Bool {
-  every slot: Size { @keeps_sleeper(before, slot) }
+// Running threads hold the same locks as before.
+spec fn Stripe.keeps_holders(self, before: Stripe) -> Bool {
+  every at: Int { @is_held(at) == before.is_held(at) }
 }
 
-spec fn Stripe.keeps_other_sleepers(self, before: Stripe, caller: Int) -> Bool {
-  every slot: Size { slot == caller or @keeps_sleeper(before, slot) }
+spec fn Stripe.keeps_other_holders(self, before: Stripe, changed: Int) -> Bool {
+  every at: Int { at == changed or @is_held(at) == before.is_held(at) }
 }
 
-// A sleeper is still there. It has kept its place and its age, unless it got what it queued for.
-spec fn Stripe.keeps_sleeper(self, before: Stripe, slot: Int) -> Bool {
-  was = before.sleepers.item(slot) else return true
-  sleeper = @sleepers.item(slot) else return false
-  queue = before.sleepers.queue_of(slot)
-  if sleeper.address != was.address or sleeper.bell != was.bell { return false }
-  if was.state is :listening and sleeper.state is not :listening {
-    return queue is some(number) and (number < 0) == (sleeper.state is not :dismissed)
-  }
-
-  if sleeper.chosen_by != was.chosen_by { return false }
-  if was.state is :asleep | :roused and sleeper.state is :granted { return true }
-  (sleeper.state == was.state or (was.state is :asleep and sleeper.state is :roused))
-    and sleeper.since == was.since
-    and @sleepers.queue_of(slot) == queue
-    and (queue is none or @sleepers.turn(slot) == before.sleepers.turn(slot))
-}
+// ---- Patience
 
 // The step read the clock, and the lock's oldest sleeper has been granted it if its patience had
 // run out by then. Otherwise that sleeper has only been woken.
@@ -109,6 +141,34 @@ spec fn Stripe.is_new_in_queue(self, slot: Int, queue: Int) -> Bool {
   @sleepers.queue_of(slot) == queue
     and @sleepers.is_newest(slot)
     and any Clock.monotonic() returned now { @sleepers.item(slot)?.since == now }
+}
+
+// ---- What a step does to the sleepers
+
+spec fn Stripe.keeps_sleepers(self, before: Stripe) -> Bool {
+  every slot: Size { @keeps_sleeper(before, slot) }
+}
+
+spec fn Stripe.keeps_other_sleepers(self, before: Stripe, caller: Int) -> Bool {
+  every slot: Size { slot == caller or @keeps_sleeper(before, slot) }
+}
+
+// A sleeper is still there. It has kept its place and its age, unless it got what it queued for.
+spec fn Stripe.keeps_sleeper(self, before: Stripe, slot: Int) -> Bool {
+  was = before.sleepers.item(slot) else return true
+  sleeper = @sleepers.item(slot) else return false
+  queue = before.sleepers.queue_of(slot)
+  if sleeper.address != was.address or sleeper.bell != was.bell { return false }
+  if was.state is :listening and sleeper.state is not :listening {
+    return queue is some(number) and (number < 0) == (sleeper.state is not :dismissed)
+  }
+
+  if sleeper.chosen_by != was.chosen_by { return false }
+  if was.state is :asleep | :roused and sleeper.state is :granted { return true }
+  (sleeper.state == was.state or (was.state is :asleep and sleeper.state is :roused))
+    and sleeper.since == was.since
+    and @sleepers.queue_of(slot) == queue
+    and (queue is none or @sleepers.turn(slot) == before.sleepers.turn(slot))
 }
 
 // A listener has been moved onto its mutex's queue, and may have come to the front of it already.
@@ -149,57 +209,7 @@ spec fn Stripe.adds_no_sleeper(self, before: Stripe) -> Bool {
   }
 }
 
-spec fn Stripe.is_woken_for_lock(self, slot: Int) -> Bool {
-  @sleepers.item(slot) is some(sleeper) and sleeper.is_rung and sleeper.state is not :dismissed
-}
-
-// In the middle of a step, one queue may have news that its sleepers haven't been given yet.
-spec fn Stripe.keeps_rules_but_for(self, queue: Int) -> Bool {
-  (every slot: Size { @is_in_its_place(slot) })
-    and (every at in 0..@bytes.size { @has_true_bits(at) })
-    and (every at in 0..@bytes.size { queue == at or @is_offered(at) })
-    and (every at in 0..@bytes.size { queue == first_event_queue + at or @is_announced(at) })
-}
-
-// Nobody sleeps on for an event that's set, and setting it would find those that wait.
-spec fn Stripe.is_announced(self, at: Int) -> Bool {
-  @sleepers.oldest(first_event_queue + at) is none
-    or (@flags(at).had_listeners and not @flags(at).has_happened)
-}
-
-// Nobody sleeps on for a free lock, since the first in its queue has been woken.
-spec fn Stripe.is_offered(self, at: Int) -> Bool {
-  slot = @sleepers.oldest(at) else return true
-  @flags(at).is_locked or @state_of(slot) == :roused
-}
-
-// A sleeper is in the queue that its state says, and its bell has rung exactly if it has news.
-spec fn Stripe.is_in_its_place(self, slot: Int) -> Bool {
-  sleeper = @sleepers.item(slot) else return true
-  at = lock_queue(sleeper.address)
-  queue = @sleepers.queue_of(slot)
-  0 <= at < @bytes.size and match sleeper.state {
-    :listening => not sleeper.is_rung and ((queue else -1) < 0 or queue == first_event_queue + at)
-    :asleep => not sleeper.is_rung and queue == at
-    :roused => sleeper.is_rung
-      and queue == at
-      and @sleepers.oldest(at) == slot
-      and not @flags(at).is_handed_over
-    :granted =>
-      sleeper.is_rung and queue is none and @flags(at).is_handed_over and @takers.get(at) == slot
-    :dismissed => sleeper.is_rung and queue is none and @flags(at).has_happened
-  }
-}
-
-// A byte says whether its lock has a queue. One that's handed over is locked, and has a taker.
-spec fn Stripe.has_true_bits(self, at: Int) -> Bool {
-  @flags(at).has_lock_queue == (@sleepers.oldest(at) is not none)
-    and (not @flags(at).is_handed_over
-      or (@flags(at).is_locked
-        and @takers.get(at) is some(slot)
-        and @state_of(slot) == :granted
-        and @lock_of(slot) == at))
-}
+// ---- Reading a stripe
 
 spec fn Stripe.state_of(self, slot: Int) -> State? { @sleepers.item(slot)?.state }
 
@@ -229,6 +239,7 @@ spec fn flags_in(byte: u8) -> Flags {
 
 spec fn Stripe.flags(self, at: Int) -> Flags { flags_at(@bytes, at) }
 
+// This keeps bit arithmetic out of the proofs, which only need `has_changed_bits`.
 spec fn flags_at(bytes: [u8], at: Int) -> Flags {
   opaque
   flags_in(bytes.get(at) else 0)

@@ -31,7 +31,8 @@ type Ends { first: Size, last: Size }
 // first can leave without touching another item, which is often in another core's cache.
 type Place { queue: Int, previous: Size, next: Size }
 
-// The claims describe a table by these three: a slot's item, its queue, and when it joined that.
+// The claims describe a table by a slot's item, its queue and when it joined that, and by each
+// queue's oldest item. They're opaque so that a caller's proofs stay clear of the links.
 internal spec fn Queues.item(self, slot: Int) -> T? {
   opaque
   if @slots.get(slot) is some(:used(node)) { node.item } else { none }

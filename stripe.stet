@@ -25,7 +25,7 @@ internal const stripe_count = 127
 // groups.
 const min_aligned_size = 4096
 
-// The bits of a state byte. An event uses the first two as well, for a lock around its initializer.
+// The bits of a state byte. An event uses a lock's bits as well, for a lock around its initializer.
 const locked: u8 = 1
 const has_lock_queue: u8 = 2
 const is_bound: u8 = 4
@@ -54,6 +54,8 @@ pub port type Stripe {
   // The slot of the sleeper that each lock was last granted to.
   takers: ProofOnly<SpecMap<Int, Size>> = proof_only(SpecMap<Int, Size>()),
 }
+  // No step breaks the rules in guarantees.stet, and a new stripe keeps them. So a claim that
+  // begins by assuming them covers every call.
   claim every pub method {
     if (old self).keeps_rules() { @keeps_rules() }
   }
@@ -74,6 +76,7 @@ pub port type Stripe {
   claim every pub method except [resume, leave, abandon, stop_listening] {
     if (old self).keeps_rules() { @keeps_sleepers(old self) }
   }
+  // The patience limit never changes, and a group's addresses are never given out again.
   claim every method except [byte] { @patience == old @patience and @lot == old @lot }
   claim every pub method except [reserve] { @groups == old @groups }
   // An event that has been set stays set.
@@ -189,8 +192,9 @@ internal fn Stripe.try_lock(edit self, mutex: Int, lot: Notify) -> Bool uses Clo
 }
 
 internal fn Stripe.unlock(edit self, mutex: Int, lot: Notify) uses tasks, Clock {
-  claim if (old self).keeps_rules() { @has_taken_back(old self, lock_queue(mutex)) }
-  claim if (old self).keeps_rules() { @respects_patience(old self, lock_queue(mutex)) }
+  claim if (old self).keeps_rules() {
+    @has_taken_back(old self, lock_queue(mutex)) and @respects_patience(old self, lock_queue(mutex))
+  }
 
   @check_lot(lot)
   @release(mutex)
@@ -278,9 +282,11 @@ internal fn Stripe.leave(edit self, _address: Int, slot: Size) -> Bool uses Cloc
   }
 
   claim result == ((old self).state_of(slot) is some(:granted | :dismissed))
-  claim if (old self).keeps_rules() { @keeps_other_sleepers(old self, slot) }
-  claim if (old self).keeps_rules() { result or @has_passed_on(old self, slot) }
-  claim if (old self).keeps_rules() { @sleepers.item(slot) is none }
+  claim if (old self).keeps_rules() {
+    @keeps_other_sleepers(old self, slot)
+      and (result or @has_passed_on(old self, slot))
+      and @sleepers.item(slot) is none
+  }
 
   has_succeeded = @sleepers.at(slot).state is :granted | :dismissed
   if has_succeeded { @remove_sleeper(slot) } else { @give_up(slot) }
@@ -328,8 +334,10 @@ internal fn Stripe.bound_mutex(self, condition: Int, lot: Notify) -> Int? {
 
 internal fn Stripe.unlock_and_listen(edit self, mutex: Int, lot: Notify, condition: Int) -> Seat
     uses Clock, tasks {
-  claim if (old self).keeps_rules() { @has_taken_back(old self, lock_queue(mutex)) }
-  claim if (old self).keeps_rules() { @respects_patience(old self, lock_queue(mutex)) }
+  claim if (old self).keeps_rules() {
+    @has_taken_back(old self, lock_queue(mutex)) and @respects_patience(old self, lock_queue(mutex))
+  }
+
   claim @is_new_in_queue(result.slot, condition_queue(condition))
 
   @unlock(mutex, lot)
@@ -390,6 +398,8 @@ internal fn Stripe.notify_all(edit self, _mutex: Int, condition: Int) -> Size us
 }
 
 internal fn Stripe.is_set(self, event: Int, lot: Notify) -> Bool {
+  claim result == @flags(lock_queue(event)).has_happened
+
   @check_lot(lot)
   @has(event, has_happened)
 }
@@ -454,8 +464,7 @@ fn Stripe.dismiss_listeners(edit self, event: Int) {
   spec was_ready = (old self).keeps_rules_but_for(event_queue(event))
     and (old self).flags(lock_queue(event)).has_happened
   claim @keeps_holders(old self)
-  claim if was_ready { @keeps_rules() }
-  claim if was_ready { @keeps_sleepers(old self) }
+  claim if was_ready { @keeps_rules() and @keeps_sleepers(old self) }
   claim if was_ready {
     every at in 0..@bytes.size { @sleepers.oldest(at) == (old @sleepers).oldest(at) }
   }
@@ -477,8 +486,10 @@ fn Stripe.dismiss_listeners(edit self, event: Int) {
 
 // Ends a turn in which an initializer succeeded.
 internal fn Stripe.set_and_unlock(edit self, event: Int, lot: Notify) uses Clock, tasks {
-  claim if (old self).keeps_rules() { @has_taken_back(old self, lock_queue(event)) }
-  claim if (old self).keeps_rules() { @respects_patience(old self, lock_queue(event)) }
+  claim if (old self).keeps_rules() {
+    @has_taken_back(old self, lock_queue(event)) and @respects_patience(old self, lock_queue(event))
+  }
+
   claim @has(event, has_happened)
 
   _ = @set(event, lot)
@@ -512,11 +523,13 @@ fn Stripe.requeue(edit self, slot: Size, now: MonotonicTime, chosen_by: Int?) {
 
 // Removes a sleeper, and passes on whatever it had been given.
 fn Stripe.give_up(edit self, slot: Size) {
-  claim if (old self).keeps_rules() { @keeps_holders(old self) }
-  claim if (old self).keeps_rules() { @keeps_rules() }
-  claim if (old self).keeps_rules() { @keeps_other_sleepers(old self, slot) }
-  claim if (old self).keeps_rules() { @has_passed_on(old self, slot) }
-  claim if (old self).keeps_rules() { @sleepers.item(slot) is none }
+  claim if (old self).keeps_rules() {
+    @keeps_holders(old self)
+      and @keeps_rules()
+      and @keeps_other_sleepers(old self, slot)
+      and @has_passed_on(old self, slot)
+      and @sleepers.item(slot) is none
+  }
 
   Sleeper { address, state, chosen_by, .. } = @sleepers.at(slot)
   if state is :asleep | :roused {
@@ -535,13 +548,19 @@ fn Stripe.give_up(edit self, slot: Size) {
 
 fn Stripe.release(edit self, mutex: Int) {
   require (@byte(mutex) & (locked | is_handed_over)) == locked
-  claim if (old self).keeps_rules() { @has_taken_back(old self, lock_queue(mutex)) }
-  claim if (old self).keeps_rules() { @keeps_rules() }
-  claim if (old self).keeps_rules() { @keeps_sleepers(old self) }
-  claim if (old self).keeps_rules() { @respects_patience(old self, lock_queue(mutex)) }
-  claim if (old self).keeps_rules() { @has_only_touched_queue(old self, lock_queue(mutex)) }
+  claim if (old self).keeps_rules() {
+    @has_taken_back(old self, lock_queue(mutex))
+      and @keeps_rules()
+      and @keeps_sleepers(old self)
+      and @respects_patience(old self, lock_queue(mutex))
+      and @has_only_touched_queue(old self, lock_queue(mutex))
+  }
 
+  prove @is_held(lock_queue(mutex))
   @clear_bits(mutex, locked)
+
+  // Without these steps, the proof takes a long search.
+  prove @has_taken_back(old self, lock_queue(mutex))
   prove if (old self).keeps_rules() { @keeps_rules_but_for(lock_queue(mutex)) }
   @offer_lock(mutex)
 }
@@ -551,8 +570,10 @@ fn Stripe.release(edit self, mutex: Int) {
 // once the sleeper's patience has run out, the lock is its own at once.
 inline fn Stripe.offer_lock(edit self, mutex: Int) {
   claim @keeps_holders(old self)
-  claim if (old self).keeps_rules_but_for(lock_queue(mutex)) { @keeps_rules() }
-  claim if (old self).keeps_rules_but_for(lock_queue(mutex)) { @keeps_sleepers(old self) }
+  claim if (old self).keeps_rules_but_for(lock_queue(mutex)) {
+    @keeps_rules() and @keeps_sleepers(old self)
+  }
+
   claim if (old self).keeps_rules_but_for(lock_queue(mutex))
       and not (old self).flags(lock_queue(mutex)).is_locked {
     @respects_patience(old self, lock_queue(mutex))
@@ -571,10 +592,12 @@ fn Stripe.rouse_first(edit self, mutex: Int) {
     and (old self).flags(at).has_lock_queue
     and not (old self).flags(at).is_locked
   claim @keeps_holders(old self)
-  claim if was_ready { @keeps_rules() }
-  claim if was_ready { @keeps_sleepers(old self) }
-  claim if was_ready { @respects_patience(old self, at) }
-  claim if was_ready { @has_only_touched_queue(old self, at) }
+  claim if was_ready {
+    @keeps_rules()
+      and @keeps_sleepers(old self)
+      and @respects_patience(old self, at)
+      and @has_only_touched_queue(old self, at)
+  }
 
   slot =
     @sleepers.first(lock_queue(mutex)) else panic("has_lock_queue is cleared with the last sleeper")
