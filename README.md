@@ -91,16 +91,34 @@ bench/load.stet is a whole program, with ten million rows that each have a mutex
 | 10,000 tasks at a barrier, twenty times | 0.59 s |
 
 ## What's proved, checked and tested
-**Proved,** for each step of a stripe:
-- A thread that arrives at a held lock doesn't get it then, and one that arrives at a free lock with no sleepers does, and marks it as held.
-- No step unsets an event, and `set` returns true exactly when the event wasn't set before.
+**Proved of a stripe,** after any series of its steps, in any order (guarantees.stet):
+- **One holder.** A step tells a thread that it has a lock only if no thread holds it, and it's then held until it's unlocked. That goes for newcomers and sleepers alike. A lock that's granted to a sleeper is kept for that one alone. A newcomer always gets a lock that nobody has or wants.
+- **No lost wakeup.** If a lock has sleepers and no thread holds it, one of them has been woken for it since it last looked, and gets it if it's still free. That's still so after a sleeper gives up or is stopped. One that gives up just after it was granted the lock keeps it. No step removes another thread's sleeper, or costs it its place.
+- **Notifications.** `notify_one` moves the oldest waiter onto its mutex's queue, and no other. If that one gives up or is stopped, the next waiter is moved. A timeout can't undo a notification that came first.
+- **Patience.** An unlock grants the lock to its oldest sleeper exactly if that has passed the limit, by a reading of the clock in that step. A newcomer gets in ahead of it only if it hasn't.
+- **Broadcasts.** `notify_all` moves every waiter onto its mutex's queue. Of all the sleepers that want one lock, only one at a time is awake.
+- **Events.** No step unsets an event, and `set` returns true exactly when it wasn't set before. It wakes every waiter, and nobody goes to sleep for an event that's set.
 
-**Checked on every call,** where a breach ends the program:
-- A sleeper is given only a lock that's free, and only a lock that's held is released.
-- An object is used only in the lot that it was made in.
+**Also proved:**
+- The table's queues are first in, first out, and a change to one item loses no other.
+- `lock`, `try_lock` and a condition's `wait` return a guard only if a step said that they have the lock. If `lock` or `wait` fails, it has left its queue.
+- An initializer that starts at once finds its event unset and no other running. A caller that had to queue tests the event again once it has its turn.
+- A group's addresses follow the last group's, with at most 126 between them, and none if it's under 4,096. `at` gives only an address in its own group.
+- A stripe's tally never has more waits for an object than it was told of.
 
-**Only tested:** all the rest, including how those steps add up across threads.
-- That a lock never has two holders, no wakeup is lost, and a sleeper past the patience limit gets the lock next. A stripe is compared with plain models, races with timeouts, cancels and panics are simulated in many orders, and the scripts in test/ run them on real threads.
-- That a broadcast wakes one sleeper at a time, and an initializer succeeds once.
-- That a sleeper which is keeping its thread awake still times out, is canceled and gets the lock as any other does.
-- That a mutex takes a byte, the table's memory follows its sleepers, and a report's counts are within their stated bounds.
+**Where the proofs stop.** They're about calls that return, so they don't rule out a panic or a thread that never runs. They assume that Stet runs a stripe's steps one at a time, and gives each address the same stripe every time. "Woken" means that `Stripe.wake` has marked the sleeper. The claims and the code share the names of a byte's bits and the numbering of the queues.
+
+**Checked on every call,** where a breach panics:
+- Only a lock that a thread holds is unlocked, and a sleeper is given only a lock that's free.
+- An object is used only in the lot that it was made in, and a condition with one mutex at a time.
+- An index is inside its group, and a patience isn't negative.
+
+Those in the first two lines end the whole program, except for a second mutex, or a call that only reads another lot.
+
+**Only tested:** all the rest. A stripe is compared with a plain model, which also says whose bell each step rings. Races with timeouts, cancels and panics are simulated in many orders, and the scripts in test/ use real threads.
+- That the threads use those steps rightly: a woken sleeper hears its bell and looks, a guard unlocks once, and a stopped thread cleans up. So the spec's guarantees across threads, and that an initializer succeeds only once, still rest partly on tests.
+- That a notification finds the stripe where its waiters sleep, and that a notified waiter's patience counts from then.
+- That waits end on time, and at once if they have no time left.
+- That a sleeper which is keeping its thread awake still times out, is canceled and gets the lock as any other does, and that it stops when it should.
+- That a mutex takes a byte, and that the memory for waiters is given back.
+- That only real waits are told to a tally, a report names the right objects, and its counts miss no more than they say.
