@@ -96,7 +96,7 @@ bench/load.stet is a whole program, with ten million rows that each have a mutex
 - **No lost wakeup.** If a lock has sleepers and no thread holds it, one of them has been woken for it since it last looked, and gets it if it's still free. That's still so after a sleeper gives up or is stopped. One that gives up just after it was granted the lock keeps it. No step removes another thread's sleeper, or costs it its place.
 - **Notifications.** `notify_one` moves the oldest waiter onto its mutex's queue, and no other. If that one gives up or is stopped, the next waiter is moved. A timeout can't undo a notification that came first.
 - **Patience.** An unlock grants the lock to its oldest sleeper exactly if that has passed the limit, by a reading of the clock in that step. A newcomer gets in ahead of it only if it hasn't.
-- **Broadcasts.** `notify_all` moves every waiter onto its mutex's queue. Of all the sleepers that want one lock, only one at a time is awake.
+- **Broadcasts.** `notify_all` moves every waiter onto its mutex's queue. Of all the sleepers that want one lock, only one at a time has been woken for it.
 - **Events.** No step unsets an event, and `set` returns true exactly when it wasn't set before. It wakes every waiter, and nobody goes to sleep for an event that's set.
 
 **Also proved:**
@@ -106,7 +106,7 @@ bench/load.stet is a whole program, with ten million rows that each have a mutex
 - A group's addresses follow the last group's, with at most 126 between them, and none if it's under 4,096. `at` gives only an address in its own group.
 - A stripe's tally never has more waits for an object than it was told of.
 
-**Where the proofs stop.** They're about calls that return, so they don't rule out a panic or a thread that never runs. They assume that Stet runs a stripe's steps one at a time, and gives each address the same stripe every time. "Woken" means that `Stripe.wake` has marked the sleeper. The claims and the code share the names of a byte's bits and the numbering of the queues.
+**Where the proofs stop.** They're about calls that return, so they don't rule out a panic or a thread that never runs. They assume that Stet runs a stripe's steps one at a time, and picks a stripe by the remainder of an address. "Woken" means that `Stripe.wake` has marked the sleeper. The claims and the code share the names of a byte's bits and the numbering of the queues.
 
 **Checked on every call,** where a breach panics:
 - Only a lock that a thread holds is unlocked, and a sleeper is given only a lock that's free.
@@ -120,5 +120,5 @@ Those in the first two lines end the whole program, except for a second mutex, o
 - That a notification finds the stripe where its waiters sleep, and that a notified waiter's patience counts from then.
 - That waits end on time, and at once if they have no time left.
 - That a sleeper which is keeping its thread awake still times out, is canceled and gets the lock as any other does, and that it stops when it should.
-- That a mutex takes a byte, and that the memory for waiters is given back.
+- That each object gets one byte of its own, and that the memory for waiters is given back.
 - That only real waits are told to a tally, a report names the right objects, and its counts miss no more than they say.

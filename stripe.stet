@@ -436,6 +436,9 @@ internal fn Stripe.try_initialize(edit self, event: Int, lot: Notify) -> Bool us
   claim if result { @has(event, locked) }
   claim if (old self).keeps_rules() and result { (old self).has_patient_queue(lock_queue(event)) }
 
+  // It does start if the event is unset, and nobody has or wants a turn.
+  claim if not (old self).has(event, has_happened | locked | has_lock_queue) { result }
+
   not @is_set(event, lot) and @try_lock(event, lot)
 }
 
@@ -543,6 +546,16 @@ fn Stripe.give_up(edit self, slot: Size) {
   }
 
   prove if (old self).keeps_rules() { @keeps_rules() and @sleepers.item(slot) is none }
+
+  // No condition's queue has changed, unless this sleeper was in it.
+  prove if (old self).keeps_rules() {
+    every queue: Int {
+      queue >= 0
+        or (old @sleepers).oldest(queue) == slot
+        or @sleepers.oldest(queue) == (old @sleepers).oldest(queue)
+    }
+  }
+
   if chosen_by is some(condition) { _ = @notify_one(address, condition) }
 }
 
@@ -582,6 +595,8 @@ inline fn Stripe.offer_lock(edit self, mutex: Int) {
   claim if (old self).keeps_rules_but_for(lock_queue(mutex)) {
     @has_only_touched_queue(old self, lock_queue(mutex))
   }
+
+  claim if not (old self).has(mutex, has_lock_queue) { identical(self, old self) }
 
   if (@byte(mutex) & (locked | has_lock_queue)) == has_lock_queue { @rouse_first(mutex) }
 }
