@@ -546,17 +546,20 @@ fn Stripe.give_up(edit self, slot: Size) {
   }
 
   prove if (old self).keeps_rules() { @keeps_rules() and @sleepers.item(slot) is none }
+  condition = chosen_by else return
 
-  // No condition's queue has changed, unless this sleeper was in it.
-  prove if (old self).keeps_rules() {
-    every queue: Int {
-      queue >= 0
-        or (old @sleepers).oldest(queue) == slot
-        or @sleepers.oldest(queue) == (old @sleepers).oldest(queue)
-    }
+  // The condition has the same oldest listener as before, unless that was this sleeper.
+  spec next = (old @sleepers).oldest(-1 - condition)
+  prove if (old self).keeps_rules() and condition >= 0 and next != slot {
+    @sleepers.oldest(-1 - condition) == next
   }
 
-  if chosen_by is some(condition) { _ = @notify_one(address, condition) }
+  _ = @notify_one(address, condition)
+
+  // This is `has_passed_on`, which otherwise takes a long search.
+  prove if (old self).keeps_rules() and next is some(other) and other != slot {
+    @is_notified(other, condition)
+  }
 }
 
 fn Stripe.release(edit self, mutex: Int) {
