@@ -38,7 +38,8 @@ const is_handed_over: u8 = 32
 // No stripe has this many bytes.
 const first_event_queue = 1 << 60
 
-pub port type Stripe {
+// A copy would accept this lot's objects and keep other bytes for them, so none can be made.
+pub unique port type Stripe {
   // Tells this stripe's lot from any other. Nobody waits on it.
   lot: Notify,
   patience: Duration,

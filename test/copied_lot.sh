@@ -36,4 +36,6 @@ for lot in 'copy lot' 'lot.reversed().reversed()'; do
     stet run "$folder/main.stet"
     exit 1
   fi
+
+  grep -q "unmet-trait.*Stripe" "$folder/output" || { cat "$folder/output"; exit 1; }
 done
