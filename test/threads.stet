@@ -162,6 +162,46 @@ fn a_million_events() {
   insist(Cells.get(total) == events.size(), "each initializer runs once")
 }
 
+// Two callers queue behind an initializer. The first one's thread is then too busy to run it until
+// the second has gone on.
+fn a_busy_caller() {
+  event = Event.new("loaded")
+  started = Event.new("started")
+  busy = Event.new("busy")
+  done = Event.new("done")
+  cores.each(3, thread => {
+    if thread == 0 {
+      event.run_once(() => {
+        started.set()
+        busy.wait()
+      })
+    } else if thread == 1 {
+      started.wait()
+      _ = tasks.all(
+        () => {
+          await_waits("loaded", 2)
+          busy.set()
+          start = Clock.monotonic()
+          while not done.is_set() {
+            insist(Clock.monotonic() - start < 30s, "nobody sleeps on for an event that's set")
+          }
+        },
+        () => event.run_once(() => {}),
+      )
+    } else {
+      await_waits("loaded", 1)
+      event.run_once(() => {})
+      done.set()
+    }
+  })
+}
+
+fn await_waits(name: Str, waits: Size) {
+  while not parking.hottest(9).any(each => each.name == name and each.waits == waits) {
+    insist(tasks.sleep(1ms) is :woke, "the callers queue")
+  }
+}
+
 // The holder is on the same thread, so it only runs if the waits with no time left let it now and
 // then. That goes by the time that a task has worked, which a simulation doesn't count.
 fn polling() {
@@ -177,7 +217,7 @@ fn polling() {
   })
 }
 
-type Trial = locks | notifications | stops | broadcast | events | polling
+type Trial = locks | notifications | stops | broadcast | events | busy_caller | polling
 
 fn run(trial: Trial, patience: Duration) {
   with parking.Lot = parking.new_lot(patience), Cells = Numbers {} {
@@ -188,6 +228,7 @@ fn run(trial: Trial, patience: Duration) {
       :stops => stopped_holders()
       :broadcast => a_large_broadcast()
       :events => a_million_events()
+      :busy_caller => a_busy_caller()
       :polling => polling()
     })
 

@@ -106,3 +106,25 @@ test "callers that are queued behind an initializer don't run theirs once the ev
 
   expect Journal.lines().is_empty() and parking.sleeper_count() == 0
 }
+
+test "callers that are queued behind an initializer go on as soon as the event is set" {
+  sim.set_max_delay(0ms)
+  event = Event.new("event")
+  simulate(only: [], () => cores.each(4, core => {
+    if core == 0 {
+      event.run_once(() => {
+        pause(1h)
+        Journal.note("gave up on a hung service")
+      })
+    } else if core == 1 {
+      pause(5ms)
+      event.set()
+    } else {
+      pause(1ms)
+      expect event.run_once(() => {}) returns false
+      Journal.note("went on")
+    }
+  }))
+
+  expect Journal.text() == "went on, went on, gave up on a hung service"
+}
