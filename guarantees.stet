@@ -22,10 +22,12 @@ spec fn Stripe.is_offered(self, at: Int) -> Bool {
   @flags(at).is_locked or @state_of(slot) == :roused
 }
 
-// Nobody sleeps on for an event that's set, and setting it would find those that wait.
+// Nobody sleeps on in either queue of an event that's set, and setting it would find those that
+// wait.
 spec fn Stripe.is_announced(self, at: Int) -> Bool {
-  @sleepers.oldest(first_event_queue + at) is none
-    or (@flags(at).had_listeners and not @flags(at).has_happened)
+  has_listeners = @sleepers.oldest(first_event_queue + at) is not none
+  if @flags(at).has_happened { return not has_listeners and @sleepers.oldest(at) is none }
+  @flags(at).had_listeners or not has_listeners
 }
 
 // A sleeper is in the queue that its state says, and its bell has rung exactly if it has news.
@@ -79,6 +81,16 @@ pub proof fn no_wakeup_is_lost(stripe: Stripe, waiter: Size) {
       stripe.is_woken_for_lock(slot) and stripe.lock_of(slot) == at
     }
   }
+}
+
+// Once an event is set, nobody is left waiting for it, or for a turn to initialize it.
+pub proof fn nobody_sleeps_for_a_set_event(stripe: Stripe, waiter: Size) {
+  spec at = stripe.lock_of(waiter)
+  spec queue = stripe.sleepers.queue_of(waiter)
+
+  require stripe.keeps_rules()
+
+  claim if stripe.flags(at).has_happened { queue != at and queue != first_event_queue + at }
 }
 
 spec fn Stripe.is_woken_for_lock(self, slot: Int) -> Bool {
