@@ -29,7 +29,7 @@
 - A notification with no waiter isn't kept.
 - A condition takes one mutex at a time. A wait with another mutex panics until all the earlier waits have returned.
 - If an initializer fails or panics, the event isn't set, and the next caller runs its own.
-- `set` doesn't interrupt a running initializer, and the `run_once` calls that are queued behind it still wait for it to end or for their timeouts.
+- `set` doesn't interrupt a running initializer, but the `run_once` calls that are queued behind it return at once, as later ones do.
 - Waits for conditions and events count in a report too. So does a wait that gives up at once, but a failed `try_lock` doesn't.
 - An object is sure to have a count if it has over a sixteenth of its stripe's waits. A report is ranked by the waits that are certain, and ties go to the object that was made first.
 - A stripe gives back the memory for a crowd of sleepers when its last sleeper leaves.

@@ -59,7 +59,7 @@ demo/main.stet is a larger one, a bank with a mutex for each of a million accoun
 | `condition.wait_until(guard, timeout, is_ready)` | Waits again and again, until `is_ready` is true with the lock held. |
 | `condition.notify_one()`, `notify_all()` | Moves one waiter, or all, onto the mutex's queue. Each is woken when its turn comes. |
 | `event.set()`, `is_set()`, `wait(timeout)` | Sets an event for good, tests it, or sleeps until it's set. |
-| `event.run_once(timeout, initialize)` | Runs `initialize` and sets the event, unless it's set. Other callers sleep meanwhile. |
+| `event.run_once(timeout, initialize)` | Runs `initialize` and sets the event, unless it's set. Other callers sleep until it ends or the event is set. |
 | `hottest(count)`, `reset_contention()` | Names the objects that were waited for most often, or starts the counts again. |
 | `sleeper_count()` | Counts the waiting threads. |
 
@@ -97,7 +97,7 @@ bench/load.stet is a whole program, with ten million rows that each have a mutex
 - **Notifications.** `notify_one` moves the oldest waiter onto its mutex's queue, and no other. If that one gives up or is stopped, the next waiter is moved. A timeout can't undo a notification that came first.
 - **Patience.** An unlock grants the lock to its oldest sleeper exactly if that has passed the limit, by a reading of the clock in that step. A newcomer gets in ahead of it only if it hasn't.
 - **Broadcasts.** `notify_all` moves every waiter onto its mutex's queue. Of all the sleepers that want one lock, only one at a time has been woken for it.
-- **Events.** No step unsets an event, and `set` returns true exactly when it wasn't set before. It wakes every waiter, and nobody goes to sleep for an event that's set.
+- **Events.** No step unsets an event, and `set` returns true exactly when it wasn't set before. It wakes every waiter, in `wait` or in `run_once`, and nobody goes to sleep for an event that's set.
 
 **Also proved:**
 - The table's queues are first in, first out, and a change to one item loses no other.

@@ -6,6 +6,10 @@ pub type Events { span: Span }
 // Something that happens once, and that threads can wait for. Copies refer to the same event.
 pub type Event { address: Int, lot: Notify, likely_mutex: Int }
 
+// The right to run an event's initializer, which passes to the next caller when it's dropped. Once
+// the event is set, a turn means nothing.
+unique type Turn { address: Int, lot: Notify } cleanup Lot.end_turn(address, lot)
+
 // The name is for contention reports.
 pub fn Events.new(name: Str, size: Size) -> Events uses Lot {
   Events { span: reserve(:event, name, size) }
@@ -26,7 +30,8 @@ pub fn Event.new(name: Str) -> Event uses Lot { Events.new(name, 1).at(0) }
 
 pub fn Event.is_set(self) -> Bool uses Lot { Lot.is_set(@address, @lot) }
 
-// Sets the event for good, and wakes every thread in `wait`. Only the first call returns true.
+// Sets the event for good, and wakes every thread that's waiting for it. Only the first call
+// returns true.
 pub fn Event.set(self) -> ignorable Bool uses Lot { Lot.set(@address, @lot) }
 
 // Sleeps until the event is set.
@@ -36,39 +41,47 @@ pub fn Event.wait(self, timeout: Duration = forever) fails Interrupted uses Lot,
 
 // Unless the event is set, calls `initialize` and then sets it. Returns whether this call did so.
 //
-// One initializer runs at a time, and other callers sleep until it ends, for at most `timeout`. If
-// it fails or panics, the event isn't set and the next caller runs its own. So an initializer that
-// is canceled halfway has to fail, and not just return.
+// One initializer runs at a time, and other callers sleep until it ends or the event is set, for at
+// most `timeout`. If it fails or panics, the event isn't set and the next caller runs its own. So
+// an initializer that is canceled halfway has to fail, and not just return.
 pub fn Event.run_once<E>(
   self,
   timeout: Duration = forever,
   initialize: fn() fails E,
 ) -> ignorable Bool fails Interrupted | E uses Lot, tasks {
   if Lot.is_set_beside(@address, @lot, @likely_mutex) { return false }
-  guard = if Lot.try_initialize(@address, @lot) {
-    Guard { address: @address, lot: @lot }
+  turn = if Lot.try_initialize(@address, @lot) {
+    @turn()
   } else {
-    @wait_for_turn(timeout) else return false
+    @wait_to_initialize(timeout) else return false
   }
 
   initialize()
-  Lot.set_and_unlock(@address, @lot)
-  guard.cancel_cleanup()
+  @set()
+  turn.cancel_cleanup()
   true
 }
 
-// Returns the lock around the initializer, or none if the event is set by then.
-fn Event.wait_for_turn(self, timeout: Duration) -> Guard? fails Interrupted {
-  // The event is tested again once the lock is held, so an initializer that has succeeded is seen.
+// Returns a turn, or none if the event is set by then.
+fn Event.wait_to_initialize(self, timeout: Duration) -> Turn? fails Interrupted {
+  // The event is tested again after the wait, so an initializer that has succeeded is seen.
   claim if succeeds and result is not none {
-    Mutex.lock returned _ and after Mutex.lock returned _ { Lot.is_set(@address) returned false }
+    Event.wait_for_turn returned _
+      and after Event.wait_for_turn returned _ { Lot.is_set(@address) returned false }
   }
 
-  if @is_set() { return none }
-  guard = Mutex { address: @address, lot: @lot }.lock(timeout) catch e {
-    if @is_set() { return none }
-    fail e
-  }
-
-  if @is_set() { none } else { guard }
+  turn = @wait_for_turn(timeout)
+  if @is_set() { none } else { turn }
 }
+
+// Sleeps until it's this caller's turn, or the event is set.
+fn Event.wait_for_turn(self, timeout: Duration) -> Turn fails Interrupted {
+  claim if succeeds {
+    result.address == @address and (Lot.queue_for_turn(@address) returned none or is_wait_over())
+  }
+
+  if Lot.queue_for_turn(@address, @lot) is some(seat) { wait_at(seat, timeout) }
+  @turn()
+}
+
+fn Event.turn(self) -> Turn { Turn { address: @address, lot: @lot } }

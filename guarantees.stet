@@ -16,10 +16,11 @@ spec fn Stripe.keeps_rules_but_for(self, queue: Int) -> Bool {
     and (every at in 0..@bytes.size { queue == first_event_queue + at or @is_announced(at) })
 }
 
-// Nobody sleeps on for a free lock, since the first in its queue has been woken.
+// Nobody sleeps on for a free lock, since the first in its queue has been woken. For an event
+// that's set, `is_announced` says more.
 spec fn Stripe.is_offered(self, at: Int) -> Bool {
   slot = @sleepers.oldest(at) else return true
-  @flags(at).is_locked or @state_of(slot) == :roused
+  @flags(at).is_locked or @flags(at).has_happened or @state_of(slot) == :roused
 }
 
 // Nobody sleeps on in either queue of an event that's set, and setting it would find those that
@@ -28,6 +29,11 @@ spec fn Stripe.is_announced(self, at: Int) -> Bool {
   has_listeners = @sleepers.oldest(first_event_queue + at) is not none
   if @flags(at).has_happened { return not has_listeners and @sleepers.oldest(at) is none }
   @flags(at).had_listeners or not has_listeners
+}
+
+// An event has just been set, and some of its waiters may not have been told yet.
+spec fn Stripe.is_announcing(self, event: Int) -> Bool {
+  @keeps_rules_but_for(event_queue(event)) and @flags(lock_queue(event)).has_happened
 }
 
 // A sleeper is in the queue that its state says, and its bell has rung exactly if it has news.
@@ -183,6 +189,23 @@ spec fn Stripe.keeps_sleeper(self, before: Stripe, slot: Int) -> Bool {
     and (queue is none or @sleepers.turn(slot) == before.sleepers.turn(slot))
 }
 
+// An event's waiters have all been woken, and every other sleeper has kept its place.
+spec fn Stripe.has_dismissed_waiters(self, before: Stripe, event: Int) -> Bool {
+  every slot: Size {
+    if before.is_waiting_for(slot, event) {
+      @has_dismissed(before, slot)
+    } else {
+      @keeps_sleeper(before, slot)
+    }
+  }
+}
+
+spec fn Stripe.has_dismissed(self, before: Stripe, slot: Int) -> Bool {
+  was = before.sleepers.item(slot) else return false
+  sleeper = @sleepers.item(slot) else return false
+  sleeper.state is :dismissed and sleeper.address == was.address and sleeper.bell == was.bell
+}
+
 // A listener has been moved onto its mutex's queue, and may have come to the front of it already.
 spec fn Stripe.is_notified(self, slot: Int, chosen_by: Int?) -> Bool {
   @sleepers.item(slot) is some(sleeper)
@@ -228,6 +251,11 @@ spec fn Stripe.state_of(self, slot: Int) -> State? { @sleepers.item(slot)?.state
 spec fn Stripe.lock_of(self, slot: Int) -> Int {
   sleeper = @sleepers.item(slot) else return -1
   lock_queue(sleeper.address)
+}
+
+// A sleeper is in either of an event's queues.
+spec fn Stripe.is_waiting_for(self, slot: Int, event: Int) -> Bool {
+  @sleepers.queue_of(slot) == event_queue(event) or @sleepers.queue_of(slot) == lock_queue(event)
 }
 
 // The bits of a byte, by name.

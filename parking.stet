@@ -110,7 +110,7 @@ fn yield_awhile() {
 }
 
 // Ends the wait, and fails unless it got what it was for. If that's a lock, the caller has to build
-// its Guard before it waits or calls the lot again, since those are where a thread can be stopped.
+// its Guard or Turn before it waits or calls the lot again, since a thread can be stopped there.
 fn Ticket.redeem(take self, is_over: Bool) fails Interrupted {
   has_succeeded = is_over or Lot.leave(@seat.address, @seat.slot)
   @cancel_cleanup()

@@ -25,7 +25,8 @@ internal const stripe_count = 127
 // groups.
 const min_aligned_size = 4096
 
-// The bits of a state byte. An event uses a lock's bits as well, for a lock around its initializer.
+// The bits of a state byte. Until an event is set, it uses a lock's bits for its initializer's
+// turn.
 const locked: u8 = 1
 const has_lock_queue: u8 = 2
 const is_bound: u8 = 4
@@ -65,16 +66,18 @@ pub unique port type Stripe {
     try_lock,
     lock_or_queue,
     try_initialize,
+    queue_for_turn,
     resume,
     leave,
     unlock,
     unlock_and_listen,
-    set_and_unlock,
+    end_turn,
   ] {
     if (old self).keeps_rules() { @keeps_holders(old self) }
   }
-  // Only a sleeper's own steps can take it out of the table, or cost it its place.
-  claim every pub method except [resume, leave, abandon, stop_listening] {
+  // Only a sleeper's own steps can take it out of the table, or cost it its place. `set` claims
+  // that of all but the sleepers that it wakes.
+  claim every pub method except [resume, leave, abandon, stop_listening, set] {
     if (old self).keeps_rules() { @keeps_sleepers(old self) }
   }
   // The patience limit never changes, and a group's addresses are never given out again.
@@ -443,61 +446,88 @@ internal fn Stripe.try_initialize(edit self, event: Int, lot: Notify) -> Bool us
   not @is_set(event, lot) and @try_lock(event, lot)
 }
 
-// Returns false if the event was set already.
-internal fn Stripe.set(edit self, event: Int, lot: Notify) -> Bool uses tasks {
-  claim result != (old self).has(event, has_happened)
-  claim @has(event, has_happened)
-  claim if (old self).keeps_rules() {
-    every at in 0..@bytes.size { @sleepers.oldest(at) == (old @sleepers).oldest(at) }
-  }
+// Returns none if the event is set or the caller now has its lock, or else gives the caller a seat.
+internal fn Stripe.queue_for_turn(edit self, event: Int, lot: Notify) -> Seat? uses Clock, tasks {
+  spec was_set = (old self).flags(lock_queue(event)).has_happened
+  spec is_given = result is none and not was_set
+  claim if (old self).keeps_rules() { @has_given(old self, lock_queue(event), is_given) }
+  claim if (old self).keeps_rules() and is_given { (old self).has_patient_queue(lock_queue(event)) }
+  claim if was_set { result is none }
+  claim if result is some(seat) { @is_new_in_queue(seat.slot, lock_queue(event)) }
 
-  // Everyone who was waiting for it is woken.
-  claim if (old self).keeps_rules() {
-    every slot: Size {
-      (old @sleepers).queue_of(slot) != event_queue(event) or @state_of(slot) == :dismissed
-    }
-  }
-
-  if @is_set(event, lot) { return false }
-  @set_bits(event, has_happened)
-  if @has(event, had_listeners) { @dismiss_listeners(event) }
-  true
+  if @is_set(event, lot) { none } else { @lock_or_queue(event, lot) }
 }
 
-fn Stripe.dismiss_listeners(edit self, event: Int) {
-  spec was_ready = (old self).keeps_rules_but_for(event_queue(event))
-    and (old self).flags(lock_queue(event)).has_happened
-  claim @keeps_holders(old self)
-  claim if was_ready { @keeps_rules() and @keeps_sleepers(old self) }
-  claim if was_ready {
-    every at in 0..@bytes.size { @sleepers.oldest(at) == (old @sleepers).oldest(at) }
-  }
-
-  while @sleepers.first(event_queue(event)) is some(slot) {
-    invariant if was_ready {
-      every at in 0..@bytes.size { @sleepers.oldest(at) == (old @sleepers).oldest(at) }
-    }
-
-    invariant if was_ready { @keeps_sleepers(old self) }
-    invariant if was_ready {
-      @keeps_rules_but_for(event_queue(event)) and @flags(lock_queue(event)).has_happened
-    }
-
-    @sleepers.step_out(slot)
-    @wake(slot, :dismissed)
-  }
-}
-
-// Ends a turn in which an initializer succeeded.
-internal fn Stripe.set_and_unlock(edit self, event: Int, lot: Notify) uses Clock, tasks {
-  claim if (old self).keeps_rules() {
+// Lets the next caller try its initializer. Nobody wants the lock of an event that's set, so then
+// it doesn't matter whether this caller has it.
+internal fn Stripe.end_turn(edit self, event: Int, lot: Notify) uses Clock, tasks {
+  claim if (old self).flags(lock_queue(event)).has_happened {
+    identical(self, old self)
+  } else if (old self).keeps_rules() {
     @has_taken_back(old self, lock_queue(event)) and @respects_patience(old self, lock_queue(event))
   }
 
+  if not @is_set(event, lot) { @release(event) }
+}
+
+// Returns false if the event was set already.
+internal fn Stripe.set(edit self, event: Int, lot: Notify) -> Bool uses Clock, tasks {
+  claim result != (old self).has(event, has_happened)
   claim @has(event, has_happened)
 
-  _ = @set(event, lot)
-  @release(event)
+  // Everyone who was waiting for it is woken, and so is everyone who wanted to initialize it.
+  claim if (old self).keeps_rules() { @has_dismissed_waiters(old self, event) }
+
+  if @is_set(event, lot) { return false }
+  @set_bits(event, has_happened)
+  if @has(event, had_listeners | has_lock_queue) { @dismiss_waiters(event) }
+  true
+}
+
+fn Stripe.dismiss_waiters(edit self, event: Int) {
+  spec was_ready = (old self).is_announcing(event)
+  claim @keeps_holders(old self)
+  claim if was_ready { @keeps_rules() and @has_dismissed_waiters(old self, event) }
+
+  loop {
+    invariant @keeps_holders(old self)
+    invariant if was_ready { @is_announcing(event) }
+    invariant if was_ready {
+      every other: Size {
+        (@keeps_sleeper(old self, other) and @state_of(other) == (old self).state_of(other))
+          or ((old self).is_waiting_for(other, event) and @has_dismissed(old self, other))
+      }
+    }
+
+    slot = @sleepers.first(lock_queue(event)) else @sleepers.first(event_queue(event)) else return
+    @dismiss(slot)
+  }
+}
+
+fn Stripe.dismiss(edit self, slot: Size) {
+  spec event = (old @sleepers).item(slot)?.address else 0
+  claim @keeps_holders(old self)
+  claim @has_dismissed(old self, slot) and @sleepers.differs_only_at(old @sleepers, slot)
+  claim if (old self).is_announcing(event) and (old self).is_waiting_for(slot, event) {
+    @is_announcing(event)
+  }
+
+  sleeper = @sleepers.at(slot)
+  if sleeper.state is :listening {
+    @sleepers.step_out(slot)
+  } else {
+    @leave_lock_queue(slot, Clock.monotonic())
+  }
+
+  prove @sleepers.differs_only_at(old @sleepers, slot) and @sleepers.queue_of(slot) is none
+  prove @sleepers.keeps_oldest(old @sleepers, slot)
+
+  // One that has been roused is on its way already.
+  if sleeper.state is :roused {
+    @sleepers.put(slot, Sleeper { ..sleeper, state: :dismissed })
+  } else {
+    @wake(slot, :dismissed)
+  }
 }
 
 internal fn Stripe.wait_counts(self, _stripe: Int) -> List<Count> { @tally.counts }
@@ -704,6 +734,7 @@ fn Stripe.remove_sleeper(edit self, slot: Size) {
 }
 
 fn Stripe.join_lock_queue(edit self, slot: Size) {
+  require not @has(@sleepers.at(slot).address, has_happened)
   claim @keeps_holders(old self)
   claim if (old self).keeps_rules() and (old self).state_of(slot) == :listening {
     @keeps_rules_but_for(@lock_of(slot))
@@ -726,6 +757,9 @@ fn Stripe.join_lock_queue(edit self, slot: Size) {
 }
 
 fn Stripe.leave_lock_queue(edit self, slot: Size, now: MonotonicTime) {
+  claim @sleepers.differs_only_at(old @sleepers, slot) and @sleepers.queue_of(slot) is none
+  claim identical(@sleepers.item(slot), (old @sleepers).item(slot))
+
   mutex = @sleepers.at(slot).address
   @tally.add_time(mutex, now - @sleepers.at(slot).since)
   if @sleepers.step_out(slot) { @clear_bits(mutex, has_lock_queue) }

@@ -6,6 +6,7 @@ import sim
 import tasks
 
 type Which = Int where 0 <= it < 2
+type Object = Int where 0 <= it < 4
 type Millis = Int where 0 <= it <= 4
 
 // A step's u8 picks one of the waiting threads.
@@ -22,23 +23,27 @@ type Step =
   | abandon(u8)
   | pass(Millis)
   | initialize(Which)
-  | succeed(Which)
+  | queue_for_turn(Which)
+  | end_turn(Which)
   | set(Which)
   | await(Which)
 
-// Two mutexes and a condition for each, all in one stripe. Each mutex is also an event, whose lock
-// is the one around its initializer. So `lock` queues a caller behind an initializer, and `unlock`
-// ends one that failed.
-fn mutex_address(which: Which) -> Int { which * stripe_count }
+// Two mutexes, two events and a condition for each mutex, all in one stripe. The first four are the
+// objects that have a lock, which for an event is the turn to initialize it.
+fn event_object(which: Which) -> Object { 2 + which }
 
-fn condition_address(which: Which) -> Int { (2 + which) * stripe_count }
+fn address_of(object: Object) -> Int { object * stripe_count }
+
+fn event_address(which: Which) -> Int { address_of(event_object(which)) }
+
+fn condition_address(which: Which) -> Int { (4 + which) * stripe_count }
 
 type Stage = wants_notification | timed_out | wants_lock | has_lock | wants_event | has_event
 
 // A thread `is_awake` from when its bell is rung until it has looked.
 type Thread {
   seat: Seat,
-  which: Which,
+  which: Object,
   stage: Stage,
   since: Int,
   was_chosen: Bool = false,
@@ -50,40 +55,40 @@ type Thread {
 type Model {
   patience: Int,
   now: Int = 0,
-  is_held: [Bool; 2] = [false; 2],
-  is_set: [Bool; 2] = [false; 2],
+  is_held: [Bool; 4] = [false; 4],
+  is_set: [Bool; 4] = [false; 4],
   threads: List<Thread> = [],
 }
 
-fn Model.oldest(self, which: Which, stage: Stage) -> Size? {
+fn Model.oldest(self, which: Object, stage: Stage) -> Size? {
   @threads.find_where(thread => thread.which == which and thread.stage == stage)
 }
 
-fn Model.holders(self, which: Which) -> Int {
+fn Model.holders(self, which: Object) -> Int {
   Int(@is_held[which])
     + @threads.count(thread => thread.which == which and thread.stage == :has_lock)
 }
 
-fn Model.hand_off_if_due(edit self, which: Which) {
+fn Model.hand_off_if_due(edit self, which: Object) {
   at = @oldest(which, :wants_lock) else return
   if @holders(which) == 0 and @now - @threads[at].since >= @patience {
     @threads[at].stage = :has_lock
   }
 }
 
-fn Model.try_lock(edit self, which: Which) -> Bool {
+fn Model.try_lock(edit self, which: Object) -> Bool {
   @hand_off_if_due(which)
   if @holders(which) > 0 { return false }
   @is_held[which] = true
   true
 }
 
-fn Model.unlock(edit self, which: Which) {
+fn Model.unlock(edit self, which: Object) {
   @is_held[which] = false
   @hand_off_if_due(which)
 }
 
-fn Model.notify(edit self, which: Which, was_chosen: Bool) -> Bool {
+fn Model.notify(edit self, which: Object, was_chosen: Bool) -> Bool {
   thread = @threads.remove(@oldest(which, :wants_notification) else return false)
   @threads.push(Thread { ..thread, stage: :wants_lock, since: @now, was_chosen })
   @hand_off_if_due(which)
@@ -105,8 +110,13 @@ fn Model.give_up(edit self, at: Size) {
   if thread.was_chosen { _ = @notify(thread.which, true) }
 }
 
-fn Model.set(edit self, which: Which) -> Bool {
-  while @oldest(which, :wants_event) is some(at) { @threads[at].stage = :has_event }
+fn Model.set(edit self, which: Object) -> Bool {
+  for edit thread in @threads {
+    if thread.which == which and thread.stage is :wants_event | :wants_lock {
+      thread.stage = :has_event
+    }
+  }
+
   not replace(edit @is_set[which], true)
 }
 
@@ -135,17 +145,17 @@ fn agree_on(step: Step, edit stripe: Stripe, edit model: Model) -> Bool {
   match step {
     :lock(which) => {
       is_taken = model.try_lock(which)
-      seat = stripe.lock_or_queue(mutex_address(which), lot) else return is_taken
+      seat = stripe.lock_or_queue(address_of(which), lot) else return is_taken
       model.threads.push(Thread { seat, which, stage: :wants_lock, since: model.now })
       return not is_taken
     }
-    :try_lock(which) => return stripe.try_lock(mutex_address(which), lot) == model.try_lock(which)
+    :try_lock(which) => return stripe.try_lock(address_of(which), lot) == model.try_lock(which)
     :unlock(which) => if model.is_held[which] {
-      stripe.unlock(mutex_address(which), lot)
+      stripe.unlock(address_of(which), lot)
       model.unlock(which)
     }
     :listen(which) => if model.is_held[which] {
-      seat = stripe.unlock_and_listen(mutex_address(which), lot, condition_address(which))
+      seat = stripe.unlock_and_listen(address_of(which), lot, condition_address(which))
       model.unlock(which)
       model.threads.push(Thread { seat, which, stage: :wants_notification, since: model.now })
     }
@@ -190,19 +200,28 @@ fn agree_on(step: Step, edit stripe: Stripe, edit model: Model) -> Bool {
       model.now += millis
     }
     :initialize(which) => {
-      may_begin = not model.is_set[which] and model.try_lock(which)
-      return stripe.try_initialize(mutex_address(which), lot) == may_begin
+      event = event_object(which)
+      may_begin = not model.is_set[event] and model.try_lock(event)
+      return stripe.try_initialize(event_address(which), lot) == may_begin
     }
-    :succeed(which) => if model.is_held[which] {
-      stripe.set_and_unlock(mutex_address(which), lot)
-      _ = model.set(which)
-      model.unlock(which)
+    :queue_for_turn(which) => {
+      event = event_object(which)
+      is_over = model.is_set[event] or model.try_lock(event)
+      seat = stripe.queue_for_turn(event_address(which), lot) else return is_over
+      model.threads.push(Thread { seat, which: event, stage: :wants_lock, since: model.now })
+      return not is_over
     }
-    :set(which) => return stripe.set(mutex_address(which), lot) == model.set(which)
+    :end_turn(which) => {
+      event = event_object(which)
+      if model.is_set[event] or model.is_held[event] { stripe.end_turn(event_address(which), lot) }
+      if model.is_held[event] and not model.is_set[event] { model.unlock(event) }
+    }
+    :set(which) => return stripe.set(event_address(which), lot) == model.set(event_object(which))
     :await(which) => {
-      seat = stripe.listen_unless_set(mutex_address(which), lot) else return model.is_set[which]
-      model.threads.push(Thread { seat, which, stage: :wants_event, since: model.now })
-      return not model.is_set[which]
+      event = event_object(which)
+      seat = stripe.listen_unless_set(event_address(which), lot) else return model.is_set[event]
+      model.threads.push(Thread { seat, which: event, stage: :wants_event, since: model.now })
+      return not model.is_set[event]
     }
   }
 
@@ -234,14 +253,14 @@ fn check(patience: Millis, steps: [Step]) {
     woken = model.wake()
     expect rung == bells.filter(bell => woken.has(bell)) and rung.size == woken.size
     expect stripe.sleepers.size() == model.threads.size
-    for which in 0..2 {
+    for which in 0..4 {
       // There's one holder at most, and the byte says so.
-      expect model.holders(which) == Int(stripe.has(mutex_address(which), locked))
-      expect stripe.is_set(mutex_address(which), stripe.lot) == model.is_set[which]
+      expect model.holders(which) == Int(stripe.has(address_of(which), locked))
+      expect stripe.is_set(address_of(which), stripe.lot) == model.is_set[which]
 
       // Only the oldest sleeper is ever woken to try for a lock, and it always is if that's free.
       oldest = model.oldest(which, :wants_lock)
-      expect stripe.has(mutex_address(which), has_lock_queue) == (oldest is not none)
+      expect stripe.has(address_of(which), has_lock_queue) == (oldest is not none)
       for at, thread in model.threads {
         if thread.which != which { continue }
         state = stripe.sleepers.at(thread.seat.slot).state
@@ -289,9 +308,9 @@ test "events agree with the model while callers queue behind their initializers"
     pick = u8(rng.below(256))
     match rng.below(16) {
       0 | 1 => :initialize(which)
-      2..=4 => :lock(which)
-      5 | 6 => :unlock(which)
-      7 => if pick < 64 { :set(which) } else { :succeed(which) }
+      2..=4 => :queue_for_turn(which)
+      5 | 6 => :end_turn(which)
+      7 => :set(which)
       8 | 9 => :await(which)
       10..=12 => :resume(pick)
       13 => :leave(pick)
@@ -425,26 +444,22 @@ test "a lookout that finds its lock stalled makes the others rest" {
 }
 
 // A u8 picks one of the waiting threads.
-type EventStep = begin | succeed | give_up_turn | set | listen | look(u8) | leave(u8)
+type EventStep = begin | end_turn | set | listen | look(u8) | leave(u8)
 
 test "an event agrees with two plain flags" (steps: List<EventStep>) {
-  var stripe = new(Notify.new(), 1ms), is_set = false, is_running = false, seats = List<Seat>()
+  var stripe = new(Notify.new(), 1ms), is_set = false, is_taken = false, seats = List<Seat>()
   stripe.make_room(stripe_count)
   lot = stripe.lot
   for step in steps {
     match step {
       :begin => {
-        may_begin = not is_set and not is_running
+        may_begin = not is_set and not is_taken
         expect stripe.try_initialize(0, lot) == may_begin
-        if may_begin { is_running = true }
+        if may_begin { is_taken = true }
       }
-      :succeed => if is_running {
-        stripe.set_and_unlock(0, lot)
-        (is_set, is_running) = (true, false)
-      }
-      :give_up_turn => if is_running {
-        stripe.unlock(0, lot)
-        is_running = false
+      :end_turn => if is_taken {
+        stripe.end_turn(0, lot)
+        if not is_set { is_taken = false }
       }
       :set => {
         expect stripe.set(0, lot) == not is_set
@@ -470,7 +485,7 @@ test "an event agrees with two plain flags" (steps: List<EventStep>) {
       expect stripe.is_set_beside(0, lot, guess) == is_set
     }
 
-    expect stripe.has(0, locked) == is_running and stripe.byte(stripe_count) == 0
+    expect stripe.has(0, locked) == is_taken and stripe.byte(stripe_count) == 0
     expect stripe.sleepers.size() == seats.size
   }
 }

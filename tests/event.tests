@@ -101,7 +101,7 @@ test "callers that are queued behind an initializer don't run theirs once the ev
 
     pause(1ms)
     expect event.run_once(() => Journal.note("ran again")) returns false
-    expect Clock.monotonic() - start >= 10ms
+    expect Clock.monotonic() - start >= if is_set_meanwhile { 5ms } else { 10ms }
   }))
 
   expect Journal.lines().is_empty() and parking.sleeper_count() == 0
@@ -127,4 +127,25 @@ test "callers that are queued behind an initializer go on as soon as the event i
   }))
 
   expect Journal.text() == "went on, went on, gave up on a hung service"
+}
+
+test "a caller that has been given its turn doesn't take it if the event is set first" {
+  sim.set_max_delay(0ms)
+  event = Event.new("event")
+  tasks.each_index(3, n => {
+    pause(n * 1ms)
+    if n > 0 { return expect_no_turn(event) }
+    expect event.run_once(() => {
+      pause(5ms)
+      fail Broken {}
+    }) fails Broken {}
+
+    expect event.set()
+  })
+
+  expect parking.sleeper_count() == 0
+}
+
+fn expect_no_turn(event: Event) {
+  expect event.run_once(() => {}) returns false
 }
