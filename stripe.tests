@@ -489,3 +489,43 @@ test "an event agrees with two plain flags" (steps: List<EventStep>) {
     expect stripe.sleepers.size() == seats.size
   }
 }
+
+// A copy has to allocate whatever the stripe has kept, in any of its fields.
+fn Stripe.footprint(self) -> Int {
+  sim.bytes_allocated(() => { _ = copy self })
+}
+
+type Waiter { seat: Seat, condition: Int? = none }
+
+// Adds a thread that waits for a mutex, an event or a condition, each of which may be its own.
+fn Stripe.add_waiter(edit self, edit rng: random.Rng, objects: Int) -> Waiter {
+  mutex = 3 * rng.below(objects) * stripe_count
+  _ = @try_lock(mutex, @lot)
+  match rng.below(3) {
+    0 => Waiter { seat: @lock_or_queue(mutex, @lot) else panic("the lock is held") }
+    1 => Waiter { seat: @listen_unless_set(mutex + stripe_count, @lot) else panic("it isn't set") }
+    else => {
+      condition = mutex + 2 * stripe_count
+      expect @bind(condition, @lot, mutex)
+      Waiter { seat: @unlock_and_listen(mutex, @lot, condition), condition }
+    }
+  }
+}
+
+test "a stripe's memory follows its waiters down, whichever of them stay" (seed: u32) {
+  sim.set_max_delay(0ms)
+  var rng = random.new(seed), stripe = new(Notify.new(), forever), waiters = List<Waiter>()
+  objects = if rng.below(2) == 0 { 1 } else { 1000 }
+  stripe.make_room(3 * objects * stripe_count)
+  at_rest = stripe.footprint()
+  for target in [1000, rng.below(200), rng.below(1000), rng.below(5)] {
+    while waiters.size < target { waiters.push(stripe.add_waiter(edit rng, objects)) }
+    while waiters.size > target {
+      Waiter { seat, condition } = waiters.swap_remove(rng.below(waiters.size))
+      stripe.abandon(0, seat.slot, seat.bell)
+      if condition is some(address) { stripe.unbind(address) }
+    }
+
+    expect stripe.footprint() <= at_rest + 4000 + 400 * waiters.size
+  }
+}
