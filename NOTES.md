@@ -32,7 +32,7 @@
 - `set` doesn't interrupt a running initializer, but the `run_once` calls that are queued behind it return at once, as later ones do.
 - Waits for conditions and events count in a report too. So does a wait that gives up at once, but a failed `try_lock` doesn't.
 - An object is sure to have a count if it has over a sixteenth of its stripe's waits. A report is ranked by the waits that are certain, and ties go to the object that was made first.
-- A stripe gives back the memory for a crowd of sleepers when its last sleeper leaves.
+- A stripe gives back the memory for a crowd of sleepers once three quarters of them have left, whichever stay.
 - A group of 4,096 or more may be padded by up to 126 bytes, to line it up with the group before.
 - While a lock is passing quickly between threads, or between requests, a few of its sleepers use processor time, which counts toward their CPU limits. Each stops after about 5 ms in a queue.
 - An index outside its group, or a negative patience, panics.

@@ -2,28 +2,23 @@
 // any memory. Items stay in one slot from when they're added until they're removed, so one can
 // leave from the middle of a queue, or move to another, in constant time.
 
-// A table that had more slots than this gives its memory back when it empties. A smaller one keeps
-// it, so that a steady trickle of items doesn't allocate.
-const slots_to_keep = 16
+import ./room { Room }
+import ./slots { Slots }
 
 internal type Queues<T: Owned> {
-  slots: List<Slot<T>> = [],
-  first_vacant: Size? = none,
-  count: Size = 0,
+  slots: Slots<Node<T>> = Slots.new(),
   // Has an entry for each queue that isn't empty.
   ends: Map<Int, Ends> = Map(),
-  history: ProofOnly<History> = proof_only(History { turns: [], joins: 0 }),
+  ends_room: Room = Room.new(),
+  history: ProofOnly<History> = proof_only(History { turns: SpecMap<Int, Turn>(), joins: 0 }),
 }
-  claim @count == @slots.count(slot => slot is :used(_))
-  claim @history.turns.size == @slots.size
   claim @has_true_links()
   claim @is_orderly()
 
 // Joins are numbered in order, and a slot's turn is the number of its latest.
-spec data History { turns: List<Int>, joins: Int }
+spec data History { turns: SpecMap<Int, Turn>, joins: Int }
+spec data Turn { number: Int }
 
-// A vacant slot leads to the next one.
-type Slot<T: Owned> = vacant(Size?) | used(Node<T>)
 type Node<T: Owned> { item: T, place: Place? = none }
 type Ends { first: Size, last: Size }
 
@@ -35,7 +30,7 @@ type Place { queue: Int, previous: Size, next: Size }
 // queue's oldest item. They're opaque so that a caller's proofs stay clear of the links.
 internal spec fn Queues.item(self, slot: Int) -> T? {
   opaque
-  if @slots.get(slot) is some(:used(node)) { node.item } else { none }
+  if @slots.item(slot) is some(node) { node.item } else { none }
 }
 
 internal spec fn Queues.queue_of(self, slot: Int) -> Int? {
@@ -45,7 +40,7 @@ internal spec fn Queues.queue_of(self, slot: Int) -> Int? {
 
 internal spec fn Queues.turn(self, slot: Int) -> Int {
   opaque
-  @history.turns.get(slot) else 0
+  @history.turns.get(slot)?.number else 0
 }
 
 internal spec fn Queues.oldest(self, queue: Int) -> Size? {
@@ -54,7 +49,8 @@ internal spec fn Queues.oldest(self, queue: Int) -> Size? {
 }
 
 spec fn Queues.place_of(self, slot: Int) -> Place? {
-  if @slots.get(slot) is some(:used(node)) { node.place } else { none }
+  opaque
+  if @slots.item(slot) is some(node) { node.place } else { none }
 }
 
 // Every other slot has the same item, in the same queue and in the same order.
@@ -100,7 +96,7 @@ internal fn Queues.new() -> Queues<T> {
 }
 
 // Counts the items, whether or not they're in a queue.
-internal fn Queues.size(self) -> Int { @count }
+internal fn Queues.size(self) -> Int { @slots.size() }
 
 // Stores an item that isn't in any queue yet, and returns its slot.
 internal fn Queues.add(edit self, take item: T) -> Size {
@@ -108,29 +104,19 @@ internal fn Queues.add(edit self, take item: T) -> Size {
   claim @queue_of(result) is none and @differs_only_at(old self, result)
   claim every queue: Int { @oldest(queue) == (old self).oldest(queue) }
 
-  @count += 1
-  slot = @first_vacant else {
-    @slots.push(:used(Node { item }))
-    @history = proof_only(History { turns: @history.turns + [0], joins: @history.joins })
-    return @slots.size - 1
-  }
-
-  :vacant(next) = @slots[slot] else panic("only vacant slots are listed as vacant")
-  @first_vacant = next
-  @slots[slot] = :used(Node { item })
-  slot
+  @slots.add(Node { item })
 }
 
 internal fn Queues.get(self, slot: Size) -> read T? {
   claim identical(@item(slot), result)
 
-  if (try @slots.get(slot)) is :used(node) { node.item } else { none }
+  (try @slots.get(slot)).item
 }
 
 internal fn Queues.at(self, slot: Size) -> read T {
   claim identical(@item(slot), result)
 
-  @node(slot).item
+  node_in(@slots, slot).item
 }
 
 // Replaces an item, which keeps its place.
@@ -140,7 +126,7 @@ internal fn Queues.put(edit self, slot: Size, take item: T) {
   claim @differs_only_at(old self, slot)
   claim every queue: Int { @oldest(queue) == (old self).oldest(queue) }
 
-  @node(slot).item = item
+  set_item(edit @slots, slot, item)
 }
 
 // Returns the slot of the item that has been in a queue for longest.
@@ -158,7 +144,7 @@ internal fn Queues.first(self, queue: Int) -> Size? {
 
 // Puts an item at the back of a queue.
 internal fn Queues.join(edit self, slot: Size, queue: Int) {
-  require @node(slot).place is none
+  require node_in(@slots, slot).place is none
   claim (old self).queue_of(slot) is none and @item(slot) is not none
   claim @oldest(queue) == ((old self).oldest(queue) else slot)
   claim every other: Int { other == queue or @oldest(other) == (old self).oldest(other) }
@@ -168,11 +154,74 @@ internal fn Queues.join(edit self, slot: Size, queue: Int) {
   claim @differs_only_at(old self, slot)
 
   last = replace(edit @ends.get_or_insert(queue, Ends { first: slot, last: slot }).last, slot)
-  if last != slot { @place(last).next = slot }
-  @node(slot).place = Place { queue, previous: last, next: slot }
+  if last != slot {
+    set_place(edit @slots, last, Place { ..place_in(@slots, last), next: slot })
+  }
+
+  set_place(edit @slots, slot, Place { queue, previous: last, next: slot })
   @history = proof_only(
-    History { turns: @history.turns.with_item_at(slot, @history.joins), joins: @history.joins + 1 }
+    History {
+      turns: @history.turns.with_entry(slot, Turn { number: @history.joins }),
+      joins: @history.joins + 1,
+    }
   )
+
+  // The rest is proof. It says what has changed, and then shows each part of `has_true_links`.
+  prove every other: Int {
+    @turn(other) == if other == slot { old @history.joins } else { (old self).turn(other) }
+  }
+
+  prove every other: Int {
+    @queue_of(other) == if other == slot { queue } else { (old self).queue_of(other) }
+  }
+
+  prove every other: Size {
+    (old self).queue_of(other) is none or (old self).turn(other) < old @history.joins
+  }
+
+  prove every other: Int {
+    other == slot or other == last or @place_of(other) == (old self).place_of(other)
+  }
+
+  prove @place_of(slot) == Place { queue, previous: last, next: slot }
+  prove last == slot
+    or ((old self).place_of(last) is some(was) and @place_of(last) == Place { ..was, next: slot })
+  prove every other: Int { other == queue or @ends.get(other) == (old @ends).get(other) }
+  prove @ends.get(queue) == Ends { first: (old self).oldest(queue) else slot, last: slot }
+  prove last == ((old @ends).get(queue)?.last else slot)
+  prove every other: Int {
+    if (old @ends).get(other) is some(both) {
+      (old self).queue_of(both.first) == other and (old self).queue_of(both.last) == other
+    }
+  }
+
+  prove every other: Int {
+    if @ends.get(other) is some(both) {
+      @queue_of(both.first) == other and @queue_of(both.last) == other
+    }
+  }
+
+  prove (old self).is_linked(last) and (old self).place_of(slot) is none
+  prove every other: Size {
+    (old self).queue_of(other) != queue
+      or (last != slot and (old self).turn(other) <= (old self).turn(last))
+  }
+
+  prove @is_linked(slot)
+  prove @is_linked(last)
+  prove every other: Size { @is_linked(other) } by {
+    prove (old self).is_linked(other)
+    cases other == slot or other == last
+  }
+
+  prove every early: Size {
+    every late: Size { @links_keep_order(early, late) }
+  } by {
+    prove (old self).links_keep_order(early, late)
+      and (old self).links_keep_order(early, last)
+      and (old self).links_keep_order(last, late)
+    prove (old self).is_linked(early) and (old self).is_linked(late)
+  }
 }
 
 // Takes an item out of its queue, if it's in one, and returns true if that leaves the queue empty.
@@ -183,10 +232,12 @@ internal fn Queues.step_out(edit self, slot: Size) -> ignorable Bool {
   claim @keeps_oldest(old self, slot)
   claim @differs_only_at(old self, slot)
 
-  Place { queue, previous, next } = @node(slot).place.take() else return false
+  Place { queue, previous, next } = node_in(@slots, slot).place else return false
+  set_place(edit @slots, slot, none)
   edit ends = @ends.get(queue) else panic("a queue that has an item has ends")
   if ends.first == ends.last {
     @ends.swap_remove(queue)
+    if @ends_room.should_shrink(@ends.size) { @ends.shrink_to_fit() }
     return true
   }
 
@@ -195,8 +246,46 @@ internal fn Queues.step_out(edit self, slot: Size) -> ignorable Bool {
   } else if slot == ends.last {
     ends.last = previous
   } else {
-    @place(previous).next = next
-    @place(next).previous = previous
+    prove (old self).is_linked(slot)
+      and (old self).is_linked(previous)
+      and (old self).is_linked(next)
+    prove previous != slot and next != slot and previous != next
+    set_place(edit @slots, previous, Place { ..place_in(@slots, previous), next })
+    set_place(edit @slots, next, Place { ..place_in(@slots, next), previous })
+  }
+
+  // These steps follow the same plan as `join`'s.
+  prove every other: Int { @turn(other) == (old self).turn(other) }
+  prove every other: Int {
+    @queue_of(other) == if other == slot { none } else { (old self).queue_of(other) }
+  }
+
+  prove every other: Int {
+    if @ends.get(other) is some(both) {
+      @queue_of(both.first) == other and @queue_of(both.last) == other
+    }
+  }
+
+  spec is_middle = (old @ends).get(queue) is some(both) and slot != both.first and slot != both.last
+  prove (old self).place_of(slot) == Place { queue, previous, next } and @place_of(slot) is none
+  prove every other: Int {
+    other == slot
+      or (is_middle and (other == previous or other == next))
+      or @place_of(other) == (old self).place_of(other)
+  }
+
+  prove if is_middle {
+    (old self).place_of(previous) is some(was) and @place_of(previous) == Place { ..was, next }
+  }
+
+  prove if is_middle {
+    (old self).place_of(next) is some(was) and @place_of(next) == Place { ..was, previous }
+  }
+
+  prove every other: Int { other == queue or @ends.get(other) == (old @ends).get(other) }
+  prove every other: Size { @is_linked(other) } by { prove (old self).is_linked(other) }
+  prove every early: Size {
+    every late: Size { @links_keep_order(early, late) }
   }
 
   false
@@ -208,19 +297,31 @@ internal fn Queues.remove(edit self, slot: Size) {
   claim @keeps_oldest(old self, slot)
 
   @step_out(slot)
-  @slots[slot] = :vacant(@first_vacant)
-  @first_vacant = slot
-  @count -= 1
-  if @count == 0 and @slots.size > slots_to_keep { self = Queues {} }
+  @slots.remove(slot)
 }
 
-fn Queues.node(self, slot: Size) -> edit Node<T> {
-  if edit @slots[slot] is :used(node) { return node }
-  panic("a slot isn't used after its item is removed")
+fn node_in<T: Owned>(slots: Slots<Node<T>>, slot: Size) -> read Node<T> {
+  claim identical(slots.item(slot), result)
+
+  slots.at(slot)
 }
 
-fn Queues.place(self, slot: Size) -> edit Place {
-  @node(slot).place else panic("an item's neighbors are in its queue")
+fn place_in<T: Owned>(slots: Slots<Node<T>>, slot: Size) -> Place {
+  node_in(slots, slot).place else panic("an item's neighbors are in its queue")
+}
+
+fn set_item<T: Owned>(edit slots: Slots<Node<T>>, slot: Size, take item: T) {
+  claim (old slots).item(slot) is some(was) and identical(slots.item(slot), Node { ..was, item })
+  claim slots.differs_only_at(old slots, slot)
+
+  slots.at(slot).item = item
+}
+
+fn set_place<T: Owned>(edit slots: Slots<Node<T>>, slot: Size, place: Place?) {
+  claim (old slots).item(slot) is some(was) and identical(slots.item(slot), Node { ..was, place })
+  claim slots.differs_only_at(old slots, slot)
+
+  slots.at(slot).place = place
 }
 
 // The ends and the links agree with the order in which the items joined.

@@ -1,3 +1,5 @@
+import sim
+
 // With only three queues, random steps often use the same one.
 type Line = Int where 0 <= it < 3
 
@@ -57,18 +59,20 @@ test "the queues agree with one plain list" (steps: List<Step>) {
 test "a steady turnover of items needs no more memory" {
   var queues = Queues<Int>.new()
   _ = queues.add(0)
-  for queue in 0..1000 {
-    slot = queues.add(queue)
-    queues.join(slot, queue)
-    queues.remove(slot)
-  }
+  pass_through(edit queues, 0)
+  expect sim.bytes_allocated(() => for queue in 0..1000 { pass_through(edit queues, queue) }) == 0
+  expect queues.ends.is_empty()
+}
 
-  expect queues.slots.size == 2 and queues.ends.is_empty()
+fn pass_through(edit queues: Queues<Int>, queue: Int) {
+  slot = queues.add(queue)
+  queues.join(slot, queue)
+  queues.remove(slot)
 }
 
 test "a crowd's memory is given back when the last of it leaves" {
   var queues = Queues<Int>.new()
   for item in 0..1000 { queues.join(queues.add(item), 7) }
   while queues.first(7) is some(slot) { queues.remove(slot) }
-  expect queues.slots.is_empty() and queues.first_vacant is none
+  expect sim.bytes_allocated(() => { _ = copy queues }) < 1000
 }

@@ -13,6 +13,7 @@ part guarantees
 import tasks { Notify, UnitId }
 import ./lookouts { Lookouts, longest_watch }
 import ./queues { Queues }
+import ./room { Room }
 import ./tally { Count, Tally }
 
 // Consecutive addresses belong to consecutive stripes. The count is prime so that objects that are
@@ -49,6 +50,7 @@ pub unique port type Stripe {
   sleepers: Queues<Sleeper> = Queues.new(),
   // Has an entry for each of this stripe's conditions that a thread is waiting on.
   bindings: Map<Int, Binding> = Map(),
+  binding_room: Room = Room.new(),
   tally: Tally = Tally.new(),
   lookouts: Lookouts = Lookouts.new(),
   // Only the lot's first stripe has these, in the order of their addresses.
@@ -325,9 +327,7 @@ internal fn Stripe.unbind(edit self, condition: Int) {
   if binding.waiters > 0 { return }
   @bindings.swap_remove(condition)
   @clear_bits(condition, is_bound)
-
-  // This gives back the memory that a crowd of conditions may have taken.
-  if @bindings.is_empty() { @bindings = Map() }
+  if @binding_room.should_shrink(@bindings.size) { @bindings.shrink_to_fit() }
 }
 
 // Returns the mutex that a condition's waiters have, or none if there are no waiters.
@@ -490,7 +490,6 @@ fn Stripe.dismiss_waiters(edit self, event: Int) {
   claim if was_ready { @keeps_rules() and @has_dismissed_waiters(old self, event) }
 
   loop {
-    invariant @keeps_holders(old self)
     invariant if was_ready { @is_announcing(event) }
     invariant if was_ready {
       every other: Size {
