@@ -73,3 +73,39 @@ test "a hot object stands out among more objects than have counts" {
   expect report(1) == ["mutex cells[7]: at least 5 waits, 5ms queued"]
   expect parking.hottest(3000).size == 127 * 16
 }
+
+test "a notified waiter that's beaten to a free lock has waited for it" {
+  sim.set_max_delay(0ms)
+  mutex = Mutex.new("shelf")
+  changed = Condition.new("changed")
+  _ = tasks.all(
+    () => changed.wait(mutex.lock()).unlock(),
+    () => {
+      pause(1s)
+      expect changed.notify_one()
+      _guard = mutex.lock()
+      pause(5s)
+    },
+  )
+
+  expect report(9) == ["mutex shelf[0]: 1 wait, 5s queued", "condition changed[0]: 1 wait"]
+}
+
+test "a wait from before a reset adds no time to the next report" {
+  sim.set_max_delay(0ms)
+  mutex = Mutex.new("shelf")
+  _ = tasks.all(
+    () => {
+      _guard = mutex.lock()
+      pause(1h)
+      parking.reset_contention()
+      expect mutex.lock(1ms) fails :timed_out
+    },
+    () => {
+      pause(1ms)
+      mutex.lock().unlock()
+    },
+  )
+
+  expect report(9) == ["mutex shelf[0]: 1 wait, 1ms queued"]
+}
