@@ -27,6 +27,7 @@ type Step =
   | end_turn(Which)
   | set(Which)
   | await(Which)
+  | reset_counts
 
 // Two mutexes, two events and a condition for each mutex, all in one stripe. The first four are the
 // objects that have a lock, which for an event is the turn to initialize it.
@@ -40,7 +41,8 @@ fn condition_address(which: Which) -> Int { (4 + which) * stripe_count }
 
 type Stage = wants_notification | timed_out | wants_lock | has_lock | wants_event | has_event
 
-// A thread `is_awake` from when its bell is rung until it has looked.
+// A thread `is_awake` from when its bell is rung until it has looked. It `has_waited` once it has
+// found a lock taken, and `is_in_report` from then until the counts are reset.
 type Thread {
   seat: Seat,
   which: Object,
@@ -48,6 +50,8 @@ type Thread {
   since: Int,
   was_chosen: Bool = false,
   is_awake: Bool = false,
+  has_waited: Bool = false,
+  is_in_report: Bool = false,
 }
 
 // The threads are in the order that they began their current stage. A mutex `is_held` if a thread
@@ -58,6 +62,8 @@ type Model {
   is_held: [Bool; 4] = [false; 4],
   is_set: [Bool; 4] = [false; 4],
   threads: List<Thread> = [],
+  waits: [Int; 4] = [0; 4],
+  time_queued: [Int; 4] = [0; 4],
 }
 
 fn Model.oldest(self, which: Object, stage: Stage) -> Size? {
@@ -67,6 +73,28 @@ fn Model.oldest(self, which: Object, stage: Stage) -> Size? {
 fn Model.holders(self, which: Object) -> Int {
   Int(@is_held[which])
     + @threads.count(thread => thread.which == which and thread.stage == :has_lock)
+}
+
+fn Model.count_wait(edit self, at: Size) {
+  edit thread = @threads[at]
+  if thread.has_waited { return }
+  @waits[thread.which] += 1
+  (thread.has_waited, thread.is_in_report) = (true, true)
+}
+
+fn Model.add_waiter(edit self, seat: Seat, which: Object, stage: Stage) {
+  @threads.push(Thread { seat, which, stage, since: @now })
+  @count_wait(@threads.size - 1)
+}
+
+// Adds the time of each reported wait for a lock that has ended since `before`.
+fn Model.add_times(edit self, before: [Thread]) {
+  for was in before {
+    is_queued = @threads.any(now => now.seat.bell == was.seat.bell and now.stage == :wants_lock)
+    if was.stage == :wants_lock and was.is_in_report and not is_queued {
+      @time_queued[was.which] += @now - was.since
+    }
+  }
 }
 
 fn Model.hand_off_if_due(edit self, which: Object) {
@@ -91,6 +119,8 @@ fn Model.unlock(edit self, which: Object) {
 fn Model.notify(edit self, which: Object, was_chosen: Bool) -> Bool {
   thread = @threads.remove(@oldest(which, :wants_notification) else return false)
   @threads.push(Thread { ..thread, stage: :wants_lock, since: @now, was_chosen })
+  is_first = @oldest(which, :wants_lock) == @threads.size - 1
+  if @holders(which) > 0 or not is_first { @count_wait(@threads.size - 1) }
   @hand_off_if_due(which)
   true
 }
@@ -146,7 +176,7 @@ fn agree_on(step: Step, edit stripe: Stripe, edit model: Model) -> Bool {
     :lock(which) => {
       is_taken = model.try_lock(which)
       seat = stripe.lock_or_queue(address_of(which), lot) else return is_taken
-      model.threads.push(Thread { seat, which, stage: :wants_lock, since: model.now })
+      model.add_waiter(seat, which, :wants_lock)
       return not is_taken
     }
     :try_lock(which) => return stripe.try_lock(address_of(which), lot) == model.try_lock(which)
@@ -174,6 +204,7 @@ fn agree_on(step: Step, edit stripe: Stripe, edit model: Model) -> Bool {
         model.threads[at].stage = :has_lock
       }
 
+      if model.threads[at].stage == :wants_lock { model.count_wait(at) }
       since = model.threads[at].since
       waited = if model.collect(at) { none } else { (model.now - since) * 1ms }
       return stripe.resume(seat.address, seat.slot)?.waited == waited
@@ -208,7 +239,7 @@ fn agree_on(step: Step, edit stripe: Stripe, edit model: Model) -> Bool {
       event = event_object(which)
       is_over = model.is_set[event] or model.try_lock(event)
       seat = stripe.queue_for_turn(event_address(which), lot) else return is_over
-      model.threads.push(Thread { seat, which: event, stage: :wants_lock, since: model.now })
+      model.add_waiter(seat, event, :wants_lock)
       return not is_over
     }
     :end_turn(which) => {
@@ -220,8 +251,13 @@ fn agree_on(step: Step, edit stripe: Stripe, edit model: Model) -> Bool {
     :await(which) => {
       event = event_object(which)
       seat = stripe.listen_unless_set(event_address(which), lot) else return model.is_set[event]
-      model.threads.push(Thread { seat, which: event, stage: :wants_event, since: model.now })
+      model.add_waiter(seat, event, :wants_event)
       return not model.is_set[event]
+    }
+    :reset_counts => {
+      stripe.reset_wait_counts(0)
+      (model.waits, model.time_queued) = ([0; 4], [0; 4])
+      for edit thread in model.threads { thread.is_in_report = false }
     }
   }
 
@@ -246,14 +282,21 @@ fn check(patience: Millis, steps: [Step]) {
   var stripe = new(Notify.new(), patience * 1ms), model = Model { patience }
   stripe.make_room(condition_address(1))
   for step in steps {
-    bells = model.threads.map(thread => thread.seat.bell)
+    before = copy model.threads
+    bells = before.map(thread => thread.seat.bell)
     rung = bells_rung_by(bells, () => expect agree_on(step, edit stripe, edit model))
 
     // No wakeup is lost, and nobody is woken for nothing.
     woken = model.wake()
     expect rung == bells.filter(bell => woken.has(bell)) and rung.size == woken.size
     expect stripe.sleepers.size() == model.threads.size
+    model.add_times(before)
     for which in 0..4 {
+      // The counts are of the waits that began since the last reset, and of nothing else.
+      count = stripe.wait_counts(0).first_where(each => each.address == address_of(which))
+      expect (count?.waits else 0) == model.waits[which]
+      expect (count?.time_queued else 0s) == model.time_queued[which] * 1ms
+
       // There's one holder at most, and the byte says so.
       expect model.holders(which) == Int(stripe.has(address_of(which), locked))
       expect stripe.is_set(address_of(which), stripe.lot) == model.is_set[which]
@@ -292,7 +335,7 @@ test "a stripe agrees with the model over a long run" (patience: Millis, seed: u
       9..=11 => :resume(pick)
       12 | 13 => :leave(pick)
       14 => :abandon(pick)
-      else => :pass(rng.below(3))
+      else => if pick < 32 { :reset_counts } else { :pass(rng.below(3)) }
     }
   }))
 }
@@ -315,7 +358,7 @@ test "events agree with the model while callers queue behind their initializers"
       10..=12 => :resume(pick)
       13 => :leave(pick)
       14 => :abandon(pick)
-      else => :pass(rng.below(3))
+      else => if pick < 32 { :reset_counts } else { :pass(rng.below(3)) }
     }
   }))
 }
