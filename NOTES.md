@@ -31,6 +31,8 @@
 - If an initializer fails or panics, the event isn't set, and the next caller runs its own.
 - `set` doesn't interrupt a running initializer, but the `run_once` calls that are queued behind it return at once, as later ones do.
 - Waits for conditions and events count in a report too. So does a wait that gives up at once, but a failed `try_lock` doesn't.
+- A notified waiter only counts as waiting for its mutex if that's held or wanted at the time, or if it's beaten to it.
+- A wait that began before `reset_contention` adds neither a count nor its time to later reports.
 - An object is sure to have a count if it has over a sixteenth of its stripe's waits. A report is ranked by the waits that are certain, and ties go to the object that was made first.
 - A stripe gives back the memory for a crowd of sleepers once three quarters of them have left, whichever stay.
 - A group of 4,096 or more may be padded by up to 126 bytes, to line it up with the group before.

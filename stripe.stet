@@ -52,6 +52,8 @@ pub unique port type Stripe {
   bindings: Map<Int, Binding> = Map(),
   binding_room: Room = Room.new(),
   tally: Tally = Tally.new(),
+  // Counts the times that the tally has been reset.
+  period: Size = 0,
   lookouts: Lookouts = Lookouts.new(),
   // Only the lot's first stripe has these, in the order of their addresses.
   groups: List<Group> = [],
@@ -110,6 +112,8 @@ type Sleeper {
   since: MonotonicTime,
   // The condition whose `notify_one` chose this sleeper. If it gives up, another has to be chosen.
   chosen_by: Int? = none,
+  // The period in which its wait for a lock was counted. Only that one gets the wait's time.
+  counted_in: Size? = none,
   // Its bell has been rung since it last looked.
   is_rung: ProofOnly<Bool> = proof_only(false),
 }
@@ -256,9 +260,11 @@ internal fn Stripe.resume(edit self, _address: Int, slot: Size) -> Pending? uses
   address = @sleepers.at(slot).address
   if @sleepers.at(slot).state is :roused {
     if @has(address, locked) {
+      counted_in = @sleepers.at(slot).counted_in else @count_wait(address)
       @sleepers.put(slot, Sleeper {
         ..@sleepers.at(slot),
         state: :asleep,
+        counted_in,
         is_rung: proof_only(false),
       })
     } else {
@@ -531,7 +537,10 @@ fn Stripe.dismiss(edit self, slot: Size) {
 
 internal fn Stripe.wait_counts(self, _stripe: Int) -> List<Count> { @tally.counts }
 
-internal fn Stripe.reset_wait_counts(edit self, _stripe: Int) { @tally = Tally.new() }
+internal fn Stripe.reset_wait_counts(edit self, _stripe: Int) {
+  @tally = Tally.new()
+  @period += 1
+}
 
 internal fn Stripe.sleeper_count(self, _stripe: Int) -> Int { @sleepers.size() }
 
@@ -743,14 +752,15 @@ fn Stripe.join_lock_queue(edit self, slot: Size) {
   claim @flags(@lock_of(slot)).is_locked == (old self).flags(@lock_of(slot)).is_locked
   claim @sleepers.differs_only_at(old @sleepers, slot)
   claim (old @sleepers).item(slot) is some(was)
-    and identical(@sleepers.item(slot), Sleeper { ..was, state: :asleep })
+    and @sleepers.item(slot) is some(sleeper)
+    and identical(sleeper, Sleeper { ..was, state: :asleep, counted_in: sleeper.counted_in })
   claim @sleepers.queue_of(slot) == @lock_of(slot) and @sleepers.is_newest(slot)
 
   mutex = @sleepers.at(slot).address
 
-  // A listener that's notified while nobody wants the lock doesn't have to wait for it.
-  if @has(mutex, locked | has_lock_queue) { @tally.add_wait(mutex) }
-  @sleepers.put(slot, Sleeper { ..@sleepers.at(slot), state: :asleep })
+  // A listener that's notified while nobody wants the lock only has to wait if it's beaten to it.
+  counted_in = if @has(mutex, locked | has_lock_queue) { @count_wait(mutex) } else { none }
+  @sleepers.put(slot, Sleeper { ..@sleepers.at(slot), state: :asleep, counted_in })
   @sleepers.join(slot, lock_queue(mutex))
   @set_bits(mutex, has_lock_queue)
 }
@@ -759,9 +769,15 @@ fn Stripe.leave_lock_queue(edit self, slot: Size, now: MonotonicTime) {
   claim @sleepers.differs_only_at(old @sleepers, slot) and @sleepers.queue_of(slot) is none
   claim identical(@sleepers.item(slot), (old @sleepers).item(slot))
 
-  mutex = @sleepers.at(slot).address
-  @tally.add_time(mutex, now - @sleepers.at(slot).since)
-  if @sleepers.step_out(slot) { @clear_bits(mutex, has_lock_queue) }
+  Sleeper { address, since, counted_in, .. } = @sleepers.at(slot)
+  if counted_in == @period { @tally.add_time(address, now - since) }
+  if @sleepers.step_out(slot) { @clear_bits(address, has_lock_queue) }
+}
+
+// Returns the period that the wait is counted in.
+fn Stripe.count_wait(edit self, mutex: Int) -> Size {
+  @tally.add_wait(mutex)
+  @period
 }
 
 // In another lot the same address is some other object's, so carrying on could give a lock two
