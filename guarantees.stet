@@ -131,6 +131,18 @@ spec fn Stripe.keeps_other_holders(self, before: Stripe, changed: Int) -> Bool {
   every at: Int { at == changed or @is_held(at) == before.is_held(at) }
 }
 
+// ---- Events
+
+spec fn Stripe.sets_no_event(self, before: Stripe) -> Bool {
+  every at: Int { @flags(at).has_happened == before.flags(at).has_happened }
+}
+
+spec fn Stripe.sets_no_other_event(self, before: Stripe, changed: Int) -> Bool {
+  every at: Int {
+    at == changed or @flags(at).has_happened == before.flags(at).has_happened
+  }
+}
+
 // ---- Patience
 
 // The step read the clock, and the lock's oldest sleeper has been granted it if its patience had

@@ -48,6 +48,7 @@ pub fn Mutex.lock(self, timeout: Duration = forever) -> Guard fails Interrupted 
 // Takes the lock if that needs no wait.
 pub fn Mutex.try_lock(self) -> Guard? uses Lot {
   claim (result is not none) == (Lot.try_lock(@address) returned true)
+  claim if result is some(guard) { guard.address == @address }
 
   if Lot.try_lock(@address, @lot) { @guard() } else { none }
 }

@@ -87,6 +87,8 @@ pub unique port type Stripe {
   // The patience limit never changes, and a group's addresses are never given out again.
   claim every method except [byte] { @patience == old @patience and @lot == old @lot }
   claim every pub method except [reserve] { @groups == old @groups }
+  // Only `set` sets an event. A mutex's sleepers would take that for being given the lock.
+  claim every method except [set, byte, set_bits, clear_bits] { @sets_no_event(old self) }
   // An event that has been set stays set.
   claim every method except [byte, clear_bits] {
     @bytes.size >= old @bytes.size and every at, byte in old @bytes {
@@ -248,11 +250,13 @@ internal fn Stripe.resume(edit self, _address: Int, slot: Size) -> Pending? uses
     else => false
   }
 
-  // Otherwise it keeps its place and its age, and its bell will be rung again.
+  // Otherwise it keeps its place, its age and its notification, and its bell will be rung again.
   claim if result is not none {
     @sleepers.item(slot) is some(sleeper)
       and sleeper.state is :listening | :asleep
-      and (old @sleepers).item(slot)?.since == sleeper.since
+      and (old @sleepers).item(slot) is some(was)
+      and (sleeper.address, sleeper.bell, sleeper.since, sleeper.chosen_by)
+        == (was.address, was.bell, was.since, was.chosen_by)
       and @sleepers.queue_of(slot) == (old @sleepers).queue_of(slot)
       and @sleepers.turn(slot) == (old @sleepers).turn(slot)
   }
@@ -313,6 +317,8 @@ internal fn Stripe.abandon(edit self, _address: Int, slot: Size, bell: Notify) u
   }
 
   // A cleanup can run twice, and by then the slot may be someone else's.
+  claim if (old @sleepers).item(slot)?.bell != bell { identical(self, old self) }
+
   if @sleepers.get(slot)?.bell == bell { @give_up(slot) }
 }
 
@@ -349,6 +355,7 @@ internal fn Stripe.unlock_and_listen(edit self, mutex: Int, lot: Notify, conditi
   }
 
   claim @is_new_in_queue(result.slot, condition_queue(condition))
+  claim @lock_of(result.slot) == lock_queue(mutex)
 
   @unlock(mutex, lot)
   seat = @add_sleeper(mutex)
@@ -479,7 +486,7 @@ internal fn Stripe.end_turn(edit self, event: Int, lot: Notify) uses Clock, task
 // Returns false if the event was set already.
 internal fn Stripe.set(edit self, event: Int, lot: Notify) -> Bool uses Clock, tasks {
   claim result != (old self).has(event, has_happened)
-  claim @has(event, has_happened)
+  claim @has(event, has_happened) and @sets_no_other_event(old self, lock_queue(event))
 
   // Everyone who was waiting for it is woken, and so is everyone who wanted to initialize it.
   claim if (old self).keeps_rules() { @has_dismissed_waiters(old self, event) }
