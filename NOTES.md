@@ -4,6 +4,8 @@
 - **Is a "one-time event" a latch, or an initializer that runs once?** The spec could mean either, so an event is both: it has `set` and `wait`, and `run_once`.
 - **How long is the patience limit?** The spec gives no number. It's 1 ms unless the program chooses another for its lot.
 - **What makes an object "hottest"?** It's taken to be the number of times that someone had to wait for it.
+- **Does a report have to be exact?** The spec wants it to name the hottest objects, and memory to grow only with waiting threads. So each stripe counts just 16 objects, and if more are about equally hot, a report can miss them all. With 17 mutexes of one stripe taking turns for 1,000 waits each, it put a mutex with 2 waits first, and gave those "at least 1". Exact counts would take a map entry for each object that's waited for, until the next reset.
+- **May a caller's mistake end the whole program?** Two do, even inside a request, since they happen in the middle of a stripe's step: changing an object in another lot, and making a group that memory can't hold. The first could be an ordinary panic if each such step returned a refusal. The second would need a limit on a lot's size, since a package can't ask how much memory is left.
 - **May an object take less than a byte?** The spec says one state byte per object, so each has a whole one. In a trial of the load's visits, packing a row's mutex and event into four bits saved 15 MB and about a third of one thread's time.
 - **Can an object be freed?** The spec doesn't say. A byte stays reserved for as long as its lot lasts. A mutex or a condition that nobody is using is as good as new, so it can serve another object.
 
@@ -37,4 +39,5 @@
 - A stripe gives back the memory for a crowd of sleepers once three quarters of them have left, whichever stay.
 - A group of 4,096 or more may be padded by up to 126 bytes, to line it up with the group before.
 - While a lock is passing quickly between threads, or between requests, a few of its sleepers use processor time, which counts toward their CPU limits. Each stops after about 5 ms in a queue.
+- A lot can't be copied. It's a list of stripes, which has to be provided whole, as `new_lot` returned it.
 - An index outside its group, or a negative patience, panics.

@@ -60,13 +60,13 @@ demo/main.stet is a larger one, a bank with a mutex for each of a million accoun
 | `condition.notify_one()`, `notify_all()` | Moves one waiter, or all, onto the mutex's queue. Each is woken when its turn comes. |
 | `event.set()`, `is_set()`, `wait(timeout)` | Sets an event for good, tests it, or sleeps until it's set. |
 | `event.run_once(timeout, initialize)` | Runs `initialize` and sets the event, unless it's set. Other callers sleep until it ends or the event is set. |
-| `hottest(count)`, `reset_contention()` | Names the objects that were waited for most often, or starts the counts again. |
+| `hottest(count)`, `reset_contention()` | Names the objects that were waited for most often, or starts the counts again. It can miss an object that has under a sixteenth of its stripe's waits. |
 | `sleeper_count()` | Counts the waiting threads. |
 
 Every `timeout` can be left out. A wait that gives up fails with `:timed_out`, or with `:canceled` if its task was canceled or is past its deadline. **After a failure the lock isn't held,** even if the wait was on a condition. NOTES.md has the finer rules.
 
 ## How it works
-The bytes are spread over 127 stripes. Each stripe has its own guard, and its own part of the table of queues, so a wakeup and a timeout can't overlap (stripe.stet). A sleeper that's woken and beaten to the lock keeps its place and its age. A condition's waiters sleep in their mutex's stripe, which makes a broadcast one step. Each stripe counts waits for its 16 busiest objects, so reports take a fixed amount of memory.
+The bytes are spread over 127 stripes. Each stripe has its own guard, and its own part of the table of queues, so a wakeup and a timeout can't overlap (stripe.stet). A sleeper that's woken and beaten to the lock keeps its place and its age. A condition's waiters sleep in their mutex's stripe, which makes a broadcast one step. When most of a crowd of sleepers has left, the rest are moved aside and its memory is given back (slots.stet). Each stripe counts waits for its 16 busiest objects, so reports take a fixed amount of memory.
 
 A row's mutex and event share a stripe, and `run_once` fetches both bytes at once. While a lock is passing quickly between threads, one sleeper on each thread yields in a loop, so that the next handoff doesn't have to wake that thread in the kernel (lookouts.stet). That trades idle processor time for speed.
 
@@ -97,16 +97,16 @@ bench/load.stet is a whole program, with ten million rows that each have a mutex
 - **Notifications.** `notify_one` moves the oldest waiter onto its mutex's queue, and no other. If that one gives up or is stopped, the next waiter is moved. A timeout can't undo a notification that came first.
 - **Patience.** An unlock grants the lock to its oldest sleeper exactly if that has passed the limit, by a reading of the clock in that step. A newcomer gets in ahead of it only if it hasn't.
 - **Broadcasts.** `notify_all` moves every waiter onto its mutex's queue. Of all the sleepers that want one lock, only one at a time has been woken for it.
-- **Events.** No step unsets an event, and `set` returns true exactly when it wasn't set before. It wakes every waiter, in `wait` or in `run_once`, and nobody goes to sleep for an event that's set.
+- **Events.** Only `set` sets an event, and no step unsets one. `set` returns true exactly when its event wasn't set before. It wakes every waiter, in `wait` or in `run_once`, and nobody goes to sleep for an event that's set.
 
 **Also proved:**
-- The table's queues are first in, first out, and a change to one item loses no other.
+- The table's queues are first in, first out, and a change to one item loses no other, even when the table shrinks.
 - `lock`, `try_lock` and a condition's `wait` return a guard only if a step said that they have the lock. If `lock` or `wait` fails, it has left its queue.
 - An initializer that starts at once finds its event unset and no other running. A caller that had to queue tests the event again once it has its turn.
 - A group's addresses follow the last group's, with at most 126 between them, and none if it's under 4,096. `at` gives only an address in its own group.
 - A stripe's tally never has more waits for an object than it was told of.
 
-**Where the proofs stop.** They're about calls that return, so they don't rule out a panic or a thread that never runs. They assume that Stet runs a stripe's steps one at a time, and picks a stripe by the remainder of an address. "Woken" means that `Stripe.wake` has marked the sleeper. The claims and the code share the names of a byte's bits and the numbering of the queues.
+**Where the proofs stop.** They're about calls that return, so they don't rule out a panic or a thread that never runs. They assume that Stet runs a stripe's steps one at a time, and picks a stripe by the remainder of an address. `lock` takes any end of its wait to mean that it has the mutex, so they also rely on no event having a mutex's address. "Woken" means that `Stripe.wake` has marked the sleeper. The claims and the code share the names of a byte's bits and the numbering of the queues.
 
 **Checked on every call,** where a breach panics:
 - Only a lock that a thread holds is unlocked, and a sleeper is given only a lock that's free.
@@ -115,10 +115,10 @@ bench/load.stet is a whole program, with ten million rows that each have a mutex
 
 Those in the first two lines end the whole program, except for a second mutex, or a call that only reads another lot.
 
-**Only tested:** all the rest. A stripe is compared with a plain model, which also says whose bell each step rings. Races with timeouts, cancels and panics are simulated in many orders, and the scripts in test/ use real threads.
+**Only tested:** all the rest. A stripe is compared with a plain model, which also says whose bell each step rings and which waits are counted. Races with timeouts, cancels and panics are simulated in many orders, and the scripts in test/ use real threads.
 - That the threads use those steps rightly: a woken sleeper hears its bell and looks, a guard unlocks once, and a stopped thread cleans up. So the spec's guarantees across threads, and that an initializer succeeds only once, still rest partly on tests.
 - That a notification finds the stripe where its waiters sleep, and that a notified waiter's patience counts from then.
 - That waits end on time, and at once if they have no time left.
 - That a sleeper which is keeping its thread awake still times out, is canceled and gets the lock as any other does, and that it stops when it should.
-- That each object gets one byte of its own, and that the memory for waiters is given back.
+- That each object gets one byte of its own, and that the memory for waiters is given back, even if a few of them stay.
 - That only real waits are told to a tally, a report names the right objects, and its counts miss no more than they say.
