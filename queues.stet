@@ -209,10 +209,7 @@ internal fn Queues.join(edit self, slot: Size, queue: Int) {
 
   prove @is_linked(slot)
   prove @is_linked(last)
-  prove every other: Size { @is_linked(other) } by {
-    prove (old self).is_linked(other)
-    cases other == slot or other == last
-  }
+  prove every other: Size { @is_linked(other) } by { prove (old self).is_linked(other) }
 
   prove every early: Size {
     every late: Size { @links_keep_order(early, late) }
