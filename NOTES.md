@@ -10,7 +10,7 @@
 - **Can an object be freed?** The spec doesn't say. A byte stays reserved for as long as its lot lasts. A mutex or a condition that nobody is using is as good as new, so it can serve another object.
 
 ## Rules that must always hold
-1. A lock never has two holders.
+1. A lock never has two holders, whatever a program does with its lot.
 2. No wakeup is lost, even when it races with a timeout or a cancel. Nobody sleeps on for a lock that's free, a notification that was meant for a waiter, or an event that's set.
 3. Once the oldest waiter passes the patience limit, the next unlock hands the lock directly to it, and no newcomer gets in first.
 4. A broadcast doesn't wake everyone at once. Its sleepers move onto the mutex's queue, and are woken one at a time.
@@ -39,5 +39,5 @@
 - A stripe gives back the memory for a crowd of sleepers once three quarters of them have left, whichever stay.
 - A group of 4,096 or more may be padded by up to 126 bytes, to line it up with the group before.
 - While a lock is passing quickly between threads, or between requests, a few of its sleepers use processor time, which counts toward their CPU limits. Each stops after about 5 ms in a queue.
-- A lot can't be copied. It's a list of stripes, which has to be provided whole, as `new_lot` returned it.
+- A lot can't be copied. It's a list of stripes, and if that has lost or gained any, making an object in it panics. Their order doesn't matter.
 - An index outside its group, or a negative patience, panics.

@@ -35,6 +35,8 @@ Interrupted is Shown {
 
 // Newcomers may take a lock ahead of its sleepers until the oldest has waited for `patience`. With
 // 0s they never do, and with `forever` they always may.
+//
+// Provide the whole list. If it has lost or gained stripes, making an object in it panics.
 pub fn new_lot(patience: Duration = 1ms) -> List<Stripe> uses tasks {
   require patience >= 0s
 
@@ -44,6 +46,16 @@ pub fn new_lot(patience: Duration = 1ms) -> List<Stripe> uses tasks {
 
 // Gives a new group of objects their addresses and their bytes.
 fn reserve(kind: Kind, name: Str, size: Size) -> Span {
+  // Nobody has an object without a group. A list can't be changed once it has been provided, so a
+  // lot that was whole for its first group still is.
+  claim before Lot.reserve {
+    Lot.has_groups(0) returned true or is_lot_whole returned true
+  }
+
+  if not Lot.has_groups(0) and not is_lot_whole() {
+    panic("a parking lot has lost or gained stripes")
+  }
+
   span = Lot.reserve(0, kind, name, size)
   end = span.first + size
 
@@ -51,6 +63,14 @@ fn reserve(kind: Kind, name: Str, size: Size) -> Span {
   for address in max(span.first, end - stripe_count)..end { Lot.make_room(address) }
 
   span
+}
+
+// A port can't be asked how long its list is, but keys wrap round it. So this asks for one stripe
+// more than a lot has. A short list gives too few different ones, and a long one gives a stranger.
+fn is_lot_whole() -> Bool {
+  labels = List.filled_by(stripe_count + 1, key => Lot.label(key))
+  labels.all(label => label.lot == labels[0].lot)
+    and Set.of(labels.map(label => label.id)).size == stripe_count
 }
 
 // Gives up its seat if a panic or a limit stops its owner in the middle of a wait.

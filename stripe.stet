@@ -42,8 +42,9 @@ const first_event_queue = 1 << 60
 
 // A copy would accept this lot's objects and keep other bytes for them, so none can be made.
 pub unique port type Stripe {
-  // Tells this stripe's lot from any other. Nobody waits on it.
+  // These tell its lot from any other, and it from the lot's other stripes. Nobody waits on them.
   lot: Notify,
+  id: Notify,
   patience: Duration,
   bytes: List<u8> = [],
   // The queues are numbered by `lock_queue`, `event_queue` and `condition_queue`.
@@ -96,6 +97,8 @@ pub unique port type Stripe {
     }
   }
 
+internal data Label { lot: Notify, id: Notify }
+
 pub type Kind = mutex | condition | event
 internal data Group { kind: Kind, name: Text, first: Size, size: Size }
 
@@ -142,11 +145,15 @@ internal data Seat { address: Int, slot: Size, bell: Notify, is_lookout: Bool }
 // What a sleeper learns when it looks and its wait isn't over. `waited` is its time in its queue.
 internal data Pending { waited: Duration, is_lookout: Bool }
 
-internal fn new(lot: Notify, patience: Duration) -> Stripe {
+internal fn new(lot: Notify, patience: Duration) -> Stripe uses tasks {
   claim result.keeps_rules() and result.patience == patience
 
-  Stripe { lot, patience }
+  Stripe { lot, id: Notify.new(), patience }
 }
+
+internal fn Stripe.label(self, _stripe: Int) -> Label { Label { lot: @lot, id: @id } }
+
+internal fn Stripe.has_groups(self, _first_stripe: Int) -> Bool { not @groups.is_empty() }
 
 internal fn Stripe.reserve(
   edit self,
