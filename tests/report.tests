@@ -109,3 +109,27 @@ test "a wait from before a reset adds no time to the next report" {
 
   expect report(9) == ["mutex shelf[0]: 1 wait, 1ms queued"]
 }
+
+fn wait_once(mutex: Mutex) {
+  _guard = mutex.lock()
+  expect mutex.lock(0s) fails :timed_out
+}
+
+// Seventeen rows of one stripe take turns for 1,000 waits each, and then a row of another has 2.
+fn crowd_one_stripe() -> Mutexes {
+  sim.set_max_delay(0ms)
+  rows = Mutexes.new("rows", 1_000_000)
+  for _ in 0..1000 {
+    for row in 0..=2032 by 127 { wait_once(rows.at(row)) }
+  }
+
+  for _ in 0..2 { wait_once(rows.at(999_999)) }
+  rows
+}
+
+test "seventeen hot objects in one stripe are all counted exactly" {
+  _ = crowd_one_stripe()
+  expect report(18)
+    == List.filled_by(17, n => "mutex rows[{n * 127}]: 1,000 waits")
+      + ["mutex rows[999999]: 2 waits"]
+}
