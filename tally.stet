@@ -9,14 +9,24 @@ internal data Count { address: Int, waits: Size, missed_waits: Size, time_queued
 
 internal type Tally {
   pub readonly counts: List<Count> = [],
+  // How far short the counts are said to be.
+  pub readonly margin: Size = 0,
   // The object of each wait so far.
   history: ProofOnly<List<Int>> = proof_only([]),
 } where counts.size <= capacity
   // No object is blamed for a wait that didn't happen.
   claim every count in @counts { 1 <= count.waits <= @history.count_of(count.address) }
+  // Nor has any, with a count or without, had more waits than the margin allows for.
+  claim every address: Int { @history.count_of(address) <= @waits_for(address) + @margin }
+  // A margin that's large enough to excuse anything won't do.
+  claim @margin * capacity <= @history.size
   claim every j in 0..@counts.size {
     every i in 0..j { @counts[i].address != @counts[j].address }
   }
+
+spec fn Tally.waits_for(self, address: Int) -> Int {
+  @counts.first_where(count => count.address == address)?.waits else 0
+}
 
 internal fn Tally.new() -> Tally {
   claim result.history.is_empty()

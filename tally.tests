@@ -14,7 +14,10 @@ fn check(addresses: [Int]) {
     expect if exact.size <= 16 { count.missed_waits == 0 }
   }
 
+  expect tally.margin * 16 <= addresses.size and (exact.size > 16 or tally.margin == 0)
   for address, waits in exact {
+    counted = tally.counts.first_where(count => count.address == address)?.waits else 0
+    expect counted <= waits <= counted + tally.margin
     expect if exact.size <= 16 or waits * 16 > addresses.size { tally.find(address) is not none }
   }
 }
