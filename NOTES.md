@@ -4,7 +4,6 @@
 - **Is a "one-time event" a latch, or an initializer that runs once?** The spec could mean either, so an event is both: it has `set` and `wait`, and `run_once`.
 - **How long is the patience limit?** The spec gives no number. It's 1 ms unless the program chooses another for its lot.
 - **What makes an object "hottest"?** It's taken to be the number of times that someone had to wait for it.
-- **Does a report have to be exact?** The spec wants it to name the hottest objects, and memory to grow only with waiting threads. So each stripe counts just 16 objects, and if more are about equally hot, a report can miss them all. With 17 mutexes of one stripe taking turns for 1,000 waits each, it put a mutex with 2 waits first, and gave those "at least 1". Exact counts would take a map entry for each object that's waited for, until the next reset.
 - **May a caller's mistake end the whole program?** Two do, even inside a request, since they happen in the middle of a stripe's step: changing an object in another lot, and making a group that memory can't hold. The first could be an ordinary panic if each such step returned a refusal. The second would need a limit on a lot's size, since a package can't ask how much memory is left.
 - **May an object take less than a byte?** The spec says one state byte per object, so each has a whole one. In a trial of the load's visits, packing a row's mutex and event into four bits saved 15 MB and about a third of one thread's time.
 - **Can an object be freed?** The spec doesn't say. A byte stays reserved for as long as its lot lasts. A mutex or a condition that nobody is using is as good as new, so it can serve another object.
@@ -15,8 +14,8 @@
 3. Once the oldest waiter passes the patience limit, the next unlock hands the lock directly to it, and no newcomer gets in first.
 4. A broadcast doesn't wake everyone at once. Its sleepers move onto the mutex's queue, and are woken one at a time.
 5. An event happens once: it's never unset, and its initializer never succeeds twice.
-6. An object costs one byte, besides its group's name and padding. All other memory grows with the waiting threads, and not with the objects or the number of past waits.
-7. A contention report never blames an object for waits that didn't happen.
+6. An object costs one byte, besides its group's name and padding. The counts for reports have a fixed bound, of 127 times `counts_per_stripe` objects, which is under 3 MB at the default. All other memory grows with the waiting threads, and not with the objects or the number of past waits.
+7. An object's real waits since the last reset are never fewer than its count in a report, and never more than its count plus the report's margin. An object with no count has a count of 0.
 
 ## Other rules
 - A sleeper has passed the patience limit once it has waited exactly that long.
@@ -35,9 +34,10 @@
 - Waits for conditions and events count in a report too. So does a wait that gives up at once, but a failed `try_lock` doesn't.
 - A notified waiter only counts as waiting for its mutex if that's held or wanted at the time, or if it's beaten to it.
 - A wait that began before `reset_contention` adds neither a count nor its time to later reports.
-- An object is sure to have a count if it has over a sixteenth of its stripe's waits. A report is ranked by the waits that are certain, and ties go to the object that was made first.
+- A report's margin is 0 until some stripe has had waits for more objects than it counts. It's never above the busiest stripe's waits divided by `counts_per_stripe`.
+- A report is ranked by the waits that are certain, and ties go to the object that was made first.
 - A stripe gives back the memory for a crowd of sleepers once three quarters of them have left, whichever stay.
 - A group of 4,096 or more may be padded by up to 126 bytes, to line it up with the group before.
 - While a lock is passing quickly between threads, or between requests, a few of its sleepers use processor time, which counts toward their CPU limits. Each stops after about 5 ms in a queue.
 - A lot can't be copied. It's a list of stripes, and if that has lost or gained any, making an object in it panics. Their order doesn't matter.
-- An index outside its group, or a negative patience, panics.
+- An index outside its group, a negative patience, or a `counts_per_stripe` under 1 panics.

@@ -52,7 +52,7 @@ demo/main.stet is a larger one, a bank with a mutex for each of a million accoun
 
 | Call | What it does |
 |-|-|
-| `new_lot(patience)` | Makes a lot. Newcomers may take a lock ahead of its sleepers until the oldest has waited for `patience`, which is 1 ms by default. Then it's handed the lock directly. |
+| `new_lot(patience, counts_per_stripe)` | Makes a lot. Newcomers may take a lock ahead of its sleepers until the oldest has waited for `patience`, which is 1 ms by default. Then it's handed the lock directly. Each stripe counts the waits for up to `counts_per_stripe` objects, 256 by default. |
 | `mutex.lock(timeout)` | Returns a guard, which unlocks when it's dropped or at `guard.unlock()`. |
 | `mutex.try_lock()` | Returns a guard, or none if it would have to wait. |
 | `condition.wait(guard, timeout)` | Unlocks and sleeps in one step, and returns a new guard after a notification. |
@@ -60,13 +60,21 @@ demo/main.stet is a larger one, a bank with a mutex for each of a million accoun
 | `condition.notify_one()`, `notify_all()` | Moves one waiter, or all, onto the mutex's queue. Each is woken when its turn comes. |
 | `event.set()`, `is_set()`, `wait(timeout)` | Sets an event for good, tests it, or sleeps until it's set. |
 | `event.run_once(timeout, initialize)` | Runs `initialize` and sets the event, unless it's set. Other callers sleep until it ends or the event is set. |
-| `hottest(count)`, `reset_contention()` | Names the objects that were waited for most often, or starts the counts again. It can miss an object that has under a sixteenth of its stripe's waits. |
+| `hottest(count)`, `reset_contention()` | Names the objects that were waited for most often, or starts the counts again. Each entry has the report's `margin`, which says how far off it can be. |
 | `sleeper_count()` | Counts the waiting threads. |
 
 Every `timeout` can be left out. A wait that gives up fails with `:timed_out`, or with `:canceled` if its task was canceled or is past its deadline. **After a failure the lock isn't held,** even if the wait was on a condition. NOTES.md has the finer rules.
 
+### Reading a report
+No object, listed or not, has had more waits since the last reset than its count (0 if it has none) plus the margin. The margin is 0 until some stripe has had waits for more objects than it counts, and it's never above the busiest stripe's waits divided by `counts_per_stripe`. A line whose waits are no more than the margin may be noise, and says so:
+
+    mutex rows[500000]: 401 waits
+    mutex rows[997968]: at least 1 wait (counts may be short by 29)
+
+For a smaller margin, count more objects. Counts take memory only as objects are waited for, under 3 MB at the default, and `reset_contention` gives it back.
+
 ## How it works
-The bytes are spread over 127 stripes. Each stripe has its own guard, and its own part of the table of queues, so a wakeup and a timeout can't overlap (stripe.stet). A sleeper that's woken and beaten to the lock keeps its place and its age. A condition's waiters sleep in their mutex's stripe, which makes a broadcast one step. When most of a crowd of sleepers has left, the rest are moved aside and its memory is given back (slots.stet). Each stripe counts waits for its 16 busiest objects, so reports take a fixed amount of memory.
+The bytes are spread over 127 stripes. Each stripe has its own guard, and its own part of the table of queues, so a wakeup and a timeout can't overlap (stripe.stet). A sleeper that's woken and beaten to the lock keeps its place and its age. A condition's waiters sleep in their mutex's stripe, which makes a broadcast one step. When most of a crowd of sleepers has left, the rest are moved aside and its memory is given back (slots.stet). When a stripe's counts are full, a newly contended object takes the place of the quietest (tally.stet).
 
 A row's mutex and event share a stripe, and `run_once` fetches both bytes at once. While a lock is passing quickly between threads, one sleeper on each thread yields in a loop, so that the next handoff doesn't have to wake that thread in the kernel (lookouts.stet). That trades idle processor time for speed.
 

@@ -36,12 +36,16 @@ Interrupted is Shown {
 // Newcomers may take a lock ahead of its sleepers until the oldest has waited for `patience`. With
 // 0s they never do, and with `forever` they always may.
 //
+// Each of the lot's 127 stripes counts the waits for up to `counts_per_stripe` objects. Reports are
+// exact until one has had waits for more than that.
+//
 // Provide the whole list. If it has lost or gained stripes, making an object in it panics.
-pub fn new_lot(patience: Duration = 1ms) -> List<Stripe> uses tasks {
+pub fn new_lot(patience: Duration = 1ms, counts_per_stripe: Int = 256) -> List<Stripe> uses tasks {
   require patience >= 0s
+  require counts_per_stripe >= 1
 
   lot = Notify.new()
-  List.filled_by(stripe_count, _ => stripe.new(lot, patience))
+  List.filled_by(stripe_count, _ => stripe.new(lot, patience, counts_per_stripe))
 }
 
 // Gives a new group of objects their addresses and their bytes.

@@ -8,6 +8,10 @@ pub type Kind = stripe.Kind
 // One that lost its count for a while may have had up to `missed_waits` more than `waits`.
 // `time_queued` adds up the finished waits for its lock, and leaves out those for a notification or
 // an event.
+//
+// `margin` is the same throughout a report. No object, listed or not, has had more waits than that
+// beyond its count. So an entry whose `waits` are within it may be no hotter than one that's
+// missing.
 pub data Contention {
   kind: Kind,
   name: Text,
@@ -15,6 +19,7 @@ pub data Contention {
   waits: Size,
   missed_waits: Size,
   time_queued: Duration,
+  margin: Size = 0,
 }
 
 Contention is Shown {
@@ -23,6 +28,10 @@ Contention is Shown {
     if @missed_waits > 0 { line.add("at least ") }
     line.add(@waits.with_noun("wait", "waits"))
     if @time_queued > 0s { line.add(", {@time_queued} queued") }
+    if @waits <= @margin {
+      line.add(" (counts may be short by {@margin.with_commas()})")
+    }
+
     line
   }
 }
@@ -30,18 +39,24 @@ Contention is Shown {
 // Returns up to `count` of the objects that were waited for most often, busiest first. A wait
 // counts from when it begins. The stripes are read one by one, so other threads carry on meanwhile.
 pub fn hottest(count: Size) -> List<Contention> uses Lot {
-  var counts = List<tally.Count>()
-  for index in 0..stripe_count { counts.append(Lot.wait_counts(index)) }
-  counts.sort_by(each => (-each.waits, each.address))
-  counts.first_items(count).map(each => {
-    group = Lot.group_of(0, each.address)
+  var counts = List<(Int, tally.Count)>(), margin: Size = 0
+  for index in 0..stripe_count {
+    found = Lot.wait_counts(index)
+    margin = max(margin, found.margin)
+    for address, each in found.counts { counts.push((address, each)) }
+  }
+
+  counts.sort_by(((address, each)) => (-each.waits, address))
+  counts.first_items(count).map(((address, each)) => {
+    group = Lot.group_of(0, address)
     Contention {
       kind: group.kind,
       name: group.name,
-      index: each.address - group.first,
+      index: address - group.first,
       waits: each.waits,
       missed_waits: each.missed_waits,
       time_queued: each.time_queued,
+      margin,
     }
   })
 }

@@ -14,7 +14,7 @@ import tasks { Notify, UnitId }
 import ./lookouts { Lookouts, longest_watch }
 import ./queues { Queues }
 import ./room { Room }
-import ./tally { Count, Tally }
+import ./tally { Capacity, Count, Tally }
 
 // Consecutive addresses belong to consecutive stripes. The count is prime so that objects that are
 // a round number apart are spread out too, and under 128 so that each stripe gets its own guard.
@@ -52,7 +52,7 @@ pub unique port type Stripe {
   // Has an entry for each of this stripe's conditions that a thread is waiting on.
   bindings: Map<Int, Binding> = Map(),
   binding_room: Room = Room.new(),
-  tally: Tally = Tally.new(),
+  tally: Tally,
   // Counts the times that the tally has been reset.
   period: Size = 0,
   lookouts: Lookouts = Lookouts.new(),
@@ -145,10 +145,12 @@ internal data Seat { address: Int, slot: Size, bell: Notify, is_lookout: Bool }
 // What a sleeper learns when it looks and its wait isn't over. `waited` is its time in its queue.
 internal data Pending { waited: Duration, is_lookout: Bool }
 
-internal fn new(lot: Notify, patience: Duration) -> Stripe uses tasks {
+internal data WaitCounts { counts: Map<Int, Count>, margin: Size }
+
+internal fn new(lot: Notify, patience: Duration, tally_capacity: Capacity) -> Stripe uses tasks {
   claim result.keeps_rules() and result.patience == patience
 
-  Stripe { lot, id: Notify.new(), patience }
+  Stripe { lot, id: Notify.new(), patience, tally: Tally.new(tally_capacity) }
 }
 
 internal fn Stripe.label(self, _stripe: Int) -> Label { Label { lot: @lot, id: @id } }
@@ -549,10 +551,13 @@ fn Stripe.dismiss(edit self, slot: Size) {
   }
 }
 
-internal fn Stripe.wait_counts(self, _stripe: Int) -> List<Count> { @tally.counts }
+// These are read in one step, since a margin only covers the counts of its own moment.
+internal fn Stripe.wait_counts(self, _stripe: Int) -> WaitCounts {
+  WaitCounts { counts: @tally.counts, margin: @tally.margin }
+}
 
 internal fn Stripe.reset_wait_counts(edit self, _stripe: Int) {
-  @tally = Tally.new()
+  @tally = Tally.new(@tally.capacity)
   @period += 1
 }
 

@@ -29,6 +29,9 @@ type Step =
   | await(Which)
   | reset_counts
 
+// Its tally is small, so that a stripe's size mostly depends on its waiters.
+fn new_stripe(patience: Duration) -> Stripe { new(Notify.new(), patience, tally_capacity: 16) }
+
 // Two mutexes, two events and a condition for each mutex, all in one stripe. The first four are the
 // objects that have a lock, which for an event is the turn to initialize it.
 fn event_object(which: Which) -> Object { 2 + which }
@@ -279,7 +282,7 @@ fn bells_rung_by(bells: [Notify], work: fn()) -> List<Notify> {
 
 fn check(patience: Millis, steps: [Step]) {
   sim.set_max_delay(0ms)
-  var stripe = new(Notify.new(), patience * 1ms), model = Model { patience }
+  var stripe = new_stripe(patience * 1ms), model = Model { patience }
   stripe.make_room(condition_address(1))
   for step in steps {
     before = copy model.threads
@@ -293,7 +296,7 @@ fn check(patience: Millis, steps: [Step]) {
     model.add_times(before)
     for which in 0..4 {
       // The counts are of the waits that began since the last reset, and of nothing else.
-      count = stripe.wait_counts(0).first_where(each => each.address == address_of(which))
+      count = stripe.wait_counts(0).counts.get(address_of(which))
       expect (count?.waits else 0) == model.waits[which]
       expect (count?.time_queued else 0s) == model.time_queued[which] * 1ms
 
@@ -364,7 +367,7 @@ test "events agree with the model while callers queue behind their initializers"
 }
 
 test "a cleanup that runs again leaves the slot's next sleeper alone" {
-  var stripe = new(Notify.new(), 1ms)
+  var stripe = new_stripe(1ms)
   stripe.make_room(0)
   lot = stripe.lot
   expect stripe.try_lock(0, lot)
@@ -379,7 +382,7 @@ test "a lock can't be unlocked if it's free, or on its way to a sleeper" {
   sim.allow_panics(1)
   has_sleeper = each(false, true)
   expect tasks.isolated(() => {
-    var stripe = new(Notify.new(), 0s)
+    var stripe = new_stripe(0s)
     stripe.make_room(0)
     _ = stripe.try_lock(0, stripe.lot)
     if has_sleeper { _ = stripe.lock_or_queue(0, stripe.lot) }
@@ -391,7 +394,7 @@ test "a guard from another lot can't unlock this one's mutex" {
   sim.allow_panics(1)
   is_wait = each(false, true)
   expect tasks.isolated(() => {
-    var stripe = new(Notify.new(), 1ms)
+    var stripe = new_stripe(1ms)
     stripe.make_room(0)
     _ = stripe.try_lock(0, stripe.lot)
     if is_wait {
@@ -403,7 +406,7 @@ test "a guard from another lot can't unlock this one's mutex" {
 }
 
 test "an event's waiter that's stopped leaves the initializer's lock alone" {
-  var stripe = new(Notify.new(), 1ms)
+  var stripe = new_stripe(1ms)
   stripe.make_room(0)
   lot = stripe.lot
   expect stripe.try_lock(0, lot)
@@ -415,7 +418,7 @@ test "an event's waiter that's stopped leaves the initializer's lock alone" {
 
 test "a sleeper stops keeping watch in the end, however busy its lock stays" {
   sim.set_max_delay(0ms)
-  var stripe = new(Notify.new(), forever)
+  var stripe = new_stripe(forever)
   stripe.make_room(0)
   lot = stripe.lot
   expect stripe.try_lock(0, lot)
@@ -428,7 +431,7 @@ test "a sleeper stops keeping watch in the end, however busy its lock stays" {
 }
 
 test "a crowd of conditions gives its memory back, so the next has to ask for as much" {
-  var stripe = new(Notify.new(), 1ms)
+  var stripe = new_stripe(1ms)
   stripe.make_room(1000 * stripe_count)
   lot = stripe.lot
   var sizes = List<Int>()
@@ -447,7 +450,7 @@ test "a crowd of conditions gives its memory back, so the next has to ask for as
 // Returns a stripe whose mutex is held and busy, and the seat of a sleeper that keeps watch for it.
 fn stripe_with_lookout() -> (Stripe, Seat) {
   sim.set_max_delay(0ms)
-  var stripe = new(Notify.new(), forever)
+  var stripe = new_stripe(forever)
   stripe.make_room(0)
   expect stripe.try_lock(0, stripe.lot)
   seat = stripe.queue_at_busy_lock()
@@ -490,7 +493,7 @@ test "a lookout that finds its lock stalled makes the others rest" {
 type EventStep = begin | end_turn | set | listen | look(u8) | leave(u8)
 
 test "an event agrees with two plain flags" (steps: List<EventStep>) {
-  var stripe = new(Notify.new(), 1ms), is_set = false, is_taken = false, seats = List<Seat>()
+  var stripe = new_stripe(1ms), is_set = false, is_taken = false, seats = List<Seat>()
   stripe.make_room(stripe_count)
   lot = stripe.lot
   for step in steps {
@@ -557,7 +560,7 @@ fn Stripe.add_waiter(edit self, edit rng: random.Rng, objects: Int) -> Waiter {
 
 test "a stripe's memory follows its waiters down, whichever of them stay" (seed: u32) {
   sim.set_max_delay(0ms)
-  var rng = random.new(seed), stripe = new(Notify.new(), forever), waiters = List<Waiter>()
+  var rng = random.new(seed), stripe = new_stripe(forever), waiters = List<Waiter>()
   objects = if rng.below(2) == 0 { 1 } else { 1000 }
   stripe.make_room(3 * objects * stripe_count)
   at_rest = stripe.footprint()
@@ -571,4 +574,20 @@ test "a stripe's memory follows its waiters down, whichever of them stay" (seed:
 
     expect stripe.footprint() <= at_rest + 4000 + 400 * waiters.size
   }
+}
+
+test "counts take memory only as objects are waited for, and a reset gives it all back" {
+  var stripe = new(Notify.new(), 1ms, tally_capacity: each(256, 1_000_000_000))
+  at_rest = stripe.footprint()
+  expect at_rest < 1000
+  for objects in 1..=300 {
+    _ = stripe.count_wait(objects * stripe_count)
+    expect stripe.footprint() <= at_rest + 300 + 100 * min(objects, stripe.tally.capacity)
+  }
+
+  stripe.reset_wait_counts(0)
+  expect stripe.footprint() == at_rest
+
+  // A copy would hide room that's kept but empty. This shows that the counts have to ask for it.
+  expect sim.bytes_allocated(() => { _ = stripe.count_wait(0) }) > 0
 }

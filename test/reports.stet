@@ -1,5 +1,7 @@
 // Checks the reports on a million rows, which takes more waits than a simulated test has time for.
 import parking { Contention, Mutexes }
+import runtime
+import tasks
 
 const row_count = 1_000_000
 
@@ -9,7 +11,7 @@ fn insist(holds: Bool, rule: Str) {
 
 fn wait_for(rows: Mutexes, row: Int) {
   _guard = rows.at(row).try_lock() else panic("nobody else has the row")
-  _ = rows.at(row).lock(0s) catch _ { return }
+  _second = rows.at(row).lock(0s) catch _ { return }
   panic("a row was given to a second holder")
 }
 
@@ -26,6 +28,7 @@ fn many_rows_take_turns() {
 
     report = parking.hottest(3)
     insist(summary(report) == [(0, 1000), (1, 1000), (2, 1000)], "3,000 rows are counted exactly")
+    insist(report.all(each => each.margin == 0), "an exact report has no margin")
   }
 }
 
@@ -44,12 +47,49 @@ fn report_on_three_hot_rows() -> List<Contention> {
 
 fn hot_rows_stand_out() {
   report = with parking.Lot = parking.new_lot() { report_on_three_hot_rows() }
+  margin = report[0].margin
+  insist(1 <= margin <= 32 and report.all(each => each.margin == margin), "the margin is small")
   for at, (row, waits) in [(500_000, 401), (600_000, 201), (700_000, 101)] {
-    insist(report[at].index == row and report[at].waits <= waits, "the hottest rows come first")
+    insist(report[at].index == row, "the hottest rows come first")
+    insist(waits - margin <= report[at].waits <= waits, "a count is within the margin")
+    insist(not "{report[at]}".contains("short"), "a count above the margin has no warning")
+  }
+
+  insist("{report[3]}".ends_with(" (counts may be short by {margin})"), "noise has a warning")
+}
+
+fn enough_counts_are_exact() {
+  report = with parking.Lot = parking.new_lot(counts_per_stripe: 10_000) {
+    report_on_three_hot_rows()
+  }
+
+  expected = [(500_000, 401), (600_000, 201), (700_000, 101), (0, 1)]
+  insist(summary(report) == expected, "a million rows are counted exactly")
+  insist(report.all(each => each.margin == 0), "an exact report has no margin")
+}
+
+// The runtime's figure is from a sample that may be 10 ms old.
+fn memory_in_use() -> Int {
+  _ = tasks.sleep(100ms)
+  runtime.read(:memory) else panic("a native program knows its memory")
+}
+
+fn counts_take_little_memory() {
+  start = memory_in_use()
+  with parking.Lot = parking.new_lot() {
+    rows = Mutexes.new("rows", row_count)
+    at_rest = memory_in_use()
+    for row in 0..row_count { wait_for(rows, row) }
+    counts = memory_in_use() - at_rest
+    Log.line("the lot took {at_rest - start} bytes, and its counts {counts}")
+    insist(at_rest - start < row_count + 500_000, "counts take no memory before any wait")
+    insist(counts < 3_000_000, "the counts take under 3 MB")
   }
 }
 
 fn main() {
+  counts_take_little_memory()
   hot_rows_stand_out()
+  enough_counts_are_exact()
   many_rows_take_turns()
 }

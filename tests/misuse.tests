@@ -25,3 +25,11 @@ test "a negative patience panics" {
   patience = each(-1us, -1h)
   expect tasks.isolated(() => { _ = parking.new_lot(patience) }) fails tasks.StopReport { .. }
 }
+
+test "a lot that would count no objects panics" {
+  sim.allow_panics(1)
+  counts_per_stripe = each(0, -1)
+  expect tasks.isolated(() => {
+    _ = parking.new_lot(1ms, counts_per_stripe)
+  }) fails tasks.StopReport { .. }
+}

@@ -67,11 +67,13 @@ fn expect_timeout(mutex: Mutex) { expect mutex.lock(1h) fails :timed_out }
 
 test "a hot object stands out among more objects than have counts" {
   sim.set_max_delay(0ms)
-  mutexes = Mutexes.new("cells", 3000)
-  for index in 0..3000 { wait_in_vain(mutexes.at(index), 1) }
-  wait_in_vain(mutexes.at(7), 5)
-  expect report(1) == ["mutex cells[7]: at least 5 waits, 5ms queued"]
-  expect parking.hottest(3000).size == 127 * 16
+  with parking.Lot = parking.new_lot(counts_per_stripe: 16) {
+    mutexes = Mutexes.new("cells", 3000)
+    for index in 0..3000 { wait_in_vain(mutexes.at(index), 1) }
+    wait_in_vain(mutexes.at(7), 5)
+    expect report(1) == ["mutex cells[7]: at least 5 waits, 5ms queued"]
+    expect parking.hottest(3000).size == 127 * 16
+  }
 }
 
 test "a notified waiter that's beaten to a free lock has waited for it" {
@@ -129,7 +131,76 @@ fn crowd_one_stripe() -> Mutexes {
 
 test "seventeen hot objects in one stripe are all counted exactly" {
   _ = crowd_one_stripe()
-  expect report(18)
-    == List.filled_by(17, n => "mutex rows[{n * 127}]: 1,000 waits")
-      + ["mutex rows[999999]: 2 waits"]
+  entries = parking.hottest(18)
+  expect entries.map(each => Int(each.index)) == List.filled_by(17, n => n * 127) + [999_999]
+  expect entries.map(each => Int(each.waits)) == List.filled(17, 1000) + [2]
+  expect entries.all(each => each.margin == 0 and each.missed_waits == 0)
+}
+
+test "a report that may be noise says so on each line, until it's reset" {
+  with parking.Lot = parking.new_lot(counts_per_stripe: 16) {
+    rows = crowd_one_stripe()
+    entries = parking.hottest(18)
+    margin = entries[0].margin
+    expect 1000 <= margin <= 1062 and entries.all(each => each.margin == margin)
+    ending = " (counts may be short by {margin.with_commas()})"
+    expect report(18).all(line => line.ends_with(ending))
+    expect report(18).has("mutex rows[999999]: 2 waits{ending}")
+
+    parking.reset_contention()
+    wait_once(rows.at(5))
+    expect report(18) == ["mutex rows[5]: 1 wait"] and parking.hottest(1)[0].margin == 0
+  }
+}
+
+test "a line gives the margin if its waits are no more than that" {
+  entry = parking.Contention {
+    kind: :mutex,
+    name: "rows",
+    index: 7,
+    waits: 1062,
+    missed_waits: 3,
+    time_queued: 2ms,
+  }
+
+  line = "mutex rows[7]: at least 1,062 waits, 2ms queued"
+  expect "{entry}" == line and "{parking.Contention { ..entry, margin: 1061 }}" == line
+  expect "{parking.Contention { ..entry, margin: 1062 }}" == "{line} (counts may be short by 1,062)"
+}
+
+type FewCounts = Int where 1 <= it <= 4
+
+// A u8 picks one of six rows in each of three stripes, or a reset.
+test "every row's real waits are within the margin of its count" (
+  counts_per_stripe: FewCounts,
+  picks: List<u8>,
+) {
+  sim.set_max_delay(0ms)
+  with parking.Lot = parking.new_lot(1ms, counts_per_stripe) {
+    rows = Mutexes.new("rows", 1000)
+    var real = Map<Int, Int>()
+    for pick in picks {
+      if pick % 32 == 31 {
+        parking.reset_contention()
+        real.clear()
+      } else {
+        row = Int(pick) / 3 % 6 * 127 + pick % 3
+        wait_once(rows.at(row))
+        real.increment(row)
+      }
+    }
+
+    entries = parking.hottest(1000)
+    expect entries.is_empty() == real.is_empty()
+    margin = entries.first()?.margin else 0
+    expect entries.all(each => each.margin == margin and real.has(each.index))
+    for row, waits in real {
+      count = entries.first_where(each => each.index == row)?.waits else 0
+      expect count <= waits <= count + margin
+    }
+
+    stripes = List.filled_by(3, stripe => real.filter((row, _) => row % 127 == stripe).values())
+    expect (margin == 0) == stripes.all(waits => waits.size <= counts_per_stripe)
+    expect stripes.any(waits => margin <= waits.sum() / counts_per_stripe)
+  }
 }
