@@ -34,6 +34,23 @@ test "a million mutexes take a byte each" {
   expect 1_000_000 <= bytes <= 1_100_000
 }
 
+test "4,096 mutexes and then 4,096 events take 8,192 bytes, and each has its own" {
+  sim.set_max_delay(0ms)
+  mutexes = Mutexes.new("mutexes", 4096)
+  events = Events.new("events", 4096)
+  var addresses = List.filled_by(4096, n => mutexes.at(n).address)
+  addresses.append(List.filled_by(4096, n => events.at(n).address))
+  expect addresses.sorted() == List.filled_by(8192, n => Int(n))
+  expect Lot.make_room.calls.all(call => call.args.address < 8192)
+
+  for n in [0, 4095] { expect events.at(n).wait(0s) fails :timed_out }
+  expect hottest(9).map(each => "{each}")
+    == ["event events[0]: 1 wait", "event events[4095]: 1 wait"]
+
+  guards = List.filled_by(4096, n => mutexes.at(n).try_lock())
+  for n, guard in guards { expect guard is not none and events.at(n).set() }
+}
+
 test "a group is only padded if it's large and lines up with the one before" {
   size = each(0, 1, 128, 4095, 4096, 127 * 40, 127 * 40 + 1)
   kind = each(Kind.all)
