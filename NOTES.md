@@ -14,7 +14,7 @@
 3. Once the oldest waiter passes the patience limit, the next unlock hands the lock directly to it, and no newcomer gets in first.
 4. A broadcast doesn't wake everyone at once. Its sleepers move onto the mutex's queue, and are woken one at a time.
 5. An event happens once: it's never unset, and its initializer never succeeds twice.
-6. An object costs one byte, besides its group's name and padding. The counts for reports have a fixed bound, of 127 times `counts_per_stripe` objects, which is under 3 MB at the default. All other memory grows with the waiting threads, and not with the objects or the number of past waits.
+6. An object costs one byte, besides its group's name. The counts for reports have a fixed bound, of 127 times `counts_per_stripe` objects, which is under 3 MB at the default. All other memory grows with the waiting threads, and not with the objects or the number of past waits.
 7. An object's real waits since the last reset are never fewer than its count in a report, and never more than its count plus the report's margin. An object with no count has a count of 0.
 
 ## Other rules
@@ -37,7 +37,6 @@
 - A report's margin is 0 until some stripe has had waits for more objects than it counts. It's never above the busiest stripe's waits divided by `counts_per_stripe`.
 - A report is ranked by the waits that are certain, and ties go to the object that was made first.
 - A stripe gives back the memory for a crowd of sleepers once three quarters of them have left, whichever stay.
-- A group of 4,096 or more may be padded by up to 126 bytes, to line it up with the group before.
 - While a lock is passing quickly between threads, or between requests, a few of its sleepers use processor time, which counts toward their CPU limits. Each stops after about 5 ms in a queue.
 - A lot can't be copied. It's a list of stripes, and if that has lost or gained any, making an object in it panics. Their order doesn't matter.
 - An index outside its group, a negative patience, or a `counts_per_stripe` under 1 panics.

@@ -164,10 +164,9 @@ internal fn Stripe.reserve(
   name: Str,
   size: Size,
 ) -> Span {
-  // A group begins where the last one ends, or if it's large, at most 126 bytes later.
+  // A group begins where the last one ends, so no byte is unused.
   spec end = if (old @groups).last() is some(last) { last.first + last.size } else { 0 }
-  claim end <= result.first <= if size >= 4096 { end + 126 } else { end }
-  claim result.size == size and result.lot == @lot
+  claim result.first == end and result.size == size and result.lot == @lot
   claim @groups == old @groups + [Group { kind, name, first: result.first, size }]
 
   stride = size.round_up(stripe_count)
