@@ -19,9 +19,9 @@ pub fn Conditions.size(self) -> Size { @span.size }
 
 pub fn Conditions.at(self, index: Int) -> Condition {
   require 0 <= index < @size()
-  claim result.address == @span.first + index and 0 <= index < @span.size
+  claim result.address == @span.address_of(index) and 0 <= index < @span.size
 
-  Condition { address: @span.first + index, lot: @span.lot }
+  Condition { address: @span.address_of(index), lot: @span.lot }
 }
 
 // Makes a group of one. A group's name takes far more than a byte, so make many conditions

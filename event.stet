@@ -19,9 +19,9 @@ pub fn Events.size(self) -> Size { @span.size }
 
 pub fn Events.at(self, index: Int) -> Event {
   require 0 <= index < @size()
-  claim result.address == @span.first + index and 0 <= index < @span.size
+  claim result.address == @span.address_of(index) and 0 <= index < @span.size
 
-  address = @span.first + index
+  address = @span.address_of(index)
   Event { address, lot: @span.lot, likely_mutex: address + @span.to_mutex }
 }
 

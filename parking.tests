@@ -51,17 +51,37 @@ test "4,096 mutexes and then 4,096 events take 8,192 bytes, and each has its own
   for n, guard in guards { expect guard is not none and events.at(n).set() }
 }
 
-test "a group is only padded if it's large and lines up with the one before" {
+test "groups leave no gaps, and are only shifted if they're large and line up with the one before" {
   size = each(0, 1, 128, 4095, 4096, 127 * 40, 127 * 40 + 1)
   kind = each(Kind.all)
   extra = each(0, 1)
   before = reserve(:mutex, "before", size)
-  padding = reserve(kind, "after", size + extra).first - (before.first + size)
+  after = reserve(kind, "after", size + extra)
+  expect after.first == before.first + size
   if size >= 4096 and extra == 0 and kind is not :mutex {
-    expect 0 <= padding <= 126 and (size + padding) % 127 == 0
+    expect after.shift <= 126 and (size + after.shift) % 127 == 0
   } else {
-    expect padding == 0
+    expect after.shift == 0
   }
+}
+
+test "a report names the objects of shifted groups, and ties go to the one that was made first" {
+  sim.set_max_delay(0ms)
+  size = each(4096, 127 * 40 + 1)
+  events = Events.new("events", size)
+  mutexes = Mutexes.new("mutexes", size)
+  conditions = Conditions.new("conditions", size)
+  indexes = [0, 1] + List.filled_by(128, n => size - 128 + n)
+  for index in indexes.reversed() {
+    guard = mutexes.at(index).lock()
+    expect events.at(index).wait(0s) fails :timed_out
+    expect mutexes.at(index).lock(0s) fails :timed_out
+    expect conditions.at(index).wait(guard, 0s) fails :timed_out
+  }
+
+  names: List<Text> = ["events", "mutexes", "conditions"]
+  expect hottest(1000).map(each => "{each.name} {each.index}")
+    == names.flat_map(name => indexes.map(index => "{name} {index}"))
 }
 
 // Returns the guard of a mutex that has just gone from another unit of work to this one, as it
@@ -146,6 +166,9 @@ test "a lookout gets the lock as soon as it's free, during its watch or after it
 
 test "a row's mutex and event share a stripe, and the event knows where the mutex is" {
   _ = Mutex.new("offset")
+
+  // With these, the first of the two groups is shifted too.
+  if each(false, true) { _ = Conditions.new("conditions", 5000) }
   (locks, events) = if each(false, true) {
     (Mutexes.new("locks", 5000), Events.new("events", 5000))
   } else {
@@ -153,7 +176,8 @@ test "a row's mutex and event share a stripe, and the event knows where the mute
     (Mutexes.new("locks", 5000), made_first)
   }
 
-  row = each(0, 4999)
+  // Only the rows that wrap round miss out.
+  row = each(0, 4999 - 126)
   expect events.at(row).likely_mutex == locks.at(row).address
   expect events.at(row).address % stripe_count == locks.at(row).address % stripe_count
 }

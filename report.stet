@@ -43,16 +43,16 @@ pub fn hottest(count: Size) -> List<Contention> uses Lot {
   for index in 0..stripe_count {
     found = Lot.wait_counts(index)
     margin = max(margin, found.margin)
-    for address, each in found.counts { counts.push((address, each)) }
+    for address, each in found.counts { counts.push((Lot.serial_number(0, address), each)) }
   }
 
-  counts.sort_by(((address, each)) => (-each.waits, address))
-  counts.first_items(count).map(((address, each)) => {
-    group = Lot.group_of(0, address)
+  counts.sort_by(((serial_number, each)) => (-each.waits, serial_number))
+  counts.first_items(count).map(((serial_number, each)) => {
+    group = Lot.group_of(0, serial_number)
     Contention {
       kind: group.kind,
       name: group.name,
-      index: address - group.first,
+      index: serial_number - group.first,
       waits: each.waits,
       missed_waits: each.missed_waits,
       time_queued: each.time_queued,

@@ -22,8 +22,8 @@ internal const stripe_count = 127
 
 // Groups of one size and of different kinds, made one after another, are usually the columns of one
 // table. So their objects with the same index get the same stripe, and a visit to a row has to
-// fetch only one guard from another core. That can skip 126 addresses, so it isn't done for small
-// groups.
+// fetch only one guard from another core. Up to 126 rows of a column miss out on that, so it isn't
+// done for small groups.
 const min_aligned_size = 4096
 
 // The bits of a state byte. Until an event is set, it uses a lock's bits for its initializer's
@@ -100,11 +100,15 @@ pub unique port type Stripe {
 internal data Label { lot: Notify, id: Notify }
 
 pub type Kind = mutex | condition | event
-internal data Group { kind: Kind, name: Text, first: Size, size: Size }
+internal data Group { kind: Kind, name: Text, first: Size, size: Size, shift: Size }
 
-// The addresses of a group of objects. `to_mutex` is a guess at how far it is from each to its
-// row's mutex, which is in the group before or else the one after. It's only used to prefetch.
-internal data Span { lot: Notify, first: Size, size: Size, to_mutex: Int }
+// The addresses of a group of objects. To line up with the group before, object 0 is `shift` places
+// after `first`, and the last `shift` objects wrap round to fill those places.
+//
+// `to_mutex` is a guess at how far it is from each address to its row's mutex, which is in the
+// group before or else the one after. It's only used to prefetch.
+internal data Span { lot: Notify, first: Size, size: Size, shift: Size, to_mutex: Int }
+  where shift <= size
 
 // A waiting thread, the object that it's waiting for, and when it joined that object's queue. The
 // clock is only read under the stripe's guard, so a queue's first sleeper is its oldest.
@@ -167,22 +171,52 @@ internal fn Stripe.reserve(
   // A group begins where the last one ends, so no byte is unused.
   spec end = if (old @groups).last() is some(last) { last.first + last.size } else { 0 }
   claim result.first == end and result.size == size and result.lot == @lot
-  claim @groups == old @groups + [Group { kind, name, first: result.first, size }]
+  claim @groups == old @groups + [Group { kind, name, first: end, size, shift: result.shift }]
 
-  stride = size.round_up(stripe_count)
-  var first: Size = 0, to_mutex = stride
+  var first: Size = 0, shift: Size = 0, to_earlier_mutex: Int? = none
   if @groups.last() is some(last) {
-    is_same_table = size == last.size and kind != last.kind and size >= min_aligned_size
-    first = last.first + if is_same_table { stride } else { last.size }
-    if is_same_table and last.kind is :mutex { to_mutex = -stride }
+    first = last.first + last.size
+    if size == last.size and kind != last.kind and size >= min_aligned_size {
+      shift = (last.shift - size).floor_mod(stripe_count)
+      if last.kind is :mutex {
+        to_earlier_mutex = (last.first + last.shift) - (first + shift)
+      }
+    }
   }
 
-  @groups.push(Group { kind, name, first, size })
-  Span { lot: @lot, first, size, to_mutex }
+  @groups.push(Group { kind, name, first, size, shift })
+  to_mutex = to_earlier_mutex else (size - shift).round_up(stripe_count)
+  Span { lot: @lot, first, size, shift, to_mutex }
 }
 
-internal fn Stripe.group_of(self, _first_stripe: Int, address: Int) -> Group {
-  @groups[@groups.partition_point(group => group.first <= address) - 1]
+internal inline fn Span.address_of(self, index: Int) -> Int {
+  require 0 <= index < @size
+  claim @first <= result < @first + @size
+
+  // No other index of the group has that address.
+  claim index_at(result - @first, @size, @shift) == index
+
+  place = index + @shift
+  @first + if place < @size { place } else { place - @size }
+}
+
+// Returns the index of the object that's `place` addresses into its group.
+fn index_at(place: Int, size: Size, shift: Size) -> Int {
+  if place < shift { place - shift + size } else { place - shift }
+}
+
+// Returns how many objects were made before this one. That's one of its own group's addresses too.
+internal fn Stripe.serial_number(self, _first_stripe: Int, address: Int) -> Int {
+  group = @groups[@find_group(address)]
+  group.first + index_at(address - group.first, group.size, group.shift)
+}
+
+internal fn Stripe.group_of(self, _first_stripe: Int, serial_number: Int) -> Group {
+  @groups[@find_group(serial_number)]
+}
+
+fn Stripe.find_group(self, address: Int) -> Int {
+  @groups.partition_point(group => group.first <= address) - 1
 }
 
 // Makes a byte for each of this stripe's addresses, up to this one.
