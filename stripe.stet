@@ -46,6 +46,8 @@ pub unique port type Stripe {
   lot: Notify,
   id: Notify,
   patience: Duration,
+  // The limit on the whole lot's objects.
+  max_objects: Int = 4_000_000_000,
   bytes: List<u8> = [],
   // The queues are numbered by `lock_queue`, `event_queue` and `condition_queue`.
   sleepers: Queues<Sleeper> = Queues.new(),
@@ -61,6 +63,8 @@ pub unique port type Stripe {
   // The slot of the sleeper that each lock was last granted to.
   takers: ProofOnly<SpecMap<Int, Size>> = proof_only(SpecMap<Int, Size>()),
 }
+  // No object is ever given an address past the limit.
+  claim every group in @groups { group.first + group.size <= @max_objects }
   // No step breaks the rules in guarantees.stet, and a new stripe keeps them. So a claim that
   // begins by assuming them covers every call.
   claim every pub method {
