@@ -39,4 +39,5 @@
 - A stripe gives back the memory for a crowd of sleepers once three quarters of them have left, whichever stay.
 - While a lock is passing quickly between threads, or between requests, a few of its sleepers use processor time, which counts toward their CPU limits. Each stops after about 5 ms in a queue.
 - A lot can't be copied. It's a list of stripes, and if that has lost or gained any, making an object in it panics. Their order doesn't matter.
-- An index outside its group, a negative patience, or a `counts_per_stripe` under 1 panics.
+- A group counts toward `max_objects` for as long as its lot lasts, even if its maker was stopped halfway.
+- An index outside its group, a negative patience or `max_objects`, or a `counts_per_stripe` under 1 panics.

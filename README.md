@@ -48,11 +48,11 @@ fn main() {
 demo/main.stet is a larger one, a bank with a mutex for each of a million accounts. Build it with `stet build demo/main.stet -o tmp/demo`.
 
 ## The calls
-`Mutexes.new(name, size)`, `Conditions.new` and `Events.new` each make a group, and `group.at(index)` gives one of its objects. `Mutex.new(name)` and the like make a group of one. A group costs about 70 bytes, so make objects in bulk. If each row of a table has several objects, make their groups one after another and of the same size, which makes a visit to a row faster.
+`Mutexes.new(name, size)`, `Conditions.new` and `Events.new` each make a group, and `group.at(index)` gives one of its objects. `Mutex.new(name)` and the like make a group of one. A group costs about 80 bytes, so make objects in bulk. If each row of a table has several objects, make their groups one after another and of the same size, which makes a visit to a row faster.
 
 | Call | What it does |
 |-|-|
-| `new_lot(patience, counts_per_stripe)` | Makes a lot. Newcomers may take a lock ahead of its sleepers until the oldest has waited for `patience`, which is 1 ms by default. Then it's handed the lock directly. Each stripe counts the waits for up to `counts_per_stripe` objects, 256 by default. |
+| `new_lot(patience, counts_per_stripe, max_objects)` | Makes a lot. Newcomers may take a lock ahead of its sleepers until the oldest has waited for `patience`, which is 1 ms by default. Then it's handed the lock directly. Each stripe counts the waits for up to `counts_per_stripe` objects, 256 by default. The lot holds up to `max_objects` of all kinds together, 4,000,000,000 by default. |
 | `mutex.lock(timeout)` | Returns a guard, which unlocks when it's dropped or at `guard.unlock()`. |
 | `mutex.try_lock()` | Returns a guard, or none if it would have to wait. |
 | `condition.wait(guard, timeout)` | Unlocks and sleeps in one step, and returns a new guard after a notification. |
@@ -64,6 +64,8 @@ demo/main.stet is a larger one, a bank with a mutex for each of a million accoun
 | `sleeper_count()` | Counts the waiting threads. |
 
 Every `timeout` can be left out. A wait that gives up fails with `:timed_out`, or with `:canceled` if its task was canceled or is past its deadline. **After a failure the lock isn't held,** even if the wait was on a condition. NOTES.md has the finer rules.
+
+**A program must choose a `max_objects` that its memory can hold,** at a byte for each object and about 80 more for each group. A group that would pass the limit is an ordinary panic in its caller, and uses up nothing. One that's within the limit, but that memory can't hold, ends the whole program.
 
 ### Reading a report
 No object, listed or not, has had more waits since the last reset than its count (0 if it has none) plus the margin. The margin is 0 until some stripe has had waits for more objects than it counts, and it's never above the busiest stripe's waits divided by `counts_per_stripe`. A line whose waits are no more than the margin may be noise, and says so:

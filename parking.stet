@@ -39,13 +39,21 @@ Interrupted is Shown {
 // Each of the lot's 127 stripes counts the waits for up to `counts_per_stripe` objects. Reports are
 // exact until one has had waits for more than that.
 //
+// A group that would take the lot past `max_objects`, of all kinds together, panics in its caller.
+// Choose a limit that memory can hold, since running out while a group is made ends the program.
+//
 // Provide the whole list. If it has lost or gained stripes, making an object in it panics.
-pub fn new_lot(patience: Duration = 1ms, counts_per_stripe: Int = 256) -> List<Stripe> uses tasks {
+pub fn new_lot(
+  patience: Duration = 1ms,
+  counts_per_stripe: Int = 256,
+  max_objects: Int = 4_000_000_000,
+) -> List<Stripe> uses tasks {
   require patience >= 0s
   require counts_per_stripe >= 1
+  require max_objects >= 0
 
   lot = Notify.new()
-  List.filled_by(stripe_count, _ => stripe.new(lot, patience, counts_per_stripe))
+  List.filled_by(stripe_count, _ => stripe.new(lot, patience, counts_per_stripe, max_objects))
 }
 
 // Gives a new group of objects their addresses and their bytes.
@@ -61,6 +69,7 @@ fn reserve(kind: Kind, name: Str, size: Size) -> Span {
   }
 
   span = Lot.reserve(0, kind, name, size)
+    else panic("a group would pass its parking lot's limit on objects")
   end = span.first + size
 
   // These are the group's last addresses in each stripe that it reaches.

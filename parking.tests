@@ -34,7 +34,8 @@ test "a million mutexes take a byte each" {
   expect 1_000_000 <= bytes <= 1_100_000
 }
 
-test "4,096 mutexes and then 4,096 events take 8,192 bytes, and each has its own" {
+test "4,096 mutexes and then 4,096 events take 8,192 bytes, and each has its own"
+    with Lot = new_lot(max_objects: 8192) {
   sim.set_max_delay(0ms)
   mutexes = Mutexes.new("mutexes", 4096)
   events = Events.new("events", 4096)

@@ -47,7 +47,7 @@ pub unique port type Stripe {
   id: Notify,
   patience: Duration,
   // The limit on the whole lot's objects.
-  max_objects: Int = 4_000_000_000,
+  max_objects: Int,
   bytes: List<u8> = [],
   // The queues are numbered by `lock_queue`, `event_queue` and `condition_queue`.
   sleepers: Queues<Sleeper> = Queues.new(),
@@ -89,8 +89,10 @@ pub unique port type Stripe {
   claim every pub method except [resume, leave, abandon, stop_listening, set] {
     if (old self).keeps_rules() { @keeps_sleepers(old self) }
   }
-  // The patience limit never changes, and a group's addresses are never given out again.
-  claim every method except [byte] { @patience == old @patience and @lot == old @lot }
+  // The limits never change, and a group's addresses are never given out again.
+  claim every method except [byte] {
+    @patience == old @patience and @max_objects == old @max_objects and @lot == old @lot
+  }
   claim every pub method except [reserve] { @groups == old @groups }
   // Only `set` sets an event. A mutex's sleepers would take that for being given the lock.
   claim every method except [set, byte, set_bits, clear_bits] { @sets_no_event(old self) }
@@ -155,27 +157,38 @@ internal data Pending { waited: Duration, is_lookout: Bool }
 
 internal data WaitCounts { counts: Map<Int, Count>, margin: Size }
 
-internal fn new(lot: Notify, patience: Duration, tally_capacity: Capacity) -> Stripe uses tasks {
-  claim result.keeps_rules() and result.patience == patience
+internal fn new(
+  lot: Notify,
+  patience: Duration,
+  tally_capacity: Capacity,
+  max_objects: Int,
+) -> Stripe uses tasks {
+  claim result.keeps_rules() and result.patience == patience and result.max_objects == max_objects
 
-  Stripe { lot, id: Notify.new(), patience, tally: Tally.new(tally_capacity) }
+  Stripe { lot, id: Notify.new(), patience, max_objects, tally: Tally.new(tally_capacity) }
 }
 
 internal fn Stripe.label(self, _stripe: Int) -> Label { Label { lot: @lot, id: @id } }
 
 internal fn Stripe.has_groups(self, _first_stripe: Int) -> Bool { not @groups.is_empty() }
 
+// Returns none if the group would pass the limit.
 internal fn Stripe.reserve(
   edit self,
   _first_stripe: Int,
   kind: Kind,
   name: Str,
   size: Size,
-) -> Span {
-  // A group begins where the last one ends, so no byte is unused.
+) -> Span? {
   spec end = if (old @groups).last() is some(last) { last.first + last.size } else { 0 }
-  claim result.first == end and result.size == size and result.lot == @lot
-  claim @groups == old @groups + [Group { kind, name, first: end, size, shift: result.shift }]
+  claim (result is none) == (end + size > @max_objects)
+  claim if result is none { identical(self, old self) }
+
+  // A group begins where the last one ends, so no byte is unused.
+  claim if result is some(span) {
+    (span.first, span.size, span.lot) == (end, size, @lot)
+      and @groups == old @groups + [Group { kind, name, first: end, size, shift: span.shift }]
+  }
 
   var first: Size = 0, shift: Size = 0, to_earlier_mutex: Int? = none
   if @groups.last() is some(last) {
@@ -188,6 +201,7 @@ internal fn Stripe.reserve(
     }
   }
 
+  if first + size > @max_objects { return none }
   @groups.push(Group { kind, name, first, size, shift })
   to_mutex = to_earlier_mutex else (size - shift).round_up(stripe_count)
   Span { lot: @lot, first, size, shift, to_mutex }

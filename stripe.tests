@@ -30,7 +30,9 @@ type Step =
   | reset_counts
 
 // Its tally is small, so that a stripe's size mostly depends on its waiters.
-fn new_stripe(patience: Duration) -> Stripe { new(Notify.new(), patience, tally_capacity: 16) }
+fn new_stripe(patience: Duration) -> Stripe {
+  new(Notify.new(), patience, tally_capacity: 16, max_objects: 0)
+}
 
 // Two mutexes, two events and a condition for each mutex, all in one stripe. The first four are the
 // objects that have a lock, which for an event is the turn to initialize it.
@@ -577,7 +579,7 @@ test "a stripe's memory follows its waiters down, whichever of them stay" (seed:
 }
 
 test "counts take memory only as objects are waited for, and a reset gives it all back" {
-  var stripe = new(Notify.new(), 1ms, tally_capacity: each(256, 1_000_000_000))
+  var stripe = new(Notify.new(), 1ms, tally_capacity: each(256, 1_000_000_000), max_objects: 0)
   at_rest = stripe.footprint()
   expect at_rest < 1000
   for objects in 1..=300 {

@@ -33,3 +33,11 @@ test "a lot that would count no objects panics" {
     _ = parking.new_lot(1ms, counts_per_stripe)
   }) fails tasks.StopReport { .. }
 }
+
+test "a negative limit on objects panics, and a limit of 0 doesn't" {
+  sim.allow_panics(1)
+  _ = parking.new_lot(max_objects: 0)
+  expect tasks.isolated(() => { _ = parking.new_lot(max_objects: -1) }) fails tasks.StopReport {
+    ..,
+  }
+}
