@@ -4,7 +4,6 @@
 - **Is a "one-time event" a latch, or an initializer that runs once?** The spec could mean either, so an event is both: it has `set` and `wait`, and `run_once`.
 - **How long is the patience limit?** The spec gives no number. It's 1 ms unless the program chooses another for its lot.
 - **What makes an object "hottest"?** It's taken to be the number of times that someone had to wait for it.
-- **May a caller's mistake end the whole program?** Two do, even inside a request, since they happen in the middle of a stripe's step: changing an object in another lot, and making a group that memory can't hold. The first could be an ordinary panic if each such step returned a refusal. The second would need a limit on a lot's size, since a package can't ask how much memory is left.
 - **May an object take less than a byte?** The spec says one state byte per object, so each has a whole one. In a trial of the load's visits, packing a row's mutex and event into four bits saved 15 MB and about a third of one thread's time.
 - **Can an object be freed?** The spec doesn't say. A byte stays reserved for as long as its lot lasts. A mutex or a condition that nobody is using is as good as new, so it can serve another object.
 
@@ -16,6 +15,7 @@
 5. An event happens once: it's never unset, and its initializer never succeeds twice.
 6. An object costs one byte, besides its group's name. The counts for reports have a fixed bound, of 127 times `counts_per_stripe` objects, which is under 3 MB at the default. All other memory grows with the waiting threads, and not with the objects or the number of past waits.
 7. An object's real waits since the last reset are never fewer than its count in a report, and never more than its count plus the report's margin. An object with no count has a count of 0.
+8. A refused call changes nothing, and other threads carry on.
 
 ## Other rules
 - A sleeper has passed the patience limit once it has waited exactly that long.
@@ -39,5 +39,6 @@
 - A stripe gives back the memory for a crowd of sleepers once three quarters of them have left, whichever stay.
 - While a lock is passing quickly between threads, or between requests, a few of its sleepers use processor time, which counts toward their CPU limits. Each stops after about 5 ms in a queue.
 - A lot can't be copied. It's a list of stripes, and if that has lost or gained any, making an object in it panics. Their order doesn't matter.
+- A guard that's unlocked, dropped or waited with in another lot panics there, and its mutex stays locked for good.
 - A group counts toward `max_objects` for as long as its lot lasts, even if its maker was stopped halfway.
 - An index outside its group, a negative patience or `max_objects`, or a `counts_per_stripe` under 1 panics.

@@ -61,12 +61,15 @@ pub fn Condition.wait(self, take guard: Guard, timeout: Duration = forever) -> G
   claim if fails { not is_wait_over() and Lot.leave returned false }
 
   mutex = Mutex { address: guard.address, lot: guard.lot }
-  if not Lot.bind(@address, @lot, mutex.address) {
-    panic("a condition was waited on with two mutexes at once")
-  }
+
+  // This can't be left to the mutex's step, since by then `bind` has counted a wait.
+  if mutex.lot != @lot { panic_in_wrong_lot() }
+  is_bound = Lot.bind(@address, @lot, mutex.address) catch _ { panic_in_wrong_lot() }
+  if not is_bound { panic("a condition was waited on with two mutexes at once") }
 
   _bond = Bond { condition: @address }
-  ticket = Ticket { seat: Lot.unlock_and_listen(mutex.address, mutex.lot, @address) }
+  seat = Lot.unlock_and_listen(mutex.address, mutex.lot, @address) catch _ { panic_in_wrong_lot() }
+  ticket = Ticket { seat }
   guard.cancel_cleanup()
   var is_over = ticket.sleep(timeout, ticket.seat.is_lookout)
   if not is_over and Lot.stop_listening(mutex.address, ticket.seat.slot) {
@@ -83,13 +86,17 @@ pub fn Condition.wait(self, take guard: Guard, timeout: Duration = forever) -> G
 // Notifies the thread that has waited longest, and returns false if none is waiting. If that thread
 // is canceled before it has the lock again, the notification goes to the next.
 pub fn Condition.notify_one(self) -> ignorable Bool uses Lot {
-  mutex = Lot.bound_mutex(@address, @lot) else return false
+  mutex = @bound_mutex() else return false
   Lot.notify_one(mutex, @address)
 }
 
 // Notifies every waiting thread, and returns how many there were. They move onto the mutex's queue
 // in their sleep, and each is woken when it's their turn for the lock.
 pub fn Condition.notify_all(self) -> ignorable Size uses Lot {
-  mutex = Lot.bound_mutex(@address, @lot) else return 0
+  mutex = @bound_mutex() else return 0
   Lot.notify_all(mutex, @address)
+}
+
+fn Condition.bound_mutex(self) -> Int? {
+  Lot.bound_mutex(@address, @lot) catch _ { panic_in_wrong_lot() }
 }

@@ -8,7 +8,7 @@ pub type Event { address: Int, lot: Notify, likely_mutex: Int }
 
 // The right to run an event's initializer, which passes to the next caller when it's dropped. Once
 // the event is set, a turn means nothing.
-unique type Turn { address: Int, lot: Notify } cleanup Lot.end_turn(address, lot)
+unique type Turn { address: Int, lot: Notify } cleanup end_turn(address, lot)
 
 // The name is for contention reports.
 pub fn Events.new(name: Str, size: Size) -> Events uses Lot {
@@ -28,15 +28,20 @@ pub fn Events.at(self, index: Int) -> Event {
 // Makes a group of one. A group's name takes far more than a byte, so make many events together.
 pub fn Event.new(name: Str) -> Event uses Lot { Events.new(name, 1).at(0) }
 
-pub fn Event.is_set(self) -> Bool uses Lot { Lot.is_set(@address, @lot) }
+pub fn Event.is_set(self) -> Bool uses Lot {
+  Lot.is_set(@address, @lot) catch _ { panic_in_wrong_lot() }
+}
 
 // Sets the event for good, and wakes every thread that's waiting for it. Only the first call
 // returns true.
-pub fn Event.set(self) -> ignorable Bool uses Lot { Lot.set(@address, @lot) }
+pub fn Event.set(self) -> ignorable Bool uses Lot {
+  Lot.set(@address, @lot) catch _ { panic_in_wrong_lot() }
+}
 
 // Sleeps until the event is set.
 pub fn Event.wait(self, timeout: Duration = forever) fails Interrupted uses Lot, tasks {
-  if Lot.listen_unless_set(@address, @lot) is some(seat) { wait_at(seat, timeout) }
+  queued = Lot.listen_unless_set(@address, @lot) catch _ { panic_in_wrong_lot() }
+  if queued is some(seat) { wait_at(seat, timeout) }
 }
 
 // Unless the event is set, calls `initialize` and then sets it. Returns whether this call did so.
@@ -49,12 +54,10 @@ pub fn Event.run_once<E>(
   timeout: Duration = forever,
   initialize: fn() fails E,
 ) -> ignorable Bool fails Interrupted | E uses Lot, tasks {
-  if Lot.is_set_beside(@address, @lot, @likely_mutex) { return false }
-  turn = if Lot.try_initialize(@address, @lot) {
-    @turn()
-  } else {
-    @wait_to_initialize(timeout) else return false
-  }
+  was_set = Lot.is_set_beside(@address, @lot, @likely_mutex) catch _ { panic_in_wrong_lot() }
+  if was_set { return false }
+  has_turn = Lot.try_initialize(@address, @lot) catch _ { panic_in_wrong_lot() }
+  turn = if has_turn { @turn() } else { @wait_to_initialize(timeout) else return false }
 
   initialize()
   @set()
@@ -80,8 +83,13 @@ fn Event.wait_for_turn(self, timeout: Duration) -> Turn fails Interrupted {
     result.address == @address and (Lot.queue_for_turn(@address) returned none or is_wait_over())
   }
 
-  if Lot.queue_for_turn(@address, @lot) is some(seat) { wait_at(seat, timeout) }
+  queued = Lot.queue_for_turn(@address, @lot) catch _ { panic_in_wrong_lot() }
+  if queued is some(seat) { wait_at(seat, timeout) }
   @turn()
 }
 
 fn Event.turn(self) -> Turn { Turn { address: @address, lot: @lot } }
+
+fn end_turn(address: Int, lot: Notify) {
+  Lot.end_turn(address, lot) catch _ { panic_in_wrong_lot() }
+}

@@ -8,7 +8,7 @@ pub type Mutexes { span: Span }
 pub type Mutex { address: Int, lot: Notify }
 
 // Holds a mutex until it's dropped, even if that's by a failure or a panic.
-pub unique type Guard { address: Int, lot: Notify } cleanup Lot.unlock(address, lot)
+pub unique type Guard { address: Int, lot: Notify } cleanup unlock_mutex(address, lot)
 
 // The name is for contention reports.
 pub fn Mutexes.new(name: Str, size: Size) -> Mutexes uses Lot {
@@ -41,7 +41,8 @@ pub fn Mutex.lock(self, timeout: Duration = forever) -> Guard fails Interrupted 
     Lot.lock_or_queue never returned none and not is_wait_over() and Lot.leave returned false
   }
 
-  if Lot.lock_or_queue(@address, @lot) is some(seat) { wait_at(seat, timeout) }
+  queued = Lot.lock_or_queue(@address, @lot) catch _ { panic_in_wrong_lot() }
+  if queued is some(seat) { wait_at(seat, timeout) }
   @guard()
 }
 
@@ -50,10 +51,15 @@ pub fn Mutex.try_lock(self) -> Guard? uses Lot {
   claim (result is not none) == (Lot.try_lock(@address) returned true)
   claim if result is some(guard) { guard.address == @address }
 
-  if Lot.try_lock(@address, @lot) { @guard() } else { none }
+  is_taken = Lot.try_lock(@address, @lot) catch _ { panic_in_wrong_lot() }
+  if is_taken { @guard() } else { none }
 }
 
 // Unlocks now, without waiting for the end of the guard's block.
 pub fn Guard.unlock(take self) uses Lot { _ = take self }
+
+fn unlock_mutex(address: Int, lot: Notify) {
+  Lot.unlock(address, lot) catch _ { panic_in_wrong_lot() }
+}
 
 fn Mutex.guard(self) -> Guard { Guard { address: @address, lot: @lot } }

@@ -16,8 +16,8 @@ const yields_per_watch = 500
 //
 //     with parking.Lot = parking.new_lot() { … }
 //
-// An object works only in the lot that it was made in. Using it in another panics, and if the call
-// would have changed the lot, that ends the program.
+// An object works only in the lot that it was made in. Using it in another panics in the caller,
+// and changes neither lot.
 pub locked port Lot = Stripe
 
 // Why a wait gave up. `timed_out` is for the call's own timeout, and `canceled` for a task that was
@@ -84,6 +84,10 @@ fn is_lot_whole() -> Bool {
   labels = List.filled_by(stripe_count + 1, key => Lot.label(key))
   labels.all(label => label.lot == labels[0].lot)
     and Set.of(labels.map(label => label.id)).size == stripe_count
+}
+
+fn panic_in_wrong_lot() -> never {
+  panic("an object was used outside the parking lot that it was made in")
 }
 
 // Gives up its seat if a panic or a limit stops its owner in the middle of a wait.

@@ -4,6 +4,9 @@
 //
 // A byte and its queue are under the same guard, so a wakeup and a timeout can't overlap. Whichever
 // comes second sees what the first did.
+//
+// A panic in a step would end the whole program. So a step that meets a caller's mistake refuses,
+// before it changes anything, and leaves the panic to its caller.
 
 // A port's type has to be in a pub module, but programs have no need to import this one.
 pub module
@@ -89,6 +92,10 @@ pub unique port type Stripe {
   claim every pub method except [resume, leave, abandon, stop_listening, set] {
     if (old self).keeps_rules() { @keeps_sleepers(old self) }
   }
+  // A step that's refused changes nothing.
+  claim every pub method {
+    if fails { identical(self, old self) }
+  }
   // The limits never change, and a group's addresses are never given out again.
   claim every method except [byte] {
     @patience == old @patience and @max_objects == old @max_objects and @lot == old @lot
@@ -102,6 +109,9 @@ pub unique port type Stripe {
       if (byte & has_happened) != 0 { (@bytes[at] & has_happened) != 0 }
     }
   }
+
+// A step was asked about an object from another lot.
+internal data WrongLot {}
 
 internal data Label { lot: Notify, id: Notify }
 
@@ -242,17 +252,22 @@ internal fn Stripe.make_room(edit self, address: Int) {
   @bytes.grow_to(address / stripe_count + 1, 0)
 }
 
-internal fn Stripe.try_lock(edit self, mutex: Int, lot: Notify) -> Bool uses Clock, tasks {
-  claim if (old self).keeps_rules() { @has_given(old self, lock_queue(mutex), result) }
+internal fn Stripe.try_lock(edit self, mutex: Int, lot: Notify) -> Bool fails WrongLot
+    uses Clock, tasks {
+  spec is_given = succeeds and result
+  claim fails == (lot != @lot)
+  claim if (old self).keeps_rules() { @has_given(old self, lock_queue(mutex), is_given) }
 
   // A newcomer never gets a lock that's held, and always gets one that nobody has or wants.
-  claim if result { not (old self).has(mutex, locked) and @has(mutex, locked) }
-  claim if not (old self).has(mutex, locked) and not (old self).has(mutex, has_lock_queue) {
+  claim if is_given { not (old self).has(mutex, locked) and @has(mutex, locked) }
+  claim if succeeds
+      and not (old self).has(mutex, locked)
+      and not (old self).has(mutex, has_lock_queue) {
     result
   }
 
   // Nor does it get in ahead of a sleeper that has run out of patience since the last unlock.
-  claim if (old self).keeps_rules() and result { (old self).has_patient_queue(lock_queue(mutex)) }
+  claim if (old self).keeps_rules() and is_given { (old self).has_patient_queue(lock_queue(mutex)) }
 
   @check_lot(lot)
 
@@ -263,8 +278,9 @@ internal fn Stripe.try_lock(edit self, mutex: Int, lot: Notify) -> Bool uses Clo
   true
 }
 
-internal fn Stripe.unlock(edit self, mutex: Int, lot: Notify) uses tasks, Clock {
-  claim if (old self).keeps_rules() {
+internal fn Stripe.unlock(edit self, mutex: Int, lot: Notify) fails WrongLot uses tasks, Clock {
+  claim fails == (lot != @lot)
+  claim if succeeds and (old self).keeps_rules() {
     @has_taken_back(old self, lock_queue(mutex)) and @respects_patience(old self, lock_queue(mutex))
   }
 
@@ -273,19 +289,22 @@ internal fn Stripe.unlock(edit self, mutex: Int, lot: Notify) uses tasks, Clock 
 }
 
 // Takes the lock and returns none, or else gives the caller a seat at the back of the queue.
-internal fn Stripe.lock_or_queue(edit self, mutex: Int, lot: Notify) -> Seat? uses tasks, Clock {
-  claim if (old self).keeps_rules() { @has_given(old self, lock_queue(mutex), result is none) }
-  claim if result is none { not (old self).has(mutex, locked) and @has(mutex, locked) }
-  claim if not (old self).has(mutex, locked) and not (old self).has(mutex, has_lock_queue) {
+internal fn Stripe.lock_or_queue(edit self, mutex: Int, lot: Notify) -> Seat? fails WrongLot
+    uses tasks, Clock {
+  spec is_given = succeeds and result is none
+  claim fails == (lot != @lot)
+  claim if (old self).keeps_rules() { @has_given(old self, lock_queue(mutex), is_given) }
+  claim if is_given { not (old self).has(mutex, locked) and @has(mutex, locked) }
+  claim if succeeds
+      and not (old self).has(mutex, locked)
+      and not (old self).has(mutex, has_lock_queue) {
     result is none
   }
 
-  claim if (old self).keeps_rules() and result is none {
-    (old self).has_patient_queue(lock_queue(mutex))
-  }
+  claim if (old self).keeps_rules() and is_given { (old self).has_patient_queue(lock_queue(mutex)) }
 
   // A sleeper's patience counts from the step in which it queues.
-  claim if result is some(seat) { @is_new_in_queue(seat.slot, lock_queue(mutex)) }
+  claim if succeeds and result is some(seat) { @is_new_in_queue(seat.slot, lock_queue(mutex)) }
 
   if @try_lock(mutex, lot) { none } else { @queue_for_lock(mutex) }
 }
@@ -383,7 +402,10 @@ internal fn Stripe.abandon(edit self, _address: Int, slot: Size, bell: Notify) u
 }
 
 // Counts one more waiter on a condition, or returns false if its waiters have another mutex.
-internal fn Stripe.bind(edit self, condition: Int, lot: Notify, mutex: Int) -> Bool {
+internal fn Stripe.bind(edit self, condition: Int, lot: Notify, mutex: Int) -> Bool fails WrongLot {
+  claim fails == (lot != @lot)
+  claim if succeeds and not result { identical(self, old self) }
+
   @check_lot(lot)
   edit binding = @bindings.get_or_insert(condition, Binding { mutex, waiters: 0 })
   if binding.mutex != mutex { return false }
@@ -403,19 +425,22 @@ internal fn Stripe.unbind(edit self, condition: Int) {
 }
 
 // Returns the mutex that a condition's waiters have, or none if there are no waiters.
-internal fn Stripe.bound_mutex(self, condition: Int, lot: Notify) -> Int? {
+internal fn Stripe.bound_mutex(self, condition: Int, lot: Notify) -> Int? fails WrongLot {
+  claim fails == (lot != @lot)
+
   @check_lot(lot)
   if @has(condition, is_bound) { @bindings.get(condition)?.mutex } else { none }
 }
 
 internal fn Stripe.unlock_and_listen(edit self, mutex: Int, lot: Notify, condition: Int) -> Seat
-    uses Clock, tasks {
-  claim if (old self).keeps_rules() {
+    fails WrongLot uses Clock, tasks {
+  claim fails == (lot != @lot)
+  claim if succeeds and (old self).keeps_rules() {
     @has_taken_back(old self, lock_queue(mutex)) and @respects_patience(old self, lock_queue(mutex))
   }
 
-  claim @is_new_in_queue(result.slot, condition_queue(condition))
-  claim @lock_of(result.slot) == lock_queue(mutex)
+  claim if succeeds { @is_new_in_queue(result.slot, condition_queue(condition)) }
+  claim if succeeds { @lock_of(result.slot) == lock_queue(mutex) }
 
   @unlock(mutex, lot)
   seat = @add_sleeper(mutex)
@@ -474,24 +499,28 @@ internal fn Stripe.notify_all(edit self, _mutex: Int, condition: Int) -> Size us
   count
 }
 
-internal fn Stripe.is_set(self, event: Int, lot: Notify) -> Bool {
-  claim result == @flags(lock_queue(event)).has_happened
+internal fn Stripe.is_set(self, event: Int, lot: Notify) -> Bool fails WrongLot {
+  claim fails == (lot != @lot)
+  claim if succeeds { result == @flags(lock_queue(event)).has_happened }
 
   @check_lot(lot)
   @has(event, has_happened)
 }
 
 // Tests an event, and meanwhile fetches the byte of the mutex that's likely to be locked next.
-internal fn Stripe.is_set_beside(self, event: Int, lot: Notify, mutex: Int) -> Bool {
+internal fn Stripe.is_set_beside(self, event: Int, lot: Notify, mutex: Int) -> Bool fails WrongLot {
+  claim fails == (lot != @lot)
+
   @bytes.prefetch(mutex / stripe_count)
   @is_set(event, lot)
 }
 
 // Returns none if the event is set, or else gives the caller a seat until it is.
-internal fn Stripe.listen_unless_set(edit self, event: Int, lot: Notify) -> Seat?
+internal fn Stripe.listen_unless_set(edit self, event: Int, lot: Notify) -> Seat? fails WrongLot
     uses Clock, tasks {
-  claim (result is none) == (old self).has(event, has_happened)
-  claim if result is some(seat) { @is_new_in_queue(seat.slot, event_queue(event)) }
+  claim fails == (lot != @lot)
+  claim if succeeds { (result is none) == (old self).has(event, has_happened) }
+  claim if succeeds and result is some(seat) { @is_new_in_queue(seat.slot, event_queue(event)) }
 
   if @is_set(event, lot) { return none }
   seat = @add_sleeper(event)
@@ -502,39 +531,45 @@ internal fn Stripe.listen_unless_set(edit self, event: Int, lot: Notify) -> Seat
 }
 
 // Takes the lock around an event's initializer, if the event isn't set and that needs no wait.
-internal fn Stripe.try_initialize(edit self, event: Int, lot: Notify) -> Bool uses Clock, tasks {
-  claim if (old self).keeps_rules() { @has_given(old self, lock_queue(event), result) }
+internal fn Stripe.try_initialize(edit self, event: Int, lot: Notify) -> Bool fails WrongLot
+    uses Clock, tasks {
+  spec is_given = succeeds and result
+  claim fails == (lot != @lot)
+  claim if (old self).keeps_rules() { @has_given(old self, lock_queue(event), is_given) }
 
   // An initializer never starts at once if the event is set, or if another is running.
-  claim if result {
+  claim if is_given {
     not (old self).has(event, has_happened) and not (old self).has(event, locked)
   }
 
-  claim if result { @has(event, locked) }
-  claim if (old self).keeps_rules() and result { (old self).has_patient_queue(lock_queue(event)) }
+  claim if is_given { @has(event, locked) }
+  claim if (old self).keeps_rules() and is_given { (old self).has_patient_queue(lock_queue(event)) }
 
   // It does start if the event is unset, and nobody has or wants a turn.
-  claim if not (old self).has(event, has_happened | locked | has_lock_queue) { result }
+  claim if succeeds and not (old self).has(event, has_happened | locked | has_lock_queue) { result }
 
   not @is_set(event, lot) and @try_lock(event, lot)
 }
 
 // Returns none if the event is set or the caller now has its lock, or else gives the caller a seat.
-internal fn Stripe.queue_for_turn(edit self, event: Int, lot: Notify) -> Seat? uses Clock, tasks {
+internal fn Stripe.queue_for_turn(edit self, event: Int, lot: Notify) -> Seat? fails WrongLot
+    uses Clock, tasks {
   spec was_set = (old self).flags(lock_queue(event)).has_happened
-  spec is_given = result is none and not was_set
+  spec is_given = succeeds and result is none and not was_set
+  claim fails == (lot != @lot)
   claim if (old self).keeps_rules() { @has_given(old self, lock_queue(event), is_given) }
   claim if (old self).keeps_rules() and is_given { (old self).has_patient_queue(lock_queue(event)) }
-  claim if was_set { result is none }
-  claim if result is some(seat) { @is_new_in_queue(seat.slot, lock_queue(event)) }
+  claim if succeeds and was_set { result is none }
+  claim if succeeds and result is some(seat) { @is_new_in_queue(seat.slot, lock_queue(event)) }
 
   if @is_set(event, lot) { none } else { @lock_or_queue(event, lot) }
 }
 
 // Lets the next caller try its initializer. Nobody wants the lock of an event that's set, so then
 // it doesn't matter whether this caller has it.
-internal fn Stripe.end_turn(edit self, event: Int, lot: Notify) uses Clock, tasks {
-  claim if (old self).flags(lock_queue(event)).has_happened {
+internal fn Stripe.end_turn(edit self, event: Int, lot: Notify) fails WrongLot uses Clock, tasks {
+  claim fails == (lot != @lot)
+  claim if fails or (old self).flags(lock_queue(event)).has_happened {
     identical(self, old self)
   } else if (old self).keeps_rules() {
     @has_taken_back(old self, lock_queue(event)) and @respects_patience(old self, lock_queue(event))
@@ -544,12 +579,17 @@ internal fn Stripe.end_turn(edit self, event: Int, lot: Notify) uses Clock, task
 }
 
 // Returns false if the event was set already.
-internal fn Stripe.set(edit self, event: Int, lot: Notify) -> Bool uses Clock, tasks {
-  claim result != (old self).has(event, has_happened)
-  claim @has(event, has_happened) and @sets_no_other_event(old self, lock_queue(event))
+internal fn Stripe.set(edit self, event: Int, lot: Notify) -> Bool fails WrongLot
+    uses Clock, tasks {
+  claim fails == (lot != @lot)
+  claim if succeeds {
+    result != (old self).has(event, has_happened) and @has(event, has_happened)
+  }
+
+  claim @sets_no_other_event(old self, lock_queue(event))
 
   // Everyone who was waiting for it is woken, and so is everyone who wanted to initialize it.
-  claim if (old self).keeps_rules() { @has_dismissed_waiters(old self, event) }
+  claim if succeeds and (old self).keeps_rules() { @has_dismissed_waiters(old self, event) }
 
   if @is_set(event, lot) { return false }
   @set_bits(event, has_happened)
@@ -853,11 +893,9 @@ fn Stripe.count_wait(edit self, mutex: Int) -> Size {
 // In another lot the same address is some other object's, so carrying on could give a lock two
 // holders.
 fn Stripe.check_lot(self, lot: Notify) {
-  claim lot == @lot
+  claim fails == (lot != @lot)
 
-  if lot != @lot {
-    panic("an object was used outside the parking lot that it was made in")
-  }
+  if lot != @lot { fail WrongLot {} }
 }
 
 fn Stripe.byte(self, address: Int) -> edit u8 { @bytes[address / stripe_count] }

@@ -393,18 +393,12 @@ test "a lock can't be unlocked if it's free, or on its way to a sleeper" {
 }
 
 test "a guard from another lot can't unlock this one's mutex" {
-  sim.allow_panics(1)
-  is_wait = each(false, true)
-  expect tasks.isolated(() => {
-    var stripe = new_stripe(1ms)
-    stripe.make_room(0)
-    _ = stripe.try_lock(0, stripe.lot)
-    if is_wait {
-      _ = stripe.unlock_and_listen(0, Notify.new(), 1)
-    } else {
-      stripe.unlock(0, Notify.new())
-    }
-  }) fails tasks.StopReport { .. }
+  var stripe = new_stripe(1ms)
+  stripe.make_room(0)
+  expect stripe.try_lock(0, stripe.lot)
+  expect stripe.unlock_and_listen(0, Notify.new(), 1) fails WrongLot {}
+  expect stripe.unlock(0, Notify.new()) fails WrongLot {}
+  expect stripe.has(0, locked) and stripe.sleepers.size() == 0
 }
 
 test "an event's waiter that's stopped leaves the initializer's lock alone" {
