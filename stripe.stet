@@ -270,10 +270,12 @@ internal fn Stripe.try_lock(edit self, mutex: Int, lot: Notify) -> Bool fails Wr
   claim if (old self).keeps_rules() and is_given { (old self).has_patient_queue(lock_queue(mutex)) }
 
   @check_lot(lot)
+  if @has(mutex, locked | has_lock_queue) {
+    // A sleeper may have run out of patience since the unlock that roused it.
+    @offer_lock(mutex)
+    if @has(mutex, locked) { return false }
+  }
 
-  // A sleeper may have run out of patience since the unlock that roused it.
-  @offer_lock(mutex)
-  if @has(mutex, locked) { return false }
   @set_bits(mutex, locked)
   true
 }
@@ -289,7 +291,7 @@ internal fn Stripe.unlock(edit self, mutex: Int, lot: Notify) fails WrongLot use
 }
 
 // Takes the lock and returns none, or else gives the caller a seat at the back of the queue.
-internal fn Stripe.lock_or_queue(edit self, mutex: Int, lot: Notify) -> Seat? fails WrongLot
+internal inline fn Stripe.lock_or_queue(edit self, mutex: Int, lot: Notify) -> Seat? fails WrongLot
     uses tasks, Clock {
   spec is_given = succeeds and result is none
   claim fails == (lot != @lot)
