@@ -4,7 +4,7 @@ part of parking
 pub type Events { span: Span }
 
 // Something that happens once, and that threads can wait for. Copies refer to the same event.
-pub type Event { address: Int, lot: Notify, likely_mutex: Int }
+pub type Event { address: Int, lot: Notify, to_mutex: Int }
 
 // The right to run an event's initializer, which passes to the next caller when it's dropped. Once
 // the event is set, a turn means nothing.
@@ -21,8 +21,7 @@ pub fn Events.at(self, index: Int) -> Event {
   require 0 <= index < @size()
   claim result.address == @span.address_of(index) and 0 <= index < @span.size
 
-  address = @span.address_of(index)
-  Event { address, lot: @span.lot, likely_mutex: address + @span.to_mutex }
+  Event { address: @span.address_of(index), lot: @span.lot, to_mutex: @span.to_mutex }
 }
 
 // Makes a group of one. A group's name takes far more than a byte, so make many events together.
@@ -54,7 +53,7 @@ pub fn Event.run_once<E>(
   timeout: Duration = forever,
   initialize: fn() fails E,
 ) -> ignorable Bool fails Interrupted | E uses Lot, tasks {
-  was_set = Lot.is_set_beside(@address, @lot, @likely_mutex) catch _ { panic_in_wrong_lot() }
+  was_set = Lot.is_set_beside(@address, @lot, @to_mutex) catch _ { panic_in_wrong_lot() }
   if was_set { return false }
   has_turn = Lot.try_initialize(@address, @lot) catch _ { panic_in_wrong_lot() }
   turn = if has_turn { @turn() } else { @wait_to_initialize(timeout) else return false }

@@ -179,7 +179,7 @@ test "a row's mutex and event share a stripe, and the event knows where the mute
 
   // Only the rows that wrap round miss out.
   row = each(0, 4999 - 126)
-  expect events.at(row).likely_mutex == locks.at(row).address
+  expect events.at(row).address + events.at(row).to_mutex * stripe_count == locks.at(row).address
   expect events.at(row).address % stripe_count == locks.at(row).address % stripe_count
 }
 

@@ -45,12 +45,9 @@ const first_event_queue = 1 << 60
 
 // A copy would accept this lot's objects and keep other bytes for them, so none can be made.
 pub unique port type Stripe {
-  // These tell its lot from any other, and it from the lot's other stripes. Nobody waits on them.
+  // Tells this stripe's lot from any other. Nobody waits on it.
   lot: Notify,
-  id: Notify,
   patience: Duration,
-  // The limit on the whole lot's objects.
-  max_objects: Int,
   bytes: List<u8> = [],
   // The queues are numbered by `lock_queue`, `event_queue` and `condition_queue`.
   sleepers: Queues<Sleeper> = Queues.new(),
@@ -63,6 +60,10 @@ pub unique port type Stripe {
   lookouts: Lookouts = Lookouts.new(),
   // Only the lot's first stripe has these, in the order of their addresses.
   groups: List<Group> = [],
+  // The limit on the whole lot's objects.
+  max_objects: Int,
+  // Tells this stripe from the lot's others.
+  id: Notify,
   // The slot of the sleeper that each lock was last granted to.
   takers: ProofOnly<SpecMap<Int, Size>> = proof_only(SpecMap<Int, Size>()),
 }
@@ -121,8 +122,8 @@ internal data Group { kind: Kind, name: Text, first: Size, size: Size, shift: Si
 // The addresses of a group of objects. To line up with the group before, object 0 is `shift` places
 // after `first`, and the last `shift` objects wrap round to fill those places.
 //
-// `to_mutex` is a guess at how far it is from each address to its row's mutex, which is in the
-// group before or else the one after. It's only used to prefetch.
+// `to_mutex` is a guess at how far it is from each object's byte to its row's mutex's in the same
+// stripe. That mutex is in the group before or else the one after. It's only used to prefetch.
 internal data Span { lot: Notify, first: Size, size: Size, shift: Size, to_mutex: Int }
   where shift <= size
 
@@ -213,8 +214,8 @@ internal fn Stripe.reserve(
 
   if first + size > @max_objects { return none }
   @groups.push(Group { kind, name, first, size, shift })
-  to_mutex = to_earlier_mutex else (size - shift).round_up(stripe_count)
-  Span { lot: @lot, first, size, shift, to_mutex }
+  distance = to_earlier_mutex else (size - shift).round_up(stripe_count)
+  Span { lot: @lot, first, size, shift, to_mutex: distance / stripe_count }
 }
 
 internal inline fn Span.address_of(self, index: Int) -> Int {
@@ -510,10 +511,11 @@ internal fn Stripe.is_set(self, event: Int, lot: Notify) -> Bool fails WrongLot 
 }
 
 // Tests an event, and meanwhile fetches the byte of the mutex that's likely to be locked next.
-internal fn Stripe.is_set_beside(self, event: Int, lot: Notify, mutex: Int) -> Bool fails WrongLot {
+internal fn Stripe.is_set_beside(self, event: Int, lot: Notify, to_mutex: Int) -> Bool
+    fails WrongLot {
   claim fails == (lot != @lot)
 
-  @bytes.prefetch(mutex / stripe_count)
+  @bytes.prefetch(event / stripe_count + to_mutex)
   @is_set(event, lot)
 }
 
