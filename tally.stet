@@ -26,13 +26,14 @@ internal type Tally {
   // A margin that's large enough to excuse anything won't do.
   claim @margin * @capacity <= @history.size
   claim @margin == 0 or @counts.size == @capacity
-  // These are why that's so.
+  // The bounds above follow from these two.
   claim @counts.values().sum(Count.most_waits) == @history.size
   claim every address, count in @counts {
     count.waits >= 1
       and count.missed_waits <= @margin <= count.most_waits()
       and @history.count_of(address) <= count.most_waits()
   }
+  claim every method { @capacity == old @capacity }
 
 spec fn Tally.waits_for(self, address: Int) -> Int { @counts.get(address)?.waits else 0 }
 
@@ -61,7 +62,7 @@ internal fn Tally.add_wait(edit self, address: Int) {
 
 // Does nothing for an object that has no count.
 internal fn Tally.add_time(edit self, address: Int, time: Duration) {
-  claim @history == old @history
+  claim @history == old @history and @margin == old @margin
 
   if edit @counts.get(address) is some(count) { count.time_queued += time }
 }
