@@ -1,11 +1,7 @@
 # Notes
 
 ## Open questions about the spec
-- **Is a "one-time event" a latch, or an initializer that runs once?** The spec could mean either, so an event is both: it has `set` and `wait`, and `run_once`.
-- **How long is the patience limit?** The spec gives no number. It's 1 ms unless the program chooses another for its lot.
-- **What makes an object "hottest"?** It's taken to be the number of times that someone had to wait for it.
-- **May an object take less than a byte?** The spec says one state byte per object, so each has a whole one. In a trial of the load's visits, packing a row's mutex and event into four bits saved 15 MB and about a third of one thread's time.
-- **Can an object be freed?** The spec doesn't say. A byte stays reserved for as long as its lot lasts. A mutex or a condition that nobody is using is as good as new, so it can serve another object.
+None.
 
 ## Rules that must always hold
 1. A lock never has two holders, whatever a program does with its lot.
@@ -13,7 +9,7 @@
 3. Once the oldest waiter passes the patience limit, the next unlock hands the lock directly to it, and no newcomer gets in first.
 4. A broadcast doesn't wake everyone at once. Its sleepers move onto the mutex's queue, and are woken one at a time.
 5. An event happens once: it's never unset, and its initializer never succeeds twice.
-6. An object costs one byte, besides its group's name. The counts for reports have a fixed bound, of 127 times `counts_per_stripe` objects, which is under 3 MB at the default. All other memory grows with the waiting threads, and not with the objects or the number of past waits.
+6. An object costs one byte, besides its group's name. The counts for reports have a fixed bound: `counts_per_stripe` of them in each of 127 stripes, which take under 3 MB at the default. All other memory grows with the waiting threads, and not with the objects or the number of past waits.
 7. An object's real waits since the last reset are never fewer than its count in a report, and never more than its count plus the report's margin. An object with no count has a count of 0.
 8. A refused call changes nothing, and other threads carry on.
 
@@ -34,11 +30,9 @@
 - Waits for conditions and events count in a report too. So does a wait that gives up at once, but a failed `try_lock` doesn't.
 - A notified waiter only counts as waiting for its mutex if that's held or wanted at the time, or if it's beaten to it.
 - A wait that began before `reset_contention` adds neither a count nor its time to later reports.
-- A report's margin is 0 until some stripe has had waits for more objects than it counts. It's never above the busiest stripe's waits divided by `counts_per_stripe`.
 - A report is ranked by the waits that are certain, and ties go to the object that was made first.
 - A stripe gives back the memory for a crowd of sleepers once three quarters of them have left, whichever stay.
 - While a lock is passing quickly between threads, or between requests, a few of its sleepers use processor time, which counts toward their CPU limits. Each stops after about 5 ms in a queue.
 - A lot can't be copied. It's a list of stripes, and if that has lost or gained any, making an object in it panics. Their order doesn't matter.
-- A guard that's unlocked, dropped or waited with in another lot panics there, and its mutex stays locked for good.
-- A group counts toward `max_objects` for as long as its lot lasts, even if its maker was stopped halfway.
+- Objects can't be freed. A group keeps its bytes and counts toward `max_objects` for as long as its lot lasts, even if its maker was stopped halfway. A mutex or a condition that nobody is using is as good as new, so it can serve another object.
 - An index outside its group, a negative patience or `max_objects`, or a `counts_per_stripe` under 1 panics.

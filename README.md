@@ -65,7 +65,18 @@ demo/main.stet is a larger one, a bank with a mutex for each of a million accoun
 
 Every `timeout` can be left out. A wait that gives up fails with `:timed_out`, or with `:canceled` if its task was canceled or is past its deadline. **After a failure the lock isn't held,** even if the wait was on a condition. NOTES.md has the finer rules.
 
-**A program must choose a `max_objects` that its memory can hold,** at a byte for each object and about 80 more for each group. A group that would pass the limit is an ordinary panic in its caller, and uses up nothing. One that's within the limit, but that memory can't hold, ends the whole program.
+**A program must choose a `max_objects` that its memory can hold,** at a byte for each object and about 80 more for each group.
+
+### Mistakes
+Each of these is an ordinary panic in its caller, so inside a request or `tasks.isolated` it stops only that. The refused call changes nothing, and other threads carry on.
+- Making a group that would pass the lot's limit.
+- Making an object in a lot that has lost or gained stripes. `new_lot` returns a list of them, which has to be provided whole.
+- Using an object in another lot than the one that it was made in.
+- Waiting on a condition with two mutexes at once, or giving an index that's outside its group.
+
+Two mistakes can't be confined to their caller:
+- **Allowing more than memory can hold.** If memory runs out while the lot makes a group that's within its limit, the whole program ends. So it does if memory runs out for the counts of a very large `counts_per_stripe`, or for the table of sleepers.
+- **Unlocking, dropping or waiting with a guard in another lot.** Only the caller panics, but the guard is gone and can't reach its own lot. So its mutex stays locked for good, and other threads wait for it in vain.
 
 ### Reading a report
 No object, listed or not, has had more waits since the last reset than its count (0 if it has none) plus the margin. The margin is 0 until some stripe has had waits for more objects than it counts, and it's never above the busiest stripe's waits divided by `counts_per_stripe`. A line whose waits are no more than the margin may be noise, and says so:
@@ -78,27 +89,27 @@ For a smaller margin, count more objects. Counts take memory only as objects are
 ## How it works
 The bytes are spread over 127 stripes. Each stripe has its own guard, and its own part of the table of queues, so a wakeup and a timeout can't overlap (stripe.stet). A sleeper that's woken and beaten to the lock keeps its place and its age. A condition's waiters sleep in their mutex's stripe, which makes a broadcast one step. When most of a crowd of sleepers has left, the rest are moved aside and its memory is given back (slots.stet). When a stripe's counts are full, a newly contended object takes the place of the quietest (tally.stet).
 
-A row's mutex and event share a stripe, and `run_once` fetches both bytes at once. While a lock is passing quickly between threads, one sleeper on each thread yields in a loop, so that the next handoff doesn't have to wake that thread in the kernel (lookouts.stet). That trades idle processor time for speed.
+A row's mutex and event share a stripe, and `run_once` fetches both bytes at once. To line them up with no bytes unused, a group's objects are shifted along, and up to 126 of them wrap round to its start. While a lock is passing quickly between threads, one sleeper on each thread yields in a loop, so that the next handoff doesn't have to wake that thread in the kernel (lookouts.stet). That trades idle processor time for speed.
 
-bench/main.stet gave these times on four x86-64 cores. Each is the wall time for a lock and an unlock, divided among all the threads' calls.
+bench/main.stet gave these times on four x86-64 cores of a shared machine, as the medians of 11 runs. Each is the wall time for a lock and an unlock, divided among all the threads' calls.
 
 | | 1 thread | 4 threads |
 |-|-:|-:|
-| A mutex for each thread | 18 ns | 15 ns |
-| Ten million mutexes, scattered | 23 ns | 37 ns |
-| One mutex for all | 16 ns | 164 ns |
-| One of std's semaphores for all | 67 ns | 745 ns |
+| A mutex for each thread | 29 ns | 24 ns |
+| Ten million mutexes, scattered | 63 ns | 57 ns |
+| One mutex for all | 30 ns | 268 ns |
+| One of std's semaphores for all | 126 ns | 9,932 ns |
 
-A broadcast to 50,000 sleepers took 1.5 ms. A program with 100 million mutexes peaked at 102 MB.
+A broadcast to 50,000 sleepers took 3.3 ms, and a report from full counts at the default took 5 ms. A program with 100 million mutexes peaked at 102 MB.
 
-bench/load.stet is a whole program, with ten million rows that each have a mutex and an event. These are the medians of 11 runs on a shared machine. It peaks at 46 MB, of which 20 are the objects' bytes and most of the rest is the barrier's tasks.
+bench/load.stet is a whole program, with ten million rows that each have a mutex and an event. These are the medians of 25 runs on the same machine. It peaks at 48 MB, of which 20 are the objects' bytes and most of the rest is the barrier's tasks.
 
 | | Time |
 |-|-:|
-| Ten million visits from one thread | 1.25 s |
-| Ten million visits from four threads | 1.26 s |
-| 200,000 items through a queue of four places | 0.47 s |
-| 10,000 tasks at a barrier, twenty times | 0.59 s |
+| Ten million visits from one thread | 2.67 s |
+| Ten million visits from four threads | 2.93 s |
+| 200,000 items through a queue of four places | 0.92 s |
+| 10,000 tasks at a barrier, twenty times | 1.18 s |
 
 ## What's proved, checked and tested
 **Proved of a stripe,** after any series of its steps, in any order (guarantees.stet):
@@ -108,22 +119,24 @@ bench/load.stet is a whole program, with ten million rows that each have a mutex
 - **Patience.** An unlock grants the lock to its oldest sleeper exactly if that has passed the limit, by a reading of the clock in that step. A newcomer gets in ahead of it only if it hasn't.
 - **Broadcasts.** `notify_all` moves every waiter onto its mutex's queue. Of all the sleepers that want one lock, only one at a time has been woken for it.
 - **Events.** Only `set` sets an event, and no step unsets one. `set` returns true exactly when its event wasn't set before. It wakes every waiter, in `wait` or in `run_once`, and nobody goes to sleep for an event that's set.
+- **Other lots.** A step that's told an object's lot refuses exactly if that isn't its own, and then changes nothing.
 
 **Also proved:**
 - The table's queues are first in, first out, and a change to one item loses no other, even when the table shrinks.
 - `lock`, `try_lock` and a condition's `wait` return a guard only if a step said that they have the lock. If `lock` or `wait` fails, it has left its queue.
 - An initializer that starts at once finds its event unset and no other running. A caller that had to queue tests the event again once it has its turn.
-- A group's addresses follow the last group's, with at most 126 between them, and none if it's under 4,096. `at` gives only an address in its own group.
-- A stripe's tally never has more waits for an object than it was told of.
+- A group's addresses follow the last group's, with none between them. The step that gives them out refuses exactly if they'd pass the limit, and then changes nothing. `at` gives each index a different address in its own group.
+- A stripe's tally never has more waits for an object than it was told of, and is never short by more than its margin, even for an object with no count. That margin is 0 until a full tally is told of another object, and is never above the tally's waits divided by its capacity.
 
-**Where the proofs stop.** They're about calls that return, so they don't rule out a panic or a thread that never runs. They assume that Stet runs a stripe's steps one at a time, and picks a stripe by the remainder of an address. `lock` takes any end of its wait to mean that it has the mutex, so they also rely on no event having a mutex's address. "Woken" means that `Stripe.wake` has marked the sleeper. The claims and the code share the names of a byte's bits and the numbering of the queues.
+**Where the proofs stop.** They're about calls that return, so they don't rule out a panic or a thread that never runs. They assume that Stet runs a stripe's steps one at a time, picks a stripe by the remainder of an address, and keeps a list of stripes as it was provided. `lock` takes any end of its wait to mean that it has the mutex, so they also rely on no event having a mutex's address. "Woken" means that `Stripe.wake` has marked the sleeper. The claims and the code share the names of a byte's bits and the numbering of the queues.
 
 **Checked on every call,** where a breach panics:
 - Only a lock that a thread holds is unlocked, and a sleeper is given only a lock that's free.
 - An object is used only in the lot that it was made in, and a condition with one mutex at a time.
-- An index is inside its group, and a patience isn't negative.
+- A lot has all its stripes and no others when it makes its first group.
+- An index is inside its group, and `new_lot`'s arguments are in range.
 
-Those in the first two lines end the whole program, except for a second mutex, or a call that only reads another lot.
+A breach of the first line would be a bug in this package, and ends the whole program. The others panic in the caller.
 
 **Only tested:** all the rest. A stripe is compared with a plain model, which also says whose bell each step rings and which waits are counted. Races with timeouts, cancels and panics are simulated in many orders, and the scripts in test/ use real threads.
 - That the threads use those steps rightly: a woken sleeper hears its bell and looks, a guard unlocks once, and a stopped thread cleans up. So the spec's guarantees across threads, and that an initializer succeeds only once, still rest partly on tests.
@@ -131,4 +144,5 @@ Those in the first two lines end the whole program, except for a second mutex, o
 - That waits end on time, and at once if they have no time left.
 - That a sleeper which is keeping its thread awake still times out, is canceled and gets the lock as any other does, and that it stops when it should.
 - That each object gets one byte of its own, and that the memory for waiters is given back, even if a few of them stay.
-- That only real waits are told to a tally, a report names the right objects, and its counts miss no more than they say.
+- That every real wait and no other is told to a tally, and that a report names the right objects and carries the largest of the stripes' margins. Also that counts take no more memory than they should, and give it back.
+- That the check of a lot's stripes finds every list that isn't whole, and that a refusal stops only its caller and leaves both lots as they were.
