@@ -1,17 +1,19 @@
 # Notes
 
 ## Open questions about the spec
-None.
+- Does an initializer's turn count as "a lock that was handed over"? If a `run_once` call has been given its turn but hasn't woken when the event is freed, it fails with `:freed` here, so that no initializer starts for a freed event. If the event was set first, it returns false.
 
 ## Rules that must always hold
 1. A lock never has two holders, whatever a program does with its lot.
 2. No wakeup is lost, even when it races with a timeout or a cancel. Nobody sleeps on for a lock that's free, a notification that was meant for a waiter, or an event that's set.
 3. Once the oldest waiter passes the patience limit, the next unlock hands the lock directly to it, and no newcomer gets in first.
 4. A broadcast doesn't wake everyone at once. Its sleepers move onto the mutex's queue, and are woken one at a time.
-5. An event happens once: it's never unset, and its initializer never succeeds twice.
-6. An object costs one byte, besides its group's name. The counts for reports have a fixed bound: `counts_per_stripe` of them in each of 127 stripes, which take under 3 MB at the default. All other memory grows with the waiting threads, and not with the objects or the number of past waits.
-7. An object's real waits since the last reset are never fewer than its count in a report, and never more than its count plus the report's margin. An object with no count has a count of 0.
+5. An event happens once: it's never unset while it lasts, and its initializer never succeeds twice.
+6. A lot's memory follows the objects that it has now. Until something is freed, an object costs one byte, besides its group's name. Afterward the lot takes at most twice what its remaining groups cost that way, plus 4 KB for each gap between them, plus 1 MB. The counts for reports have a fixed bound: `counts_per_stripe` of them in each of 127 stripes, which take under 3 MB at the default. A freed group's name is kept only while one of its objects has a count. All other memory grows with the waiting threads, and not with the objects or the number of past waits.
+7. An object's real waits since the last reset are never fewer than its count in a report, and never more than its count plus the report's margin. An object with no count has a count of 0. That goes for freed objects too.
 8. A refused call changes nothing, and other threads carry on.
+9. A freed object stays freed, and nothing that's done with it or its guard ever touches an object that was made later.
+10. Nobody sleeps on for a freed object, even when freeing races with a wait, a wakeup, a timeout or a cancel.
 
 ## Other rules
 - A sleeper has passed the patience limit once it has waited exactly that long.
@@ -34,5 +36,11 @@ None.
 - A stripe gives back the memory for a crowd of sleepers once three quarters of them have left, whichever stay.
 - While a lock is passing quickly between threads, or between requests, a few of its sleepers use processor time, which counts toward their CPU limits. Each stops after about 5 ms in a queue.
 - A lot can't be copied. It's a list of stripes, and if that has lost or gained any, making an object in it panics. Their order doesn't matter.
-- Objects can't be freed. A group keeps its bytes and counts toward `max_objects` for as long as its lot lasts, even if its maker was stopped halfway. A mutex or a condition that nobody is using is as good as new, so it can serve another object.
+- A group is freed a stripe at a time, while other threads carry on. So until some `free` has returned, one of its objects may be freed and another not yet. It stops counting toward `max_objects` before any is.
+- A `free` that's stopped halfway is finished all the same, and a group whose maker is stopped halfway is freed.
+- Dropping a group or an object doesn't free it.
+- An object's `free` gives false if its group is freed already, whatever that group's size.
+- A sleeper that has only been woken to try for a lock hasn't been handed it, so it fails if the mutex is freed before it looks.
+- A wait on a freed object fails with `:freed` even if it has no time left or its task is canceled. On a condition, it unlocks the guard's mutex, and doesn't panic for having another mutex than earlier waits.
+- A freed object keeps its count, name and number until a reset, or until it loses the count as any object may.
 - An index outside its group, a negative patience or `max_objects`, or a `counts_per_stripe` under 1 panics.
