@@ -11,9 +11,9 @@ spec fn Stripe.keeps_rules(self) -> Bool { @keeps_rules_but_for(-1) }
 // In the middle of a step, one queue may have news that its sleepers haven't been given yet.
 spec fn Stripe.keeps_rules_but_for(self, queue: Int) -> Bool {
   (every slot: Size { @is_in_its_place(slot) })
-    and (every at in 0..@bytes.size { @has_true_bits(at) })
-    and (every at in 0..@bytes.size { queue == at or @is_offered(at) })
-    and (every at in 0..@bytes.size { queue == first_event_queue + at or @is_announced(at) })
+    and (every at in 0..@states.size() { @has_true_bits(at) })
+    and (every at in 0..@states.size() { queue == at or @is_offered(at) })
+    and (every at in 0..@states.size() { queue == first_event_queue + at or @is_announced(at) })
 }
 
 // Nobody sleeps on for a free lock, since the first in its queue has been woken. For an event
@@ -41,7 +41,7 @@ spec fn Stripe.is_in_its_place(self, slot: Int) -> Bool {
   sleeper = @sleepers.item(slot) else return true
   at = lock_queue(sleeper.address)
   queue = @sleepers.queue_of(slot)
-  0 <= at < @bytes.size and match sleeper.state {
+  0 <= at < @states.size() and match sleeper.state {
     :listening => not sleeper.is_rung and ((queue else -1) < 0 or queue == first_event_queue + at)
     :asleep => not sleeper.is_rung and queue == at
     :roused => sleeper.is_rung
@@ -289,20 +289,20 @@ spec fn flags_in(byte: u8) -> Flags {
   }
 }
 
-spec fn Stripe.flags(self, at: Int) -> Flags { flags_at(@bytes, at) }
+spec fn Stripe.flags(self, at: Int) -> Flags { flags_at(@states, at) }
 
 // This keeps bit arithmetic out of the proofs, which only need `has_changed_bits`.
-spec fn flags_at(bytes: [u8], at: Int) -> Flags {
+spec fn flags_at(states: States, at: Int) -> Flags {
   opaque
-  flags_in(bytes.get(at) else 0)
+  flags_in(states.byte_at(at))
 }
 
 // One byte has had some bits set or cleared, and no other has changed.
 spec fn Stripe.has_changed_bits(self, before: Stripe, at: Int, bits: u8, to: Bool) -> Bool {
   was = before.flags(at)
   changed = flags_in(bits)
-  0 <= at < @bytes.size
-    and @bytes.size == before.bytes.size
+  0 <= at < @states.size()
+    and @states.size() == before.states.size()
     and (every other: Int { other == at or @flags(other) == before.flags(other) })
     and @flags(at) == Flags {
       is_locked: if changed.is_locked { to } else { was.is_locked },

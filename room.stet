@@ -3,6 +3,9 @@
 // One with room for this many keeps it, so that a steady trickle of items doesn't allocate.
 const room_to_keep = 16
 
+// Nor are this few freed bytes worth packing away.
+const waste_to_keep = 1024
+
 // By then three quarters of the items have gone, and their removals pay for moving the rest.
 internal fn is_mostly_empty(size: Int, room: Int) -> Bool {
   room > room_to_keep and size <= room / 4
@@ -19,4 +22,30 @@ internal fn Room.should_shrink(edit self, size: Size) -> Bool {
   if not is_mostly_empty(size, @peak) { return false }
   @peak = size
   true
+}
+
+// Says whether a container should drop what's been freed in it. That's once it may be a quarter of
+// the bytes, so the frees pay for moving the rest.
+internal fn is_worth_packing(waste: Int, bytes: Int) -> Bool { waste > bytes / 4 + waste_to_keep }
+
+// How many items a list has room for. It grows by an eighth, since one that doubled and then had
+// some items freed could take more than twice what the rest need.
+internal type Allowance { items: Size = 0 }
+
+internal fn Allowance.new() -> Allowance { Allowance {} }
+
+// Call this before adding items.
+internal fn Allowance.make_room<T: Owned>(edit self, edit list: List<T>, more: Size) {
+  claim identical(list, old list)
+
+  if list.size + more <= @items { return }
+  @items = max(list.size + more, @items + @items / 8)
+  list.reserve_exact(@items - list.size)
+}
+
+internal fn Allowance.shrink<T: Owned>(edit self, edit list: List<T>) {
+  claim identical(list, old list)
+
+  list.shrink_to_fit()
+  @items = list.size
 }

@@ -17,6 +17,7 @@ import tasks { Notify, UnitId }
 import ./lookouts { Lookouts, longest_watch }
 import ./queues { Queues }
 import ./room { Room }
+import ./states { States }
 import ./tally { Capacity, Count, Tally }
 
 // Consecutive addresses belong to consecutive stripes. The count is prime so that objects that are
@@ -48,7 +49,7 @@ pub unique port type Stripe {
   // Tells this stripe's lot from any other. Nobody waits on it.
   lot: Notify,
   patience: Duration,
-  bytes: List<u8> = [],
+  states: States = States.new(),
   // The queues are numbered by `lock_queue`, `event_queue` and `condition_queue`.
   sleepers: Queues<Sleeper> = Queues.new(),
   // Has an entry for each of this stripe's conditions that a thread is waiting on.
@@ -98,16 +99,16 @@ pub unique port type Stripe {
     if fails { identical(self, old self) }
   }
   // The limits never change, and a group's addresses are never given out again.
-  claim every method except [byte] {
+  claim every method {
     @patience == old @patience and @max_objects == old @max_objects and @lot == old @lot
   }
   claim every pub method except [reserve] { @groups == old @groups }
   // Only `set` sets an event. A mutex's sleepers would take that for being given the lock.
-  claim every method except [set, byte, set_bits, clear_bits] { @sets_no_event(old self) }
+  claim every method except [set, set_bits, clear_bits] { @sets_no_event(old self) }
   // An event that has been set stays set.
-  claim every method except [byte, clear_bits] {
-    @bytes.size >= old @bytes.size and every at, byte in old @bytes {
-      if (byte & has_happened) != 0 { (@bytes[at] & has_happened) != 0 }
+  claim every method except [clear_bits] {
+    @states.size() >= (old @states).size() and every at: Int {
+      if (old self).flags(at).has_happened { @flags(at).has_happened }
     }
   }
 
@@ -250,7 +251,7 @@ fn Stripe.find_group(self, address: Int) -> Int {
 
 // Makes a byte for each of this stripe's addresses, up to this one.
 internal fn Stripe.make_room(edit self, address: Int) {
-  @bytes.grow_to(address / stripe_count + 1, 0)
+  @states.grow_to(address / stripe_count + 1)
 }
 
 internal fn Stripe.try_lock(edit self, mutex: Int, lot: Notify) -> Bool fails WrongLot
@@ -515,7 +516,7 @@ internal fn Stripe.is_set_beside(self, event: Int, lot: Notify, to_mutex: Int) -
     fails WrongLot {
   claim fails == (lot != @lot)
 
-  @bytes.prefetch(event / stripe_count + to_mutex)
+  @states.prefetch(event / stripe_count + to_mutex)
   @is_set(event, lot)
 }
 
@@ -822,7 +823,7 @@ fn Stripe.queue_for_lock(edit self, mutex: Int) -> Seat {
 }
 
 fn Stripe.add_sleeper(edit self, address: Int) -> Seat {
-  claim if (old self).keeps_rules() and 0 <= lock_queue(address) < @bytes.size { @keeps_rules() }
+  claim if (old self).keeps_rules() and 0 <= lock_queue(address) < @states.size() { @keeps_rules() }
   claim @state_of(result.slot) == :listening and @lock_of(result.slot) == lock_queue(address)
   claim (old @sleepers).item(result.slot) is none
   claim @sleepers.differs_only_at(old @sleepers, result.slot)
@@ -902,10 +903,10 @@ fn Stripe.check_lot(self, lot: Notify) {
   if lot != @lot { fail WrongLot {} }
 }
 
-fn Stripe.byte(self, address: Int) -> edit u8 { @bytes[address / stripe_count] }
+inline fn Stripe.byte(self, address: Int) -> u8 { @states.get(address / stripe_count) }
 
 inline fn Stripe.has(self, address: Int, bits: u8) -> Bool {
-  claim 0 <= lock_queue(address) < @bytes.size
+  claim 0 <= lock_queue(address) < @states.size()
   claim @flags(lock_queue(address)) == flags_in(@byte(address))
 
   (@byte(address) & bits) != 0
@@ -914,13 +915,13 @@ inline fn Stripe.has(self, address: Int, bits: u8) -> Bool {
 inline fn Stripe.set_bits(edit self, address: Int, bits: u8) {
   claim @has_changed_bits(old self, lock_queue(address), bits, true)
 
-  @byte(address) |= bits
+  @states.put(address / stripe_count, @byte(address) | bits)
 }
 
 inline fn Stripe.clear_bits(edit self, address: Int, bits: u8) {
   claim @has_changed_bits(old self, lock_queue(address), bits, false)
 
-  @byte(address) &= ~bits
+  @states.put(address / stripe_count, @byte(address) & ~bits)
 }
 
 // A lock's queue and an event's go by their byte, as its bits do. A condition's byte is in another

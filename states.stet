@@ -1,0 +1,202 @@
+// Holds a stripe's state bytes, in memory that follows the ones that aren't freed.
+//
+// Each byte has a position, which is never given out again. A freed byte is only marked at first.
+// Once enough are, the others are packed together, and a list of runs says where they've gone.
+
+import hint
+import ./room { Allowance, is_worth_packing }
+
+// What a freed byte reads as, whether it's still there or not.
+internal const freed: u8 = 64
+
+// The bytes that a Run takes.
+const run_cost = 16
+
+internal type States {
+  bytes: List<u8> = [],
+  // A copy of the last run. That has every byte until some are dropped, and all the newer ones.
+  last: Run = Run { first: 0, offset: 0 },
+  runs: List<Run> = [Run { first: 0, offset: 0 }],
+  allowance: Allowance = Allowance.new(),
+  // The most memory that packing could save.
+  waste: Size = 0,
+}
+  claim @has_true_runs()
+
+// The positions from `first` on have the bytes from `offset` up to the next run's. Any that are
+// left before the next run were freed.
+type Run { first: Size, offset: Size }
+
+// This is opaque so that a caller's proofs needn't know where a byte is.
+internal spec fn States.byte_at(self, at: Int) -> u8 {
+  opaque
+  if not (0 <= at < @size()) { return 0 }
+  run = run_of(@runs, at)
+  index = @index_in(run, at)
+  if index < @bytes_end(run) { @bytes.get(index) else 0 } else { freed }
+}
+
+internal fn States.new() -> States {
+  claim result.size() == 0 and every at: Int { result.byte_at(at) == 0 }
+
+  States {}
+}
+
+// Counts the positions, including the freed ones.
+internal inline fn States.size(self) -> Int { @last.first + (@bytes.size - @last.offset) }
+
+internal inline fn States.get(self, at: Int) -> u8 {
+  claim 0 <= at < @size() and result == @byte_at(at)
+
+  if @index_of(at) is some(index) { @bytes[index] } else { freed }
+}
+
+internal inline fn States.put(edit self, at: Int, byte: u8) {
+  claim 0 <= at < @size() and @size() == (old self).size()
+  claim every other: Int {
+    @byte_at(other) == if other == at { byte } else { (old self).byte_at(other) }
+  }
+
+  @bytes[@index_of(at) else panic("a freed byte isn't changed")] = byte
+}
+
+// Fetches the byte at a position if that's in the last run, and otherwise some other or none.
+internal inline fn States.prefetch(self, at: Int) {
+  @bytes.prefetch(at - @last.first + @last.offset)
+}
+
+// Returns the bytes of some positions, none of which is freed.
+internal fn States.between(self, start: Int, end: Int) -> [u8] {
+  claim result.size == end - start
+  claim every at in start..end { result[at - start] == @byte_at(at) }
+
+  @rest_of_run(start)[..end - start]
+}
+
+// Adds bytes of 0, if there are fewer positions than this.
+internal fn States.grow_to(edit self, size: Int) {
+  claim @size() == max(size, (old self).size())
+  claim every at: Int { @byte_at(at) == (old self).byte_at(at) }
+
+  more = size - @size()
+  if more <= 0 { return }
+  @allowance.make_room(edit @bytes, more)
+  @bytes.grow_by(more, 0)
+}
+
+// Frees some positions, none of which is freed yet.
+internal fn States.free(edit self, start: Int, end: Int) {
+  claim @size() == (old self).size()
+  claim every at: Int {
+    @byte_at(at) == if start <= at < end { freed } else { (old self).byte_at(at) }
+  }
+
+  @mark_freed(start, end)
+
+  // These may have been all that was left of a run.
+  @waste += end - start + run_cost
+  if is_worth_packing(@waste, @bytes.size + @runs.size * run_cost) { self = @packed() }
+}
+
+fn States.mark_freed(edit self, start: Int, end: Int) {
+  claim @size() == (old self).size()
+  claim every at: Int {
+    @byte_at(at) == if start <= at < end { freed } else { (old self).byte_at(at) }
+  }
+
+  run = @find_run(start)
+  index = @index_in(run, start)
+  @bytes[..@bytes_end(run)][index..index + (end - start)].fill(freed)
+}
+
+// Returns the same states, with no memory for the freed ones.
+fn States.packed(self) -> States {
+  claim result.size() == @size() and every at: Int { result.byte_at(at) == @byte_at(at) }
+
+  var packed = States.new(), at = 0
+  while at < @size() {
+    invariant packed.size() <= at <= @size()
+    invariant every done in 0..at {
+      @byte_at(done) == if done < packed.size() { packed.byte_at(done) } else { freed }
+    }
+
+    rest = @rest_of_run(at)
+    if rest.find_where(byte => byte != freed) is some(skipped) {
+      kept = rest[skipped..][..rest[skipped..].find_or_end(freed)]
+      packed.add(at + skipped, kept)
+      at += skipped + kept.size
+    } else {
+      at = @runs_end(@find_run(at))
+    }
+  }
+
+  packed.add(at, [])
+  packed.runs.shrink_to_fit()
+  packed.allowance.shrink(edit packed.bytes)
+  packed
+}
+
+// Adds bytes from a position on. Any positions that this passes over are freed.
+fn States.add(edit self, first: Int, bytes: [u8]) {
+  require first >= @size()
+  claim @size() == first + bytes.size
+  claim every at in 0..first {
+    @byte_at(at) == if at < (old self).size() { (old self).byte_at(at) } else { freed }
+  }
+
+  claim every at in first..@size() { @byte_at(at) == bytes[at - first] }
+
+  if first > @size() {
+    @last = Run { first, offset: @bytes.size }
+    @runs.push(@last)
+  }
+
+  @bytes.extend(bytes)
+}
+
+// Returns none if the position's byte has been dropped.
+inline fn States.index_of(self, at: Int) -> Int? {
+  if at >= @last.first { at - @last.first + @last.offset } else { @search_for(at) }
+}
+
+// This keeps the search out of the steps, which read a byte several times.
+fn States.search_for(self, at: Int) -> Int? {
+  hint.no_inline()
+  run = @find_run(at)
+  index = @index_in(run, at)
+  if index < @bytes_end(run) { index } else { none }
+}
+
+// Returns the bytes from a position to the end of its run, or none if its own has been dropped.
+fn States.rest_of_run(self, at: Int) -> [u8] {
+  run = @find_run(at)
+  end = @bytes_end(run)
+  @bytes[min(@index_in(run, at), end)..end]
+}
+
+fn States.find_run(self, at: Int) -> Size {
+  claim result == run_of(@runs, at)
+
+  @runs.partition_point(run => run.first <= at) - 1
+}
+
+fn States.index_in(self, run: Int, at: Int) -> Int { at - @runs[run].first + @runs[run].offset }
+
+fn States.bytes_end(self, run: Int) -> Int { @runs.get(run + 1)?.offset else @bytes.size }
+
+fn States.runs_end(self, run: Int) -> Int { @runs.get(run + 1)?.first else @size() }
+
+spec fn run_of(runs: [Run], at: Int) -> Int { runs.partition_point(run => run.first <= at) - 1 }
+
+// The runs are in order, and each one's bytes fit in its positions.
+spec fn States.has_true_runs(self) -> Bool {
+  opaque
+  @runs.first() == Run { first: 0, offset: 0 }
+    and @runs.last() == @last
+    and @last.offset <= @bytes.size
+    and every early in 0..@runs.size {
+      every late in early + 1..@runs.size {
+        0 <= @runs[late].offset - @runs[early].offset < @runs[late].first - @runs[early].first
+      }
+    }
+}

@@ -1,0 +1,68 @@
+import random
+import sim
+
+// The positions of one group.
+type Stretch { start: Int, end: Int }
+
+// A copy has to allocate whatever is kept, though not the lists' spare room.
+fn States.footprint(self) -> Int {
+  sim.bytes_allocated(() => { _ = copy self })
+}
+
+fn States.add_stretch(edit self, size: Int) -> Stretch {
+  start = @size()
+  @grow_to(start + size)
+  Stretch { start, end: start + size }
+}
+
+test "bytes keep their positions and their values, whichever others are freed" (seed: u32) {
+  var rng = random.new(seed), states = States.new(), plain = List<u8>(), live = List<Stretch>()
+  longest = 1 + rng.below(100)
+  for round in 0..400 {
+    if live.is_empty() or rng.below(400) > round {
+      Stretch { start, end } = states.add_stretch(1 + rng.below(longest))
+      plain.grow_to(end, 0)
+      live.push(Stretch { start, end })
+    } else {
+      Stretch { start, end } = live.swap_remove(rng.below(live.size))
+      expect states.between(start, end) == plain[start..end]
+      states.free(start, end)
+      plain[start..end].fill(freed)
+    }
+
+    at = rng.below(plain.size)
+    expect states.size() == plain.size and states.get(at) == plain[at]
+    if plain[at] != freed {
+      plain[at] = u8(rng.below(64))
+      states.put(at, plain[at])
+    }
+  }
+
+  packed = states.packed()
+  expect every at, byte in plain { states.get(at) == byte and packed.get(at) == byte }
+  expect packed.bytes.size == plain.count(byte => byte != freed)
+}
+
+test "growing never brings a freed position back" {
+  var states = States.new()
+  states.grow_to(10_000)
+  states.free(0, 10_000)
+  states.grow_to(each(0, 5000, 10_000, 10_001))
+  expect states.bytes.size <= 1 and states.get(9999) == freed
+}
+
+test "memory follows the bytes that are left and the gaps between them" {
+  var states = States.new(), rng = random.new(1)
+  size = each(1, 3, 100)
+  var stretches = List.filled_by(3000, _ => states.add_stretch(size))
+  var is_live = List.filled(3000, true), runs = 1
+  rng.shuffle(edit stretches)
+  for done, stretch in stretches {
+    states.free(stretch.start, stretch.end)
+    number = stretch.start / size
+    is_live[number] = false
+    runs += Int(is_live.get(number - 1) == true) + Int(is_live.get(number + 1) == true) - 1
+    expect states.footprint() <= (2999 - done) * size * 3 / 2 + 24 * runs + 1600
+    expect states.allowance.items <= states.bytes.size * 9 / 8
+  }
+}
