@@ -6,7 +6,8 @@ pub module
 part mutex, condition, event, report
 
 import tasks { Notify, WaitEnd }
-import ./stripe { Seat, Span, Stripe, stripe_count }
+import ./groups { Span }
+import ./stripe { Seat, Stripe, stripe_count }
 import ./tally
 
 // On a thread that has nothing else to run, these take about 50 µs.
@@ -56,15 +57,18 @@ pub fn new_lot(
   List.filled_by(stripe_count, _ => stripe.new(lot, patience, counts_per_stripe, max_objects))
 }
 
+// Counts the objects that count toward `max_objects`, which are those that aren't freed.
+pub fn object_count() -> Size uses Lot { Lot.object_count(0) }
+
 // Gives a new group of objects their addresses and their bytes.
 fn reserve(kind: Kind, name: Str, size: Size) -> Span {
   // Nobody has an object without a group. A list can't be changed once it has been provided, so a
   // lot that was whole for its first group still is.
   claim before Lot.reserve {
-    Lot.has_groups(0) returned true or is_lot_whole returned true
+    Lot.has_had_groups(0) returned true or is_lot_whole returned true
   }
 
-  if not Lot.has_groups(0) and not is_lot_whole() {
+  if not Lot.has_had_groups(0) and not is_lot_whole() {
     panic("a parking lot has lost or gained stripes")
   }
 

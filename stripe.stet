@@ -14,6 +14,7 @@ pub module
 part guarantees
 
 import tasks { Notify, UnitId }
+import ./groups { Group, Groups, Span }
 import ./lookouts { Lookouts, longest_watch }
 import ./queues { Queues }
 import ./room { Room }
@@ -23,12 +24,6 @@ import ./tally { Capacity, Count, Tally }
 // Consecutive addresses belong to consecutive stripes. The count is prime so that objects that are
 // a round number apart are spread out too, and under 128 so that each stripe gets its own guard.
 internal const stripe_count = 127
-
-// Groups of one size and of different kinds, made one after another, are usually the columns of one
-// table. So their objects with the same index get the same stripe, and a visit to a row has to
-// fetch only one guard from another core. Up to 126 rows of a column miss out on that, so it isn't
-// done for small groups.
-const min_aligned_size = 4096
 
 // The bits of a state byte. Until an event is set, it uses a lock's bits for its initializer's
 // turn.
@@ -59,17 +54,13 @@ pub unique port type Stripe {
   // Counts the times that the tally has been reset.
   period: Size = 0,
   lookouts: Lookouts = Lookouts.new(),
-  // Only the lot's first stripe has these, in the order of their addresses.
-  groups: List<Group> = [],
-  // The limit on the whole lot's objects.
-  max_objects: Int,
+  // Only the lot's first stripe has any of these.
+  groups: Groups,
   // Tells this stripe from the lot's others.
   id: Notify,
   // The slot of the sleeper that each lock was last granted to.
   takers: ProofOnly<SpecMap<Int, Size>> = proof_only(SpecMap<Int, Size>()),
 }
-  // No object is ever given an address past the limit.
-  claim every group in @groups { group.first + group.size <= @max_objects }
   // No step breaks the rules in guarantees.stet, and a new stripe keeps them. So a claim that
   // begins by assuming them covers every call.
   claim every pub method {
@@ -100,9 +91,11 @@ pub unique port type Stripe {
   }
   // The limits never change, and a group's addresses are never given out again.
   claim every method {
-    @patience == old @patience and @max_objects == old @max_objects and @lot == old @lot
+    @patience == old @patience
+      and @groups.max_objects == old @groups.max_objects
+      and @lot == old @lot
   }
-  claim every pub method except [reserve] { @groups == old @groups }
+  claim every pub method except [reserve] { identical(@groups, old @groups) }
   // Only `set` sets an event. A mutex's sleepers would take that for being given the lock.
   claim every method except [set, set_bits, clear_bits] { @sets_no_event(old self) }
   // An event that has been set stays set.
@@ -118,15 +111,6 @@ internal data WrongLot {}
 internal data Label { lot: Notify, id: Notify }
 
 pub type Kind = mutex | condition | event
-internal data Group { kind: Kind, name: Text, first: Size, size: Size, shift: Size }
-
-// The addresses of a group of objects. To line up with the group before, object 0 is `shift` places
-// after `first`, and the last `shift` objects wrap round to fill those places.
-//
-// `to_mutex` is a guess at how far it is from each object's byte to its row's mutex's in the same
-// stripe. That mutex is in the group before or else the one after. It's only used to prefetch.
-internal data Span { lot: Notify, first: Size, size: Size, shift: Size, to_mutex: Int }
-  where shift <= size
 
 // A waiting thread, the object that it's waiting for, and when it joined that object's queue. The
 // clock is only read under the stripe's guard, so a queue's first sleeper is its oldest.
@@ -175,14 +159,18 @@ internal fn new(
   tally_capacity: Capacity,
   max_objects: Int,
 ) -> Stripe uses tasks {
-  claim result.keeps_rules() and result.patience == patience and result.max_objects == max_objects
+  claim result.keeps_rules() and result.patience == patience
+  claim result.groups.max_objects == max_objects
 
-  Stripe { lot, id: Notify.new(), patience, max_objects, tally: Tally.new(tally_capacity) }
+  groups = Groups.new(max_objects)
+  Stripe { lot, id: Notify.new(), patience, groups, tally: Tally.new(tally_capacity) }
 }
 
 internal fn Stripe.label(self, _stripe: Int) -> Label { Label { lot: @lot, id: @id } }
 
-internal fn Stripe.has_groups(self, _first_stripe: Int) -> Bool { not @groups.is_empty() }
+internal fn Stripe.has_had_groups(self, _first_stripe: Int) -> Bool { @groups.made > 0 }
+
+internal fn Stripe.object_count(self, _first_stripe: Int) -> Size { @groups.object_count }
 
 // Returns none if the group would pass the limit.
 internal fn Stripe.reserve(
@@ -192,61 +180,21 @@ internal fn Stripe.reserve(
   name: Str,
   size: Size,
 ) -> Span? {
-  spec end = if (old @groups).last() is some(last) { last.first + last.size } else { 0 }
-  claim (result is none) == (end + size > @max_objects)
+  claim (result is none) == (old @groups.object_count + size > @groups.max_objects)
   claim if result is none { identical(self, old self) }
-
-  // A group begins where the last one ends, so no byte is unused.
   claim if result is some(span) {
-    (span.first, span.size, span.lot) == (end, size, @lot)
-      and @groups == old @groups + [Group { kind, name, first: end, size, shift: span.shift }]
+    (span.first, span.size, span.lot) == (old @groups.end, size, @lot)
   }
 
-  var first: Size = 0, shift: Size = 0, to_earlier_mutex: Int? = none
-  if @groups.last() is some(last) {
-    first = last.first + last.size
-    if size == last.size and kind != last.kind and size >= min_aligned_size {
-      shift = (last.shift - size).floor_mod(stripe_count)
-      if last.kind is :mutex {
-        to_earlier_mutex = (last.first + last.shift) - (first + shift)
-      }
-    }
-  }
-
-  if first + size > @max_objects { return none }
-  @groups.push(Group { kind, name, first, size, shift })
-  distance = to_earlier_mutex else (size - shift).round_up(stripe_count)
-  Span { lot: @lot, first, size, shift, to_mutex: distance / stripe_count }
+  @groups.add(@lot, kind, name, size)
 }
 
-internal inline fn Span.address_of(self, index: Int) -> Int {
-  require 0 <= index < @size
-  claim @first <= result < @first + @size
-
-  // No other index of the group has that address.
-  claim index_at(result - @first, @size, @shift) == index
-
-  place = index + @shift
-  @first + if place < @size { place } else { place - @size }
-}
-
-// Returns the index of the object that's `place` addresses into its group.
-fn index_at(place: Int, size: Size, shift: Size) -> Int {
-  if place < shift { place - shift + size } else { place - shift }
-}
-
-// Returns how many objects were made before this one. That's one of its own group's addresses too.
 internal fn Stripe.serial_number(self, _first_stripe: Int, address: Int) -> Int {
-  group = @groups[@find_group(address)]
-  group.first + index_at(address - group.first, group.size, group.shift)
+  @groups.holding(address)?.serial_number(address) else panic("no group is freed")
 }
 
 internal fn Stripe.group_of(self, _first_stripe: Int, serial_number: Int) -> Group {
-  @groups[@find_group(serial_number)]
-}
-
-fn Stripe.find_group(self, address: Int) -> Int {
-  @groups.partition_point(group => group.first <= address) - 1
+  @groups.holding(serial_number) else panic("no group is freed")
 }
 
 // Makes a byte for each of this stripe's addresses, up to this one.

@@ -24,9 +24,10 @@ test "the limit is on all kinds together, and a refused group uses up nothing"
     with parking.Lot = parking.new_lot(max_objects: 1000) {
   _ = Mutexes.new("mutexes", 600)
   expect_refusal(() => { _ = Events.new("events", 401) })
+  expect parking.object_count() == 600
   _ = Conditions.new("conditions", 400)
   expect_refusal(() => { _ = Mutex.new("one more") })
-  expect Events.new("none", 0).size() == 0
+  expect Events.new("none", 0).size() == 0 and parking.object_count() == 1000
 }
 
 test "threads that make groups at once get just what fits"
