@@ -58,7 +58,7 @@ pub fn Condition.wait(self, take guard: Guard, timeout: Duration = forever) -> G
     fails Interrupted uses Lot, tasks {
   // It returns a guard exactly if the lot gave it the lock again.
   claim if succeeds { result.address == guard.address and is_wait_over() }
-  claim if fails { not is_wait_over() and Lot.leave returned false }
+  claim if fails { has_left() }
 
   mutex = Mutex { address: guard.address, lot: guard.lot }
 
@@ -71,15 +71,15 @@ pub fn Condition.wait(self, take guard: Guard, timeout: Duration = forever) -> G
   seat = Lot.unlock_and_listen(mutex.address, mutex.lot, @address) catch _ { panic_in_wrong_lot() }
   ticket = Ticket { seat }
   guard.cancel_cleanup()
-  var is_over = ticket.sleep(timeout, ticket.seat.is_lookout)
-  if not is_over and Lot.stop_listening(mutex.address, ticket.seat.slot) {
-    is_over = match Lot.resume(mutex.address, ticket.seat.slot) {
-      none => true
-      some(pending) => ticket.sleep(forever, pending.is_lookout)
+  var outcome = ticket.sleep(timeout, ticket.seat.is_lookout)
+  if outcome is none and Lot.stop_listening(mutex.address, ticket.seat.slot) {
+    outcome = match Lot.resume(mutex.address, ticket.seat.slot) {
+      :over(ending) => ending
+      :waiting(pending) => ticket.sleep(forever, pending.is_lookout)
     }
   }
 
-  ticket.redeem(is_over)
+  ticket.redeem(outcome)
   mutex.guard()
 }
 

@@ -64,27 +64,21 @@ pub fn Event.run_once<E>(
   true
 }
 
-// Returns a turn, or none if the event is set by then.
+// Sleeps until it's this caller's turn, or returns none once the event is set.
 fn Event.wait_to_initialize(self, timeout: Duration) -> Turn? fails Interrupted {
-  // The event is tested again after the wait, so an initializer that has succeeded is seen.
-  claim if succeeds and result is not none {
-    Event.wait_for_turn returned _
-      and after Event.wait_for_turn returned _ { Lot.is_set(@address) returned false }
+  // The step that gives a turn tests the event, so an initializer that has succeeded is seen.
+  claim if succeeds and result is some(turn) {
+    turn.address == @address
+      and (Lot.queue_for_turn(@address) returned :over(:lock) or was_told(:lock))
   }
 
-  turn = @wait_for_turn(timeout)
-  if @is_set() { none } else { turn }
-}
-
-// Sleeps until it's this caller's turn, or the event is set.
-fn Event.wait_for_turn(self, timeout: Duration) -> Turn fails Interrupted {
-  claim if succeeds {
-    result.address == @address and (Lot.queue_for_turn(@address) returned none or is_wait_over())
+  progress = Lot.queue_for_turn(@address, @lot) catch _ { panic_in_wrong_lot() }
+  outcome = match progress {
+    :over(at_once) => at_once
+    :waiting(seat) => wait_at(seat, timeout)
   }
 
-  queued = Lot.queue_for_turn(@address, @lot) catch _ { panic_in_wrong_lot() }
-  if queued is some(seat) { wait_at(seat, timeout) }
-  @turn()
+  if outcome is :lock { @turn() } else { none }
 }
 
 fn Event.turn(self) -> Turn { Turn { address: @address, lot: @lot } }

@@ -260,6 +260,11 @@ spec fn Stripe.adds_no_sleeper(self, before: Stripe) -> Bool {
 
 spec fn Stripe.state_of(self, slot: Int) -> State? { @sleepers.item(slot)?.state }
 
+// What a sleeper is told if its wait ends now. So no initializer starts for an event that's set.
+spec fn Stripe.outcome_for(self, slot: Int) -> Outcome {
+  if @flags(@lock_of(slot)).has_happened { :set_event } else { :lock }
+}
+
 spec fn Stripe.lock_of(self, slot: Int) -> Int {
   sleeper = @sleepers.item(slot) else return -1
   lock_queue(sleeper.address)

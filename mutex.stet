@@ -37,9 +37,7 @@ pub fn Mutex.lock(self, timeout: Duration = forever) -> Guard fails Interrupted 
     result.address == @address and (Lot.lock_or_queue(@address) returned none or is_wait_over())
   }
 
-  claim if fails {
-    Lot.lock_or_queue never returned none and not is_wait_over() and Lot.leave returned false
-  }
+  claim if fails { Lot.lock_or_queue never returned none and has_left() }
 
   queued = Lot.lock_or_queue(@address, @lot) catch _ { panic_in_wrong_lot() }
   if queued is some(seat) { wait_at(seat, timeout) }

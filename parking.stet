@@ -7,7 +7,7 @@ part mutex, condition, event, report
 
 import tasks { Notify, WaitEnd }
 import ./groups { Span }
-import ./stripe { Seat, Stripe, stripe_count }
+import ./stripe { Outcome, Seat, Stripe, stripe_count }
 import ./tally
 
 // On a thread that has nothing else to run, these take about 50 µs.
@@ -97,39 +97,52 @@ fn panic_in_wrong_lot() -> never {
 // Gives up its seat if a panic or a limit stops its owner in the middle of a wait.
 unique type Ticket { seat: Seat } cleanup Lot.abandon(seat.address, seat.slot, seat.bell)
 
-// The lot has said that a sleeper got what it waited for.
-spec fn is_wait_over() -> Bool { Lot.resume returned none or Lot.leave returned true }
-
-// Sleeps in a seat that the lot has just given, and ends the wait as `Ticket.redeem` does.
-fn wait_at(seat: Seat, timeout: Duration) fails Interrupted {
-  claim if succeeds { is_wait_over() } else { not is_wait_over() and Lot.leave returned false }
-
-  ticket = Ticket { seat }
-  is_over = ticket.sleep(timeout, seat.is_lookout)
-  ticket.redeem(is_over)
+// The lot has told a sleeper that its wait ended this way.
+spec fn was_told(outcome: Outcome) -> Bool {
+  (any Lot.resume returned progress { progress == :over(outcome) })
+    or any Lot.leave returned last_word { last_word == outcome }
 }
 
-// Returns true once the wait is over and the seat is gone, or false if the time runs out or the
-// task is canceled. Nothing may wait between the last call of the lot and this, or a wakeup could
-// be missed.
-fn Ticket.sleep(self, timeout: Duration, starts_as_lookout: Bool) -> Bool {
-  claim result == (Lot.resume returned none)
+// The lot has said that a sleeper got what it waited for.
+spec fn is_wait_over() -> Bool { was_told(:lock) or was_told(:set_event) }
+
+// The lot has taken a sleeper out of its table, with nothing to show for its wait.
+spec fn has_left() -> Bool { not is_wait_over() and Lot.leave returned none }
+
+// Sleeps in a seat that the lot has just given, and ends the wait as `Ticket.redeem` does.
+fn wait_at(seat: Seat, timeout: Duration) -> ignorable Outcome fails Interrupted {
+  claim if succeeds { was_told(result) and is_wait_over() } else { has_left() }
+
+  ticket = Ticket { seat }
+  outcome = ticket.sleep(timeout, seat.is_lookout)
+  ticket.redeem(outcome)
+}
+
+// Returns once the wait is over and the seat is gone, or with none if the time runs out or the task
+// is canceled. Nothing may wait between the last call of the lot and this, or a wakeup could be
+// missed.
+fn Ticket.sleep(self, timeout: Duration, starts_as_lookout: Bool) -> Outcome? {
+  claim every outcome: Outcome { (result == outcome) == was_told(outcome) }
 
   if timeout <= 0s {
     // Even a wait of 0s would let every other task run first. This does so only every few
     // milliseconds, which is enough that a loop of such calls can't shut out the lock's holder.
     _ = tasks.may_wait()
-    return false
+    return none
   }
 
   Seat { address, slot, bell, .. } = @seat
   var time_left = timeout, is_lookout = starts_as_lookout
   loop {
     end = if is_lookout { keep_watch(bell, time_left) } else { bell.wait(time_left) }
-    if end is :canceled | :malformed { return false }
-    pending = Lot.resume(address, slot) else return true
+    if end is :canceled | :malformed { return none }
+    pending = match Lot.resume(address, slot) {
+      :over(outcome) => return outcome
+      :waiting(still) => still
+    }
+
     if timeout != forever { time_left = timeout - pending.waited }
-    if end is :timed_out or time_left <= 0s { return false }
+    if end is :timed_out or time_left <= 0s { return none }
     is_lookout = pending.is_lookout
   }
 }
@@ -152,10 +165,8 @@ fn yield_awhile() {
 
 // Ends the wait, and fails unless it got what it was for. If that's a lock, the caller has to build
 // its Guard or Turn before it waits or calls the lot again, since a thread can be stopped there.
-fn Ticket.redeem(take self, is_over: Bool) fails Interrupted {
-  has_succeeded = is_over or Lot.leave(@seat.address, @seat.slot)
+fn Ticket.redeem(take self, so_far: Outcome?) -> ignorable Outcome fails Interrupted {
+  outcome = so_far else Lot.leave(@seat.address, @seat.slot)
   @cancel_cleanup()
-  if not has_succeeded {
-    fail if tasks.is_canceled() { Interrupted.canceled } else { :timed_out }
-  }
+  outcome else fail if tasks.is_canceled() { Interrupted.canceled } else { :timed_out }
 }

@@ -148,6 +148,12 @@ type Binding { mutex: Int, waiters: Size }
 // How a thread finds its Sleeper, and what it sleeps on.
 internal data Seat { address: Int, slot: Size, bell: Notify, is_lookout: Bool }
 
+// What a wait ended with. For an event, the lock is the turn to initialize it.
+internal type Outcome = lock | set_event
+
+// Where a wait stands.
+internal type Progress<T> = over(Outcome) | waiting(T)
+
 // What a sleeper learns when it looks and its wait isn't over. `waited` is its time in its queue.
 internal data Pending { waited: Duration, is_lookout: Bool }
 
@@ -261,28 +267,32 @@ internal inline fn Stripe.lock_or_queue(edit self, mutex: Int, lot: Notify) -> S
   if @try_lock(mutex, lot) { none } else { @queue_for_lock(mutex) }
 }
 
-// If a sleeper's wait is over, frees its seat and returns none. Otherwise it will be woken when it
-// should look again.
-internal fn Stripe.resume(edit self, _address: Int, slot: Size) -> Pending? uses Clock {
+// If a sleeper's wait is over, gives up its seat. Otherwise it will be woken when it should look
+// again.
+internal fn Stripe.resume(edit self, _address: Int, slot: Size) -> Progress<Pending> uses Clock {
   claim if (old self).keeps_rules() {
     @has_given(
       old self,
       (old self).lock_of(slot),
-      result is none and (old self).state_of(slot) != :dismissed,
+      result is :over(_) and (old self).state_of(slot) != :dismissed,
     )
   }
 
   claim if (old self).keeps_rules() { @keeps_other_sleepers(old self, slot) }
 
   // A sleeper that's woken for a lock gets it if it's still free.
-  claim (result is none) == match (old self).state_of(slot) {
+  claim (result is :over(_)) == match (old self).state_of(slot) {
     some(:granted | :dismissed) => true
     some(:roused) => not (old self).flags((old self).lock_of(slot)).is_locked
     else => false
   }
 
+  claim if (old self).keeps_rules() and result is :over(outcome) {
+    outcome == (old self).outcome_for(slot)
+  }
+
   // Otherwise it keeps its place, its age and its notification, and its bell will be rung again.
-  claim if result is not none {
+  claim if result is :waiting(_) {
     @sleepers.item(slot) is some(sleeper)
       and sleeper.state is :listening | :asleep
       and (old @sleepers).item(slot) is some(was)
@@ -307,9 +317,9 @@ internal fn Stripe.resume(edit self, _address: Int, slot: Size) -> Pending? uses
     }
   }
 
-  if @sleepers.at(slot).state is :granted | :dismissed {
+  if @outcome(slot) is some(outcome) {
     @remove_sleeper(slot)
-    return none
+    return :over(outcome)
   }
 
   now = Clock.monotonic()
@@ -318,26 +328,41 @@ internal fn Stripe.resume(edit self, _address: Int, slot: Size) -> Pending? uses
   waited = now - sleeper.since
   is_lookout = waited < longest_watch and @lookouts.post(sleeper.unit, address, now)
   @sleepers.put(slot, Sleeper { ..sleeper, is_lookout })
-  Pending { waited, is_lookout }
+  :waiting(Pending { waited, is_lookout })
 }
 
-// Ends a wait, and returns whether the sleeper got what it waited for. This is the last word, since
-// that can happen between its last look and now.
-internal fn Stripe.leave(edit self, _address: Int, slot: Size) -> Bool uses Clock, tasks {
+// Ends a wait, and returns none if it wasn't over. This is the last word, since it can end between
+// the sleeper's last look and now.
+internal fn Stripe.leave(edit self, _address: Int, slot: Size) -> Outcome? uses Clock, tasks {
   claim if (old self).keeps_rules() {
     @has_given(old self, (old self).lock_of(slot), (old self).state_of(slot) == :granted)
   }
 
-  claim result == ((old self).state_of(slot) is some(:granted | :dismissed))
+  claim (result is not none) == ((old self).state_of(slot) is some(:granted | :dismissed))
+  claim if (old self).keeps_rules() and result is some(outcome) {
+    outcome == (old self).outcome_for(slot)
+  }
+
   claim if (old self).keeps_rules() {
     @keeps_other_sleepers(old self, slot)
-      and (result or @has_passed_on(old self, slot))
+      and (result is not none or @has_passed_on(old self, slot))
       and @sleepers.item(slot) is none
   }
 
-  has_succeeded = @sleepers.at(slot).state is :granted | :dismissed
-  if has_succeeded { @remove_sleeper(slot) } else { @give_up(slot) }
-  has_succeeded
+  outcome = @outcome(slot)
+  if outcome is none { @give_up(slot) } else { @remove_sleeper(slot) }
+  outcome
+}
+
+// Returns none if a sleeper's wait isn't over. An event may have been set since its turn was handed
+// over, and the sleeper has to learn that in the same step, while the event's byte is still there.
+fn Stripe.outcome(self, slot: Size) -> Outcome? {
+  Sleeper { address, state, .. } = @sleepers.at(slot)
+  match state {
+    :granted => if @has(address, has_happened) { :set_event } else { :lock }
+    :dismissed => :set_event
+    :listening | :asleep | :roused => none
+  }
 }
 
 // Ends the wait of a thread that was stopped in its sleep.
@@ -504,18 +529,19 @@ internal fn Stripe.try_initialize(edit self, event: Int, lot: Notify) -> Bool fa
   not @is_set(event, lot) and @try_lock(event, lot)
 }
 
-// Returns none if the event is set or the caller now has its lock, or else gives the caller a seat.
-internal fn Stripe.queue_for_turn(edit self, event: Int, lot: Notify) -> Seat? fails WrongLot
-    uses Clock, tasks {
+// Gives the caller a seat, unless the event is set or the caller can have its lock at once.
+internal fn Stripe.queue_for_turn(edit self, event: Int, lot: Notify) -> Progress<Seat>
+    fails WrongLot uses Clock, tasks {
   spec was_set = (old self).flags(lock_queue(event)).has_happened
-  spec is_given = succeeds and result is none and not was_set
+  spec is_given = succeeds and result is :over(:lock)
   claim fails == (lot != @lot)
   claim if (old self).keeps_rules() { @has_given(old self, lock_queue(event), is_given) }
   claim if (old self).keeps_rules() and is_given { (old self).has_patient_queue(lock_queue(event)) }
-  claim if succeeds and was_set { result is none }
-  claim if succeeds and result is some(seat) { @is_new_in_queue(seat.slot, lock_queue(event)) }
+  claim if succeeds { (result is :over(:set_event)) == was_set }
+  claim if succeeds and result is :waiting(seat) { @is_new_in_queue(seat.slot, lock_queue(event)) }
 
-  if @is_set(event, lot) { none } else { @lock_or_queue(event, lot) }
+  if @is_set(event, lot) { return :over(:set_event) }
+  if @lock_or_queue(event, lot) is some(seat) { :waiting(seat) } else { :over(:lock) }
 }
 
 // Lets the next caller try its initializer. Nobody wants the lock of an event that's set, so then

@@ -131,12 +131,12 @@ fn Model.notify(edit self, which: Object, was_chosen: Bool) -> Bool {
 }
 
 // Ends a thread's wait if it has what it waited for.
-fn Model.collect(edit self, at: Size) -> Bool {
+fn Model.collect(edit self, at: Size) -> Outcome? {
   Thread { which, stage, .. } = @threads[at]
-  if stage is not :has_lock | :has_event { return false }
+  if stage is not :has_lock | :has_event { return none }
   if stage == :has_lock { @is_held[which] = true }
   _ = @threads.remove(at)
-  true
+  if @is_set[which] { :set_event } else { :lock }
 }
 
 fn Model.give_up(edit self, at: Size) {
@@ -211,8 +211,11 @@ fn agree_on(step: Step, edit stripe: Stripe, edit model: Model) -> Bool {
 
       if model.threads[at].stage == :wants_lock { model.count_wait(at) }
       since = model.threads[at].since
-      waited = if model.collect(at) { none } else { (model.now - since) * 1ms }
-      return stripe.resume(seat.address, seat.slot)?.waited == waited
+      outcome = model.collect(at)
+      return match stripe.resume(seat.address, seat.slot) {
+        :over(told) => outcome == told
+        :waiting(pending) => outcome is none and pending.waited == (model.now - since) * 1ms
+      }
     }
     :stop_listening(pick) => if model.pick(pick) is some(at) {
       edit thread = model.threads[at]
@@ -222,9 +225,9 @@ fn agree_on(step: Step, edit stripe: Stripe, edit model: Model) -> Bool {
     }
     :leave(pick) => if model.pick(pick) is some(at) {
       seat = model.threads[at].seat
-      has_succeeded = model.collect(at)
-      if not has_succeeded { model.give_up(at) }
-      return stripe.leave(0, seat.slot) == has_succeeded
+      outcome = model.collect(at)
+      if outcome is none { model.give_up(at) }
+      return stripe.leave(0, seat.slot) == outcome
     }
     :abandon(pick) => if model.pick(pick) is some(at) {
       seat = model.threads[at].seat
@@ -243,8 +246,11 @@ fn agree_on(step: Step, edit stripe: Stripe, edit model: Model) -> Bool {
     :queue_for_turn(which) => {
       event = event_object(which)
       is_over = model.is_set[event] or model.try_lock(event)
-      seat = stripe.queue_for_turn(event_address(which), lot) else return is_over
-      model.add_waiter(seat, event, :wants_lock)
+      match stripe.queue_for_turn(event_address(which), lot) {
+        :over(told) => return is_over and (told is :set_event) == model.is_set[event]
+        :waiting(seat) => model.add_waiter(seat, event, :wants_lock)
+      }
+
       return not is_over
     }
     :end_turn(which) => {
@@ -421,7 +427,7 @@ test "a sleeper stops keeping watch in the end, however busy its lock stays" {
   seat = try stripe.lock_or_queue(0, lot)
   for is_lookout in [true, false] {
     stripe.lookouts.note_wakeup(0, Clock.monotonic(), is_crossing: true)
-    expect stripe.resume(0, seat.slot)?.is_lookout == is_lookout
+    expect stripe.resume(0, seat.slot) is :waiting(pending) and pending.is_lookout == is_lookout
     _ = tasks.sleep(5ms)
   }
 }
@@ -467,9 +473,9 @@ test "however a lookout's wait ends, its thread can have another lookout" {
   match each(Ending.all) {
     :gets_lock => {
       stripe.unlock(0, stripe.lot)
-      expect stripe.resume(0, seat.slot) is none
+      expect stripe.resume(0, seat.slot) is :over(:lock)
     }
-    :gives_up => expect not stripe.leave(0, seat.slot)
+    :gives_up => expect stripe.leave(0, seat.slot) is none
     :is_stopped => stripe.abandon(0, seat.slot, seat.bell)
   }
 
@@ -479,7 +485,7 @@ test "however a lookout's wait ends, its thread can have another lookout" {
 test "a lookout that finds its lock stalled makes the others rest" {
   var (stripe, seat) = stripe_with_lookout()
   _ = tasks.sleep(100us)
-  expect stripe.resume(0, seat.slot)?.is_lookout == false
+  expect stripe.resume(0, seat.slot) is :waiting(pending) and not pending.is_lookout
   expect not stripe.queue_at_busy_lock().is_lookout
   _ = tasks.sleep(1ms)
   expect stripe.queue_at_busy_lock().is_lookout
@@ -514,11 +520,12 @@ test "an event agrees with two plain flags" (steps: List<EventStep>) {
       }
       :look(pick) => if not seats.is_empty() {
         at = Int(pick) % seats.size
-        expect (stripe.resume(0, seats[at].slot) is none) == is_set
+        expect (stripe.resume(0, seats[at].slot) is :over(_)) == is_set
         if is_set { _ = seats.remove(at) }
       }
       :leave(pick) => if not seats.is_empty() {
-        expect stripe.leave(0, seats.remove(Int(pick) % seats.size).slot) == is_set
+        outcome = stripe.leave(0, seats.remove(Int(pick) % seats.size).slot)
+        expect outcome == if is_set { Outcome.set_event } else { none }
       }
     }
 
