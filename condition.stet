@@ -58,17 +58,17 @@ pub fn Condition.wait(self, take guard: Guard, timeout: Duration = forever) -> G
     fails Interrupted uses Lot, tasks {
   // It returns a guard exactly if the lot gave it the lock again.
   claim if succeeds { result.address == guard.address and is_wait_over() }
-  claim if fails { has_left() }
+  claim if fails {
+    not is_wait_over() and (Condition.listen failed _ or has_left())
+  }
 
   mutex = Mutex { address: guard.address, lot: guard.lot }
 
-  // This can't be left to the mutex's step, since by then `bind` has counted a wait.
   if mutex.lot != @lot { panic_in_wrong_lot() }
-  is_bound = Lot.bind(@address, @lot, mutex.address) catch _ { panic_in_wrong_lot() }
-  if not is_bound { panic("a condition was waited on with two mutexes at once") }
+  seat = begin_wait(() => @listen(mutex))
+    else panic("a condition was waited on with two mutexes at once")
 
   _bond = Bond { condition: @address }
-  seat = Lot.unlock_and_listen(mutex.address, mutex.lot, @address) catch _ { panic_in_wrong_lot() }
   ticket = Ticket { seat }
   guard.cancel_cleanup()
   var outcome = ticket.sleep(timeout, ticket.seat.is_lookout)
@@ -81,6 +81,18 @@ pub fn Condition.wait(self, take guard: Guard, timeout: Duration = forever) -> G
 
   ticket.redeem(outcome)
   mutex.guard()
+}
+
+// Binds the condition, unlocks the mutex and takes a seat, or returns none if the condition is
+// bound to another mutex. Both stripes are held, so whoever frees either object finds all of that
+// or none.
+fn Condition.listen(self, mutex: Mutex) -> Seat? fails WrongLot | Freed {
+  atomic Lot[@address, mutex.address] {
+    // This can't be left to the mutex's step, since by then `bind` has counted a wait.
+    if Lot.is_freed(mutex.address, mutex.lot) { fail Freed {} }
+    if not Lot.bind(@address, @lot, mutex.address) { return none }
+    Lot.unlock_and_listen(mutex.address, mutex.lot, @address)
+  }
 }
 
 // Notifies the thread that has waited longest, and returns false if none is waiting. If that thread

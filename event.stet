@@ -27,8 +27,12 @@ pub fn Events.at(self, index: Int) -> Event {
 // Makes a group of one. A group's name takes far more than a byte, so make many events together.
 pub fn Event.new(name: Str) -> Event uses Lot { Events.new(name, 1).at(0) }
 
+// It panics if the event has been freed, since neither answer would be true.
 pub fn Event.is_set(self) -> Bool uses Lot {
-  Lot.is_set(@address, @lot) catch _ { panic_in_wrong_lot() }
+  Lot.is_set(@address, @lot) catch refusal {
+    if refusal is Freed(_) { panic("an object was used after it was freed") }
+    panic_in_wrong_lot()
+  }
 }
 
 // Sets the event for good, and wakes every thread that's waiting for it. Only the first call
@@ -39,7 +43,7 @@ pub fn Event.set(self) -> ignorable Bool uses Lot {
 
 // Sleeps until the event is set.
 pub fn Event.wait(self, timeout: Duration = forever) fails Interrupted uses Lot, tasks {
-  queued = Lot.listen_unless_set(@address, @lot) catch _ { panic_in_wrong_lot() }
+  queued = begin_wait(() => Lot.listen_unless_set(@address, @lot))
   if queued is some(seat) { wait_at(seat, timeout) }
 }
 
@@ -53,9 +57,9 @@ pub fn Event.run_once<E>(
   timeout: Duration = forever,
   initialize: fn() fails E,
 ) -> ignorable Bool fails Interrupted | E uses Lot, tasks {
-  was_set = Lot.is_set_beside(@address, @lot, @to_mutex) catch _ { panic_in_wrong_lot() }
+  was_set = begin_wait(() => Lot.is_set_beside(@address, @lot, @to_mutex))
   if was_set { return false }
-  has_turn = Lot.try_initialize(@address, @lot) catch _ { panic_in_wrong_lot() }
+  has_turn = begin_wait(() => Lot.try_initialize(@address, @lot))
   turn = if has_turn { @turn() } else { @wait_to_initialize(timeout) else return false }
 
   initialize()
@@ -72,7 +76,7 @@ fn Event.wait_to_initialize(self, timeout: Duration) -> Turn? fails Interrupted 
       and (Lot.queue_for_turn(@address) returned :over(:lock) or was_told(:lock))
   }
 
-  progress = Lot.queue_for_turn(@address, @lot) catch _ { panic_in_wrong_lot() }
+  progress = begin_wait(() => Lot.queue_for_turn(@address, @lot))
   outcome = match progress {
     :over(at_once) => at_once
     :waiting(seat) => wait_at(seat, timeout)

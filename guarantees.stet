@@ -48,9 +48,12 @@ spec fn Stripe.is_in_its_place(self, slot: Int) -> Bool {
       and queue == at
       and @sleepers.oldest(at) == slot
       and not @flags(at).is_handed_over
-    :granted =>
-      sleeper.is_rung and queue is none and @flags(at).is_handed_over and @takers.get(at) == slot
-    :dismissed => sleeper.is_rung and queue is none and @flags(at).has_happened
+    :granted => sleeper.is_rung
+      and queue is none
+      and (@flags(at).is_freed or (@flags(at).is_handed_over and @takers.get(at) == slot))
+    :dismissed =>
+      sleeper.is_rung and queue is none and (@flags(at).has_happened or @flags(at).is_freed)
+    :turned_away => sleeper.is_rung and queue is none
   }
 }
 
@@ -108,6 +111,16 @@ spec fn Stripe.is_woken_for_lock(self, slot: Int) -> Bool {
 // A running thread has the lock. It has been told so, and hasn't unlocked it.
 spec fn Stripe.is_held(self, at: Int) -> Bool {
   @flags(at).is_locked and not @flags(at).is_handed_over
+}
+
+// A sleeper has been granted a lock that isn't freed.
+spec fn Stripe.has_been_handed(self, slot: Int) -> Bool {
+  @state_of(slot) == :granted and not @flags(@lock_of(slot)).is_freed
+}
+
+// If a sleeper's wait ends at its next look, it holds a lock that isn't freed.
+spec fn Stripe.would_hold(self, slot: Int) -> Bool {
+  @state_of(slot) == :roused or @has_been_handed(slot)
 }
 
 // If the caller was told that it has the lock, no running thread had that, and now one does.
@@ -262,7 +275,19 @@ spec fn Stripe.state_of(self, slot: Int) -> State? { @sleepers.item(slot)?.state
 
 // What a sleeper is told if its wait ends now. So no initializer starts for an event that's set.
 spec fn Stripe.outcome_for(self, slot: Int) -> Outcome {
-  if @flags(@lock_of(slot)).has_happened { :set_event } else { :lock }
+  if @state_of(slot) == :turned_away { return :freed }
+  if @state_of(slot) == :dismissed or @flags(@lock_of(slot)).has_happened {
+    :set_event
+  } else {
+    :lock
+  }
+}
+
+spec fn Stripe.is_freed_at(self, address: Int) -> Bool { @flags(lock_queue(address)).is_freed }
+
+// An object is from another lot, or has been freed.
+spec fn Stripe.refuses(self, address: Int, lot: Notify) -> Bool {
+  lot != @lot or @is_freed_at(address)
 }
 
 spec fn Stripe.lock_of(self, slot: Int) -> Int {
@@ -282,6 +307,7 @@ spec data Flags {
   is_handed_over: Bool,
   has_happened: Bool,
   had_listeners: Bool,
+  is_freed: Bool,
 }
 
 spec fn flags_in(byte: u8) -> Flags {
@@ -291,6 +317,7 @@ spec fn flags_in(byte: u8) -> Flags {
     is_handed_over: (byte & is_handed_over) != 0,
     has_happened: (byte & has_happened) != 0,
     had_listeners: (byte & had_listeners) != 0,
+    is_freed: (byte & freed) != 0,
   }
 }
 
@@ -315,5 +342,6 @@ spec fn Stripe.has_changed_bits(self, before: Stripe, at: Int, bits: u8, to: Boo
       is_handed_over: if changed.is_handed_over { to } else { was.is_handed_over },
       has_happened: if changed.has_happened { to } else { was.has_happened },
       had_listeners: if changed.had_listeners { to } else { was.had_listeners },
+      is_freed: if changed.is_freed { to } else { was.is_freed },
     }
 }

@@ -37,9 +37,11 @@ pub fn Mutex.lock(self, timeout: Duration = forever) -> Guard fails Interrupted 
     result.address == @address and (Lot.lock_or_queue(@address) returned none or is_wait_over())
   }
 
-  claim if fails { Lot.lock_or_queue never returned none and has_left() }
+  claim if fails {
+    Lot.lock_or_queue never returned none and (Lot.lock_or_queue failed _ or has_left())
+  }
 
-  queued = Lot.lock_or_queue(@address, @lot) catch _ { panic_in_wrong_lot() }
+  queued = begin_wait(() => Lot.lock_or_queue(@address, @lot))
   if queued is some(seat) { wait_at(seat, timeout) }
   @guard()
 }

@@ -7,7 +7,7 @@ part mutex, condition, event, report
 
 import tasks { Notify, WaitEnd }
 import ./groups { Span }
-import ./stripe { Outcome, Seat, Stripe, stripe_count }
+import ./stripe { Freed, Outcome, Seat, Stripe, WrongLot, stripe_count }
 import ./tally
 
 // On a thread that has nothing else to run, these take about 50 µs.
@@ -22,14 +22,15 @@ const yields_per_watch = 500
 pub locked port Lot = Stripe
 
 // Why a wait gave up. `timed_out` is for the call's own timeout, and `canceled` for a task that was
-// canceled or is past its deadline.
-pub type Interrupted = timed_out | canceled
+// canceled or is past its deadline, and `freed` for an object that was freed before or during it.
+pub type Interrupted = timed_out | canceled | freed
 
 Interrupted is Shown {
   fn text(self) -> Text {
     match self {
       :timed_out => "the wait timed out"
       :canceled => "the wait was canceled"
+      :freed => "the object was freed"
     }
   }
 }
@@ -94,6 +95,14 @@ fn panic_in_wrong_lot() -> never {
   panic("an object was used outside the parking lot that it was made in")
 }
 
+// Takes the step that begins a wait.
+inline fn begin_wait<T>(step: fn() -> T fails WrongLot | Freed) -> T fails Interrupted {
+  step() catch refusal {
+    if refusal is Freed(_) { fail Interrupted.freed }
+    panic_in_wrong_lot()
+  }
+}
+
 // Gives up its seat if a panic or a limit stops its owner in the middle of a wait.
 unique type Ticket { seat: Seat } cleanup Lot.abandon(seat.address, seat.slot, seat.bell)
 
@@ -107,7 +116,9 @@ spec fn was_told(outcome: Outcome) -> Bool {
 spec fn is_wait_over() -> Bool { was_told(:lock) or was_told(:set_event) }
 
 // The lot has taken a sleeper out of its table, with nothing to show for its wait.
-spec fn has_left() -> Bool { not is_wait_over() and Lot.leave returned none }
+spec fn has_left() -> Bool {
+  not is_wait_over() and (was_told(:freed) or Lot.leave returned none)
+}
 
 // Sleeps in a seat that the lot has just given, and ends the wait as `Ticket.redeem` does.
 fn wait_at(seat: Seat, timeout: Duration) -> ignorable Outcome fails Interrupted {
@@ -168,5 +179,9 @@ fn yield_awhile() {
 fn Ticket.redeem(take self, so_far: Outcome?) -> ignorable Outcome fails Interrupted {
   outcome = so_far else Lot.leave(@seat.address, @seat.slot)
   @cancel_cleanup()
-  outcome else fail if tasks.is_canceled() { Interrupted.canceled } else { :timed_out }
+  match outcome {
+    none => fail if tasks.is_canceled() { Interrupted.canceled } else { :timed_out }
+    some(:freed) => fail Interrupted.freed
+    some(success) => success
+  }
 }

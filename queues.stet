@@ -119,6 +119,17 @@ internal fn Queues.at(self, slot: Size) -> read T {
   node_in(@slots, slot).item
 }
 
+internal fn Queues.queue_at(self, slot: Size) -> Int? {
+  claim result == @queue_of(slot)
+
+  node_in(@slots, slot).place?.queue
+}
+
+// Returns the slot of some item that passes a test. This looks at them all.
+internal fn Queues.find_where(self, is_wanted: fn(T) -> Bool) -> Size? {
+  @slots.find_where(node => is_wanted(node.item))
+}
+
 // Replaces an item, which keeps its place.
 internal fn Queues.put(edit self, slot: Size, take item: T) {
   claim (old self).item(slot) is not none and identical(@item(slot), item)

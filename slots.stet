@@ -51,6 +51,14 @@ internal inline fn Slots.at(self, slot: Size) -> edit T {
 // This keeps the map's lookup out of `get`, which a handoff calls many times.
 fn Slots.straggler(self, slot: Int) -> edit T? { @stragglers.get(slot) }
 
+internal fn Slots.find_where(self, is_wanted: fn(T) -> Bool) -> Size? {
+  for slot, item in @stragglers {
+    if is_wanted(item) { return slot }
+  }
+
+  @first + try @recent.find_where(slot => slot is :used(item) and is_wanted(item))
+}
+
 internal fn Slots.add(edit self, take item: T) -> Size {
   claim (old self).item(result) is none and identical(@item(result), item)
   claim @differs_only_at(old self, result)

@@ -14,11 +14,13 @@ pub module
 part guarantees
 
 import tasks { Notify, UnitId }
+import ./audiences { Audiences }
 import ./groups { Group, Groups, Span }
 import ./lookouts { Lookouts, longest_watch }
 import ./queues { Queues }
 import ./room { Room }
-import ./states { States }
+import ./strides { keys_between }
+import ./states { States, freed }
 import ./tally { Capacity, Count, Tally }
 
 // Consecutive addresses belong to consecutive stripes. The count is prime so that objects that are
@@ -26,7 +28,7 @@ import ./tally { Capacity, Count, Tally }
 internal const stripe_count = 127
 
 // The bits of a state byte. Until an event is set, it uses a lock's bits for its initializer's
-// turn.
+// turn. A freed object's byte has only the bit `freed`.
 const locked: u8 = 1
 const has_lock_queue: u8 = 2
 const is_bound: u8 = 4
@@ -47,6 +49,7 @@ pub unique port type Stripe {
   states: States = States.new(),
   // The queues are numbered by `lock_queue`, `event_queue` and `condition_queue`.
   sleepers: Queues<Sleeper> = Queues.new(),
+  audiences: Audiences = Audiences.new(),
   // Has an entry for each of this stripe's conditions that a thread is waiting on.
   bindings: Map<Int, Binding> = Map(),
   binding_room: Room = Room.new(),
@@ -66,7 +69,8 @@ pub unique port type Stripe {
   claim every pub method {
     if (old self).keeps_rules() { @keeps_rules() }
   }
-  // Only these steps give a thread a lock or take one back, and each claims which.
+  // Only these steps give a thread a lock or take one back, and each claims which. A lock that's
+  // freed is nobody's as far as the stripe knows, and is never given again.
   claim every pub method except [
     try_lock,
     lock_or_queue,
@@ -77,12 +81,21 @@ pub unique port type Stripe {
     unlock,
     unlock_and_listen,
     end_turn,
+    free,
   ] {
     if (old self).keeps_rules() { @keeps_holders(old self) }
   }
-  // Only a sleeper's own steps can take it out of the table, or cost it its place. `set` claims
-  // that of all but the sleepers that it wakes.
-  claim every pub method except [resume, leave, abandon, stop_listening, set] {
+  // Only a sleeper's own steps can take it out of the table, or cost it its place. The last
+  // three here claim that of all but the sleepers that they wake.
+  claim every pub method except [
+    resume,
+    leave,
+    abandon,
+    stop_listening,
+    set,
+    free,
+    close_condition,
+  ] {
     if (old self).keeps_rules() { @keeps_sleepers(old self) }
   }
   // A step that's refused changes nothing.
@@ -97,16 +110,23 @@ pub unique port type Stripe {
   }
   claim every pub method except [reserve] { identical(@groups, old @groups) }
   // Only `set` sets an event. A mutex's sleepers would take that for being given the lock.
-  claim every method except [set, set_bits, clear_bits] { @sets_no_event(old self) }
-  // An event that has been set stays set.
+  claim every method except [set, free, set_bits, clear_bits] { @sets_no_event(old self) }
+  // An event that has been set stays set until it's freed.
   claim every method except [clear_bits] {
     @states.size() >= (old @states).size() and every at: Int {
-      if (old self).flags(at).has_happened { @flags(at).has_happened }
+      if (old self).flags(at).has_happened { @flags(at).has_happened or @flags(at).is_freed }
     }
+  }
+  // Only `free` frees an object, and it then stays freed.
+  claim every method except [free, set_bits, clear_bits] {
+    every at: Int { @flags(at).is_freed == (old self).flags(at).is_freed }
   }
 
 // A step was asked about an object from another lot.
 internal data WrongLot {}
+
+// A step was asked about an object that has been freed.
+internal data Freed {}
 
 internal data Label { lot: Notify, id: Notify }
 
@@ -140,6 +160,8 @@ type State =
   | granted
   // Its event has been set, and it's in no queue.
   | dismissed
+  // What it was waiting for has been freed, and it's in no queue.
+  | turned_away
 
 // A condition's listeners sleep in the stripe of their mutex, and this says which that is. So going
 // to sleep as the mutex is unlocked, and moving onto its queue, each take one stripe and one step.
@@ -149,7 +171,7 @@ type Binding { mutex: Int, waiters: Size }
 internal data Seat { address: Int, slot: Size, bell: Notify, is_lookout: Bool }
 
 // What a wait ended with. For an event, the lock is the turn to initialize it.
-internal type Outcome = lock | set_event
+internal type Outcome = lock | set_event | freed
 
 // Where a wait stands.
 internal type Progress<T> = over(Outcome) | waiting(T)
@@ -216,17 +238,16 @@ internal fn Stripe.try_lock(edit self, mutex: Int, lot: Notify) -> Bool fails Wr
 
   // A newcomer never gets a lock that's held, and always gets one that nobody has or wants.
   claim if is_given { not (old self).has(mutex, locked) and @has(mutex, locked) }
-  claim if succeeds
-      and not (old self).has(mutex, locked)
-      and not (old self).has(mutex, has_lock_queue) {
-    result
-  }
+  claim if succeeds and not (old self).has(mutex, locked | has_lock_queue | freed) { result }
+  claim if (old self).is_freed_at(mutex) { not is_given and identical(self, old self) }
 
   // Nor does it get in ahead of a sleeper that has run out of patience since the last unlock.
   claim if (old self).keeps_rules() and is_given { (old self).has_patient_queue(lock_queue(mutex)) }
 
   @check_lot(lot)
-  if @has(mutex, locked | has_lock_queue) {
+  if @has(mutex, locked | has_lock_queue | freed) {
+    if @has(mutex, freed) { return false }
+
     // A sleeper may have run out of patience since the unlock that roused it.
     @offer_lock(mutex)
     if @has(mutex, locked) { return false }
@@ -238,33 +259,32 @@ internal fn Stripe.try_lock(edit self, mutex: Int, lot: Notify) -> Bool fails Wr
 
 internal fn Stripe.unlock(edit self, mutex: Int, lot: Notify) fails WrongLot uses tasks, Clock {
   claim fails == (lot != @lot)
-  claim if succeeds and (old self).keeps_rules() {
+  claim if (old self).is_freed_at(mutex) {
+    identical(self, old self)
+  } else if succeeds and (old self).keeps_rules() {
     @has_taken_back(old self, lock_queue(mutex)) and @respects_patience(old self, lock_queue(mutex))
   }
 
   @check_lot(lot)
-  @release(mutex)
+  if not @has(mutex, freed) { @release(mutex) }
 }
 
 // Takes the lock and returns none, or else gives the caller a seat at the back of the queue.
-internal inline fn Stripe.lock_or_queue(edit self, mutex: Int, lot: Notify) -> Seat? fails WrongLot
-    uses tasks, Clock {
+internal inline fn Stripe.lock_or_queue(edit self, mutex: Int, lot: Notify) -> Seat?
+    fails WrongLot | Freed uses tasks, Clock {
   spec is_given = succeeds and result is none
-  claim fails == (lot != @lot)
+  claim fails == (old self).refuses(mutex, lot)
   claim if (old self).keeps_rules() { @has_given(old self, lock_queue(mutex), is_given) }
   claim if is_given { not (old self).has(mutex, locked) and @has(mutex, locked) }
-  claim if succeeds
-      and not (old self).has(mutex, locked)
-      and not (old self).has(mutex, has_lock_queue) {
-    result is none
-  }
-
+  claim if succeeds and not (old self).has(mutex, locked | has_lock_queue) { result is none }
   claim if (old self).keeps_rules() and is_given { (old self).has_patient_queue(lock_queue(mutex)) }
 
   // A sleeper's patience counts from the step in which it queues.
   claim if succeeds and result is some(seat) { @is_new_in_queue(seat.slot, lock_queue(mutex)) }
 
-  if @try_lock(mutex, lot) { none } else { @queue_for_lock(mutex) }
+  if @try_lock(mutex, lot) { return none }
+  @check_live(mutex, lot)
+  @queue_for_lock(mutex)
 }
 
 // If a sleeper's wait is over, gives up its seat. Otherwise it will be woken when it should look
@@ -274,7 +294,7 @@ internal fn Stripe.resume(edit self, _address: Int, slot: Size) -> Progress<Pend
     @has_given(
       old self,
       (old self).lock_of(slot),
-      result is :over(_) and (old self).state_of(slot) != :dismissed,
+      result is :over(_) and (old self).would_hold(slot),
     )
   }
 
@@ -282,7 +302,7 @@ internal fn Stripe.resume(edit self, _address: Int, slot: Size) -> Progress<Pend
 
   // A sleeper that's woken for a lock gets it if it's still free.
   claim (result is :over(_)) == match (old self).state_of(slot) {
-    some(:granted | :dismissed) => true
+    some(:granted | :dismissed | :turned_away) => true
     some(:roused) => not (old self).flags((old self).lock_of(slot)).is_locked
     else => false
   }
@@ -335,10 +355,11 @@ internal fn Stripe.resume(edit self, _address: Int, slot: Size) -> Progress<Pend
 // the sleeper's last look and now.
 internal fn Stripe.leave(edit self, _address: Int, slot: Size) -> Outcome? uses Clock, tasks {
   claim if (old self).keeps_rules() {
-    @has_given(old self, (old self).lock_of(slot), (old self).state_of(slot) == :granted)
+    @has_given(old self, (old self).lock_of(slot), (old self).has_been_handed(slot))
   }
 
-  claim (result is not none) == ((old self).state_of(slot) is some(:granted | :dismissed))
+  claim (result is not none)
+    == ((old self).state_of(slot) is some(:granted | :dismissed | :turned_away))
   claim if (old self).keeps_rules() and result is some(outcome) {
     outcome == (old self).outcome_for(slot)
   }
@@ -361,6 +382,7 @@ fn Stripe.outcome(self, slot: Size) -> Outcome? {
   match state {
     :granted => if @has(address, has_happened) { :set_event } else { :lock }
     :dismissed => :set_event
+    :turned_away => :freed
     :listening | :asleep | :roused => none
   }
 }
@@ -379,11 +401,12 @@ internal fn Stripe.abandon(edit self, _address: Int, slot: Size, bell: Notify) u
 }
 
 // Counts one more waiter on a condition, or returns false if its waiters have another mutex.
-internal fn Stripe.bind(edit self, condition: Int, lot: Notify, mutex: Int) -> Bool fails WrongLot {
-  claim fails == (lot != @lot)
+internal fn Stripe.bind(edit self, condition: Int, lot: Notify, mutex: Int) -> Bool
+    fails WrongLot | Freed {
+  claim fails == (old self).refuses(condition, lot)
   claim if succeeds and not result { identical(self, old self) }
 
-  @check_lot(lot)
+  @check_live(condition, lot)
   edit binding = @bindings.get_or_insert(condition, Binding { mutex, waiters: 0 })
   if binding.mutex != mutex { return false }
   binding.waiters += 1
@@ -397,7 +420,7 @@ internal fn Stripe.unbind(edit self, condition: Int) {
   binding.waiters -= 1
   if binding.waiters > 0 { return }
   @bindings.swap_remove(condition)
-  @clear_bits(condition, is_bound)
+  if not @has(condition, freed) { @clear_bits(condition, is_bound) }
   if @binding_room.should_shrink(@bindings.size) { @bindings.shrink_to_fit() }
 }
 
@@ -410,8 +433,8 @@ internal fn Stripe.bound_mutex(self, condition: Int, lot: Notify) -> Int? fails 
 }
 
 internal fn Stripe.unlock_and_listen(edit self, mutex: Int, lot: Notify, condition: Int) -> Seat
-    fails WrongLot uses Clock, tasks {
-  claim fails == (lot != @lot)
+    fails WrongLot | Freed uses Clock, tasks {
+  claim fails == (old self).refuses(mutex, lot)
   claim if succeeds and (old self).keeps_rules() {
     @has_taken_back(old self, lock_queue(mutex)) and @respects_patience(old self, lock_queue(mutex))
   }
@@ -419,8 +442,10 @@ internal fn Stripe.unlock_and_listen(edit self, mutex: Int, lot: Notify, conditi
   claim if succeeds { @is_new_in_queue(result.slot, condition_queue(condition)) }
   claim if succeeds { @lock_of(result.slot) == lock_queue(mutex) }
 
-  @unlock(mutex, lot)
+  @check_live(mutex, lot)
+  @release(mutex)
   seat = @add_sleeper(mutex)
+  @audiences.add(lock_queue(mutex), condition_queue(condition))
   @sleepers.join(seat.slot, condition_queue(condition))
   seat
 }
@@ -434,7 +459,7 @@ internal fn Stripe.stop_listening(edit self, _mutex: Int, slot: Size) -> Bool {
   claim if result { identical(self, old self) } else { @sleepers.queue_of(slot) is none }
 
   if @sleepers.at(slot).state is not :listening { return true }
-  @sleepers.step_out(slot)
+  @leave_listeners(slot)
   false
 }
 
@@ -476,27 +501,27 @@ internal fn Stripe.notify_all(edit self, _mutex: Int, condition: Int) -> Size us
   count
 }
 
-internal fn Stripe.is_set(self, event: Int, lot: Notify) -> Bool fails WrongLot {
-  claim fails == (lot != @lot)
+internal fn Stripe.is_set(self, event: Int, lot: Notify) -> Bool fails WrongLot | Freed {
+  claim fails == @refuses(event, lot)
   claim if succeeds { result == @flags(lock_queue(event)).has_happened }
 
-  @check_lot(lot)
+  @check_live(event, lot)
   @has(event, has_happened)
 }
 
 // Tests an event, and meanwhile fetches the byte of the mutex that's likely to be locked next.
 internal fn Stripe.is_set_beside(self, event: Int, lot: Notify, to_mutex: Int) -> Bool
-    fails WrongLot {
-  claim fails == (lot != @lot)
+    fails WrongLot | Freed {
+  claim fails == @refuses(event, lot)
 
   @states.prefetch(event / stripe_count + to_mutex)
   @is_set(event, lot)
 }
 
 // Returns none if the event is set, or else gives the caller a seat until it is.
-internal fn Stripe.listen_unless_set(edit self, event: Int, lot: Notify) -> Seat? fails WrongLot
-    uses Clock, tasks {
-  claim fails == (lot != @lot)
+internal fn Stripe.listen_unless_set(edit self, event: Int, lot: Notify) -> Seat?
+    fails WrongLot | Freed uses Clock, tasks {
+  claim fails == (old self).refuses(event, lot)
   claim if succeeds { (result is none) == (old self).has(event, has_happened) }
   claim if succeeds and result is some(seat) { @is_new_in_queue(seat.slot, event_queue(event)) }
 
@@ -509,10 +534,10 @@ internal fn Stripe.listen_unless_set(edit self, event: Int, lot: Notify) -> Seat
 }
 
 // Takes the lock around an event's initializer, if the event isn't set and that needs no wait.
-internal fn Stripe.try_initialize(edit self, event: Int, lot: Notify) -> Bool fails WrongLot
+internal fn Stripe.try_initialize(edit self, event: Int, lot: Notify) -> Bool fails WrongLot | Freed
     uses Clock, tasks {
   spec is_given = succeeds and result
-  claim fails == (lot != @lot)
+  claim fails == (old self).refuses(event, lot)
   claim if (old self).keeps_rules() { @has_given(old self, lock_queue(event), is_given) }
 
   // An initializer never starts at once if the event is set, or if another is running.
@@ -531,10 +556,10 @@ internal fn Stripe.try_initialize(edit self, event: Int, lot: Notify) -> Bool fa
 
 // Gives the caller a seat, unless the event is set or the caller can have its lock at once.
 internal fn Stripe.queue_for_turn(edit self, event: Int, lot: Notify) -> Progress<Seat>
-    fails WrongLot uses Clock, tasks {
+    fails WrongLot | Freed uses Clock, tasks {
   spec was_set = (old self).flags(lock_queue(event)).has_happened
   spec is_given = succeeds and result is :over(:lock)
-  claim fails == (lot != @lot)
+  claim fails == (old self).refuses(event, lot)
   claim if (old self).keeps_rules() { @has_given(old self, lock_queue(event), is_given) }
   claim if (old self).keeps_rules() and is_given { (old self).has_patient_queue(lock_queue(event)) }
   claim if succeeds { (result is :over(:set_event)) == was_set }
@@ -544,24 +569,29 @@ internal fn Stripe.queue_for_turn(edit self, event: Int, lot: Notify) -> Progres
   if @lock_or_queue(event, lot) is some(seat) { :waiting(seat) } else { :over(:lock) }
 }
 
-// Lets the next caller try its initializer. Nobody wants the lock of an event that's set, so then
-// it doesn't matter whether this caller has it.
+// Lets the next caller try its initializer. Nobody wants the lock of an event that's set or freed,
+// so then it doesn't matter whether this caller has it.
 internal fn Stripe.end_turn(edit self, event: Int, lot: Notify) fails WrongLot uses Clock, tasks {
   claim fails == (lot != @lot)
-  claim if fails or (old self).flags(lock_queue(event)).has_happened {
+  claim if fails
+      or (old self).flags(lock_queue(event)).has_happened
+      or (old self).is_freed_at(event) {
     identical(self, old self)
   } else if (old self).keeps_rules() {
     @has_taken_back(old self, lock_queue(event)) and @respects_patience(old self, lock_queue(event))
   }
 
-  if not @is_set(event, lot) { @release(event) }
+  @check_lot(lot)
+  if not @has(event, has_happened | freed) { @release(event) }
 }
 
-// Returns false if the event was set already.
+// Returns false if the event was set already, or is freed.
 internal fn Stripe.set(edit self, event: Int, lot: Notify) -> Bool fails WrongLot
     uses Clock, tasks {
   claim fails == (lot != @lot)
-  claim if succeeds {
+  claim if (old self).is_freed_at(event) {
+    (fails or not result) and identical(self, old self)
+  } else if succeeds {
     result != (old self).has(event, has_happened) and @has(event, has_happened)
   }
 
@@ -570,7 +600,8 @@ internal fn Stripe.set(edit self, event: Int, lot: Notify) -> Bool fails WrongLo
   // Everyone who was waiting for it is woken, and so is everyone who wanted to initialize it.
   claim if succeeds and (old self).keeps_rules() { @has_dismissed_waiters(old self, event) }
 
-  if @is_set(event, lot) { return false }
+  @check_lot(lot)
+  if @has(event, has_happened | freed) { return false }
   @set_bits(event, has_happened)
   if @has(event, had_listeners | has_lock_queue) { @dismiss_waiters(event) }
   true
@@ -591,11 +622,12 @@ fn Stripe.dismiss_waiters(edit self, event: Int) {
     }
 
     slot = @sleepers.first(lock_queue(event)) else @sleepers.first(event_queue(event)) else return
-    @dismiss(slot)
+    @dismiss(slot, :dismissed)
   }
 }
 
-fn Stripe.dismiss(edit self, slot: Size) {
+// Takes a sleeper out of its queue and wakes it, with a state that says why.
+fn Stripe.dismiss(edit self, slot: Size, state: State) {
   spec event = (old @sleepers).item(slot)?.address else 0
   claim @keeps_holders(old self)
   claim @has_dismissed(old self, slot) and @sleepers.differs_only_at(old @sleepers, slot)
@@ -605,7 +637,7 @@ fn Stripe.dismiss(edit self, slot: Size) {
 
   sleeper = @sleepers.at(slot)
   if sleeper.state is :listening {
-    @sleepers.step_out(slot)
+    @leave_listeners(slot)
   } else {
     @leave_lock_queue(slot, Clock.monotonic())
   }
@@ -615,10 +647,93 @@ fn Stripe.dismiss(edit self, slot: Size) {
 
   // One that has been roused is on its way already.
   if sleeper.state is :roused {
-    @sleepers.put(slot, Sleeper { ..sleeper, state: :dismissed })
+    @sleepers.put(slot, Sleeper { ..sleeper, state })
   } else {
-    @wake(slot, :dismissed)
+    @wake(slot, state)
   }
+}
+
+internal fn Stripe.is_freed(self, address: Int, lot: Notify) -> Bool fails WrongLot {
+  claim fails == (lot != @lot)
+  claim if succeeds { result == @is_freed_at(address) }
+
+  @check_lot(lot)
+  @has(address, freed)
+}
+
+// Frees a group's objects in this stripe, of which `last` has the highest address, and wakes all
+// that sleep here for them. It does nothing the second time.
+internal fn Stripe.free(edit self, last: Int, group: Group) uses Clock, tasks {
+  spec from = first_position(last, group)
+  spec to = lock_queue(last) + 1
+
+  // No other object is touched.
+  claim every at: Int { from <= at < to or @flags(at) == (old self).flags(at) }
+  claim if (old self).is_freed_at(last) {
+    identical(self, old self)
+  } else {
+    every at in from..to { @flags(at).is_freed }
+  }
+
+  // The group's maker may have been stopped before it got here.
+  @make_room(last)
+  if @has(last, freed) { return }
+  (start, end) = (first_position(last, group), lock_queue(last) + 1)
+  var next = start
+  while @find_awaited(next, end) is some(at) {
+    address = last - (lock_queue(last) - at) * stripe_count
+    @turn_away_waiters(address)
+    if group.kind is :event and @has(address, is_handed_over) { @take_back_turn(address) }
+    next = at + 1
+  }
+
+  while @audiences.first_between(start, end) is some(queue) {
+    slot = @sleepers.first(queue) else panic("a queue is only listed while it has listeners")
+    @dismiss(slot, :turned_away)
+  }
+
+  @states.free(start, end)
+}
+
+// Returns the position of a group's first byte in the stripe that has the address `last`.
+fn first_position(last: Int, group: Group) -> Int {
+  lock_queue(last) - (last - group.first) / stripe_count
+}
+
+// Returns the first of some positions that a sleeper may be waiting for, other than on a condition.
+fn Stripe.find_awaited(self, start: Int, end: Int) -> Int? {
+  bits = has_lock_queue | had_listeners | is_handed_over
+  start + try @states.between(start, end).find_where(byte => (byte & bits) != 0)
+}
+
+fn Stripe.turn_away_waiters(edit self, address: Int) {
+  loop {
+    slot =
+      @sleepers.first(lock_queue(address)) else @sleepers.first(event_queue(address)) else return
+    @dismiss(slot, :turned_away)
+  }
+}
+
+// A lock that has been handed over stands, but no initializer starts for a freed event. Its taker
+// is in no queue, and this is rare enough to search for it.
+fn Stripe.take_back_turn(edit self, event: Int) {
+  slot = @sleepers.find_where(sleeper => sleeper.address == event and sleeper.state is :granted)
+    else panic("a lock that's handed over has a taker")
+  state: State = if @has(event, has_happened) { :dismissed } else { :turned_away }
+  @sleepers.put(slot, Sleeper { ..@sleepers.at(slot), state })
+  @clear_bits(event, locked | is_handed_over)
+}
+
+// Returns each of a group's conditions in this stripe that has waiters, with their mutex.
+internal fn Stripe.bindings_of(self, last: Int, group: Group) -> List<(Int, Int)> {
+  keys_between(@bindings, group.first, last)
+    .map(condition => (condition, @bindings[condition].mutex))
+}
+
+// Wakes the listeners of a condition that has been freed. Those that it had notified are left to
+// get their lock.
+internal fn Stripe.close_condition(edit self, _mutex: Int, condition: Int) uses Clock, tasks {
+  while @sleepers.first(condition_queue(condition)) is some(slot) { @dismiss(slot, :turned_away) }
 }
 
 // These are read in one step, since a margin only covers the counts of its own moment.
@@ -644,7 +759,7 @@ fn Stripe.requeue(edit self, slot: Size, now: MonotonicTime, chosen_by: Int?) {
 
   claim if was_ready { @adds_no_sleeper(old self) }
 
-  @sleepers.step_out(slot)
+  @leave_listeners(slot)
   @sleepers.put(slot, Sleeper { ..@sleepers.at(slot), since: now, chosen_by })
   prove if was_ready { @keeps_rules() }
   @join_lock_queue(slot)
@@ -669,8 +784,9 @@ fn Stripe.give_up(edit self, slot: Size) {
     prove if (old self).keeps_rules() { @keeps_rules_but_for(lock_queue(address)) }
     @offer_lock(address)
   } else {
+    if state is :listening { @leave_listeners(slot) }
     @remove_sleeper(slot)
-    if state is :granted { @release(address) }
+    if state is :granted and not @has(address, freed) { @release(address) }
   }
 
   prove if (old self).keeps_rules() { @keeps_rules() and @sleepers.item(slot) is none }
@@ -814,7 +930,7 @@ fn Stripe.add_sleeper(edit self, address: Int) -> Seat {
 // If the sleeper was granted a lock, that's now its thread's to unlock.
 fn Stripe.remove_sleeper(edit self, slot: Size) {
   claim if (old self).keeps_rules() {
-    @has_given(old self, (old self).lock_of(slot), (old self).state_of(slot) == :granted)
+    @has_given(old self, (old self).lock_of(slot), (old self).has_been_handed(slot))
   }
 
   claim if (old self).keeps_rules() and (old self).state_of(slot) is not some(:asleep | :roused) {
@@ -825,7 +941,10 @@ fn Stripe.remove_sleeper(edit self, slot: Size) {
   claim @sleepers.keeps_oldest(old @sleepers, slot) and @sleepers.item(slot) is none
 
   sleeper = @sleepers.at(slot)
-  if sleeper.state is :granted { @clear_bits(sleeper.address, is_handed_over) }
+  if sleeper.state is :granted and not @has(sleeper.address, freed) {
+    @clear_bits(sleeper.address, is_handed_over)
+  }
+
   if sleeper.is_lookout { @lookouts.relieve(sleeper.unit) }
   @sleepers.remove(slot)
 }
@@ -863,6 +982,14 @@ fn Stripe.leave_lock_queue(edit self, slot: Size, now: MonotonicTime) {
   if @sleepers.step_out(slot) { @clear_bits(address, has_lock_queue) }
 }
 
+// Takes a listener out of its condition's queue or its event's, if it's still there.
+fn Stripe.leave_listeners(edit self, slot: Size) {
+  queue = @sleepers.queue_at(slot) else return
+  if @sleepers.step_out(slot) and queue < 0 {
+    @audiences.remove(lock_queue(@sleepers.at(slot).address), queue)
+  }
+}
+
 // Returns the period that the wait is counted in.
 fn Stripe.count_wait(edit self, mutex: Int) -> Size {
   @tally.add_wait(mutex)
@@ -877,6 +1004,13 @@ fn Stripe.check_lot(self, lot: Notify) {
   if lot != @lot { fail WrongLot {} }
 }
 
+inline fn Stripe.check_live(self, address: Int, lot: Notify) {
+  claim fails == @refuses(address, lot)
+
+  @check_lot(lot)
+  if @has(address, freed) { fail Freed {} }
+}
+
 inline fn Stripe.byte(self, address: Int) -> u8 { @states.get(address / stripe_count) }
 
 inline fn Stripe.has(self, address: Int, bits: u8) -> Bool {
@@ -887,12 +1021,14 @@ inline fn Stripe.has(self, address: Int, bits: u8) -> Bool {
 }
 
 inline fn Stripe.set_bits(edit self, address: Int, bits: u8) {
+  require not @has(address, freed)
   claim @has_changed_bits(old self, lock_queue(address), bits, true)
 
   @states.put(address / stripe_count, @byte(address) | bits)
 }
 
 inline fn Stripe.clear_bits(edit self, address: Int, bits: u8) {
+  require not @has(address, freed)
   claim @has_changed_bits(old self, lock_queue(address), bits, false)
 
   @states.put(address / stripe_count, @byte(address) & ~bits)

@@ -28,6 +28,8 @@ type Step =
   | set(Which)
   | await(Which)
   | reset_counts
+  | free(Object)
+  | close_condition(Which)
 
 // Its tally is small, so that a stripe's size mostly depends on its waiters.
 fn new_stripe(patience: Duration) -> Stripe {
@@ -44,7 +46,19 @@ fn event_address(which: Which) -> Int { address_of(event_object(which)) }
 
 fn condition_address(which: Which) -> Int { (4 + which) * stripe_count }
 
-type Stage = wants_notification | timed_out | wants_lock | has_lock | wants_event | has_event
+// Frees one object as a group of its own.
+fn Stripe.free_one(edit self, address: Int, kind: Kind) {
+  @free(address, Group { number: 0, name: "", first: address, size: 1, shift: 0, kind })
+}
+
+type Stage =
+  | wants_notification
+  | timed_out
+  | wants_lock
+  | has_lock
+  | wants_event
+  | has_event
+  | has_failed
 
 // A thread `is_awake` from when its bell is rung until it has looked. It `has_waited` once it has
 // found a lock taken, and `is_in_report` from then until the counts are reset.
@@ -66,6 +80,7 @@ type Model {
   now: Int = 0,
   is_held: [Bool; 4] = [false; 4],
   is_set: [Bool; 4] = [false; 4],
+  is_freed: [Bool; 4] = [false; 4],
   threads: List<Thread> = [],
   waits: [Int; 4] = [0; 4],
   time_queued: [Int; 4] = [0; 4],
@@ -111,7 +126,7 @@ fn Model.hand_off_if_due(edit self, which: Object) {
 
 fn Model.try_lock(edit self, which: Object) -> Bool {
   @hand_off_if_due(which)
-  if @holders(which) > 0 { return false }
+  if @holders(which) > 0 or @is_freed[which] { return false }
   @is_held[which] = true
   true
 }
@@ -133,10 +148,10 @@ fn Model.notify(edit self, which: Object, was_chosen: Bool) -> Bool {
 // Ends a thread's wait if it has what it waited for.
 fn Model.collect(edit self, at: Size) -> Outcome? {
   Thread { which, stage, .. } = @threads[at]
-  if stage is not :has_lock | :has_event { return none }
+  if stage is not :has_lock | :has_event | :has_failed { return none }
   if stage == :has_lock { @is_held[which] = true }
   _ = @threads.remove(at)
-  if @is_set[which] { :set_event } else { :lock }
+  if stage == :has_failed { :freed } else if @is_set[which] { :set_event } else { :lock }
 }
 
 fn Model.give_up(edit self, at: Size) {
@@ -146,6 +161,7 @@ fn Model.give_up(edit self, at: Size) {
 }
 
 fn Model.set(edit self, which: Object) -> Bool {
+  if @is_freed[which] { return false }
   for edit thread in @threads {
     if thread.which == which and thread.stage is :wants_event | :wants_lock {
       thread.stage = :has_event
@@ -155,13 +171,40 @@ fn Model.set(edit self, which: Object) -> Bool {
   not replace(edit @is_set[which], true)
 }
 
+// All that are waiting fail, but a mutex that was handed over stands, and so does an event that was
+// set.
+fn Model.free(edit self, which: Object) {
+  for edit thread in @threads {
+    if thread.which != which { continue }
+    if thread.stage is :wants_notification | :wants_lock | :wants_event {
+      thread.stage = :has_failed
+    }
+
+    if thread.stage == :has_lock and which >= event_object(0) {
+      thread.stage = if @is_set[which] { :has_event } else { :has_failed }
+    }
+  }
+
+  @is_freed[which] = true
+}
+
+// Returns the object that a step would begin a wait for.
+fn Model.awaited_by(self, step: Step) -> Object? {
+  match step {
+    :lock(which) => which
+    :listen(which) => if @is_held[which] { which } else { none }
+    :initialize(which) | :queue_for_turn(which) | :await(which) => event_object(which)
+    else => none
+  }
+}
+
 // Wakes each sleeping thread that could go on if it looked, and returns their bells.
 fn Model.wake(edit self) -> List<Notify> {
   var bells = List<Notify>()
   for at in 0..@threads.size {
     Thread { seat, which, stage, is_awake, .. } = @threads[at]
     is_next = @holders(which) == 0 and @oldest(which, :wants_lock) == at
-    if not is_awake and (stage is :has_lock | :has_event or is_next) {
+    if not is_awake and (stage is :has_lock | :has_event | :has_failed or is_next) {
       @threads[at].is_awake = true
       bells.push(seat.bell)
     }
@@ -179,8 +222,9 @@ fn agree_on(step: Step, edit stripe: Stripe, edit model: Model) -> Bool {
   lot = stripe.lot
   match step {
     :lock(which) => {
+      queued = stripe.lock_or_queue(address_of(which), lot)
       is_taken = model.try_lock(which)
-      seat = stripe.lock_or_queue(address_of(which), lot) else return is_taken
+      seat = queued else return is_taken
       model.add_waiter(seat, which, :wants_lock)
       return not is_taken
     }
@@ -270,6 +314,16 @@ fn agree_on(step: Step, edit stripe: Stripe, edit model: Model) -> Bool {
       (model.waits, model.time_queued) = ([0; 4], [0; 4])
       for edit thread in model.threads { thread.is_in_report = false }
     }
+    :free(which) => {
+      stripe.free_one(address_of(which), if which < event_object(0) { :mutex } else { :event })
+      model.free(which)
+    }
+    :close_condition(which) => {
+      stripe.close_condition(0, condition_address(which))
+      while model.oldest(which, :wants_notification) is some(at) {
+        model.threads[at].stage = :has_failed
+      }
+    }
   }
 
   true
@@ -295,7 +349,13 @@ fn check(patience: Millis, steps: [Step]) {
   for step in steps {
     before = copy model.threads
     bells = before.map(thread => thread.seat.bell)
-    rung = bells_rung_by(bells, () => expect agree_on(step, edit stripe, edit model))
+    rung = bells_rung_by(bells, () => {
+      if model.awaited_by(step) is some(which) and model.is_freed[which] {
+        expect agree_on(step, edit stripe, edit model) fails Freed {}
+      } else {
+        expect agree_on(step, edit stripe, edit model)
+      }
+    })
 
     // No wakeup is lost, and nobody is woken for nothing.
     woken = model.wake()
@@ -308,9 +368,17 @@ fn check(patience: Millis, steps: [Step]) {
       expect (count?.waits else 0) == model.waits[which]
       expect (count?.time_queued else 0s) == model.time_queued[which] * 1ms
 
-      // There's one holder at most, and the byte says so.
-      expect model.holders(which) == Int(stripe.has(address_of(which), locked))
-      expect stripe.is_set(address_of(which), stripe.lot) == model.is_set[which]
+      // There's one holder at most, and the byte says so until it's freed.
+      expect stripe.is_freed(address_of(which), stripe.lot) == model.is_freed[which]
+      if model.is_freed[which] {
+        expect model.holders(which) <= 1 and stripe.byte(address_of(which)) == freed
+      } else {
+        expect model.holders(which) == Int(stripe.has(address_of(which), locked))
+        expect stripe.is_set(address_of(which), stripe.lot) == model.is_set[which]
+      }
+
+      has_listeners = model.oldest(which, :wants_notification) is not none
+      expect (stripe.audiences.first_between(which, which + 1) is not none) == has_listeners
 
       // Only the oldest sleeper is ever woken to try for a lock, and it always is if that's free.
       oldest = model.oldest(which, :wants_lock)
@@ -372,6 +440,47 @@ test "events agree with the model while callers queue behind their initializers"
       else => if pick < 32 { :reset_counts } else { :pass(rng.below(3)) }
     }
   }))
+}
+
+// An object is only freed once, so these runs first fill the queues, and go on for a while after.
+test "a stripe agrees with the model when its objects are freed in use" (
+  patience: Millis,
+  seed: u32,
+) {
+  var rng = random.new(seed)
+  check(patience, List.filled_by(120, step => {
+    which: Which = rng.below(2)
+    pick = u8(rng.below(256))
+    match rng.below(20) {
+      0 | 1 => :lock(which)
+      2 => :unlock(which)
+      3 | 4 => :listen(which)
+      5 => if pick < 64 { :notify_all(which) } else { :notify_one(which) }
+      6..=8 => :queue_for_turn(which)
+      9 | 10 => :end_turn(which)
+      11 => if pick < 64 { :set(which) } else { :await(which) }
+      12..=14 => :resume(pick)
+      15 => if pick < 128 { :leave(pick) } else { :abandon(pick) }
+      16 => if pick < 128 { :stop_listening(pick) } else { :pass(rng.below(3)) }
+      17 => if pick < 64 { :close_condition(which) } else { :try_lock(which) }
+      else => if step > 40 { :free(rng.below(4)) } else { :initialize(which) }
+    }
+  }))
+}
+
+test "a turn that was handed over ends with the event's last state, even after a crowd has left" {
+  var stripe = new_stripe(0s)
+  stripe.make_room(stripe_count)
+  lot = stripe.lot
+  expect stripe.try_initialize(0, lot)
+  seat = try stripe.lock_or_queue(0, lot)
+  stripe.end_turn(0, lot)
+  crowd = List.filled_by(each(0, 100), _ => stripe.listen_unless_set(stripe_count, lot))
+  for other in crowd { _ = stripe.leave(0, (try other).slot) }
+  is_set = each(false, true)
+  if is_set { expect stripe.set(0, lot) }
+  stripe.free_one(0, :event)
+  expect stripe.resume(0, seat.slot) == :over(if is_set { :set_event } else { :freed })
 }
 
 test "a cleanup that runs again leaves the slot's next sleeper alone" {
