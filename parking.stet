@@ -6,7 +6,7 @@ pub module
 part mutex, condition, event, report
 
 import tasks { Notify, WaitEnd }
-import ./groups { Span }
+import ./groups { Group, Span }
 import ./stripe { Freed, Outcome, Seat, Stripe, WrongLot, stripe_count }
 import ./tally
 

@@ -12,6 +12,8 @@ pub type Kind = stripe.Kind
 // `margin` is the same throughout a report. No object, listed or not, has had more waits than that
 // beyond its count. So an entry whose `waits` are within it may be no hotter than one that's
 // missing.
+//
+// A freed object keeps its entry until a reset, or until it loses its count as any object may.
 pub data Contention {
   kind: Kind,
   name: Text,
@@ -20,11 +22,13 @@ pub data Contention {
   missed_waits: Size,
   time_queued: Duration,
   margin: Size = 0,
+  is_freed: Bool = false,
 }
 
 Contention is Shown {
   fn text(self) -> Text {
-    var line = "{@kind} {@name}[{@index}]: "
+    var line = "{@kind} {@name}[{@index}]"
+    line.add(if @is_freed { " (freed): " } else { ": " })
     if @missed_waits > 0 { line.add("at least ") }
     line.add(@waits.with_noun("wait", "waits"))
     if @time_queued > 0s { line.add(", {@time_queued} queued") }
@@ -39,26 +43,52 @@ Contention is Shown {
 // Returns up to `count` of the objects that were waited for most often, busiest first. A wait
 // counts from when it begins. The stripes are read one by one, so other threads carry on meanwhile.
 pub fn hottest(count: Size) -> List<Contention> uses Lot {
-  var counts = List<(Int, tally.Count)>(), margin: Size = 0
+  var ranks = List<Rank>(), margin: Size = 0
   for index in 0..stripe_count {
     found = Lot.wait_counts(index)
     margin = max(margin, found.margin)
-    for address, each in found.counts { counts.push((Lot.serial_number(0, address), each)) }
+    for address, each in found.counts {
+      serial_number = each.freed_group?.serial_number(address)
+        else Lot.serial_number(0, address)
+        else find_group(address, edit margin)?.serial_number(address)
+        else continue
+      ranks.push(Rank { address, serial_number, count: each })
+    }
   }
 
-  counts.sort_by(((serial_number, each)) => (-each.waits, serial_number))
-  counts.first_items(count).map(((serial_number, each)) => {
-    group = Lot.group_of(0, serial_number)
-    Contention {
+  ranks.sort_by(rank => (-rank.count.waits, rank.serial_number))
+  var entries = List<Contention>()
+  for rank in ranks {
+    if entries.size == count { break }
+    group = rank.count.freed_group?.value else find_group(rank.address, edit margin) else continue
+    entries.push(Contention {
       kind: group.kind,
       name: group.name,
-      index: serial_number - group.first,
-      waits: each.waits,
-      missed_waits: each.missed_waits,
-      time_queued: each.time_queued,
-      margin,
+      index: rank.serial_number - group.first,
+      waits: rank.count.waits,
+      missed_waits: rank.count.missed_waits,
+      time_queued: rank.count.time_queued,
+      is_freed: group.stage is not :live,
+    })
+  }
+
+  for edit entry in entries { entry.margin = margin }
+  entries
+}
+
+type Rank { address: Int, serial_number: Int, count: tally.Count }
+
+// Finds the group of an object that wasn't freed when its count was read. If it has since been
+// freed and lost its count too, it has to be left out, so this raises the margin to cover that.
+fn find_group(address: Int, edit margin: Size) -> Group? {
+  if Lot.group_of(0, address) is some(group) { return group }
+  match Lot.remains_of(address) {
+    :group(group) => group.value
+    :margin(later) => {
+      margin = max(margin, later)
+      none
     }
-  })
+  }
 }
 
 // Forgets the waits so far, so that the next report is of a new period.

@@ -181,6 +181,8 @@ internal data Pending { waited: Duration, is_lookout: Bool }
 
 internal data WaitCounts { counts: Map<Int, Count>, margin: Size }
 
+internal type Remains = group(Frozen<Group>) | margin(Size)
+
 internal fn new(
   lot: Notify,
   patience: Duration,
@@ -217,12 +219,13 @@ internal fn Stripe.reserve(
   @groups.add(@lot, kind, name, size)
 }
 
-internal fn Stripe.serial_number(self, _first_stripe: Int, address: Int) -> Int {
-  @groups.holding(address)?.serial_number(address) else panic("no group is freed")
+// These two return none once the group is gone. By then its objects' counts have it.
+internal fn Stripe.serial_number(self, _first_stripe: Int, address: Int) -> Int? {
+  @groups.holding(address)?.serial_number(address)
 }
 
-internal fn Stripe.group_of(self, _first_stripe: Int, serial_number: Int) -> Group {
-  @groups.holding(serial_number) else panic("no group is freed")
+internal fn Stripe.group_of(self, _first_stripe: Int, address: Int) -> Group? {
+  @groups.holding(address)
 }
 
 // Makes a byte for each of this stripe's addresses, up to this one.
@@ -663,8 +666,8 @@ internal fn Stripe.is_freed(self, address: Int, lot: Notify) -> Bool fails Wrong
 
 // Frees a group's objects in this stripe, of which `last` has the highest address, and wakes all
 // that sleep here for them. It does nothing the second time.
-internal fn Stripe.free(edit self, last: Int, group: Group) uses Clock, tasks {
-  spec from = first_position(last, group)
+internal fn Stripe.free(edit self, last: Int, group: Frozen<Group>) uses Clock, tasks {
+  spec from = first_position(last, group.first)
   spec to = lock_queue(last) + 1
 
   // No other object is touched.
@@ -678,7 +681,7 @@ internal fn Stripe.free(edit self, last: Int, group: Group) uses Clock, tasks {
   // The group's maker may have been stopped before it got here.
   @make_room(last)
   if @has(last, freed) { return }
-  (start, end) = (first_position(last, group), lock_queue(last) + 1)
+  (start, end) = (first_position(last, group.first), lock_queue(last) + 1)
   var next = start
   while @find_awaited(next, end) is some(at) {
     address = last - (lock_queue(last) - at) * stripe_count
@@ -692,13 +695,12 @@ internal fn Stripe.free(edit self, last: Int, group: Group) uses Clock, tasks {
     @dismiss(slot, :turned_away)
   }
 
+  @tally.note_freed(last, group)
   @states.free(start, end)
 }
 
 // Returns the position of a group's first byte in the stripe that has the address `last`.
-fn first_position(last: Int, group: Group) -> Int {
-  lock_queue(last) - (last - group.first) / stripe_count
-}
+fn first_position(last: Int, first: Int) -> Int { lock_queue(last) - (last - first) / stripe_count }
 
 // Returns the first of some positions that a sleeper may be waiting for, other than on a condition.
 fn Stripe.find_awaited(self, start: Int, end: Int) -> Int? {
@@ -725,9 +727,8 @@ fn Stripe.take_back_turn(edit self, event: Int) {
 }
 
 // Returns each of a group's conditions in this stripe that has waiters, with their mutex.
-internal fn Stripe.bindings_of(self, last: Int, group: Group) -> List<(Int, Int)> {
-  keys_between(@bindings, group.first, last)
-    .map(condition => (condition, @bindings[condition].mutex))
+internal fn Stripe.bindings_between(self, last: Int, first: Int) -> List<(Int, Int)> {
+  keys_between(@bindings, first, last).map(condition => (condition, @bindings[condition].mutex))
 }
 
 // Wakes the listeners of a condition that has been freed. Those that it had notified are left to
@@ -739,6 +740,15 @@ internal fn Stripe.close_condition(edit self, _mutex: Int, condition: Int) uses 
 // These are read in one step, since a margin only covers the counts of its own moment.
 internal fn Stripe.wait_counts(self, _stripe: Int) -> WaitCounts {
   WaitCounts { counts: @tally.counts, margin: @tally.margin }
+}
+
+// Returns the group that a freed object's count has kept, or else the margin that now covers it.
+internal fn Stripe.remains_of(self, address: Int) -> Remains {
+  if @tally.counts.get(address)?.freed_group is some(group) {
+    :group(group)
+  } else {
+    :margin(@tally.margin)
+  }
 }
 
 internal fn Stripe.reset_wait_counts(edit self, _stripe: Int) {

@@ -48,7 +48,7 @@ fn condition_address(which: Which) -> Int { (4 + which) * stripe_count }
 
 // Frees one object as a group of its own.
 fn Stripe.free_one(edit self, address: Int, kind: Kind) {
-  @free(address, Group { number: 0, name: "", first: address, size: 1, shift: 0, kind })
+  @free(address, Frozen.of(Group { number: 0, name: "", first: address, size: 1, shift: 0, kind }))
 }
 
 type Stage =
@@ -366,6 +366,7 @@ fn check(patience: Millis, steps: [Step]) {
       // The counts are of the waits that began since the last reset, and of nothing else.
       count = stripe.wait_counts(0).counts.get(address_of(which))
       expect (count?.waits else 0) == model.waits[which]
+      expect (count?.freed_group is not none) == (model.is_freed[which] and model.waits[which] > 0)
       expect (count?.time_queued else 0s) == model.time_queued[which] * 1ms
 
       // There's one holder at most, and the byte says so until it's freed.

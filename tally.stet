@@ -1,11 +1,22 @@
 // Counts the waits for the busiest objects in a bounded amount of memory, by the Space-Saving
 // algorithm. Once the tally is full, a new object takes the place of the quietest.
 
+import ./groups { Group }
+import ./strides { keys_between }
+
 internal type Capacity = Int where it >= 1
 
 // An object was waited for at least `waits` times, and at most `missed_waits` more, since it may
 // have had a count before and lost it to another object.
-internal data Count { waits: Size, missed_waits: Size, time_queued: Duration = 0s }
+//
+// Once the object is freed, the lot forgets its group. So the counts share that, and the last to go
+// takes it along.
+internal data Count {
+  waits: Size,
+  missed_waits: Size,
+  time_queued: Duration = 0s,
+  freed_group: Frozen<Group>? = none,
+}
 
 internal type Tally {
   pub readonly capacity: Capacity,
@@ -65,6 +76,19 @@ internal fn Tally.add_time(edit self, address: Int, time: Duration) {
   claim @history == old @history and @margin == old @margin
 
   if edit @counts.get(address) is some(count) { count.time_queued += time }
+}
+
+// Gives a freed group to the counts of its objects, of which `last` has the highest address here.
+internal fn Tally.note_freed(edit self, last: Int, group: Frozen<Group>) {
+  claim @history == old @history and @margin == old @margin
+
+  for address in keys_between(@counts, group.first, last) { @keep_group(address, group) }
+}
+
+fn Tally.keep_group(edit self, address: Int, group: Frozen<Group>) {
+  claim @history == old @history and @margin == old @margin
+
+  @counts[address].freed_group = group
 }
 
 // Returns an object with the fewest possible waits, and raises the margin to those.

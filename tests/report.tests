@@ -164,6 +164,7 @@ test "a line gives the margin if its waits are no more than that" {
   }
 
   line = "mutex rows[7]: at least 1,062 waits, 2ms queued"
+  expect "{parking.Contention { ..entry, is_freed: true }}" == line.replace("]:", "] (freed):")
   expect "{entry}" == line and "{parking.Contention { ..entry, margin: 1061 }}" == line
   expect "{parking.Contention { ..entry, margin: 1062 }}" == "{line} (counts may be short by 1,062)"
 }
