@@ -36,7 +36,7 @@
 - A stripe gives back the memory for a crowd of sleepers once three quarters of them have left, whichever stay.
 - While a lock is passing quickly between threads, or between requests, a few of its sleepers use processor time, which counts toward their CPU limits. Each stops after about 5 ms in a queue.
 - A lot can't be copied. It's a list of stripes, and if that has lost or gained any, making an object in it panics. Their order doesn't matter.
-- A group is freed a stripe at a time, while other threads carry on. So until some `free` has returned, one of its objects may be freed and another not yet. It stops counting toward `max_objects` before any is.
+- A group is freed a stripe at a time, while other threads carry on. So until some `free` has returned, one of its objects may be freed and another not yet. The group's own `is_freed()` is true, and it stops counting toward `max_objects`, before any is.
 - A `free` that's stopped halfway is finished all the same, and a group whose maker is stopped halfway is freed.
 - Dropping a group or an object doesn't free it.
 - An object's `free` gives false if its group is freed already, whatever that group's size.

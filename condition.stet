@@ -24,9 +24,20 @@ pub fn Conditions.at(self, index: Int) -> Condition {
   Condition { address: @span.address_of(index), lot: @span.lot }
 }
 
+// Frees every condition of the group. Their waiters fail with `:freed`, unless they were notified.
+// Only the first call returns true.
+pub fn Conditions.free(self) -> ignorable Bool uses Lot { free_group(@span.number, @span.lot) }
+
+pub fn Conditions.is_freed(self) -> Bool uses Lot { is_group_freed(@span) }
+
 // Makes a group of one. A group's name takes far more than a byte, so make many conditions
 // together.
 pub fn Condition.new(name: Str) -> Condition uses Lot { Conditions.new(name, 1).at(0) }
+
+// Frees a group of one. In a larger group that isn't freed, this panics.
+pub fn Condition.free(self) -> ignorable Bool uses Lot { free_object(@address, @lot) }
+
+pub fn Condition.is_freed(self) -> Bool uses Lot { is_object_freed(@address, @lot) }
 
 // Returns the guard once `is_ready` is true. That's tested with the lock held, at once and after
 // each notification. If this fails, the lock isn't held.

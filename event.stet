@@ -24,8 +24,19 @@ pub fn Events.at(self, index: Int) -> Event {
   Event { address: @span.address_of(index), lot: @span.lot, to_mutex: @span.to_mutex }
 }
 
+// Frees every event of the group. Their waiters fail with `:freed`, but a running initializer
+// finishes. Only the first call returns true.
+pub fn Events.free(self) -> ignorable Bool uses Lot { free_group(@span.number, @span.lot) }
+
+pub fn Events.is_freed(self) -> Bool uses Lot { is_group_freed(@span) }
+
 // Makes a group of one. A group's name takes far more than a byte, so make many events together.
 pub fn Event.new(name: Str) -> Event uses Lot { Events.new(name, 1).at(0) }
+
+// Frees a group of one. In a larger group that isn't freed, this panics.
+pub fn Event.free(self) -> ignorable Bool uses Lot { free_object(@address, @lot) }
+
+pub fn Event.is_freed(self) -> Bool uses Lot { is_object_freed(@address, @lot) }
 
 // It panics if the event has been freed, since neither answer would be true.
 pub fn Event.is_set(self) -> Bool uses Lot {

@@ -24,8 +24,19 @@ pub fn Mutexes.at(self, index: Int) -> Mutex {
   Mutex { address: @span.address_of(index), lot: @span.lot }
 }
 
+// Frees every mutex of the group, and their waiters fail with `:freed`. A holder keeps its guard.
+// Only the first call returns true.
+pub fn Mutexes.free(self) -> ignorable Bool uses Lot { free_group(@span.number, @span.lot) }
+
+pub fn Mutexes.is_freed(self) -> Bool uses Lot { is_group_freed(@span) }
+
 // Makes a group of one. A group's name takes far more than a byte, so make many mutexes together.
 pub fn Mutex.new(name: Str) -> Mutex uses Lot { Mutexes.new(name, 1).at(0) }
+
+// Frees a group of one. In a larger group that isn't freed, this panics.
+pub fn Mutex.free(self) -> ignorable Bool uses Lot { free_object(@address, @lot) }
+
+pub fn Mutex.is_freed(self) -> Bool uses Lot { is_object_freed(@address, @lot) }
 
 // Takes the lock, and sleeps while someone else has it. If this fails, the lock isn't held. A lock
 // that arrives just as the time runs out is kept, and the call succeeds.

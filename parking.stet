@@ -3,7 +3,7 @@
 
 pub module
 
-part mutex, condition, event, report
+part mutex, condition, event, freeing, report
 
 import tasks { Notify, WaitEnd }
 import ./groups { Group, Span }

@@ -108,7 +108,9 @@ pub unique port type Stripe {
       and @groups.max_objects == old @groups.max_objects
       and @lot == old @lot
   }
-  claim every pub method except [reserve] { identical(@groups, old @groups) }
+  claim every pub method except [reserve, begin_freeing, finish_freeing] {
+    identical(@groups, old @groups)
+  }
   // Only `set` sets an event. A mutex's sleepers would take that for being given the lock.
   claim every method except [set, free, set_bits, clear_bits] { @sets_no_event(old self) }
   // An event that has been set stays set until it's freed.
@@ -219,9 +221,38 @@ internal fn Stripe.reserve(
   @groups.add(@lot, kind, name, size)
 }
 
-// These two return none once the group is gone. By then its objects' counts have it.
+// Stops counting a group's objects, and returns false if that has been done already.
+internal fn Stripe.begin_freeing(edit self, _first_stripe: Int, number: Int, lot: Notify) -> Bool
+    fails WrongLot {
+  claim fails == (lot != @lot)
+  claim if succeeds {
+    result == (old @groups).has_live(number) and not @groups.has_live(number)
+  }
+
+  @check_lot(lot)
+  @groups.begin_freeing(number)
+}
+
+internal fn Stripe.finish_freeing(edit self, _first_stripe: Int, number: Int) {
+  @groups.finish_freeing(number)
+}
+
+internal fn Stripe.is_group_freed(self, _first_stripe: Int, number: Int, lot: Notify) -> Bool
+    fails WrongLot {
+  claim fails == (lot != @lot)
+  claim if succeeds { result != @groups.has_live(number) }
+
+  @check_lot(lot)
+  @groups.numbered(number)?.stage != :live
+}
+
+// These three return none once the group is gone. By then its objects' counts have it.
 internal fn Stripe.serial_number(self, _first_stripe: Int, address: Int) -> Int? {
   @groups.holding(address)?.serial_number(address)
+}
+
+internal fn Stripe.group_numbered(self, _first_stripe: Int, number: Int) -> Group? {
+  @groups.numbered(number)
 }
 
 internal fn Stripe.group_of(self, _first_stripe: Int, address: Int) -> Group? {

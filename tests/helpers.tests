@@ -1,3 +1,5 @@
+import runtime
+import sim
 import tasks
 
 // What the threads of a test did, in order.
@@ -12,3 +14,10 @@ fn Notes.lines(self) -> List<Text> { @written }
 fn Notes.text(self) -> Text { @written.join(", ") }
 
 pub fn pause(time: Duration) { _ = tasks.sleep(time) }
+
+// Expects `work` to panic with a message, and to stop only itself.
+pub fn expect_panic(message: Str, work: concurrent fn()) {
+  sim.allow_panics(1)
+  expect tasks.isolated(work) fails tasks.StopReport { .. }
+  expect runtime.last_stop()?.message == message
+}

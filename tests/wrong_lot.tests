@@ -1,7 +1,7 @@
 // Every call that can be given an object or a guard from another lot, whatever state the two lots
 // are in. test/wrong_lot.sh makes some of them in a real process.
 
-import parking { Condition, Event, Guard, Mutex }
+import parking { Condition, Event, Guard, Mutex, Mutexes }
 import runtime
 import sim
 import tasks
@@ -14,7 +14,7 @@ type Kept { guards: List<Guard> }
 
 fn Kept.remove(edit self) -> Guard? { @guards.pop() }
 
-type Objects { mutex: Mutex, spare: Mutex, condition: Condition, event: Event }
+type Objects { mutex: Mutex, spare: Mutex, condition: Condition, event: Event, group: Mutexes }
 
 fn new_objects() -> Objects {
   Objects {
@@ -22,6 +22,7 @@ fn new_objects() -> Objects {
     spare: Mutex.new("spare"),
     condition: Condition.new("changed"),
     event: Event.new("event"),
+    group: Mutexes.new("group", 2),
   }
 }
 
@@ -62,7 +63,8 @@ fn sleep_on(objects: Objects, role: Int) {
 
 fn observe(objects: Objects) -> Text {
   free = [objects.mutex, objects.spare].map(mutex => mutex.try_lock() is not none)
-  "{free} {objects.event.is_set()} {parking.sleeper_count()} {parking.hottest(9)}"
+  counts = [parking.sleeper_count(), parking.object_count()]
+  "{free} {objects.event.is_set()} {counts} {parking.hottest(9)}"
 }
 
 type Call =
@@ -76,6 +78,10 @@ type Call =
   | set
   | wait_for_event
   | run_once
+  | free_object
+  | is_object_freed
+  | free_group
+  | is_group_freed
   | unlock
   | drop_guard
   | wait_with_guard
@@ -95,6 +101,10 @@ fn make_call(call: Call, own: Objects, stranger: Objects) {
     :set => stranger.event.set()
     :wait_for_event => stranger.event.wait(0s)
     :run_once => stranger.event.run_once(() => panic("the initializer ran"))
+    :free_object => stranger.mutex.free()
+    :is_object_freed => _ = stranger.event.is_freed()
+    :free_group => stranger.group.free()
+    :is_group_freed => _ = stranger.group.is_freed()
     :unlock => stranger_guard().unlock()
     :drop_guard => { _guard = stranger_guard() }
     :wait_with_guard => own.condition.wait(stranger_guard(), 0s).unlock()
