@@ -1,3 +1,4 @@
+import cores
 import parking { Condition, Events, Mutex, Mutexes }
 import sim
 import tasks
@@ -203,5 +204,67 @@ test "every row's real waits are within the margin of its count" (
     stripes = List.filled_by(3, stripe => real.filter((row, _) => row % 127 == stripe).values())
     expect (margin == 0) == stripes.all(waits => waits.size <= counts_per_stripe)
     expect stripes.any(waits => margin <= waits.sum() / counts_per_stripe)
+  }
+}
+
+test "a freed object keeps its count, its name and its number until a reset" {
+  sim.set_max_delay(0ms)
+  older = Mutexes.new("batch", 10)
+  wait_in_vain(older.at(3), 5)
+  expect older.free()
+  wait_in_vain(Mutexes.new("batch", 10).at(3), 5)
+  for _ in 0..2 { expect older.at(3).lock() fails :freed }
+  expect report(3)
+    == ["mutex batch[3] (freed): 5 waits, 5ms queued", "mutex batch[3]: 5 waits, 5ms queued"]
+  expect parking.hottest(3).map(each => (each.is_freed, Int(each.margin)))
+    == [(true, 0), (false, 0)]
+  parking.reset_contention()
+  expect report(3).is_empty()
+}
+
+test "freed objects of a shifted group keep their numbers, and their places in a tie" {
+  sim.set_max_delay(0ms)
+  _ = Events.new("events", 5000)
+  rows = Mutexes.new("rows", 5000)
+  for row in [4999, 0, 2500] { wait_once(rows.at(row)) }
+  before = report(9)
+  expect rows.free() and before.size == 3
+  expect report(9) == before.map(line => line.replace("]:", "] (freed):"))
+}
+
+test "a freed object loses its count as any other does, and the margin then covers it" {
+  sim.set_max_delay(0ms)
+  with parking.Lot = parking.new_lot(counts_per_stripe: 1) {
+    older = Mutexes.new("old", 127)
+    wait_in_vain(older.at(0), 3)
+    expect older.free()
+    wait_once(Mutex.new("new"))
+    expect report(9) == ["mutex new[0]: at least 1 wait (counts may be short by 3)"]
+  }
+}
+
+test "a report is true while its objects are being freed, and are losing their counts" {
+  sim.set_max_delay(0ms)
+  with parking.Lot = parking.new_lot(counts_per_stripe: 1) {
+    // A report reads this stripe last, so the other thread needn't wait long for it.
+    _ = Mutexes.new("offset", 126)
+    older = Mutex.new("old")
+    others = Mutexes.new("others", 127)
+    wait_in_vain(older, 3)
+    loses_count = each(false, true)
+    simulate(only: [], () => cores.each(2, core => {
+      if core == 1 {
+        for _ in 0..each(120, 124) { _ = parking.object_count() }
+        older.free()
+        if loses_count { wait_once(others.at(126)) }
+        return
+      }
+
+      entries = parking.hottest(9)
+      expect loses_count or entries.size == 1
+      for each in entries {
+        expect if each.name == "old" { each.waits == 3 } else { each.margin == 3 }
+      }
+    }))
   }
 }
