@@ -15,15 +15,15 @@ fn free_group(number: Size, lot: Notify) -> Bool {
 // Any number of threads can run this at once, or again.
 fn sweep(number: Size) {
   group = Frozen.of(Lot.group_numbered(0, number) else return)
-  end = group.first + group.size
+  Entry { first, size, kind, .. } = group.entry
 
   // These are the group's last addresses in each stripe that it reaches.
-  for address in max(group.first, end - stripe_count)..end {
+  for address in max(first, first + size - stripe_count)..first + size {
     Lot.free(address, group)
-    if group.kind is not :condition { continue }
+    if kind is not :condition { continue }
 
     // A condition's listeners sleep in their mutex's stripe. No more can come now.
-    for (condition, mutex) in Lot.bindings_between(address, group.first) {
+    for (condition, mutex) in Lot.bindings_between(address, first) {
       Lot.close_condition(mutex, condition)
     }
   }
@@ -37,7 +37,7 @@ fn is_group_freed(span: Span) -> Bool {
 
 fn free_object(address: Int, lot: Notify) -> Bool {
   if Lot.label(0).lot != lot { panic_in_wrong_lot() }
-  group = Lot.group_of(0, address) else return false
+  group = Lot.entry_of(0, address) else return false
   if group.size > 1 and group.stage is :live {
     panic("an object in a larger group was freed by itself")
   }

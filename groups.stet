@@ -11,8 +11,8 @@ import ./stripe { Kind, stripe_count }
 // done for small groups.
 const min_aligned_size = 4096
 
-// The bytes that a Group takes, besides its name's text.
-const group_cost = 56
+// The bytes that an Entry takes.
+const entry_cost = 48
 
 internal type Groups {
   pub readonly max_objects: Int,
@@ -21,12 +21,16 @@ internal type Groups {
   pub readonly made: Size = 0,
   pub readonly end: Size = 0,
   // These are in the order that they were made.
-  entries: List<Group> = [],
-  allowance: Allowance = Allowance.new(),
-  gone_count: Size = 0,
+  entries: List<Entry> = [],
+  entry_allowance: Allowance = Allowance.new(),
+  // The names are kept together, since a few scattered ones would each hold on to a page of memory.
+  names: List<u8> = [],
+  name_allowance: Allowance = Allowance.new(),
+  // The memory that packing would save.
+  waste: Size = 0,
 }
   // The objects that count toward the limit are those of the groups that aren't freed.
-  claim @object_count == @entries.sum(Group.counted_size)
+  claim @object_count == @entries.sum(Entry.counted_size)
   claim @object_count == 0 or @object_count <= @max_objects
   // No two groups share a number or an address, and a later one can't either.
   claim every group in @entries { group.number < @made and group.first + group.size <= @end }
@@ -38,15 +42,19 @@ internal type Groups {
   }
 
 // A group is known by its number, since one with no objects has no address of its own.
-internal data Group {
-  number: Size,
-  name: Text,
-  first: Size,
-  size: Size,
+internal type Entry {
+  pub readonly number: Size,
+  pub readonly first: Size,
+  pub readonly size: Size,
+  pub readonly kind: Kind,
+  pub readonly stage: Stage = :live,
   shift: u8,
-  kind: Kind,
-  stage: Stage = :live,
+  name_at: Size,
+  name_size: Size,
 }
+
+// A copy of what the directory has on a group.
+internal data Group { entry: Entry, name: Text }
 
 internal type Stage =
   | live
@@ -69,11 +77,11 @@ internal data Span {
   to_mutex: Int,
 } where shift <= size
 
-spec fn Group.counted_size(self) -> Int {
+spec fn Entry.counted_size(self) -> Int {
   if @stage is :live { @size } else { 0 }
 }
 
-spec fn Group.comes_before(self, later: Group) -> Bool {
+spec fn Entry.comes_before(self, later: Entry) -> Bool {
   @number < later.number and @first + @size <= later.first
 }
 
@@ -103,10 +111,11 @@ internal fn Groups.add(edit self, lot: Notify, kind: Kind, name: Str, size: Size
   claim if result is some(span) {
     (span.lot, span.number, span.first, span.size) == (lot, old @made, old @end, size)
       and (@made, @end, @object_count) == (old @made + 1, old @end + size, old @object_count + size)
-      and @entries
-        == old @entries + [
-          Group { number: span.number, name, first: span.first, size, shift: u8(span.shift), kind },
-        ]
+      and @entries.size == old @entries.size + 1
+      and @entries[..old @entries.size] == old @entries
+      and @entries.last() is some(added)
+      and (added.number, added.first, added.size) == (span.number, span.first, size)
+      and (added.kind, added.stage, Int(added.shift)) == (kind, Stage.live, Int(span.shift))
   }
 
   if size > @max_objects - @object_count { return none }
@@ -121,8 +130,20 @@ internal fn Groups.add(edit self, lot: Notify, kind: Kind, name: Str, size: Size
     }
   }
 
-  @allowance.make_room(edit @entries, 1)
-  @entries.push(Group { number, name, first, size, shift: u8(shift), kind })
+  name_at = @names.size
+  @name_allowance.make_room(edit @names, name.size)
+  @names.extend(name)
+  @entry_allowance.make_room(edit @entries, 1)
+  @entries.push(Entry {
+    number,
+    first,
+    size,
+    shift: u8(shift),
+    kind,
+    name_at,
+    name_size: name.size,
+  })
+
   @made += 1
   @end += size
   @object_count += size
@@ -131,19 +152,23 @@ internal fn Groups.add(edit self, lot: Notify, kind: Kind, name: Str, size: Size
 }
 
 // Returns none for a group that's gone.
-internal fn Groups.numbered(self, number: Int) -> read Group? {
+internal fn Groups.numbered(self, number: Int) -> Entry? {
   claim (result?.stage == :live) == @has_live(number)
 
   @entries[try @find(number)]
 }
 
 // Returns the group that has an address, unless that's gone.
-internal fn Groups.holding(self, address: Int) -> read Group? {
+internal fn Groups.holding(self, address: Int) -> Entry? {
   claim (result is not none) == @entries.any(group => group.holds(address))
   claim if result is some(group) { @entries.has(group) and group.holds(address) }
 
   group = try @entries.get(@entries.partition_point(each => each.first <= address) - 1)
   if group.holds(address) { group } else { none }
+}
+
+internal fn Groups.with_name(self, entry: Entry) -> Group {
+  Group { entry, name: entry.name_in(@names).utf8() else panic("a name is text") }
 }
 
 // Stops counting a group's objects, and returns false if that has been done already.
@@ -166,9 +191,9 @@ internal fn Groups.finish_freeing(edit self, number: Int) {
 
   at = @find(number) else return
   if @entries[at].stage is :live { panic("a group is freed before it's forgotten") }
-  @entries[at] = Group { ..@entries[at], name: "", stage: :gone }
-  @gone_count += 1
-  if is_worth_packing(@gone_count * group_cost, @entries.size * group_cost) { @pack() }
+  @entries[at].stage = :gone
+  @waste += entry_cost + @entries[at].name_size
+  if is_worth_packing(@waste, @entries.size * entry_cost + @names.size) { @pack() }
 }
 
 fn Groups.pack(edit self) {
@@ -176,8 +201,25 @@ fn Groups.pack(edit self) {
   claim every number: Int { @has_live(number) == (old self).has_live(number) }
 
   @entries.retain(group => group.stage is not :gone)
-  @allowance.shrink(edit @entries)
-  @gone_count = 0
+  pack_names(edit @names, edit @entries)
+  @entry_allowance.shrink(edit @entries)
+  @name_allowance.shrink(edit @names)
+  @waste = 0
+}
+
+fn pack_names(edit names: List<u8>, edit entries: [Entry]) {
+  claim every at, entry in entries {
+    entry == Entry { ..(old entries)[at], name_at: entry.name_at }
+  }
+
+  var kept = List<u8>()
+  kept.reserve_exact(entries.sum(entry => entry.name_size))
+  for edit entry in entries {
+    kept.extend(entry.name_in(names))
+    entry.name_at = kept.size - entry.name_size
+  }
+
+  names = kept
 }
 
 // Returns the position of a group's entry, unless the group is gone.
@@ -193,12 +235,14 @@ fn Groups.find(self, number: Int) -> Size? {
   if group.number == number and group.stage is not :gone { at } else { none }
 }
 
-fn Group.holds(self, address: Int) -> Bool {
+fn Entry.name_in(self, names: [u8]) -> [u8] { names[@name_at..@name_at + @name_size] }
+
+fn Entry.holds(self, address: Int) -> Bool {
   @stage is not :gone and @first <= address < @first + @size
 }
 
 // Returns how many objects were made before this one. That's one of its own group's addresses too.
-internal fn Group.serial_number(self, address: Int) -> Int {
+internal fn Entry.serial_number(self, address: Int) -> Int {
   @first + index_at(address - @first, @size, @shift)
 }
 

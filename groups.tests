@@ -8,6 +8,8 @@ fn Groups.footprint(self) -> Int {
   sim.bytes_allocated(() => { _ = copy self })
 }
 
+fn Groups.name_of(self, entry: Entry?) -> Text? { @with_name(try entry).name }
+
 test "a directory agrees with a list of every group that there has been" (seed: u32) {
   var rng = random.new(seed), groups = Groups.new(100), made = List<Made>(), end = 0
   lot = Notify.new()
@@ -28,8 +30,8 @@ test "a directory agrees with a list of every group that there has been" (seed: 
     edit picked = made[rng.below(made.size)]
     Span { number, first, size, .. } = picked.span
     name = if picked.stage is :gone { none } else { "{number}" }
-    expect groups.numbered(number)?.name == name
-    expect every address in first..first + size { groups.holding(address)?.name == name }
+    expect groups.name_of(groups.numbered(number)) == name
+    expect every address in first..first + size { groups.name_of(groups.holding(address)) == name }
     expect groups.begin_freeing(number) == (picked.stage is :live)
     if picked.stage is :live { picked.stage = :freeing }
     if rng.below(4) > 0 {
@@ -39,7 +41,7 @@ test "a directory agrees with a list of every group that there has been" (seed: 
   }
 }
 
-test "a directory's memory follows the groups that are left, and a name goes at once" {
+test "a directory's memory follows the groups that are left, and their names" {
   var groups = Groups.new(0), rng = random.new(1)
   lot = Notify.new()
   name = "n".repeat(each(0, 1000))
@@ -48,7 +50,7 @@ test "a directory's memory follows the groups that are left, and a name goes at 
   for done, span in spans {
     expect groups.begin_freeing(span.number)
     groups.finish_freeing(span.number)
-    expect groups.footprint() <= (299 - done) * (75 + name.size * 9 / 8) + 1600
+    expect groups.footprint() <= (299 - done) * (56 + name.size * 6 / 5) + 1600
   }
 }
 

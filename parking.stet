@@ -6,7 +6,7 @@ pub module
 part mutex, condition, event, freeing, report
 
 import tasks { Notify, WaitEnd }
-import ./groups { Group, Span }
+import ./groups { Entry, Group, Span }
 import ./stripe { Freed, Outcome, Seat, Stripe, WrongLot, stripe_count }
 import ./tally
 

@@ -48,11 +48,11 @@ pub fn hottest(count: Size) -> List<Contention> uses Lot {
     found = Lot.wait_counts(index)
     margin = max(margin, found.margin)
     for address, each in found.counts {
-      serial_number = each.freed_group?.serial_number(address)
-        else Lot.serial_number(0, address)
-        else find_group(address, edit margin)?.serial_number(address)
+      entry = each.freed_group?.entry
+        else Lot.entry_of(0, address)
+        else find_group(address, edit margin)?.entry
         else continue
-      ranks.push(Rank { address, serial_number, count: each })
+      ranks.push(Rank { address, serial_number: entry.serial_number(address), count: each })
     }
   }
 
@@ -62,13 +62,13 @@ pub fn hottest(count: Size) -> List<Contention> uses Lot {
     if entries.size == count { break }
     group = rank.count.freed_group?.value else find_group(rank.address, edit margin) else continue
     entries.push(Contention {
-      kind: group.kind,
+      kind: group.entry.kind,
       name: group.name,
-      index: rank.serial_number - group.first,
+      index: rank.serial_number - group.entry.first,
       waits: rank.count.waits,
       missed_waits: rank.count.missed_waits,
       time_queued: rank.count.time_queued,
-      is_freed: group.stage is not :live,
+      is_freed: group.entry.stage is not :live,
     })
   }
 

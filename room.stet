@@ -24,9 +24,9 @@ internal fn Room.should_shrink(edit self, size: Size) -> Bool {
   true
 }
 
-// Says whether a container should drop what's been freed in it. That's once it may be a quarter of
+// Says whether a container should drop what's been freed in it. That's once it may be an eighth of
 // the bytes, so the frees pay for moving the rest.
-internal fn is_worth_packing(waste: Int, bytes: Int) -> Bool { waste > bytes / 4 + waste_to_keep }
+internal fn is_worth_packing(waste: Int, bytes: Int) -> Bool { waste > bytes / 8 + waste_to_keep }
 
 // How many items a list has room for. It grows by an eighth, since one that doubled and then had
 // some items freed could take more than twice what the rest need.

@@ -109,11 +109,12 @@ fn States.mark_freed(edit self, start: Int, end: Int) {
   @bytes[..@bytes_end(run)][index..index + (end - start)].fill(freed)
 }
 
-// Returns the same states, with no memory for the freed ones.
+// Returns the same states, with no more memory for each gap than a run takes.
 fn States.packed(self) -> States {
   claim result.size() == @size() and every at: Int { result.byte_at(at) == @byte_at(at) }
 
   var packed = States.new(), at = 0
+  packed.allowance.make_room(edit packed.bytes, @bytes.count(byte => byte != freed))
   while at < @size() {
     invariant packed.size() <= at <= @size()
     invariant every done in 0..at {
@@ -146,9 +147,12 @@ fn States.add(edit self, first: Int, bytes: [u8]) {
 
   claim every at in first..@size() { @byte_at(at) == bytes[at - first] }
 
-  if first > @size() {
+  // A short gap takes less memory as it is, and keeps the search for a run short.
+  if first - @size() > run_cost {
     @last = Run { first, offset: @bytes.size }
     @runs.push(@last)
+  } else {
+    @bytes.grow_by(first - @size(), freed)
   }
 
   @bytes.extend(bytes)

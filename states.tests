@@ -40,7 +40,9 @@ test "bytes keep their positions and their values, whichever others are freed" (
 
   packed = states.packed()
   expect every at, byte in plain { states.get(at) == byte and packed.get(at) == byte }
-  expect packed.bytes.size == plain.count(byte => byte != freed)
+  gaps = plain.chunks_by(byte => byte == freed).filter(chunk => chunk[0] == freed)
+  expect packed.bytes.size + (packed.runs.size - 1) * run_cost
+    == plain.count(byte => byte != freed) + gaps.sum(gap => min(gap.size, run_cost))
 }
 
 test "growing never brings a freed position back" {
@@ -62,7 +64,7 @@ test "memory follows the bytes that are left and the gaps between them" {
     number = stretch.start / size
     is_live[number] = false
     runs += Int(is_live.get(number - 1) == true) + Int(is_live.get(number + 1) == true) - 1
-    expect states.footprint() <= (2999 - done) * size * 3 / 2 + 24 * runs + 1600
+    expect states.footprint() <= (2999 - done) * size * 5 / 4 + 20 * runs + 1600
     expect states.allowance.items <= states.bytes.size * 9 / 8
   }
 }

@@ -15,7 +15,7 @@ part guarantees
 
 import tasks { Notify, UnitId }
 import ./audiences { Audiences }
-import ./groups { Group, Groups, Span }
+import ./groups { Entry, Group, Groups, Span }
 import ./lookouts { Lookouts, longest_watch }
 import ./queues { Queues }
 import ./room { Room }
@@ -247,16 +247,16 @@ internal fn Stripe.is_group_freed(self, _first_stripe: Int, number: Int, lot: No
 }
 
 // These three return none once the group is gone. By then its objects' counts have it.
-internal fn Stripe.serial_number(self, _first_stripe: Int, address: Int) -> Int? {
-  @groups.holding(address)?.serial_number(address)
+internal fn Stripe.entry_of(self, _first_stripe: Int, address: Int) -> Entry? {
+  @groups.holding(address)
 }
 
 internal fn Stripe.group_numbered(self, _first_stripe: Int, number: Int) -> Group? {
-  @groups.numbered(number)
+  @groups.with_name(try @groups.numbered(number))
 }
 
 internal fn Stripe.group_of(self, _first_stripe: Int, address: Int) -> Group? {
-  @groups.holding(address)
+  @groups.with_name(try @groups.holding(address))
 }
 
 // Makes a byte for each of this stripe's addresses, up to this one.
@@ -698,7 +698,7 @@ internal fn Stripe.is_freed(self, address: Int, lot: Notify) -> Bool fails Wrong
 // Frees a group's objects in this stripe, of which `last` has the highest address, and wakes all
 // that sleep here for them. It does nothing the second time.
 internal fn Stripe.free(edit self, last: Int, group: Frozen<Group>) uses Clock, tasks {
-  spec from = first_position(last, group.first)
+  spec from = first_position(last, group.entry.first)
   spec to = lock_queue(last) + 1
 
   // No other object is touched.
@@ -712,12 +712,12 @@ internal fn Stripe.free(edit self, last: Int, group: Frozen<Group>) uses Clock, 
   // The group's maker may have been stopped before it got here.
   @make_room(last)
   if @has(last, freed) { return }
-  (start, end) = (first_position(last, group.first), lock_queue(last) + 1)
+  (start, end) = (first_position(last, group.entry.first), lock_queue(last) + 1)
   var next = start
   while @find_awaited(next, end) is some(at) {
     address = last - (lock_queue(last) - at) * stripe_count
     @turn_away_waiters(address)
-    if group.kind is :event and @has(address, is_handed_over) { @take_back_turn(address) }
+    if group.entry.kind is :event and @has(address, is_handed_over) { @take_back_turn(address) }
     next = at + 1
   }
 
@@ -775,11 +775,8 @@ internal fn Stripe.wait_counts(self, _stripe: Int) -> WaitCounts {
 
 // Returns the group that a freed object's count has kept, or else the margin that now covers it.
 internal fn Stripe.remains_of(self, address: Int) -> Remains {
-  if @tally.counts.get(address)?.freed_group is some(group) {
-    :group(group)
-  } else {
-    :margin(@tally.margin)
-  }
+  group = @tally.counts.get(address)?.freed_group else return :margin(@tally.margin)
+  :group(group)
 }
 
 internal fn Stripe.reset_wait_counts(edit self, _stripe: Int) {

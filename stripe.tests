@@ -4,6 +4,7 @@
 import random
 import sim
 import tasks
+import ./groups { fake_group }
 
 type Which = Int where 0 <= it < 2
 type Object = Int where 0 <= it < 4
@@ -48,7 +49,7 @@ fn condition_address(which: Which) -> Int { (4 + which) * stripe_count }
 
 // Frees one object as a group of its own.
 fn Stripe.free_one(edit self, address: Int, kind: Kind) {
-  @free(address, Frozen.of(Group { number: 0, name: "", first: address, size: 1, shift: 0, kind }))
+  @free(address, fake_group(kind, "", address, 1))
 }
 
 type Stage =

@@ -82,7 +82,7 @@ internal fn Tally.add_time(edit self, address: Int, time: Duration) {
 internal fn Tally.note_freed(edit self, last: Int, group: Frozen<Group>) {
   claim @history == old @history and @margin == old @margin
 
-  for address in keys_between(@counts, group.first, last) { @keep_group(address, group) }
+  for address in keys_between(@counts, group.entry.first, last) { @keep_group(address, group) }
 }
 
 fn Tally.keep_group(edit self, address: Int, group: Frozen<Group>) {

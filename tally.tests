@@ -1,4 +1,5 @@
 import random
+import ./groups { fake_group }
 
 type SmallCapacity = Int where 1 <= it <= 20
 
@@ -42,8 +43,7 @@ test "busy objects keep their counts among many quiet ones" (seed: u32) {
 test "a freed group stays with its own objects' counts, and goes when they do" {
   var tally = Tally.new(3)
   for address in [0, 127, 254] { tally.add_wait(address) }
-  group = Group { number: 0, name: "batch", first: 1, size: 200, shift: 0, kind: :mutex }
-  tally.note_freed(127, Frozen.of(group))
+  tally.note_freed(127, fake_group(:mutex, "batch", first: 1, size: 200))
   expect tally.counts.map((_, count) => count.freed_group?.name else "") == ["", "batch", ""]
   for address in [0, 254, 381] { tally.add_wait(address) }
   expect tally.counts.all((_, count) => count.freed_group is none)
