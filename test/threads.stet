@@ -9,7 +9,7 @@ import tasks
 const thread_count = 8
 
 // Each call is one step, so only a mutex makes a `get` and a `set` belong together.
-locked port Cells = Numbers { get, set, add }
+locked port Cells = Numbers { get, set, add, raise, sum }
 
 type Numbers { values: Map<Int, Int> = Map() }
 
@@ -18,6 +18,11 @@ fn Numbers.get(self, cell: Int) -> Int { @values.get(cell) else 0 }
 fn Numbers.set(edit self, cell: Int, value: Int) { @values[cell] = value }
 
 fn Numbers.add(edit self, cell: Int, amount: Int) { @values.get_or_insert(cell, 0) += amount }
+
+fn Numbers.raise(edit self, cell: Int, value: Int) { @values[cell] = max(@get(cell), value) }
+
+// Adds up the mutexes' own cells.
+fn Numbers.sum(self) -> Int { @values.filter((cell, _) => cell >= 0).values().sum() }
 
 // The cells that aren't a mutex's own.
 const total = -1
@@ -217,7 +222,100 @@ fn polling() {
   })
 }
 
-type Trial = locks | notifications | stops | broadcast | events | busy_caller | polling
+// Has each group that there has been.
+locked port Batches = History { add, latest, numbered }
+
+type History { groups: List<Mutexes> = [] }
+
+fn History.add(edit self, group: Mutexes) { @groups.push(group) }
+
+fn History.latest(self) -> Int { @groups.size - 1 }
+
+fn History.numbered(self, number: Int) -> Mutexes { @groups[number] }
+
+// More cells that aren't a mutex's own. The first counts the groups whose `free` has returned.
+const freed_groups = -3
+const first_frees = -4
+
+const replacements = 10_000
+
+fn visit_latest_batch(seed: Int) {
+  var rng = random.new(u64(seed)), successes = 0
+  while Cells.get(freed_groups) < replacements {
+    number = Batches.latest()
+    index = rng.below(if rng.below(10) == 0 { 300 } else { 3 })
+    timeout = if rng.below(4) == 0 { short_time(edit rng) } else { forever }
+    was_freed = number < Cells.get(freed_groups)
+    _guard = Batches.numbered(number).at(index).lock(timeout) catch e {
+      insist(e is not :canceled, "nobody sleeps on for a freed mutex")
+      continue
+    }
+
+    insist(not was_freed, "no lock succeeds after a free has returned")
+    cell = number * 300 + index
+    seen = Cells.get(cell)
+    Cells.set(cell, seen + 1)
+    successes += 1
+  }
+
+  Cells.add(total, successes)
+}
+
+// One thread replaces the group, and it and another both free each old one.
+fn free_old_batches(is_replacer: Bool) {
+  for number in 0..replacements {
+    if is_replacer { Batches.add(Mutexes.new("batch", 300)) }
+    while Batches.latest() <= number { insist(tasks.sleep(0s) is :woke, "the other threads go on") }
+    if Batches.numbered(number).free() { Cells.add(first_frees, 1) }
+    Cells.raise(freed_groups, number + 1)
+  }
+}
+
+fn replaced_batches() {
+  with Batches = History { groups: [Mutexes.new("batch", 300)] } {
+    cores.each(6, thread => if thread < 4 {
+      visit_latest_batch(thread)
+    } else {
+      free_old_batches(thread == 4)
+    })
+  }
+
+  insist(Cells.get(first_frees) == replacements, "just one of two frees returns true")
+  insist(Cells.sum() == Cells.get(total), "no addition is lost")
+  insist(parking.object_count() == 300, "only the last group is left")
+}
+
+// Each condition or its mutex is freed just as its waiters arrive.
+fn freed_conditions() {
+  rounds = 3000
+  pairs = List.filled_by(rounds, _ => (Mutex.new("mutex"), Condition.new("condition")))
+  cores.each(4, thread => {
+    for round, (mutex, condition) in pairs {
+      if thread == 0 {
+        while Cells.get(stock) < 3 * round + 1 {
+          insist(tasks.sleep(0s) is :woke, "the other threads go on")
+        }
+
+        if round % 2 == 0 { mutex.free() } else { condition.free() }
+      } else {
+        Cells.add(stock, 1)
+        _guard = condition.wait(mutex.lock()) catch :freed { continue }
+        panic("a waiter woke with no notification")
+      }
+    }
+  })
+}
+
+type Trial =
+  | locks
+  | notifications
+  | stops
+  | broadcast
+  | events
+  | busy_caller
+  | polling
+  | batches
+  | freed_conditions
 
 fn run(trial: Trial, patience: Duration) {
   with parking.Lot = parking.new_lot(patience), Cells = Numbers {} {
@@ -230,6 +328,8 @@ fn run(trial: Trial, patience: Duration) {
       :events => a_million_events()
       :busy_caller => a_busy_caller()
       :polling => polling()
+      :batches => replaced_batches()
+      :freed_conditions => freed_conditions()
     })
 
     insist(parking.sleeper_count() == 0, "nobody is left in the table")
