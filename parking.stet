@@ -61,6 +61,9 @@ pub fn new_lot(
 // Counts the objects that count toward `max_objects`, which are those that aren't freed.
 pub fn object_count() -> Size uses Lot { Lot.object_count(0) }
 
+// Frees a group whose maker is stopped halfway, since nobody else ever could.
+unique type Unfinished { number: Size, lot: Notify } cleanup free_group(number, lot)
+
 // Gives a new group of objects their addresses and their bytes.
 fn reserve(kind: Kind, name: Str, size: Size) -> Span {
   // Nobody has an object without a group. A list can't be changed once it has been provided, so a
@@ -75,11 +78,13 @@ fn reserve(kind: Kind, name: Str, size: Size) -> Span {
 
   span = Lot.reserve(0, kind, name, size)
     else panic("a group would pass its parking lot's limit on objects")
+  unfinished = Unfinished { number: span.number, lot: span.lot }
   end = span.first + size
 
   // These are the group's last addresses in each stripe that it reaches.
   for address in max(span.first, end - stripe_count)..end { Lot.make_room(address) }
 
+  unfinished.cancel_cleanup()
   span
 }
 

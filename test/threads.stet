@@ -306,6 +306,29 @@ fn freed_conditions() {
   })
 }
 
+unique type Owner { group: Mutexes } cleanup group.free()
+
+// A limit can stop a task at any step of making a group or freeing it.
+fn stopped_owners() {
+  with Batches = History {} {
+    for _ in 0..40 {
+      tasks.isolated(
+        limits: tasks.Limits { cpu: :total(2ms) },
+        () => loop {
+          owner = Owner { group: Mutexes.new("passing", 127) }
+          Batches.add(owner.group)
+          owner.group.free()
+        },
+      ) catch tasks.StopReport(_) {}
+    }
+
+    insist(parking.object_count() == 0, "a stopped maker leaves no group behind")
+    for number in 0..=Batches.latest() {
+      insist(Batches.numbered(number).at(126).is_freed(), "a stopped free is finished")
+    }
+  }
+}
+
 type Trial =
   | locks
   | notifications
@@ -316,6 +339,7 @@ type Trial =
   | polling
   | batches
   | freed_conditions
+  | stopped_owners
 
 fn run(trial: Trial, patience: Duration) {
   with parking.Lot = parking.new_lot(patience), Cells = Numbers {} {
@@ -330,6 +354,7 @@ fn run(trial: Trial, patience: Duration) {
       :polling => polling()
       :batches => replaced_batches()
       :freed_conditions => freed_conditions()
+      :stopped_owners => stopped_owners()
     })
 
     insist(parking.sleeper_count() == 0, "nobody is left in the table")
