@@ -51,13 +51,18 @@ internal inline fn States.get(self, at: Int) -> u8 {
   if @index_of(at) is some(index) { @bytes[index] } else { freed }
 }
 
-internal inline fn States.put(edit self, at: Int, byte: u8) {
+// Changes a byte that isn't freed, by clearing some bits and then setting some.
+internal inline fn States.change(edit self, at: Int, cleared: u8, set: u8) {
   claim 0 <= at < @size() and @size() == (old self).size()
-  claim every other: Int {
-    @byte_at(other) == if other == at { byte } else { (old self).byte_at(other) }
-  }
+  claim ((old self).byte_at(at) & freed) == 0
+  claim @byte_at(at) == ((old self).byte_at(at) & ~cleared) | set
+  claim every other: Int { other == at or @byte_at(other) == (old self).byte_at(other) }
 
-  @bytes[@index_of(at) else panic("a freed byte isn't changed")] = byte
+  if @index_of(at) is some(index) and (@bytes[index] & freed) == 0 {
+    @bytes[index] = (@bytes[index] & ~cleared) | set
+  } else {
+    panic("a freed byte isn't changed")
+  }
 }
 
 // Fetches the byte at a position if that's in the last run, and otherwise some other or none.

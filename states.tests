@@ -34,7 +34,7 @@ test "bytes keep their positions and their values, whichever others are freed" (
     expect states.size() == plain.size and states.get(at) == plain[at]
     if plain[at] != freed {
       plain[at] = u8(rng.below(64))
-      states.put(at, plain[at])
+      states.change(at, cleared: 63, set: plain[at])
     }
   }
 

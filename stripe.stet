@@ -844,6 +844,7 @@ fn Stripe.give_up(edit self, slot: Size) {
   }
 }
 
+// allow(slow-guard): reading a byte only loops to bisect the runs.
 fn Stripe.release(edit self, mutex: Int) {
   require (@byte(mutex) & (locked | is_handed_over)) == locked
   claim if (old self).keeps_rules() {
@@ -919,6 +920,7 @@ fn Stripe.wake(edit self, slot: Size, state: State) {
   @sleepers.put(slot, Sleeper { ..sleeper, state, is_rung: proof_only(true) })
 }
 
+// allow(slow-guard): reading a byte only loops to bisect the runs.
 fn Stripe.grant_lock(edit self, slot: Size, now: MonotonicTime) {
   // A sleeper is never given a lock that's held.
   require not @has(@sleepers.at(slot).address, locked)
@@ -987,6 +989,7 @@ fn Stripe.remove_sleeper(edit self, slot: Size) {
   @sleepers.remove(slot)
 }
 
+// allow(slow-guard): reading a byte only loops to bisect the runs.
 fn Stripe.join_lock_queue(edit self, slot: Size) {
   require not @has(@sleepers.at(slot).address, has_happened)
   claim @keeps_holders(old self)
@@ -1059,17 +1062,17 @@ inline fn Stripe.has(self, address: Int, bits: u8) -> Bool {
 }
 
 inline fn Stripe.set_bits(edit self, address: Int, bits: u8) {
-  require not @has(address, freed)
+  claim not (old self).is_freed_at(address)
   claim @has_changed_bits(old self, lock_queue(address), bits, true)
 
-  @states.put(address / stripe_count, @byte(address) | bits)
+  @states.change(address / stripe_count, cleared: 0, set: bits)
 }
 
 inline fn Stripe.clear_bits(edit self, address: Int, bits: u8) {
-  require not @has(address, freed)
+  claim not (old self).is_freed_at(address)
   claim @has_changed_bits(old self, lock_queue(address), bits, false)
 
-  @states.put(address / stripe_count, @byte(address) & ~bits)
+  @states.change(address / stripe_count, cleared: bits, set: 0)
 }
 
 // A lock's queue and an event's go by their byte, as its bits do. A condition's byte is in another
