@@ -65,6 +65,25 @@ internal inline fn States.change(edit self, at: Int, cleared: u8, set: u8) {
   }
 }
 
+// Replaces a byte if it's as expected and is in the last run. This has no search, so a step that
+// begins with it is as quick as if nothing could be freed.
+internal inline fn States.try_swap(edit self, at: Int, from: u8, to: u8) -> Bool {
+  claim @size() == (old self).size()
+  claim if result {
+    0 <= at < @size() and (old self).byte_at(at) == from and @byte_at(at) == to
+  } else {
+    identical(self, old self)
+  }
+
+  claim every other: Int { other == at or @byte_at(other) == (old self).byte_at(other) }
+
+  if at < @last.first { return false }
+  edit byte = @bytes[at - @last.first + @last.offset]
+  if byte != from { return false }
+  byte = to
+  true
+}
+
 // Fetches the byte at a position if that's in the last run, and otherwise some other or none.
 internal inline fn States.prefetch(self, at: Int) {
   @bytes.prefetch(at - @last.first + @last.offset)
@@ -165,7 +184,9 @@ fn States.add(edit self, first: Int, bytes: [u8]) {
 
 // Returns none if the position's byte has been dropped.
 inline fn States.index_of(self, at: Int) -> Int? {
-  if at >= @last.first { at - @last.first + @last.offset } else { @search_for(at) }
+  if at >= @last.first { return at - @last.first + @last.offset }
+  hint.cold_path()
+  @search_for(at)
 }
 
 // This keeps the search out of the steps, which read a byte several times.

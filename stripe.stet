@@ -13,6 +13,7 @@ pub module
 
 part guarantees
 
+import hint
 import tasks { Notify, UnitId }
 import ./audiences { Audiences }
 import ./groups { Entry, Group, Groups, Span }
@@ -264,7 +265,7 @@ internal fn Stripe.make_room(edit self, address: Int) {
   @states.grow_to(address / stripe_count + 1)
 }
 
-internal fn Stripe.try_lock(edit self, mutex: Int, lot: Notify) -> Bool fails WrongLot
+internal inline fn Stripe.try_lock(edit self, mutex: Int, lot: Notify) -> Bool fails WrongLot
     uses Clock, tasks {
   spec is_given = succeeds and result
   claim fails == (lot != @lot)
@@ -279,6 +280,11 @@ internal fn Stripe.try_lock(edit self, mutex: Int, lot: Notify) -> Bool fails Wr
   claim if (old self).keeps_rules() and is_given { (old self).has_patient_queue(lock_queue(mutex)) }
 
   @check_lot(lot)
+  @flip_quiet_lock(mutex, to: true) or @try_busy_lock(mutex)
+}
+
+fn Stripe.try_busy_lock(edit self, mutex: Int) -> Bool {
+  hint.no_inline()
   if @has(mutex, locked | has_lock_queue | freed) {
     if @has(mutex, freed) { return false }
 
@@ -300,6 +306,11 @@ internal fn Stripe.unlock(edit self, mutex: Int, lot: Notify) fails WrongLot use
   }
 
   @check_lot(lot)
+  if not @flip_quiet_lock(mutex, to: false) { @unlock_busy(mutex) }
+}
+
+fn Stripe.unlock_busy(edit self, mutex: Int) {
+  hint.no_inline()
   if not @has(mutex, freed) { @release(mutex) }
 }
 
@@ -539,8 +550,7 @@ internal fn Stripe.is_set(self, event: Int, lot: Notify) -> Bool fails WrongLot 
   claim fails == @refuses(event, lot)
   claim if succeeds { result == @flags(lock_queue(event)).has_happened }
 
-  @check_live(event, lot)
-  @has(event, has_happened)
+  (@check_live(event, lot) & has_happened) != 0
 }
 
 // Tests an event, and meanwhile fetches the byte of the mutex that's likely to be locked next.
@@ -1045,11 +1055,14 @@ fn Stripe.check_lot(self, lot: Notify) {
   if lot != @lot { fail WrongLot {} }
 }
 
-inline fn Stripe.check_live(self, address: Int, lot: Notify) {
+// Returns the object's byte.
+inline fn Stripe.check_live(self, address: Int, lot: Notify) -> ignorable u8 {
   claim fails == @refuses(address, lot)
 
   @check_lot(lot)
-  if @has(address, freed) { fail Freed {} }
+  byte = @byte(address)
+  if (byte & freed) != 0 { fail Freed {} }
+  byte
 }
 
 inline fn Stripe.byte(self, address: Int) -> u8 { @states.get(address / stripe_count) }
@@ -1059,6 +1072,11 @@ inline fn Stripe.has(self, address: Int, bits: u8) -> Bool {
   claim @flags(lock_queue(address)) == flags_in(@byte(address))
 
   (@byte(address) & bits) != 0
+}
+
+// Takes or releases a lock whose byte has no other bit, if that can be done without a search.
+inline fn Stripe.flip_quiet_lock(edit self, mutex: Int, to: Bool) -> Bool {
+  @states.try_swap(mutex / stripe_count, if to { 0 } else { locked }, if to { locked } else { 0 })
 }
 
 inline fn Stripe.set_bits(edit self, address: Int, bits: u8) {
