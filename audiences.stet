@@ -27,6 +27,12 @@ internal spec fn Audiences.differs_only_at(
   }
 }
 
+internal spec fn Audiences.has_none_between(self, start: Int, end: Int) -> Bool {
+  every at in start..end {
+    every queue: Int { not @has(at, queue) }
+  }
+}
+
 internal fn Audiences.new() -> Audiences { Audiences {} }
 
 internal fn Audiences.add(edit self, mutex: Int, queue: Int) {
@@ -43,11 +49,7 @@ internal fn Audiences.remove(edit self, mutex: Int, queue: Int) {
 
 // Returns a queue whose mutex is at one of these positions.
 internal fn Audiences.first_between(self, start: Int, end: Int) -> Int? {
-  claim if result is none {
-    every at in start..end {
-      every queue: Int { not @has(at, queue) }
-    }
-  }
+  claim if result is none { @has_none_between(start, end) }
 
   var later = @pairs.iter().at_least((start, Int.min_value()))
   (mutex, queue) = (try later.next()).key

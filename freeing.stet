@@ -5,6 +5,9 @@ unique type Sweep { number: Size } cleanup sweep(number)
 
 // Returns true if this is the first call for the group.
 fn free_group(number: Size, lot: Notify) -> Bool {
+  claim result == (Lot.begin_freeing(0, number) returned true)
+  claim sweep(number) called
+
   is_first = Lot.begin_freeing(0, number, lot) catch _ { panic_in_wrong_lot() }
 
   // A later caller sweeps too, since it mustn't return while the first is still on its way.

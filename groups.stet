@@ -40,6 +40,10 @@ internal type Groups {
   claim every method {
     @max_objects == old @max_objects and @made >= old @made and @end >= old @end
   }
+  // A group that has been freed stays freed.
+  claim every method {
+    every number in 0..old @made { (old self).has_live(number) or not @has_live(number) }
+  }
 
 // A group is known by its number, since one with no objects has no address of its own.
 internal type Entry {

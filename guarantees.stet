@@ -42,7 +42,7 @@ spec fn Stripe.is_in_its_place(self, slot: Int) -> Bool {
   at = lock_queue(sleeper.address)
   queue = @sleepers.queue_of(slot)
   0 <= at < @states.size() and match sleeper.state {
-    :listening => not sleeper.is_rung and ((queue else -1) < 0 or queue == first_event_queue + at)
+    :listening => not sleeper.is_rung and @may_listen_in(queue, at)
     :asleep => not sleeper.is_rung and queue == at
     :roused => sleeper.is_rung
       and queue == at
@@ -50,16 +50,27 @@ spec fn Stripe.is_in_its_place(self, slot: Int) -> Bool {
       and not @flags(at).is_handed_over
     :granted => sleeper.is_rung
       and queue is none
-      and (@flags(at).is_freed or (@flags(at).is_handed_over and @takers.get(at) == slot))
+      and (@flags(at).is_handed_over or @flags(at).is_freed)
+      and @takers.get(at) == slot
     :dismissed =>
       sleeper.is_rung and queue is none and (@flags(at).has_happened or @flags(at).is_freed)
     :turned_away => sleeper.is_rung and queue is none
   }
 }
 
-// A byte says whether its lock has a queue. One that's handed over is locked, and has a taker.
+// A listener is in its event's queue, or in a condition's that freeing its mutex would find, or
+// else it has stopped listening.
+spec fn Stripe.may_listen_in(self, queue: Int?, at: Int) -> Bool {
+  number = queue else return true
+  number == first_event_queue + at
+    or (number < 0 and @audiences.has(at, number) and not @flags(at).is_freed)
+}
+
+// A byte says whether its lock has a queue. One that's handed over is locked, and has a taker. One
+// that's freed says nothing else.
 spec fn Stripe.has_true_bits(self, at: Int) -> Bool {
   @flags(at).has_lock_queue == (@sleepers.oldest(at) is not none)
+    and (not @flags(at).is_freed or @flags(at) == only_freed())
     and (not @flags(at).is_handed_over
       or (@flags(at).is_locked
         and @takers.get(at) is some(slot)
@@ -75,7 +86,9 @@ pub proof fn one_sleeper_at_a_time(stripe: Stripe, one: Size, other: Size) {
     one == other or stripe.lock_of(one) != stripe.lock_of(other)
   }
 
-  claim if stripe.state_of(one) == :granted { stripe.flags(stripe.lock_of(one)).is_locked }
+  claim if stripe.state_of(one) == :granted {
+    stripe.flags(stripe.lock_of(one)).is_locked or stripe.flags(stripe.lock_of(one)).is_freed
+  }
 }
 
 // If anyone is in the queue of a lock that no running thread holds, some sleeper's bell has been
@@ -102,8 +115,20 @@ pub proof fn nobody_sleeps_for_a_set_event(stripe: Stripe, waiter: Size) {
   claim if stripe.flags(at).has_happened { queue != at and queue != first_event_queue + at }
 }
 
+// Once an object is freed, nobody is in a queue for it, or in a condition's queue with it as their
+// mutex. A sleeper that hasn't been woken has already stopped listening, to give up.
+pub proof fn nobody_sleeps_for_a_freed_object(stripe: Stripe, waiter: Size) {
+  require stripe.keeps_rules()
+
+  claim if stripe.sleepers.item(waiter) is some(sleeper) and stripe.is_freed_at(sleeper.address) {
+    stripe.sleepers.queue_of(waiter) is none and (sleeper.is_rung or sleeper.state is :listening)
+  }
+}
+
 spec fn Stripe.is_woken_for_lock(self, slot: Int) -> Bool {
-  @sleepers.item(slot) is some(sleeper) and sleeper.is_rung and sleeper.state is not :dismissed
+  @sleepers.item(slot) is some(sleeper)
+    and sleeper.is_rung
+    and sleeper.state is not :dismissed | :turned_away
 }
 
 // ---- Who holds a lock
@@ -130,6 +155,12 @@ spec fn Stripe.has_given(self, before: Stripe, at: Int, is_told: Bool) -> Bool {
   not before.is_held(at) and @is_held(at) and @keeps_other_holders(before, at)
 }
 
+// Nobody has or wants a lock, and it isn't freed.
+spec fn Stripe.is_unwanted(self, mutex: Int) -> Bool {
+  flags = @flags(lock_queue(mutex))
+  not flags.is_locked and not flags.has_lock_queue and not flags.is_freed
+}
+
 // A running thread had the lock, and now none does.
 spec fn Stripe.has_taken_back(self, before: Stripe, at: Int) -> Bool {
   before.is_held(at) and not @is_held(at) and @keeps_other_holders(before, at)
@@ -154,6 +185,51 @@ spec fn Stripe.sets_no_other_event(self, before: Stripe, changed: Int) -> Bool {
   every at: Int {
     at == changed or @flags(at).has_happened == before.flags(at).has_happened
   }
+}
+
+// ---- Freeing
+
+// No lock's queue or event's queue has a sleeper for this byte.
+spec fn Stripe.is_unawaited(self, at: Int) -> Bool {
+  @sleepers.oldest(at) is none and @sleepers.oldest(first_event_queue + at) is none
+}
+
+// No queue that was empty has a sleeper.
+spec fn Stripe.fills_no_queue(self, before: Stripe) -> Bool {
+  every queue: Int {
+    before.sleepers.oldest(queue) is not none or @sleepers.oldest(queue) is none
+  }
+}
+
+// A sleeper is just as it was, and in the same place.
+spec fn Stripe.leaves_alone(self, before: Stripe, slot: Int) -> Bool {
+  identical(@sleepers.item(slot), before.sleepers.item(slot))
+    and @sleepers.queue_of(slot) == before.sleepers.queue_of(slot)
+    and (@sleepers.queue_of(slot) is none or @sleepers.turn(slot) == before.sleepers.turn(slot))
+}
+
+// The only sleepers that have changed were waiting for the bytes from `start` up to `end`. Those in
+// a queue have been turned away. What came first stands, except for an unset event's turn.
+spec fn Stripe.only_turns_away(self, before: Stripe, start: Int, end: Int, kind: Kind) -> Bool {
+  every slot: Size {
+    @leaves_alone(before, slot)
+      or (start <= before.lock_of(slot) < end
+        and if before.sleepers.queue_of(slot) is none {
+          kind is :event
+            and before.state_of(slot) == :granted
+            and @has_dismissed(before, slot, before.ending_of_turn(before.lock_of(slot)))
+        } else {
+          @has_dismissed(before, slot, :turned_away)
+        })
+  }
+}
+
+spec fn Stripe.ending_of_turn(self, at: Int) -> State {
+  if @flags(at).has_happened { :dismissed } else { :turned_away }
+}
+
+spec fn Stripe.keeps_bytes_outside(self, before: Stripe, start: Int, end: Int) -> Bool {
+  every at: Int { start <= at < end or @flags(at) == before.flags(at) }
 }
 
 // ---- Patience
@@ -203,7 +279,9 @@ spec fn Stripe.keeps_sleeper(self, before: Stripe, slot: Int) -> Bool {
   queue = before.sleepers.queue_of(slot)
   if sleeper.address != was.address or sleeper.bell != was.bell { return false }
   if was.state is :listening and sleeper.state is not :listening {
-    return queue is some(number) and (number < 0) == (sleeper.state is not :dismissed)
+    return sleeper.state is not :turned_away
+      and queue is some(number)
+      and (number < 0) == (sleeper.state is not :dismissed)
   }
 
   if sleeper.chosen_by != was.chosen_by { return false }
@@ -218,17 +296,28 @@ spec fn Stripe.keeps_sleeper(self, before: Stripe, slot: Int) -> Bool {
 spec fn Stripe.has_dismissed_waiters(self, before: Stripe, event: Int) -> Bool {
   every slot: Size {
     if before.is_waiting_for(slot, event) {
-      @has_dismissed(before, slot)
+      @has_dismissed(before, slot, :dismissed)
     } else {
       @keeps_sleeper(before, slot)
     }
   }
 }
 
-spec fn Stripe.has_dismissed(self, before: Stripe, slot: Int) -> Bool {
+spec fn Stripe.has_dismissed(self, before: Stripe, slot: Int, state: State) -> Bool {
   was = before.sleepers.item(slot) else return false
   sleeper = @sleepers.item(slot) else return false
-  sleeper.state is :dismissed and sleeper.address == was.address and sleeper.bell == was.bell
+  sleeper.state == state and sleeper.address == was.address and sleeper.bell == was.bell
+}
+
+// One sleeper has a new state, and nobody has moved.
+spec fn Stripe.has_restated(self, before: Stripe, slot: Int, state: State) -> Bool {
+  was = before.sleepers.item(slot) else return false
+  sleeper = @sleepers.item(slot) else return false
+  identical(sleeper, Sleeper { ..was, state, is_rung: sleeper.is_rung })
+    and @sleepers.queue_of(slot) == before.sleepers.queue_of(slot)
+    and @sleepers.turn(slot) == before.sleepers.turn(slot)
+    and @sleepers.differs_only_at(before.sleepers, slot)
+    and every queue: Int { @sleepers.oldest(queue) == before.sleepers.oldest(queue) }
 }
 
 // A listener has been moved onto its mutex's queue, and may have come to the front of it already.
@@ -236,6 +325,19 @@ spec fn Stripe.is_notified(self, slot: Int, chosen_by: Int?) -> Bool {
   @sleepers.item(slot) is some(sleeper)
     and sleeper.state is :asleep | :roused | :granted
     and sleeper.chosen_by == chosen_by
+}
+
+// A sleeper is out of the table. Each condition has the same oldest listener, unless that was it.
+spec fn Stripe.has_withdrawn(self, before: Stripe, slot: Int) -> Bool {
+  @keeps_rules()
+    and @keeps_holders(before)
+    and @keeps_other_sleepers(before, slot)
+    and @sleepers.item(slot) is none
+    and every queue: Int {
+      queue >= 0
+        or before.sleepers.oldest(queue) == slot
+        or @sleepers.oldest(queue) == before.sleepers.oldest(queue)
+    }
 }
 
 // If a sleeper that has left had been chosen by a `notify_one`, the next listener has been.
@@ -310,6 +412,17 @@ spec data Flags {
   is_freed: Bool,
 }
 
+const flag_bits = locked | has_lock_queue | is_handed_over | has_happened | had_listeners | freed
+
+spec fn Flags.has_any(self, wanted: Flags) -> Bool {
+  (@is_locked and wanted.is_locked)
+    or (@has_lock_queue and wanted.has_lock_queue)
+    or (@is_handed_over and wanted.is_handed_over)
+    or (@has_happened and wanted.has_happened)
+    or (@had_listeners and wanted.had_listeners)
+    or (@is_freed and wanted.is_freed)
+}
+
 spec fn flags_in(byte: u8) -> Flags {
   Flags {
     is_locked: (byte & locked) != 0,
@@ -318,6 +431,17 @@ spec fn flags_in(byte: u8) -> Flags {
     has_happened: (byte & has_happened) != 0,
     had_listeners: (byte & had_listeners) != 0,
     is_freed: (byte & freed) != 0,
+  }
+}
+
+spec fn only_freed() -> Flags {
+  Flags {
+    is_locked: false,
+    has_lock_queue: false,
+    is_handed_over: false,
+    has_happened: false,
+    had_listeners: false,
+    is_freed: true,
   }
 }
 
@@ -331,17 +455,25 @@ spec fn flags_at(states: States, at: Int) -> Flags {
 
 // One byte has had some bits set or cleared, and no other has changed.
 spec fn Stripe.has_changed_bits(self, before: Stripe, at: Int, bits: u8, to: Bool) -> Bool {
-  was = before.flags(at)
-  changed = flags_in(bits)
   0 <= at < @states.size()
     and @states.size() == before.states.size()
     and (every other: Int { other == at or @flags(other) == before.flags(other) })
-    and @flags(at) == Flags {
-      is_locked: if changed.is_locked { to } else { was.is_locked },
-      has_lock_queue: if changed.has_lock_queue { to } else { was.has_lock_queue },
-      is_handed_over: if changed.is_handed_over { to } else { was.is_handed_over },
-      has_happened: if changed.has_happened { to } else { was.has_happened },
-      had_listeners: if changed.had_listeners { to } else { was.had_listeners },
-      is_freed: if changed.is_freed { to } else { was.is_freed },
-    }
+    and @flags(at) == before.flags(at).with_changed(flags_in(bits), to)
+}
+
+spec fn Flags.with_changed(self, changed: Flags, to: Bool) -> Flags {
+  Flags {
+    is_locked: if changed.is_locked { to } else { @is_locked },
+    has_lock_queue: if changed.has_lock_queue { to } else { @has_lock_queue },
+    is_handed_over: if changed.is_handed_over { to } else { @is_handed_over },
+    has_happened: if changed.has_happened { to } else { @has_happened },
+    had_listeners: if changed.had_listeners { to } else { @had_listeners },
+    is_freed: if changed.is_freed { to } else { @is_freed },
+  }
+}
+
+// What `States.change` does to a byte's flags.
+proof fn bits_change(byte: u8, bits: u8) {
+  claim flags_in((byte & ~u8(0)) | bits) == flags_in(byte).with_changed(flags_in(bits), true)
+  claim flags_in((byte & ~bits) | 0) == flags_in(byte).with_changed(flags_in(bits), false)
 }

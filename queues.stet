@@ -126,7 +126,9 @@ internal fn Queues.queue_at(self, slot: Size) -> Int? {
 }
 
 // Returns the slot of some item that passes a test. This looks at them all.
-internal fn Queues.find_where(self, is_wanted: fn(T) -> Bool) -> Size? {
+internal fn Queues.find_where(self, is_wanted: pure fn(T) -> Bool) -> Size? {
+  claim if result is some(slot) { @item(slot) is some(item) and is_wanted(item) }
+
   @slots.find_where(node => is_wanted(node.item))
 }
 

@@ -51,7 +51,9 @@ internal inline fn Slots.at(self, slot: Size) -> edit T {
 // This keeps the map's lookup out of `get`, which a handoff calls many times.
 fn Slots.straggler(self, slot: Int) -> edit T? { @stragglers.get(slot) }
 
-internal fn Slots.find_where(self, is_wanted: fn(T) -> Bool) -> Size? {
+internal fn Slots.find_where(self, is_wanted: pure fn(T) -> Bool) -> Size? {
+  claim if result is some(slot) { @item(slot) is some(item) and is_wanted(item) }
+
   for slot, item in @stragglers {
     if is_wanted(item) { return slot }
   }

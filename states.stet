@@ -91,8 +91,8 @@ internal inline fn States.prefetch(self, at: Int) {
 
 // Returns the bytes of some positions, none of which is freed.
 internal fn States.between(self, start: Int, end: Int) -> [u8] {
-  claim result.size == end - start
-  claim every at in start..end { result[at - start] == @byte_at(at) }
+  claim result.size == end - start and 0 <= start
+  claim every at in start..end { at < @size() and result[at - start] == @byte_at(at) }
 
   @rest_of_run(start)[..end - start]
 }

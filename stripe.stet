@@ -113,7 +113,9 @@ pub unique port type Stripe {
     identical(@groups, old @groups)
   }
   // Only `set` sets an event. A mutex's sleepers would take that for being given the lock.
-  claim every method except [set, free, set_bits, clear_bits] { @sets_no_event(old self) }
+  claim every method except [set, free, mark_freed, set_bits, clear_bits] {
+    @sets_no_event(old self)
+  }
   // An event that has been set stays set until it's freed.
   claim every method except [clear_bits] {
     @states.size() >= (old @states).size() and every at: Int {
@@ -121,7 +123,10 @@ pub unique port type Stripe {
     }
   }
   // Only `free` frees an object, and it then stays freed.
-  claim every method except [free, set_bits, clear_bits] {
+  claim every method {
+    every at: Int { @flags(at).is_freed or not (old self).flags(at).is_freed }
+  }
+  claim every method except [free, mark_freed, set_bits, clear_bits] {
     every at: Int { @flags(at).is_freed == (old self).flags(at).is_freed }
   }
 
@@ -272,8 +277,11 @@ internal inline fn Stripe.try_lock(edit self, mutex: Int, lot: Notify) -> Bool f
   claim if (old self).keeps_rules() { @has_given(old self, lock_queue(mutex), is_given) }
 
   // A newcomer never gets a lock that's held, and always gets one that nobody has or wants.
-  claim if is_given { not (old self).has(mutex, locked) and @has(mutex, locked) }
-  claim if succeeds and not (old self).has(mutex, locked | has_lock_queue | freed) { result }
+  claim if is_given {
+    not (old self).flags(lock_queue(mutex)).is_locked and @flags(lock_queue(mutex)).is_locked
+  }
+
+  claim if succeeds and (old self).is_unwanted(mutex) { result }
   claim if (old self).is_freed_at(mutex) { not is_given and identical(self, old self) }
 
   // Nor does it get in ahead of a sleeper that has run out of patience since the last unlock.
@@ -284,6 +292,19 @@ internal inline fn Stripe.try_lock(edit self, mutex: Int, lot: Notify) -> Bool f
 }
 
 fn Stripe.try_busy_lock(edit self, mutex: Int) -> Bool {
+  spec at = lock_queue(mutex)
+  spec was_ready = (old self).keeps_rules()
+  claim if was_ready { @keeps_rules() and @keeps_sleepers(old self) }
+  claim if was_ready { @has_given(old self, at, result) }
+  claim if was_ready and result { (old self).has_patient_queue(at) }
+  claim if result { not (old self).flags(at).is_locked }
+  claim if (old self).is_unwanted(mutex) { result }
+  claim if (old self).is_freed_at(mutex) {
+    not result and identical(self, old self)
+  } else {
+    @flags(at).is_locked
+  }
+
   hint.no_inline()
   if @has(mutex, locked | has_lock_queue | freed) {
     if @has(mutex, freed) { return false }
@@ -291,6 +312,22 @@ fn Stripe.try_busy_lock(edit self, mutex: Int) -> Bool {
     // A sleeper may have run out of patience since the unlock that roused it.
     @offer_lock(mutex)
     if @has(mutex, locked) { return false }
+    prove not (old self).flags(at).is_locked
+      and not @flags(at).is_locked
+      and not @flags(at).is_freed
+    prove if was_ready and (old @sleepers).oldest(at) is some(slot) {
+      (old self).lock_of(slot) == at and @keeps_sleeper(old self, slot)
+    }
+
+    prove if was_ready and (old @sleepers).oldest(at) is some(slot) {
+      @lock_of(slot) == at and @is_in_its_place(slot)
+    }
+
+    prove if was_ready and (old @sleepers).oldest(at) is some(slot) { @state_of(slot) != :granted }
+    prove if was_ready { (old self).has_patient_queue(at) }
+  } else {
+    prove 0 <= at < @states.size() and not @flags(at).has_lock_queue
+    prove if was_ready { @sleepers.oldest(at) is none }
   }
 
   @set_bits(mutex, locked)
@@ -320,8 +357,11 @@ internal inline fn Stripe.lock_or_queue(edit self, mutex: Int, lot: Notify) -> S
   spec is_given = succeeds and result is none
   claim fails == (old self).refuses(mutex, lot)
   claim if (old self).keeps_rules() { @has_given(old self, lock_queue(mutex), is_given) }
-  claim if is_given { not (old self).has(mutex, locked) and @has(mutex, locked) }
-  claim if succeeds and not (old self).has(mutex, locked | has_lock_queue) { result is none }
+  claim if is_given {
+    not (old self).flags(lock_queue(mutex)).is_locked and @flags(lock_queue(mutex)).is_locked
+  }
+
+  claim if succeeds and (old self).is_unwanted(mutex) { result is none }
   claim if (old self).keeps_rules() and is_given { (old self).has_patient_queue(lock_queue(mutex)) }
 
   // A sleeper's patience counts from the step in which it queues.
@@ -566,7 +606,10 @@ internal fn Stripe.is_set_beside(self, event: Int, lot: Notify, to_mutex: Int) -
 internal fn Stripe.listen_unless_set(edit self, event: Int, lot: Notify) -> Seat?
     fails WrongLot | Freed uses Clock, tasks {
   claim fails == (old self).refuses(event, lot)
-  claim if succeeds { (result is none) == (old self).has(event, has_happened) }
+  claim if succeeds {
+    (result is none) == (old self).flags(lock_queue(event)).has_happened
+  }
+
   claim if succeeds and result is some(seat) { @is_new_in_queue(seat.slot, event_queue(event)) }
 
   if @is_set(event, lot) { return none }
@@ -586,14 +629,19 @@ internal fn Stripe.try_initialize(edit self, event: Int, lot: Notify) -> Bool fa
 
   // An initializer never starts at once if the event is set, or if another is running.
   claim if is_given {
-    not (old self).has(event, has_happened) and not (old self).has(event, locked)
+    not (old self).flags(lock_queue(event)).has_happened
+      and not (old self).flags(lock_queue(event)).is_locked
   }
 
-  claim if is_given { @has(event, locked) }
+  claim if is_given { @flags(lock_queue(event)).is_locked }
   claim if (old self).keeps_rules() and is_given { (old self).has_patient_queue(lock_queue(event)) }
 
   // It does start if the event is unset, and nobody has or wants a turn.
-  claim if succeeds and not (old self).has(event, has_happened | locked | has_lock_queue) { result }
+  claim if succeeds
+      and not (old self).flags(lock_queue(event)).has_happened
+      and (old self).is_unwanted(event) {
+    result
+  }
 
   not @is_set(event, lot) and @try_lock(event, lot)
 }
@@ -636,7 +684,8 @@ internal fn Stripe.set(edit self, event: Int, lot: Notify) -> Bool fails WrongLo
   claim if (old self).is_freed_at(event) {
     (fails or not result) and identical(self, old self)
   } else if succeeds {
-    result != (old self).has(event, has_happened) and @has(event, has_happened)
+    result != (old self).flags(lock_queue(event)).has_happened
+      and @flags(lock_queue(event)).has_happened
   }
 
   claim @sets_no_other_event(old self, lock_queue(event))
@@ -647,7 +696,18 @@ internal fn Stripe.set(edit self, event: Int, lot: Notify) -> Bool fails WrongLo
   @check_lot(lot)
   if @has(event, has_happened | freed) { return false }
   @set_bits(event, has_happened)
-  if @has(event, had_listeners | has_lock_queue) { @dismiss_waiters(event) }
+  prove if (old self).keeps_rules() { @is_announcing(event) }
+  if @has(event, had_listeners | has_lock_queue) {
+    @dismiss_waiters(event)
+  } else {
+    prove not @flags(lock_queue(event)).had_listeners
+      and not @flags(lock_queue(event)).has_lock_queue
+    prove if (old self).keeps_rules() { (old self).is_unawaited(lock_queue(event)) }
+    prove if (old self).keeps_rules() {
+      every slot: Size { not (old self).is_waiting_for(slot, event) }
+    }
+  }
+
   true
 }
 
@@ -661,7 +721,8 @@ fn Stripe.dismiss_waiters(edit self, event: Int) {
     invariant if was_ready {
       every other: Size {
         (@keeps_sleeper(old self, other) and @state_of(other) == (old self).state_of(other))
-          or ((old self).is_waiting_for(other, event) and @has_dismissed(old self, other))
+          or ((old self).is_waiting_for(other, event)
+            and @has_dismissed(old self, other, :dismissed))
       }
     }
 
@@ -674,13 +735,29 @@ fn Stripe.dismiss_waiters(edit self, event: Int) {
 fn Stripe.dismiss(edit self, slot: Size, state: State) {
   spec event = (old @sleepers).item(slot)?.address else 0
   claim @keeps_holders(old self)
-  claim @has_dismissed(old self, slot) and @sleepers.differs_only_at(old @sleepers, slot)
-  claim if (old self).is_announcing(event) and (old self).is_waiting_for(slot, event) {
+  claim @has_dismissed(old self, slot, state) and @sleepers.differs_only_at(old @sleepers, slot)
+  claim @sleepers.queue_of(slot) is none and @fills_no_queue(old self)
+  claim @keeps_bytes_outside(old self, lock_queue(event), lock_queue(event) + 1)
+  claim if state is :dismissed
+      and (old self).is_announcing(event)
+      and (old self).is_waiting_for(slot, event) {
     @is_announcing(event)
   }
 
-  sleeper = @sleepers.at(slot)
-  if sleeper.state is :listening {
+  claim if state is :turned_away
+      and (old @sleepers).queue_of(slot) is not none
+      and (old self).keeps_rules_but_for(lock_queue(event)) {
+    @keeps_rules_but_for(lock_queue(event))
+  }
+
+  claim if state is :turned_away
+      and (old self).state_of(slot) == :listening
+      and (old self).keeps_rules() {
+    @keeps_rules()
+  }
+
+  was = @sleepers.at(slot).state
+  if was is :listening {
     @leave_listeners(slot)
   } else {
     @leave_lock_queue(slot, Clock.monotonic())
@@ -690,11 +767,7 @@ fn Stripe.dismiss(edit self, slot: Size, state: State) {
   prove @sleepers.keeps_oldest(old @sleepers, slot)
 
   // One that has been roused is on its way already.
-  if sleeper.state is :roused {
-    @sleepers.put(slot, Sleeper { ..sleeper, state })
-  } else {
-    @wake(slot, state)
-  }
+  if was is :roused { @restate(slot, state) } else { @wake(slot, state) }
 }
 
 internal fn Stripe.is_freed(self, address: Int, lot: Notify) -> Bool fails WrongLot {
@@ -711,8 +784,9 @@ internal fn Stripe.free(edit self, last: Int, group: Frozen<Group>) uses Clock, 
   spec from = first_position(last, group.entry.first)
   spec to = lock_queue(last) + 1
 
-  // No other object is touched.
-  claim every at: Int { from <= at < to or @flags(at) == (old self).flags(at) }
+  // No other object is touched, and no other sleeper.
+  claim if (old self).keeps_rules() { @keeps_bytes_outside(old self, from, to) }
+  claim if (old self).keeps_rules() { @only_turns_away(old self, from, to, group.entry.kind) }
   claim if (old self).is_freed_at(last) {
     identical(self, old self)
   } else {
@@ -722,35 +796,77 @@ internal fn Stripe.free(edit self, last: Int, group: Frozen<Group>) uses Clock, 
   // The group's maker may have been stopped before it got here.
   @make_room(last)
   if @has(last, freed) { return }
-  (start, end) = (first_position(last, group.entry.first), lock_queue(last) + 1)
-  var next = start
-  while @find_awaited(next, end) is some(at) {
-    address = last - (lock_queue(last) - at) * stripe_count
-    @turn_away_waiters(address)
-    if group.entry.kind is :event and @has(address, is_handed_over) { @take_back_turn(address) }
-    next = at + 1
-  }
-
-  while @audiences.first_between(start, end) is some(queue) {
-    slot = @sleepers.first(queue) else panic("a queue is only listed while it has listeners")
-    @dismiss(slot, :turned_away)
-  }
-
+  start = first_position(last, group.entry.first)
+  @clear_queues(start, last, group.entry.kind)
+  @clear_audiences(start, lock_queue(last) + 1)
   @tally.note_freed(last, group)
-  @states.free(start, end)
+  @mark_freed(start, lock_queue(last) + 1)
 }
 
 // Returns the position of a group's first byte in the stripe that has the address `last`.
 fn first_position(last: Int, first: Int) -> Int { lock_queue(last) - (last - first) / stripe_count }
 
+// Wakes all that wait for a lock or an event, from the position `start` to the address `last`.
+fn Stripe.clear_queues(edit self, start: Int, last: Int, kind: Kind) {
+  spec was_ready = (old self).keeps_rules()
+  spec to = lock_queue(last) + 1
+  claim if was_ready { @keeps_rules() and @keeps_bytes_outside(old self, start, to) }
+  claim if was_ready { @only_turns_away(old self, start, to, kind) }
+  claim if was_ready {
+    every at in start..to { @is_unawaited(at) }
+  }
+
+  var next = start
+  while @find_awaited(next, lock_queue(last) + 1) is some(at) {
+    invariant start <= next
+    invariant if was_ready {
+      @keeps_rules() and @keeps_bytes_outside(old self, start, next)
+    }
+
+    invariant if was_ready { @only_turns_away(old self, start, next, kind) }
+    invariant if was_ready {
+      every done in start..next { @is_unawaited(done) }
+    }
+
+    invariant next == start or next <= to
+
+    address = last - (lock_queue(last) - at) * stripe_count
+    prove lock_queue(address) == at
+    @turn_away_waiters(address)
+    if kind is :event and @has(address, is_handed_over) { @take_back_turn(address) }
+    next = at + 1
+  }
+}
+
 // Returns the first of some positions that a sleeper may be waiting for, other than on a condition.
 fn Stripe.find_awaited(self, start: Int, end: Int) -> Int? {
+  claim if result is some(at) { 0 <= start <= at < end }
+  claim every at in start..(result else end) {
+    0 <= at < @states.size() and not @flags(at).has_lock_queue and not @flags(at).had_listeners
+  }
+
   bits = has_lock_queue | had_listeners | is_handed_over
   start + try @states.between(start, end).find_where(byte => (byte & bits) != 0)
 }
 
 fn Stripe.turn_away_waiters(edit self, address: Int) {
+  spec at = lock_queue(address)
+  spec was_ready = (old self).keeps_rules() and 0 <= at < (old @states).size()
+  claim @is_unawaited(at) and @fills_no_queue(old self)
+  claim if was_ready {
+    @keeps_rules() and @keeps_bytes_outside(old self, at, at + 1)
+  }
+
+  claim if was_ready { @only_turns_away(old self, at, at + 1, :mutex) }
+
   loop {
+    invariant @fills_no_queue(old self)
+    invariant if was_ready {
+      @keeps_rules_but_for(at) and @keeps_bytes_outside(old self, at, at + 1)
+    }
+
+    invariant if was_ready { @only_turns_away(old self, at, at + 1, :mutex) }
+
     slot =
       @sleepers.first(lock_queue(address)) else @sleepers.first(event_queue(address)) else return
     @dismiss(slot, :turned_away)
@@ -760,11 +876,55 @@ fn Stripe.turn_away_waiters(edit self, address: Int) {
 // A lock that has been handed over stands, but no initializer starts for a freed event. Its taker
 // is in no queue, and this is rare enough to search for it.
 fn Stripe.take_back_turn(edit self, event: Int) {
+  spec at = lock_queue(event)
+  spec was_ready = (old self).keeps_rules() and (old self).is_unawaited(at)
+  claim @fills_no_queue(old self) and @keeps_bytes_outside(old self, at, at + 1)
+  claim if was_ready {
+    @keeps_rules() and @only_turns_away(old self, at, at + 1, :event)
+  }
+
   slot = @sleepers.find_where(sleeper => sleeper.address == event and sleeper.state is :granted)
     else panic("a lock that's handed over has a taker")
   state: State = if @has(event, has_happened) { :dismissed } else { :turned_away }
-  @sleepers.put(slot, Sleeper { ..@sleepers.at(slot), state })
+  @restate(slot, state)
   @clear_bits(event, locked | is_handed_over)
+}
+
+// Wakes all that wait on a condition with a mutex at one of these positions.
+fn Stripe.clear_audiences(edit self, start: Int, end: Int) {
+  spec was_ready = (old self).keeps_rules()
+  claim @fills_no_queue(old self) and @keeps_bytes_outside(old self, start, end)
+  claim if was_ready {
+    @keeps_rules() and @only_turns_away(old self, start, end, :mutex)
+  }
+
+  claim @audiences.has_none_between(start, end)
+
+  while @audiences.first_between(start, end) is some(queue) {
+    invariant @fills_no_queue(old self) and @keeps_bytes_outside(old self, start, end)
+    invariant if was_ready {
+      @keeps_rules() and @only_turns_away(old self, start, end, :mutex)
+    }
+
+    slot = @sleepers.first(queue) else panic("a queue is only listed while it has listeners")
+    if queue >= 0 or not (start <= lock_queue(@sleepers.at(slot).address) < end) {
+      panic("a condition's listeners all have the same mutex")
+    }
+
+    @dismiss(slot, :turned_away)
+  }
+}
+
+fn Stripe.mark_freed(edit self, start: Int, end: Int) {
+  claim @keeps_bytes_outside(old self, start, end)
+  claim every at in start..end { @flags(at) == only_freed() }
+  claim if (old self).keeps_rules()
+      and (old @audiences).has_none_between(start, end)
+      and every at in start..end { (old self).is_unawaited(at) } {
+    @keeps_rules()
+  }
+
+  @states.free(start, end)
 }
 
 // Returns each of a group's conditions in this stripe that has waiters, with their mutex.
@@ -775,7 +935,29 @@ internal fn Stripe.bindings_between(self, last: Int, first: Int) -> List<(Int, I
 // Wakes the listeners of a condition that has been freed. Those that it had notified are left to
 // get their lock.
 internal fn Stripe.close_condition(edit self, _mutex: Int, condition: Int) uses Clock, tasks {
-  while @sleepers.first(condition_queue(condition)) is some(slot) { @dismiss(slot, :turned_away) }
+  spec queue = condition_queue(condition)
+  claim if (old self).keeps_rules() {
+    every slot: Size {
+      if (old @sleepers).queue_of(slot) == queue {
+        @has_dismissed(old self, slot, :turned_away)
+      } else {
+        @leaves_alone(old self, slot)
+      }
+    }
+  }
+
+  while @sleepers.first(condition_queue(condition)) is some(slot) {
+    invariant @keeps_holders(old self)
+    invariant if (old self).keeps_rules() { @keeps_rules() }
+    invariant every other: Size {
+      @leaves_alone(old self, other)
+        or ((old @sleepers).queue_of(other) == queue
+          and @sleepers.queue_of(other) is none
+          and @has_dismissed(old self, other, :turned_away))
+    }
+
+    @dismiss(slot, :turned_away)
+  }
 }
 
 // These are read in one step, since a margin only covers the counts of its own moment.
@@ -826,18 +1008,8 @@ fn Stripe.give_up(edit self, slot: Size) {
   }
 
   Sleeper { address, state, chosen_by, .. } = @sleepers.at(slot)
-  if state is :asleep | :roused {
-    @leave_lock_queue(slot, Clock.monotonic())
-    @remove_sleeper(slot)
-    prove if (old self).keeps_rules() { @keeps_rules_but_for(lock_queue(address)) }
-    @offer_lock(address)
-  } else {
-    if state is :listening { @leave_listeners(slot) }
-    @remove_sleeper(slot)
-    if state is :granted and not @has(address, freed) { @release(address) }
-  }
+  if state is :asleep | :roused { @withdraw_from_lock_queue(slot) } else { @withdraw(slot) }
 
-  prove if (old self).keeps_rules() { @keeps_rules() and @sleepers.item(slot) is none }
   condition = chosen_by else return
 
   // The condition has the same oldest listener as before, unless that was this sleeper.
@@ -852,6 +1024,29 @@ fn Stripe.give_up(edit self, slot: Size) {
   prove if (old self).keeps_rules() and next is some(other) and other != slot {
     @is_notified(other, condition)
   }
+}
+
+fn Stripe.withdraw_from_lock_queue(edit self, slot: Size) {
+  spec was_ready = (old self).keeps_rules() and (old self).state_of(slot) is some(:asleep | :roused)
+  claim if was_ready { @has_withdrawn(old self, slot) }
+
+  address = @sleepers.at(slot).address
+  @leave_lock_queue(slot, Clock.monotonic())
+  @remove_sleeper(slot)
+  prove if was_ready { @keeps_rules_but_for(lock_queue(address)) }
+  @offer_lock(address)
+}
+
+// Removes a sleeper that isn't in a lock's queue, and releases any lock that it was granted.
+fn Stripe.withdraw(edit self, slot: Size) {
+  spec was_ready =
+    (old self).keeps_rules() and (old self).state_of(slot) is not some(:asleep | :roused)
+  claim if was_ready { @has_withdrawn(old self, slot) }
+
+  Sleeper { address, state, .. } = @sleepers.at(slot)
+  if state is :listening { @leave_listeners(slot) }
+  @remove_sleeper(slot)
+  if state is :granted and not @has(address, freed) { @release(address) }
 }
 
 // allow(slow-guard): reading a byte only loops to bisect the runs.
@@ -892,7 +1087,10 @@ inline fn Stripe.offer_lock(edit self, mutex: Int) {
     @has_only_touched_queue(old self, lock_queue(mutex))
   }
 
-  claim if not (old self).has(mutex, has_lock_queue) { identical(self, old self) }
+  claim if (old self).flags(lock_queue(mutex)).is_locked
+      or not (old self).flags(lock_queue(mutex)).has_lock_queue {
+    identical(self, old self)
+  }
 
   if (@byte(mutex) & (locked | has_lock_queue)) == has_lock_queue { @rouse_first(mutex) }
 }
@@ -923,8 +1121,17 @@ fn Stripe.rouse_first(edit self, mutex: Int) {
   if now - since >= @patience { @grant_lock(slot, now) }
 }
 
+fn Stripe.restate(edit self, slot: Size, state: State) {
+  claim @has_restated(old self, slot, state)
+  claim @sleepers.item(slot)?.is_rung == (old @sleepers).item(slot)?.is_rung
+
+  @sleepers.put(slot, Sleeper { ..@sleepers.at(slot), state })
+}
+
 // This is the only place that rings a bell, and the only one that sets `is_rung`.
 fn Stripe.wake(edit self, slot: Size, state: State) {
+  claim @has_restated(old self, slot, state) and @sleepers.item(slot)?.is_rung == true
+
   sleeper = @sleepers.at(slot)
   sleeper.bell.wake_all()
   @sleepers.put(slot, Sleeper { ..sleeper, state, is_rung: proof_only(true) })
@@ -989,6 +1196,7 @@ fn Stripe.remove_sleeper(edit self, slot: Size) {
 
   claim @sleepers.differs_only_at(old @sleepers, slot)
   claim @sleepers.keeps_oldest(old @sleepers, slot) and @sleepers.item(slot) is none
+  claim if (old self).state_of(slot) != :granted { identical(@states, old @states) }
 
   sleeper = @sleepers.at(slot)
   if sleeper.state is :granted and not @has(sleeper.address, freed) {
@@ -1025,8 +1233,17 @@ fn Stripe.join_lock_queue(edit self, slot: Size) {
 }
 
 fn Stripe.leave_lock_queue(edit self, slot: Size, now: MonotonicTime) {
+  spec at = (old self).lock_of(slot)
   claim @sleepers.differs_only_at(old @sleepers, slot) and @sleepers.queue_of(slot) is none
   claim identical(@sleepers.item(slot), (old @sleepers).item(slot))
+  claim @sleepers.keeps_oldest(old @sleepers, slot)
+  claim @states.size() == (old @states).size()
+  claim @keeps_bytes_outside(old self, at, at + 1)
+  claim @flags(at) == Flags { ..(old self).flags(at), has_lock_queue: @flags(at).has_lock_queue }
+  claim if (old @sleepers).queue_of(slot) == at {
+    @flags(at).has_lock_queue
+      == ((old self).flags(at).has_lock_queue and @sleepers.oldest(at) is not none)
+  }
 
   Sleeper { address, since, counted_in, .. } = @sleepers.at(slot)
   if counted_in == @period { @tally.add_time(address, now - since) }
@@ -1035,6 +1252,18 @@ fn Stripe.leave_lock_queue(edit self, slot: Size, now: MonotonicTime) {
 
 // Takes a listener out of its condition's queue or its event's, if it's still there.
 fn Stripe.leave_listeners(edit self, slot: Size) {
+  claim @sleepers.differs_only_at(old @sleepers, slot) and @sleepers.queue_of(slot) is none
+  claim identical(@sleepers.item(slot), (old @sleepers).item(slot))
+  claim @sleepers.keeps_oldest(old @sleepers, slot)
+  claim every at: Int {
+    every queue: Int {
+      @sleepers.oldest(queue) is none
+        or @audiences.has(at, queue) == (old @audiences).has(at, queue)
+    }
+  }
+
+  claim if (old self).keeps_rules() and (old self).state_of(slot) == :listening { @keeps_rules() }
+
   queue = @sleepers.queue_at(slot) else return
   if @sleepers.step_out(slot) and queue < 0 {
     @audiences.remove(lock_queue(@sleepers.at(slot).address), queue)
@@ -1058,6 +1287,9 @@ fn Stripe.check_lot(self, lot: Notify) {
 // Returns the object's byte.
 inline fn Stripe.check_live(self, address: Int, lot: Notify) -> ignorable u8 {
   claim fails == @refuses(address, lot)
+  claim if succeeds {
+    0 <= lock_queue(address) < @states.size() and flags_in(result) == @flags(lock_queue(address))
+  }
 
   @check_lot(lot)
   byte = @byte(address)
@@ -1069,13 +1301,23 @@ inline fn Stripe.byte(self, address: Int) -> u8 { @states.get(address / stripe_c
 
 inline fn Stripe.has(self, address: Int, bits: u8) -> Bool {
   claim 0 <= lock_queue(address) < @states.size()
-  claim @flags(lock_queue(address)) == flags_in(@byte(address))
+  claim if (bits & ~flag_bits) == 0 {
+    result == @flags(lock_queue(address)).has_any(flags_in(bits))
+  }
 
   (@byte(address) & bits) != 0
 }
 
 // Takes or releases a lock whose byte has no other bit, if that can be done without a search.
 inline fn Stripe.flip_quiet_lock(edit self, mutex: Int, to: Bool) -> Bool {
+  spec was = (old self).flags(lock_queue(mutex))
+  claim if result {
+    @has_changed_bits(old self, lock_queue(mutex), locked, to)
+      and was == Flags { ..only_freed(), is_freed: false, is_locked: not to }
+  } else {
+    identical(self, old self)
+  }
+
   @states.try_swap(mutex / stripe_count, if to { 0 } else { locked }, if to { locked } else { 0 })
 }
 
@@ -1083,6 +1325,7 @@ inline fn Stripe.set_bits(edit self, address: Int, bits: u8) {
   claim not (old self).is_freed_at(address)
   claim @has_changed_bits(old self, lock_queue(address), bits, true)
 
+  proof bits_change(@states.byte_at(lock_queue(address)), bits)
   @states.change(address / stripe_count, cleared: 0, set: bits)
 }
 
@@ -1090,6 +1333,7 @@ inline fn Stripe.clear_bits(edit self, address: Int, bits: u8) {
   claim not (old self).is_freed_at(address)
   claim @has_changed_bits(old self, lock_queue(address), bits, false)
 
+  proof bits_change(@states.byte_at(lock_queue(address)), bits)
   @states.change(address / stripe_count, cleared: bits, set: 0)
 }
 
