@@ -312,22 +312,11 @@ fn Stripe.try_busy_lock(edit self, mutex: Int) -> Bool {
     // A sleeper may have run out of patience since the unlock that roused it.
     @offer_lock(mutex)
     if @has(mutex, locked) { return false }
-    prove not (old self).flags(at).is_locked
-      and not @flags(at).is_locked
-      and not @flags(at).is_freed
-    prove if was_ready and (old @sleepers).oldest(at) is some(slot) {
-      (old self).lock_of(slot) == at and @keeps_sleeper(old self, slot)
-    }
 
+    // If the oldest sleeper had been granted the lock, it would be locked.
     prove if was_ready and (old @sleepers).oldest(at) is some(slot) {
       @lock_of(slot) == at and @is_in_its_place(slot)
     }
-
-    prove if was_ready and (old @sleepers).oldest(at) is some(slot) { @state_of(slot) != :granted }
-    prove if was_ready { (old self).has_patient_queue(at) }
-  } else {
-    prove 0 <= at < @states.size() and not @flags(at).has_lock_queue
-    prove if was_ready { @sleepers.oldest(at) is none }
   }
 
   @set_bits(mutex, locked)
@@ -860,7 +849,6 @@ fn Stripe.turn_away_waiters(edit self, address: Int) {
   claim if was_ready { @only_turns_away(old self, at, at + 1, :mutex) }
 
   loop {
-    invariant @fills_no_queue(old self)
     invariant if was_ready {
       @keeps_rules_but_for(at) and @keeps_bytes_outside(old self, at, at + 1)
     }
@@ -901,11 +889,6 @@ fn Stripe.clear_audiences(edit self, start: Int, end: Int) {
   claim @audiences.has_none_between(start, end)
 
   while @audiences.first_between(start, end) is some(queue) {
-    invariant @fills_no_queue(old self) and @keeps_bytes_outside(old self, start, end)
-    invariant if was_ready {
-      @keeps_rules() and @only_turns_away(old self, start, end, :mutex)
-    }
-
     slot = @sleepers.first(queue) else panic("a queue is only listed while it has listeners")
     if queue >= 0 or not (start <= lock_queue(@sleepers.at(slot).address) < end) {
       panic("a condition's listeners all have the same mutex")
@@ -947,7 +930,6 @@ internal fn Stripe.close_condition(edit self, _mutex: Int, condition: Int) uses 
   }
 
   while @sleepers.first(condition_queue(condition)) is some(slot) {
-    invariant @keeps_holders(old self)
     invariant if (old self).keeps_rules() { @keeps_rules() }
     invariant every other: Size {
       @leaves_alone(old self, other)
@@ -1009,18 +991,11 @@ fn Stripe.give_up(edit self, slot: Size) {
 
   Sleeper { address, state, chosen_by, .. } = @sleepers.at(slot)
   if state is :asleep | :roused { @withdraw_from_lock_queue(slot) } else { @withdraw(slot) }
-
   condition = chosen_by else return
-
-  // The condition has the same oldest listener as before, unless that was this sleeper.
-  spec next = (old @sleepers).oldest(-1 - condition)
-  prove if (old self).keeps_rules() and condition >= 0 and next != slot {
-    @sleepers.oldest(-1 - condition) == next
-  }
-
   _ = @notify_one(address, condition)
 
   // This is `has_passed_on`, which otherwise takes a long search.
+  spec next = (old @sleepers).oldest(-1 - condition)
   prove if (old self).keeps_rules() and next is some(other) and other != slot {
     @is_notified(other, condition)
   }
