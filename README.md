@@ -45,7 +45,43 @@ fn main() {
 }
 ```
 
-demo/main.stet is a larger one, a bank with a mutex for each of a million accounts. Build it with `stet build demo/main.stet -o tmp/demo`.
+A server should free what it makes for each request. Giving the objects to a value with a cleanup does that however the request ends:
+
+```stet
+import local/parking { Events }
+import server/auth
+import server/http
+import server/verbs { Verbs }
+import tasks
+
+// A request's own objects. Dropping this frees them, even after a failure, a panic or a limit.
+unique type Steps { done: Events } cleanup done.free()
+
+fn prepare_order() -> http.Response {
+  steps = Steps { done: Events.new("steps", 2) }
+
+  // Each step waits for the one before.
+  tasks.each_index(2, step => {
+    if step > 0 { steps.done.at(step - 1).wait(5s) }
+    steps.done.at(step).set()
+  }) catch _ {
+    return http.text(503, "try again")
+  }
+
+  // This is 2 for each request that's under way, however many there have been.
+  http.text(200, "{parking.object_count()} objects")
+}
+
+fn main() {
+  with parking.Lot = parking.new_lot() {
+    http.serve("127.0.0.1", 8080, http.Config {}, auth.no_sign_in, http.json_errors, router => {
+      router.read("GET /", (_: http.Anyone) => prepare_order())
+    })
+  }
+}
+```
+
+demo/main.stet is a larger program, a bank with a mutex for each of a million accounts. Build it with `stet build demo/main.stet -o tmp/demo`.
 
 ## The calls
 `Mutexes.new(name, size)`, `Conditions.new` and `Events.new` each make a group, and `group.at(index)` gives one of its objects. `Mutex.new(name)` and the like make a group of one. A group costs about 80 bytes, so make objects in bulk. If each row of a table has several objects, make their groups one after another and of the same size, which makes a visit to a row faster.

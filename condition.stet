@@ -70,19 +70,31 @@ pub fn Condition.wait(self, take guard: Guard, timeout: Duration = forever) -> G
   // It returns a guard exactly if the lot gave it the lock again.
   claim if succeeds { result.address == guard.address and is_wait_over() }
   claim if fails {
-    not is_wait_over() and (Condition.listen failed _ or has_left())
+    not is_wait_over() and (Lot.unlock_and_listen never returned _ or has_left())
   }
 
   mutex = Mutex { address: guard.address, lot: guard.lot }
 
+  // These can't be left to the mutex's step, since by then `bind` has counted a wait.
   if mutex.lot != @lot { panic_in_wrong_lot() }
-  seat = begin_wait(() => @listen(mutex))
-    else panic("a condition was waited on with two mutexes at once")
+  if mutex.is_freed() { fail Interrupted.freed }
+  is_bound = begin_wait(() => Lot.bind(@address, @lot, mutex.address))
+  if not is_bound { panic("a condition was waited on with two mutexes at once") }
 
   _bond = Bond { condition: @address }
+  seat = begin_wait(() => Lot.unlock_and_listen(mutex.address, mutex.lot, @address))
   ticket = Ticket { seat }
   guard.cancel_cleanup()
-  var outcome = ticket.sleep(timeout, ticket.seat.is_lookout)
+
+  // Whoever has freed the condition since `bind` may have looked for its listeners too soon. An
+  // `atomic` block would rule that out, but a package that has one must be trusted.
+  var outcome: Outcome? = none
+  if @is_freed() {
+    Lot.close_condition(mutex.address, @address)
+  } else {
+    outcome = ticket.sleep(timeout, ticket.seat.is_lookout)
+  }
+
   if outcome is none and Lot.stop_listening(mutex.address, ticket.seat.slot) {
     outcome = match Lot.resume(mutex.address, ticket.seat.slot) {
       :over(ending) => ending
@@ -92,18 +104,6 @@ pub fn Condition.wait(self, take guard: Guard, timeout: Duration = forever) -> G
 
   ticket.redeem(outcome)
   mutex.guard()
-}
-
-// Binds the condition, unlocks the mutex and takes a seat, or returns none if the condition is
-// bound to another mutex. Both stripes are held, so whoever frees either object finds all of that
-// or none.
-fn Condition.listen(self, mutex: Mutex) -> Seat? fails WrongLot | Freed {
-  atomic Lot[@address, mutex.address] {
-    // This can't be left to the mutex's step, since by then `bind` has counted a wait.
-    if Lot.is_freed(mutex.address, mutex.lot) { fail Freed {} }
-    if not Lot.bind(@address, @lot, mutex.address) { return none }
-    Lot.unlock_and_listen(mutex.address, mutex.lot, @address)
-  }
 }
 
 // Notifies the thread that has waited longest, and returns false if none is waiting. If that thread

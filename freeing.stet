@@ -25,7 +25,8 @@ fn sweep(number: Size) {
     Lot.free(address, group)
     if kind is not :condition { continue }
 
-    // A condition's listeners sleep in their mutex's stripe. No more can come now.
+    // A condition's listeners sleep in their mutex's stripe. One that gets there after this finds
+    // the condition freed by itself.
     for (condition, mutex) in Lot.bindings_between(address, first) {
       Lot.close_condition(mutex, condition)
     }
