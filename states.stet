@@ -65,8 +65,8 @@ internal inline fn States.change(edit self, at: Int, cleared: u8, set: u8) {
   }
 }
 
-// Replaces a byte if it's as expected and is in the last run. This has no search, so a step that
-// begins with it is as quick as if nothing could be freed.
+// Replaces a byte if it's as expected. This finds it once, where a `get` and a `change` do so
+// twice.
 internal inline fn States.try_swap(edit self, at: Int, from: u8, to: u8) -> Bool {
   claim @size() == (old self).size()
   claim if result {
@@ -77,8 +77,7 @@ internal inline fn States.try_swap(edit self, at: Int, from: u8, to: u8) -> Bool
 
   claim every other: Int { other == at or @byte_at(other) == (old self).byte_at(other) }
 
-  if at < @last.first { return false }
-  edit byte = @bytes[at - @last.first + @last.offset]
+  edit byte = @bytes[@index_of(at) else return false]
   if byte != from { return false }
   byte = to
   true
@@ -192,6 +191,9 @@ inline fn States.index_of(self, at: Int) -> Int? {
 // This keeps the search out of the steps, which read a byte several times.
 fn States.search_for(self, at: Int) -> Int? {
   hint.no_inline()
+
+  // A program's lasting tables are usually made before it frees anything.
+  if at < @bytes_end(0) { return at }
   run = @find_run(at)
   index = @index_in(run, at)
   if index < @bytes_end(run) { index } else { none }

@@ -288,39 +288,38 @@ internal inline fn Stripe.try_lock(edit self, mutex: Int, lot: Notify) -> Bool f
   claim if (old self).keeps_rules() and is_given { (old self).has_patient_queue(lock_queue(mutex)) }
 
   @check_lot(lot)
-  @flip_quiet_lock(mutex, to: true) or @try_busy_lock(mutex)
-}
-
-fn Stripe.try_busy_lock(edit self, mutex: Int) -> Bool {
-  spec at = lock_queue(mutex)
-  spec was_ready = (old self).keeps_rules()
-  claim if was_ready { @keeps_rules() and @keeps_sleepers(old self) }
-  claim if was_ready { @has_given(old self, at, result) }
-  claim if was_ready and result { (old self).has_patient_queue(at) }
-  claim if result { not (old self).flags(at).is_locked }
-  claim if (old self).is_unwanted(mutex) { result }
-  claim if (old self).is_freed_at(mutex) {
-    not result and identical(self, old self)
-  } else {
-    @flags(at).is_locked
-  }
-
-  hint.no_inline()
-  if @has(mutex, locked | has_lock_queue | freed) {
-    if @has(mutex, freed) { return false }
-
-    // A sleeper may have run out of patience since the unlock that roused it.
-    @offer_lock(mutex)
-    if @has(mutex, locked) { return false }
-
-    // If the oldest sleeper had been granted the lock, it would be locked.
-    prove if was_ready and (old @sleepers).oldest(at) is some(slot) {
-      @lock_of(slot) == at and @is_in_its_place(slot)
-    }
-  }
-
+  if @has(mutex, locked | has_lock_queue | freed) and not @make_way(mutex) { return false }
   @set_bits(mutex, locked)
   true
+}
+
+// Returns whether a newcomer may take a lock that's held, wanted or freed.
+fn Stripe.make_way(edit self, mutex: Int) -> Bool {
+  spec at = lock_queue(mutex)
+  spec was_ready = (old self).keeps_rules()
+  claim if was_ready {
+    @keeps_rules() and @keeps_sleepers(old self) and @keeps_holders(old self)
+  }
+
+  claim if was_ready and result { (old self).has_patient_queue(at) }
+  claim if result {
+    not (old self).flags(at).is_locked and not @flags(at).is_locked
+  }
+
+  claim if (old self).is_freed_at(mutex) { not result and identical(self, old self) }
+
+  hint.no_inline()
+  if @has(mutex, freed) { return false }
+
+  // A sleeper may have run out of patience since the unlock that roused it.
+  @offer_lock(mutex)
+
+  // If the oldest sleeper has been granted the lock, it's locked.
+  prove if was_ready and (old @sleepers).oldest(at) is some(slot) {
+    @lock_of(slot) == at and @is_in_its_place(slot)
+  }
+
+  not @has(mutex, locked)
 }
 
 internal fn Stripe.unlock(edit self, mutex: Int, lot: Notify) fails WrongLot uses tasks, Clock {
@@ -332,7 +331,7 @@ internal fn Stripe.unlock(edit self, mutex: Int, lot: Notify) fails WrongLot use
   }
 
   @check_lot(lot)
-  if not @flip_quiet_lock(mutex, to: false) { @unlock_busy(mutex) }
+  if not @release_quietly(mutex) { @unlock_busy(mutex) }
 }
 
 fn Stripe.unlock_busy(edit self, mutex: Int) {
@@ -1283,17 +1282,16 @@ inline fn Stripe.has(self, address: Int, bits: u8) -> Bool {
   (@byte(address) & bits) != 0
 }
 
-// Takes or releases a lock whose byte has no other bit, if that can be done without a search.
-inline fn Stripe.flip_quiet_lock(edit self, mutex: Int, to: Bool) -> Bool {
-  spec was = (old self).flags(lock_queue(mutex))
+// Releases a lock if its byte has no other bit, which is the usual case.
+inline fn Stripe.release_quietly(edit self, mutex: Int) -> Bool {
   claim if result {
-    @has_changed_bits(old self, lock_queue(mutex), locked, to)
-      and was == Flags { ..only_freed(), is_freed: false, is_locked: not to }
+    @has_changed_bits(old self, lock_queue(mutex), locked, false)
+      and (old self).flags(lock_queue(mutex)) == flags_in(locked)
   } else {
     identical(self, old self)
   }
 
-  @states.try_swap(mutex / stripe_count, if to { 0 } else { locked }, if to { locked } else { 0 })
+  @states.try_swap(mutex / stripe_count, from: locked, to: 0)
 }
 
 inline fn Stripe.set_bits(edit self, address: Int, bits: u8) {
