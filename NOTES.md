@@ -9,7 +9,7 @@
 3. Once the oldest waiter passes the patience limit, the next unlock hands the lock directly to it, and no newcomer gets in first.
 4. A broadcast doesn't wake everyone at once. Its sleepers move onto the mutex's queue, and are woken one at a time.
 5. An event happens once: it's never unset while it lasts, and its initializer never succeeds twice.
-6. A lot's memory follows the objects that it has now. Until something is freed, an object costs one byte, besides its group's name. Afterward the lot takes at most twice what its remaining groups cost that way, plus 4 KB for each gap between them, plus 1 MB. The counts for reports have a fixed bound: `counts_per_stripe` of them in each of 127 stripes, which take under 3 MB at the default. A freed group's name is kept only while one of its objects has a count. All other memory grows with the waiting threads, and not with the objects or the number of past waits.
+6. A lot's memory follows the objects that it has now. Until something is freed, an object costs one byte, besides its group's name. Afterward the lot takes at most twice what its remaining groups cost, at a byte for each object and about 80 for each group, plus 4 KB for each gap between them, plus 1 MB. The counts for reports have a fixed bound: `counts_per_stripe` of them in each of 127 stripes, which take under 3 MB at the default. A freed group's name is kept only while one of its objects has a count. All other memory grows with the waiting threads, and not with the objects or the number of past waits.
 7. An object's real waits since the last reset are never fewer than its count in a report, and never more than its count plus the report's margin. An object with no count has a count of 0. That goes for freed objects too.
 8. A refused call changes nothing, and other threads carry on.
 9. A freed object stays freed, and nothing that's done with it or its guard ever touches an object that was made later.
@@ -41,6 +41,7 @@
 - Dropping a group or an object doesn't free it.
 - An object's `free` gives false if its group is freed already, whatever that group's size.
 - A sleeper that has only been woken to try for a lock hasn't been handed it, so it fails if the mutex is freed before it looks.
+- A wait that a free overtakes may count in a report, though one that begins afterward never does.
 - A wait on a freed object fails with `:freed` even if it has no time left or its task is canceled. On a condition, it unlocks the guard's mutex, and doesn't panic for having another mutex than earlier waits.
 - A freed object keeps its count, name and number until a reset, or until it loses the count as any object may.
 - An index outside its group, a negative patience or `max_objects`, or a `counts_per_stripe` under 1 panics.

@@ -84,11 +84,11 @@ fn main() {
 demo/main.stet is a larger program, a bank with a mutex for each of a million accounts. Build it with `stet build demo/main.stet -o tmp/demo`.
 
 ## The calls
-`Mutexes.new(name, size)`, `Conditions.new` and `Events.new` each make a group, and `group.at(index)` gives one of its objects. `Mutex.new(name)` and the like make a group of one. A group costs about 80 bytes, so make objects in bulk. If each row of a table has several objects, make their groups one after another and of the same size, which makes a visit to a row faster.
+`Mutexes.new(name, size)`, `Conditions.new` and `Events.new` each make a group, and `group.at(index)` gives one of its objects. `Mutex.new(name)` and the like make a group of one. A group costs up to about 80 bytes, so make objects in bulk. If each row of a table has several objects, make their groups one after another and of the same size, which makes a visit to a row faster.
 
 | Call | What it does |
 |-|-|
-| `new_lot(patience, counts_per_stripe, max_objects)` | Makes a lot. Newcomers may take a lock ahead of its sleepers until the oldest has waited for `patience`, which is 1 ms by default. Then it's handed the lock directly. Each stripe counts the waits for up to `counts_per_stripe` objects, 256 by default. The lot holds up to `max_objects` of all kinds together, 4,000,000,000 by default. |
+| `new_lot(patience, counts_per_stripe, max_objects)` | Makes a lot. Newcomers may take a lock ahead of its sleepers until the oldest has waited for `patience`, which is 1 ms by default. Then it's handed the lock directly. Each stripe counts the waits for up to `counts_per_stripe` objects, 256 by default. The lot holds up to `max_objects` of all kinds together, 4,000,000,000 by default, not counting freed ones. |
 | `mutex.lock(timeout)` | Returns a guard, which unlocks when it's dropped or at `guard.unlock()`. |
 | `mutex.try_lock()` | Returns a guard, or none if it would have to wait. |
 | `condition.wait(guard, timeout)` | Unlocks and sleeps in one step, and returns a new guard after a notification. |
@@ -96,12 +96,21 @@ demo/main.stet is a larger program, a bank with a mutex for each of a million ac
 | `condition.notify_one()`, `notify_all()` | Moves one waiter, or all, onto the mutex's queue. Each is woken when its turn comes. |
 | `event.set()`, `is_set()`, `wait(timeout)` | Sets an event for good, tests it, or sleeps until it's set. |
 | `event.run_once(timeout, initialize)` | Runs `initialize` and sets the event, unless it's set. Other callers sleep until it ends or the event is set. |
+| `group.free()`, `is_freed()` | Frees all of a group's objects, even those in use, and never sleeps. Only the first call returns true. An object has both calls too, but its `free` is only for a group of one. |
+| `object_count()` | Counts the objects that aren't freed. |
 | `hottest(count)`, `reset_contention()` | Names the objects that were waited for most often, or starts the counts again. Each entry has the report's `margin`, which says how far off it can be. |
 | `sleeper_count()` | Counts the waiting threads. |
 
-Every `timeout` can be left out. A wait that gives up fails with `:timed_out`, or with `:canceled` if its task was canceled or is past its deadline. **After a failure the lock isn't held,** even if the wait was on a condition. NOTES.md has the finer rules.
+Every `timeout` can be left out. A wait that gives up fails with `:timed_out`, with `:canceled` if its task was canceled or is past its deadline, or with `:freed` if its object was freed. **After a failure the lock isn't held,** even if the wait was on a condition. NOTES.md has the finer rules.
 
 **A program must choose a `max_objects` that its memory can hold,** at a byte for each object and about 80 more for each group.
+
+### Freeing
+Once any `free` has returned, the group and its objects are freed for good, through every copy, and don't count toward `max_objects`. Dropping a group doesn't free it.
+- **Later calls.** `lock`, `wait` and `run_once` fail with `:freed` at once, and so does a condition's wait with a freed mutex's guard. `wait_until` still tests first. `try_lock` gives none, `set` and `notify_one` give false, `notify_all` gives 0, and `is_set` panics. `size` and `at` work as before.
+- **Waiters** wake and fail with `:freed`. So do a condition's waiters whose mutex is freed, notified or not.
+- **What came first stands:** a lock that was handed over, an event that was set, and a notification whose condition is then freed. A holder keeps its guard, and unlocking that is harmless. A running initializer finishes.
+- **Memory.** The lot then takes at most twice what its remaining groups cost, plus 4 KB for each gap between them, plus 1 MB. Counts and sleepers are extra. Stet's runtime may hold on to a few megabytes of what was given back for a second or two.
 
 ### Mistakes
 Each of these is an ordinary panic in its caller, so inside a request or `tasks.isolated` it stops only that. The refused call changes nothing, and other threads carry on.
@@ -109,6 +118,7 @@ Each of these is an ordinary panic in its caller, so inside a request or `tasks.
 - Making an object in a lot that has lost or gained stripes. `new_lot` returns a list of them, which has to be provided whole.
 - Using an object in another lot than the one that it was made in.
 - Waiting on a condition with two mutexes at once, or giving an index that's outside its group.
+- Calling `is_set` on a freed event, or `free` on one object of a larger group that isn't freed.
 
 Two mistakes can't be confined to their caller:
 - **Allowing more than memory can hold.** If memory runs out while the lot makes a group that's within its limit, the whole program ends. So it does if memory runs out for the counts of a very large `counts_per_stripe`, or for the table of sleepers.
@@ -120,56 +130,65 @@ No object, listed or not, has had more waits since the last reset than its count
     mutex rows[500000]: 401 waits
     mutex rows[997968]: at least 1 wait (counts may be short by 29)
 
-For a smaller margin, count more objects. Counts take memory only as objects are waited for, under 3 MB at the default, and `reset_contention` gives it back.
+A freed object keeps its count, and its entry has `is_freed`:
+
+    mutex batch[3] (freed): 5 waits
+
+For a smaller margin, count more objects. Counts take memory only as objects are waited for, under 3 MB at the default, and `reset_contention` gives it back. The names of freed objects are extra, for as long as they have counts.
 
 ## How it works
 The bytes are spread over 127 stripes. Each stripe has its own guard, and its own part of the table of queues, so a wakeup and a timeout can't overlap (stripe.stet). A sleeper that's woken and beaten to the lock keeps its place and its age. A condition's waiters sleep in their mutex's stripe, which makes a broadcast one step. When most of a crowd of sleepers has left, the rest are moved aside and its memory is given back (slots.stet). When a stripe's counts are full, a newly contended object takes the place of the quietest (tally.stet).
 
+An address is never given out again, so an old object or guard can't reach a new one (groups.stet). A group is freed a stripe at a time, and a second caller helps before it returns (freeing.stet). Freed bytes are marked at first, and the rest are packed together once an eighth of a stripe is waste (states.stet). A group that lies between two gaps has its bytes found by a binary search, so among 100 gaps a lock and an unlock take about twice as long. Groups before the first gap or after the last need no search.
+
 A row's mutex and event share a stripe, and `run_once` fetches both bytes at once. To line them up with no bytes unused, a group's objects are shifted along, and up to 126 of them wrap round to its start. While a lock is passing quickly between threads, one sleeper on each thread yields in a loop, so that the next handoff doesn't have to wake that thread in the kernel (lookouts.stet). That trades idle processor time for speed.
 
-bench/main.stet gave these times on four x86-64 cores of a shared machine, as the medians of 11 runs. Each is the wall time for a lock and an unlock, divided among all the threads' calls.
+bench/main.stet gave these times on four x86-64 cores of a shared machine, as the medians of 5 runs. Each is the wall time for a lock and an unlock, divided among all the threads' calls.
 
 | | 1 thread | 4 threads |
 |-|-:|-:|
-| A mutex for each thread | 29 ns | 24 ns |
-| Ten million mutexes, scattered | 63 ns | 57 ns |
-| One mutex for all | 30 ns | 268 ns |
-| One of std's semaphores for all | 126 ns | 9,932 ns |
+| A mutex for each thread | 41 ns | 28 ns |
+| Ten million mutexes, scattered | 80 ns | 63 ns |
+| One mutex for all | 35 ns | 336 ns |
+| One of std's semaphores for all | 140 ns | 11,398 ns |
 
-A broadcast to 50,000 sleepers took 3.3 ms, and a report from full counts at the default took 5 ms. A program with 100 million mutexes peaked at 102 MB.
+A broadcast to 50,000 sleepers took 4.1 ms, and a report from full counts at the default took 3 ms. A program with 100 million mutexes peaked at 109 MB with full counts. Making, setting and freeing an event took about 0.6 µs, and freeing a large group about 2 ns for each object.
 
-bench/load.stet is a whole program, with ten million rows that each have a mutex and an event. These are the medians of 25 runs on the same machine. It peaks at 48 MB, of which 20 are the objects' bytes and most of the rest is the barrier's tasks.
+bench/load.stet is a whole program, with ten million rows that each have a mutex and an event. These are the medians of 21 runs on the same machine. It peaks at 48 MB, of which 20 are the objects' bytes and most of the rest is the barrier's tasks.
 
 | | Time |
 |-|-:|
-| Ten million visits from one thread | 2.67 s |
-| Ten million visits from four threads | 2.93 s |
-| 200,000 items through a queue of four places | 0.92 s |
-| 10,000 tasks at a barrier, twenty times | 1.18 s |
+| Ten million visits from one thread | 3.11 s |
+| Ten million visits from four threads | 3.52 s |
+| 200,000 items through a queue of four places | 1.17 s |
+| 10,000 tasks at a barrier, twenty times | 1.55 s |
 
 ## What's proved, checked and tested
 **Proved of a stripe,** after any series of its steps, in any order (guarantees.stet):
-- **One holder.** A step tells a thread that it has a lock only if no thread holds it, and it's then held until it's unlocked. That goes for newcomers and sleepers alike. A lock that's granted to a sleeper is kept for that one alone. A newcomer always gets a lock that nobody has or wants.
-- **No lost wakeup.** If a lock has sleepers and no thread holds it, one of them has been woken for it since it last looked, and gets it if it's still free. That's still so after a sleeper gives up or is stopped. One that gives up just after it was granted the lock keeps it. No step removes another thread's sleeper, or costs it its place.
+- **One holder.** A step tells a thread that it has a lock only if no thread holds it, and it's then held until it's unlocked or freed. That goes for newcomers and sleepers alike. A lock that's granted to a sleeper is kept for that one alone. A newcomer always gets a lock that nobody has or wants, unless it's freed.
+- **No lost wakeup.** If a lock has sleepers and no thread holds it, one of them has been woken for it since it last looked, and gets it if it's still free. That's still so after a sleeper gives up or is stopped. One that gives up just after it was granted the lock keeps it. No step removes another thread's sleeper, or costs it its place, other than by waking it for a set or a free.
 - **Notifications.** `notify_one` moves the oldest waiter onto its mutex's queue, and no other. If that one gives up or is stopped, the next waiter is moved. A timeout can't undo a notification that came first.
 - **Patience.** An unlock grants the lock to its oldest sleeper exactly if that has passed the limit, by a reading of the clock in that step. A newcomer gets in ahead of it only if it hasn't.
 - **Broadcasts.** `notify_all` moves every waiter onto its mutex's queue. Of all the sleepers that want one lock, only one at a time has been woken for it.
-- **Events.** Only `set` sets an event, and no step unsets one. `set` returns true exactly when its event wasn't set before. It wakes every waiter, in `wait` or in `run_once`, and nobody goes to sleep for an event that's set.
-- **Other lots.** A step that's told an object's lot refuses exactly if that isn't its own, and then changes nothing.
+- **Events.** Only `set` sets an event, and it stays set until it's freed. `set` returns true exactly when its event was neither set nor freed. It wakes every waiter, in `wait` or in `run_once`, and nobody goes to sleep for an event that's set.
+- **Freeing.** A freed object stays freed. No newcomer gets its lock, and unlocking it, setting it or beginning a wait for it changes nothing. Nobody is in a queue for it, or in a condition's queue with it as their mutex. The step that frees a range of bytes changes no other byte, and wakes their sleepers to fail and no others. A mutex that was handed over stands, and so does a wait whose event was set. The step for a freed condition wakes exactly its waiters that weren't notified.
+- **Other lots.** A step that's told an object's lot refuses if that isn't its own, and otherwise only for a freed object. It then changes nothing.
 
 **Also proved:**
 - The table's queues are first in, first out, and a change to one item loses no other, even when the table shrinks.
 - `lock`, `try_lock` and a condition's `wait` return a guard only if a step said that they have the lock. If `lock` or `wait` fails, it has left its queue.
-- An initializer that starts at once finds its event unset and no other running. A caller that had to queue tests the event again once it has its turn.
-- A group's addresses follow the last group's, with none between them. The step that gives them out refuses exactly if they'd pass the limit, and then changes nothing. `at` gives each index a different address in its own group.
+- An initializer that starts at once finds its event unset and no other running. A caller that had to queue gets a turn only from a step that doesn't find the event set.
+- A group's addresses follow the last group's, with none between them. No address is given out twice. The step that gives them out refuses exactly if they and the objects that aren't freed would pass the limit, and then changes nothing. `at` gives each index a different address in its own group.
+- A group's `free` returns true only for the first call, and the count toward the limit is of the groups that aren't freed. Packing a stripe's bytes changes none of them.
 - A stripe's tally never has more waits for an object than it was told of, and is never short by more than its margin, even for an object with no count. That margin is 0 until a full tally is told of another object, and is never above the tally's waits divided by its capacity.
 
 **Where the proofs stop.** They're about calls that return, so they don't rule out a panic or a thread that never runs. They assume that Stet runs a stripe's steps one at a time, picks a stripe by the remainder of an address, and keeps a list of stripes as it was provided. `lock` takes any end of its wait to mean that it has the mutex, so they also rely on no event having a mutex's address. "Woken" means that `Stripe.wake` has marked the sleeper. The claims and the code share the names of a byte's bits and the numbering of the queues.
 
 **Checked on every call,** where a breach panics:
-- Only a lock that a thread holds is unlocked, and a sleeper is given only a lock that's free.
+- Only a lock that a thread holds is unlocked, and a sleeper is given only a lock that's free. A freed byte isn't changed, and freeing a mutex wakes no waiter that has another.
 - An object is used only in the lot that it was made in, and a condition with one mutex at a time.
 - A lot has all its stripes and no others when it makes its first group.
+- `is_set` isn't asked of a freed event, and only a group of one is freed by its object.
 - An index is inside its group, and `new_lot`'s arguments are in range.
 
 A breach of the first line would be a bug in this package, and ends the whole program. The others panic in the caller.
@@ -177,6 +196,8 @@ A breach of the first line would be a bug in this package, and ends the whole pr
 **Only tested:** all the rest. A stripe is compared with a plain model, which also says whose bell each step rings and which waits are counted. Races with timeouts, cancels and panics are simulated in many orders, and the scripts in test/ use real threads.
 - That the threads use those steps rightly: a woken sleeper hears its bell and looks, a guard unlocks once, and a stopped thread cleans up. So the spec's guarantees across threads, and that an initializer succeeds only once, still rest partly on tests.
 - That a notification finds the stripe where its waiters sleep, and that a notified waiter's patience counts from then.
+- That a `free` picks just its group's bytes, and reaches all its stripes before it returns, even if there's another caller or it's stopped. That it finds a freed condition's waiters, even one that's just going to sleep, and takes back an initializer's turn that was handed over.
+- That a lot's memory follows its objects down, and that a report keeps a freed object's name for just as long as its count.
 - That waits end on time, and at once if they have no time left.
 - That a sleeper which is keeping its thread awake still times out, is canceled and gets the lock as any other does, and that it stops when it should.
 - That each object gets one byte of its own, and that the memory for waiters is given back, even if a few of them stay.
