@@ -3,7 +3,6 @@
 // Each byte has a position, which is never given out again. A freed byte is only marked at first.
 // Once enough are, the others are packed together, and a list of runs says where they've gone.
 
-import hint
 import ./room { Allowance, is_worth_packing }
 
 // What a freed byte reads as, whether it's still there or not.
@@ -183,15 +182,11 @@ fn States.add(edit self, first: Int, bytes: [u8]) {
 
 // Returns none if the position's byte has been dropped.
 inline fn States.index_of(self, at: Int) -> Int? {
-  if at >= @last.first { return at - @last.first + @last.offset }
-  hint.cold_path()
-  @search_for(at)
+  if at >= @last.first { at - @last.first + @last.offset } else { @search_for(at) }
 }
 
 // This keeps the search out of the steps, which read a byte several times.
 fn States.search_for(self, at: Int) -> Int? {
-  hint.no_inline()
-
   // A program's lasting tables are usually made before it frees anything.
   if at < @bytes_end(0) { return at }
   run = @find_run(at)

@@ -13,7 +13,6 @@ pub module
 
 part guarantees
 
-import hint
 import tasks { Notify, UnitId }
 import ./audiences { Audiences }
 import ./groups { Entry, Group, Groups, Span }
@@ -308,7 +307,6 @@ fn Stripe.make_way(edit self, mutex: Int) -> Bool {
 
   claim if (old self).is_freed_at(mutex) { not result and identical(self, old self) }
 
-  hint.no_inline()
   if @has(mutex, freed) { return false }
 
   // A sleeper may have run out of patience since the unlock that roused it.
@@ -335,7 +333,6 @@ internal fn Stripe.unlock(edit self, mutex: Int, lot: Notify) fails WrongLot use
 }
 
 fn Stripe.unlock_busy(edit self, mutex: Int) {
-  hint.no_inline()
   if not @has(mutex, freed) { @release(mutex) }
 }
 
