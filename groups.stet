@@ -120,6 +120,8 @@ internal fn Groups.add(edit self, lot: Notify, kind: Kind, name: Str, size: Size
       and @entries.last() is some(added)
       and (added.number, added.first, added.size) == (span.number, span.first, size)
       and (added.kind, added.stage, Int(added.shift)) == (kind, Stage.live, Int(span.shift))
+      and (added.name_at, added.name_size) == (old @names.size, name.size)
+      and @names == old @names + name.bytes
   }
 
   if size > @max_objects - @object_count { return none }

@@ -49,7 +49,9 @@ pub fn Mutex.lock(self, timeout: Duration = forever) -> Guard fails Interrupted 
   }
 
   claim if fails {
-    Lot.lock_or_queue never returned none and (Lot.lock_or_queue failed _ or has_left())
+    Lot.lock_or_queue never returned none
+      and not is_wait_over()
+      and (Lot.lock_or_queue failed _ or has_left())
   }
 
   queued = begin_wait(() => Lot.lock_or_queue(@address, @lot))
