@@ -571,7 +571,7 @@ internal fn Stripe.notify_all(edit self, _mutex: Int, condition: Int) -> Size us
   count
 }
 
-internal fn Stripe.is_set(self, event: Int, lot: Notify) -> Bool fails WrongLot | Freed {
+internal inline fn Stripe.is_set(self, event: Int, lot: Notify) -> Bool fails WrongLot | Freed {
   claim fails == @refuses(event, lot)
   claim if succeeds { result == @flags(lock_queue(event)).has_happened }
 
