@@ -139,7 +139,7 @@ For a smaller margin, count more objects. Counts take memory only as objects are
 ## How it works
 The bytes are spread over 127 stripes. Each stripe has its own guard, and its own part of the table of queues, so a wakeup and a timeout can't overlap (stripe.stet). A sleeper that's woken and beaten to the lock keeps its place and its age. A condition's waiters sleep in their mutex's stripe, which makes a broadcast one step. When most of a crowd of sleepers has left, the rest are moved aside and its memory is given back (slots.stet). When a stripe's counts are full, a newly contended object takes the place of the quietest (tally.stet).
 
-An address is never given out again, so an old object or guard can't reach a new one (groups.stet). A group is freed a stripe at a time, and a second caller helps before it returns (freeing.stet). Freed bytes are marked at first, and the rest are packed together once an eighth of a stripe is waste (states.stet). A group that lies between two gaps has its bytes found by a binary search, so among 100 gaps a lock and an unlock take about twice as long. Groups before the first gap or after the last need no search.
+An address is never given out again, so an old object or guard can't reach a new one (groups.stet). A group is freed a stripe at a time, and a second caller helps before it returns (freeing.stet). Freed bytes are marked at first, and the rest are packed together once an eighth of a stripe is waste (states.stet). A group that lies between two gaps has its bytes found by a binary search, so among 100 gaps a lock and an unlock take two or three times as long. Groups before the first gap or after the last need no search.
 
 A row's mutex and event share a stripe, and `run_once` fetches both bytes at once. To line them up with no bytes unused, a group's objects are shifted along, and up to 126 of them wrap round to its start. While a lock is passing quickly between threads, one sleeper on each thread yields in a loop, so that the next handoff doesn't have to wake that thread in the kernel (lookouts.stet). That trades idle processor time for speed.
 

@@ -64,8 +64,7 @@ internal inline fn States.change(edit self, at: Int, cleared: u8, set: u8) {
   }
 }
 
-// Replaces a byte if it's as expected. This finds it once, where a `get` and a `change` do so
-// twice.
+// Replaces a byte if it's as expected, and can be found without a search.
 internal inline fn States.try_swap(edit self, at: Int, from: u8, to: u8) -> Bool {
   claim @size() == (old self).size()
   claim if result {
@@ -76,7 +75,7 @@ internal inline fn States.try_swap(edit self, at: Int, from: u8, to: u8) -> Bool
 
   claim every other: Int { other == at or @byte_at(other) == (old self).byte_at(other) }
 
-  edit byte = @bytes[@index_of(at) else return false]
+  edit byte = @bytes[@quick_index_of(at) else return false]
   if byte != from { return false }
   byte = to
   true
@@ -181,14 +180,15 @@ fn States.add(edit self, first: Int, bytes: [u8]) {
 }
 
 // Returns none if the position's byte has been dropped.
-inline fn States.index_of(self, at: Int) -> Int? {
-  if at >= @last.first { at - @last.first + @last.offset } else { @search_for(at) }
+inline fn States.index_of(self, at: Int) -> Int? { @quick_index_of(at) else @search_for(at) }
+
+// Finds a byte in the last run, or in the first, which usually has a program's lasting tables.
+inline fn States.quick_index_of(self, at: Int) -> Int? {
+  if at >= @last.first { return at - @last.first + @last.offset }
+  if at < @bytes_end(0) { at } else { none }
 }
 
-// This keeps the search out of the steps, which read a byte several times.
 fn States.search_for(self, at: Int) -> Int? {
-  // A program's lasting tables are usually made before it frees anything.
-  if at < @bytes_end(0) { return at }
   run = @find_run(at)
   index = @index_in(run, at)
   if index < @bytes_end(run) { index } else { none }

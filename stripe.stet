@@ -45,8 +45,8 @@ const first_event_queue = 1 << 60
 pub unique port type Stripe {
   // Tells this stripe's lot from any other. Nobody waits on it.
   lot: Notify,
-  patience: Duration,
   states: States = States.new(),
+  patience: Duration,
   // The queues are numbered by `lock_queue`, `event_queue` and `condition_queue`.
   sleepers: Queues<Sleeper> = Queues.new(),
   audiences: Audiences = Audiences.new(),
@@ -112,20 +112,20 @@ pub unique port type Stripe {
     identical(@groups, old @groups)
   }
   // Only `set` sets an event. A mutex's sleepers would take that for being given the lock.
-  claim every method except [set, free, mark_freed, set_bits, clear_bits] {
+  claim every method except [set, free, mark_freed, try_swap, set_bits, clear_bits] {
     @sets_no_event(old self)
   }
   // An event that has been set stays set until it's freed.
-  claim every method except [clear_bits] {
+  claim every method except [try_swap, clear_bits] {
     @states.size() >= (old @states).size() and every at: Int {
       if (old self).flags(at).has_happened { @flags(at).has_happened or @flags(at).is_freed }
     }
   }
   // Only `free` frees an object, and it then stays freed.
-  claim every method {
+  claim every method except [try_swap] {
     every at: Int { @flags(at).is_freed or not (old self).flags(at).is_freed }
   }
-  claim every method except [free, mark_freed, set_bits, clear_bits] {
+  claim every method except [free, mark_freed, try_swap, set_bits, clear_bits] {
     every at: Int { @flags(at).is_freed == (old self).flags(at).is_freed }
   }
 
@@ -269,7 +269,7 @@ internal fn Stripe.make_room(edit self, address: Int) {
   @states.grow_to(address / stripe_count + 1)
 }
 
-internal inline fn Stripe.try_lock(edit self, mutex: Int, lot: Notify) -> Bool fails WrongLot
+internal fn Stripe.try_lock(edit self, mutex: Int, lot: Notify) -> Bool fails WrongLot
     uses Clock, tasks {
   spec is_given = succeeds and result
   claim fails == (lot != @lot)
@@ -329,7 +329,7 @@ internal fn Stripe.unlock(edit self, mutex: Int, lot: Notify) fails WrongLot use
   }
 
   @check_lot(lot)
-  if not @release_quietly(mutex) { @unlock_busy(mutex) }
+  if not @try_swap(mutex, from: locked, to: 0) { @unlock_busy(mutex) }
 }
 
 fn Stripe.unlock_busy(edit self, mutex: Int) {
@@ -352,7 +352,8 @@ internal inline fn Stripe.lock_or_queue(edit self, mutex: Int, lot: Notify) -> S
   // A sleeper's patience counts from the step in which it queues.
   claim if succeeds and result is some(seat) { @is_new_in_queue(seat.slot, lock_queue(mutex)) }
 
-  if @try_lock(mutex, lot) { return none }
+  @check_lot(lot)
+  if @try_swap(mutex, from: 0, to: locked) or @try_lock(mutex, lot) { return none }
   @check_live(mutex, lot)
   @queue_for_lock(mutex)
 }
@@ -628,7 +629,8 @@ internal fn Stripe.try_initialize(edit self, event: Int, lot: Notify) -> Bool fa
     result
   }
 
-  not @is_set(event, lot) and @try_lock(event, lot)
+  @check_lot(lot)
+  @try_swap(event, from: 0, to: locked) or (not @is_set(event, lot) and @try_lock(event, lot))
 }
 
 // Gives the caller a seat, unless the event is set or the caller can have its lock at once.
@@ -679,6 +681,7 @@ internal fn Stripe.set(edit self, event: Int, lot: Notify) -> Bool fails WrongLo
   claim if succeeds and (old self).keeps_rules() { @has_dismissed_waiters(old self, event) }
 
   @check_lot(lot)
+  if @try_swap(event, from: locked, to: locked | has_happened) { return true }
   if @has(event, has_happened | freed) { return false }
   @set_bits(event, has_happened)
   prove if (old self).keeps_rules() { @is_announcing(event) }
@@ -1279,16 +1282,21 @@ inline fn Stripe.has(self, address: Int, bits: u8) -> Bool {
   (@byte(address) & bits) != 0
 }
 
-// Releases a lock if its byte has no other bit, which is the usual case.
-inline fn Stripe.release_quietly(edit self, mutex: Int) -> Bool {
+// Replaces a byte if it has exactly the bits `from`. Steps try this first for their usual case,
+// and do the same the long way if it gives false.
+inline fn Stripe.try_swap(edit self, address: Int, from: u8, to: u8) -> Bool {
+  spec at = lock_queue(address)
   claim if result {
-    @has_changed_bits(old self, lock_queue(mutex), locked, false)
-      and (old self).flags(lock_queue(mutex)) == flags_in(locked)
+    0 <= at < @states.size()
+      and @states.size() == (old @states).size()
+      and @keeps_bytes_outside(old self, at, at + 1)
+      and (old self).flags(at) == flags_in(from)
+      and @flags(at) == flags_in(to)
   } else {
     identical(self, old self)
   }
 
-  @states.try_swap(mutex / stripe_count, from: locked, to: 0)
+  @states.try_swap(address / stripe_count, from, to)
 }
 
 inline fn Stripe.set_bits(edit self, address: Int, bits: u8) {
