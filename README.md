@@ -143,25 +143,25 @@ An address is never given out again, so an old object or guard can't reach a new
 
 A row's mutex and event share a stripe, and `run_once` fetches both bytes at once. To line them up with no bytes unused, a group's objects are shifted along, and up to 126 of them wrap round to its start. While a lock is passing quickly between threads, one sleeper on each thread yields in a loop, so that the next handoff doesn't have to wake that thread in the kernel (lookouts.stet). That trades idle processor time for speed.
 
-bench/main.stet gave these times on four x86-64 cores of a shared machine, as the medians of 5 runs. Each is the wall time for a lock and an unlock, divided among all the threads' calls.
+bench/main.stet gave these times on four x86-64 cores of a shared machine, as the medians of 3 runs. Each is the wall time for a lock and an unlock, divided among all the threads' calls.
 
 | | 1 thread | 4 threads |
 |-|-:|-:|
-| A mutex for each thread | 41 ns | 28 ns |
-| Ten million mutexes, scattered | 80 ns | 63 ns |
-| One mutex for all | 35 ns | 336 ns |
-| One of std's semaphores for all | 140 ns | 11,398 ns |
+| A mutex for each thread | 45 ns | 31 ns |
+| Ten million mutexes, scattered | 153 ns | 79 ns |
+| One mutex for all | 42 ns | 359 ns |
+| One of std's semaphores for all | 174 ns | 16,601 ns |
 
-A broadcast to 50,000 sleepers took 4.1 ms, and a report from full counts at the default took 3 ms. A program with 100 million mutexes peaked at 109 MB with full counts. Making, setting and freeing an event took about 0.6 µs, and freeing a large group about 2 ns for each object.
+A broadcast to 50,000 sleepers took 4.2 ms, and a report from full counts at the default took 3 ms. A program with 100 million mutexes peaked at 109 MB with full counts. Making, setting and freeing an event took about 0.6 µs, and freeing a large group about 2 ns for each object.
 
-bench/load.stet is a whole program, with ten million rows that each have a mutex and an event. These are the medians of 21 runs on the same machine. It peaks at 48 MB, of which 20 are the objects' bytes and most of the rest is the barrier's tasks.
+bench/load.stet is a whole program, with ten million rows that each have a mutex and an event. These are the medians of 5 runs on the same machine. It peaks at 48 MB, of which 20 are the objects' bytes and most of the rest is the barrier's tasks.
 
 | | Time |
 |-|-:|
-| Ten million visits from one thread | 3.11 s |
-| Ten million visits from four threads | 3.52 s |
-| 200,000 items through a queue of four places | 1.17 s |
-| 10,000 tasks at a barrier, twenty times | 1.55 s |
+| Ten million visits from one thread | 2.37 s |
+| Ten million visits from four threads | 3.18 s |
+| 200,000 items through a queue of four places | 0.88 s |
+| 10,000 tasks at a barrier, twenty times | 1.20 s |
 
 ## What's proved, checked and tested
 **Proved of a stripe,** after any series of its steps, in any order (guarantees.stet):
