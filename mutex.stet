@@ -54,7 +54,7 @@ pub fn Mutex.lock(self, timeout: Duration = forever) -> Guard fails Interrupted 
       and (Lot.lock_or_queue failed _ or has_left())
   }
 
-  queued = begin_wait(() => Lot.lock_or_queue(@address, @lot))
+  queued = begin_wait(() => Lot.lock_or_queue(@address, @lot, is_urgent: false))
   if queued is some(seat) { wait_at(seat, timeout) }
   @guard()
 }

@@ -49,6 +49,9 @@ pub unique port type Stripe {
   patience: Duration,
   // The queues are numbered by `lock_queue`, `event_queue` and `condition_queue`.
   sleepers: Queues<Sleeper> = Queues.new(),
+  // A lock's queue has all its sleepers in the order that they came. This has the slots of the
+  // urgent ones among them, in a queue of the same number.
+  urgent: Queues<Size> = Queues.new(),
   audiences: Audiences = Audiences.new(),
   // Has an entry for each of this stripe's conditions that a thread is waiting on.
   bindings: Map<Int, Binding> = Map(),
@@ -152,6 +155,8 @@ type Sleeper {
   chosen_by: Int? = none,
   // The period in which its wait for a lock was counted. Only that one gets the wait's time.
   counted_in: Size? = none,
+  // An urgent sleeper's slot in `urgent`, where it stays for as long as it's in its lock's queue.
+  urgent_slot: Size? = none,
   // Its bell has been rung since it last looked.
   is_rung: ProofOnly<Bool> = proof_only(false),
 }
@@ -337,8 +342,12 @@ fn Stripe.unlock_busy(edit self, mutex: Int) {
 }
 
 // Takes the lock and returns none, or else gives the caller a seat at the back of the queue.
-internal inline fn Stripe.lock_or_queue(edit self, mutex: Int, lot: Notify) -> Seat?
-    fails WrongLot | Freed uses tasks, Clock {
+internal inline fn Stripe.lock_or_queue(
+  edit self,
+  mutex: Int,
+  lot: Notify,
+  is_urgent: Bool = false,
+) -> Seat? fails WrongLot | Freed uses tasks, Clock {
   spec is_given = succeeds and result is none
   claim fails == (old self).refuses(mutex, lot)
   claim if (old self).keeps_rules() { @has_given(old self, lock_queue(mutex), is_given) }
@@ -355,7 +364,7 @@ internal inline fn Stripe.lock_or_queue(edit self, mutex: Int, lot: Notify) -> S
   @check_lot(lot)
   if @try_swap(mutex, from: 0, to: locked) or @try_lock(mutex, lot) { return none }
   @check_live(mutex, lot)
-  @queue_for_lock(mutex)
+  @queue_for_lock(mutex, is_urgent)
 }
 
 // If a sleeper's wait is over, gives up its seat. Otherwise it will be woken when it should look
@@ -1043,9 +1052,9 @@ fn Stripe.release(edit self, mutex: Int) {
   @offer_lock(mutex)
 }
 
-// If the lock is free, sees that its oldest sleeper is on the way to it. Usually the lock stays
-// free meanwhile, since a running thread can use it many times before a sleeping one has woken. But
-// once the sleeper's patience has run out, the lock is its own at once.
+// If the lock is free, sees that a sleeper is on the way to it. Usually the lock stays free
+// meanwhile, since a running thread can use it many times before a sleeping one has woken. But once
+// the oldest sleeper's patience has run out, the lock is its own at once, whoever else is urgent.
 inline fn Stripe.offer_lock(edit self, mutex: Int) {
   claim @keeps_holders(old self)
   claim if (old self).keeps_rules_but_for(lock_queue(mutex)) {
@@ -1082,17 +1091,28 @@ fn Stripe.rouse_first(edit self, mutex: Int) {
       and @has_only_touched_queue(old self, at)
   }
 
-  slot =
+  oldest =
     @sleepers.first(lock_queue(mutex)) else panic("has_lock_queue is cleared with the last sleeper")
   now = Clock.monotonic()
-  Sleeper { unit, state, since, .. } = @sleepers.at(slot)
-  if state is not :roused {
-    @lookouts.note_wakeup(mutex, now, unit != tasks.current_unit())
-    @wake(slot, :roused)
+  Sleeper { state, since, .. } = @sleepers.at(oldest)
+  if now - since >= @patience {
+    @rouse(oldest, now)
+    @grant_lock(oldest, now)
+  } else if state is not :roused {
+    @rouse(@first_urgent(mutex) else oldest, now)
   }
+}
 
-  prove if was_ready { @keeps_rules() }
-  if now - since >= @patience { @grant_lock(slot, now) }
+fn Stripe.first_urgent(self, mutex: Int) -> Size? {
+  @urgent.at(try @urgent.first(lock_queue(mutex)))
+}
+
+// Wakes a sleeper to try for its lock, unless it's on its way already.
+fn Stripe.rouse(edit self, slot: Size, now: MonotonicTime) {
+  Sleeper { address, unit, state, .. } = @sleepers.at(slot)
+  if state is :roused { return }
+  @lookouts.note_wakeup(address, now, unit != tasks.current_unit())
+  @wake(slot, :roused)
 }
 
 fn Stripe.restate(edit self, slot: Size, state: State) {
@@ -1129,7 +1149,7 @@ fn Stripe.grant_lock(edit self, slot: Size, now: MonotonicTime) {
   @sleepers.put(slot, Sleeper { ..sleeper, state: :granted })
 }
 
-fn Stripe.queue_for_lock(edit self, mutex: Int) -> Seat {
+fn Stripe.queue_for_lock(edit self, mutex: Int, is_urgent: Bool) -> Seat {
   claim @keeps_holders(old self)
   claim if (old self).keeps_rules() and (old self).flags(lock_queue(mutex)).is_locked {
     @keeps_rules()
@@ -1140,7 +1160,14 @@ fn Stripe.queue_for_lock(edit self, mutex: Int) -> Seat {
 
   seat = @add_sleeper(mutex)
   @join_lock_queue(seat.slot)
+  if is_urgent { @make_urgent(seat.slot) }
   seat
+}
+
+fn Stripe.make_urgent(edit self, slot: Size) {
+  urgent_slot = @urgent.add(slot)
+  @urgent.join(urgent_slot, lock_queue(@sleepers.at(slot).address))
+  @sleepers.put(slot, Sleeper { ..@sleepers.at(slot), urgent_slot })
 }
 
 fn Stripe.add_sleeper(edit self, address: Int) -> Seat {
@@ -1219,8 +1246,9 @@ fn Stripe.leave_lock_queue(edit self, slot: Size, now: MonotonicTime) {
       == ((old self).flags(at).has_lock_queue and @sleepers.oldest(at) is not none)
   }
 
-  Sleeper { address, since, counted_in, .. } = @sleepers.at(slot)
+  Sleeper { address, since, counted_in, urgent_slot, .. } = @sleepers.at(slot)
   if counted_in == @period { @tally.add_time(address, now - since) }
+  if urgent_slot is some(listed) { @urgent.remove(listed) }
   if @sleepers.step_out(slot) { @clear_bits(address, has_lock_queue) }
 }
 

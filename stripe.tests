@@ -13,6 +13,7 @@ type Millis = Int where 0 <= it <= 4
 // A step's u8 picks one of the waiting threads.
 type Step =
   | lock(Which)
+  | lock_urgently(Which)
   | try_lock(Which)
   | unlock(Which)
   | listen(Which)
@@ -68,6 +69,7 @@ type Thread {
   which: Object,
   stage: Stage,
   since: Int,
+  is_urgent: Bool = false,
   was_chosen: Bool = false,
   is_awake: Bool = false,
   has_waited: Bool = false,
@@ -91,6 +93,19 @@ fn Model.oldest(self, which: Object, stage: Stage) -> Size? {
   @threads.find_where(thread => thread.which == which and thread.stage == stage)
 }
 
+// Returns the sleeper that has been woken for a lock, or else the one that would be.
+fn Model.next_in_line(self, which: Object) -> Size? {
+  @find_sleeper(which, thread => thread.is_awake)
+    else @find_sleeper(which, thread => thread.is_urgent)
+    else @oldest(which, :wants_lock)
+}
+
+fn Model.find_sleeper(self, which: Object, is_wanted: fn(Thread) -> Bool) -> Size? {
+  @threads.find_where(thread => {
+    thread.which == which and thread.stage == :wants_lock and is_wanted(thread)
+  })
+}
+
 fn Model.holders(self, which: Object) -> Int {
   Int(@is_held[which])
     + @threads.count(thread => thread.which == which and thread.stage == :has_lock)
@@ -103,8 +118,8 @@ fn Model.count_wait(edit self, at: Size) {
   (thread.has_waited, thread.is_in_report) = (true, true)
 }
 
-fn Model.add_waiter(edit self, seat: Seat, which: Object, stage: Stage) {
-  @threads.push(Thread { seat, which, stage, since: @now })
+fn Model.add_waiter(edit self, seat: Seat, which: Object, stage: Stage, is_urgent: Bool = false) {
+  @threads.push(Thread { seat, which, stage, since: @now, is_urgent })
   @count_wait(@threads.size - 1)
 }
 
@@ -192,7 +207,7 @@ fn Model.free(edit self, which: Object) {
 // Returns the object that a step would begin a wait for.
 fn Model.awaited_by(self, step: Step) -> Object? {
   match step {
-    :lock(which) => which
+    :lock(which) | :lock_urgently(which) => which
     :listen(which) => if @is_held[which] { which } else { none }
     :initialize(which) | :queue_for_turn(which) | :await(which) => event_object(which)
     else => none
@@ -204,7 +219,7 @@ fn Model.wake(edit self) -> List<Notify> {
   var bells = List<Notify>()
   for at in 0..@threads.size {
     Thread { seat, which, stage, is_awake, .. } = @threads[at]
-    is_next = @holders(which) == 0 and @oldest(which, :wants_lock) == at
+    is_next = @holders(which) == 0 and @next_in_line(which) == at
     if not is_awake and (stage is :has_lock | :has_event | :has_failed or is_next) {
       @threads[at].is_awake = true
       bells.push(seat.bell)
@@ -222,11 +237,12 @@ fn Model.pick(self, pick: u8) -> Size? {
 fn agree_on(step: Step, edit stripe: Stripe, edit model: Model) -> Bool {
   lot = stripe.lot
   match step {
-    :lock(which) => {
-      queued = stripe.lock_or_queue(address_of(which), lot)
+    :lock(which) | :lock_urgently(which) => {
+      is_urgent = step is :lock_urgently(_)
+      queued = stripe.lock_or_queue(address_of(which), lot, is_urgent)
       is_taken = model.try_lock(which)
       seat = queued else return is_taken
-      model.add_waiter(seat, which, :wants_lock)
+      model.add_waiter(seat, which, :wants_lock, is_urgent)
       return not is_taken
     }
     :try_lock(which) => return stripe.try_lock(address_of(which), lot) == model.try_lock(which)
@@ -249,11 +265,11 @@ fn agree_on(step: Step, edit stripe: Stripe, edit model: Model) -> Bool {
     }
     :resume(pick) => if model.pick(pick) is some(at) {
       Thread { seat, which, .. } = model.threads[at]
-      model.threads[at].is_awake = false
-      if model.holders(which) == 0 and model.oldest(which, :wants_lock) == at {
+      if model.holders(which) == 0 and model.next_in_line(which) == at {
         model.threads[at].stage = :has_lock
       }
 
+      model.threads[at].is_awake = false
       if model.threads[at].stage == :wants_lock { model.count_wait(at) }
       since = model.threads[at].since
       outcome = model.collect(at)
@@ -362,6 +378,8 @@ fn check(patience: Millis, steps: [Step]) {
     woken = model.wake()
     expect rung == bells.filter(bell => woken.has(bell)) and rung.size == woken.size
     expect stripe.sleepers.size() == model.threads.size
+    expect stripe.urgent.size()
+      == model.threads.count(thread => thread.is_urgent and thread.stage == :wants_lock)
     model.add_times(before)
     for which in 0..4 {
       // The counts are of the waits that began since the last reset, and of nothing else.
@@ -382,15 +400,15 @@ fn check(patience: Millis, steps: [Step]) {
       has_listeners = model.oldest(which, :wants_notification) is not none
       expect (stripe.audiences.first_between(which, which + 1) is not none) == has_listeners
 
-      // Only the oldest sleeper is ever woken to try for a lock, and it always is if that's free.
-      oldest = model.oldest(which, :wants_lock)
-      expect stripe.has(address_of(which), has_lock_queue) == (oldest is not none)
+      // Only the next in line is ever woken to try for a lock, and it always is if that's free.
+      next = model.next_in_line(which)
+      expect stripe.has(address_of(which), has_lock_queue) == (next is not none)
       for at, thread in model.threads {
         if thread.which != which { continue }
         state = stripe.sleepers.at(thread.seat.slot).state
         expect (state == :granted) == (thread.stage == :has_lock)
-        expect if state == :roused { oldest == at }
-        expect if oldest == at and model.holders(which) == 0 { state == :roused }
+        expect if state == :roused { next == at }
+        expect if next == at and model.holders(which) == 0 { state == :roused }
       }
     }
   }
@@ -419,6 +437,35 @@ test "a stripe agrees with the model over a long run" (patience: Millis, seed: u
       else => if pick < 32 { :reset_counts } else { :pass(rng.below(3)) }
     }
   }))
+}
+
+// Time seldom passes in these runs, so a queue has sleepers on both sides of the patience limit.
+test "urgent sleepers agree with the model" (patience: Millis, seed: u32) {
+  var rng = random.new(seed)
+  check(patience, List.filled_by(300, step => {
+    which: Which = if rng.below(4) == 0 { 1 } else { 0 }
+    pick = u8(rng.below(256))
+    match rng.below(20) {
+      0 | 1 => :lock(which)
+      2 | 3 => :lock_urgently(which)
+      4 => :try_lock(which)
+      5..=7 => :unlock(which)
+      8 => :listen(which)
+      9 => if pick < 64 { :notify_all(which) } else { :notify_one(which) }
+      10..=15 => :resume(pick)
+      16 => :leave(pick)
+      17 => :abandon(pick)
+      18 => if pick < 16 { :reset_counts } else { :pass(rng.below(2)) }
+      else => if step > 250 { :free(which) } else { :unlock(which) }
+    }
+  }))
+}
+
+test "the oldest sleeper is handed the lock in time, though an urgent one has been woken for it" {
+  has_urgent_looked = each(false, true)
+  var steps: List<Step> = [:lock(0), :lock(0), :lock_urgently(0), :unlock(0), :lock(0), :pass(2)]
+  if has_urgent_looked { steps.push(:resume(1)) }
+  check(2, steps + [:unlock(0), :resume(0), :unlock(0), :resume(0)])
 }
 
 // An event is only set once, so these runs are shorter, and seldom set one.
@@ -662,7 +709,10 @@ fn Stripe.add_waiter(edit self, edit rng: random.Rng, objects: Int) -> Waiter {
   mutex = 3 * rng.below(objects) * stripe_count
   _ = @try_lock(mutex, @lot)
   match rng.below(3) {
-    0 => Waiter { seat: @lock_or_queue(mutex, @lot) else panic("the lock is held") }
+    0 => {
+      is_urgent = rng.below(2) == 0
+      Waiter { seat: @lock_or_queue(mutex, @lot, is_urgent) else panic("the lock is held") }
+    }
     1 => Waiter { seat: @listen_unless_set(mutex + stripe_count, @lot) else panic("it isn't set") }
     else => {
       condition = mutex + 2 * stripe_count
