@@ -43,20 +43,37 @@ pub fn Mutex.is_freed(self) -> Bool uses Lot { is_object_freed(@address, @lot) }
 //
 // A thread that locks a mutex which it already holds waits for itself.
 pub fn Mutex.lock(self, timeout: Duration = forever) -> Guard fails Interrupted uses Lot, tasks {
-  // It returns a guard exactly if the lot gave it the lock. If it fails, it has left the queue.
-  claim if succeeds {
-    result.address == @address and (Lot.lock_or_queue(@address) returned none or is_wait_over())
-  }
+  claim if succeeds { result.address == @address and was_given(@address) } else { has_nothing() }
+  claim before Lot.lock_or_queue(_, _, is_urgent) { not is_urgent }
 
-  claim if fails {
-    Lot.lock_or_queue never returned none
-      and not is_wait_over()
-      and (Lot.lock_or_queue failed _ or has_left())
-  }
+  @acquire(timeout, is_urgent: false)
+}
 
-  queued = begin_wait(() => Lot.lock_or_queue(@address, @lot, is_urgent: false))
+// Is like `lock`, but if it has to sleep, it goes ahead of the mutex's ordinary sleepers and behind
+// its urgent ones. The oldest sleeper is still handed the lock once it has passed the lot's
+// patience limit, so urgent callers can't starve the others.
+pub fn Mutex.lock_urgently(self, timeout: Duration = forever) -> Guard fails Interrupted
+    uses Lot, tasks {
+  claim if succeeds { result.address == @address and was_given(@address) } else { has_nothing() }
+  claim before Lot.lock_or_queue(_, _, is_urgent) { is_urgent }
+
+  @acquire(timeout, is_urgent: true)
+}
+
+inline fn Mutex.acquire(self, timeout: Duration, is_urgent: Bool) -> Guard fails Interrupted {
+  queued = begin_wait(() => Lot.lock_or_queue(@address, @lot, is_urgent))
   if queued is some(seat) { wait_at(seat, timeout) }
   @guard()
+}
+
+// The lot gave the caller a lock, at once or after a wait.
+spec fn was_given(mutex: Int) -> Bool { Lot.lock_or_queue(mutex) returned none or is_wait_over() }
+
+// The lot gave the caller no lock, and it isn't in a queue.
+spec fn has_nothing() -> Bool {
+  Lot.lock_or_queue never returned none
+    and not is_wait_over()
+    and (Lot.lock_or_queue failed _ or has_left())
 }
 
 // Takes the lock if that needs no wait.

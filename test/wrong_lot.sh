@@ -6,7 +6,8 @@ folder=$(mktemp -d)
 trap 'rm -rf "$folder"' EXIT
 
 stet build tests/programs/wrong_lot.stet --dev -o "$folder/wrong_lot"
-for call in lock try_lock wait notify_one notify_all is_set set wait_for_event run_once; do
+for call in lock lock_urgently try_lock wait notify_one notify_all is_set set wait_for_event \
+  run_once; do
   if ! timeout 60 "$folder/wrong_lot" "$call" > "$folder/output" 2> "$folder/errors" ||
     ! printf 'stopped\nuntouched\n' | diff - "$folder/output" ||
     ! grep -q 'used outside the parking lot that it was made in' "$folder/errors"; then

@@ -69,6 +69,7 @@ fn observe(objects: Objects) -> Text {
 
 type Call =
   | lock
+  | lock_urgently
   | try_lock
   | wait
   | wait_until
@@ -92,6 +93,7 @@ fn stranger_guard() -> Guard { Locker.remove() else panic("the test left one the
 fn make_call(call: Call, own: Objects, stranger: Objects) {
   match call {
     :lock => stranger.mutex.lock().unlock()
+    :lock_urgently => stranger.mutex.lock_urgently().unlock()
     :try_lock => _ = stranger.mutex.try_lock() is none
     :wait => stranger.condition.wait(own.spare.lock(), 0s).unlock()
     :wait_until => stranger.condition.wait_until(own.spare.lock(), 0s, () => false).unlock()

@@ -14,6 +14,7 @@ fn new_objects() -> Objects {
 
 type Call =
   | lock
+  | lock_urgently
   | try_lock
   | wait
   | notify_one
@@ -31,6 +32,7 @@ fn main() {
     own = new_objects()
     tasks.isolated(() => match call {
       :lock => stranger.mutex.lock().unlock()
+      :lock_urgently => stranger.mutex.lock_urgently().unlock()
       :try_lock => if stranger.mutex.try_lock() is not none { Console.print("locked") }
       :wait => stranger.condition.wait(own.mutex.lock(), 0s).unlock()
       :notify_one => _ = stranger.condition.notify_one()
