@@ -59,6 +59,59 @@ fn locks_with_timeouts() {
   insist(Cells.get(0) + Cells.get(1) + Cells.get(2) == Cells.get(total), "one holder at a time")
 }
 
+// Four threads lock urgently about one time in four, and two of them have short timeouts.
+fn urgent_locks() {
+  mutexes = Mutexes.new("cells", 3)
+  cores.each(4, thread => {
+    var rng = random.new(u64(thread)), successes = 0
+    for _ in 0..100_000 {
+      cell = rng.below(3)
+      timeout = if thread % 2 == 0 { forever } else { short_time(edit rng) }
+      _guard = lock(mutexes.at(cell), rng.below(4) == 0, timeout) catch :timed_out { continue }
+      Cells.set(cell, Cells.get(cell) + 1)
+      successes += 1
+    }
+
+    Cells.add(total, successes)
+  })
+
+  insist(Cells.get(total) >= 200_000, "a caller with no timeout gets its lock")
+  insist(Cells.sum() == Cells.get(total), "no addition is lost")
+}
+
+fn lock(mutex: Mutex, is_urgent: Bool, timeout: Duration = forever) -> parking.Guard {
+  if is_urgent { mutex.lock_urgently(timeout) } else { mutex.lock(timeout) }
+}
+
+// Callers queue for a held mutex, ordinary and urgent by turns. This needs a patience of `forever`.
+fn an_urgent_crowd() {
+  callers = 40_000
+  start = Clock.monotonic()
+  mutex = Mutex.new("row")
+  var guard = mutex.try_lock()
+  _ = tasks.all(
+    () => {
+      await_sleepers(callers)
+      _ = guard.take()
+    },
+    () => tasks.each_index(callers, arrival => {
+      await_sleepers(arrival)
+      is_urgent = arrival % 2 == 1
+      _guard = lock(mutex, is_urgent)
+      place = arrival / 2 + if is_urgent { 0 } else { callers / 2 }
+      insist(Cells.get(total) == place, "urgent sleepers go first, and each sort in order")
+      Cells.add(total, 1)
+    }),
+  )
+
+  insist(Cells.get(total) == callers, "every caller gets the lock")
+  insist(Clock.monotonic() - start < 10s, "a crowd of urgent callers takes under ten seconds")
+}
+
+fn await_sleepers(count: Int) {
+  while parking.sleeper_count() < count { insist(tasks.sleep(1ms) is :woke, "the callers queue") }
+}
+
 // One item is made at a time, with one notification. If an impatient consumer swallowed that, the
 // item would never be taken, since it doesn't look again until it's next notified.
 fn notifications_with_timeouts() {
@@ -331,6 +384,8 @@ fn stopped_owners() {
 
 type Trial =
   | locks
+  | urgent_locks
+  | urgent_crowd
   | notifications
   | stops
   | broadcast
@@ -346,6 +401,8 @@ fn run(trial: Trial, patience: Duration) {
     start = Clock.monotonic()
     tasks.limit_waits(5m, () => match trial {
       :locks => locks_with_timeouts()
+      :urgent_locks => urgent_locks()
+      :urgent_crowd => an_urgent_crowd()
       :notifications => notifications_with_timeouts()
       :stops => stopped_holders()
       :broadcast => a_large_broadcast()
@@ -364,6 +421,10 @@ fn run(trial: Trial, patience: Duration) {
 
 fn main() {
   for patience in [0s, 1ms, 1h] {
-    for trial in Trial.all { run(trial, patience) }
+    for trial in Trial.all {
+      if trial is not :urgent_crowd { run(trial, patience) }
+    }
   }
+
+  for trial in [Trial.urgent_locks, :urgent_crowd] { run(trial, forever) }
 }
