@@ -11,16 +11,21 @@ spec fn Stripe.keeps_rules(self) -> Bool { @keeps_rules_but_for(-1) }
 // In the middle of a step, one queue may have news that its sleepers haven't been given yet.
 spec fn Stripe.keeps_rules_but_for(self, queue: Int) -> Bool {
   (every slot: Size { @is_in_its_place(slot) })
+    and @rouses_one_at_a_time()
+    and @lists_urgent_sleepers()
     and (every at in 0..@states.size() { @has_true_bits(at) })
     and (every at in 0..@states.size() { queue == at or @is_offered(at) })
     and (every at in 0..@states.size() { queue == first_event_queue + at or @is_announced(at) })
 }
 
-// Nobody sleeps on for a free lock, since the first in its queue has been woken. For an event
-// that's set, `is_announced` says more.
+// Nobody sleeps on for a free lock, since its oldest sleeper or its first urgent one has been
+// woken. For an event that's set, `is_announced` says more.
 spec fn Stripe.is_offered(self, at: Int) -> Bool {
   slot = @sleepers.oldest(at) else return true
-  @flags(at).is_locked or @flags(at).has_happened or @state_of(slot) == :roused
+  @flags(at).is_locked
+    or @flags(at).has_happened
+    or @state_of(slot) == :roused
+    or (@oldest_urgent(at) is some(first) and @state_of(first) == :roused and @lock_of(first) == at)
 }
 
 // Nobody sleeps on in either queue of an event that's set, and setting it would find those that
@@ -42,12 +47,12 @@ spec fn Stripe.is_in_its_place(self, slot: Int) -> Bool {
   at = lock_queue(sleeper.address)
   queue = @sleepers.queue_of(slot)
   0 <= at < @states.size() and match sleeper.state {
-    :listening => not sleeper.is_rung and @may_listen_in(queue, at)
+    :listening => not sleeper.is_rung and sleeper.urgent_slot is none and @may_listen_in(queue, at)
     :asleep => not sleeper.is_rung and queue == at
     :roused => sleeper.is_rung
       and queue == at
-      and @sleepers.oldest(at) == slot
-      and not @flags(at).is_handed_over
+      and (@oldest_urgent(at) == slot
+        or (@sleepers.oldest(at) == slot and not @flags(at).is_handed_over))
     :granted => sleeper.is_rung
       and queue is none
       and (@flags(at).is_handed_over or @flags(at).is_freed)
@@ -55,6 +60,17 @@ spec fn Stripe.is_in_its_place(self, slot: Int) -> Bool {
     :dismissed =>
       sleeper.is_rung and queue is none and (@flags(at).has_happened or @flags(at).is_freed)
     :turned_away => sleeper.is_rung and queue is none
+  }
+}
+
+// A lock has one roused sleeper at most.
+spec fn Stripe.rouses_one_at_a_time(self) -> Bool {
+  every one: Size {
+    every other: Size {
+      if @state_of(one) == :roused and @state_of(other) == :roused {
+        one == other or @lock_of(one) != @lock_of(other)
+      }
+    }
   }
 }
 
@@ -79,11 +95,15 @@ spec fn Stripe.has_true_bits(self, at: Int) -> Bool {
 }
 
 // Of all the sleepers that want one lock, only one at a time has had its bell rung, even after a
-// broadcast. Only that one can have been granted the lock, and then no newcomer can take it.
+// broadcast. The exception is an urgent one that has yet to look when the lock is granted to
+// another. Only one can have been granted the lock, and then no newcomer can take it.
 pub proof fn one_sleeper_at_a_time(stripe: Stripe, one: Size, other: Size) {
   require stripe.keeps_rules()
   claim if stripe.is_woken_for_lock(one) and stripe.is_woken_for_lock(other) {
-    one == other or stripe.lock_of(one) != stripe.lock_of(other)
+    one == other
+      or stripe.lock_of(one) != stripe.lock_of(other)
+      or stripe.is_overtaken_by(one, other)
+      or stripe.is_overtaken_by(other, one)
   }
 
   claim if stripe.state_of(one) == :granted {
@@ -103,6 +123,23 @@ pub proof fn no_wakeup_is_lost(stripe: Stripe, waiter: Size) {
       stripe.is_woken_for_lock(slot) and stripe.lock_of(slot) == at
     }
   }
+}
+
+// A sleeper is never roused ahead of an earlier one, unless it's urgent and that one isn't.
+pub proof fn only_urgent_sleepers_overtake(stripe: Stripe, woken: Size, passed: Size) {
+  spec at = stripe.lock_of(woken)
+
+  require stripe.keeps_rules()
+
+  claim if stripe.state_of(woken) == :roused
+      and stripe.sleepers.queue_of(passed) == at
+      and stripe.sleepers.turn(passed) < stripe.sleepers.turn(woken) {
+    stripe.is_urgent(woken) and not stripe.is_urgent(passed)
+  }
+
+  prove stripe.is_in_its_place(woken)
+  prove stripe.sleepers.first(at) == stripe.sleepers.oldest(at)
+  prove stripe.first_urgent(at * stripe_count) == stripe.oldest_urgent(at)
 }
 
 // Once an event is set, nobody is left waiting for it, or for a turn to initialize it.
@@ -129,6 +166,102 @@ spec fn Stripe.is_woken_for_lock(self, slot: Int) -> Bool {
   @sleepers.item(slot) is some(sleeper)
     and sleeper.is_rung
     and sleeper.state is not :dismissed | :turned_away
+}
+
+spec fn Stripe.is_overtaken_by(self, slot: Int, taker: Int) -> Bool {
+  @is_urgent(slot) and @state_of(slot) == :roused and @state_of(taker) == :granted
+}
+
+// ---- Urgent sleepers
+
+// `urgent` has just the urgent sleepers of each lock's queue, in the same order.
+spec fn Stripe.lists_urgent_sleepers(self) -> Bool { lists_urgent(@sleepers, @urgent) }
+
+spec fn lists_urgent(sleepers: Queues<Sleeper>, urgent: Queues<Size>) -> Bool {
+  opaque
+  (every slot: Size { is_listed_if_urgent(sleepers, urgent, slot) })
+    and (every listed: Size { is_true_listing(sleepers, urgent, listed) })
+    and (every early: Size {
+      every late: Size { listings_keep_order(sleepers, urgent, early, late) }
+    })
+}
+
+spec fn is_listed_if_urgent(sleepers: Queues<Sleeper>, urgent: Queues<Size>, slot: Int) -> Bool {
+  listed = sleepers.item(slot)?.urgent_slot else return true
+  queue = sleepers.queue_of(slot) else return true
+  urgent.item(listed) == slot and urgent.queue_of(listed) == queue
+}
+
+spec fn is_true_listing(sleepers: Queues<Sleeper>, urgent: Queues<Size>, listed: Int) -> Bool {
+  queue = urgent.queue_of(listed) else return true
+  slot = urgent.item(listed) else return false
+  sleepers.item(slot)?.urgent_slot == listed and sleepers.queue_of(slot) == queue
+}
+
+spec fn listings_keep_order(
+  sleepers: Queues<Sleeper>,
+  urgent: Queues<Size>,
+  early: Int,
+  late: Int,
+) -> Bool {
+  front = urgent.item(early) else return true
+  back = urgent.item(late) else return true
+  urgent.queue_of(early) is none
+    or urgent.queue_of(late) is none
+    or urgent.turn(early) >= urgent.turn(late)
+    or sleepers.turn(front) < sleepers.turn(back)
+}
+
+// A change to one sleeper needs none to `urgent`, unless that one is urgent and has moved.
+proof fn listings_stay_true(
+  before: Queues<Sleeper>,
+  after: Queues<Sleeper>,
+  urgent: Queues<Size>,
+  slot: Size,
+) {
+  spec listed = before.item(slot)?.urgent_slot
+  claim if lists_urgent(before, urgent)
+      and after.differs_only_at(before, slot)
+      and after.item(slot)?.urgent_slot == listed
+      and (listed is none
+        or (after.queue_of(slot) == before.queue_of(slot)
+          and after.turn(slot) == before.turn(slot))) {
+    lists_urgent(after, urgent)
+  }
+}
+
+spec fn Stripe.oldest_urgent(self, at: Int) -> Size? { @urgent.item(try @urgent.oldest(at)) }
+
+// A lock has the same oldest urgent sleeper as before, unless that was this one.
+spec fn Stripe.keeps_oldest_urgent(self, before: Stripe, slot: Int) -> Bool {
+  every at: Int {
+    before.oldest_urgent(at) == slot or @oldest_urgent(at) == before.oldest_urgent(at)
+  }
+}
+
+spec fn Stripe.is_urgent(self, slot: Int) -> Bool { @sleepers.item(slot)?.urgent_slot is not none }
+
+// One sleeper is urgent and the other isn't, or they're of one sort and it didn't come later.
+spec fn Stripe.ranks_with_or_above(self, slot: Int, other: Int) -> Bool {
+  if @is_urgent(slot) != @is_urgent(other) { return @is_urgent(slot) }
+  @sleepers.turn(slot) <= @sleepers.turn(other)
+}
+
+// A sleeper in a lock's queue has been woken for it, and none has been granted it. That's one that
+// had been woken already, or else the first by rank.
+spec fn Stripe.has_roused_next(self, before: Stripe, at: Int) -> Bool {
+  any slot: Size {
+    before.sleepers.queue_of(slot) == at
+      and @state_of(slot) == :roused
+      and not @flags(at).is_locked
+      and (before.state_of(slot) == :roused or before.ranks_first(slot, at))
+  }
+}
+
+spec fn Stripe.ranks_first(self, slot: Int, at: Int) -> Bool {
+  every other: Size {
+    @sleepers.queue_of(other) != at or @ranks_with_or_above(slot, other)
+  }
 }
 
 // ---- Who holds a lock
@@ -235,11 +368,15 @@ spec fn Stripe.keeps_bytes_outside(self, before: Stripe, start: Int, end: Int) -
 // ---- Patience
 
 // The step read the clock, and the lock's oldest sleeper has been granted it if its patience had
-// run out by then. Otherwise that sleeper has only been woken.
+// run out by then, whoever else is urgent. Otherwise the next in line has only been woken.
 spec fn Stripe.respects_patience(self, before: Stripe, at: Int) -> Bool {
   if before.sleepers.oldest(at) is some(slot) and before.sleepers.item(slot) is some(oldest) {
     any Clock.monotonic() returned now {
-      @state_of(slot) == if now - oldest.since >= before.patience { State.granted } else { :roused }
+      if now - oldest.since >= before.patience {
+        @state_of(slot) == :granted
+      } else {
+        @has_roused_next(before, at)
+      }
     }
   } else {
     true
@@ -278,6 +415,7 @@ spec fn Stripe.keeps_sleeper(self, before: Stripe, slot: Int) -> Bool {
   sleeper = @sleepers.item(slot) else return false
   queue = before.sleepers.queue_of(slot)
   if sleeper.address != was.address or sleeper.bell != was.bell { return false }
+  if sleeper.urgent_slot != was.urgent_slot { return false }
   if was.state is :listening and sleeper.state is not :listening {
     return sleeper.state is not :turned_away
       and queue is some(number)
@@ -317,14 +455,17 @@ spec fn Stripe.has_restated(self, before: Stripe, slot: Int, state: State) -> Bo
     and @sleepers.queue_of(slot) == before.sleepers.queue_of(slot)
     and @sleepers.turn(slot) == before.sleepers.turn(slot)
     and @sleepers.differs_only_at(before.sleepers, slot)
+    and (@lists_urgent_sleepers() or not before.lists_urgent_sleepers())
     and every queue: Int { @sleepers.oldest(queue) == before.sleepers.oldest(queue) }
 }
 
-// A listener has been moved onto its mutex's queue, and may have come to the front of it already.
+// A listener has been moved onto its mutex's queue as an ordinary sleeper, and may have come to the
+// front of it already.
 spec fn Stripe.is_notified(self, slot: Int, chosen_by: Int?) -> Bool {
   @sleepers.item(slot) is some(sleeper)
     and sleeper.state is :asleep | :roused | :granted
     and sleeper.chosen_by == chosen_by
+    and sleeper.urgent_slot is none
 }
 
 // A sleeper is out of the table. Each condition has the same oldest listener, unless that was it.

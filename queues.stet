@@ -231,6 +231,19 @@ internal fn Queues.join(edit self, slot: Size, queue: Int) {
       and (old self).links_keep_order(early, last)
       and (old self).links_keep_order(last, late)
     prove (old self).is_linked(early) and (old self).is_linked(late)
+
+    // Without these steps, the proof takes a long search. No link between two old items has
+    // changed.
+    prove if early == slot or late == slot { @links_keep_order(early, late) }
+    prove if (old self).place_of(early) is some(front)
+        and (old self).place_of(late) is some(back)
+        and front.queue == back.queue
+        and (old self).turn(early) < (old self).turn(late) {
+      @place_of(early) == front
+        and @place_of(late)?.previous == back.previous
+        and @turn(front.next) == (old self).turn(front.next)
+        and @turn(back.previous) == (old self).turn(back.previous)
+    }
   }
 }
 

@@ -360,6 +360,7 @@ internal inline fn Stripe.lock_or_queue(
 
   // A sleeper's patience counts from the step in which it queues.
   claim if succeeds and result is some(seat) { @is_new_in_queue(seat.slot, lock_queue(mutex)) }
+  claim if succeeds and result is some(seat) { @is_urgent(seat.slot) == is_urgent }
 
   @check_lot(lot)
   if @try_swap(mutex, from: 0, to: locked) or @try_lock(mutex, lot) { return none }
@@ -369,7 +370,8 @@ internal inline fn Stripe.lock_or_queue(
 
 // If a sleeper's wait is over, gives up its seat. Otherwise it will be woken when it should look
 // again.
-internal fn Stripe.resume(edit self, _address: Int, slot: Size) -> Progress<Pending> uses Clock {
+internal fn Stripe.resume(edit self, _address: Int, slot: Size) -> Progress<Pending>
+    uses Clock, tasks {
   claim if (old self).keeps_rules() {
     @has_given(
       old self,
@@ -396,8 +398,8 @@ internal fn Stripe.resume(edit self, _address: Int, slot: Size) -> Progress<Pend
     @sleepers.item(slot) is some(sleeper)
       and sleeper.state is :listening | :asleep
       and (old @sleepers).item(slot) is some(was)
-      and (sleeper.address, sleeper.bell, sleeper.since, sleeper.chosen_by)
-        == (was.address, was.bell, was.since, was.chosen_by)
+      and (sleeper.address, sleeper.bell, sleeper.since, sleeper.chosen_by, sleeper.urgent_slot)
+        == (was.address, was.bell, was.since, was.chosen_by, was.urgent_slot)
       and @sleepers.queue_of(slot) == (old @sleepers).queue_of(slot)
       and @sleepers.turn(slot) == (old @sleepers).turn(slot)
   }
@@ -428,6 +430,17 @@ internal fn Stripe.resume(edit self, _address: Int, slot: Size) -> Progress<Pend
   waited = now - sleeper.since
   is_lookout = waited < longest_watch and @lookouts.post(sleeper.unit, address, now)
   @sleepers.put(slot, Sleeper { ..sleeper, is_lookout })
+  proof listings_stay_true(old @sleepers, @sleepers, @urgent, slot)
+  prove if (old self).keeps_rules() { @lists_urgent_sleepers() }
+  prove if (old self).keeps_rules() { @rouses_one_at_a_time() }
+  prove if (old self).keeps_rules() {
+    every other: Size { @is_in_its_place(other) }
+  }
+
+  prove if (old self).keeps_rules() {
+    every at in 0..@states.size() { @is_offered(at) }
+  }
+
   :waiting(Pending { waited, is_lookout })
 }
 
@@ -525,8 +538,10 @@ internal fn Stripe.unlock_and_listen(edit self, mutex: Int, lot: Notify, conditi
   @check_live(mutex, lot)
   @release(mutex)
   seat = @add_sleeper(mutex)
+  spec seated = @sleepers
   @audiences.add(lock_queue(mutex), condition_queue(condition))
   @sleepers.join(seat.slot, condition_queue(condition))
+  proof listings_stay_true(seated, @sleepers, @urgent, seat.slot)
   seat
 }
 
@@ -565,7 +580,7 @@ internal fn Stripe.notify_all(edit self, _mutex: Int, condition: Int) -> Size us
   claim if (old self).keeps_rules() {
     every slot: Size {
       (old @sleepers).queue_of(slot) != condition_queue(condition)
-        or @state_of(slot) is some(:asleep | :roused | :granted)
+        or (@state_of(slot) is some(:asleep | :roused | :granted) and not @is_urgent(slot))
     }
   }
 
@@ -610,6 +625,7 @@ internal fn Stripe.listen_unless_set(edit self, event: Int, lot: Notify) -> Seat
   if @is_set(event, lot) { return none }
   seat = @add_sleeper(event)
   @sleepers.join(seat.slot, event_queue(event))
+  proof listings_stay_true(old @sleepers, @sleepers, @urgent, seat.slot)
   @tally.add_wait(event)
   @set_bits(event, had_listeners)
   seat
@@ -765,6 +781,27 @@ fn Stripe.dismiss(edit self, slot: Size, state: State) {
 
   // One that has been roused is on its way already.
   if was is :roused { @restate(slot, state) } else { @wake(slot, state) }
+
+  spec at = lock_queue(event)
+  spec was_listed = (old self).lists_urgent_sleepers()
+    and (old self).is_in_its_place(slot)
+    and (old @sleepers).queue_of(slot) is not none
+  prove if was_listed {
+    @lists_urgent_sleepers() and @keeps_oldest_urgent(old self, slot)
+  }
+
+  prove if (old self).rouses_one_at_a_time() and state is not :roused { @rouses_one_at_a_time() }
+  prove every other: Size {
+    if was_listed and other != slot and (old self).is_in_its_place(other) {
+      @is_in_its_place(other)
+    }
+  }
+
+  prove every other: Int {
+    if was_listed and (other != at or was is :listening) and (old self).is_offered(other) {
+      @is_offered(other)
+    }
+  }
 }
 
 internal fn Stripe.is_freed(self, address: Int, lot: Notify) -> Bool fails WrongLot {
@@ -1075,7 +1112,14 @@ inline fn Stripe.offer_lock(edit self, mutex: Int) {
     identical(self, old self)
   }
 
-  if (@byte(mutex) & (locked | has_lock_queue)) == has_lock_queue { @rouse_first(mutex) }
+  spec flags = @flags(lock_queue(mutex))
+  is_wanted = (@byte(mutex) & (locked | has_lock_queue)) == has_lock_queue
+  prove is_wanted == (flags.has_lock_queue and not flags.is_locked)
+  if is_wanted { @rouse_first(mutex) }
+  prove if is_wanted and (old self).keeps_rules_but_for(lock_queue(mutex)) { @keeps_rules() }
+  prove if is_wanted and (old self).keeps_rules_but_for(lock_queue(mutex)) {
+    @keeps_sleepers(old self)
+  }
 }
 
 fn Stripe.rouse_first(edit self, mutex: Int) {
@@ -1084,35 +1128,49 @@ fn Stripe.rouse_first(edit self, mutex: Int) {
     and (old self).flags(at).has_lock_queue
     and not (old self).flags(at).is_locked
   claim @keeps_holders(old self)
-  claim if was_ready {
-    @keeps_rules()
-      and @keeps_sleepers(old self)
-      and @respects_patience(old self, at)
-      and @has_only_touched_queue(old self, at)
-  }
+  claim if was_ready { @keeps_rules() and @keeps_sleepers(old self) }
+  claim if was_ready { @respects_patience(old self, at) }
+  claim if was_ready { @has_only_touched_queue(old self, at) }
 
   oldest =
     @sleepers.first(lock_queue(mutex)) else panic("has_lock_queue is cleared with the last sleeper")
   now = Clock.monotonic()
   Sleeper { state, since, .. } = @sleepers.at(oldest)
   if now - since >= @patience {
-    @rouse(oldest, now)
     @grant_lock(oldest, now)
   } else if state is not :roused {
-    @rouse(@first_urgent(mutex) else oldest, now)
+    @summon(@first_urgent(mutex) else oldest, :roused, now)
   }
 }
 
 fn Stripe.first_urgent(self, mutex: Int) -> Size? {
+  claim result == @oldest_urgent(lock_queue(mutex))
+  claim if @lists_urgent_sleepers() {
+    every other: Size {
+      if @sleepers.queue_of(other) == lock_queue(mutex) and @is_urgent(other) {
+        result is some(slot) and @sleepers.turn(slot) <= @sleepers.turn(other)
+      }
+    }
+  }
+
+  claim if @lists_urgent_sleepers() and result is some(slot) {
+    @is_urgent(slot) and @sleepers.queue_of(slot) == lock_queue(mutex)
+  }
+
   @urgent.at(try @urgent.first(lock_queue(mutex)))
 }
 
-// Wakes a sleeper to try for its lock, unless it's on its way already.
-fn Stripe.rouse(edit self, slot: Size, now: MonotonicTime) {
-  Sleeper { address, unit, state, .. } = @sleepers.at(slot)
-  if state is :roused { return }
+// Gives a lock's sleeper a new state, and wakes it unless it's on its way already.
+inline fn Stripe.summon(edit self, slot: Size, state: State, now: MonotonicTime) {
+  claim @has_restated(old self, slot, state)
+  claim if (old self).state_of(slot) != :roused or (old @sleepers).item(slot)?.is_rung == true {
+    @sleepers.item(slot)?.is_rung == true
+  }
+
+  Sleeper { address, unit, state: was, .. } = @sleepers.at(slot)
+  if was is :roused { return @restate(slot, state) }
   @lookouts.note_wakeup(address, now, unit != tasks.current_unit())
-  @wake(slot, :roused)
+  @wake(slot, state)
 }
 
 fn Stripe.restate(edit self, slot: Size, state: State) {
@@ -1135,18 +1193,37 @@ fn Stripe.wake(edit self, slot: Size, state: State) {
 fn Stripe.grant_lock(edit self, slot: Size, now: MonotonicTime) {
   // A sleeper is never given a lock that's held.
   require not @has(@sleepers.at(slot).address, locked)
+  spec at = (old self).lock_of(slot)
+  spec was_ready = (old self).keeps_rules_but_for(at)
+    and ((old self).state_of(slot) == :roused or (old @sleepers).oldest(at) == slot)
   claim @keeps_holders(old self)
-  claim if (old self).keeps_rules() and (old self).state_of(slot) == :roused { @keeps_rules() }
+  claim if was_ready { @keeps_rules() }
   claim @state_of(slot) == :granted
   claim @sleepers.differs_only_at(old @sleepers, slot)
-  claim if (old self).state_of(slot) == :roused { @keeps_sleeper(old self, slot) }
+  claim if (old self).state_of(slot) is some(:asleep | :roused) { @keeps_sleeper(old self, slot) }
   claim @sleepers.keeps_oldest(old @sleepers, slot)
 
   @leave_lock_queue(slot, now)
-  sleeper = @sleepers.at(slot)
-  @set_bits(sleeper.address, locked | is_handed_over)
-  @takers = proof_only(@takers.with_entry(lock_queue(sleeper.address), slot))
-  @sleepers.put(slot, Sleeper { ..sleeper, state: :granted })
+  address = @sleepers.at(slot).address
+  @set_bits(address, locked | is_handed_over)
+  @takers = proof_only(@takers.with_entry(lock_queue(address), slot))
+  @summon(slot, :granted, now)
+  prove if was_ready {
+    (old self).is_in_its_place(slot) and (old @sleepers).queue_of(slot) == at
+  }
+
+  prove if was_ready { @is_in_its_place(slot) }
+  prove if was_ready { @keeps_oldest_urgent(old self, slot) }
+  prove every other: Size {
+    if was_ready and other != slot { @is_in_its_place(other) }
+  } by {
+    prove if was_ready { (old self).is_in_its_place(other) }
+  }
+
+  prove if was_ready { @rouses_one_at_a_time() }
+  prove if was_ready {
+    every other in 0..@states.size() { @is_offered(other) }
+  }
 }
 
 fn Stripe.queue_for_lock(edit self, mutex: Int, is_urgent: Bool) -> Seat {
@@ -1156,24 +1233,60 @@ fn Stripe.queue_for_lock(edit self, mutex: Int, is_urgent: Bool) -> Seat {
   }
 
   claim if (old self).keeps_rules() { @keeps_sleepers(old self) }
-  claim @is_new_in_queue(result.slot, lock_queue(mutex))
+  claim @is_new_in_queue(result.slot, lock_queue(mutex)) and @is_urgent(result.slot) == is_urgent
 
   seat = @add_sleeper(mutex)
   @join_lock_queue(seat.slot)
+  prove if (old self).keeps_rules() and (old self).flags(lock_queue(mutex)).is_locked {
+    @keeps_rules()
+  }
+
+  prove @is_new_in_queue(seat.slot, lock_queue(mutex))
   if is_urgent { @make_urgent(seat.slot) }
   seat
 }
 
 fn Stripe.make_urgent(edit self, slot: Size) {
+  spec was_ready = (old self).keeps_rules()
+    and (old self).state_of(slot) == :asleep
+    and (old @sleepers).is_newest(slot)
+    and not (old self).is_urgent(slot)
+  claim if was_ready { @keeps_rules() }
+  claim @sleepers.differs_only_at(old @sleepers, slot) and @is_urgent(slot)
+  claim @sleepers.item(slot)?.since == (old @sleepers).item(slot)?.since
+  claim @sleepers.queue_of(slot) == (old @sleepers).queue_of(slot)
+  claim @sleepers.turn(slot) == (old @sleepers).turn(slot)
+
   urgent_slot = @urgent.add(slot)
   @urgent.join(urgent_slot, lock_queue(@sleepers.at(slot).address))
   @sleepers.put(slot, Sleeper { ..@sleepers.at(slot), urgent_slot })
+  prove if was_ready {
+    every other: Size { is_listed_if_urgent(@sleepers, @urgent, other) }
+  }
+
+  prove if was_ready {
+    every listed: Size { is_true_listing(@sleepers, @urgent, listed) }
+  }
+
+  prove if was_ready { @lists_urgent_sleepers() }
+  prove every at: Int {
+    (old self).oldest_urgent(at) is none or @oldest_urgent(at) == (old self).oldest_urgent(at)
+  }
+
+  prove if was_ready {
+    every other: Size { @is_in_its_place(other) }
+  }
+
+  prove if was_ready { @rouses_one_at_a_time() }
+  prove if was_ready {
+    every at in 0..@states.size() { @is_offered(at) }
+  }
 }
 
 fn Stripe.add_sleeper(edit self, address: Int) -> Seat {
   claim if (old self).keeps_rules() and 0 <= lock_queue(address) < @states.size() { @keeps_rules() }
   claim @state_of(result.slot) == :listening and @lock_of(result.slot) == lock_queue(address)
-  claim (old @sleepers).item(result.slot) is none
+  claim (old @sleepers).item(result.slot) is none and not @is_urgent(result.slot)
   claim @sleepers.differs_only_at(old @sleepers, result.slot)
   claim any Clock.monotonic() returned now { @sleepers.item(result.slot)?.since == now }
 
@@ -1230,6 +1343,7 @@ fn Stripe.join_lock_queue(edit self, slot: Size) {
   counted_in = if @has(mutex, locked | has_lock_queue) { @count_wait(mutex) } else { none }
   @sleepers.put(slot, Sleeper { ..@sleepers.at(slot), state: :asleep, counted_in })
   @sleepers.join(slot, lock_queue(mutex))
+  proof listings_stay_true(old @sleepers, @sleepers, @urgent, slot)
   @set_bits(mutex, has_lock_queue)
 }
 
@@ -1244,6 +1358,16 @@ fn Stripe.leave_lock_queue(edit self, slot: Size, now: MonotonicTime) {
   claim if (old @sleepers).queue_of(slot) == at {
     @flags(at).has_lock_queue
       == ((old self).flags(at).has_lock_queue and @sleepers.oldest(at) is not none)
+  }
+
+  claim if (old self).lists_urgent_sleepers() and (old @sleepers).queue_of(slot) is not none {
+    @lists_urgent_sleepers() and @keeps_oldest_urgent(old self, slot)
+  }
+
+  claim if (old self).lists_urgent_sleepers() and (old @sleepers).queue_of(slot) == at {
+    every other: Int {
+      other == at or @oldest_urgent(other) == (old self).oldest_urgent(other)
+    }
   }
 
   Sleeper { address, since, counted_in, urgent_slot, .. } = @sleepers.at(slot)
@@ -1265,6 +1389,9 @@ fn Stripe.leave_listeners(edit self, slot: Size) {
   }
 
   claim if (old self).keeps_rules() and (old self).state_of(slot) == :listening { @keeps_rules() }
+  claim if (old self).lists_urgent_sleepers() and not (old self).is_urgent(slot) {
+    @lists_urgent_sleepers()
+  }
 
   queue = @sleepers.queue_at(slot) else return
   if @sleepers.step_out(slot) and queue < 0 {
