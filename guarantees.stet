@@ -137,8 +137,7 @@ pub proof fn only_urgent_sleepers_overtake(stripe: Stripe, woken: Size, passed: 
     stripe.is_urgent(woken) and not stripe.is_urgent(passed)
   }
 
-  prove stripe.is_in_its_place(woken)
-  prove stripe.sleepers.first(at) == stripe.sleepers.oldest(at)
+  // This brings in what `first_urgent` claims about the order.
   prove stripe.first_urgent(at * stripe_count) == stripe.oldest_urgent(at)
 }
 

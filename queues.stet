@@ -227,9 +227,6 @@ internal fn Queues.join(edit self, slot: Size, queue: Int) {
   prove every early: Size {
     every late: Size { @links_keep_order(early, late) }
   } by {
-    prove (old self).links_keep_order(early, late)
-      and (old self).links_keep_order(early, last)
-      and (old self).links_keep_order(last, late)
     prove (old self).is_linked(early) and (old self).is_linked(late)
 
     // Without these steps, the proof takes a long search. No link between two old items has

@@ -710,17 +710,7 @@ internal fn Stripe.set(edit self, event: Int, lot: Notify) -> Bool fails WrongLo
   if @has(event, has_happened | freed) { return false }
   @set_bits(event, has_happened)
   prove if (old self).keeps_rules() { @is_announcing(event) }
-  if @has(event, had_listeners | has_lock_queue) {
-    @dismiss_waiters(event)
-  } else {
-    prove not @flags(lock_queue(event)).had_listeners
-      and not @flags(lock_queue(event)).has_lock_queue
-    prove if (old self).keeps_rules() { (old self).is_unawaited(lock_queue(event)) }
-    prove if (old self).keeps_rules() {
-      every slot: Size { not (old self).is_waiting_for(slot, event) }
-    }
-  }
-
+  if @has(event, had_listeners | has_lock_queue) { @dismiss_waiters(event) }
   true
 }
 
@@ -782,6 +772,7 @@ fn Stripe.dismiss(edit self, slot: Size, state: State) {
   // One that has been roused is on its way already.
   if was is :roused { @restate(slot, state) } else { @wake(slot, state) }
 
+  // The rest is proof, that the other sleepers and locks still keep the rules.
   spec at = lock_queue(event)
   spec was_listed = (old self).lists_urgent_sleepers()
     and (old self).is_in_its_place(slot)
@@ -1116,10 +1107,6 @@ inline fn Stripe.offer_lock(edit self, mutex: Int) {
   is_wanted = (@byte(mutex) & (locked | has_lock_queue)) == has_lock_queue
   prove is_wanted == (flags.has_lock_queue and not flags.is_locked)
   if is_wanted { @rouse_first(mutex) }
-  prove if is_wanted and (old self).keeps_rules_but_for(lock_queue(mutex)) { @keeps_rules() }
-  prove if is_wanted and (old self).keeps_rules_but_for(lock_queue(mutex)) {
-    @keeps_sleepers(old self)
-  }
 }
 
 fn Stripe.rouse_first(edit self, mutex: Int) {
@@ -1208,6 +1195,8 @@ fn Stripe.grant_lock(edit self, slot: Size, now: MonotonicTime) {
   @set_bits(address, locked | is_handed_over)
   @takers = proof_only(@takers.with_entry(lock_queue(address), slot))
   @summon(slot, :granted, now)
+
+  // The rest is proof, of each part of `keeps_rules` in turn.
   prove if was_ready {
     (old self).is_in_its_place(slot) and (old @sleepers).queue_of(slot) == at
   }
@@ -1237,15 +1226,11 @@ fn Stripe.queue_for_lock(edit self, mutex: Int, is_urgent: Bool) -> Seat {
 
   seat = @add_sleeper(mutex)
   @join_lock_queue(seat.slot)
-  prove if (old self).keeps_rules() and (old self).flags(lock_queue(mutex)).is_locked {
-    @keeps_rules()
-  }
-
-  prove @is_new_in_queue(seat.slot, lock_queue(mutex))
   if is_urgent { @make_urgent(seat.slot) }
   seat
 }
 
+// Lists a sleeper that has just joined its lock's queue as urgent.
 fn Stripe.make_urgent(edit self, slot: Size) {
   spec was_ready = (old self).keeps_rules()
     and (old self).state_of(slot) == :asleep
@@ -1260,6 +1245,8 @@ fn Stripe.make_urgent(edit self, slot: Size) {
   urgent_slot = @urgent.add(slot)
   @urgent.join(urgent_slot, lock_queue(@sleepers.at(slot).address))
   @sleepers.put(slot, Sleeper { ..@sleepers.at(slot), urgent_slot })
+
+  // The rest is proof. The new listing is true, and no roused sleeper has lost its rank.
   prove if was_ready {
     every other: Size { is_listed_if_urgent(@sleepers, @urgent, other) }
   }
@@ -1275,11 +1262,6 @@ fn Stripe.make_urgent(edit self, slot: Size) {
 
   prove if was_ready {
     every other: Size { @is_in_its_place(other) }
-  }
-
-  prove if was_ready { @rouses_one_at_a_time() }
-  prove if was_ready {
-    every at in 0..@states.size() { @is_offered(at) }
   }
 }
 
