@@ -88,8 +88,9 @@ demo/main.stet is a larger program, a bank with a mutex for each of a million ac
 
 | Call | What it does |
 |-|-|
-| `new_lot(patience, counts_per_stripe, max_objects)` | Makes a lot. Newcomers may take a lock ahead of its sleepers until the oldest has waited for `patience`, which is 1 ms by default. Then it's handed the lock directly. Each stripe counts the waits for up to `counts_per_stripe` objects, 256 by default. The lot holds up to `max_objects` of all kinds together, 4,000,000,000 by default, not counting freed ones. |
+| `new_lot(patience, counts_per_stripe, max_objects)` | Makes a lot. Newcomers and urgent sleepers may take a lock ahead of its oldest sleeper until that has waited for `patience`, which is 1 ms by default. Then it's handed the lock directly. Each stripe counts the waits for up to `counts_per_stripe` objects, 256 by default. The lot holds up to `max_objects` of all kinds together, 4,000,000,000 by default, not counting freed ones. |
 | `mutex.lock(timeout)` | Returns a guard, which unlocks when it's dropped or at `guard.unlock()`. |
+| `mutex.lock_urgently(timeout)` | Is like `lock`, but if it has to sleep, it goes ahead of the mutex's ordinary sleepers, within the limit of `patience`. |
 | `mutex.try_lock()` | Returns a guard, or none if it would have to wait. |
 | `condition.wait(guard, timeout)` | Unlocks and sleeps in one step, and returns a new guard after a notification. |
 | `condition.wait_until(guard, timeout, is_ready)` | Waits again and again, until `is_ready` is true with the lock held. |
@@ -105,9 +106,20 @@ Every `timeout` can be left out. A wait that gives up fails with `:timed_out`, w
 
 **A program must choose a `max_objects` that its memory can hold,** at a byte for each object and about 80 more for each group.
 
+### Who gets a lock next
+1. **The oldest sleeper, urgent or not, if it has waited for `patience`.** An unlock hands the lock directly to it, so urgent callers can't starve the others.
+2. **Otherwise the urgent sleepers,** in the order that they came. An ordinary sleeper that has already been woken for the lock may still get it first.
+3. **Then the ordinary sleepers,** in the order that they came.
+
+In the last two cases the sleeper is only woken, and a newcomer of either sort may take the lock before it gets there.
+
+**So urgency only overtakes sleepers that have waited for less than `patience`.** Choose that as the longest that background work should give way, since the default is only 1 ms. With `forever` urgent sleepers can always go ahead, and with 0s they never do.
+
+An urgent caller's guard is an ordinary one, so if it waits on a condition, it rejoins the mutex's queue as an ordinary sleeper. Events and `run_once` have no urgent form.
+
 ### Freeing
 Once any `free` has returned, the group and its objects are freed for good, through every copy, and don't count toward `max_objects`. Dropping a group doesn't free it.
-- **Later calls.** `lock`, `wait` and `run_once` fail with `:freed` at once, and so does a condition's wait with a freed mutex's guard. `wait_until` still tests first. `try_lock` gives none, `set` and `notify_one` give false, `notify_all` gives 0, and `is_set` panics. `size` and `at` work as before.
+- **Later calls.** `lock`, `lock_urgently`, `wait` and `run_once` fail with `:freed` at once, and so does a condition's wait with a freed mutex's guard. `wait_until` still tests first. `try_lock` gives none, `set` and `notify_one` give false, `notify_all` gives 0, and `is_set` panics. `size` and `at` work as before.
 - **Waiters** wake and fail with `:freed`. So do a condition's waiters whose mutex is freed, notified or not.
 - **What came first stands:** a lock that was handed over, an event that was set, and a notification whose condition is then freed. A holder keeps its guard, and unlocking that is harmless. A running initializer finishes.
 - **Memory.** The lot then takes at most twice what its remaining groups cost, plus 4 KB for each gap between them, plus 1 MB. Counts and sleepers are extra. Stet's runtime may hold on to a few megabytes of what was given back for a second or two.
@@ -137,7 +149,7 @@ A freed object keeps its count, and its entry has `is_freed`:
 For a smaller margin, count more objects. Counts take memory only as objects are waited for, under 3 MB at the default, and `reset_contention` gives it back. The names of freed objects are extra, for as long as they have counts.
 
 ## How it works
-The bytes are spread over 127 stripes. Each stripe has its own guard, and its own part of the table of queues, so a wakeup and a timeout can't overlap (stripe.stet). A sleeper that's woken and beaten to the lock keeps its place and its age. A condition's waiters sleep in their mutex's stripe, which makes a broadcast one step. When most of a crowd of sleepers has left, the rest are moved aside and its memory is given back (slots.stet). When a stripe's counts are full, a newly contended object takes the place of the quietest (tally.stet).
+The bytes are spread over 127 stripes. Each stripe has its own guard, and its own part of the table of queues, so a wakeup and a timeout can't overlap (stripe.stet). A sleeper that's woken and beaten to the lock keeps its place and its age. A lock's queue has all its sleepers in the order that they came, and a second queue lists the urgent ones among them. A condition's waiters sleep in their mutex's stripe, which makes a broadcast one step. When most of a crowd of sleepers has left, the rest are moved aside and its memory is given back (slots.stet). When a stripe's counts are full, a newly contended object takes the place of the quietest (tally.stet).
 
 An address is never given out again, so an old object or guard can't reach a new one (groups.stet). A group is freed a stripe at a time, and a second caller helps before it returns (freeing.stet). Freed bytes are marked at first, and the rest are packed together once an eighth of a stripe is waste (states.stet). A group that lies between two gaps has its bytes found by a binary search, so among 100 gaps a lock and an unlock take two or three times as long. Groups before the first gap or after the last need no search.
 
@@ -168,21 +180,22 @@ bench/load.stet is a whole program, with ten million rows that each have a mutex
 - **One holder.** A step tells a thread that it has a lock only if no thread holds it, and it's then held until it's unlocked or freed. That goes for newcomers and sleepers alike. A lock that's granted to a sleeper is kept for that one alone. A newcomer always gets a lock that nobody has or wants, unless it's freed.
 - **No lost wakeup.** If a lock has sleepers and no thread holds it, one of them has been woken for it since it last looked, and gets it if it's still free. That's still so after a sleeper gives up or is stopped. One that gives up just after it was granted the lock keeps it. No step removes another thread's sleeper, or costs it its place, other than by waking it for a set or a free.
 - **Notifications.** `notify_one` moves the oldest waiter onto its mutex's queue, and no other. If that one gives up or is stopped, the next waiter is moved. A timeout can't undo a notification that came first.
-- **Patience.** An unlock grants the lock to its oldest sleeper exactly if that has passed the limit, by a reading of the clock in that step. A newcomer gets in ahead of it only if it hasn't.
-- **Broadcasts.** `notify_all` moves every waiter onto its mutex's queue. Of all the sleepers that want one lock, only one at a time has been woken for it.
+- **Patience.** An unlock grants the lock to its oldest sleeper exactly if that has passed the limit, by a reading of the clock in that step, whoever else is urgent. A newcomer gets in ahead of it only if it hasn't.
+- **Urgency.** Any other unlock wakes the first urgent sleeper, or the oldest if none is urgent, unless one has been woken for the lock already. No sleeper is woken to try ahead of an earlier one, unless it's urgent and that one isn't. A notified waiter is never urgent.
+- **Broadcasts.** `notify_all` moves every waiter onto its mutex's queue. Of all the sleepers that want one lock, only one at a time has been woken for it, except that an urgent one may have yet to look when the lock is granted to another.
 - **Events.** Only `set` sets an event, and it stays set until it's freed. `set` returns true exactly when its event was neither set nor freed. It wakes every waiter, in `wait` or in `run_once`, and nobody goes to sleep for an event that's set.
 - **Freeing.** A freed object stays freed. No newcomer gets its lock, and unlocking it, setting it or beginning a wait for it changes nothing. Nobody is in a queue for it, or in a condition's queue with it as their mutex. The step that frees a range of bytes changes no other byte, and wakes their sleepers to fail and no others. A mutex that was handed over stands, and so does a wait whose event was set. The step for a freed condition wakes exactly its waiters that weren't notified.
 - **Other lots.** A step that's told an object's lot refuses if that isn't its own, and otherwise only for a freed object. It then changes nothing.
 
 **Also proved:**
 - The table's queues are first in, first out, and a change to one item loses no other, even when the table shrinks.
-- `lock`, `try_lock` and a condition's `wait` return a guard only if a step said that they have the lock. If `lock` or `wait` fails, it has left its queue.
+- `lock`, `lock_urgently`, `try_lock` and a condition's `wait` return a guard only if a step said that they have the lock. If one of them fails, it has left its queue. `lock_urgently` queues as an urgent sleeper, and `lock` as an ordinary one.
 - An initializer that starts at once finds its event unset and no other running. A caller that had to queue gets a turn only from a step that doesn't find the event set.
 - A group's addresses follow the last group's, with none between them. No address is given out twice. The step that gives them out refuses exactly if they and the objects that aren't freed would pass the limit, and then changes nothing. `at` gives each index a different address in its own group.
 - A group's `free` returns true only for the first call, and the count toward the limit is of the groups that aren't freed. Packing a stripe's bytes changes none of them.
 - A stripe's tally never has more waits for an object than it was told of, and is never short by more than its margin, even for an object with no count. That margin is 0 until a full tally is told of another object, and is never above the tally's waits divided by its capacity.
 
-**Where the proofs stop.** They're about calls that return, so they don't rule out a panic or a thread that never runs. They assume that Stet runs a stripe's steps one at a time, picks a stripe by the remainder of an address, and keeps a list of stripes as it was provided. `lock` takes any end of its wait to mean that it has the mutex, so they also rely on no event having a mutex's address. "Woken" means that `Stripe.wake` has marked the sleeper. The claims and the code share the names of a byte's bits and the numbering of the queues.
+**Where the proofs stop.** They're about calls that return, so they don't rule out a panic or a thread that never runs. They assume that Stet runs a stripe's steps one at a time, picks a stripe by the remainder of an address, and keeps a list of stripes as it was provided. `lock` and `lock_urgently` take any end of a wait to mean that they have the mutex, so the proofs also rely on no event having a mutex's address. "Woken" means that `Stripe.wake` has marked the sleeper. The claims and the code share the names of a byte's bits and the numbering of the queues.
 
 **Checked on every call,** where a breach panics:
 - Only a lock that a thread holds is unlocked, and a sleeper is given only a lock that's free. A freed byte isn't changed, and freeing a mutex wakes no waiter that has another.
@@ -195,6 +208,7 @@ A breach of the first line would be a bug in this package, and ends the whole pr
 
 **Only tested:** all the rest. A stripe is compared with a plain model, which also says whose bell each step rings and which waits are counted. Races with timeouts, cancels and panics are simulated in many orders, and the scripts in test/ use real threads.
 - That the threads use those steps rightly: a woken sleeper hears its bell and looks, a guard unlocks once, and a stopped thread cleans up. So the spec's guarantees across threads, and that an initializer succeeds only once, still rest partly on tests.
+- That an urgent sleeper is also woken before the ordinary ones when the lock is offered by another step than an unlock, such as a sleeper's giving up.
 - That a notification finds the stripe where its waiters sleep, and that a notified waiter's patience counts from then.
 - That a `free` picks just its group's bytes, and reaches all its stripes before it returns, even if there's another caller or it's stopped. That it finds a freed condition's waiters, even one that's just going to sleep, and takes back an initializer's turn that was handed over.
 - That a lot's memory follows its objects down, and that a report keeps a freed object's name for just as long as its count.

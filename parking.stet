@@ -35,8 +35,8 @@ Interrupted is Shown {
   }
 }
 
-// Newcomers may take a lock ahead of its sleepers until the oldest has waited for `patience`. With
-// 0s they never do, and with `forever` they always may.
+// Newcomers and urgent sleepers may take a lock ahead of its oldest sleeper until that has waited
+// for `patience`. With 0s they never do, and with `forever` they always may.
 //
 // Each of the lot's 127 stripes counts the waits for up to `counts_per_stripe` objects. Reports are
 // exact until one has had waits for more than that.
