@@ -176,26 +176,28 @@ bench/load.stet is a whole program, with ten million rows that each have a mutex
 | 10,000 tasks at a barrier, twenty times | 1.20 s |
 
 ## What's proved, checked and tested
+A call such as `lock` is made of *steps*, each of which one stripe runs from start to finish. A *newcomer* is a caller that hasn't slept yet. A sleeper is either *granted* a lock, which is then its own, or only woken to try for it.
+
 **Proved of a stripe,** after any series of its steps, in any order (guarantees.stet):
 - **One holder.** A step tells a thread that it has a lock only if no thread holds it, and it's then held until it's unlocked or freed. That goes for newcomers and sleepers alike. A lock that's granted to a sleeper is kept for that one alone. A newcomer always gets a lock that nobody has or wants, unless it's freed.
 - **No lost wakeup.** If a lock has sleepers and no thread holds it, one of them has been woken for it since it last looked, and gets it if it's still free. That's still so after a sleeper gives up or is stopped. One that gives up just after it was granted the lock keeps it. No step removes another thread's sleeper, or costs it its place, other than by waking it for a set or a free.
 - **Notifications.** `notify_one` moves the oldest waiter onto its mutex's queue, and no other. If that one gives up or is stopped, the next waiter is moved. A timeout can't undo a notification that came first.
-- **Patience.** An unlock grants the lock to its oldest sleeper exactly if that has passed the limit, by a reading of the clock in that step, whoever else is urgent. A newcomer gets in ahead of it only if it hasn't.
-- **Urgency.** Any other unlock wakes the first urgent sleeper, or the oldest if none is urgent, unless one has been woken for the lock already. No sleeper is woken to try ahead of an earlier one, unless it's urgent and that one isn't. A notified waiter is never urgent.
-- **Broadcasts.** `notify_all` moves every waiter onto its mutex's queue. Of all the sleepers that want one lock, only one at a time has been woken for it, except that an urgent one may have yet to look when the lock is granted to another.
+- **Patience.** An unlock grants the lock to its oldest sleeper exactly if that has passed the limit, by a reading of the clock in that step, whoever else is urgent. A newcomer gets in ahead of it only if it hasn't. If it passes the limit while the lock is free, an urgent sleeper that's already woken may still get in first.
+- **Urgency.** Any other unlock wakes the first urgent sleeper, or the oldest if none is urgent, unless some sleeper has been woken for the lock already. No sleeper is woken to try ahead of an earlier one, unless it's urgent and that one isn't. A notified waiter is never urgent. This says who is woken, and not who gets the lock, since newcomers may take it again and again.
+- **Broadcasts.** `notify_all` moves every waiter onto its mutex's queue. Sleepers are woken for a lock one at a time. There can be two only if an urgent one was woken to try, and the lock was granted to another before it looked.
 - **Events.** Only `set` sets an event, and it stays set until it's freed. `set` returns true exactly when its event was neither set nor freed. It wakes every waiter, in `wait` or in `run_once`, and nobody goes to sleep for an event that's set.
-- **Freeing.** A freed object stays freed. No newcomer gets its lock, and unlocking it, setting it or beginning a wait for it changes nothing. Nobody is in a queue for it, or in a condition's queue with it as their mutex. The step that frees a range of bytes changes no other byte, and wakes their sleepers to fail and no others. A mutex that was handed over stands, and so does a wait whose event was set. The step for a freed condition wakes exactly its waiters that weren't notified.
-- **Other lots.** A step that's told an object's lot refuses if that isn't its own, and otherwise only for a freed object. It then changes nothing.
+- **Freeing.** A freed object stays freed. No newcomer gets its lock, and unlocking it, setting it or beginning a wait for it changes nothing. Nobody is in a queue for a freed mutex or event, or waits on a condition with a freed mutex. The step that frees some objects changes no others, and wakes just their sleepers, to fail. A mutex that was granted stands, and so does a wait whose event was set. A freed condition's waiters need a second step, which wakes exactly those that weren't notified. That a `free` takes all these steps is only tested.
+- **Other lots.** A step that checks an object refuses one from another lot. The only other that it may refuse is a freed one. A refusal changes nothing.
 
 **Also proved:**
 - The table's queues are first in, first out, and a change to one item loses no other, even when the table shrinks.
 - `lock`, `lock_urgently`, `try_lock` and a condition's `wait` return a guard only if a step said that they have the lock. If one of them fails, it has left its queue. `lock_urgently` queues as an urgent sleeper, and `lock` as an ordinary one.
-- An initializer that starts at once finds its event unset and no other running. A caller that had to queue gets a turn only from a step that doesn't find the event set.
+- A caller is given the turn to initialize an event only while that's unset and nobody else has the turn. That `run_once` runs an initializer only in its turn, and then sets the event, is only tested.
 - A group's addresses follow the last group's, with none between them. No address is given out twice. The step that gives them out refuses exactly if they and the objects that aren't freed would pass the limit, and then changes nothing. `at` gives each index a different address in its own group.
 - A group's `free` returns true only for the first call, and the count toward the limit is of the groups that aren't freed. Packing a stripe's bytes changes none of them.
 - A stripe's tally never has more waits for an object than it was told of, and is never short by more than its margin, even for an object with no count. That margin is 0 until a full tally is told of another object, and is never above the tally's waits divided by its capacity.
 
-**Where the proofs stop.** They're about calls that return, so they don't rule out a panic or a thread that never runs. They assume that Stet runs a stripe's steps one at a time, picks a stripe by the remainder of an address, and keeps a list of stripes as it was provided. `lock` and `lock_urgently` take any end of a wait to mean that they have the mutex, so the proofs also rely on no event having a mutex's address. "Woken" means that `Stripe.wake` has marked the sleeper. The claims and the code share the names of a byte's bits and the numbering of the queues.
+**Where the proofs stop.** They're about calls that return, so they don't rule out a panic or a thread that never runs. Nor do they say how soon a woken sleeper looks. While its thread is busy, the others sleep on, and may time out though the lock is free. The proofs assume that Stet runs a stripe's steps one at a time, picks a stripe by the remainder of an address, and keeps a list of stripes as it was provided. They also rely on no event having a mutex's address, since a mutex's sleeper would take a set for being given the lock. "Woken" means that `Stripe.wake` has marked the sleeper. The claims and the code share the names of a byte's bits and the numbering of the queues.
 
 **Checked on every call,** where a breach panics:
 - Only a lock that a thread holds is unlocked, and a sleeper is given only a lock that's free. A freed byte isn't changed, and freeing a mutex wakes no waiter that has another.
@@ -206,11 +208,13 @@ bench/load.stet is a whole program, with ten million rows that each have a mutex
 
 A breach of the first line would be a bug in this package, and ends the whole program. The others panic in the caller.
 
+**Known to fail** (REVIEWS.md): when a task with a limit on CPU time is stopped, its cleanups can run out of time too. Then a group of 100 million objects may stay partly freed, and of 500,000 guards some may stay locked.
+
 **Only tested:** all the rest. A stripe is compared with a plain model, which also says whose bell each step rings and which waits are counted. Races with timeouts, cancels and panics are simulated in many orders, and the scripts in test/ use real threads.
 - That the threads use those steps rightly: a woken sleeper hears its bell and looks, a guard unlocks once, and a stopped thread cleans up. So the spec's guarantees across threads, and that an initializer succeeds only once, still rest partly on tests.
 - That an urgent sleeper is also woken before the ordinary ones when the lock is offered by another step than an unlock, such as a sleeper's giving up.
 - That a notification finds the stripe where its waiters sleep, and that a notified waiter's patience counts from then.
-- That a `free` picks just its group's bytes, and reaches all its stripes before it returns, even if there's another caller or it's stopped. That it finds a freed condition's waiters, even one that's just going to sleep, and takes back an initializer's turn that was handed over.
+- That a `free` picks just its group's bytes, and reaches all its stripes before it returns, even if there's another caller, or a small group's `free` is stopped. That it finds a freed condition's waiters, even one that's just going to sleep, and takes back an initializer's turn that was handed over.
 - That a lot's memory follows its objects down, and that a report keeps a freed object's name for just as long as its count.
 - That waits end on time, and at once if they have no time left.
 - That a sleeper which is keeping its thread awake still times out, is canceled and gets the lock as any other does, and that it stops when it should.
