@@ -1,5 +1,116 @@
 # Reviews
 
+## 2027-01-07, a second look
+Three more bugs. This review looked at `run_once` under limits, and at small groups that share a lot with a large one. The numbers are from programs made by `stet build`, on four cores. The first review's bugs, below, are still open.
+
+### Bug 3: an initializer that has succeeded is run again, if its job is stopped just then
+```stet
+import parking { Events }
+import tasks
+
+locked port Bank = Accounts { pay_a_cent, balance }
+
+type Accounts { balances: List<Int> = List.filled(1000, 0) }
+
+fn Accounts.pay_a_cent(edit self) {
+  for edit balance in @balances { balance += 1 }
+}
+
+fn Accounts.balance(self, account: Int) -> Int { @balances[account] }
+
+fn main() {
+  with parking.Lot = parking.new_lot(), Bank = Accounts {} {
+    paid = Events.new("paid", 500_000)
+
+    // A job that's stopped is run again, and run_once skips the payments that were made.
+    while not paid.at(499_999).is_set() {
+      tasks.isolated(tasks.Limits { cpu: :total(50ms) }, () => {
+        for n in 0..500_000 { paid.at(n).run_once(() => Bank.pay_a_cent()) }
+      }) catch _ {}
+    }
+
+    Console.print("balance {Bank.balance(0)}")
+  }
+}
+```
+**The right answer** is 500000. Rule 5 says that an event's "initializer never succeeds twice", and none of these fails, panics or is stopped halfway.
+
+**What it did,** in 5 runs of 5: it printed 500001 or 500002. There was one extra payment for each stop that Stet logged inside `Event.set`, after the initializer had returned. That was about half of the stops. With no limit it printed 500000.
+
+It needs no large group, only a job that reaches its limit. With one event, and an initializer that made one change that took longer than the limit, three callers in a row each ran it to its end, and the event was still unset.
+
+### Bug 4: a thousand more objects take a quarter more memory, and requests then run out
+Run this with `STET_MEMORY=1200M`.
+```stet
+import parking { Events, Mutexes }
+import runtime
+import tasks
+
+fn main() {
+  with parking.Lot = parking.new_lot(max_objects: 1_000_001_000) {
+    _rows = Mutexes.new("rows", 1_000_000_000)
+    serve_a_request()
+    _steps = Events.new("steps", 1000)
+    serve_a_request()
+  }
+}
+
+fn serve_a_request() {
+  _ = tasks.sleep(3s)
+  Console.print("{(runtime.read(:memory) else 0) / 1_000_000} MB in use")
+  tasks.isolated(() => {
+    reply = List.filled(1_000_000, u8(1))
+    _ = tasks.sleep(100ms)
+    Console.print("served {reply.size} bytes")
+  }) catch e { Console.print("{e}") }
+}
+```
+**The right answer** is that both requests are served, with about the same memory in use. Rule 6 says that "until something is freed, an object costs one byte". README.md says to choose `max_objects` at that rate, and this limit leaves a quarter to spare.
+
+**What it did,** in every run: memory went from 1,073 MB to 1,340 MB, and the second request failed with "the work ran out of memory". With all 1,000,001,000 objects in one group, both were served.
+
+Smaller lots show it too. The same 1,000 events took 20 million objects from 22 MB to 26, 130 million from 142 MB to 175, and 500 million from 541 MB to 674. At 100 million there was no rise. The extra isn't resident, since the billion peaked at 1,076 MB, but Stet counts it toward the process's limit.
+
+### Bug 5: a small `free` that's stopped is left unfinished too, if its lot is large
+This ends as bug 1 does, but README.md only warns of that for "a group of 100 million objects". Here the group has 1,000.
+```stet
+import parking { Events, Mutexes }
+import tasks
+
+fn main() {
+  with parking.Lot = parking.new_lot() {
+    _rows = Mutexes.new("rows", 1_000_000_000)
+    for _ in 0..43_044 { Events.new("steps", 1000).free() }
+
+    steps = Events.new("steps", 1000)
+    tasks.each_index(128, n => {
+      if n < 127 { return steps.at(n).wait(10s) catch e { Console.print(e.name) } }
+      _ = tasks.sleep(100ms)
+      tasks.isolated(tasks.Limits { cpu: :total(50ms) }, () => { _ = steps.free() }) catch _ {}
+      Console.print("is_freed {steps.is_freed()}")
+    })
+  }
+}
+```
+**The right answer** is that all 127 waiters fail with `:freed`, by rule 10 and since "a `free` that's stopped halfway is finished all the same". Freeing such a group usually takes well under a millisecond, so the limit is a generous one.
+
+**What it did,** in 4 runs of 4: it printed `is_freed true`, but 74 to 80 waiters slept until their timeout. With no waiters, 624 of the 1,000 events were left unfreed. Groups of 200 were left partly freed too.
+
+With no limit, about one of these frees in 43,000 takes 360 to 430 ms, and holds up its thread for that long. Beside 100 million mutexes it's one in 4,300, for 35 ms, and beside four billion one took 2.6 s. Beside 200 or 400 million, a request with a limit of 50 ms was stopped by its own `free`, which was then finished. Beside a billion, no free of a group of 2 took over 10 ms.
+
+### For the owner to decide
+The documents allow this, but it could hurt a user.
+1. **Freeing events whose turns have just been handed over takes quadratic time.** Many initializers failed together, each with a `run_once` caller queued behind it, and the group was freed before those woke. For 40,000 neighboring events the `free` took 7 ms. For 20,000 that were 127 rows apart it took 1.4 s, and for 40,000 it took 7.3 s.
+
+### Tried, with nothing found
+- Four threads took 2.4 million random steps beside a plain model. They made, used and freed groups of 0 to 140,000 objects, at the sizes where stripes wrap, gaps close and columns line up, with names that aren't ASCII. Every state was right, and so were the names, indexes, waits and freed marks of 210,000 entries in a report.
+- 256 threads of `cores.each` and 255 of `cores.with_threads` shared a mutex and a condition, with urgent locks among the others, at three patiences.
+- Guards that were returned by other tasks, or put in a locked port and taken out by another thread or job, also with a panic right afterward. Each was unlocked once, when it should be. The compiler refuses to drop a guard inside a locked port's method.
+- A job that overflowed its stack, with a lock taken at each level, left none held. Jobs that panicked with up to 200,000 of their tasks asleep for a lock left no sleeper.
+- Handoffs between two threads were as quick beside 400,000 idle sleepers as beside one. Dropping 400,000 guards took about as long in any of three orders.
+- Three jobs contended for 12 s, for 7 million locks, and none was stopped or said to be cut short. A task that was past its deadline tried 5,000 held locks, and each failed with no panic.
+- Four million groups of one cost under 70 bytes each.
+
 ## 2027-01-07, after `lock_urgently` was added
 Two bugs. Both need a very large job to be stopped inside a limit on CPU time. The numbers are from programs made by `stet build`, on four cores, and will vary with the machine.
 
