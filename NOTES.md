@@ -8,7 +8,7 @@
 2. No wakeup is lost, even when it races with a timeout or a cancel. Nobody, urgent or ordinary, sleeps on for a lock that's free, a notification that was meant for a waiter, or an event that's set.
 3. Once the oldest waiter passes the patience limit, the next unlock hands the lock directly to it, and no newcomer gets in first. Nor does an urgent sleeper that came later.
 4. A broadcast doesn't wake everyone at once. Its sleepers move onto the mutex's queue, and are woken one at a time.
-5. An event happens once: it's never unset while it lasts, and its initializer never succeeds twice.
+5. An event happens once: it's never unset while it lasts, and its initializer never succeeds twice. Once an initializer has returned, its event ends up set unless it's freed, even if its caller is stopped just then.
 6. A lot's memory follows the objects that it has now. Until something is freed, an object costs one byte, besides its group's name. Afterward the lot takes at most twice what its remaining groups cost, at a byte for each object and about 80 for each group, plus 4 KB for each gap between them, plus 1 MB. The counts for reports have a fixed bound: `counts_per_stripe` of them in each of 127 stripes, which take under 3 MB at the default. A freed group's name is kept only while one of its objects has a count. All other memory grows with the waiting threads, and not with the objects or the number of past waits.
 7. An object's real waits since the last reset are never fewer than its count in a report, and never more than its count plus the report's margin. An object with no count has a count of 0. That goes for freed objects too.
 8. A refused call changes nothing, and other threads carry on.
@@ -29,7 +29,7 @@
 - `notify_one` picks the oldest waiter. If that one is canceled or stopped before it has the lock again, the next gets the notification, even if it began to wait later.
 - A notification with no waiter isn't kept.
 - A condition takes one mutex at a time. A wait with another mutex panics until all the earlier waits have returned.
-- If an initializer fails or panics, the event isn't set, and the next caller runs its own.
+- If an initializer fails, panics or is stopped before it returns, the event isn't set, and the next caller runs its own. Its own guards are dropped before it returns, and it can be stopped there.
 - `set` doesn't interrupt a running initializer, but the `run_once` calls that are queued behind it return at once, as later ones do.
 - Waits for conditions and events count in a report too. So does a wait that gives up at once, but a failed `try_lock` doesn't.
 - A notified waiter only counts as waiting for its mutex if that's held or wanted at the time, or if it's beaten to it.

@@ -96,7 +96,7 @@ demo/main.stet is a larger program, a bank with a mutex for each of a million ac
 | `condition.wait_until(guard, timeout, is_ready)` | Waits again and again, until `is_ready` is true with the lock held. |
 | `condition.notify_one()`, `notify_all()` | Moves one waiter, or all, onto the mutex's queue. Each is woken when its turn comes. |
 | `event.set()`, `is_set()`, `wait(timeout)` | Sets an event for good, tests it, or sleeps until it's set. |
-| `event.run_once(timeout, initialize)` | Runs `initialize` and sets the event, unless it's set. Other callers sleep until it ends or the event is set. |
+| `event.run_once(timeout, initialize)` | Runs `initialize` and sets the event, unless it's set. Once `initialize` has returned, the event is set even if a limit stops the caller. Other callers sleep until it ends or the event is set. |
 | `group.free()`, `is_freed()` | Frees all of a group's objects, even those in use, and never sleeps. Only the first call returns true. An object has both calls too, but its `free` is only for a group of one. |
 | `object_count()` | Counts the objects that aren't freed. |
 | `hottest(count)`, `reset_contention()` | Names the objects that were waited for most often, or starts the counts again. Each entry has the report's `margin`, which says how far off it can be. |

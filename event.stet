@@ -10,6 +10,10 @@ pub type Event { address: Int, lot: Notify, to_mutex: Int }
 // the event is set, a turn means nothing.
 unique type Turn { address: Int, lot: Notify } cleanup end_turn(address, lot)
 
+// Sets an event whose initializer has returned, if a limit stops its caller before it can. A thread
+// can be stopped at its next change of the lot, so this has to be built first.
+unique type Success { event: Event } cleanup event.set()
+
 // The name is for contention reports.
 pub fn Events.new(name: Str, size: Size) -> Events uses Lot {
   Events { span: reserve(:event, name, size) }
@@ -61,8 +65,9 @@ pub fn Event.wait(self, timeout: Duration = forever) fails Interrupted uses Lot,
 // Unless the event is set, calls `initialize` and then sets it. Returns whether this call did so.
 //
 // One initializer runs at a time, and other callers sleep until it ends or the event is set, for at
-// most `timeout`. If it fails or panics, the event isn't set and the next caller runs its own. So
-// an initializer that is canceled halfway has to fail, and not just return.
+// most `timeout`. If it fails, panics or is stopped before it returns, the event isn't set and the
+// next caller runs its own. So an initializer that is canceled halfway has to fail, and not just
+// return. Once it has returned, the event is set even if its caller is stopped just then.
 pub fn Event.run_once<E>(
   self,
   timeout: Duration = forever,
@@ -74,7 +79,9 @@ pub fn Event.run_once<E>(
   turn = if has_turn { @turn() } else { @wait_to_initialize(timeout) else return false }
 
   initialize()
+  success = Success { event: self }
   @set()
+  success.cancel_cleanup()
   turn.cancel_cleanup()
   true
 }

@@ -2,7 +2,6 @@
 
 import cores
 import parking { Event }
-import sim
 import tasks
 import ./helpers { Journal, Notes, pause }
 
@@ -16,7 +15,6 @@ fn run_job(job: concurrent fn() fails parking.Interrupted | Broken) {
 }
 
 test "an event is set exactly if one initializer has returned, wherever its callers are stopped" {
-  sim.allow_panics(100)
   event = Event.new("event")
   callers = each(1, 3)
   does_first_fail = each(false, true)
