@@ -145,6 +145,66 @@ test "a stream of urgent callers can't starve an ordinary sleeper"
   expect Journal.text() == "U, V, V, A, V, V, V"
 }
 
+test "an unlock hands the lock to an urgent sleeper, so the holder can't take it again" {
+  mutex = Mutex.new("mutex")
+  sleepers = each("AU", "A")
+  hold_then(sleepers, mutex, () => expect (mutex.try_lock() is none) == (sleepers == "AU"))
+  expect Journal.text() == if sleepers == "AU" { "U, A" } else { "A" }
+}
+
+test "a lock that was handed to an urgent sleeper stands if the mutex is then freed" {
+  mutex = Mutex.new("mutex")
+  hold_then("AU", mutex, () => expect mutex.free())
+  expect Journal.lines().sorted() == ["A freed", "U"]
+}
+
+// Holds the mutex while a caller comes for each letter of `names`, and runs `work` straight after
+// unlocking it.
+fn hold_then(names: Str, mutex: Mutex, work: concurrent fn()) {
+  sim.set_max_delay(0ms)
+  tasks.each_index(names.size + 1, n => {
+    pause(n * 1ms)
+    if n > 0 { return visit(names[n - 1..n], mutex) }
+    guard = mutex.lock()
+    pause(1s)
+    guard.unlock()
+    work()
+  })
+}
+
+test "an urgent caller gets a busy row at the next unlock" {
+  sim.set_max_delay(0ms)
+  row = Mutex.new("row")
+  tasks.cancel_when(
+    () => for _ in 0..20 {
+      pause(2500us)
+      start = Clock.monotonic()
+      row.lock_urgently(500ms).unlock()
+      expect Clock.monotonic() - start <= 1ms
+    },
+    () => tasks.each_index(
+      30,
+      _ => while not tasks.is_canceled() {
+        _guard = row.lock() catch _ { return }
+        pause(1ms)
+      },
+    ),
+  )
+}
+
+fn order_after(time: Duration) -> Text {
+  with parking.Lot = parking.new_lot(40ms), Journal = Notes {} {
+    mutex = Mutex.new("mutex")
+    hold_for("AU", mutex, name => visit(name, mutex), () => pause(time))
+    Journal.text()
+  }
+}
+
+test order_after {
+  10ms => "U, A"
+  60ms => "A, U"
+}
+
 test "a newcomer of either sort may slip ahead of a sleeper of either sort" {
   sim.set_max_delay(0ms)
   mutex = Mutex.new("mutex")
