@@ -141,6 +141,18 @@ pub proof fn only_urgent_sleepers_overtake(stripe: Stripe, woken: Size, passed: 
   prove stripe.first_urgent(at * stripe_count) == stripe.oldest_urgent(at)
 }
 
+// A lock that has an urgent sleeper is never free. So no newcomer can take it, and nor can a
+// sleeper that was only woken to try.
+pub proof fn nobody_slips_ahead_of_an_urgent_sleeper(stripe: Stripe, waiter: Size) {
+  spec at = stripe.lock_of(waiter)
+
+  require stripe.keeps_rules()
+
+  claim if stripe.is_urgent(waiter) and stripe.sleepers.queue_of(waiter) is not none {
+    stripe.flags(at).is_locked
+  }
+}
+
 // Once an event is set, nobody is left waiting for it, or for a turn to initialize it.
 pub proof fn nobody_sleeps_for_a_set_event(stripe: Stripe, waiter: Size) {
   spec at = stripe.lock_of(waiter)

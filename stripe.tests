@@ -93,16 +93,9 @@ fn Model.oldest(self, which: Object, stage: Stage) -> Size? {
   @threads.find_where(thread => thread.which == which and thread.stage == stage)
 }
 
-// Returns the sleeper that has been woken for a lock, or else the one that would be.
-fn Model.next_in_line(self, which: Object) -> Size? {
-  @find_sleeper(which, thread => thread.is_awake)
-    else @find_sleeper(which, thread => thread.is_urgent)
-    else @oldest(which, :wants_lock)
-}
-
-fn Model.find_sleeper(self, which: Object, is_wanted: fn(Thread) -> Bool) -> Size? {
+fn Model.first_urgent(self, which: Object) -> Size? {
   @threads.find_where(thread => {
-    thread.which == which and thread.stage == :wants_lock and is_wanted(thread)
+    thread.which == which and thread.stage == :wants_lock and thread.is_urgent
   })
 }
 
@@ -133,11 +126,13 @@ fn Model.add_times(edit self, before: [Thread]) {
   }
 }
 
+// A free lock goes to its oldest sleeper if that's overdue, or else to its first urgent one.
 fn Model.hand_off_if_due(edit self, which: Object) {
-  at = @oldest(which, :wants_lock) else return
-  if @holders(which) == 0 and @now - @threads[at].since >= @patience {
-    @threads[at].stage = :has_lock
-  }
+  oldest = @oldest(which, :wants_lock) else return
+  if @holders(which) > 0 { return }
+  is_overdue = @now - @threads[oldest].since >= @patience
+  taker = if is_overdue { oldest } else { @first_urgent(which) else return }
+  @threads[taker].stage = :has_lock
 }
 
 fn Model.try_lock(edit self, which: Object) -> Bool {
@@ -219,7 +214,7 @@ fn Model.wake(edit self) -> List<Notify> {
   var bells = List<Notify>()
   for at in 0..@threads.size {
     Thread { seat, which, stage, is_awake, .. } = @threads[at]
-    is_next = @holders(which) == 0 and @next_in_line(which) == at
+    is_next = @holders(which) == 0 and @oldest(which, :wants_lock) == at
     if not is_awake and (stage is :has_lock | :has_event | :has_failed or is_next) {
       @threads[at].is_awake = true
       bells.push(seat.bell)
@@ -265,7 +260,7 @@ fn agree_on(step: Step, edit stripe: Stripe, edit model: Model) -> Bool {
     }
     :resume(pick) => if model.pick(pick) is some(at) {
       Thread { seat, which, .. } = model.threads[at]
-      if model.holders(which) == 0 and model.next_in_line(which) == at {
+      if model.holders(which) == 0 and model.oldest(which, :wants_lock) == at {
         model.threads[at].stage = :has_lock
       }
 
@@ -400,14 +395,15 @@ fn check(patience: Millis, steps: [Step]) {
       has_listeners = model.oldest(which, :wants_notification) is not none
       expect (stripe.audiences.first_between(which, which + 1) is not none) == has_listeners
 
-      // Only the next in line is ever woken to try for a lock, and it always is if that's free.
-      next = model.next_in_line(which)
+      // Only the oldest sleeper is ever woken to try for a lock, and it always is if that's free.
+      next = model.oldest(which, :wants_lock)
       expect stripe.has(address_of(which), has_lock_queue) == (next is not none)
       for at, thread in model.threads {
         if thread.which != which { continue }
         state = stripe.sleepers.at(thread.seat.slot).state
         expect (state == :granted) == (thread.stage == :has_lock)
         expect if state == :roused { next == at }
+        expect if thread.is_urgent and thread.stage == :wants_lock { model.holders(which) == 1 }
         expect if next == at and model.holders(which) == 0 { state == :roused }
       }
     }
@@ -461,11 +457,11 @@ test "urgent sleepers agree with the model" (patience: Millis, seed: u32) {
   }))
 }
 
-test "the oldest sleeper is handed the lock in time, though an urgent one has been woken for it" {
-  has_urgent_looked = each(false, true)
-  var steps: List<Step> = [:lock(0), :lock(0), :lock_urgently(0), :unlock(0), :lock(0), :pass(2)]
-  if has_urgent_looked { steps.push(:resume(1)) }
-  check(2, steps + [:unlock(0), :resume(0), :unlock(0), :resume(0)])
+test "a sleeper that was woken earlier only goes ahead of an urgent one if it's overdue" {
+  var steps: List<Step> = [:lock(0), :lock(0), :unlock(0), :lock(0), :lock_urgently(0)]
+  steps.push(:pass(each(1, 2)))
+  if each(false, true) { steps.push(:resume(0)) }
+  check(2, steps + [:unlock(0), :resume(0), :resume(1), :unlock(0), :resume(0)])
 }
 
 // An event is only set once, so these runs are shorter, and seldom set one.
