@@ -1,12 +1,12 @@
 # Notes
 
 ## Open questions about the spec
-- Should an urgent sleeper also go ahead of an ordinary one that has passed the patience limit? The ticket for `lock_urgently` says that it goes ahead of ordinary sleepers, but SPEC.md and rule 3 give the lock to the oldest waiter then, and the ticket doesn't mention them. Rule 3 is kept here, so urgent callers can't starve the others. The price is that urgency only overtakes sleepers that have waited for less than `patience`, which is 1 ms by default, and does nothing at 0s.
+None.
 
 ## Rules that must always hold
 1. A lock never has two holders, whatever a program does with its lot.
 2. No wakeup is lost, even when it races with a timeout or a cancel. Nobody, urgent or ordinary, sleeps on for a lock that's free, a notification that was meant for a waiter, or an event that's set.
-3. Once the oldest waiter passes the patience limit, the next unlock hands the lock directly to it, and no newcomer gets in first. Nor does an urgent sleeper that came later.
+3. Once the oldest waiter passes the patience limit, the next unlock hands the lock directly to it, and no newcomer gets in first. Nor does an urgent sleeper that came later. Otherwise a mutex that's given up while it has urgent sleepers is handed directly to the first of them, ahead of newcomers and of any ordinary sleeper that was woken earlier.
 4. A broadcast doesn't wake everyone at once. Its sleepers move onto the mutex's queue, and are woken one at a time.
 5. An event happens once: it's never unset while it lasts, and its initializer never succeeds twice. Once an initializer has returned, its event ends up set unless it's freed, even if its caller is stopped just then.
 6. A lot's memory follows the objects that it has now. Until something is freed, an object costs one byte, besides its group's name. Afterward the lot takes at most twice what its remaining groups cost, at a byte for each object and about 80 for each group, plus 4 KB for each gap between them, plus 1 MB. The counts for reports have a fixed bound: `counts_per_stripe` of them in each of 127 stripes, which take under 3 MB at the default. A freed group's name is kept only while one of its objects has a count. All other memory grows with the waiting threads, and not with the objects or the number of past waits.
@@ -17,9 +17,7 @@
 
 ## Other rules
 - A sleeper has passed the patience limit once it has waited exactly that long.
-- Until the oldest has passed the patience limit, a lock's urgent sleepers get it before its ordinary ones. Each sort gets it in the order that they joined its queue. Newcomers may slip ahead of both.
-- An ordinary sleeper that has been woken for a lock may get it before an urgent one that came since. If it looks and finds the lock taken, it's behind the urgent ones again.
-- An urgent sleeper that was woken before the oldest passed the patience limit may still take the lock, unless that has been handed to the oldest by the time it looks.
+- Each sort of sleeper gets a lock in the order that they joined its queue. Newcomers of either sort may slip ahead only while it has no urgent sleeper.
 - A condition's waiter joins the mutex's queue when it's notified, as an ordinary sleeper however it took the lock, and its patience counts from then.
 - A lock that's handed over just as a wait times out or is canceled is kept, and the call succeeds. A canceled task can also take a lock that needs no wait.
 - A wait whose timeout is 0s or less, or has run out, gives up at once, and doesn't let other tasks run first. A loop of such waits still lets them run every few milliseconds.

@@ -88,9 +88,9 @@ demo/main.stet is a larger program, a bank with a mutex for each of a million ac
 
 | Call | What it does |
 |-|-|
-| `new_lot(patience, counts_per_stripe, max_objects)` | Makes a lot. Newcomers and urgent sleepers may take a lock ahead of its oldest sleeper until that has waited for `patience`, which is 1 ms by default. Then it's handed the lock directly. Each stripe counts the waits for up to `counts_per_stripe` objects, 256 by default. The lot holds up to `max_objects` of all kinds together, 4,000,000,000 by default, not counting freed ones. |
+| `new_lot(patience, counts_per_stripe, max_objects)` | Makes a lot. Urgent sleepers, or else newcomers, may get a lock ahead of its oldest sleeper until that has waited for `patience`, which is 1 ms by default. Then it's handed the lock directly. Each stripe counts the waits for up to `counts_per_stripe` objects, 256 by default. The lot holds up to `max_objects` of all kinds together, 4,000,000,000 by default, not counting freed ones. |
 | `mutex.lock(timeout)` | Returns a guard, which unlocks when it's dropped or at `guard.unlock()`. |
-| `mutex.lock_urgently(timeout)` | Is like `lock`, but if it has to sleep, it goes ahead of the mutex's ordinary sleepers, within the limit of `patience`. |
+| `mutex.lock_urgently(timeout)` | Is like `lock`, but if it has to sleep, it's handed the lock ahead of newcomers and ordinary sleepers, within the limit of `patience`. |
 | `mutex.try_lock()` | Returns a guard, or none if it would have to wait. |
 | `condition.wait(guard, timeout)` | Unlocks and sleeps in one step, and returns a new guard after a notification. |
 | `condition.wait_until(guard, timeout, is_ready)` | Waits again and again, until `is_ready` is true with the lock held. |
@@ -108,12 +108,12 @@ Every `timeout` can be left out. A wait that gives up fails with `:timed_out`, w
 
 ### Who gets a lock next
 1. **The oldest sleeper, urgent or not, if it has waited for `patience`.** An unlock hands the lock directly to it, so urgent callers can't starve the others.
-2. **Otherwise the urgent sleepers,** in the order that they came. An ordinary sleeper that has already been woken for the lock may still get it first.
+2. **Otherwise the urgent sleepers,** in the order that they came. The lock is handed directly to the first, so no newcomer gets in, and nor does an ordinary sleeper that was woken earlier.
 3. **Then the ordinary sleepers,** in the order that they came.
 
-In the last two cases the sleeper is only woken, and a newcomer of either sort may take the lock before it gets there.
+In the last case the sleeper is only woken, and a newcomer of either sort may take the lock before it gets there.
 
-**So urgency only overtakes sleepers that have waited for less than `patience`.** Choose that as the longest that background work should give way, since the default is only 1 ms. With `forever` urgent sleepers can always go ahead, and with 0s they never do.
+**So urgency only overtakes sleepers that have waited for less than `patience`.** Choose that as the longest that background work should give way, since the default is only 1 ms. With `forever` urgent sleepers always go ahead, and with 0s they never do.
 
 An urgent caller's guard is an ordinary one, so if it waits on a condition, it rejoins the mutex's queue as an ordinary sleeper. Events and `run_once` have no urgent form.
 
@@ -182,9 +182,9 @@ A call such as `lock` is made of *steps*, each of which one stripe runs from sta
 - **One holder.** A step tells a thread that it has a lock only if no thread holds it, and it's then held until it's unlocked or freed. That goes for newcomers and sleepers alike. A lock that's granted to a sleeper is kept for that one alone. A newcomer always gets a lock that nobody has or wants, unless it's freed.
 - **No lost wakeup.** If a lock has sleepers and no thread holds it, one of them has been woken for it since it last looked, and gets it if it's still free. That's still so after a sleeper gives up or is stopped. One that gives up just after it was granted the lock keeps it. No step removes another thread's sleeper, or costs it its place, other than by waking it for a set or a free.
 - **Notifications.** `notify_one` moves the oldest waiter onto its mutex's queue, and no other. If that one gives up or is stopped, the next waiter is moved. A timeout can't undo a notification that came first.
-- **Patience.** An unlock grants the lock to its oldest sleeper exactly if that has passed the limit, by a reading of the clock in that step, whoever else is urgent. A newcomer gets in ahead of it only if it hasn't. If it passes the limit while the lock is free, an urgent sleeper that's already woken may still get in first.
-- **Urgency.** Any other unlock wakes the first urgent sleeper, or the oldest if none is urgent, unless some sleeper has been woken for the lock already. No sleeper is woken to try ahead of an earlier one, unless it's urgent and that one isn't. A notified waiter is never urgent. This says who is woken, and not who gets the lock, since newcomers may take it again and again.
-- **Broadcasts.** `notify_all` moves every waiter onto its mutex's queue. Sleepers are woken for a lock one at a time. There can be two only if an urgent one was woken to try, and the lock was granted to another before it looked.
+- **Patience.** An unlock grants the lock to its oldest sleeper if that has passed the limit, by a reading of the clock in that step, whoever else is urgent. A newcomer gets in ahead of it only if it hasn't.
+- **Urgency.** Any other unlock grants the lock to the first urgent sleeper. If none is urgent, it only wakes the oldest, and no other is ever woken to try. A lock that has an urgent sleeper is never free, so nobody can slip ahead of one. A notified waiter is never urgent.
+- **Broadcasts.** `notify_all` moves every waiter onto its mutex's queue. Sleepers are woken for a lock one at a time. There can be two only if an ordinary one was woken to try, and the lock was granted to an urgent one before it looked.
 - **Events.** Only `set` sets an event, and it stays set until it's freed. `set` returns true exactly when its event was neither set nor freed. It wakes every waiter, in `wait` or in `run_once`, and nobody goes to sleep for an event that's set.
 - **Freeing.** A freed object stays freed. No newcomer gets its lock, and unlocking it, setting it or beginning a wait for it changes nothing. Nobody is in a queue for a freed mutex or event, or waits on a condition with a freed mutex. The step that frees some objects changes no others, and wakes just their sleepers, to fail. A mutex that was granted stands, and so does a wait whose event was set. A freed condition's waiters need a second step, which wakes exactly those that weren't notified. That a `free` takes all these steps is only tested.
 - **Other lots.** A step that checks an object refuses one from another lot. The only other that it may refuse is a freed one. A refusal changes nothing.
@@ -212,7 +212,7 @@ A breach of the first line would be a bug in this package, and ends the whole pr
 
 **Only tested:** all the rest. A stripe is compared with a plain model, which also says whose bell each step rings and which waits are counted. Races with timeouts, cancels and panics are simulated in many orders, and the scripts in test/ use real threads.
 - That the threads use those steps rightly: a woken sleeper hears its bell and looks, a guard unlocks once, and a stopped thread cleans up. So the spec's guarantees across threads, and that an initializer succeeds only once, still rest partly on tests.
-- That an urgent sleeper is also woken before the ordinary ones when the lock is offered by another step than an unlock, such as a sleeper's giving up.
+- That the right sleeper is granted a lock when the one that it was granted to is stopped before it looks.
 - That a notification finds the stripe where its waiters sleep, and that a notified waiter's patience counts from then.
 - That a `free` picks just its group's bytes, and reaches all its stripes before it returns, even if there's another caller, or a small group's `free` is stopped. That it finds a freed condition's waiters, even one that's just going to sleep, and takes back an initializer's turn that was handed over.
 - That a lot's memory follows its objects down, and that a report keeps a freed object's name for just as long as its count.

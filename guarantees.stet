@@ -11,21 +11,19 @@ spec fn Stripe.keeps_rules(self) -> Bool { @keeps_rules_but_for(-1) }
 // In the middle of a step, one queue may have news that its sleepers haven't been given yet.
 spec fn Stripe.keeps_rules_but_for(self, queue: Int) -> Bool {
   (every slot: Size { @is_in_its_place(slot) })
-    and @rouses_one_at_a_time()
     and @lists_urgent_sleepers()
     and (every at in 0..@states.size() { @has_true_bits(at) })
     and (every at in 0..@states.size() { queue == at or @is_offered(at) })
     and (every at in 0..@states.size() { queue == first_event_queue + at or @is_announced(at) })
 }
 
-// Nobody sleeps on for a free lock, since its oldest sleeper or its first urgent one has been
-// woken. For an event that's set, `is_announced` says more.
+// Nobody sleeps on for a free lock, since its oldest sleeper has been woken, and none is urgent.
+// For an event that's set, `is_announced` says more.
 spec fn Stripe.is_offered(self, at: Int) -> Bool {
   slot = @sleepers.oldest(at) else return true
   @flags(at).is_locked
     or @flags(at).has_happened
-    or @state_of(slot) == :roused
-    or (@oldest_urgent(at) is some(first) and @state_of(first) == :roused and @lock_of(first) == at)
+    or (@state_of(slot) == :roused and @oldest_urgent(at) is none)
 }
 
 // Nobody sleeps on in either queue of an event that's set, and setting it would find those that
@@ -51,8 +49,9 @@ spec fn Stripe.is_in_its_place(self, slot: Int) -> Bool {
     :asleep => not sleeper.is_rung and queue == at
     :roused => sleeper.is_rung
       and queue == at
-      and (@oldest_urgent(at) == slot
-        or (@sleepers.oldest(at) == slot and not @flags(at).is_handed_over))
+      and @sleepers.oldest(at) == slot
+      and sleeper.urgent_slot is none
+      and (not @flags(at).is_handed_over or (@takers.get(at) is some(taker) and @is_urgent(taker)))
     :granted => sleeper.is_rung
       and queue is none
       and (@flags(at).is_handed_over or @flags(at).is_freed)
@@ -60,17 +59,6 @@ spec fn Stripe.is_in_its_place(self, slot: Int) -> Bool {
     :dismissed =>
       sleeper.is_rung and queue is none and (@flags(at).has_happened or @flags(at).is_freed)
     :turned_away => sleeper.is_rung and queue is none
-  }
-}
-
-// A lock has one roused sleeper at most.
-spec fn Stripe.rouses_one_at_a_time(self) -> Bool {
-  every one: Size {
-    every other: Size {
-      if @state_of(one) == :roused and @state_of(other) == :roused {
-        one == other or @lock_of(one) != @lock_of(other)
-      }
-    }
   }
 }
 
@@ -95,8 +83,8 @@ spec fn Stripe.has_true_bits(self, at: Int) -> Bool {
 }
 
 // Of all the sleepers that want one lock, only one at a time has had its bell rung, even after a
-// broadcast. The exception is an urgent one that has yet to look when the lock is granted to
-// another. Only one can have been granted the lock, and then no newcomer can take it.
+// broadcast. The exception is an ordinary one that has yet to look when the lock is granted to an
+// urgent one. Only one can have been granted the lock, and then no newcomer can take it.
 pub proof fn one_sleeper_at_a_time(stripe: Stripe, one: Size, other: Size) {
   require stripe.keeps_rules()
   claim if stripe.is_woken_for_lock(one) and stripe.is_woken_for_lock(other) {
@@ -125,16 +113,32 @@ pub proof fn no_wakeup_is_lost(stripe: Stripe, waiter: Size) {
   }
 }
 
-// A sleeper is never roused ahead of an earlier one, unless it's urgent and that one isn't.
-pub proof fn only_urgent_sleepers_overtake(stripe: Stripe, woken: Size, passed: Size) {
-  spec at = stripe.lock_of(woken)
-
+// A sleeper is never roused ahead of an earlier one.
+pub proof fn only_the_oldest_is_roused(stripe: Stripe, woken: Size, other: Size) {
   require stripe.keeps_rules()
 
   claim if stripe.state_of(woken) == :roused
-      and stripe.sleepers.queue_of(passed) == at
-      and stripe.sleepers.turn(passed) < stripe.sleepers.turn(woken) {
-    stripe.is_urgent(woken) and not stripe.is_urgent(passed)
+      and stripe.sleepers.queue_of(other) == stripe.lock_of(woken) {
+    stripe.sleepers.turn(woken) <= stripe.sleepers.turn(other)
+  }
+
+  // This brings in what `first` claims about the order.
+  prove stripe.sleepers.first(stripe.lock_of(woken))
+    == stripe.sleepers.oldest(stripe.lock_of(woken))
+}
+
+// The sleeper that `respects_patience` calls the first urgent one is in its lock's queue, and came
+// before every other urgent one there.
+pub proof fn urgent_sleepers_keep_their_order(stripe: Stripe, waiter: Size) {
+  spec at = stripe.lock_of(waiter)
+
+  require stripe.keeps_rules()
+
+  claim if stripe.is_urgent(waiter) and stripe.sleepers.queue_of(waiter) == at {
+    stripe.oldest_urgent(at) is some(first)
+      and stripe.is_urgent(first)
+      and stripe.sleepers.queue_of(first) == at
+      and stripe.sleepers.turn(first) <= stripe.sleepers.turn(waiter)
   }
 
   // This brings in what `first_urgent` claims about the order.
@@ -151,6 +155,8 @@ pub proof fn nobody_slips_ahead_of_an_urgent_sleeper(stripe: Stripe, waiter: Siz
   claim if stripe.is_urgent(waiter) and stripe.sleepers.queue_of(waiter) is not none {
     stripe.flags(at).is_locked
   }
+
+  proof urgent_sleepers_keep_their_order(stripe, waiter)
 }
 
 // Once an event is set, nobody is left waiting for it, or for a turn to initialize it.
@@ -180,7 +186,10 @@ spec fn Stripe.is_woken_for_lock(self, slot: Int) -> Bool {
 }
 
 spec fn Stripe.is_overtaken_by(self, slot: Int, taker: Int) -> Bool {
-  @is_urgent(slot) and @state_of(slot) == :roused and @state_of(taker) == :granted
+  not @is_urgent(slot)
+    and @state_of(slot) == :roused
+    and @is_urgent(taker)
+    and @state_of(taker) == :granted
 }
 
 // ---- Urgent sleepers
@@ -251,29 +260,6 @@ spec fn Stripe.keeps_oldest_urgent(self, before: Stripe, slot: Int) -> Bool {
 }
 
 spec fn Stripe.is_urgent(self, slot: Int) -> Bool { @sleepers.item(slot)?.urgent_slot is not none }
-
-// One sleeper is urgent and the other isn't, or they're of one sort and it didn't come later.
-spec fn Stripe.ranks_with_or_above(self, slot: Int, other: Int) -> Bool {
-  if @is_urgent(slot) != @is_urgent(other) { return @is_urgent(slot) }
-  @sleepers.turn(slot) <= @sleepers.turn(other)
-}
-
-// A sleeper in a lock's queue has been woken for it, and none has been granted it. That's one that
-// had been woken already, or else the first by rank.
-spec fn Stripe.has_roused_next(self, before: Stripe, at: Int) -> Bool {
-  any slot: Size {
-    before.sleepers.queue_of(slot) == at
-      and @state_of(slot) == :roused
-      and not @flags(at).is_locked
-      and (before.state_of(slot) == :roused or before.ranks_first(slot, at))
-  }
-}
-
-spec fn Stripe.ranks_first(self, slot: Int, at: Int) -> Bool {
-  every other: Size {
-    @sleepers.queue_of(other) != at or @ranks_with_or_above(slot, other)
-  }
-}
 
 // ---- Who holds a lock
 
@@ -379,14 +365,17 @@ spec fn Stripe.keeps_bytes_outside(self, before: Stripe, start: Int, end: Int) -
 // ---- Patience
 
 // The step read the clock, and the lock's oldest sleeper has been granted it if its patience had
-// run out by then, whoever else is urgent. Otherwise the next in line has only been woken.
+// run out by then, whoever else is urgent. Otherwise the first urgent one has been granted it, and
+// if there's none, the oldest has only been woken.
 spec fn Stripe.respects_patience(self, before: Stripe, at: Int) -> Bool {
   if before.sleepers.oldest(at) is some(slot) and before.sleepers.item(slot) is some(oldest) {
     any Clock.monotonic() returned now {
       if now - oldest.since >= before.patience {
         @state_of(slot) == :granted
+      } else if before.oldest_urgent(at) is some(first) {
+        @state_of(first) == :granted
       } else {
-        @has_roused_next(before, at)
+        @state_of(slot) == :roused and not @flags(at).is_locked
       }
     }
   } else {

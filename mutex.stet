@@ -49,9 +49,9 @@ pub fn Mutex.lock(self, timeout: Duration = forever) -> Guard fails Interrupted 
   @acquire(timeout, is_urgent: false)
 }
 
-// Is like `lock`, but if it has to sleep, it goes ahead of the mutex's ordinary sleepers and behind
-// its urgent ones. The oldest sleeper is still handed the lock once it has passed the lot's
-// patience limit, so urgent callers can't starve the others.
+// Is like `lock`, but if it has to sleep, it's handed the lock ahead of newcomers and the mutex's
+// ordinary sleepers, and behind its urgent ones. The oldest sleeper is still handed the lock once
+// it has passed the lot's patience limit, so urgent callers can't starve the others.
 pub fn Mutex.lock_urgently(self, timeout: Duration = forever) -> Guard fails Interrupted
     uses Lot, tasks {
   claim if succeeds { result.address == @address and was_given(@address) } else { has_nothing() }

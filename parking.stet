@@ -35,8 +35,8 @@ Interrupted is Shown {
   }
 }
 
-// Newcomers and urgent sleepers may take a lock ahead of its oldest sleeper until that has waited
-// for `patience`. With 0s they never do, and with `forever` they always may.
+// Urgent sleepers get a lock ahead of its oldest sleeper until that has waited for `patience`, and
+// newcomers may if none is urgent. With 0s they never do, and with `forever` they always may.
 //
 // Each of the lot's 127 stripes counts the waits for up to `counts_per_stripe` objects. Reports are
 // exact until one has had waits for more than that.

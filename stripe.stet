@@ -432,7 +432,6 @@ internal fn Stripe.resume(edit self, _address: Int, slot: Size) -> Progress<Pend
   @sleepers.put(slot, Sleeper { ..sleeper, is_lookout })
   proof listings_stay_true(old @sleepers, @sleepers, @urgent, slot)
   prove if (old self).keeps_rules() { @lists_urgent_sleepers() }
-  prove if (old self).keeps_rules() { @rouses_one_at_a_time() }
   prove if (old self).keeps_rules() {
     every other: Size { @is_in_its_place(other) }
   }
@@ -781,7 +780,6 @@ fn Stripe.dismiss(edit self, slot: Size, state: State) {
     @lists_urgent_sleepers() and @keeps_oldest_urgent(old self, slot)
   }
 
-  prove if (old self).rouses_one_at_a_time() and state is not :roused { @rouses_one_at_a_time() }
   prove every other: Size {
     if was_listed and other != slot and (old self).is_in_its_place(other) {
       @is_in_its_place(other)
@@ -1081,8 +1079,8 @@ fn Stripe.release(edit self, mutex: Int) {
 }
 
 // If the lock is free, sees that a sleeper is on the way to it. Usually the lock stays free
-// meanwhile, since a running thread can use it many times before a sleeping one has woken. But once
-// the oldest sleeper's patience has run out, the lock is its own at once, whoever else is urgent.
+// meanwhile, since a running thread can use it many times before a sleeping one has woken. But it's
+// granted at once to the oldest sleeper if that's out of patience, or else to the first urgent one.
 inline fn Stripe.offer_lock(edit self, mutex: Int) {
   claim @keeps_holders(old self)
   claim if (old self).keeps_rules_but_for(lock_queue(mutex)) {
@@ -1125,8 +1123,10 @@ fn Stripe.rouse_first(edit self, mutex: Int) {
   Sleeper { state, since, .. } = @sleepers.at(oldest)
   if now - since >= @patience {
     @grant_lock(oldest, now)
+  } else if @first_urgent(mutex) is some(first) {
+    @grant_lock(first, now)
   } else if state is not :roused {
-    @summon(@first_urgent(mutex) else oldest, :roused, now)
+    @summon(oldest, :roused, now)
   }
 }
 
@@ -1182,7 +1182,8 @@ fn Stripe.grant_lock(edit self, slot: Size, now: MonotonicTime) {
   require not @has(@sleepers.at(slot).address, locked)
   spec at = (old self).lock_of(slot)
   spec was_ready = (old self).keeps_rules_but_for(at)
-    and ((old self).state_of(slot) == :roused or (old @sleepers).oldest(at) == slot)
+    and (old @sleepers).queue_of(slot) == at
+    and ((old @sleepers).oldest(at) == slot or (old self).is_urgent(slot))
   claim @keeps_holders(old self)
   claim if was_ready { @keeps_rules() }
   claim @state_of(slot) == :granted
@@ -1209,7 +1210,6 @@ fn Stripe.grant_lock(edit self, slot: Size, now: MonotonicTime) {
     prove if was_ready { (old self).is_in_its_place(other) }
   }
 
-  prove if was_ready { @rouses_one_at_a_time() }
   prove if was_ready {
     every other in 0..@states.size() { @is_offered(other) }
   }
@@ -1234,6 +1234,7 @@ fn Stripe.queue_for_lock(edit self, mutex: Int, is_urgent: Bool) -> Seat {
 fn Stripe.make_urgent(edit self, slot: Size) {
   spec was_ready = (old self).keeps_rules()
     and (old self).state_of(slot) == :asleep
+    and (old self).flags((old self).lock_of(slot)).is_locked
     and (old @sleepers).is_newest(slot)
     and not (old self).is_urgent(slot)
   claim if was_ready { @keeps_rules() }

@@ -704,7 +704,9 @@ type Waiter { seat: Seat, condition: Int? = none }
 fn Stripe.add_waiter(edit self, edit rng: random.Rng, objects: Int) -> Waiter {
   mutex = 3 * rng.below(objects) * stripe_count
   _ = @try_lock(mutex, @lot)
-  match rng.below(3) {
+
+  // A lock that has been handed to an urgent sleeper isn't this thread's to wait with.
+  match rng.below(if @has(mutex, is_handed_over) { 2 } else { 3 }) {
     0 => {
       is_urgent = rng.below(2) == 0
       Waiter { seat: @lock_or_queue(mutex, @lot, is_urgent) else panic("the lock is held") }

@@ -205,7 +205,7 @@ test order_after {
   60ms => "A, U"
 }
 
-test "a newcomer of either sort may slip ahead of a sleeper of either sort" {
+test "a newcomer of either sort may slip ahead of an ordinary sleeper, but not an urgent one" {
   sim.set_max_delay(0ms)
   mutex = Mutex.new("mutex")
   (newcomer, sleeper) = (each("A", "U"), each("B", "V"))
@@ -218,7 +218,7 @@ test "a newcomer of either sort may slip ahead of a sleeper of either sort" {
     visit(newcomer, mutex, 0s)
   })
 
-  expect Journal.lines() == [newcomer, sleeper]
+  expect Journal.text() == if sleeper == "B" { "{newcomer}, B" } else { "{newcomer} timed_out, V" }
 }
 
 test "an ordinary sleeper that's woken and beaten to the lock is behind an urgent one again" {
