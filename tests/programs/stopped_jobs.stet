@@ -1,6 +1,7 @@
 // Stops jobs by a limit on processor time, at full size. test/stopped_jobs.sh runs each trial in a
 // process of its own.
-import parking { Event, Events }
+import parking { Event, Events, Mutexes }
+import runtime
 import tasks
 
 fn insist(holds: Bool, rule: Str) {
@@ -56,13 +57,80 @@ fn a_slow_payment() {
   insist(endless.run_once(0s, () => Bank.pay_a_cent()) and Bank.all_have(2), "the next one runs")
 }
 
-type Trial = payments | slow_payment
+// A waiter sleeps for each of the first 127 events, so for one in each stripe, while a limited job
+// frees them.
+fn free_under_waiters(events: Events) {
+  _ = tasks.all(
+    () => {
+      while parking.sleeper_count() < 127 { insist(tasks.sleep(1ms) is :woke, "the waiters sleep") }
+      run_limited(() => { events.free() })
+      insist(first_are_freed(events), "the whole group is freed once the job has ended")
+    },
+    () => tasks.each_index(127, n => {
+      events.at(n).wait(60s) catch :freed { return }
+      panic("an event was set")
+    }),
+  )
+}
+
+fn first_are_freed(events: Events) -> Bool {
+  events.is_freed() and every n in 0..1000 { events.at(n).is_freed() }
+}
+
+// The runtime gives free blocks back within a second or two.
+fn memory_after_a_free() -> Int {
+  Events.new("small", 1000).free()
+  _ = tasks.sleep(3s)
+  runtime.read(:memory) else panic("a native program knows its memory")
+}
+
+fn a_large_free() {
+  free_under_waiters(Events.new("rows", 500_000_000))
+  insist(memory_after_a_free() < 10_000_000, "the next free gives the memory back")
+}
+
+unique type Owner { rows: Mutexes } cleanup rows.free()
+
+fn a_stopped_owner() {
+  rows = Mutexes.new("rows", 1_000_000_000)
+  run_limited(() => {
+    _owner = Owner { rows }
+    compute_forever()
+  })
+
+  insist(every n in 0..127 { rows.at(n).try_lock() is none }, "a freed mutex can't be locked")
+}
+
+fn stopped_makers() {
+  for _ in 0..5 {
+    run_limited(() => {
+      _owner = Owner { rows: Mutexes.new("rows", 500_000_000) }
+      compute_forever()
+    })
+  }
+
+  insist(parking.object_count() == 0, "a stopped maker leaves no objects")
+  insist(memory_after_a_free() < 10_000_000, "the next free gives the memory back")
+}
+
+// After this many frees, the next is the one that makes the stripes worth packing.
+fn a_small_free_in_a_large_lot() {
+  _ = Mutexes.new("rows", 3_000_000_000)
+  for _ in 0..129_043 { Events.new("steps", 1000).free() }
+  for _ in 0..3 { free_under_waiters(Events.new("steps", 1000)) }
+}
+
+type Trial = payments | slow_payment | large_free | owner | makers | small_free
 
 fn main() {
   with parking.Lot = parking.new_lot(), Bank = Accounts {} {
     match Trial.from_name("{Env.args()[0]}") else panic("no such trial") {
       :payments => retried_payments()
       :slow_payment => a_slow_payment()
+      :large_free => a_large_free()
+      :owner => a_stopped_owner()
+      :makers => stopped_makers()
+      :small_free => a_small_free_in_a_large_lot()
     }
   }
 }
