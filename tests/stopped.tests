@@ -1,7 +1,9 @@
 // Stops jobs at every step that they take, as a limit or another task's panic may.
 
 import cores
-import parking { Event }
+import parking { Event, Events, Mutexes }
+import runtime
+import sim
 import tasks
 import ./helpers { Journal, Notes, pause }
 
@@ -31,4 +33,45 @@ test "an event is set exactly if one initializer has returned, wherever its call
   // Nor has a stopped caller kept the turn.
   event.run_once(0s, () => Journal.note("paid"))
   expect Journal.text() == "paid" and parking.sleeper_count() == 0
+}
+
+type Bits = Int where 0 <= it <= 23
+
+// A cleanup has little time after a stop, so it mustn't have more to do in a larger group or lot.
+// These bounds allow a fixed amount for each stripe, which is far less than the largest would need.
+fn expect_little_work(work: fn()) {
+  start = steps_so_far()
+  bytes = sim.bytes_allocated(work)
+  expect steps_so_far() - start < 3_000_000 and bytes < 300_000
+}
+
+fn steps_so_far() -> Int {
+  runtime.read(:test_steps) else panic("a test counts its steps")
+}
+
+test "a free that's stopped at its first stripe is finished with little work, whatever the sizes" (
+  before: Bits,
+  own: Bits,
+  after: Bits,
+) {
+  earlier = Mutexes.new("earlier", 1 << before)
+  events = Events.new("events", 1 << own)
+  later = Mutexes.new("later", 1 << after)
+  simulate(replay: "task_panic(Lot.free, 1)", () => {
+    expect_little_work(() => run_job(() => { events.free() }))
+  })
+
+  for index in 0..min(127, events.size()) {
+    expect events.at(index).is_freed() and events.at(events.size() - 1 - index).is_freed()
+  }
+
+  expect not earlier.at(earlier.size() - 1).is_freed() and not later.at(0).is_freed()
+}
+
+test "a group whose maker is stopped at its first stripe is freed with little work" (size: Bits) {
+  simulate(replay: "task_panic(Lot.make_room, 1)", () => {
+    expect_little_work(() => run_job(() => { _ = Mutexes.new("unfinished", 1 << size) }))
+  })
+
+  expect parking.object_count() == 0 and Mutexes.new("next", 127).at(126).try_lock() is not none
 }
