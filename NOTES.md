@@ -9,11 +9,11 @@ None.
 3. Once the oldest waiter passes the patience limit, the next unlock hands the lock directly to it, and no newcomer gets in first. Nor does an urgent sleeper that came later. Otherwise a mutex that's given up while it has urgent sleepers is handed directly to the first of them, ahead of newcomers and of any ordinary sleeper that was woken earlier.
 4. A broadcast doesn't wake everyone at once. Its sleepers move onto the mutex's queue, and are woken one at a time.
 5. An event happens once: it's never unset while it lasts, and its initializer never succeeds twice. Once an initializer has returned, its event ends up set unless it's freed, even if its caller is stopped just then.
-6. A lot's memory follows the objects that it has now. Until something is freed, an object costs one byte, besides its group's name. Afterward the lot takes at most twice what its remaining groups cost, at a byte for each object and about 80 for each group, plus 4 KB for each gap between them, plus 1 MB. The counts for reports have a fixed bound: `counts_per_stripe` of them in each of 127 stripes, which take under 3 MB at the default. A freed group's name is kept only while one of its objects has a count. All other memory grows with the waiting threads, and not with the objects or the number of past waits.
+6. A lot's memory follows the objects that it has now. Until something is freed, an object costs one byte, besides its group's name. After each `free` that isn't stopped, the lot takes at most twice what its remaining groups cost, at a byte for each object and about 80 for each group, plus 4 KB for each gap between them, plus 1 MB. The counts for reports have a fixed bound: `counts_per_stripe` of them in each of 127 stripes, which take under 3 MB at the default. A freed group's name is kept only while one of its objects has a count. All other memory grows with the waiting threads, and not with the objects or the number of past waits.
 7. An object's real waits since the last reset are never fewer than its count in a report, and never more than its count plus the report's margin. An object with no count has a count of 0. That goes for freed objects too.
 8. A refused call changes nothing, and other threads carry on.
 9. A freed object stays freed, and nothing that's done with it or its guard ever touches an object that was made later.
-10. Nobody sleeps on for a freed object, even when freeing races with a wait, a wakeup, a timeout or a cancel.
+10. Nobody sleeps on for a freed object, even when freeing races with a wait, a wakeup, a timeout or a cancel, and wherever a job is stopped.
 
 ## Other rules
 - A sleeper has passed the patience limit once it has waited exactly that long.
@@ -37,7 +37,7 @@ None.
 - While a lock is passing quickly between threads, or between requests, a few of its sleepers use processor time, which counts toward their CPU limits. Each stops after about 5 ms in a queue.
 - A lot can't be copied. It's a list of stripes, and if that has lost or gained any, making an object in it panics. Their order doesn't matter.
 - A group is freed a stripe at a time, while other threads carry on. So until some `free` has returned, one of its objects may be freed and another not yet. The group's own `is_freed()` is true, and it stops counting toward `max_objects`, before any is.
-- A `free` that's stopped halfway is finished all the same, and a group whose maker is stopped halfway is freed.
+- By the time that a stopped job has ended, a `free` that it had begun has freed the whole group and woken its waiters, and a group that it was making is freed. The lot's next `free` that isn't stopped gives back their memory, if that's still to do, and takes the time for it. Any `free` will do, even a repeated one.
 - Dropping a group or an object doesn't free it.
 - An object's `free` gives false if its group is freed already, whatever that group's size.
 - A sleeper that has only been woken to try for a lock hasn't been handed it, so it fails if the mutex is freed before it looks.

@@ -1,7 +1,7 @@
 part of parking
 
-// Frees a group in every stripe when it's dropped, so a thread that's stopped halfway finishes too.
-unique type Sweep { number: Size } cleanup sweep(number)
+// Frees a group in the rest of the stripes, if a thread is stopped halfway.
+unique type Sweep { number: Size } cleanup sweep_after_stop(number)
 
 // Returns true if this is the first call for the group.
 fn free_group(number: Size, lot: Notify) -> Bool {
@@ -11,18 +11,45 @@ fn free_group(number: Size, lot: Notify) -> Bool {
   is_first = Lot.begin_freeing(0, number, lot) catch _ { panic_in_wrong_lot() }
 
   // A later caller sweeps too, since it mustn't return while the first is still on its way.
-  _sweep = Sweep { number }
+  under_way = Sweep { number }
+  has_stopped_frees = finish_free(number)
+  under_way.cancel_cleanup()
+  if has_stopped_frees { finish_stopped_frees() }
   is_first
 }
 
-// Any number of threads can run this at once, or again.
-fn sweep(number: Size) {
-  group = Frozen.of(Lot.group_numbered(0, number) else return)
+// Packing can take seconds in a large lot, so none is done until every stripe has been swept.
+// Returns whether any free that was stopped is still unfinished.
+fn finish_free(number: Size) -> Bool {
+  for address in sweep(number) { Lot.pack(address) }
+  Lot.finish_freeing(0, number)
+}
+
+fn finish_stopped_frees() {
+  while Lot.stopped_free(0) is some(number) { _ = finish_free(number) }
+}
+
+// After a stop a cleanup has little time, so this leaves the packing to the lot's next free. Waking
+// a huge crowd may still take too long, and then the new Sweep carries on, with time of its own.
+fn sweep_after_stop(number: Size) {
+  claim Lot.pack never called
+
+  under_way = Sweep { number }
+  Lot.note_stopped_free(0, number)
+  _ = sweep(number)
+  under_way.cancel_cleanup()
+}
+
+// Frees a group's objects and wakes their waiters, and returns an address in each stripe that's
+// then worth packing. Any number of threads can run this at once, or again.
+fn sweep(number: Size) -> List<Int> {
+  group = Frozen.of(Lot.group_numbered(0, number) else return [])
   Entry { first, size, kind, .. } = group.entry
+  var wasteful = List<Int>()
 
   // These are the group's last addresses in each stripe that it reaches.
   for address in max(first, first + size - stripe_count)..first + size {
-    Lot.free(address, group)
+    if Lot.free(address, group) { wasteful.push(address) }
     if kind is not :condition { continue }
 
     // A condition's listeners sleep in their mutex's stripe. One that gets there after this finds
@@ -32,7 +59,7 @@ fn sweep(number: Size) {
     }
   }
 
-  Lot.finish_freeing(0, number)
+  wasteful
 }
 
 fn is_group_freed(span: Span) -> Bool {
@@ -41,7 +68,11 @@ fn is_group_freed(span: Span) -> Bool {
 
 fn free_object(address: Int, lot: Notify) -> Bool {
   if Lot.label(0).lot != lot { panic_in_wrong_lot() }
-  group = Lot.entry_of(0, address) else return false
+  group = Lot.entry_of(0, address) else {
+    finish_stopped_frees()
+    return false
+  }
+
   if group.size > 1 and group.stage is :live {
     panic("an object in a larger group was freed by itself")
   }

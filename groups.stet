@@ -28,6 +28,8 @@ internal type Groups {
   name_allowance: Allowance = Allowance.new(),
   // The memory that packing would save.
   waste: Size = 0,
+  // The groups whose free was stopped, and that a later one has to finish.
+  stopped: List<Size> = [],
 }
   // The objects that count toward the limit are those of the groups that aren't freed.
   claim @object_count == @entries.sum(Entry.counted_size)
@@ -62,7 +64,7 @@ internal data Group { entry: Entry, name: Text }
 
 internal type Stage =
   | live
-  // It's freed, but some stripes may not have been told yet.
+  // It's freed, but some stripes may not have been told yet, or packed.
   | freeing
   // Its entry only keeps a place in the list, until that's packed.
   | gone
@@ -190,11 +192,21 @@ internal fn Groups.begin_freeing(edit self, number: Int) -> Bool {
   true
 }
 
-// Forgets a freed group, once every stripe has been told.
+internal fn Groups.note_stopped_free(edit self, number: Size) {
+  claim identical(self, Groups { ..old self, stopped: @stopped })
+
+  _ = @stopped.push_unique(number)
+}
+
+// Returns the number of a group whose free was stopped, until `finish_freeing` is called for it.
+internal fn Groups.stopped_free(self) -> Size? { @stopped.last() }
+
+// Forgets a freed group, once every stripe has been told and packed.
 internal fn Groups.finish_freeing(edit self, number: Int) {
   claim @object_count == old @object_count
   claim every other: Int { @has_live(other) == (old self).has_live(other) }
 
+  if @stopped.last() == number { @stopped = copy @stopped[..@stopped.size - 1] }
   at = @find(number) else return
   if @entries[at].stage is :live { panic("a group is freed before it's forgotten") }
   @entries[at].stage = :gone

@@ -200,3 +200,26 @@ test "a watch doesn't make the caller's work count as cut short" {
     },
   )
 }
+
+type NextFree = new_group | empty_group | same_group | gone_object
+
+test "a stopped free leaves its packing to the next free of any sort" {
+  gone = Event.new("gone")
+  gone.free()
+  large = Events.new("large", 300_000)
+  stop = each("Lot.free, 1", "Lot.free, 127", "Lot.pack, 1", "Lot.pack, 127")
+  simulate(replay: "task_panic({stop})", () => {
+    _ = tasks.isolated(() => large.free()) catch _ { true }
+  })
+
+  expect Lot.pack.calls.count(call => call.result is not none) < stripe_count
+  match each(NextFree.all) {
+    :new_group => Event.new("small").free()
+    :empty_group => Events.new("empty", 0).free()
+    :same_group => large.free()
+    :gone_object => gone.free()
+  }
+
+  expect Set.of(Lot.pack.calls.map(call => call.args._stripe % stripe_count)).size == stripe_count
+  expect Lot.stopped_free(0) is none and Lot.group_numbered(0, large.span.number) is none
+}

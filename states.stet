@@ -116,7 +116,18 @@ internal fn States.free(edit self, start: Int, end: Int) {
 
   // These may have been all that was left of a run.
   @waste += end - start + run_cost
-  if is_worth_packing(@waste, @bytes.size + @runs.size * run_cost) { self = @packed() }
+}
+
+internal fn States.is_wasteful(self) -> Bool {
+  is_worth_packing(@waste, @bytes.size + @runs.size * run_cost)
+}
+
+// Drops the freed bytes if there are enough of them. That copies all the others.
+internal fn States.pack(edit self) {
+  claim @size() == (old self).size()
+  claim every at: Int { @byte_at(at) == (old self).byte_at(at) }
+
+  if @is_wasteful() { self = @packed() }
 }
 
 fn States.mark_freed(edit self, start: Int, end: Int) {

@@ -27,6 +27,7 @@ test "bytes keep their positions and their values, whichever others are freed" (
       Stretch { start, end } = live.swap_remove(rng.below(live.size))
       expect states.between(start, end) == plain[start..end]
       states.free(start, end)
+      states.pack()
       plain[start..end].fill(freed)
     }
 
@@ -49,6 +50,7 @@ test "growing never brings a freed position back" {
   var states = States.new()
   states.grow_to(10_000)
   states.free(0, 10_000)
+  states.pack()
   states.grow_to(each(0, 5000, 10_000, 10_001))
   expect states.bytes.size <= 1 and states.get(9999) == freed
 }
@@ -61,6 +63,7 @@ test "memory follows the bytes that are left and the gaps between them" {
   rng.shuffle(edit stretches)
   for done, stretch in stretches {
     states.free(stretch.start, stretch.end)
+    states.pack()
     number = stretch.start / size
     is_live[number] = false
     runs += Int(is_live.get(number - 1) == true) + Int(is_live.get(number + 1) == true) - 1

@@ -111,7 +111,7 @@ pub unique port type Stripe {
       and @groups.max_objects == old @groups.max_objects
       and @lot == old @lot
   }
-  claim every pub method except [reserve, begin_freeing, finish_freeing] {
+  claim every pub method except [reserve, begin_freeing, finish_freeing, note_stopped_free] {
     identical(@groups, old @groups)
   }
   // Only `set` sets an event. A mutex's sleepers would take that for being given the lock.
@@ -243,9 +243,17 @@ internal fn Stripe.begin_freeing(edit self, _first_stripe: Int, number: Int, lot
   @groups.begin_freeing(number)
 }
 
-internal fn Stripe.finish_freeing(edit self, _first_stripe: Int, number: Int) {
+// Returns whether any free that was stopped is still unfinished.
+internal fn Stripe.finish_freeing(edit self, _first_stripe: Int, number: Int) -> Bool {
   @groups.finish_freeing(number)
+  @groups.stopped_free() is not none
 }
+
+internal fn Stripe.note_stopped_free(edit self, _first_stripe: Int, number: Size) {
+  @groups.note_stopped_free(number)
+}
+
+internal fn Stripe.stopped_free(self, _first_stripe: Int) -> Size? { @groups.stopped_free() }
 
 internal fn Stripe.is_group_freed(self, _first_stripe: Int, number: Int, lot: Notify) -> Bool
     fails WrongLot {
@@ -802,8 +810,10 @@ internal fn Stripe.is_freed(self, address: Int, lot: Notify) -> Bool fails Wrong
 }
 
 // Frees a group's objects in this stripe, of which `last` has the highest address, and wakes all
-// that sleep here for them. It does nothing the second time.
-internal fn Stripe.free(edit self, last: Int, group: Frozen<Group>) uses Clock, tasks {
+// that sleep here for them. It does nothing the second time. Either way, it returns whether the
+// stripe is worth packing.
+internal fn Stripe.free(edit self, last: Int, group: Frozen<Group>) -> ignorable Bool
+    uses Clock, tasks {
   spec from = first_position(last, group.entry.first)
   spec to = lock_queue(last) + 1
 
@@ -818,13 +828,19 @@ internal fn Stripe.free(edit self, last: Int, group: Frozen<Group>) uses Clock, 
 
   // The group's maker may have been stopped before it got here.
   @make_room(last)
-  if @has(last, freed) { return }
-  start = first_position(last, group.entry.first)
-  @clear_queues(start, last, group.entry.kind)
-  @clear_audiences(start, lock_queue(last) + 1)
-  @tally.note_freed(last, group)
-  @mark_freed(start, lock_queue(last) + 1)
+  if not @has(last, freed) {
+    start = first_position(last, group.entry.first)
+    @clear_queues(start, last, group.entry.kind)
+    @clear_audiences(start, lock_queue(last) + 1)
+    @tally.note_freed(last, group)
+    @mark_freed(start, lock_queue(last) + 1)
+  }
+
+  @states.is_wasteful()
 }
+
+// Gives back the memory of the freed bytes, unless another thread just has.
+internal fn Stripe.pack(edit self, _stripe: Int) { @states.pack() }
 
 // Returns the position of a group's first byte in the stripe that has the address `last`.
 fn first_position(last: Int, first: Int) -> Int { lock_queue(last) - (last - first) / stripe_count }

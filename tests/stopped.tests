@@ -1,7 +1,7 @@
 // Stops jobs at every step that they take, as a limit or another task's panic may.
 
 import cores
-import parking { Event, Events, Mutexes }
+import parking { Conditions, Event, Events, Kind, Mutexes }
 import runtime
 import sim
 import tasks
@@ -33,6 +33,32 @@ test "an event is set exactly if one initializer has returned, wherever its call
   // Nor has a stopped caller kept the turn.
   event.run_once(0s, () => Journal.note("paid"))
   expect Journal.text() == "paid" and parking.sleeper_count() == 0
+}
+
+test "nobody sleeps on for a group that says it's freed, wherever its free is stopped" {
+  sim.set_max_delay(0ms)
+  mutexes = Mutexes.new("mutexes", 3)
+  conditions = Conditions.new("conditions", 3)
+  events = Events.new("events", 3)
+  kind = each(Kind.all)
+  simulate(only: [:task_panic], () => tasks.each_index(4, n => {
+    if n < 3 and kind is :event {
+      expect events.at(n).wait(1h) fails :freed
+    } else if n < 3 {
+      expect conditions.at(n).wait(mutexes.at(n).lock(), 1h) fails :freed
+    } else {
+      pause(1ms)
+
+      // A job that's stopped before its first step has freed nothing.
+      while parking.object_count() == 9 {
+        run_job(() => match kind {
+          :mutex => { mutexes.free() }
+          :condition => { conditions.free() }
+          :event => { events.free() }
+        })
+      }
+    }
+  }))
 }
 
 type Bits = Int where 0 <= it <= 23
