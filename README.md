@@ -122,6 +122,8 @@ Once any `free` has returned, the group and its objects are freed for good, thro
 - **Later calls.** `lock`, `lock_urgently`, `wait` and `run_once` fail with `:freed` at once, and so does a condition's wait with a freed mutex's guard. `wait_until` still tests first. `try_lock` gives none, `set` and `notify_one` give false, `notify_all` gives 0, and `is_set` panics. `size` and `at` work as before.
 - **Waiters** wake and fail with `:freed`. So do a condition's waiters whose mutex is freed, notified or not.
 - **What came first stands:** a lock that was handed over, an event that was set, and a notification whose condition is then freed. A holder keeps its guard, and unlocking that is harmless. A running initializer finishes.
+- **Stopped jobs.** If a limit or a panic stops a job in a `free`, the whole group is freed and its waiters are woken by the time that the job has ended. A group whose maker is stopped is freed too. The memory comes back no later than the lot's next `free` that isn't stopped.
+- **Time.** Now and then a `free` of any size packs the whole lot, which takes about 0.6 s for each billion objects that are left.
 - **Memory.** The lot then takes at most twice what its remaining groups cost, plus 4 KB for each gap between them, plus 1 MB. Counts and sleepers are extra. Stet's runtime may hold on to a few megabytes of what was given back for a second or two.
 
 ### Mistakes
@@ -151,7 +153,7 @@ For a smaller margin, count more objects. Counts take memory only as objects are
 ## How it works
 The bytes are spread over 127 stripes. Each stripe has its own guard, and its own part of the table of queues, so a wakeup and a timeout can't overlap (stripe.stet). A sleeper that's woken and beaten to the lock keeps its place and its age. A lock's queue has all its sleepers in the order that they came, and a second queue lists the urgent ones among them. A condition's waiters sleep in their mutex's stripe, which makes a broadcast one step. When most of a crowd of sleepers has left, the rest are moved aside and its memory is given back (slots.stet). When a stripe's counts are full, a newly contended object takes the place of the quietest (tally.stet).
 
-An address is never given out again, so an old object or guard can't reach a new one (groups.stet). A group is freed a stripe at a time, and a second caller helps before it returns (freeing.stet). Freed bytes are marked at first, and the rest are packed together once an eighth of a stripe is waste (states.stet). A group that lies between two gaps has its bytes found by a binary search, so among 100 gaps a lock and an unlock take two or three times as long. Groups before the first gap or after the last need no search.
+An address is never given out again, so an old object or guard can't reach a new one (groups.stet). A group is freed a stripe at a time, and a second caller helps before it returns (freeing.stet). Freed bytes are marked at first, or cut out if there are many, so that takes no longer for a larger group. The rest are packed together once an eighth of a stripe is waste (states.stet), but only after the whole group is freed. A group that lies between two gaps has its bytes found by a binary search, so among 100 gaps a lock and an unlock take two or three times as long. Groups before the first gap or after the last need no search.
 
 A row's mutex and event share a stripe, and `run_once` fetches both bytes at once. To line them up with no bytes unused, a group's objects are shifted along, and up to 126 of them wrap round to its start. While a lock is passing quickly between threads, one sleeper on each thread yields in a loop, so that the next handoff doesn't have to wake that thread in the kernel (lookouts.stet). That trades idle processor time for speed.
 

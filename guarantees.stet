@@ -324,6 +324,11 @@ spec fn Stripe.is_unawaited(self, at: Int) -> Bool {
   @sleepers.oldest(at) is none and @sleepers.oldest(first_event_queue + at) is none
 }
 
+// No sleeper is waiting for this byte, or for a later one.
+spec fn Stripe.has_no_sleeper_from(self, start: Int) -> Bool {
+  every slot: Size { @sleepers.item(slot) is none or @lock_of(slot) < start }
+}
+
 // No queue that was empty has a sleeper.
 spec fn Stripe.fills_no_queue(self, before: Stripe) -> Bool {
   every queue: Int {

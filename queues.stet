@@ -98,6 +98,14 @@ internal fn Queues.new() -> Queues<T> {
 // Counts the items, whether or not they're in a queue.
 internal fn Queues.size(self) -> Int { @slots.size() }
 
+internal fn Queues.is_empty(self) -> Bool {
+  claim if result {
+    every slot: Int { @item(slot) is none }
+  }
+
+  @size() == 0
+}
+
 // Stores an item that isn't in any queue yet, and returns its slot.
 internal fn Queues.add(edit self, take item: T) -> Size {
   claim (old self).item(result) is none and identical(@item(result), item)
@@ -130,6 +138,13 @@ internal fn Queues.find_where(self, is_wanted: pure fn(T) -> Bool) -> Size? {
   claim if result is some(slot) { @item(slot) is some(item) and is_wanted(item) }
 
   @slots.find_where(node => is_wanted(node.item))
+}
+
+// Returns the slots of all the items, in no order.
+internal fn Queues.used_slots(self) -> List<Int> {
+  claim every slot: Int { @item(slot) is none or result.has(slot) }
+
+  @slots.used()
 }
 
 // Replaces an item, which keeps its place.

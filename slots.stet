@@ -37,7 +37,13 @@ internal fn Slots.new() -> Slots<T> {
   Slots {}
 }
 
-internal fn Slots.size(self) -> Int { @recent_count + @stragglers.size }
+internal fn Slots.size(self) -> Int {
+  claim if result == 0 {
+    every slot: Int { @item(slot) is none }
+  }
+
+  @recent_count + @stragglers.size
+}
 
 internal inline fn Slots.get(self, slot: Int) -> edit T? {
   if slot < @first { return @straggler(slot) }
@@ -59,6 +65,18 @@ internal fn Slots.find_where(self, is_wanted: pure fn(T) -> Bool) -> Size? {
   }
 
   @first + try @recent.find_where(slot => slot is :used(item) and is_wanted(item))
+}
+
+// Returns the slots of all the items.
+internal fn Slots.used(self) -> List<Int> {
+  claim every slot: Int { @item(slot) is none or result.has(slot) }
+
+  var slots = @stragglers.keys()
+  for at, slot in @recent {
+    if slot is :used(_) { slots.push(@first + at) }
+  }
+
+  slots
 }
 
 internal fn Slots.add(edit self, take item: T) -> Size {

@@ -1,7 +1,8 @@
 // Holds a stripe's state bytes, in memory that follows the ones that aren't freed.
 //
-// Each byte has a position, which is never given out again. A freed byte is only marked at first.
-// Once enough are, the others are packed together, and a list of runs says where they've gone.
+// Each byte has a position, which is never given out again. A freed byte is only marked at first,
+// or cut out of its run. Once enough are, the others are packed together, and a list of runs says
+// where they've gone.
 
 import ./room { Allowance, is_worth_packing }
 
@@ -10,6 +11,10 @@ internal const freed: u8 = 64
 
 // The bytes that a Run takes.
 const run_cost = 16
+
+// Cutting bytes out takes no longer for more of them, but makes some others slower to find. So up
+// to this many are marked instead.
+const most_to_mark = 4096
 
 internal type States {
   bytes: List<u8> = [],
@@ -23,7 +28,7 @@ internal type States {
   claim @has_true_runs()
 
 // The positions from `first` on have the bytes from `offset` up to the next run's. Any that are
-// left before the next run were freed.
+// left before the next run were freed. A run with no positions has bytes that were cut out.
 type Run { first: Size, offset: Size }
 
 // This is opaque so that a caller's proofs needn't know where a byte is.
@@ -105,17 +110,23 @@ internal fn States.grow_to(edit self, size: Int) {
   @bytes.grow_by(more, 0)
 }
 
-// Frees some positions, none of which is freed yet.
-internal fn States.free(edit self, start: Int, end: Int) {
-  claim @size() == (old self).size()
+// Frees some positions, none of which is freed yet. They needn't have been given bytes.
+internal inline fn States.free(edit self, start: Int, end: Int) {
+  require 0 <= start < end
+  claim @size() == max(end, (old self).size())
   claim every at: Int {
     @byte_at(at) == if start <= at < end { freed } else { (old self).byte_at(at) }
   }
 
-  @mark_freed(start, end)
+  @grow_to(start)
 
   // These may have been all that was left of a run.
-  @waste += end - start + run_cost
+  @waste += min(end, @size()) - start + run_cost
+  if end <= @size() and end - start <= most_to_mark {
+    @mark_freed(start, end)
+  } else {
+    @cut_out(start, end)
+  }
 }
 
 internal fn States.is_wasteful(self) -> Bool {
@@ -141,12 +152,30 @@ fn States.mark_freed(edit self, start: Int, end: Int) {
   @bytes[..@bytes_end(run)][index..index + (end - start)].fill(freed)
 }
 
+// Leaves the bytes of some positions to a run that has none, without touching them.
+fn States.cut_out(edit self, start: Int, end: Int) {
+  require 0 <= start < end and start <= @size()
+  claim @size() == max(end, (old self).size())
+  claim every at: Int {
+    @byte_at(at) == if start <= at < end { freed } else { (old self).byte_at(at) }
+  }
+
+  run = @find_run(start)
+  cut = Run { first: end, offset: @index_in(run, start) }
+  rest = Run { first: end, offset: cut.offset + @between(start, min(end, @size())).size }
+  if run == @runs.size - 1 { @last = rest }
+  @runs.reserve_exact(2)
+  @runs.insert(run + 1, cut)
+  @runs.insert(run + 2, rest)
+  @waste += 2 * run_cost
+}
+
 // Returns the same states, with no more memory for each gap than a run takes.
 fn States.packed(self) -> States {
   claim result.size() == @size() and every at: Int { result.byte_at(at) == @byte_at(at) }
 
   var packed = States.new(), at = 0
-  packed.allowance.make_room(edit packed.bytes, @bytes.count(byte => byte != freed))
+  packed.allowance.make_room(edit packed.bytes, @count_unfreed())
   while at < @size() {
     invariant packed.size() <= at <= @size()
     invariant every done in 0..at {
@@ -167,6 +196,17 @@ fn States.packed(self) -> States {
   packed.runs.shrink_to_fit()
   packed.allowance.shrink(edit packed.bytes)
   packed
+}
+
+fn States.count_unfreed(self) -> Int {
+  var count = 0
+  for at, run in @runs {
+    if run.first < @runs_end(at) {
+      count += @bytes[run.offset..@bytes_end(at)].count(byte => byte != freed)
+    }
+  }
+
+  count
 }
 
 // Adds bytes from a position on. Any positions that this passes over are freed.
@@ -215,6 +255,7 @@ fn States.rest_of_run(self, at: Int) -> [u8] {
 fn States.find_run(self, at: Int) -> Size {
   claim result == run_of(@runs, at)
 
+  if at >= @last.first { return @runs.size - 1 }
   @runs.partition_point(run => run.first <= at) - 1
 }
 
@@ -226,7 +267,7 @@ fn States.runs_end(self, run: Int) -> Int { @runs.get(run + 1)?.first else @size
 
 spec fn run_of(runs: [Run], at: Int) -> Int { runs.partition_point(run => run.first <= at) - 1 }
 
-// The runs are in order, and each one's bytes fit in its positions.
+// The runs are in order, and each one's bytes fit in its positions, unless they were cut out.
 spec fn States.has_true_runs(self) -> Bool {
   opaque
   @runs.first() == Run { first: 0, offset: 0 }
@@ -234,7 +275,11 @@ spec fn States.has_true_runs(self) -> Bool {
     and @last.offset <= @bytes.size
     and every early in 0..@runs.size {
       every late in early + 1..@runs.size {
-        0 <= @runs[late].offset - @runs[early].offset < @runs[late].first - @runs[early].first
+        @runs[early].offset <= @runs[late].offset and @runs[early].first <= @runs[late].first
       }
+    }
+    and every late in 1..@runs.size {
+      (late > 1 and @runs[late].first == @runs[late - 1].first)
+        or @runs[late].offset - @runs[late - 1].offset < @runs[late].first - @runs[late - 1].first
     }
 }

@@ -19,15 +19,21 @@ test "bytes keep their positions and their values, whichever others are freed" (
   var rng = random.new(seed), states = States.new(), plain = List<u8>(), live = List<Stretch>()
   longest = 1 + rng.below(100)
   for round in 0..400 {
-    if live.is_empty() or rng.below(400) > round {
+    if rng.below(20) == 0 {
+      // These never get bytes, though some before them may have to.
+      start = plain.size + rng.below(3)
+      plain.grow_to(start, 0)
+      plain.grow_by(1 + rng.below(longest), freed)
+      states.free(start, plain.size)
+    } else if live.is_empty() or rng.below(400) > round {
       Stretch { start, end } = states.add_stretch(1 + rng.below(longest))
       plain.grow_to(end, 0)
       live.push(Stretch { start, end })
     } else {
       Stretch { start, end } = live.swap_remove(rng.below(live.size))
       expect states.between(start, end) == plain[start..end]
-      states.free(start, end)
-      states.pack()
+      if rng.below(3) == 0 { states.cut_out(start, end) } else { states.free(start, end) }
+      if rng.below(3) == 0 { states.pack() }
       plain[start..end].fill(freed)
     }
 

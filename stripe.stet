@@ -38,6 +38,9 @@ const had_listeners: u8 = 16
 // The lock has been granted to a sleeper that hasn't come for it yet, so nobody may unlock it.
 const is_handed_over: u8 = 32
 
+// Looking at a sleeper takes about as long as looking at this many bytes.
+const bytes_per_sleeper = 16
+
 // No stripe has this many bytes.
 const first_event_queue = 1 << 60
 
@@ -826,14 +829,28 @@ internal fn Stripe.free(edit self, last: Int, group: Frozen<Group>) -> ignorable
     every at in from..to { @flags(at).is_freed }
   }
 
-  // The group's maker may have been stopped before it got here.
-  @make_room(last)
-  if not @has(last, freed) {
-    start = first_position(last, group.entry.first)
-    @clear_queues(start, last, group.entry.kind)
-    @clear_audiences(start, lock_queue(last) + 1)
-    @tally.note_freed(last, group)
+  start = first_position(last, group.entry.first)
+  if start >= @states.size() {
+    // The group's maker was stopped before it got here.
+    prove if @keeps_rules() { @has_no_sleeper_from(start) }
     @mark_freed(start, lock_queue(last) + 1)
+    prove if (old self).keeps_rules() { @keeps_rules() }
+  } else if not @has(last, freed) {
+    spec is_idle = @sleepers.is_empty()
+    if not @sleepers.is_empty() {
+      @clear_queues(start, last, group.entry.kind)
+      @clear_audiences(start, lock_queue(last) + 1)
+    }
+
+    @tally.note_freed(last, group)
+    prove if is_idle { @has_no_sleeper_from(start) }
+    prove if (old self).keeps_rules() { @keeps_rules() }
+    prove if (old self).keeps_rules() and not is_idle {
+      @audiences.has_none_between(start, to) and every at in start..to { @is_unawaited(at) }
+    }
+
+    @mark_freed(start, lock_queue(last) + 1)
+    prove if (old self).keeps_rules() { @keeps_rules() }
   }
 
   @states.is_wasteful()
@@ -846,7 +863,7 @@ internal fn Stripe.pack(edit self, _stripe: Int) { @states.pack() }
 fn first_position(last: Int, first: Int) -> Int { lock_queue(last) - (last - first) / stripe_count }
 
 // Wakes all that wait for a lock or an event, from the position `start` to the address `last`.
-fn Stripe.clear_queues(edit self, start: Int, last: Int, kind: Kind) {
+inline fn Stripe.clear_queues(edit self, start: Int, last: Int, kind: Kind) {
   spec was_ready = (old self).keeps_rules()
   spec to = lock_queue(last) + 1
   claim if was_ready { @keeps_rules() and @keeps_bytes_outside(old self, start, to) }
@@ -855,29 +872,73 @@ fn Stripe.clear_queues(edit self, start: Int, last: Int, kind: Kind) {
     every at in start..to { @is_unawaited(at) }
   }
 
-  var next = start
-  while @find_awaited(next, lock_queue(last) + 1) is some(at) {
-    invariant start <= next
-    invariant if was_ready {
-      @keeps_rules() and @keeps_bytes_outside(old self, start, next)
-    }
-
-    invariant if was_ready { @only_turns_away(old self, start, next, kind) }
-    invariant if was_ready {
-      every done in start..next { @is_unawaited(done) }
-    }
-
-    invariant next == start or next <= to
+  awaited = @awaited_between(start, lock_queue(last) + 1)
+  for done, at in awaited {
+    invariant if was_ready { @keeps_rules() and @keeps_bytes_outside(old self, start, to) }
+    invariant if was_ready { @only_turns_away(old self, start, to, kind) }
+    invariant @sets_no_event(old self) and @states.size() >= to
+    invariant @fills_no_queue(old self)
+      and every cleared in awaited[..done] { @is_unawaited(cleared) }
 
     address = last - (lock_queue(last) - at) * stripe_count
     prove lock_queue(address) == at
     @turn_away_waiters(address)
     if kind is :event and @has(address, is_handed_over) { @take_back_turn(address) }
-    next = at + 1
   }
 }
 
-// Returns the first of some positions that a sleeper may be waiting for, other than on a condition.
+// Returns those of some positions that a sleeper may be waiting for, other than on a condition, and
+// may repeat one. A stopped job has little time for this, so it goes through the bytes or the
+// sleepers, whichever is quicker.
+inline fn Stripe.awaited_between(self, start: Int, end: Int) -> List<Int> {
+  require 0 <= start and end <= @states.size()
+  claim every at in result { start <= at < end }
+  claim if @keeps_rules() {
+    every at in start..end { result.has(at) or @is_unawaited(at) }
+  }
+
+  var awaited = List<Int>()
+  if end - start <= bytes_per_sleeper * (@sleepers.size() + 1) {
+    var next = start
+    while @find_awaited(next, end) is some(at) {
+      invariant start <= next and every seen in awaited { start <= seen < end }
+      invariant if @keeps_rules() {
+        every seen in start..next { awaited.has(seen) or @is_unawaited(seen) }
+      }
+
+      awaited.push(at)
+      next = at + 1
+    }
+  } else {
+    slots = @sleepers.used_slots()
+    for done, slot in slots {
+      invariant every seen in slots[..done] {
+        awaited.has(@lock_of(seen)) or not (start <= @lock_of(seen) < end)
+      }
+
+      at = lock_queue(@sleepers.at(slot).address)
+      if start <= at < end { awaited.push(at) }
+    }
+
+    prove every slot: Size {
+      awaited.has(@lock_of(slot)) or not (start <= @lock_of(slot) < end)
+    }
+
+    prove every at in start..end {
+      if @keeps_rules() and @sleepers.oldest(at) is some(slot) { @lock_of(slot) == at }
+    }
+
+    prove every at in start..end {
+      if @keeps_rules() and @sleepers.oldest(first_event_queue + at) is some(slot) {
+        @lock_of(slot) == at
+      }
+    }
+  }
+
+  awaited
+}
+
+// Returns the first of some positions whose byte says that a sleeper may be waiting for it.
 fn Stripe.find_awaited(self, start: Int, end: Int) -> Int? {
   claim if result is some(at) { 0 <= start <= at < end }
   claim every at in start..(result else end) {
@@ -929,7 +990,7 @@ fn Stripe.take_back_turn(edit self, event: Int) {
 }
 
 // Wakes all that wait on a condition with a mutex at one of these positions.
-fn Stripe.clear_audiences(edit self, start: Int, end: Int) {
+inline fn Stripe.clear_audiences(edit self, start: Int, end: Int) {
   spec was_ready = (old self).keeps_rules()
   claim @fills_no_queue(old self) and @keeps_bytes_outside(old self, start, end)
   claim if was_ready {
@@ -956,6 +1017,8 @@ fn Stripe.mark_freed(edit self, start: Int, end: Int) {
       and every at in start..end { (old self).is_unawaited(at) } {
     @keeps_rules()
   }
+
+  claim if (old self).keeps_rules() and (old self).has_no_sleeper_from(start) { @keeps_rules() }
 
   @states.free(start, end)
 }

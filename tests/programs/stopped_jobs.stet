@@ -57,24 +57,23 @@ fn a_slow_payment() {
   insist(endless.run_once(0s, () => Bank.pay_a_cent()) and Bank.all_have(2), "the next one runs")
 }
 
-// A waiter sleeps for each of the first 127 events, so for one in each stripe, while a limited job
-// frees them.
-fn free_under_waiters(events: Events) {
+// A waiter sleeps for each of the first events while a limited job frees them. 127 are enough to
+// have one in each stripe.
+fn free_under_waiters(events: Events, waiters: Int = 127) {
   _ = tasks.all(
     () => {
-      while parking.sleeper_count() < 127 { insist(tasks.sleep(1ms) is :woke, "the waiters sleep") }
+      while parking.sleeper_count() < waiters { insist(tasks.sleep(1ms) is :woke, "they sleep") }
       run_limited(() => { events.free() })
-      insist(first_are_freed(events), "the whole group is freed once the job has ended")
+      insist(
+        events.is_freed() and every n in 0..1000 { events.at(n).is_freed() },
+        "the whole group is freed once the job has ended",
+      )
     },
-    () => tasks.each_index(127, n => {
-      events.at(n).wait(60s) catch :freed { return }
+    () => tasks.each_index(waiters, n => {
+      events.at(n).wait(2m) catch :freed { return }
       panic("an event was set")
     }),
   )
-}
-
-fn first_are_freed(events: Events) -> Bool {
-  events.is_freed() and every n in 0..1000 { events.at(n).is_freed() }
 }
 
 // The runtime gives free blocks back within a second or two.
@@ -101,6 +100,18 @@ fn a_stopped_owner() {
   insist(every n in 0..127 { rows.at(n).try_lock() is none }, "a freed mutex can't be locked")
 }
 
+// Each of these frees but the last has the other groups to pack.
+fn several_stopped_owners() {
+  groups = List.filled_by(5, _ => Mutexes.new("rows", 200_000_000))
+  run_limited(() => {
+    _owners = groups.map(rows => Owner { rows })
+    compute_forever()
+  })
+
+  insist(groups.all(rows => every n in 0..127 { rows.at(n).is_freed() }), "every group is freed")
+  insist(memory_after_a_free() < 10_000_000, "the next free gives the memory back")
+}
+
 fn stopped_makers() {
   for _ in 0..5 {
     run_limited(() => {
@@ -120,7 +131,7 @@ fn a_small_free_in_a_large_lot() {
   for _ in 0..3 { free_under_waiters(Events.new("steps", 1000)) }
 }
 
-type Trial = payments | slow_payment | large_free | owner | makers | small_free
+type Trial = payments | slow_payment | large_free | crowd | owner | owners | makers | small_free
 
 fn main() {
   with parking.Lot = parking.new_lot(), Bank = Accounts {} {
@@ -128,7 +139,9 @@ fn main() {
       :payments => retried_payments()
       :slow_payment => a_slow_payment()
       :large_free => a_large_free()
+      :crowd => free_under_waiters(Events.new("rows", 100_000_000), waiters: 1_000_000)
       :owner => a_stopped_owner()
+      :owners => several_stopped_owners()
       :makers => stopped_makers()
       :small_free => a_small_free_in_a_large_lot()
     }
