@@ -1,0 +1,42 @@
+// Checks at full size that a lot which has grown takes no more memory than one that was made at
+// once. test/growing_memory.sh runs each trial in a process of its own.
+import parking { Events, Mutexes }
+import runtime
+import tasks
+
+fn insist(holds: Bool, rule: Str) {
+  if not holds { panic("broken: {rule}") }
+}
+
+// The runtime gives free blocks back within a second or two.
+fn memory_at_rest() -> Int {
+  _ = tasks.sleep(3s)
+  runtime.read(:memory) else panic("a native program knows its memory")
+}
+
+fn a_few_more_objects(size: Size) {
+  with parking.Lot = parking.new_lot() {
+    _ = Mutexes.new("rows", size)
+    before = memory_at_rest()
+    _ = Events.new("steps", 1000)
+    after = memory_at_rest()
+    Log.line("{size} objects take {before} bytes, and with 1,000 more {after}")
+    insist(after - before <= 1_000_000, "a thousand more objects take at most 1 MB more")
+
+    // The script limits the process's memory.
+    tasks.isolated(() => {
+      reply = List.filled(1_000_000, u8(1))
+      _ = tasks.sleep(100ms)
+      insist(reply.size == 1_000_000, "a request is served")
+    })
+  }
+}
+
+type Trial = large | huge
+
+fn main() {
+  match Trial.from_name("{Env.args()[0]}") else panic("no such trial") {
+    :large => a_few_more_objects(130_000_000)
+    :huge => a_few_more_objects(1_000_000_000)
+  }
+}
