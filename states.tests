@@ -77,3 +77,17 @@ test "memory follows the bytes that are left and the gaps between them" {
     expect states.allowance.items <= states.bytes.size * 9 / 8
   }
 }
+
+// Stet rounds a block up by as much as a quarter, so even a little more room can cost a lot.
+test "bytes that were added in any steps have the room that they'd have if added at once" (
+  steps: List<u16>,
+) {
+  var grown = States.new()
+  for step in steps {
+    _ = grown.add_stretch(step)
+    var whole = States.new()
+    whole.grow_to(grown.size())
+    expect grown.allowance.items == whole.allowance.items
+    expect grown.size() <= grown.allowance.items <= grown.size() + 1_000_000 / 127
+  }
+}

@@ -7,7 +7,7 @@ trap 'rm -rf "$folder"' EXIT
 stet build tests/programs/growing_memory.stet -o "$folder/growing_memory"
 
 status=0
-for trial in large huge; do
+for trial in large huge steps; do
   STET_MEMORY=1200M timeout 300 "$folder/growing_memory" "$trial" || status=1
 done
 
