@@ -9,7 +9,7 @@ None.
 3. Once the oldest waiter passes the patience limit, the next unlock hands the lock directly to it, and no newcomer gets in first. Nor does an urgent sleeper that came later. Otherwise a mutex that's given up while it has urgent sleepers is handed directly to the first of them, ahead of newcomers and of any ordinary sleeper that was woken earlier.
 4. A broadcast doesn't wake everyone at once. Its sleepers move onto the mutex's queue, and are woken one at a time.
 5. An event happens once: it's never unset while it lasts, and its initializer never succeeds twice. Once an initializer has returned, its event ends up set unless it's freed, even if its caller is stopped just then.
-6. A lot's memory follows the objects that it has now. Until something is freed, an object costs one byte, besides its group's name. After each `free` that isn't stopped, the lot takes at most twice what its remaining groups cost, at a byte for each object and about 80 for each group, plus 4 KB for each gap between them, plus 1 MB. The counts for reports have a fixed bound: `counts_per_stripe` of them in each of 127 stripes, which take under 3 MB at the default. A freed group's name is kept only while one of its objects has a count. All other memory grows with the waiting threads, and not with the objects or the number of past waits.
+6. A lot's memory follows the objects that it has now. Until something is freed, it takes no more than one group of the same total would, besides its groups' own cost and 1 MB. That's a byte for each object, which Stet may count as up to 1.25. After each `free` that isn't stopped, the lot takes at most twice what its remaining groups cost, at a byte for each object and about 80 for each group, plus 4 KB for each gap between them, plus 1 MB. The counts for reports have a fixed bound: `counts_per_stripe` of them in each of 127 stripes, which take under 3 MB at the default. A freed group's name is kept only while one of its objects has a count. All other memory grows with the waiting threads, and not with the objects or the number of past waits.
 7. An object's real waits since the last reset are never fewer than its count in a report, and never more than its count plus the report's margin. An object with no count has a count of 0. That goes for freed objects too.
 8. A refused call changes nothing, and other threads carry on.
 9. A freed object stays freed, and nothing that's done with it or its guard ever touches an object that was made later.

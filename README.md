@@ -104,7 +104,7 @@ demo/main.stet is a larger program, a bank with a mutex for each of a million ac
 
 Every `timeout` can be left out. A wait that gives up fails with `:timed_out`, with `:canceled` if its task was canceled or is past its deadline, or with `:freed` if its object was freed. **After a failure the lock isn't held,** even if the wait was on a condition. NOTES.md has the finer rules.
 
-**A program must choose a `max_objects` that its memory can hold,** at a byte for each object and about 80 more for each group.
+**A program must choose a `max_objects` that its memory can hold,** at 1.25 bytes for each object and about 80 more for each group, plus 1 MB. An object takes one byte, but Stet rounds large blocks up by as much as a quarter, and counts all of that toward a limit such as `STET_MEMORY`. So a billion objects count as 1,074 MB, and 1.1 billion as 1,340 MB. Until something is freed, that depends only on the total, however many groups it's made of. After a `free`, allow what Freeing says, below.
 
 ### Who gets a lock next
 1. **The oldest sleeper, urgent or not, if it has waited for `patience`.** An unlock hands the lock directly to it, so urgent callers can't starve the others.

@@ -42,7 +42,8 @@ Interrupted is Shown {
 // exact until one has had waits for more than that.
 //
 // A group that would take the lot past `max_objects`, of all kinds together, panics in its caller.
-// Choose a limit that memory can hold, since running out while a group is made ends the program.
+// Choose a limit that memory can hold, at 1.25 bytes for each object, since running out while a
+// group is made ends the program.
 //
 // Provide the whole list. If it has lost or gained stripes, making an object in it panics.
 pub fn new_lot(

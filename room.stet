@@ -28,18 +28,26 @@ internal fn Room.should_shrink(edit self, size: Size) -> Bool {
 // the bytes, so the frees pay for moving the rest.
 internal fn is_worth_packing(waste: Int, bytes: Int) -> Bool { waste > bytes / 8 + waste_to_keep }
 
-// How many items a list has room for. It grows by an eighth, since one that doubled and then had
-// some items freed could take more than twice what the rest need.
-internal type Allowance { items: Size = 0 }
+// How many items a list has room for. That depends only on how many it has grown to, and not on the
+// steps that it took. Stet rounds a block up by as much as a quarter, so even a little room that
+// depended on those could cost a lot.
+internal type Allowance { largest_step: Int, items: Size = 0 }
 
-internal fn Allowance.new() -> Allowance { Allowance {} }
+// The list never has room for as many as `largest_step` more items than it has grown to.
+internal fn Allowance.new(largest_step: Int = Int.max_value()) -> Allowance {
+  Allowance { largest_step }
+}
 
 // Call this before adding items.
 internal fn Allowance.make_room<T: Owned>(edit self, edit list: List<T>, more: Size) {
   claim identical(list, old list)
 
-  if list.size + more <= @items { return }
-  @items = max(list.size + more, @items + @items / 8)
+  size = list.size + more
+  if size <= @items { return }
+
+  // This adds under an eighth, since a list that doubled and then had some items freed could take
+  // more than twice what the rest need.
+  @items = size.round_up(min(1 << (size / 16).bit_width(), @largest_step))
   list.reserve_exact(@items - list.size)
 }
 

@@ -12,6 +12,9 @@ internal const freed: u8 = 64
 // The bytes that a Run takes.
 const run_cost = 16
 
+// The room for new bytes. In all the stripes together, that's under 1 MB.
+const most_spare_bytes = 4096
+
 // Cutting bytes out takes no longer for more of them, but makes some others slower to find. So up
 // to this many are marked instead.
 const most_to_mark = 4096
@@ -21,7 +24,7 @@ internal type States {
   // A copy of the last run. That has every byte until some are dropped, and all the newer ones.
   last: Run = Run { first: 0, offset: 0 },
   runs: List<Run> = [Run { first: 0, offset: 0 }],
-  allowance: Allowance = Allowance.new(),
+  allowance: Allowance = Allowance.new(most_spare_bytes),
   // The most memory that packing could save.
   waste: Size = 0,
 }
@@ -175,7 +178,7 @@ fn States.packed(self) -> States {
   claim result.size() == @size() and every at: Int { result.byte_at(at) == @byte_at(at) }
 
   var packed = States.new(), at = 0
-  packed.allowance.make_room(edit packed.bytes, @count_unfreed())
+  packed.bytes.reserve_exact(@count_unfreed())
   while at < @size() {
     invariant packed.size() <= at <= @size()
     invariant every done in 0..at {
