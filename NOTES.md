@@ -1,7 +1,7 @@
 # Notes
 
 ## Open questions about the spec
-None.
+- May a `free` that a stopped job's cleanup calls leave all its packing for later? A package can't tell such a call from any other, so it packs, as the lot's next `free` has to. In a lot of hundreds of millions, that can use up the time that the job's later cleanups need to begin their own frees (README.md, Known to fail). A call that frees without packing would avoid that, but the ticket doesn't ask for one.
 
 ## Rules that must always hold
 1. A lock never has two holders, whatever a program does with its lot.
@@ -22,7 +22,7 @@ None.
 - A lock that's handed over just as a wait times out or is canceled is kept, and the call succeeds. A canceled task can also take a lock that needs no wait.
 - A wait whose timeout is 0s or less, or has run out, gives up at once, and doesn't let other tasks run first. A loop of such waits still lets them run every few milliseconds.
 - Mutexes aren't reentrant, so a thread that locks one twice waits for itself.
-- A panic releases its task's locks, and doesn't mark them as poisoned.
+- A panic or a stop releases its task's locks, and doesn't mark them as poisoned. But a task that has a limit on CPU time and very many guards may leave some locked, since its cleanups can run out of time.
 - A condition's timeout is only for the notification. A waiter that's notified in time waits for the mutex for as long as that takes.
 - `notify_one` picks the oldest waiter. If that one is canceled or stopped before it has the lock again, the next gets the notification, even if it began to wait later.
 - A notification with no waiter isn't kept.
@@ -37,7 +37,7 @@ None.
 - While a lock is passing quickly between threads, or between requests, a few of its sleepers use processor time, which counts toward their CPU limits. Each stops after about 5 ms in a queue.
 - A lot can't be copied. It's a list of stripes, and if that has lost or gained any, making an object in it panics. Their order doesn't matter.
 - A group is freed a stripe at a time, while other threads carry on. So until some `free` has returned, one of its objects may be freed and another not yet. The group's own `is_freed()` is true, and it stops counting toward `max_objects`, before any is.
-- By the time that a stopped job has ended, a `free` that it had begun has freed the whole group and woken its waiters, and a group that it was making is freed. The lot's next `free` that isn't stopped gives back their memory, if that's still to do, and takes the time for it. Any `free` will do, even a repeated one.
+- By the time that a stopped job has ended, a `free` that it had begun has freed the whole group and woken its waiters, and a group that it was making is freed. If there are millions of waiters, some may have to wait for the next `free`. The lot's next `free` that isn't stopped gives back their memory, if that's still to do, and takes the time for it. Any `free` will do, even a repeated one.
 - Dropping a group or an object doesn't free it.
 - An object's `free` gives false if its group is freed already, whatever that group's size.
 - A sleeper that has only been woken to try for a lock hasn't been handed it, so it fails if the mutex is freed before it looks.

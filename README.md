@@ -45,7 +45,7 @@ fn main() {
 }
 ```
 
-A server should free what it makes for each request. Giving the objects to a value with a cleanup does that however the request ends:
+A server should free what it makes for each request. Giving the objects to a value with a cleanup does that however the request ends (but for very large lots, see Known to fail):
 
 ```stet
 import local/parking { Events }
@@ -166,7 +166,7 @@ bench/main.stet gave these times on four x86-64 cores of a shared machine, as th
 | One mutex for all | 42 ns | 359 ns |
 | One of std's semaphores for all | 174 ns | 16,601 ns |
 
-A broadcast to 50,000 sleepers took 4.2 ms, and a report from full counts at the default took 3 ms. A program with 100 million mutexes peaked at 109 MB with full counts. Making, setting and freeing an event took about 0.6 µs, and freeing a large group about 2 ns for each object.
+A broadcast to 50,000 sleepers took 4.2 ms, and a report from full counts at the default took 3 ms. A program with 100 million mutexes peaked at 109 MB with full counts. Making, setting and freeing an event took about 0.6 µs, and freeing a lot's only group of two billion under 1 ms.
 
 bench/load.stet is a whole program, with ten million rows that each have a mutex and an event. These are the medians of 5 runs on the same machine. It peaks at 48 MB, of which 20 are the objects' bytes and most of the rest is the barrier's tasks.
 
@@ -194,7 +194,7 @@ A call such as `lock` is made of *steps*, each of which one stripe runs from sta
 **Also proved:**
 - The table's queues are first in, first out, and a change to one item loses no other, even when the table shrinks.
 - `lock`, `lock_urgently`, `try_lock` and a condition's `wait` return a guard only if a step said that they have the lock. If one of them fails, it has left its queue. `lock_urgently` queues as an urgent sleeper, and `lock` as an ordinary one.
-- A caller is given the turn to initialize an event only while that's unset and nobody else has the turn. That `run_once` runs an initializer only in its turn, and then sets the event, is only tested.
+- A caller is given the turn to initialize an event only while that's unset and nobody else has the turn. That `run_once` runs an initializer only in its turn, and then sets the event even if it's stopped, is only tested.
 - A group's addresses follow the last group's, with none between them. No address is given out twice. The step that gives them out refuses exactly if they and the objects that aren't freed would pass the limit, and then changes nothing. `at` gives each index a different address in its own group.
 - A group's `free` returns true only for the first call, and the count toward the limit is of the groups that aren't freed. Packing a stripe's bytes changes none of them.
 - A stripe's tally never has more waits for an object than it was told of, and is never short by more than its margin, even for an object with no count. That margin is 0 until a full tally is told of another object, and is never above the tally's waits divided by its capacity.
@@ -210,16 +210,19 @@ A call such as `lock` is made of *steps*, each of which one stripe runs from sta
 
 A breach of the first line would be a bug in this package, and ends the whole program. The others panic in the caller.
 
-**Known to fail** (REVIEWS.md): when a task with a limit on CPU time is stopped, its cleanups can run out of time too. Then a group of 100 million objects may stay partly freed, and of 500,000 guards some may stay locked.
+**Known to fail.** When a task with a limit on CPU time is stopped, its cleanups can run out of time too. Stet gives each about 100 ms, or the task's own limit if that's more, and all those of one type about a second.
+- Of 500,000 guards, some may stay locked (REVIEWS.md).
+- A cleanup of yours may never get as far as calling `free`, if an earlier `free` used up the time to pack a lot of hundreds of millions. That happened to the second `free` in one cleanup, and to 5 of 20 owners of 50 million mutexes each. So in such a lot, give each group an owner of its own, and a task no more than ten owners of one type.
+- A stopped `free` has time to wake about two million waiters. Any others sleep until the lot's next `free`.
 
-**Only tested:** all the rest. A stripe is compared with a plain model, which also says whose bell each step rings and which waits are counted. Races with timeouts, cancels and panics are simulated in many orders, and the scripts in test/ use real threads.
+**Only tested:** all the rest. A stripe is compared with a plain model, which also says whose bell each step rings and which waits are counted. Races with timeouts, cancels and panics are simulated in many orders, `run_once` and `free` are stopped at each of their steps, and the scripts in test/ use real threads.
 - That the threads use those steps rightly: a woken sleeper hears its bell and looks, a guard unlocks once, and a stopped thread cleans up. So the spec's guarantees across threads, and that an initializer succeeds only once, still rest partly on tests.
 - That the right sleeper is granted a lock when the one that it was granted to is stopped before it looks.
 - That a notification finds the stripe where its waiters sleep, and that a notified waiter's patience counts from then.
-- That a `free` picks just its group's bytes, and reaches all its stripes before it returns, even if there's another caller, or a small group's `free` is stopped. That it finds a freed condition's waiters, even one that's just going to sleep, and takes back an initializer's turn that was handed over.
+- That a `free` picks just its group's bytes, and reaches all its stripes before it returns, even if there's another caller. That a stopped one reaches them too, whatever the sizes, and that the next gives its memory back. That it finds a freed condition's waiters, even one that's just going to sleep, and takes back an initializer's turn that was handed over.
 - That a lot's memory follows its objects down, and that a report keeps a freed object's name for just as long as its count.
 - That waits end on time, and at once if they have no time left.
 - That a sleeper which is keeping its thread awake still times out, is canceled and gets the lock as any other does, and that it stops when it should.
-- That each object gets one byte of its own, and that the memory for waiters is given back, even if a few of them stay.
+- That each object gets one byte of its own, that a lot takes no more memory for having grown in steps, and that the memory for waiters is given back, even if a few of them stay.
 - That every real wait and no other is told to a tally, and that a report names the right objects and carries the largest of the stripes' margins. Also that counts take no more memory than they should, and give it back.
 - That the check of a lot's stripes finds every list that isn't whole, and that a refusal stops only its caller and leaves both lots as they were.
