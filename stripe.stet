@@ -834,7 +834,6 @@ internal fn Stripe.free(edit self, last: Int, group: Frozen<Group>) -> ignorable
     // The group's maker was stopped before it got here.
     prove if @keeps_rules() { @has_no_sleeper_from(start) }
     @mark_freed(start, lock_queue(last) + 1)
-    prove if (old self).keeps_rules() { @keeps_rules() }
   } else if not @has(last, freed) {
     spec is_idle = @sleepers.is_empty()
     if not @sleepers.is_empty() {
@@ -850,7 +849,6 @@ internal fn Stripe.free(edit self, last: Int, group: Frozen<Group>) -> ignorable
     }
 
     @mark_freed(start, lock_queue(last) + 1)
-    prove if (old self).keeps_rules() { @keeps_rules() }
   }
 
   @states.is_wasteful()
@@ -874,6 +872,7 @@ inline fn Stripe.clear_queues(edit self, start: Int, last: Int, kind: Kind) {
 
   awaited = @awaited_between(start, lock_queue(last) + 1)
   for done, at in awaited {
+    // The positions come in any order, so these speak of the whole range.
     invariant if was_ready { @keeps_rules() and @keeps_bytes_outside(old self, start, to) }
     invariant if was_ready { @only_turns_away(old self, start, to, kind) }
     invariant @sets_no_event(old self) and @states.size() >= to
@@ -918,10 +917,6 @@ inline fn Stripe.awaited_between(self, start: Int, end: Int) -> List<Int> {
 
       at = lock_queue(@sleepers.at(slot).address)
       if start <= at < end { awaited.push(at) }
-    }
-
-    prove every slot: Size {
-      awaited.has(@lock_of(slot)) or not (start <= @lock_of(slot) < end)
     }
 
     prove every at in start..end {
