@@ -382,6 +382,34 @@ fn stopped_owners() {
   }
 }
 
+// The same on several threads at once, with some groups that are large enough to be cut out. A few
+// are kept, between the others, and each of those has one mutex locked throughout.
+fn racing_stopped_owners() {
+  cores.each(4, thread => {
+    var kept = List<(Mutexes, parking.Guard)>()
+    for round in 0..10 {
+      group = Mutexes.new("kept", 300)
+      kept.push((group, group.at(round).lock()))
+      tasks.isolated(
+        limits: tasks.Limits { cpu: :total(2ms) },
+        () => loop {
+          for size in [1 + thread, 1000, 3_000_000] {
+            _owner = Owner { group: Mutexes.new("passing", size) }
+          }
+        },
+      ) catch tasks.StopReport(_) {}
+    }
+
+    for round, (group, _) in kept {
+      for index in 0..300 {
+        insist((group.at(index).try_lock() is none) == (index == round), "the others are untouched")
+      }
+    }
+  })
+
+  insist(parking.object_count() == 4 * 10 * 300, "only the kept groups are left")
+}
+
 type Trial =
   | locks
   | urgent_locks
@@ -395,6 +423,7 @@ type Trial =
   | batches
   | freed_conditions
   | stopped_owners
+  | racing_owners
 
 fn run(trial: Trial, patience: Duration) {
   with parking.Lot = parking.new_lot(patience), Cells = Numbers {} {
@@ -412,6 +441,7 @@ fn run(trial: Trial, patience: Duration) {
       :batches => replaced_batches()
       :freed_conditions => freed_conditions()
       :stopped_owners => stopped_owners()
+      :racing_owners => racing_stopped_owners()
     })
 
     insist(parking.sleeper_count() == 0, "nobody is left in the table")
