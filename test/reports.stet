@@ -80,6 +80,9 @@ fn counts_take_little_memory() {
     rows = Mutexes.new("rows", row_count)
     at_rest = memory_in_use()
     for row in 0..row_count { wait_for(rows, row) }
+
+    // For a second or two, the runtime may keep the blocks that the counts have outgrown.
+    _ = tasks.sleep(3s)
     counts = memory_in_use() - at_rest
     Log.line("the lot took {at_rest - start} bytes, and its counts {counts}")
     insist(at_rest - start < row_count + 500_000, "counts take no memory before any wait")
