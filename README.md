@@ -89,14 +89,14 @@ demo/main.stet is a larger program, a bank with a mutex for each of a million ac
 | Call | What it does |
 |-|-|
 | `new_lot(patience, counts_per_stripe, max_objects)` | Makes a lot. Urgent sleepers, or else newcomers, may get a lock ahead of its oldest sleeper until that has waited for `patience`, which is 1 ms by default. Then it's handed the lock directly. Each stripe counts the waits for up to `counts_per_stripe` objects, 256 by default. The lot holds up to `max_objects` of all kinds together, 4,000,000,000 by default, not counting freed ones. |
-| `mutex.lock(timeout)` | Returns a guard, which unlocks when it's dropped or at `guard.unlock()`. |
+| `mutex.lock(timeout)` | Returns a guard, which unlocks when it's dropped or at `guard.unlock()`. A panic or a stop unlocks it too, and doesn't poison the mutex. A thread that locks a mutex twice waits for itself. |
 | `mutex.lock_urgently(timeout)` | Is like `lock`, but if it has to sleep, it's handed the lock ahead of newcomers and ordinary sleepers, within the limit of `patience`. |
 | `mutex.try_lock()` | Returns a guard, or none if it would have to wait. |
-| `condition.wait(guard, timeout)` | Unlocks and sleeps in one step, and returns a new guard after a notification. |
+| `condition.wait(guard, timeout)` | Unlocks and sleeps in one step, and returns a new guard after a notification. The timeout is only for the notification, and not for the mutex. |
 | `condition.wait_until(guard, timeout, is_ready)` | Waits again and again, until `is_ready` is true with the lock held. |
-| `condition.notify_one()`, `notify_all()` | Moves one waiter, or all, onto the mutex's queue. Each is woken when its turn comes. |
+| `condition.notify_one()`, `notify_all()` | Moves the oldest waiter, or all, onto the mutex's queue. Each is woken when its turn comes. A notification with no waiter isn't kept. |
 | `event.set()`, `is_set()`, `wait(timeout)` | Sets an event for good, tests it, or sleeps until it's set. |
-| `event.run_once(timeout, initialize)` | Runs `initialize` and sets the event, unless it's set. Once `initialize` has returned, the event is set even if a limit stops the caller. Other callers sleep until it ends or the event is set. |
+| `event.run_once(timeout, initialize)` | Runs `initialize` and sets the event, unless it's set. Once `initialize` has returned, the event is set even if a limit stops the caller. Other callers sleep until it ends or the event is set. If it fails, panics or is stopped, the next caller runs its own. |
 | `group.free()`, `is_freed()` | Frees all of a group's objects, even those in use, and never sleeps. Only the first call returns true. An object has both calls too, but its `free` is only for a group of one. |
 | `object_count()` | Counts the objects that aren't freed. |
 | `hottest(count)`, `reset_contention()` | Names the objects that were waited for most often, or starts the counts again. Each entry has the report's `margin`, which says how far off it can be. |
@@ -122,7 +122,7 @@ Once any `free` has returned, the group and its objects are freed for good, thro
 - **Later calls.** `lock`, `lock_urgently`, `wait` and `run_once` fail with `:freed` at once, and so does a condition's wait with a freed mutex's guard. `wait_until` still tests first. `try_lock` gives none, `set` and `notify_one` give false, `notify_all` gives 0, and `is_set` panics. `size` and `at` work as before.
 - **Waiters** wake and fail with `:freed`. So do a condition's waiters whose mutex is freed, notified or not.
 - **What came first stands:** a lock that was handed over, an event that was set, and a notification whose condition is then freed. A holder keeps its guard, and unlocking that is harmless. A running initializer finishes.
-- **Stopped jobs.** If a limit or a panic stops a job in a `free`, the whole group is freed and its waiters are woken by the time that the job has ended. A group whose maker is stopped is freed too. The memory comes back no later than the lot's next `free` that isn't stopped.
+- **Stopped jobs.** If a limit or a panic stops a job in a `free`, the whole group is freed and its waiters are woken by the time that the job has ended. A group whose maker is stopped is freed too. The memory comes back no later than the lot's next `free` that isn't stopped, even a repeated one, which takes the time for it.
 - **Time.** Now and then a `free` of any size packs the whole lot, which takes about 0.6 s for each billion objects that are left.
 - **Memory.** The lot then takes at most twice what its remaining groups cost, plus 4 KB for each gap between them, plus 1 MB. Counts and sleepers are extra. Stet's runtime may hold on to a few megabytes of what was given back for a second or two.
 
@@ -131,7 +131,7 @@ Each of these is an ordinary panic in its caller, so inside a request or `tasks.
 - Making a group that would pass the lot's limit.
 - Making an object in a lot that has lost or gained stripes. `new_lot` returns a list of them, which has to be provided whole.
 - Using an object in another lot than the one that it was made in.
-- Waiting on a condition with two mutexes at once, or giving an index that's outside its group.
+- Waiting on a condition with a second mutex before all the waits with the first have returned, or giving an index that's outside its group.
 - Calling `is_set` on a freed event, or `free` on one object of a larger group that isn't freed.
 
 Two mistakes can't be confined to their caller:
@@ -144,7 +144,7 @@ No object, listed or not, has had more waits since the last reset than its count
     mutex rows[500000]: 401 waits
     mutex rows[997968]: at least 1 wait (counts may be short by 29)
 
-A freed object keeps its count, and its entry has `is_freed`:
+A freed object keeps its count, name and number until a reset, or until it loses the count as any object may. Its entry has `is_freed`:
 
     mutex batch[3] (freed): 5 waits
 
@@ -211,7 +211,7 @@ A call such as `lock` is made of *steps*, each of which one stripe runs from sta
 A breach of the first line would be a bug in this package, and ends the whole program. The others panic in the caller.
 
 **Known to fail.** When a task with a limit on CPU time is stopped, its cleanups can run out of time too. Stet gives each about 100 ms, or the task's own limit if that's more, and all those of one type about a second.
-- Of 500,000 guards, some may stay locked (REVIEWS.md).
+- Of 500,000 guards, some may stay locked.
 - A cleanup of yours may never get as far as calling `free`, if an earlier `free` used up the time to pack a lot of hundreds of millions. That happened to the second `free` in one cleanup, and to 5 of 20 owners of 50 million mutexes each. So in such a lot, give each group an owner of its own, and a task no more than ten owners of one type.
 - A stopped `free` has time to wake about two million waiters. Any others sleep until the lot's next `free`.
 
