@@ -1,7 +1,7 @@
 // What freeing does to the calls that are under way.
 
 import cores
-import parking { Condition, Conditions, Event, Mutex, Mutexes }
+import parking { Condition, Conditions, Event, Events, Mutex, Mutexes }
 import sim
 import tasks
 import ./helpers { Journal, Notes, expect_panic, pause }
@@ -82,6 +82,22 @@ test "freeing a condition fails only the waiter that wasn't notified" {
   expect Journal.text() == "B freed, C locked, D locked, E locked, A locked"
 }
 
+test "a wait on a freed condition doesn't panic for a second mutex, and unlocks that" {
+  sim.set_max_delay(0ms)
+  (first, second) = (Mutex.new("first"), Mutex.new("second"))
+  condition = Condition.new("condition")
+  tasks.each_index(2, n => {
+    pause(n * 1ms)
+    if n == 0 { return listen("A", first, condition) }
+    _guard = first.lock()
+    expect condition.notify_one() and condition.free()
+    listen("B", second, condition)
+    expect second.try_lock() is not none
+  })
+
+  expect Journal.text() == "B freed, A locked"
+}
+
 test "freeing mutexes finds all their conditions' waiters, and no others in the same stripes" {
   sim.set_max_delay(0ms)
   groups = List.filled_by(3, _ => Mutexes.new("mutexes", 254))
@@ -137,6 +153,49 @@ test "a caller that has been given its turn runs nothing if the event is freed f
   })
 
   expect endings() == if is_set { "1 false, 2 false" } else { "1 freed, 2 freed" }
+}
+
+test "freeing a large group takes back a turn, and leaves its neighbors' waiters asleep"
+    with parking.Lot = parking.new_lot(0s) {
+  sim.set_max_delay(0ms)
+  before = Events.new("before", 127)
+  large = Events.new("large", 1_000_000)
+  after = Events.new("after", 127)
+  neighbors = List.filled_by(127, n => before.at(n)) + List.filled_by(127, n => after.at(n))
+  tasks.each_index(3, n => {
+    pause(n * 1ms)
+    if n == 0 {
+      return tasks.each_index(254, at => await("neighbor", neighbors[at]))
+    }
+
+    if n == 2 {
+      expect large.at(500_000).run_once(() => Journal.note("B ran")) fails :freed
+      return
+    }
+
+    expect large.at(500_000).run_once(() => {
+      pause(1s)
+      fail Broken {}
+    }) fails Broken {}
+
+    expect large.free()
+    pause(1s)
+    expect parking.sleeper_count() == 254
+    for event in neighbors { event.set() }
+  })
+
+  expect Journal.lines() == List.filled(254, "neighbor saw")
+}
+
+test "an initializer can't run its own event's again, but may free the event" {
+  event = Event.new("event")
+  has_run = event.run_once(() => {
+    expect event.run_once(0s, () => Journal.note("ran")) fails :timed_out
+    expect event.free()
+  })
+
+  expect has_run and Journal.lines().is_empty()
+  expect event.is_freed() and parking.object_count() == 0
 }
 
 test "a lock that was handed over stands, but not a wakeup to try for it" {

@@ -73,3 +73,20 @@ test "a canceled task is told so, even if it had no time to wait" {
   _guard = mutex.lock()
   expect tasks.limit_waits(0s, () => mutex.lock(0s)) fails :canceled
 }
+
+test "a task that's past its deadline gets a free lock, and is told why it gets no other"
+    with parking.Lot = parking.new_lot(forever) {
+  (idle, held, freed) = (Mutex.new("idle"), Mutex.new("held"), Mutex.new("freed"))
+  _guard = held.lock()
+  freed.free()
+  tasks.limit_waits(1ms, () => {
+    pause(1s)
+    expect idle.lock() succeeds
+    expect held.lock() fails :canceled
+    expect freed.lock() fails :freed
+  })
+
+  expect held.lock(1ms) fails :timed_out
+  expect "{parking.Interrupted.canceled}" == "the wait was canceled"
+  expect "{parking.Interrupted.timed_out}" == "the wait timed out"
+}

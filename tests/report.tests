@@ -232,6 +232,44 @@ test "freed objects of a shifted group keep their numbers, and their places in a
   expect report(9) == before.map(line => line.replace("]:", "] (freed):"))
 }
 
+test "names that aren't ASCII or are empty outlast the freeing of many others" {
+  others = List.filled_by(1000, n => Mutex.new("mutex {n}"))
+  kept = [Mutex.new("größe"), Mutex.new("")]
+  for mutex in others { mutex.free() }
+  for mutex in kept { wait_once(mutex) }
+  expect parking.hottest(9).map(each => "{each.name}[{each.index}] {each.waits}")
+    == ["größe[0] 1", "[0] 1"]
+  expect parking.hottest(0).is_empty()
+}
+
+// A u8 picks one of three groups, and one of its first or last four rows. The last ones wrap round.
+test "a report of any length has the busiest objects, and of equals those that were made first" (
+  picks: List<u8>,
+) {
+  groups = [Mutexes.new("0", 4096), shifted_mutexes("1"), shifted_mutexes("2")]
+  var real = Map<(Int, Int), Int>()
+  for pick in picks {
+    (group, row) = (Int(pick) % 3, (4092 + Int(pick) / 3 % 8) % 4096)
+    wait_once(groups[group].at(row))
+    real.increment((group, row))
+  }
+
+  groups[1].free()
+  expected = real.entry_list()
+    .sorted_by(each => (-each.value, each.key))
+    .map(each => "{each.key.0} {each.key.1} {each.value} {each.key.0 == 1}")
+  for count in 0..=expected.size + 1 {
+    lines =
+      parking.hottest(count).map(each => "{each.name} {each.index} {each.waits} {each.is_freed}")
+    expect lines == expected.first_items(count)
+  }
+}
+
+fn shifted_mutexes(name: Str) -> Mutexes {
+  _ = Events.new("events", 4096)
+  Mutexes.new(name, 4096)
+}
+
 test "a freed object loses its count as any other does, and the margin then covers it" {
   sim.set_max_delay(0ms)
   with parking.Lot = parking.new_lot(counts_per_stripe: 1) {

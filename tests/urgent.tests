@@ -93,6 +93,75 @@ test "a condition's waiter is an ordinary sleeper, however it took the lock" {
   expect Journal.text() == "V, B, A, U"
 }
 
+test "a notified waiter that's overtaken and then canceled passes that on to a later waiter" {
+  sim.set_max_delay(0ms)
+  mutex = Mutex.new("mutex")
+  condition = Condition.new("condition")
+  tasks.each_index(4, n => {
+    pause(n * 1ms)
+    match n {
+      0 => tasks.cancel_when(
+        () => pause(1s),
+        () => {
+          expect condition.wait(mutex.lock()) fails :canceled
+          Journal.note("A canceled")
+        },
+      )
+      1 => {
+        _guard = mutex.lock()
+        pause(10ms)
+        expect condition.notify_one()
+      }
+      2 => {
+        guard = mutex.lock_urgently()
+        Journal.note("U waits")
+        _guard = condition.wait(guard)
+        Journal.note("U locked")
+      }
+      else => {
+        _guard = mutex.lock_urgently()
+        Journal.note("V locked")
+        pause(2s)
+        Journal.note("V unlocks")
+      }
+    }
+  })
+
+  expect Journal.text() == "U waits, V locked, A canceled, V unlocks, U locked"
+}
+
+// A is notified after 100 ms, U comes 2 ms later, and the unlock is `time` after the notification.
+fn order_after_notification(time: Duration) -> Text {
+  sim.set_max_delay(0ms)
+  with parking.Lot = parking.new_lot(40ms), Journal = Notes {} {
+    mutex = Mutex.new("mutex")
+    condition = Condition.new("condition")
+    tasks.each_index(3, n => match n {
+      0 => {
+        _guard = condition.wait(mutex.lock())
+        Journal.note("A")
+      }
+      1 => {
+        pause(100ms)
+        _guard = mutex.lock()
+        expect condition.notify_one()
+        pause(time)
+      }
+      else => {
+        pause(102ms)
+        visit("U", mutex)
+      }
+    })
+
+    Journal.text()
+  }
+}
+
+test order_after_notification {
+  10ms => "U, A"
+  60ms => "A, U"
+}
+
 test "freeing a mutex fails both sorts of sleeper, and later urgent callers" {
   mutex = Mutex.new("mutex")
   hold_for("AU", mutex, name => visit(name, mutex), () => expect mutex.free())
