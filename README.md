@@ -180,7 +180,7 @@ bench/load.stet is a whole program, with ten million rows that each have a mutex
 ## What's proved, checked and tested
 A call such as `lock` is made of *steps*, each of which one stripe runs from start to finish. A *newcomer* is a caller that hasn't slept yet. A sleeper is either *granted* a lock, which is then its own, or only woken to try for it.
 
-**Proved of a stripe,** after any series of its steps, in any order (guarantees.stet):
+**Proved of a stripe,** after any series of its steps, in any order (stripe/guarantees.stet):
 - **One holder.** A step tells a thread that it has a lock only if no thread holds it, and it's then held until it's unlocked or freed. That goes for newcomers and sleepers alike. A lock that's granted to a sleeper is kept for that one alone. A newcomer always gets a lock that nobody has or wants, unless it's freed.
 - **No lost wakeup.** If a lock has sleepers and no thread holds it, one of them has been woken for it since it last looked, and gets it if it's still free. That's still so after a sleeper gives up or is stopped. One that gives up just after it was granted the lock keeps it. No step removes another thread's sleeper, or costs it its place, other than by waking it for a set or a free.
 - **Notifications.** `notify_one` moves the oldest waiter onto its mutex's queue, and no other. If that one gives up or is stopped, the next waiter is moved. A timeout can't undo a notification that came first.

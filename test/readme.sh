@@ -6,7 +6,7 @@ folder=$(mktemp -d)
 trap 'rm -rf "$folder"' EXIT
 
 mkdir "$folder/parking" "$folder/user"
-cp ./*.stet "$folder/parking"
+cp -R ./*.stet stripe "$folder/parking"
 awk -v to="$folder/user/example" '
   /^```stet$/ { file = to (++count) ".stet"; next }
   /^```$/ { file = "" }
