@@ -5,10 +5,10 @@ unique type Sweep { number: Size } cleanup sweep_after_stop(number)
 
 // Returns true if this is the first call for the group.
 fn free_group(number: Size, lot: Notify) -> Bool {
-  claim result == (Lot.begin_freeing(0, number) returned true)
+  claim result == (Lot.begin_freeing(directory, number) returned true)
   claim sweep(number) called
 
-  is_first = Lot.begin_freeing(0, number, lot) catch _ { panic_in_wrong_lot() }
+  is_first = Lot.begin_freeing(directory, number, lot) catch _ { panic_in_wrong_lot() }
 
   // A later caller sweeps too, since it mustn't return while the first is still on its way.
   under_way = Sweep { number }
@@ -22,11 +22,11 @@ fn free_group(number: Size, lot: Notify) -> Bool {
 // Returns whether any free that was stopped is still unfinished.
 fn finish_free(number: Size) -> Bool {
   for address in sweep(number) { Lot.pack(address) }
-  Lot.finish_freeing(0, number)
+  Lot.finish_freeing(directory, number)
 }
 
 fn finish_stopped_frees() {
-  while Lot.stopped_free(0) is some(number) { _ = finish_free(number) }
+  while Lot.stopped_free(directory) is some(number) { _ = finish_free(number) }
 }
 
 // After a stop a cleanup has little time, so this leaves the packing to the lot's next free. Waking
@@ -35,7 +35,7 @@ fn sweep_after_stop(number: Size) {
   claim Lot.pack never called
 
   under_way = Sweep { number }
-  Lot.note_stopped_free(0, number)
+  Lot.note_stopped_free(directory, number)
   _ = sweep(number)
   under_way.cancel_cleanup()
 }
@@ -43,7 +43,7 @@ fn sweep_after_stop(number: Size) {
 // Frees a group's objects and wakes their waiters, and returns an address in each stripe that's
 // then worth packing. Any number of threads can run this at once, or again.
 fn sweep(number: Size) -> List<Int> {
-  group = Frozen.of(Lot.group_numbered(0, number) else return [])
+  group = Frozen.of(Lot.group_numbered(directory, number) else return [])
   Entry { first, size, kind, .. } = group.entry
   var wasteful = List<Int>()
 
@@ -63,12 +63,12 @@ fn sweep(number: Size) -> List<Int> {
 }
 
 fn is_group_freed(span: Span) -> Bool {
-  Lot.is_group_freed(0, span.number, span.lot) catch _ { panic_in_wrong_lot() }
+  Lot.is_group_freed(directory, span.number, span.lot) catch _ { panic_in_wrong_lot() }
 }
 
 fn free_object(address: Int, lot: Notify) -> Bool {
-  if Lot.label(0).lot != lot { panic_in_wrong_lot() }
-  group = Lot.entry_of(0, address) else {
+  if Lot.label(directory).lot != lot { panic_in_wrong_lot() }
+  group = Lot.entry_of(directory, address) else {
     finish_stopped_frees()
     return false
   }

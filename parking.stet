@@ -7,7 +7,7 @@ part mutex, condition, event, freeing, report
 
 import tasks { Notify, WaitEnd }
 import ./groups { Entry, Group, Span }
-import ./stripe { Freed, Outcome, Seat, Stripe, WrongLot, stripe_count }
+import ./stripe { Freed, Outcome, Seat, Stripe, WrongLot, directory, stripe_count }
 import ./tally
 
 // On a thread that has nothing else to run, these take about 50 µs.
@@ -60,7 +60,7 @@ pub fn new_lot(
 }
 
 // Counts the objects that count toward `max_objects`, which are those that aren't freed.
-pub fn object_count() -> Size uses Lot { Lot.object_count(0) }
+pub fn object_count() -> Size uses Lot { Lot.object_count(directory) }
 
 // Frees a group whose maker is stopped halfway, since nobody else ever could.
 unique type Unfinished { number: Size, lot: Notify } cleanup free_group(number, lot)
@@ -70,14 +70,14 @@ fn reserve(kind: Kind, name: Str, size: Size) -> Span {
   // Nobody has an object without a group. A list can't be changed once it has been provided, so a
   // lot that was whole for its first group still is.
   claim before Lot.reserve {
-    Lot.has_had_groups(0) returned true or is_lot_whole returned true
+    Lot.has_had_groups(directory) returned true or is_lot_whole returned true
   }
 
-  if not Lot.has_had_groups(0) and not is_lot_whole() {
+  if not Lot.has_had_groups(directory) and not is_lot_whole() {
     panic("a parking lot has lost or gained stripes")
   }
 
-  span = Lot.reserve(0, kind, name, size)
+  span = Lot.reserve(directory, kind, name, size)
     else panic("a group would pass its parking lot's limit on objects")
   unfinished = Unfinished { number: span.number, lot: span.lot }
   end = span.first + size

@@ -49,7 +49,7 @@ pub fn hottest(count: Size) -> List<Contention> uses Lot {
     margin = max(margin, found.margin)
     for address, each in found.counts {
       entry = each.freed_group?.entry
-        else Lot.entry_of(0, address)
+        else Lot.entry_of(directory, address)
         else find_group(address, edit margin)?.entry
         else continue
       ranks.push(Rank { address, serial_number: entry.serial_number(address), count: each })
@@ -81,7 +81,7 @@ type Rank { address: Int, serial_number: Int, count: tally.Count }
 // Finds the group of an object that wasn't freed when its count was read. If it has since been
 // freed and lost its count too, it has to be left out, so this raises the margin to cover that.
 fn find_group(address: Int, edit margin: Size) -> Group? {
-  if Lot.group_of(0, address) is some(group) { return group }
+  if Lot.group_of(directory, address) is some(group) { return group }
   match Lot.remains_of(address) {
     :group(group) => group.value
     :margin(later) => {

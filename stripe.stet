@@ -1,6 +1,6 @@
 // One stripe of a lot: the state bytes of its share of the objects, and its part of the table of
 // wait queues. Each `internal` method is one step under the stripe's guard, and its first argument
-// is an address, which picks the stripe.
+// picks the stripe. That's an object's address, or else the stripe's own number.
 //
 // A byte and its queue are under the same guard, so a wakeup and a timeout can't overlap. Whichever
 // comes second sees what the first did.
@@ -49,7 +49,7 @@ pub unique port type Stripe {
   // Counts the times that the tally has been reset.
   period: Size = 0,
   lookouts: Lookouts = Lookouts.new(),
-  // Only the lot's first stripe has any of these.
+  // Only the stripe `directory` has any of these.
   groups: Groups,
   // Tells this stripe from the lot's others.
   id: Notify,

@@ -2,18 +2,15 @@
 
 part of stripe
 
-internal fn Stripe.has_had_groups(self, _first_stripe: Int) -> Bool { @groups.made > 0 }
+// The first argument of each of these steps. In any other stripe they would find no groups.
+internal const directory = 0
 
-internal fn Stripe.object_count(self, _first_stripe: Int) -> Size { @groups.object_count }
+internal fn Stripe.has_had_groups(self, _directory: Int) -> Bool { @groups.made > 0 }
+
+internal fn Stripe.object_count(self, _directory: Int) -> Size { @groups.object_count }
 
 // Returns none if the group would pass the limit.
-internal fn Stripe.reserve(
-  edit self,
-  _first_stripe: Int,
-  kind: Kind,
-  name: Str,
-  size: Size,
-) -> Span? {
+internal fn Stripe.reserve(edit self, _directory: Int, kind: Kind, name: Str, size: Size) -> Span? {
   claim (result is none) == (old @groups.object_count + size > @groups.max_objects)
   claim if result is none { identical(self, old self) }
   claim if result is some(span) {
@@ -24,7 +21,7 @@ internal fn Stripe.reserve(
 }
 
 // Stops counting a group's objects, and returns false if that has been done already.
-internal fn Stripe.begin_freeing(edit self, _first_stripe: Int, number: Int, lot: Notify) -> Bool
+internal fn Stripe.begin_freeing(edit self, _directory: Int, number: Int, lot: Notify) -> Bool
     fails WrongLot {
   claim fails == (lot != @lot)
   claim if succeeds {
@@ -36,18 +33,18 @@ internal fn Stripe.begin_freeing(edit self, _first_stripe: Int, number: Int, lot
 }
 
 // Returns whether any free that was stopped is still unfinished.
-internal fn Stripe.finish_freeing(edit self, _first_stripe: Int, number: Int) -> Bool {
+internal fn Stripe.finish_freeing(edit self, _directory: Int, number: Int) -> Bool {
   @groups.finish_freeing(number)
   @groups.stopped_free() is not none
 }
 
-internal fn Stripe.note_stopped_free(edit self, _first_stripe: Int, number: Size) {
+internal fn Stripe.note_stopped_free(edit self, _directory: Int, number: Size) {
   @groups.note_stopped_free(number)
 }
 
-internal fn Stripe.stopped_free(self, _first_stripe: Int) -> Size? { @groups.stopped_free() }
+internal fn Stripe.stopped_free(self, _directory: Int) -> Size? { @groups.stopped_free() }
 
-internal fn Stripe.is_group_freed(self, _first_stripe: Int, number: Int, lot: Notify) -> Bool
+internal fn Stripe.is_group_freed(self, _directory: Int, number: Int, lot: Notify) -> Bool
     fails WrongLot {
   claim fails == (lot != @lot)
   claim if succeeds { result != @groups.has_live(number) }
@@ -57,14 +54,14 @@ internal fn Stripe.is_group_freed(self, _first_stripe: Int, number: Int, lot: No
 }
 
 // These three return none once the group is gone. By then its objects' counts have it.
-internal fn Stripe.entry_of(self, _first_stripe: Int, address: Int) -> Entry? {
+internal fn Stripe.entry_of(self, _directory: Int, address: Int) -> Entry? {
   @groups.holding(address)
 }
 
-internal fn Stripe.group_numbered(self, _first_stripe: Int, number: Int) -> Group? {
+internal fn Stripe.group_numbered(self, _directory: Int, number: Int) -> Group? {
   @groups.with_name(try @groups.numbered(number))
 }
 
-internal fn Stripe.group_of(self, _first_stripe: Int, address: Int) -> Group? {
+internal fn Stripe.group_of(self, _directory: Int, address: Int) -> Group? {
   @groups.with_name(try @groups.holding(address))
 }
