@@ -1,14 +1,16 @@
-// A table of first-in, first-out queues, each found by a number. Only a queue that has items takes
+// A table of first-in, first-out queues, each found by an id. Only a queue that has items takes
 // any memory. Items stay in one slot from when they're added until they're removed, so one can
 // leave from the middle of a queue, or move to another, in constant time.
 
 import ./room { Room }
 import ./slots { Slots }
 
+internal type QueueId = distinct Int
+
 internal type Queues<T: Owned> {
   slots: Slots<Node<T>> = Slots.new(),
   // Has an entry for each queue that isn't empty.
-  ends: Map<Int, Ends> = Map(),
+  ends: Map<QueueId, Ends> = Map(),
   ends_room: Room = Room.new(),
   history: ProofOnly<History> = proof_only(History { turns: SpecMap<Int, Turn>(), joins: 0 }),
 }
@@ -24,7 +26,7 @@ type Ends { first: Size, last: Size }
 
 // The first item's `previous` and the last one's `next` mean nothing, and aren't kept up. So the
 // first can leave without touching another item, which is often in another core's cache.
-type Place { queue: Int, previous: Size, next: Size }
+type Place { queue: QueueId, previous: Size, next: Size }
 
 // The claims describe a table by a slot's item, its queue and when it joined that, and by each
 // queue's oldest item. They're opaque so that a caller's proofs stay clear of the links.
@@ -33,7 +35,7 @@ internal spec fn Queues.item(self, slot: Int) -> T? {
   if @slots.item(slot) is some(node) { node.item } else { none }
 }
 
-internal spec fn Queues.queue_of(self, slot: Int) -> Int? {
+internal spec fn Queues.queue_of(self, slot: Int) -> QueueId? {
   opaque
   @place_of(slot)?.queue
 }
@@ -43,7 +45,7 @@ internal spec fn Queues.turn(self, slot: Int) -> Int {
   @history.turns.get(slot)?.number else 0
 }
 
-internal spec fn Queues.oldest(self, queue: Int) -> Size? {
+internal spec fn Queues.oldest(self, queue: QueueId) -> Size? {
   opaque
   @ends.get(queue)?.first
 }
@@ -73,14 +75,14 @@ internal spec fn Queues.is_newest(self, slot: Int) -> Bool {
 
 // A queue has the same oldest item as before, unless that was this one.
 internal spec fn Queues.keeps_oldest(self, before: Queues<T>, slot: Int) -> Bool {
-  every queue: Int {
+  every queue: QueueId {
     before.oldest(queue) == slot or @oldest(queue) == before.oldest(queue)
   }
 }
 
 // A queue has an oldest item exactly if it has any.
 internal spec fn Queues.is_orderly(self) -> Bool {
-  (every queue: Int {
+  (every queue: QueueId {
     if @oldest(queue) is some(slot) { @queue_of(slot) == queue }
   })
     and (every slot: Size {
@@ -89,7 +91,7 @@ internal spec fn Queues.is_orderly(self) -> Bool {
 }
 
 internal fn Queues.new() -> Queues<T> {
-  claim every queue: Int { result.oldest(queue) is none }
+  claim every queue: QueueId { result.oldest(queue) is none }
   claim every slot: Size { result.item(slot) is none and result.queue_of(slot) is none }
 
   Queues {}
@@ -110,7 +112,7 @@ internal fn Queues.is_empty(self) -> Bool {
 internal fn Queues.add(edit self, take item: T) -> Size {
   claim (old self).item(result) is none and identical(@item(result), item)
   claim @queue_of(result) is none and @differs_only_at(old self, result)
-  claim every queue: Int { @oldest(queue) == (old self).oldest(queue) }
+  claim every queue: QueueId { @oldest(queue) == (old self).oldest(queue) }
 
   @slots.add(Node { item })
 }
@@ -127,7 +129,7 @@ internal fn Queues.at(self, slot: Size) -> read T {
   node_in(@slots, slot).item
 }
 
-internal fn Queues.queue_at(self, slot: Size) -> Int? {
+internal fn Queues.queue_at(self, slot: Size) -> QueueId? {
   claim result == @queue_of(slot)
 
   node_in(@slots, slot).place?.queue
@@ -152,13 +154,13 @@ internal fn Queues.put(edit self, slot: Size, take item: T) {
   claim (old self).item(slot) is not none and identical(@item(slot), item)
   claim @queue_of(slot) == (old self).queue_of(slot) and @turn(slot) == (old self).turn(slot)
   claim @differs_only_at(old self, slot)
-  claim every queue: Int { @oldest(queue) == (old self).oldest(queue) }
+  claim every queue: QueueId { @oldest(queue) == (old self).oldest(queue) }
 
   set_item(edit @slots, slot, item)
 }
 
 // Returns the slot of the item that has been in a queue for longest.
-internal fn Queues.first(self, queue: Int) -> Size? {
+internal fn Queues.first(self, queue: QueueId) -> Size? {
   claim result == @oldest(queue)
   claim if result is some(slot) { @queue_of(slot) == queue and @item(slot) is not none }
   claim every other: Size {
@@ -171,11 +173,11 @@ internal fn Queues.first(self, queue: Int) -> Size? {
 }
 
 // Puts an item at the back of a queue.
-internal fn Queues.join(edit self, slot: Size, queue: Int) {
+internal fn Queues.join(edit self, slot: Size, queue: QueueId) {
   require node_in(@slots, slot).place is none
   claim (old self).queue_of(slot) is none and @item(slot) is not none
   claim @oldest(queue) == ((old self).oldest(queue) else slot)
-  claim every other: Int { other == queue or @oldest(other) == (old self).oldest(other) }
+  claim every other: QueueId { other == queue or @oldest(other) == (old self).oldest(other) }
   claim @queue_of(slot) == queue and identical(@item(slot), (old self).item(slot))
   claim @is_newest(slot)
 
@@ -214,16 +216,16 @@ internal fn Queues.join(edit self, slot: Size, queue: Int) {
   prove @place_of(slot) == Place { queue, previous: last, next: slot }
   prove last == slot
     or ((old self).place_of(last) is some(was) and @place_of(last) == Place { ..was, next: slot })
-  prove every other: Int { other == queue or @ends.get(other) == (old @ends).get(other) }
+  prove every other: QueueId { other == queue or @ends.get(other) == (old @ends).get(other) }
   prove @ends.get(queue) == Ends { first: (old self).oldest(queue) else slot, last: slot }
   prove last == ((old @ends).get(queue)?.last else slot)
-  prove every other: Int {
+  prove every other: QueueId {
     if (old @ends).get(other) is some(both) {
       (old self).queue_of(both.first) == other and (old self).queue_of(both.last) == other
     }
   }
 
-  prove every other: Int {
+  prove every other: QueueId {
     if @ends.get(other) is some(both) {
       @queue_of(both.first) == other and @queue_of(both.last) == other
     }
@@ -295,7 +297,7 @@ internal fn Queues.step_out(edit self, slot: Size) -> ignorable Bool {
     @queue_of(other) == if other == slot { none } else { (old self).queue_of(other) }
   }
 
-  prove every other: Int {
+  prove every other: QueueId {
     if @ends.get(other) is some(both) {
       @queue_of(both.first) == other and @queue_of(both.last) == other
     }
@@ -317,7 +319,7 @@ internal fn Queues.step_out(edit self, slot: Size) -> ignorable Bool {
     (old self).place_of(next) is some(was) and @place_of(next) == Place { ..was, previous }
   }
 
-  prove every other: Int { other == queue or @ends.get(other) == (old @ends).get(other) }
+  prove every other: QueueId { other == queue or @ends.get(other) == (old @ends).get(other) }
   prove every other: Size { @is_linked(other) } by { prove (old self).is_linked(other) }
   prove every early: Size {
     every late: Size { @links_keep_order(early, late) }
@@ -362,7 +364,7 @@ fn set_place<T: Owned>(edit slots: Slots<Node<T>>, slot: Size, place: Place?) {
 // The ends and the links agree with the order in which the items joined.
 spec fn Queues.has_true_links(self) -> Bool {
   opaque
-  (every queue: Int {
+  (every queue: QueueId {
     if @ends.get(queue) is some(ends) {
       @queue_of(ends.first) == queue and @queue_of(ends.last) == queue
     }

@@ -7,7 +7,7 @@ type Line = Int where 0 <= it < 3
 type Step = add(Line) | move(u8, Line) | step_out(u8) | remove(u8)
 type Listed { slot: Size, item: Int, queue: Line? }
 
-fn Queues.drain(edit self, queue: Int) -> List<Size> {
+fn Queues.drain(edit self, queue: QueueId) -> List<Size> {
   var slots = List<Size>()
   while @first(queue) is some(slot) {
     slots.push(slot)
@@ -23,13 +23,13 @@ test "the queues agree with one plain list" (steps: List<Step>) {
     match step {
       :add(queue) => {
         slot = queues.add(item)
-        queues.join(slot, queue)
+        queues.join(slot, QueueId(queue))
         model.push(Listed { slot, item, queue })
       }
       :move(pick, queue) => if not model.is_empty() {
         listed = model.remove(Int(pick) % model.size)
         queues.step_out(listed.slot)
-        queues.join(listed.slot, queue)
+        queues.join(listed.slot, QueueId(queue))
         model.push(Listed { ..listed, queue })
       }
       :step_out(pick) => if not model.is_empty() {
@@ -50,8 +50,8 @@ test "the queues agree with one plain list" (steps: List<Step>) {
     var drained = copy queues
     for queue in 0..3 {
       expected = model.filter(listed => listed.queue == queue).map(listed => listed.slot)
-      expect queues.first(queue) == expected.first()
-      expect drained.drain(queue) == expected
+      expect queues.first(QueueId(queue)) == expected.first()
+      expect drained.drain(QueueId(queue)) == expected
     }
   }
 }
@@ -66,7 +66,7 @@ test "a steady turnover of items needs no more memory" {
 
 fn pass_through(edit queues: Queues<Int>, queue: Int) {
   slot = queues.add(queue)
-  queues.join(slot, queue)
+  queues.join(slot, QueueId(queue))
   queues.remove(slot)
 }
 

@@ -20,7 +20,7 @@ import tasks { Notify, UnitId }
 import ./audiences { Audiences }
 import ./groups { Entry, Group, Groups, Span }
 import ./lookouts { Lookouts, longest_watch }
-import ./queues { Queues }
+import ./queues { QueueId, Queues }
 import ./room { Room }
 import ./strides { keys_between }
 import ./states { States, freed }
@@ -36,10 +36,10 @@ pub unique port type Stripe {
   lot: Notify,
   states: States = States.new(),
   patience: Duration,
-  // The queues are numbered by `lock_queue`, `event_queue` and `condition_queue`.
+  // The queues are named by `lock_queue`, `event_queue` and `condition_queue`.
   sleepers: Queues<Sleeper> = Queues.new(),
   // A lock's queue has all its sleepers in the order that they came. This has the slots of the
-  // urgent ones among them, in a queue of the same number.
+  // urgent ones among them, in a queue with the same id.
   urgent: Queues<Size> = Queues.new(),
   audiences: Audiences = Audiences.new(),
   // Has an entry for each of this stripe's conditions that a thread is waiting on.
@@ -147,9 +147,7 @@ internal fn new(
 internal fn Stripe.label(self, _stripe: Int) -> Label { Label { lot: @lot, id: @id } }
 
 // Makes a byte for each of this stripe's addresses, up to this one.
-internal fn Stripe.make_room(edit self, address: Int) {
-  @states.grow_to(address / stripe_count + 1)
-}
+internal fn Stripe.make_room(edit self, address: Int) { @states.grow_to(position_of(address) + 1) }
 
 // In another lot the same address is some other object's, so carrying on could give a lock two
 // holders.
@@ -163,7 +161,7 @@ fn Stripe.check_lot(self, lot: Notify) {
 inline fn Stripe.check_live(self, address: Int, lot: Notify) -> ignorable u8 {
   claim fails == @refuses(address, lot)
   claim if succeeds {
-    0 <= lock_queue(address) < @states.size() and flags_in(result) == @flags(lock_queue(address))
+    0 <= position_of(address) < @states.size() and flags_in(result) == @flags(position_of(address))
   }
 
   @check_lot(lot)

@@ -13,12 +13,12 @@ const had_listeners: u8 = 16
 // The lock has been granted to a sleeper that hasn't come for it yet, so nobody may unlock it.
 const is_handed_over: u8 = 32
 
-inline fn Stripe.byte(self, address: Int) -> u8 { @states.get(address / stripe_count) }
+inline fn Stripe.byte(self, address: Int) -> u8 { @states.get(position_of(address)) }
 
 inline fn Stripe.has(self, address: Int, bits: u8) -> Bool {
-  claim 0 <= lock_queue(address) < @states.size()
+  claim 0 <= position_of(address) < @states.size()
   claim if (bits & ~flag_bits) == 0 {
-    result == @flags(lock_queue(address)).has_any(flags_in(bits))
+    result == @flags(position_of(address)).has_any(flags_in(bits))
   }
 
   (@byte(address) & bits) != 0
@@ -27,7 +27,7 @@ inline fn Stripe.has(self, address: Int, bits: u8) -> Bool {
 // Replaces a byte if it has exactly the bits `from`. Steps try this first for their usual case,
 // and do the same the long way if it gives false.
 inline fn Stripe.try_swap(edit self, address: Int, from: u8, to: u8) -> Bool {
-  spec at = lock_queue(address)
+  spec at = position_of(address)
   claim if result {
     0 <= at < @states.size()
       and @states.size() == (old @states).size()
@@ -38,21 +38,21 @@ inline fn Stripe.try_swap(edit self, address: Int, from: u8, to: u8) -> Bool {
     identical(self, old self)
   }
 
-  @states.try_swap(address / stripe_count, from, to)
+  @states.try_swap(position_of(address), from, to)
 }
 
 inline fn Stripe.set_bits(edit self, address: Int, bits: u8) {
   claim not (old self).is_freed_at(address)
-  claim @has_changed_bits(old self, lock_queue(address), bits, true)
+  claim @has_changed_bits(old self, position_of(address), bits, true)
 
-  proof bits_change(@states.byte_at(lock_queue(address)), bits)
-  @states.change(address / stripe_count, cleared: 0, set: bits)
+  proof bits_change(@states.byte_at(position_of(address)), bits)
+  @states.change(position_of(address), cleared: 0, set: bits)
 }
 
 inline fn Stripe.clear_bits(edit self, address: Int, bits: u8) {
   claim not (old self).is_freed_at(address)
-  claim @has_changed_bits(old self, lock_queue(address), bits, false)
+  claim @has_changed_bits(old self, position_of(address), bits, false)
 
-  proof bits_change(@states.byte_at(lock_queue(address)), bits)
-  @states.change(address / stripe_count, cleared: bits, set: 0)
+  proof bits_change(@states.byte_at(position_of(address)), bits)
+  @states.change(position_of(address), cleared: bits, set: 0)
 }

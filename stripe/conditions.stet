@@ -40,19 +40,20 @@ internal fn Stripe.bound_mutex(self, condition: Int, lot: Notify) -> Int? fails 
 
 internal fn Stripe.unlock_and_listen(edit self, mutex: Int, lot: Notify, condition: Int) -> Seat
     fails WrongLot | Freed uses Clock, tasks {
+  spec at = position_of(mutex)
   claim fails == (old self).refuses(mutex, lot)
   claim if succeeds and (old self).keeps_rules() {
-    @has_taken_back(old self, lock_queue(mutex)) and @respects_patience(old self, lock_queue(mutex))
+    @has_taken_back(old self, at) and @respects_patience(old self, at)
   }
 
   claim if succeeds { @is_new_in_queue(result.slot, condition_queue(condition)) }
-  claim if succeeds { @lock_of(result.slot) == lock_queue(mutex) }
+  claim if succeeds { @lock_of(result.slot) == at }
 
   @check_live(mutex, lot)
   @release(mutex)
   seat = @add_sleeper(mutex)
   spec seated = @sleepers
-  @audiences.add(lock_queue(mutex), condition_queue(condition))
+  @audiences.add(position_of(mutex), condition_queue(condition))
   @sleepers.join(seat.slot, condition_queue(condition))
   proof listings_stay_true(seated, @sleepers, @urgent, seat.slot)
   seat
@@ -110,8 +111,8 @@ internal fn Stripe.notify_all(edit self, _mutex: Int, condition: Int) -> Size us
 }
 
 // Moves a listener to the back of its mutex's queue. It's woken only when its turn comes.
-fn Stripe.requeue(edit self, slot: Size, now: MonotonicTime, chosen_by: Int?) {
-  spec was_ready = (old self).keeps_rules() and ((old @sleepers).queue_of(slot) else 0) < 0
+fn Stripe.requeue(edit self, slot: Size, now: MonotonicTime, chosen_by: Address?) {
+  spec was_ready = (old self).keeps_rules() and (old self).is_in_condition_queue(slot)
   claim if was_ready { @keeps_rules() and @keeps_sleepers(old self) }
   claim @keeps_holders(old self)
   claim if was_ready {

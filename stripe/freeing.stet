@@ -19,7 +19,7 @@ internal fn Stripe.is_freed(self, address: Int, lot: Notify) -> Bool fails Wrong
 internal fn Stripe.free(edit self, last: Int, group: Frozen<Group>) -> ignorable Bool
     uses Clock, tasks {
   spec from = first_position(last, group.entry.first)
-  spec to = lock_queue(last) + 1
+  spec to = position_of(last) + 1
 
   // No other object is touched, and no other sleeper.
   claim if (old self).keeps_rules() { @keeps_bytes_outside(old self, from, to) }
@@ -34,12 +34,12 @@ internal fn Stripe.free(edit self, last: Int, group: Frozen<Group>) -> ignorable
   if start >= @states.size() {
     // The group's maker was stopped before it got here.
     prove if @keeps_rules() { @has_no_sleeper_from(start) }
-    @mark_freed(start, lock_queue(last) + 1)
+    @mark_freed(start, position_of(last) + 1)
   } else if not @has(last, freed) {
     spec is_idle = @sleepers.is_empty()
     if not @sleepers.is_empty() {
       @clear_queues(start, last, group.entry.kind)
-      @clear_audiences(start, lock_queue(last) + 1)
+      @clear_audiences(start, position_of(last) + 1)
     }
 
     @tally.note_freed(last, group)
@@ -49,26 +49,28 @@ internal fn Stripe.free(edit self, last: Int, group: Frozen<Group>) -> ignorable
       @audiences.has_none_between(start, to) and every at in start..to { @is_unawaited(at) }
     }
 
-    @mark_freed(start, lock_queue(last) + 1)
+    @mark_freed(start, position_of(last) + 1)
   }
 
   @states.is_wasteful()
 }
 
 // Returns the position of a group's first byte in the stripe that has the address `last`.
-fn first_position(last: Int, first: Int) -> Int { lock_queue(last) - (last - first) / stripe_count }
+fn first_position(last: Int, first: Int) -> Int {
+  position_of(last) - (last - first) / stripe_count
+}
 
 // Wakes all that wait for a lock or an event, from the position `start` to the address `last`.
 inline fn Stripe.clear_queues(edit self, start: Int, last: Int, kind: Kind) {
   spec was_ready = (old self).keeps_rules()
-  spec to = lock_queue(last) + 1
+  spec to = position_of(last) + 1
   claim if was_ready { @keeps_rules() and @keeps_bytes_outside(old self, start, to) }
   claim if was_ready { @only_turns_away(old self, start, to, kind) }
   claim if was_ready {
     every at in start..to { @is_unawaited(at) }
   }
 
-  awaited = @awaited_between(start, lock_queue(last) + 1)
+  awaited = @awaited_between(start, position_of(last) + 1)
   for done, at in awaited {
     // The positions come in any order, so these speak of the whole range.
     invariant if was_ready { @keeps_rules() and @keeps_bytes_outside(old self, start, to) }
@@ -77,8 +79,8 @@ inline fn Stripe.clear_queues(edit self, start: Int, last: Int, kind: Kind) {
     invariant @fills_no_queue(old self)
       and every cleared in awaited[..done] { @is_unawaited(cleared) }
 
-    address = last - (lock_queue(last) - at) * stripe_count
-    prove lock_queue(address) == at
+    address = last - (position_of(last) - at) * stripe_count
+    prove position_of(address) == at
     @turn_away_waiters(address)
     if kind is :event and @has(address, is_handed_over) { @take_back_turn(address) }
   }
@@ -113,18 +115,16 @@ inline fn Stripe.awaited_between(self, start: Int, end: Int) -> List<Int> {
         awaited.has(@lock_of(seen)) or not (start <= @lock_of(seen) < end)
       }
 
-      at = lock_queue(@sleepers.at(slot).address)
+      at = position_of(@sleepers.at(slot).address)
       if start <= at < end { awaited.push(at) }
     }
 
     prove every at in start..end {
-      if @keeps_rules() and @sleepers.oldest(at) is some(slot) { @lock_of(slot) == at }
+      if @keeps_rules() and @sleepers.oldest(lock_queue(at)) is some(slot) { @lock_of(slot) == at }
     }
 
     prove every at in start..end {
-      if @keeps_rules() and @sleepers.oldest(first_event_queue + at) is some(slot) {
-        @lock_of(slot) == at
-      }
+      if @keeps_rules() and @sleepers.oldest(event_queue(at)) is some(slot) { @lock_of(slot) == at }
     }
   }
 
@@ -145,7 +145,7 @@ fn Stripe.find_awaited(self, start: Int, end: Int) -> Int? {
 // A lock that has been handed over stands, but no initializer starts for a freed event. Its taker
 // is in no queue, and this is rare enough to search for it.
 fn Stripe.take_back_turn(edit self, event: Int) {
-  spec at = lock_queue(event)
+  spec at = position_of(event)
   spec was_ready = (old self).keeps_rules() and (old self).is_unawaited(at)
   claim @fills_no_queue(old self) and @keeps_bytes_outside(old self, at, at + 1)
   claim if was_ready {
@@ -171,7 +171,8 @@ inline fn Stripe.clear_audiences(edit self, start: Int, end: Int) {
 
   while @audiences.first_between(start, end) is some(queue) {
     slot = @sleepers.first(queue) else panic("a queue is only listed while it has listeners")
-    if queue >= 0 or not (start <= lock_queue(@sleepers.at(slot).address) < end) {
+    if not is_condition_queue(queue)
+        or not (start <= position_of(@sleepers.at(slot).address) < end) {
       panic("a condition's listeners all have the same mutex")
     }
 

@@ -1,26 +1,25 @@
-// The words for a stripe's claims. An object is known here by the position of its byte, `at`, which
-// is also the number of its lock's queue.
+// The words for a stripe's claims. An object is known here by the position of its byte, `at`.
 
 part of stripe
 
 // ---- What holds between steps
 
 // What's true of a stripe between any two of its steps.
-spec fn Stripe.keeps_rules(self) -> Bool { @keeps_rules_but_for(-1) }
+spec fn Stripe.keeps_rules(self) -> Bool { @keeps_rules_but_for(none) }
 
 // In the middle of a step, one queue may have news that its sleepers haven't been given yet.
-spec fn Stripe.keeps_rules_but_for(self, queue: Int) -> Bool {
+spec fn Stripe.keeps_rules_but_for(self, queue: QueueId?) -> Bool {
   (every slot: Size { @is_in_its_place(slot) })
     and @lists_urgent_sleepers()
     and (every at in 0..@states.size() { @has_true_bits(at) })
-    and (every at in 0..@states.size() { queue == at or @is_offered(at) })
-    and (every at in 0..@states.size() { queue == first_event_queue + at or @is_announced(at) })
+    and (every at in 0..@states.size() { queue == lock_queue(at) or @is_offered(at) })
+    and (every at in 0..@states.size() { queue == event_queue(at) or @is_announced(at) })
 }
 
 // Nobody sleeps on for a free lock, since its oldest sleeper has been woken, and none is urgent.
 // For an event that's set, `is_announced` says more.
 spec fn Stripe.is_offered(self, at: Int) -> Bool {
-  slot = @sleepers.oldest(at) else return true
+  slot = @sleepers.oldest(lock_queue(at)) else return true
   @flags(at).is_locked
     or @flags(at).has_happened
     or (@state_of(slot) == :roused and @oldest_urgent(at) is none)
@@ -29,27 +28,30 @@ spec fn Stripe.is_offered(self, at: Int) -> Bool {
 // Nobody sleeps on in either queue of an event that's set, and setting it would find those that
 // wait.
 spec fn Stripe.is_announced(self, at: Int) -> Bool {
-  has_listeners = @sleepers.oldest(first_event_queue + at) is not none
-  if @flags(at).has_happened { return not has_listeners and @sleepers.oldest(at) is none }
+  has_listeners = @sleepers.oldest(event_queue(at)) is not none
+  if @flags(at).has_happened {
+    return not has_listeners and @sleepers.oldest(lock_queue(at)) is none
+  }
+
   @flags(at).had_listeners or not has_listeners
 }
 
 // An event has just been set, and some of its waiters may not have been told yet.
 spec fn Stripe.is_announcing(self, event: Int) -> Bool {
-  @keeps_rules_but_for(event_queue(event)) and @flags(lock_queue(event)).has_happened
+  @keeps_rules_but_for(event_queue(position_of(event))) and @flags(position_of(event)).has_happened
 }
 
 // A sleeper is in the queue that its state says, and its bell has rung exactly if it has news.
 spec fn Stripe.is_in_its_place(self, slot: Int) -> Bool {
   sleeper = @sleepers.item(slot) else return true
-  at = lock_queue(sleeper.address)
+  at = position_of(sleeper.address)
   queue = @sleepers.queue_of(slot)
   0 <= at < @states.size() and match sleeper.state {
     :listening => not sleeper.is_rung and sleeper.urgent_slot is none and @may_listen_in(queue, at)
-    :asleep => not sleeper.is_rung and queue == at
+    :asleep => not sleeper.is_rung and queue == lock_queue(at)
     :roused => sleeper.is_rung
-      and queue == at
-      and @sleepers.oldest(at) == slot
+      and queue == lock_queue(at)
+      and @sleepers.oldest(lock_queue(at)) == slot
       and sleeper.urgent_slot is none
       and (not @flags(at).is_handed_over or (@takers.get(at) is some(taker) and @is_urgent(taker)))
     :granted => sleeper.is_rung
@@ -64,16 +66,16 @@ spec fn Stripe.is_in_its_place(self, slot: Int) -> Bool {
 
 // A listener is in its event's queue, or in a condition's that freeing its mutex would find, or
 // else it has stopped listening.
-spec fn Stripe.may_listen_in(self, queue: Int?, at: Int) -> Bool {
+spec fn Stripe.may_listen_in(self, queue: QueueId?, at: Int) -> Bool {
   number = queue else return true
-  number == first_event_queue + at
-    or (number < 0 and @audiences.has(at, number) and not @flags(at).is_freed)
+  number == event_queue(at)
+    or (is_condition_queue(number) and @audiences.has(at, number) and not @flags(at).is_freed)
 }
 
 // A byte says whether its lock has a queue. One that's handed over is locked, and has a taker. One
 // that's freed says nothing else.
 spec fn Stripe.has_true_bits(self, at: Int) -> Bool {
-  @flags(at).has_lock_queue == (@sleepers.oldest(at) is not none)
+  @flags(at).has_lock_queue == (@sleepers.oldest(lock_queue(at)) is not none)
     and (not @flags(at).is_freed or @flags(at) == only_freed())
     and (not @flags(at).is_handed_over
       or (@flags(at).is_locked
@@ -118,13 +120,13 @@ pub proof fn only_the_oldest_is_roused(stripe: Stripe, woken: Size, other: Size)
   require stripe.keeps_rules()
 
   claim if stripe.state_of(woken) == :roused
-      and stripe.sleepers.queue_of(other) == stripe.lock_of(woken) {
+      and stripe.sleepers.queue_of(other) == lock_queue(stripe.lock_of(woken)) {
     stripe.sleepers.turn(woken) <= stripe.sleepers.turn(other)
   }
 
   // This brings in what `first` claims about the order.
-  prove stripe.sleepers.first(stripe.lock_of(woken))
-    == stripe.sleepers.oldest(stripe.lock_of(woken))
+  prove stripe.sleepers.first(lock_queue(stripe.lock_of(woken)))
+    == stripe.sleepers.oldest(lock_queue(stripe.lock_of(woken)))
 }
 
 // The sleeper that `respects_patience` calls the first urgent one is in its lock's queue, and came
@@ -134,10 +136,10 @@ pub proof fn urgent_sleepers_keep_their_order(stripe: Stripe, waiter: Size) {
 
   require stripe.keeps_rules()
 
-  claim if stripe.is_urgent(waiter) and stripe.sleepers.queue_of(waiter) == at {
+  claim if stripe.is_urgent(waiter) and stripe.sleepers.queue_of(waiter) == lock_queue(at) {
     stripe.oldest_urgent(at) is some(first)
       and stripe.is_urgent(first)
-      and stripe.sleepers.queue_of(first) == at
+      and stripe.sleepers.queue_of(first) == lock_queue(at)
       and stripe.sleepers.turn(first) <= stripe.sleepers.turn(waiter)
   }
 
@@ -166,7 +168,7 @@ pub proof fn nobody_sleeps_for_a_set_event(stripe: Stripe, waiter: Size) {
 
   require stripe.keeps_rules()
 
-  claim if stripe.flags(at).has_happened { queue != at and queue != first_event_queue + at }
+  claim if stripe.flags(at).has_happened { queue != lock_queue(at) and queue != event_queue(at) }
 }
 
 // Once an object is freed, nobody is in a queue for it, or in a condition's queue with it as their
@@ -250,7 +252,9 @@ proof fn listings_stay_true(
   }
 }
 
-spec fn Stripe.oldest_urgent(self, at: Int) -> Size? { @urgent.item(try @urgent.oldest(at)) }
+spec fn Stripe.oldest_urgent(self, at: Int) -> Size? {
+  @urgent.item(try @urgent.oldest(lock_queue(at)))
+}
 
 // A lock has the same oldest urgent sleeper as before, unless that was this one.
 spec fn Stripe.keeps_oldest_urgent(self, before: Stripe, slot: Int) -> Bool {
@@ -287,7 +291,7 @@ spec fn Stripe.has_given(self, before: Stripe, at: Int, is_told: Bool) -> Bool {
 
 // Nobody has or wants a lock, and it isn't freed.
 spec fn Stripe.is_unwanted(self, mutex: Int) -> Bool {
-  flags = @flags(lock_queue(mutex))
+  flags = @flags(position_of(mutex))
   not flags.is_locked and not flags.has_lock_queue and not flags.is_freed
 }
 
@@ -321,7 +325,7 @@ spec fn Stripe.sets_no_other_event(self, before: Stripe, changed: Int) -> Bool {
 
 // No lock's queue or event's queue has a sleeper for this byte.
 spec fn Stripe.is_unawaited(self, at: Int) -> Bool {
-  @sleepers.oldest(at) is none and @sleepers.oldest(first_event_queue + at) is none
+  @sleepers.oldest(lock_queue(at)) is none and @sleepers.oldest(event_queue(at)) is none
 }
 
 // No sleeper is waiting for this byte, or for a later one.
@@ -331,7 +335,7 @@ spec fn Stripe.has_no_sleeper_from(self, start: Int) -> Bool {
 
 // No queue that was empty has a sleeper.
 spec fn Stripe.fills_no_queue(self, before: Stripe) -> Bool {
-  every queue: Int {
+  every queue: QueueId {
     before.sleepers.oldest(queue) is not none or @sleepers.oldest(queue) is none
   }
 }
@@ -373,7 +377,8 @@ spec fn Stripe.keeps_bytes_outside(self, before: Stripe, start: Int, end: Int) -
 // run out by then, whoever else is urgent. Otherwise the first urgent one has been granted it, and
 // if there's none, the oldest has only been woken.
 spec fn Stripe.respects_patience(self, before: Stripe, at: Int) -> Bool {
-  if before.sleepers.oldest(at) is some(slot) and before.sleepers.item(slot) is some(oldest) {
+  if before.sleepers.oldest(lock_queue(at)) is some(slot)
+      and before.sleepers.item(slot) is some(oldest) {
     any Clock.monotonic() returned now {
       if now - oldest.since >= before.patience {
         @state_of(slot) == :granted
@@ -390,7 +395,7 @@ spec fn Stripe.respects_patience(self, before: Stripe, at: Int) -> Bool {
 
 // The step read the clock, and the lock's oldest sleeper still had some patience then.
 spec fn Stripe.has_patient_queue(self, at: Int) -> Bool {
-  if @sleepers.oldest(at) is some(slot) and @sleepers.item(slot) is some(oldest) {
+  if @sleepers.oldest(lock_queue(at)) is some(slot) and @sleepers.item(slot) is some(oldest) {
     any Clock.monotonic() returned now { now - oldest.since < @patience }
   } else {
     true
@@ -398,7 +403,7 @@ spec fn Stripe.has_patient_queue(self, at: Int) -> Bool {
 }
 
 // A sleeper is at the back of a queue, and its age counts from a time that this step read.
-spec fn Stripe.is_new_in_queue(self, slot: Int, queue: Int) -> Bool {
+spec fn Stripe.is_new_in_queue(self, slot: Int, queue: QueueId) -> Bool {
   @sleepers.queue_of(slot) == queue
     and @sleepers.is_newest(slot)
     and any Clock.monotonic() returned now { @sleepers.item(slot)?.since == now }
@@ -424,7 +429,7 @@ spec fn Stripe.keeps_sleeper(self, before: Stripe, slot: Int) -> Bool {
   if was.state is :listening and sleeper.state is not :listening {
     return sleeper.state is not :turned_away
       and queue is some(number)
-      and (number < 0) == (sleeper.state is not :dismissed)
+      and is_condition_queue(number) == (sleeper.state is not :dismissed)
   }
 
   if sleeper.chosen_by != was.chosen_by { return false }
@@ -461,7 +466,7 @@ spec fn Stripe.has_restated(self, before: Stripe, slot: Int, state: State) -> Bo
     and @sleepers.turn(slot) == before.sleepers.turn(slot)
     and @sleepers.differs_only_at(before.sleepers, slot)
     and (@lists_urgent_sleepers() or not before.lists_urgent_sleepers())
-    and every queue: Int { @sleepers.oldest(queue) == before.sleepers.oldest(queue) }
+    and every queue: QueueId { @sleepers.oldest(queue) == before.sleepers.oldest(queue) }
 }
 
 // A listener has been moved onto its mutex's queue as an ordinary sleeper, and may have come to the
@@ -479,8 +484,8 @@ spec fn Stripe.has_withdrawn(self, before: Stripe, slot: Int) -> Bool {
     and @keeps_holders(before)
     and @keeps_other_sleepers(before, slot)
     and @sleepers.item(slot) is none
-    and every queue: Int {
-      queue >= 0
+    and every queue: QueueId {
+      not is_condition_queue(queue)
         or before.sleepers.oldest(queue) == slot
         or @sleepers.oldest(queue) == before.sleepers.oldest(queue)
     }
@@ -489,7 +494,7 @@ spec fn Stripe.has_withdrawn(self, before: Stripe, slot: Int) -> Bool {
 // If a sleeper that has left had been chosen by a `notify_one`, the next listener has been.
 spec fn Stripe.has_passed_on(self, before: Stripe, slot: Int) -> Bool {
   condition = before.sleepers.item(slot)?.chosen_by else return true
-  next = before.sleepers.oldest(-1 - condition) else return true
+  next = before.sleepers.oldest(condition_queue(condition)) else return true
   next == slot or @is_notified(next, condition)
 }
 
@@ -501,8 +506,8 @@ spec fn Stripe.keeps_other_listeners(self, before: Stripe, moved: Int) -> Bool {
 }
 
 // No other queue has a new oldest sleeper, and no sleeper outside this one has changed.
-spec fn Stripe.has_only_touched_queue(self, before: Stripe, queue: Int) -> Bool {
-  (every other: Int {
+spec fn Stripe.has_only_touched_queue(self, before: Stripe, queue: QueueId) -> Bool {
+  (every other: QueueId {
     other == queue or @sleepers.oldest(other) == before.sleepers.oldest(other)
   })
     and every slot: Size {
@@ -531,21 +536,28 @@ spec fn Stripe.outcome_for(self, slot: Int) -> Outcome {
   }
 }
 
-spec fn Stripe.is_freed_at(self, address: Int) -> Bool { @flags(lock_queue(address)).is_freed }
+spec fn Stripe.is_freed_at(self, address: Int) -> Bool { @flags(position_of(address)).is_freed }
 
 // An object is from another lot, or has been freed.
 spec fn Stripe.refuses(self, address: Int, lot: Notify) -> Bool {
   lot != @lot or @is_freed_at(address)
 }
 
+// The position of the object that a sleeper is waiting for. An empty slot has one that no byte
+// does.
 spec fn Stripe.lock_of(self, slot: Int) -> Int {
   sleeper = @sleepers.item(slot) else return -1
-  lock_queue(sleeper.address)
+  position_of(sleeper.address)
+}
+
+spec fn Stripe.is_in_condition_queue(self, slot: Int) -> Bool {
+  @sleepers.queue_of(slot) is some(queue) and is_condition_queue(queue)
 }
 
 // A sleeper is in either of an event's queues.
 spec fn Stripe.is_waiting_for(self, slot: Int, event: Int) -> Bool {
-  @sleepers.queue_of(slot) == event_queue(event) or @sleepers.queue_of(slot) == lock_queue(event)
+  @sleepers.queue_of(slot) == event_queue(position_of(event))
+    or @sleepers.queue_of(slot) == lock_queue(position_of(event))
 }
 
 // The bits of a byte, by name.

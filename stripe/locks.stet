@@ -6,20 +6,18 @@ part of stripe
 
 internal fn Stripe.try_lock(edit self, mutex: Int, lot: Notify) -> Bool fails WrongLot
     uses Clock, tasks {
+  spec at = position_of(mutex)
   spec is_given = succeeds and result
   claim fails == (lot != @lot)
-  claim if (old self).keeps_rules() { @has_given(old self, lock_queue(mutex), is_given) }
+  claim if (old self).keeps_rules() { @has_given(old self, at, is_given) }
 
   // A newcomer never gets a lock that's held, and always gets one that nobody has or wants.
-  claim if is_given {
-    not (old self).flags(lock_queue(mutex)).is_locked and @flags(lock_queue(mutex)).is_locked
-  }
-
+  claim if is_given { not (old self).flags(at).is_locked and @flags(at).is_locked }
   claim if succeeds and (old self).is_unwanted(mutex) { result }
   claim if (old self).is_freed_at(mutex) { not is_given and identical(self, old self) }
 
   // Nor does it get in ahead of a sleeper that has run out of patience since the last unlock.
-  claim if (old self).keeps_rules() and is_given { (old self).has_patient_queue(lock_queue(mutex)) }
+  claim if (old self).keeps_rules() and is_given { (old self).has_patient_queue(at) }
 
   @check_lot(lot)
   if @has(mutex, locked | has_lock_queue | freed) and not @make_way(mutex) { return false }
@@ -29,7 +27,7 @@ internal fn Stripe.try_lock(edit self, mutex: Int, lot: Notify) -> Bool fails Wr
 
 // Returns whether a newcomer may take a lock that's held, wanted or freed.
 fn Stripe.make_way(edit self, mutex: Int) -> Bool {
-  spec at = lock_queue(mutex)
+  spec at = position_of(mutex)
   spec was_ready = (old self).keeps_rules()
   claim if was_ready {
     @keeps_rules() and @keeps_sleepers(old self) and @keeps_holders(old self)
@@ -48,7 +46,7 @@ fn Stripe.make_way(edit self, mutex: Int) -> Bool {
   @offer_lock(mutex)
 
   // If the oldest sleeper has been granted the lock, it's locked.
-  prove if was_ready and (old @sleepers).oldest(at) is some(slot) {
+  prove if was_ready and (old @sleepers).oldest(lock_queue(at)) is some(slot) {
     @lock_of(slot) == at and @is_in_its_place(slot)
   }
 
@@ -62,18 +60,16 @@ internal inline fn Stripe.lock_or_queue(
   lot: Notify,
   is_urgent: Bool = false,
 ) -> Seat? fails WrongLot | Freed uses tasks, Clock {
+  spec at = position_of(mutex)
   spec is_given = succeeds and result is none
   claim fails == (old self).refuses(mutex, lot)
-  claim if (old self).keeps_rules() { @has_given(old self, lock_queue(mutex), is_given) }
-  claim if is_given {
-    not (old self).flags(lock_queue(mutex)).is_locked and @flags(lock_queue(mutex)).is_locked
-  }
-
+  claim if (old self).keeps_rules() { @has_given(old self, at, is_given) }
+  claim if is_given { not (old self).flags(at).is_locked and @flags(at).is_locked }
   claim if succeeds and (old self).is_unwanted(mutex) { result is none }
-  claim if (old self).keeps_rules() and is_given { (old self).has_patient_queue(lock_queue(mutex)) }
+  claim if (old self).keeps_rules() and is_given { (old self).has_patient_queue(at) }
 
   // A sleeper's patience counts from the step in which it queues.
-  claim if succeeds and result is some(seat) { @is_new_in_queue(seat.slot, lock_queue(mutex)) }
+  claim if succeeds and result is some(seat) { @is_new_in_queue(seat.slot, lock_queue(at)) }
   claim if succeeds and result is some(seat) { @is_urgent(seat.slot) == is_urgent }
 
   @check_lot(lot)
@@ -83,13 +79,11 @@ internal inline fn Stripe.lock_or_queue(
 }
 
 fn Stripe.queue_for_lock(edit self, mutex: Int, is_urgent: Bool) -> Seat {
+  spec at = position_of(mutex)
   claim @keeps_holders(old self)
-  claim if (old self).keeps_rules() and (old self).flags(lock_queue(mutex)).is_locked {
-    @keeps_rules()
-  }
-
+  claim if (old self).keeps_rules() and (old self).flags(at).is_locked { @keeps_rules() }
   claim if (old self).keeps_rules() { @keeps_sleepers(old self) }
-  claim @is_new_in_queue(result.slot, lock_queue(mutex)) and @is_urgent(result.slot) == is_urgent
+  claim @is_new_in_queue(result.slot, lock_queue(at)) and @is_urgent(result.slot) == is_urgent
 
   seat = @add_sleeper(mutex)
   @join_lock_queue(seat.slot)
@@ -111,7 +105,7 @@ fn Stripe.make_urgent(edit self, slot: Size) {
   claim @sleepers.turn(slot) == (old @sleepers).turn(slot)
 
   urgent_slot = @urgent.add(slot)
-  @urgent.join(urgent_slot, lock_queue(@sleepers.at(slot).address))
+  @urgent.join(urgent_slot, lock_queue(position_of(@sleepers.at(slot).address)))
   @sleepers.put(slot, Sleeper { ..@sleepers.at(slot), urgent_slot })
 
   // The rest is proof. The new listing is true, and no roused sleeper has lost its rank.
@@ -136,11 +130,12 @@ fn Stripe.make_urgent(edit self, slot: Size) {
 // ---- Unlocking
 
 internal fn Stripe.unlock(edit self, mutex: Int, lot: Notify) fails WrongLot uses tasks, Clock {
+  spec at = position_of(mutex)
   claim fails == (lot != @lot)
   claim if (old self).is_freed_at(mutex) {
     identical(self, old self)
   } else if succeeds and (old self).keeps_rules() {
-    @has_taken_back(old self, lock_queue(mutex)) and @respects_patience(old self, lock_queue(mutex))
+    @has_taken_back(old self, at) and @respects_patience(old self, at)
   }
 
   @check_lot(lot)
@@ -153,21 +148,22 @@ fn Stripe.unlock_busy(edit self, mutex: Int) {
 
 // allow(slow-guard): reading a byte only loops to bisect the runs.
 fn Stripe.release(edit self, mutex: Int) {
+  spec at = position_of(mutex)
   require (@byte(mutex) & (locked | is_handed_over)) == locked
   claim if (old self).keeps_rules() {
-    @has_taken_back(old self, lock_queue(mutex))
+    @has_taken_back(old self, at)
       and @keeps_rules()
       and @keeps_sleepers(old self)
-      and @respects_patience(old self, lock_queue(mutex))
-      and @has_only_touched_queue(old self, lock_queue(mutex))
+      and @respects_patience(old self, at)
+      and @has_only_touched_queue(old self, lock_queue(at))
   }
 
-  prove @is_held(lock_queue(mutex))
+  prove @is_held(at)
   @clear_bits(mutex, locked)
 
   // Without these steps, the proof takes a long search.
-  prove @has_taken_back(old self, lock_queue(mutex))
-  prove if (old self).keeps_rules() { @keeps_rules_but_for(lock_queue(mutex)) }
+  prove @has_taken_back(old self, at)
+  prove if (old self).keeps_rules() { @keeps_rules_but_for(lock_queue(at)) }
   @offer_lock(mutex)
 }
 
@@ -175,43 +171,42 @@ fn Stripe.release(edit self, mutex: Int) {
 // meanwhile, since a running thread can use it many times before a sleeping one has woken. But it's
 // granted at once to the oldest sleeper if that's out of patience, or else to the first urgent one.
 inline fn Stripe.offer_lock(edit self, mutex: Int) {
+  spec at = position_of(mutex)
   claim @keeps_holders(old self)
-  claim if (old self).keeps_rules_but_for(lock_queue(mutex)) {
+  claim if (old self).keeps_rules_but_for(lock_queue(at)) {
     @keeps_rules() and @keeps_sleepers(old self)
   }
 
-  claim if (old self).keeps_rules_but_for(lock_queue(mutex))
-      and not (old self).flags(lock_queue(mutex)).is_locked {
-    @respects_patience(old self, lock_queue(mutex))
+  claim if (old self).keeps_rules_but_for(lock_queue(at)) and not (old self).flags(at).is_locked {
+    @respects_patience(old self, at)
   }
 
-  claim if (old self).keeps_rules_but_for(lock_queue(mutex)) {
-    @has_only_touched_queue(old self, lock_queue(mutex))
+  claim if (old self).keeps_rules_but_for(lock_queue(at)) {
+    @has_only_touched_queue(old self, lock_queue(at))
   }
 
-  claim if (old self).flags(lock_queue(mutex)).is_locked
-      or not (old self).flags(lock_queue(mutex)).has_lock_queue {
+  claim if (old self).flags(at).is_locked or not (old self).flags(at).has_lock_queue {
     identical(self, old self)
   }
 
-  spec flags = @flags(lock_queue(mutex))
+  spec flags = @flags(at)
   is_wanted = (@byte(mutex) & (locked | has_lock_queue)) == has_lock_queue
   prove is_wanted == (flags.has_lock_queue and not flags.is_locked)
   if is_wanted { @rouse_first(mutex) }
 }
 
 fn Stripe.rouse_first(edit self, mutex: Int) {
-  spec at = lock_queue(mutex)
-  spec was_ready = (old self).keeps_rules_but_for(at)
+  spec at = position_of(mutex)
+  spec was_ready = (old self).keeps_rules_but_for(lock_queue(at))
     and (old self).flags(at).has_lock_queue
     and not (old self).flags(at).is_locked
   claim @keeps_holders(old self)
   claim if was_ready { @keeps_rules() and @keeps_sleepers(old self) }
   claim if was_ready { @respects_patience(old self, at) }
-  claim if was_ready { @has_only_touched_queue(old self, at) }
+  claim if was_ready { @has_only_touched_queue(old self, lock_queue(at)) }
 
-  oldest =
-    @sleepers.first(lock_queue(mutex)) else panic("has_lock_queue is cleared with the last sleeper")
+  oldest = @sleepers.first(lock_queue(position_of(mutex)))
+    else panic("has_lock_queue is cleared with the last sleeper")
   now = Clock.monotonic()
   Sleeper { state, since, .. } = @sleepers.at(oldest)
   if now - since >= @patience {
@@ -224,20 +219,21 @@ fn Stripe.rouse_first(edit self, mutex: Int) {
 }
 
 fn Stripe.first_urgent(self, mutex: Int) -> Size? {
-  claim result == @oldest_urgent(lock_queue(mutex))
+  spec at = position_of(mutex)
+  claim result == @oldest_urgent(at)
   claim if @lists_urgent_sleepers() {
     every other: Size {
-      if @sleepers.queue_of(other) == lock_queue(mutex) and @is_urgent(other) {
+      if @sleepers.queue_of(other) == lock_queue(at) and @is_urgent(other) {
         result is some(slot) and @sleepers.turn(slot) <= @sleepers.turn(other)
       }
     }
   }
 
   claim if @lists_urgent_sleepers() and result is some(slot) {
-    @is_urgent(slot) and @sleepers.queue_of(slot) == lock_queue(mutex)
+    @is_urgent(slot) and @sleepers.queue_of(slot) == lock_queue(at)
   }
 
-  @urgent.at(try @urgent.first(lock_queue(mutex)))
+  @urgent.at(try @urgent.first(lock_queue(position_of(mutex))))
 }
 
 // allow(slow-guard): reading a byte only loops to bisect the runs.
@@ -245,9 +241,9 @@ fn Stripe.grant_lock(edit self, slot: Size, now: MonotonicTime) {
   // A sleeper is never given a lock that's held.
   require not @has(@sleepers.at(slot).address, locked)
   spec at = (old self).lock_of(slot)
-  spec was_ready = (old self).keeps_rules_but_for(at)
-    and (old @sleepers).queue_of(slot) == at
-    and ((old @sleepers).oldest(at) == slot or (old self).is_urgent(slot))
+  spec was_ready = (old self).keeps_rules_but_for(lock_queue(at))
+    and (old @sleepers).queue_of(slot) == lock_queue(at)
+    and ((old @sleepers).oldest(lock_queue(at)) == slot or (old self).is_urgent(slot))
   claim @keeps_holders(old self)
   claim if was_ready { @keeps_rules() }
   claim @state_of(slot) == :granted
@@ -258,12 +254,12 @@ fn Stripe.grant_lock(edit self, slot: Size, now: MonotonicTime) {
   @leave_lock_queue(slot, now)
   address = @sleepers.at(slot).address
   @set_bits(address, locked | is_handed_over)
-  @takers = proof_only(@takers.with_entry(lock_queue(address), slot))
+  @takers = proof_only(@takers.with_entry(position_of(address), slot))
   @summon(slot, :granted, now)
 
   // The rest is proof, of each part of `keeps_rules` in turn.
   prove if was_ready {
-    (old self).is_in_its_place(slot) and (old @sleepers).queue_of(slot) == at
+    (old self).is_in_its_place(slot) and (old @sleepers).queue_of(slot) == lock_queue(at)
   }
 
   prove if was_ready { @is_in_its_place(slot) }
@@ -299,7 +295,7 @@ fn Stripe.join_lock_queue(edit self, slot: Size) {
   require not @has(@sleepers.at(slot).address, has_happened)
   claim @keeps_holders(old self)
   claim if (old self).keeps_rules() and (old self).state_of(slot) == :listening {
-    @keeps_rules_but_for(@lock_of(slot))
+    @keeps_rules_but_for(lock_queue(@lock_of(slot)))
   }
 
   claim @lock_of(slot) == (old self).lock_of(slot)
@@ -308,14 +304,14 @@ fn Stripe.join_lock_queue(edit self, slot: Size) {
   claim (old @sleepers).item(slot) is some(was)
     and @sleepers.item(slot) is some(sleeper)
     and identical(sleeper, Sleeper { ..was, state: :asleep, counted_in: sleeper.counted_in })
-  claim @sleepers.queue_of(slot) == @lock_of(slot) and @sleepers.is_newest(slot)
+  claim @sleepers.queue_of(slot) == lock_queue(@lock_of(slot)) and @sleepers.is_newest(slot)
 
   mutex = @sleepers.at(slot).address
 
   // A listener that's notified while nobody wants the lock only has to wait if it's beaten to it.
   counted_in = if @has(mutex, locked | has_lock_queue) { @count_wait(mutex) } else { none }
   @sleepers.put(slot, Sleeper { ..@sleepers.at(slot), state: :asleep, counted_in })
-  @sleepers.join(slot, lock_queue(mutex))
+  @sleepers.join(slot, lock_queue(position_of(mutex)))
   proof listings_stay_true(old @sleepers, @sleepers, @urgent, slot)
   @set_bits(mutex, has_lock_queue)
 }
@@ -328,16 +324,16 @@ fn Stripe.leave_lock_queue(edit self, slot: Size, now: MonotonicTime) {
   claim @states.size() == (old @states).size()
   claim @keeps_bytes_outside(old self, at, at + 1)
   claim @flags(at) == Flags { ..(old self).flags(at), has_lock_queue: @flags(at).has_lock_queue }
-  claim if (old @sleepers).queue_of(slot) == at {
+  claim if (old @sleepers).queue_of(slot) == lock_queue(at) {
     @flags(at).has_lock_queue
-      == ((old self).flags(at).has_lock_queue and @sleepers.oldest(at) is not none)
+      == ((old self).flags(at).has_lock_queue and @sleepers.oldest(lock_queue(at)) is not none)
   }
 
   claim if (old self).lists_urgent_sleepers() and (old @sleepers).queue_of(slot) is not none {
     @lists_urgent_sleepers() and @keeps_oldest_urgent(old self, slot)
   }
 
-  claim if (old self).lists_urgent_sleepers() and (old @sleepers).queue_of(slot) == at {
+  claim if (old self).lists_urgent_sleepers() and (old @sleepers).queue_of(slot) == lock_queue(at) {
     every other: Int {
       other == at or @oldest_urgent(other) == (old self).oldest_urgent(other)
     }

@@ -12,7 +12,7 @@ type Sleeper {
   state: State,
   since: MonotonicTime,
   // The condition whose `notify_one` chose this sleeper. If it gives up, another has to be chosen.
-  chosen_by: Int? = none,
+  chosen_by: Address? = none,
   // The period in which its wait for a lock was counted. Only that one gets the wait's time.
   counted_in: Size? = none,
   // An urgent sleeper's slot in `urgent`, where it stays for as long as it's in its lock's queue.
@@ -50,8 +50,11 @@ internal data Pending { waited: Duration, is_lookout: Bool }
 // ---- Coming and going
 
 fn Stripe.add_sleeper(edit self, address: Int) -> Seat {
-  claim if (old self).keeps_rules() and 0 <= lock_queue(address) < @states.size() { @keeps_rules() }
-  claim @state_of(result.slot) == :listening and @lock_of(result.slot) == lock_queue(address)
+  claim if (old self).keeps_rules() and 0 <= position_of(address) < @states.size() {
+    @keeps_rules()
+  }
+
+  claim @state_of(result.slot) == :listening and @lock_of(result.slot) == position_of(address)
   claim (old @sleepers).item(result.slot) is none and not @is_urgent(result.slot)
   claim @sleepers.differs_only_at(old @sleepers, result.slot)
   claim any Clock.monotonic() returned now { @sleepers.item(result.slot)?.since == now }
@@ -204,7 +207,7 @@ fn Stripe.give_up(edit self, slot: Size) {
   _ = @notify_one(address, condition)
 
   // This is `has_passed_on`, which otherwise takes a long search.
-  spec next = (old @sleepers).oldest(-1 - condition)
+  spec next = (old @sleepers).oldest(condition_queue(condition))
   prove if (old self).keeps_rules() and next is some(other) and other != slot {
     @is_notified(other, condition)
   }
@@ -217,7 +220,7 @@ fn Stripe.withdraw_from_lock_queue(edit self, slot: Size) {
   address = @sleepers.at(slot).address
   @leave_lock_queue(slot, Clock.monotonic())
   @remove_sleeper(slot)
-  prove if was_ready { @keeps_rules_but_for(lock_queue(address)) }
+  prove if was_ready { @keeps_rules_but_for(lock_queue(position_of(address))) }
   @offer_lock(address)
 }
 
@@ -239,7 +242,7 @@ fn Stripe.leave_listeners(edit self, slot: Size) {
   claim identical(@sleepers.item(slot), (old @sleepers).item(slot))
   claim @sleepers.keeps_oldest(old @sleepers, slot)
   claim every at: Int {
-    every queue: Int {
+    every queue: QueueId {
       @sleepers.oldest(queue) is none
         or @audiences.has(at, queue) == (old @audiences).has(at, queue)
     }
@@ -251,8 +254,8 @@ fn Stripe.leave_listeners(edit self, slot: Size) {
   }
 
   queue = @sleepers.queue_at(slot) else return
-  if @sleepers.step_out(slot) and queue < 0 {
-    @audiences.remove(lock_queue(@sleepers.at(slot).address), queue)
+  if @sleepers.step_out(slot) and is_condition_queue(queue) {
+    @audiences.remove(position_of(@sleepers.at(slot).address), queue)
   }
 }
 
@@ -296,13 +299,15 @@ fn Stripe.dismiss_waiters(edit self, event: Int) {
       }
     }
 
-    slot = @sleepers.first(lock_queue(event)) else @sleepers.first(event_queue(event)) else return
+    slot = @sleepers.first(lock_queue(position_of(event)))
+      else @sleepers.first(event_queue(position_of(event)))
+      else return
     @dismiss(slot, :dismissed)
   }
 }
 
 fn Stripe.turn_away_waiters(edit self, address: Int) {
-  spec at = lock_queue(address)
+  spec at = position_of(address)
   spec was_ready = (old self).keeps_rules() and 0 <= at < (old @states).size()
   claim @is_unawaited(at) and @fills_no_queue(old self)
   claim if was_ready {
@@ -313,13 +318,14 @@ fn Stripe.turn_away_waiters(edit self, address: Int) {
 
   loop {
     invariant if was_ready {
-      @keeps_rules_but_for(at) and @keeps_bytes_outside(old self, at, at + 1)
+      @keeps_rules_but_for(lock_queue(at)) and @keeps_bytes_outside(old self, at, at + 1)
     }
 
     invariant if was_ready { @only_turns_away(old self, at, at + 1, :mutex) }
 
-    slot =
-      @sleepers.first(lock_queue(address)) else @sleepers.first(event_queue(address)) else return
+    slot = @sleepers.first(lock_queue(position_of(address)))
+      else @sleepers.first(event_queue(position_of(address)))
+      else return
     @dismiss(slot, :turned_away)
   }
 }
@@ -330,7 +336,7 @@ fn Stripe.dismiss(edit self, slot: Size, state: State) {
   claim @keeps_holders(old self)
   claim @has_dismissed(old self, slot, state) and @sleepers.differs_only_at(old @sleepers, slot)
   claim @sleepers.queue_of(slot) is none and @fills_no_queue(old self)
-  claim @keeps_bytes_outside(old self, lock_queue(event), lock_queue(event) + 1)
+  claim @keeps_bytes_outside(old self, position_of(event), position_of(event) + 1)
   claim if state is :dismissed
       and (old self).is_announcing(event)
       and (old self).is_waiting_for(slot, event) {
@@ -339,8 +345,8 @@ fn Stripe.dismiss(edit self, slot: Size, state: State) {
 
   claim if state is :turned_away
       and (old @sleepers).queue_of(slot) is not none
-      and (old self).keeps_rules_but_for(lock_queue(event)) {
-    @keeps_rules_but_for(lock_queue(event))
+      and (old self).keeps_rules_but_for(lock_queue(position_of(event))) {
+    @keeps_rules_but_for(lock_queue(position_of(event)))
   }
 
   claim if state is :turned_away
@@ -363,7 +369,7 @@ fn Stripe.dismiss(edit self, slot: Size, state: State) {
   if was is :roused { @restate(slot, state) } else { @wake(slot, state) }
 
   // The rest is proof, that the other sleepers and locks still keep the rules.
-  spec at = lock_queue(event)
+  spec at = position_of(event)
   spec was_listed = (old self).lists_urgent_sleepers()
     and (old self).is_in_its_place(slot)
     and (old @sleepers).queue_of(slot) is not none
