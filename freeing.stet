@@ -46,15 +46,13 @@ fn sweep(number: Size) -> List<Int> {
   group = Frozen.of(Lot.group_numbered(directory, number) else return [])
   Entry { first, size, kind, .. } = group.entry
   var wasteful = List<Int>()
-
-  // These are the group's last addresses in each stripe that it reaches.
-  for address in max(first, first + size - stripe_count)..first + size {
-    if Lot.free(address, group) { wasteful.push(address) }
+  for share in shares_of(first, size) {
+    if Lot.free(share.last, share, group) { wasteful.push(share.last) }
     if kind is not :condition { continue }
 
     // A condition's listeners sleep in their mutex's stripe. One that gets there after this finds
     // the condition freed by itself.
-    for (condition, mutex) in Lot.bindings_between(address, first) {
+    for (condition, mutex) in Lot.bindings_in(share.last, share) {
       Lot.close_condition(mutex, condition)
     }
   }

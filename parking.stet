@@ -7,6 +7,7 @@ part mutex, condition, event, freeing, report
 
 import tasks { Notify, WaitEnd }
 import ./groups { Entry, Group, Span }
+import ./shares { shares_of }
 import ./stripe { Freed, Outcome, Seat, Stripe, WrongLot, directory, stripe_count }
 import ./tally
 
@@ -80,11 +81,7 @@ fn reserve(kind: Kind, name: Str, size: Size) -> Span {
   span = Lot.reserve(directory, kind, name, size)
     else panic("a group would pass its parking lot's limit on objects")
   unfinished = Unfinished { number: span.number, lot: span.lot }
-  end = span.first + size
-
-  // These are the group's last addresses in each stripe that it reaches.
-  for address in max(span.first, end - stripe_count)..end { Lot.make_room(address) }
-
+  for share in shares_of(span.first, size) { Lot.make_room(share.last) }
   unfinished.cancel_cleanup()
   span
 }

@@ -22,7 +22,7 @@ import ./groups { Entry, Group, Groups, Span }
 import ./lookouts { Lookouts, longest_watch }
 import ./queues { QueueId, Queues }
 import ./room { Room }
-import ./strides { keys_between }
+import ./shares { Share }
 import ./states { States, freed }
 import ./tally { Capacity, Count, Tally }
 

@@ -50,7 +50,7 @@ fn condition_address(which: Which) -> Int { (4 + which) * stripe_count }
 
 // Frees one object as a group of its own.
 fn Stripe.free_one(edit self, address: Int, kind: Kind) {
-  @free(address, fake_group(kind, "", address, 1))
+  @free(address, Share { first: address, last: address }, fake_group(kind, "", address, 1))
 }
 
 type Stage =

@@ -2,7 +2,7 @@
 // algorithm. Once the tally is full, a new object takes the place of the quietest.
 
 import ./groups { Group }
-import ./strides { keys_between }
+import ./shares { Share }
 
 internal type Capacity = Int where it >= 1
 
@@ -78,11 +78,11 @@ internal fn Tally.add_time(edit self, address: Int, time: Duration) {
   if edit @counts.get(address) is some(count) { count.time_queued += time }
 }
 
-// Gives a freed group to the counts of its objects, of which `last` has the highest address here.
-internal fn Tally.note_freed(edit self, last: Int, group: Frozen<Group>) {
+// Gives a freed group to the counts of its objects in this stripe.
+internal fn Tally.note_freed(edit self, share: Share, group: Frozen<Group>) {
   claim @history == old @history and @margin == old @margin
 
-  for address in keys_between(@counts, group.entry.first, last) { @keep_group(address, group) }
+  for address in share.keys_in(@counts) { @keep_group(address, group) }
 }
 
 fn Tally.keep_group(edit self, address: Int, group: Frozen<Group>) {

@@ -43,7 +43,8 @@ test "busy objects keep their counts among many quiet ones" (seed: u32) {
 test "a freed group stays with its own objects' counts, and goes when they do" {
   var tally = Tally.new(3)
   for address in [0, 127, 254] { tally.add_wait(address) }
-  tally.note_freed(127, fake_group(:mutex, "batch", first: 1, size: 200))
+  share = Share { first: 1, last: 127 }
+  tally.note_freed(share, fake_group(:mutex, "batch", first: 1, size: 200))
   expect tally.counts.map((_, count) => count.freed_group?.name else "") == ["", "batch", ""]
   for address in [0, 254, 381] { tally.add_wait(address) }
   expect tally.counts.all((_, count) => count.freed_group is none)

@@ -13,93 +13,99 @@ internal fn Stripe.is_freed(self, address: Int, lot: Notify) -> Bool fails Wrong
   @has(address, freed)
 }
 
-// Frees a group's objects in this stripe, of which `last` has the highest address, and wakes all
-// that sleep here for them. It does nothing the second time. Either way, it returns whether the
-// stripe is worth packing.
-internal fn Stripe.free(edit self, last: Int, group: Frozen<Group>) -> ignorable Bool
-    uses Clock, tasks {
-  spec from = first_position(last, group.entry.first)
-  spec to = position_of(last) + 1
+// Frees a group's share of this stripe, and wakes all that sleep here for it. It does nothing the
+// second time. Either way, it returns whether the stripe is worth packing.
+internal fn Stripe.free(
+  edit self,
+  _address: Int,
+  share: Share,
+  group: Frozen<Group>,
+) -> ignorable Bool uses Clock, tasks {
+  spec start = share.start()
+  spec end = share.end()
 
   // No other object is touched, and no other sleeper.
-  claim if (old self).keeps_rules() { @keeps_bytes_outside(old self, from, to) }
-  claim if (old self).keeps_rules() { @only_turns_away(old self, from, to, group.entry.kind) }
-  claim if (old self).is_freed_at(last) {
+  claim if (old self).keeps_rules() { @keeps_bytes_outside(old self, start, end) }
+  claim if (old self).keeps_rules() { @only_turns_away(old self, start, end, group.entry.kind) }
+  claim if (old self).is_freed_at(share.last) {
     identical(self, old self)
   } else {
-    every at in from..to { @flags(at).is_freed }
+    every at in start..end { @flags(at).is_freed }
   }
 
-  start = first_position(last, group.entry.first)
-  if start >= @states.size() {
+  if share.start() >= @states.size() {
     // The group's maker was stopped before it got here.
     prove if @keeps_rules() { @has_no_sleeper_from(start) }
-    @mark_freed(start, position_of(last) + 1)
-  } else if not @has(last, freed) {
+    @mark_freed(share)
+  } else if not @has(share.last, freed) {
     spec is_idle = @sleepers.is_empty()
     if not @sleepers.is_empty() {
-      @clear_queues(start, last, group.entry.kind)
-      @clear_audiences(start, position_of(last) + 1)
+      @clear_queues(share, group.entry.kind)
+      @clear_audiences(share)
     }
 
-    @tally.note_freed(last, group)
+    @tally.note_freed(share, group)
     prove if is_idle { @has_no_sleeper_from(start) }
     prove if (old self).keeps_rules() { @keeps_rules() }
     prove if (old self).keeps_rules() and not is_idle {
-      @audiences.has_none_between(start, to) and every at in start..to { @is_unawaited(at) }
+      @audiences.has_none_between(start, end) and every at in start..end { @is_unawaited(at) }
     }
 
-    @mark_freed(start, position_of(last) + 1)
+    @mark_freed(share)
   }
 
   @states.is_wasteful()
 }
 
-// Returns the position of a group's first byte in the stripe that has the address `last`.
-fn first_position(last: Int, first: Int) -> Int {
-  position_of(last) - (last - first) / stripe_count
-}
-
-// Wakes all that wait for a lock or an event, from the position `start` to the address `last`.
-inline fn Stripe.clear_queues(edit self, start: Int, last: Int, kind: Kind) {
+// Wakes all that wait for one of a share's locks or events.
+inline fn Stripe.clear_queues(edit self, share: Share, kind: Kind) {
+  spec start = share.start()
+  spec end = share.end()
   spec was_ready = (old self).keeps_rules()
-  spec to = position_of(last) + 1
-  claim if was_ready { @keeps_rules() and @keeps_bytes_outside(old self, start, to) }
-  claim if was_ready { @only_turns_away(old self, start, to, kind) }
   claim if was_ready {
-    every at in start..to { @is_unawaited(at) }
+    @keeps_rules() and @keeps_bytes_outside(old self, start, end)
   }
 
-  awaited = @awaited_between(start, position_of(last) + 1)
+  claim if was_ready { @only_turns_away(old self, start, end, kind) }
+  claim if was_ready {
+    every at in start..end { @is_unawaited(at) }
+  }
+
+  awaited = @awaited_in(share)
   for done, at in awaited {
     // The positions come in any order, so these speak of the whole range.
-    invariant if was_ready { @keeps_rules() and @keeps_bytes_outside(old self, start, to) }
-    invariant if was_ready { @only_turns_away(old self, start, to, kind) }
-    invariant @sets_no_event(old self) and @states.size() >= to
+    invariant if was_ready {
+      @keeps_rules() and @keeps_bytes_outside(old self, start, end)
+    }
+
+    invariant if was_ready { @only_turns_away(old self, start, end, kind) }
+    invariant @sets_no_event(old self) and @states.size() >= end
     invariant @fills_no_queue(old self)
       and every cleared in awaited[..done] { @is_unawaited(cleared) }
 
-    address = last - (position_of(last) - at) * stripe_count
+    address = share.address_at(at)
     prove position_of(address) == at
     @turn_away_waiters(address)
     if kind is :event and @has(address, is_handed_over) { @take_back_turn(address) }
   }
 }
 
-// Returns those of some positions that a sleeper may be waiting for, other than on a condition, and
-// may repeat one. A stopped job has little time for this, so it goes through the bytes or the
-// sleepers, whichever is quicker.
-inline fn Stripe.awaited_between(self, start: Int, end: Int) -> List<Int> {
-  require 0 <= start and end <= @states.size()
+// Returns those of a share's positions that a sleeper may be waiting for, other than on a
+// condition, and may repeat one. A stopped job has little time for this, so it goes through the
+// bytes or the sleepers, whichever is quicker.
+inline fn Stripe.awaited_in(self, share: Share) -> List<Int> {
+  spec start = share.start()
+  spec end = share.end()
+  require 0 <= share.start() and share.end() <= @states.size()
   claim every at in result { start <= at < end }
   claim if @keeps_rules() {
     every at in start..end { result.has(at) or @is_unawaited(at) }
   }
 
   var awaited = List<Int>()
-  if end - start <= bytes_per_sleeper * (@sleepers.size() + 1) {
-    var next = start
-    while @find_awaited(next, end) is some(at) {
+  if share.end() - share.start() <= bytes_per_sleeper * (@sleepers.size() + 1) {
+    var next = share.start()
+    while @find_awaited(next, share.end()) is some(at) {
       invariant start <= next and every seen in awaited { start <= seen < end }
       invariant if @keeps_rules() {
         every seen in start..next { awaited.has(seen) or @is_unawaited(seen) }
@@ -116,7 +122,7 @@ inline fn Stripe.awaited_between(self, start: Int, end: Int) -> List<Int> {
       }
 
       at = position_of(@sleepers.at(slot).address)
-      if start <= at < end { awaited.push(at) }
+      if share.start() <= at < share.end() { awaited.push(at) }
     }
 
     prove every at in start..end {
@@ -159,8 +165,10 @@ fn Stripe.take_back_turn(edit self, event: Int) {
   @clear_bits(event, locked | is_handed_over)
 }
 
-// Wakes all that wait on a condition with a mutex at one of these positions.
-inline fn Stripe.clear_audiences(edit self, start: Int, end: Int) {
+// Wakes all that wait on a condition with one of a share's mutexes.
+inline fn Stripe.clear_audiences(edit self, share: Share) {
+  spec start = share.start()
+  spec end = share.end()
   spec was_ready = (old self).keeps_rules()
   claim @fills_no_queue(old self) and @keeps_bytes_outside(old self, start, end)
   claim if was_ready {
@@ -169,10 +177,10 @@ inline fn Stripe.clear_audiences(edit self, start: Int, end: Int) {
 
   claim @audiences.has_none_between(start, end)
 
-  while @audiences.first_between(start, end) is some(queue) {
+  while @audiences.first_between(share.start(), share.end()) is some(queue) {
     slot = @sleepers.first(queue) else panic("a queue is only listed while it has listeners")
     if not is_condition_queue(queue)
-        or not (start <= position_of(@sleepers.at(slot).address) < end) {
+        or not (share.start() <= position_of(@sleepers.at(slot).address) < share.end()) {
       panic("a condition's listeners all have the same mutex")
     }
 
@@ -180,7 +188,9 @@ inline fn Stripe.clear_audiences(edit self, start: Int, end: Int) {
   }
 }
 
-fn Stripe.mark_freed(edit self, start: Int, end: Int) {
+inline fn Stripe.mark_freed(edit self, share: Share) {
+  spec start = share.start()
+  spec end = share.end()
   claim @keeps_bytes_outside(old self, start, end)
   claim every at in start..end { @flags(at) == only_freed() }
   claim if (old self).keeps_rules()
@@ -191,12 +201,12 @@ fn Stripe.mark_freed(edit self, start: Int, end: Int) {
 
   claim if (old self).keeps_rules() and (old self).has_no_sleeper_from(start) { @keeps_rules() }
 
-  @states.free(start, end)
+  @states.free(share.start(), share.end())
 }
 
-// Returns each of a group's conditions in this stripe that has waiters, with their mutex.
-internal fn Stripe.bindings_between(self, last: Int, first: Int) -> List<(Int, Int)> {
-  keys_between(@bindings, first, last).map(condition => (condition, @bindings[condition].mutex))
+// Returns each of a share's conditions that has waiters, with their mutex.
+internal fn Stripe.bindings_in(self, _address: Int, share: Share) -> List<(Int, Int)> {
+  share.keys_in(@bindings).map(condition => (condition, @bindings[condition].mutex))
 }
 
 // Wakes the listeners of a condition that has been freed. Those that it had notified are left to

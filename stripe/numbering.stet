@@ -13,7 +13,7 @@ type Address = Int where it >= 0
 // many bytes, so they don't overlap.
 const first_event_queue = 1 << 60
 
-fn position_of(address: Int) -> Int { address / stripe_count }
+internal fn position_of(address: Int) -> Int { address / stripe_count }
 
 // The queue for a mutex, or for the turn to initialize an event.
 fn lock_queue(at: Int) -> QueueId { QueueId(at) }
