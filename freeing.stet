@@ -1,3 +1,11 @@
+// A free has four stages.
+// 1. It *begins* in the directory, where the group stops counting.
+// 2. It *sweeps* the stripes, which frees the group's bytes and wakes their waiters.
+// 3. It *packs* the stripes that then have enough waste.
+// 4. It has the directory *forget* the group.
+//
+// If its job is stopped, a cleanup finishes the sweep, and leaves the rest to the lot's next free.
+
 part of parking
 
 // Frees a group in the rest of the stripes, if a thread is stopped halfway.
@@ -12,21 +20,23 @@ fn free_group(number: Size, lot: Notify) -> Bool {
 
   // A later caller sweeps too, since it mustn't return while the first is still on its way.
   under_way = Sweep { number }
-  has_stopped_frees = finish_free(number)
+  sweep_and_pack(number)
+  backlog = Lot.forget_group(directory, number)
   under_way.cancel_cleanup()
-  if has_stopped_frees { finish_stopped_frees() }
+  if backlog.has_stopped_frees { finish_stopped_frees() }
   is_first
 }
 
-// Packing can take seconds in a large lot, so none is done until every stripe has been swept.
-// Returns whether any free that was stopped is still unfinished.
-fn finish_free(number: Size) -> Bool {
-  for address in sweep(number) { Lot.pack(address) }
-  Lot.finish_freeing(directory, number)
+fn finish_stopped_frees() {
+  while Lot.last_stopped_free(directory) is some(number) {
+    sweep_and_pack(number)
+    _ = Lot.forget_group(directory, number)
+  }
 }
 
-fn finish_stopped_frees() {
-  while Lot.stopped_free(directory) is some(number) { _ = finish_free(number) }
+// Packing can take seconds in a large lot, so none is done until every stripe has been swept.
+inline fn sweep_and_pack(number: Size) {
+  for address in sweep(number) { Lot.pack(address) }
 }
 
 // After a stop a cleanup has little time, so this leaves the packing to the lot's next free. Waking
@@ -47,7 +57,7 @@ fn sweep(number: Size) -> List<Int> {
   Entry { first, size, kind, .. } = group.entry
   var wasteful = List<Int>()
   for share in shares_of(first, size) {
-    if Lot.free(share.last, share, group) { wasteful.push(share.last) }
+    if Lot.free(share.last, share, group).is_worth_packing { wasteful.push(share.last) }
     if kind is not :condition { continue }
 
     // A condition's listeners sleep in their mutex's stripe. One that gets there after this finds
@@ -67,6 +77,8 @@ fn is_group_freed(span: Span) -> Bool {
 fn free_object(address: Int, lot: Notify) -> Bool {
   if Lot.label(directory).lot != lot { panic_in_wrong_lot() }
   group = Lot.entry_of(directory, address) else {
+    // The group is forgotten, so there's none to give `free_group`. But even a repeated free has to
+    // give back the memory that stopped ones left.
     finish_stopped_frees()
     return false
   }

@@ -198,14 +198,16 @@ internal fn Groups.note_stopped_free(edit self, number: Size) {
   _ = @stopped.push_unique(number)
 }
 
-// Returns the number of a group whose free was stopped, until `finish_freeing` is called for it.
-internal fn Groups.stopped_free(self) -> Size? { @stopped.last() }
+// Returns the number of the latest group whose free was stopped, until `forget` is called for it.
+internal fn Groups.last_stopped_free(self) -> Size? { @stopped.last() }
 
 // Forgets a freed group, once every stripe has been told and packed.
-internal fn Groups.finish_freeing(edit self, number: Int) {
+internal fn Groups.forget(edit self, number: Int) {
   claim @object_count == old @object_count
   claim every other: Int { @has_live(other) == (old self).has_live(other) }
 
+  // Stopped frees are finished from the end of the list, so this needs no search. A group that's
+  // listed earlier stays until its turn comes, and finishing its free again then does nothing.
   if @stopped.last() == number { @stopped = copy @stopped[..@stopped.size - 1] }
   at = @find(number) else return
   if @entries[at].stage is :live { panic("a group is freed before it's forgotten") }

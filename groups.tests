@@ -35,7 +35,7 @@ test "a directory agrees with a list of every group that there has been" (seed: 
     expect groups.begin_freeing(number) == (picked.stage is :live)
     if picked.stage is :live { picked.stage = :freeing }
     if rng.below(4) > 0 {
-      groups.finish_freeing(number)
+      groups.forget(number)
       picked.stage = :gone
     }
   }
@@ -49,7 +49,7 @@ test "a directory's memory follows the groups that are left, and their names" {
   rng.shuffle(edit spans)
   for done, span in spans {
     expect groups.begin_freeing(span.number)
-    groups.finish_freeing(span.number)
+    groups.forget(span.number)
     expect groups.footprint() <= (299 - done) * (56 + name.size * 6 / 5) + 1600
   }
 }
@@ -60,7 +60,7 @@ test "a group isn't lined up with one that isn't its neighbor" {
   _ = groups.add(lot, :mutex, "table", 5000)
   between = try groups.add(lot, :mutex, "between", 1)
   expect groups.begin_freeing(between.number)
-  groups.finish_freeing(between.number)
+  groups.forget(between.number)
   groups.pack()
   expect groups.add(lot, :event, "later", 5000)?.shift == 0
 }

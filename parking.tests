@@ -221,6 +221,6 @@ test "a stopped free leaves its packing to the next free of any sort" {
   }
 
   expect Set.of(Lot.pack.calls.map(call => call.args._stripe % stripe_count)).size == stripe_count
-  expect Lot.stopped_free(directory) is none
+  expect Lot.last_stopped_free(directory) is none
     and Lot.group_numbered(directory, large.span.number) is none
 }

@@ -100,7 +100,7 @@ pub unique port type Stripe {
       and @groups.max_objects == old @groups.max_objects
       and @lot == old @lot
   }
-  claim every pub method except [reserve, begin_freeing, finish_freeing, note_stopped_free] {
+  claim every pub method except [reserve, begin_freeing, forget_group, note_stopped_free] {
     identical(@groups, old @groups)
   }
   // Only `set` sets an event. A mutex's sleepers would take that for being given the lock.

@@ -32,17 +32,19 @@ internal fn Stripe.begin_freeing(edit self, _directory: Int, number: Int, lot: N
   @groups.begin_freeing(number)
 }
 
-// Returns whether any free that was stopped is still unfinished.
-internal fn Stripe.finish_freeing(edit self, _directory: Int, number: Int) -> Bool {
-  @groups.finish_freeing(number)
-  @groups.stopped_free() is not none
+// What a lot has left to do. Reporting it here saves every free a step.
+internal data Backlog { has_stopped_frees: Bool }
+
+internal fn Stripe.forget_group(edit self, _directory: Int, number: Int) -> Backlog {
+  @groups.forget(number)
+  Backlog { has_stopped_frees: @groups.last_stopped_free() is not none }
 }
 
 internal fn Stripe.note_stopped_free(edit self, _directory: Int, number: Size) {
   @groups.note_stopped_free(number)
 }
 
-internal fn Stripe.stopped_free(self, _directory: Int) -> Size? { @groups.stopped_free() }
+internal fn Stripe.last_stopped_free(self, _directory: Int) -> Size? { @groups.last_stopped_free() }
 
 internal fn Stripe.is_group_freed(self, _directory: Int, number: Int, lot: Notify) -> Bool
     fails WrongLot {

@@ -13,14 +13,17 @@ internal fn Stripe.is_freed(self, address: Int, lot: Notify) -> Bool fails Wrong
   @has(address, freed)
 }
 
+// What a stripe says of its freed bytes after a free.
+internal data Waste { is_worth_packing: Bool }
+
 // Frees a group's share of this stripe, and wakes all that sleep here for it. It does nothing the
-// second time. Either way, it returns whether the stripe is worth packing.
+// second time. Either way, it reports the stripe's waste.
 internal fn Stripe.free(
   edit self,
   _address: Int,
   share: Share,
   group: Frozen<Group>,
-) -> ignorable Bool uses Clock, tasks {
+) -> ignorable Waste uses Clock, tasks {
   spec start = share.start()
   spec end = share.end()
 
@@ -54,7 +57,7 @@ internal fn Stripe.free(
     @mark_freed(share)
   }
 
-  @states.is_wasteful()
+  Waste { is_worth_packing: @states.is_wasteful() }
 }
 
 // Wakes all that wait for one of a share's locks or events.
