@@ -112,6 +112,6 @@ internal fn Stripe.set(edit self, event: Int, lot: Notify) -> Bool fails WrongLo
   if @has(event, has_happened | freed) { return false }
   @set_bits(event, has_happened)
   prove if (old self).keeps_rules() { @is_announcing(event) }
-  if @has(event, had_listeners | has_lock_queue) { @dismiss_waiters(event) }
+  if @has(event, had_listeners | has_lock_queue) { @dismiss_waiters(event, :dismissed) }
   true
 }

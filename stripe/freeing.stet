@@ -88,7 +88,7 @@ inline fn Stripe.clear_queues(edit self, share: Share, kind: Kind) {
 
     address = share.address_at(at)
     prove position_of(address) == at
-    @turn_away_waiters(address)
+    @dismiss_waiters(address, :turned_away)
     if kind is :event and @has(address, is_handed_over) { @take_back_turn(address) }
   }
 }

@@ -284,49 +284,42 @@ fn Stripe.remove_sleeper(edit self, slot: Size) {
 
 // ---- Waking
 
-fn Stripe.dismiss_waiters(edit self, event: Int) {
-  spec was_ready = (old self).is_announcing(event)
+// Empties both of an object's queues. `state` is `:dismissed` for a set, or `:turned_away` for a
+// free.
+fn Stripe.dismiss_waiters(edit self, address: Int, state: State) {
+  spec at = position_of(address)
+  spec is_for_set = state is :dismissed and (old self).is_announcing(address)
+  spec is_for_free =
+    state is :turned_away and (old self).keeps_rules() and 0 <= at < (old @states).size()
   claim @keeps_holders(old self)
-  claim if was_ready { @keeps_rules() and @has_dismissed_waiters(old self, event) }
+  claim @is_unawaited(at) and @fills_no_queue(old self)
+  claim if is_for_set { @keeps_rules() and @has_dismissed_waiters(old self, address) }
+  claim if is_for_free {
+    @keeps_rules() and @keeps_bytes_outside(old self, at, at + 1)
+  }
+
+  claim if is_for_free { @only_turns_away(old self, at, at + 1, :mutex) }
 
   loop {
-    invariant if was_ready { @is_announcing(event) }
-    invariant if was_ready {
+    invariant if is_for_set { @is_announcing(address) }
+    invariant if is_for_set {
       every other: Size {
         (@keeps_sleeper(old self, other) and @state_of(other) == (old self).state_of(other))
-          or ((old self).is_waiting_for(other, event)
+          or ((old self).is_waiting_for(other, address)
             and @has_dismissed(old self, other, :dismissed))
       }
     }
 
-    slot = @sleepers.first(lock_queue(position_of(event)))
-      else @sleepers.first(event_queue(position_of(event)))
-      else return
-    @dismiss(slot, :dismissed)
-  }
-}
-
-fn Stripe.turn_away_waiters(edit self, address: Int) {
-  spec at = position_of(address)
-  spec was_ready = (old self).keeps_rules() and 0 <= at < (old @states).size()
-  claim @is_unawaited(at) and @fills_no_queue(old self)
-  claim if was_ready {
-    @keeps_rules() and @keeps_bytes_outside(old self, at, at + 1)
-  }
-
-  claim if was_ready { @only_turns_away(old self, at, at + 1, :mutex) }
-
-  loop {
-    invariant if was_ready {
+    invariant if is_for_free {
       @keeps_rules_but_for(lock_queue(at)) and @keeps_bytes_outside(old self, at, at + 1)
     }
 
-    invariant if was_ready { @only_turns_away(old self, at, at + 1, :mutex) }
+    invariant if is_for_free { @only_turns_away(old self, at, at + 1, :mutex) }
 
     slot = @sleepers.first(lock_queue(position_of(address)))
       else @sleepers.first(event_queue(position_of(address)))
       else return
-    @dismiss(slot, :turned_away)
+    @dismiss(slot, state)
   }
 }
 
