@@ -139,9 +139,9 @@ internal fn Groups.add(edit self, lot: Notify, kind: Kind, name: Str, size: Size
   }
 
   name_at = @names.size
-  @name_allowance.make_room(edit @names, name.size)
+  @name_allowance.reserve(edit @names, name.size)
   @names.extend(name)
-  @entry_allowance.make_room(edit @entries, 1)
+  @entry_allowance.reserve(edit @entries, 1)
   @entries.push(Entry {
     number,
     first,

@@ -81,7 +81,7 @@ fn reserve(kind: Kind, name: Str, size: Size) -> Span {
   span = Lot.reserve(directory, kind, name, size)
     else panic("a group would pass its parking lot's limit on objects")
   unfinished = Unfinished { number: span.number, lot: span.lot }
-  for share in shares_of(span.first, size) { Lot.make_room(share.last) }
+  for share in shares_of(span.first, size) { Lot.add_bytes(share.last) }
   unfinished.cancel_cleanup()
   span
 }

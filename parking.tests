@@ -42,7 +42,7 @@ test "4,096 mutexes and then 4,096 events take 8,192 bytes, and each has its own
   var addresses = List.filled_by(4096, n => mutexes.at(n).address)
   addresses.append(List.filled_by(4096, n => events.at(n).address))
   expect addresses.sorted() == List.filled_by(8192, n => Int(n))
-  expect Lot.make_room.calls.all(call => call.args.address < 8192)
+  expect Lot.add_bytes.calls.all(call => call.args.address < 8192)
 
   for n in [0, 4095] { expect events.at(n).wait(0s) fails :timed_out }
   expect hottest(9).map(each => "{each}")

@@ -2,7 +2,7 @@
 // any memory. Items stay in one slot from when they're added until they're removed, so one can
 // leave from the middle of a queue, or move to another, in constant time.
 
-import ./room { Room }
+import ./room { Peak }
 import ./slots { Slots }
 
 internal type QueueId = distinct Int
@@ -11,7 +11,7 @@ internal type Queues<T: Owned> {
   slots: Slots<Node<T>> = Slots.new(),
   // Has an entry for each queue that isn't empty.
   ends: Map<QueueId, Ends> = Map(),
-  ends_room: Room = Room.new(),
+  ends_peak: Peak = Peak.new(),
   history: ProofOnly<History> = proof_only(History { turns: SpecMap<Int, Turn>(), joins: 0 }),
 }
   claim @has_true_links()
@@ -274,7 +274,7 @@ internal fn Queues.step_out(edit self, slot: Size) -> ignorable Bool {
   edit ends = @ends.get(queue) else panic("a queue that has an item has ends")
   if ends.first == ends.last {
     @ends.swap_remove(queue)
-    if @ends_room.should_shrink(@ends.size) { @ends.shrink_to_fit() }
+    if @ends_peak.should_shrink(@ends.size) { @ends.shrink_to_fit() }
     return true
   }
 

@@ -1,4 +1,5 @@
-// Says when a container should give back the memory that a crowd of items took.
+// Decides how much room a container has for items: when to shrink after a crowd has left, when to
+// pack away what's been freed, and how far to grow.
 
 // One with room for this many keeps it, so that a steady trickle of items doesn't allocate.
 const room_to_keep = 16
@@ -12,12 +13,12 @@ internal fn is_mostly_empty(size: Int, room: Int) -> Bool {
 }
 
 // The most entries that a map has had since it last shrank.
-internal type Room { peak: Size = 0 }
+internal type Peak { peak: Size = 0 }
 
-internal fn Room.new() -> Room { Room {} }
+internal fn Peak.new() -> Peak { Peak {} }
 
 // Call this after each removal, with the number of entries that are left.
-internal fn Room.should_shrink(edit self, size: Size) -> Bool {
+internal fn Peak.should_shrink(edit self, size: Size) -> Bool {
   @peak = max(@peak, size + 1)
   if not is_mostly_empty(size, @peak) { return false }
   @peak = size
@@ -39,7 +40,7 @@ internal fn Allowance.new(largest_step: Int = Int.max_value()) -> Allowance {
 }
 
 // Call this before adding items.
-internal fn Allowance.make_room<T: Owned>(edit self, edit list: List<T>, more: Size) {
+internal fn Allowance.reserve<T: Owned>(edit self, edit list: List<T>, more: Size) {
   claim identical(list, old list)
 
   size = list.size + more

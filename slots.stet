@@ -3,7 +3,7 @@
 // An item starts in a list, where it's quick to find. But a list can't shrink past its last item,
 // so when most of a crowd has left, the stragglers move to a map and a new list begins.
 
-import ./room { Room, is_mostly_empty }
+import ./room { Peak, is_mostly_empty }
 
 internal type Slots<T: Owned> {
   // These are numbered from `first`, and the stragglers have lower numbers.
@@ -12,7 +12,7 @@ internal type Slots<T: Owned> {
   first_vacant: Size? = none,
   recent_count: Size = 0,
   stragglers: Map<Int, T> = Map(),
-  straggler_room: Room = Room.new(),
+  straggler_peak: Peak = Peak.new(),
 }
   claim @recent_count == @recent.count(slot => slot is :used(_))
   claim every slot: Int { slot < @first or not @stragglers.has(slot) }
@@ -101,7 +101,7 @@ internal fn Slots.remove(edit self, slot: Size) {
 
   if slot < @first {
     _ = @stragglers.swap_remove(slot)
-    if @straggler_room.should_shrink(@stragglers.size) { @stragglers.shrink_to_fit() }
+    if @straggler_peak.should_shrink(@stragglers.size) { @stragglers.shrink_to_fit() }
     return
   }
 

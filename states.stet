@@ -109,7 +109,7 @@ internal fn States.grow_to(edit self, size: Int) {
 
   more = size - @size()
   if more <= 0 { return }
-  @allowance.make_room(edit @bytes, more)
+  @allowance.reserve(edit @bytes, more)
   @bytes.grow_by(more, 0)
 }
 

@@ -21,7 +21,7 @@ import ./audiences { Audiences }
 import ./groups { Entry, Group, Groups, Span }
 import ./lookouts { Lookouts, longest_watch }
 import ./queues { QueueId, Queues }
-import ./room { Room }
+import ./room { Peak }
 import ./shares { Share }
 import ./states { States, freed }
 import ./tally { Capacity, Count, Tally }
@@ -44,7 +44,7 @@ pub unique port type Stripe {
   audiences: Audiences = Audiences.new(),
   // Has an entry for each of this stripe's conditions that a thread is waiting on.
   bindings: Map<Int, Binding> = Map(),
-  binding_room: Room = Room.new(),
+  binding_peak: Peak = Peak.new(),
   tally: Tally,
   // Counts the times that the tally has been reset.
   period: Size = 0,
@@ -104,7 +104,7 @@ pub unique port type Stripe {
     identical(@groups, old @groups)
   }
   // Only `set` sets an event. A mutex's sleepers would take that for being given the lock.
-  claim every method except [set, free, mark_freed, try_swap, set_bits, clear_bits] {
+  claim every method except [set, free, free_bytes, try_swap, set_bits, clear_bits] {
     @sets_no_event(old self)
   }
   // An event that has been set stays set until it's freed.
@@ -117,7 +117,7 @@ pub unique port type Stripe {
   claim every method except [try_swap] {
     every at: Int { @flags(at).is_freed or not (old self).flags(at).is_freed }
   }
-  claim every method except [free, mark_freed, try_swap, set_bits, clear_bits] {
+  claim every method except [free, free_bytes, try_swap, set_bits, clear_bits] {
     every at: Int { @flags(at).is_freed == (old self).flags(at).is_freed }
   }
 
@@ -147,7 +147,7 @@ internal fn new(
 internal fn Stripe.label(self, _stripe: Int) -> Label { Label { lot: @lot, id: @id } }
 
 // Makes a byte for each of this stripe's addresses, up to this one.
-internal fn Stripe.make_room(edit self, address: Int) { @states.grow_to(position_of(address) + 1) }
+internal fn Stripe.add_bytes(edit self, address: Int) { @states.grow_to(position_of(address) + 1) }
 
 // In another lot the same address is some other object's, so carrying on could give a lock two
 // holders.

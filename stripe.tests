@@ -357,7 +357,7 @@ fn bells_rung_by(bells: [Notify], work: fn()) -> List<Notify> {
 fn check(patience: Millis, steps: [Step]) {
   sim.set_max_delay(0ms)
   var stripe = new_stripe(patience * 1ms), model = Model { patience }
-  stripe.make_room(condition_address(1))
+  stripe.add_bytes(condition_address(1))
   for step in steps {
     before = copy model.threads
     bells = before.map(thread => thread.seat.bell)
@@ -515,7 +515,7 @@ test "a stripe agrees with the model when its objects are freed in use" (
 
 test "a turn that was handed over ends with the event's last state, even after a crowd has left" {
   var stripe = new_stripe(0s)
-  stripe.make_room(stripe_count)
+  stripe.add_bytes(stripe_count)
   lot = stripe.lot
   expect stripe.try_initialize(0, lot)
   seat = try stripe.lock_or_queue(0, lot)
@@ -530,7 +530,7 @@ test "a turn that was handed over ends with the event's last state, even after a
 
 test "a cleanup that runs again leaves the slot's next sleeper alone" {
   var stripe = new_stripe(1ms)
-  stripe.make_room(0)
+  stripe.add_bytes(0)
   lot = stripe.lot
   expect stripe.try_lock(0, lot)
   first = try stripe.lock_or_queue(0, lot)
@@ -545,7 +545,7 @@ test "a lock can't be unlocked if it's free, or on its way to a sleeper" {
   has_sleeper = each(false, true)
   expect tasks.isolated(() => {
     var stripe = new_stripe(0s)
-    stripe.make_room(0)
+    stripe.add_bytes(0)
     _ = stripe.try_lock(0, stripe.lot)
     if has_sleeper { _ = stripe.lock_or_queue(0, stripe.lot) }
     for _ in 0..2 { stripe.unlock(0, stripe.lot) }
@@ -554,7 +554,7 @@ test "a lock can't be unlocked if it's free, or on its way to a sleeper" {
 
 test "a guard from another lot can't unlock this one's mutex" {
   var stripe = new_stripe(1ms)
-  stripe.make_room(0)
+  stripe.add_bytes(0)
   expect stripe.try_lock(0, stripe.lot)
   expect stripe.unlock_and_listen(0, Notify.new(), 1) fails WrongLot {}
   expect stripe.unlock(0, Notify.new()) fails WrongLot {}
@@ -563,7 +563,7 @@ test "a guard from another lot can't unlock this one's mutex" {
 
 test "an event's waiter that's stopped leaves the initializer's lock alone" {
   var stripe = new_stripe(1ms)
-  stripe.make_room(0)
+  stripe.add_bytes(0)
   lot = stripe.lot
   expect stripe.try_lock(0, lot)
   seat = try stripe.listen_unless_set(0, lot)
@@ -575,7 +575,7 @@ test "an event's waiter that's stopped leaves the initializer's lock alone" {
 test "a sleeper stops keeping watch in the end, however busy its lock stays" {
   sim.set_max_delay(0ms)
   var stripe = new_stripe(forever)
-  stripe.make_room(0)
+  stripe.add_bytes(0)
   lot = stripe.lot
   expect stripe.try_lock(0, lot)
   seat = try stripe.lock_or_queue(0, lot)
@@ -588,7 +588,7 @@ test "a sleeper stops keeping watch in the end, however busy its lock stays" {
 
 test "a crowd of conditions gives its memory back, so the next has to ask for as much" {
   var stripe = new_stripe(1ms)
-  stripe.make_room(1000 * stripe_count)
+  stripe.add_bytes(1000 * stripe_count)
   lot = stripe.lot
   var sizes = List<Int>()
   for _ in 0..2 {
@@ -607,7 +607,7 @@ test "a crowd of conditions gives its memory back, so the next has to ask for as
 fn stripe_with_lookout() -> (Stripe, Seat) {
   sim.set_max_delay(0ms)
   var stripe = new_stripe(forever)
-  stripe.make_room(0)
+  stripe.add_bytes(0)
   expect stripe.try_lock(0, stripe.lot)
   seat = stripe.queue_at_busy_lock()
   expect seat.is_lookout
@@ -650,7 +650,7 @@ type EventStep = begin | end_turn | set | listen | look(u8) | leave(u8)
 
 test "an event agrees with two plain flags" (steps: List<EventStep>) {
   var stripe = new_stripe(1ms), is_set = false, is_taken = false, seats = List<Seat>()
-  stripe.make_room(stripe_count)
+  stripe.add_bytes(stripe_count)
   lot = stripe.lot
   for step in steps {
     match step {
@@ -724,7 +724,7 @@ test "a stripe's memory follows its waiters down, whichever of them stay" (seed:
   sim.set_max_delay(0ms)
   var rng = random.new(seed), stripe = new_stripe(forever), waiters = List<Waiter>()
   objects = if rng.below(2) == 0 { 1 } else { 1000 }
-  stripe.make_room(3 * objects * stripe_count)
+  stripe.add_bytes(3 * objects * stripe_count)
   at_rest = stripe.footprint()
   for target in [1000, rng.below(200), rng.below(1000), rng.below(5)] {
     while waiters.size < target { waiters.push(stripe.add_waiter(edit rng, objects)) }

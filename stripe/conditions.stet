@@ -27,7 +27,7 @@ internal fn Stripe.unbind(edit self, condition: Int) {
   if binding.waiters > 0 { return }
   @bindings.swap_remove(condition)
   if not @has(condition, freed) { @clear_bits(condition, is_bound) }
-  if @binding_room.should_shrink(@bindings.size) { @bindings.shrink_to_fit() }
+  if @binding_peak.should_shrink(@bindings.size) { @bindings.shrink_to_fit() }
 }
 
 // Returns the mutex that a condition's waiters have, or none if there are no waiters.
@@ -43,7 +43,7 @@ internal fn Stripe.unlock_and_listen(edit self, mutex: Int, lot: Notify, conditi
   spec at = position_of(mutex)
   claim fails == (old self).refuses(mutex, lot)
   claim if succeeds and (old self).keeps_rules() {
-    @has_taken_back(old self, at) and @respects_patience(old self, at)
+    @has_taken_back(old self, at) and @has_served_next(old self, at)
   }
 
   claim if succeeds { @is_new_in_queue(result.slot, condition_queue(condition)) }

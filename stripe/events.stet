@@ -84,7 +84,7 @@ internal fn Stripe.end_turn(edit self, event: Int, lot: Notify) fails WrongLot u
   claim if fails or (old self).flags(at).has_happened or (old self).is_freed_at(event) {
     identical(self, old self)
   } else if (old self).keeps_rules() {
-    @has_taken_back(old self, at) and @respects_patience(old self, at)
+    @has_taken_back(old self, at) and @has_served_next(old self, at)
   }
 
   @check_lot(lot)

@@ -39,7 +39,7 @@ internal fn Stripe.free(
   if share.start() >= @states.size() {
     // The group's maker was stopped before it got here.
     prove if @keeps_rules() { @has_no_sleeper_from(start) }
-    @mark_freed(share)
+    @free_bytes(share)
   } else if not @has(share.last, freed) {
     spec is_idle = @sleepers.is_empty()
     if not @sleepers.is_empty() {
@@ -54,7 +54,7 @@ internal fn Stripe.free(
       @audiences.has_none_between(start, end) and every at in start..end { @is_unawaited(at) }
     }
 
-    @mark_freed(share)
+    @free_bytes(share)
   }
 
   Waste { is_worth_packing: @states.is_wasteful() }
@@ -191,7 +191,7 @@ inline fn Stripe.clear_audiences(edit self, share: Share) {
   }
 }
 
-inline fn Stripe.mark_freed(edit self, share: Share) {
+inline fn Stripe.free_bytes(edit self, share: Share) {
   spec start = share.start()
   spec end = share.end()
   claim @keeps_bytes_outside(old self, start, end)

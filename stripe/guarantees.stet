@@ -129,7 +129,7 @@ pub proof fn only_the_oldest_is_roused(stripe: Stripe, woken: Size, other: Size)
     == stripe.sleepers.oldest(lock_queue(stripe.lock_of(woken)))
 }
 
-// The sleeper that `respects_patience` calls the first urgent one is in its lock's queue, and came
+// The sleeper that `has_served_next` calls the first urgent one is in its lock's queue, and came
 // before every other urgent one there.
 pub proof fn urgent_sleepers_keep_their_order(stripe: Stripe, waiter: Size) {
   spec at = stripe.lock_of(waiter)
@@ -376,7 +376,7 @@ spec fn Stripe.keeps_bytes_outside(self, before: Stripe, start: Int, end: Int) -
 // The step read the clock, and the lock's oldest sleeper has been granted it if its patience had
 // run out by then, whoever else is urgent. Otherwise the first urgent one has been granted it, and
 // if there's none, the oldest has only been woken.
-spec fn Stripe.respects_patience(self, before: Stripe, at: Int) -> Bool {
+spec fn Stripe.has_served_next(self, before: Stripe, at: Int) -> Bool {
   if before.sleepers.oldest(lock_queue(at)) is some(slot)
       and before.sleepers.item(slot) is some(oldest) {
     any Clock.monotonic() returned now {

@@ -108,7 +108,7 @@ fn Stripe.make_urgent(edit self, slot: Size) {
   @urgent.join(urgent_slot, lock_queue(position_of(@sleepers.at(slot).address)))
   @sleepers.put(slot, Sleeper { ..@sleepers.at(slot), urgent_slot })
 
-  // The rest is proof. The new listing is true, and no roused sleeper has lost its rank.
+  // The rest is proof. The new listing is true, and it's behind any that its lock had.
   prove if was_ready {
     every other: Size { is_listed_if_urgent(@sleepers, @urgent, other) }
   }
@@ -135,7 +135,7 @@ internal fn Stripe.unlock(edit self, mutex: Int, lot: Notify) fails WrongLot use
   claim if (old self).is_freed_at(mutex) {
     identical(self, old self)
   } else if succeeds and (old self).keeps_rules() {
-    @has_taken_back(old self, at) and @respects_patience(old self, at)
+    @has_taken_back(old self, at) and @has_served_next(old self, at)
   }
 
   @check_lot(lot)
@@ -154,7 +154,7 @@ fn Stripe.release(edit self, mutex: Int) {
     @has_taken_back(old self, at)
       and @keeps_rules()
       and @keeps_sleepers(old self)
-      and @respects_patience(old self, at)
+      and @has_served_next(old self, at)
       and @has_only_touched_queue(old self, lock_queue(at))
   }
 
@@ -168,8 +168,7 @@ fn Stripe.release(edit self, mutex: Int) {
 }
 
 // If the lock is free, sees that a sleeper is on the way to it. Usually the lock stays free
-// meanwhile, since a running thread can use it many times before a sleeping one has woken. But it's
-// granted at once to the oldest sleeper if that's out of patience, or else to the first urgent one.
+// meanwhile, since a running thread can use it many times before a sleeping one has woken.
 inline fn Stripe.offer_lock(edit self, mutex: Int) {
   spec at = position_of(mutex)
   claim @keeps_holders(old self)
@@ -178,7 +177,7 @@ inline fn Stripe.offer_lock(edit self, mutex: Int) {
   }
 
   claim if (old self).keeps_rules_but_for(lock_queue(at)) and not (old self).flags(at).is_locked {
-    @respects_patience(old self, at)
+    @has_served_next(old self, at)
   }
 
   claim if (old self).keeps_rules_but_for(lock_queue(at)) {
@@ -192,17 +191,19 @@ inline fn Stripe.offer_lock(edit self, mutex: Int) {
   spec flags = @flags(at)
   is_wanted = (@byte(mutex) & (locked | has_lock_queue)) == has_lock_queue
   prove is_wanted == (flags.has_lock_queue and not flags.is_locked)
-  if is_wanted { @rouse_first(mutex) }
+  if is_wanted { @grant_or_rouse(mutex) }
 }
 
-fn Stripe.rouse_first(edit self, mutex: Int) {
+// Grants a free lock to its oldest sleeper if that's out of patience, or else to its first urgent
+// one. If there's neither, it only rouses the oldest.
+fn Stripe.grant_or_rouse(edit self, mutex: Int) {
   spec at = position_of(mutex)
   spec was_ready = (old self).keeps_rules_but_for(lock_queue(at))
     and (old self).flags(at).has_lock_queue
     and not (old self).flags(at).is_locked
   claim @keeps_holders(old self)
   claim if was_ready { @keeps_rules() and @keeps_sleepers(old self) }
-  claim if was_ready { @respects_patience(old self, at) }
+  claim if was_ready { @has_served_next(old self, at) }
   claim if was_ready { @has_only_touched_queue(old self, lock_queue(at)) }
 
   oldest = @sleepers.first(lock_queue(position_of(mutex)))

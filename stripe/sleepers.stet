@@ -325,21 +325,22 @@ fn Stripe.dismiss_waiters(edit self, address: Int, state: State) {
 
 // Takes a sleeper out of its queue and wakes it, with a state that says why.
 fn Stripe.dismiss(edit self, slot: Size, state: State) {
-  spec event = (old @sleepers).item(slot)?.address else 0
+  spec address = (old @sleepers).item(slot)?.address else 0
+  spec at = position_of(address)
   claim @keeps_holders(old self)
   claim @has_dismissed(old self, slot, state) and @sleepers.differs_only_at(old @sleepers, slot)
   claim @sleepers.queue_of(slot) is none and @fills_no_queue(old self)
-  claim @keeps_bytes_outside(old self, position_of(event), position_of(event) + 1)
+  claim @keeps_bytes_outside(old self, at, at + 1)
   claim if state is :dismissed
-      and (old self).is_announcing(event)
-      and (old self).is_waiting_for(slot, event) {
-    @is_announcing(event)
+      and (old self).is_announcing(address)
+      and (old self).is_waiting_for(slot, address) {
+    @is_announcing(address)
   }
 
   claim if state is :turned_away
       and (old @sleepers).queue_of(slot) is not none
-      and (old self).keeps_rules_but_for(lock_queue(position_of(event))) {
-    @keeps_rules_but_for(lock_queue(position_of(event)))
+      and (old self).keeps_rules_but_for(lock_queue(at)) {
+    @keeps_rules_but_for(lock_queue(at))
   }
 
   claim if state is :turned_away
@@ -362,7 +363,6 @@ fn Stripe.dismiss(edit self, slot: Size, state: State) {
   if was is :roused { @restate(slot, state) } else { @wake(slot, state) }
 
   // The rest is proof, that the other sleepers and locks still keep the rules.
-  spec at = position_of(event)
   spec was_listed = (old self).lists_urgent_sleepers()
     and (old self).is_in_its_place(slot)
     and (old @sleepers).queue_of(slot) is not none

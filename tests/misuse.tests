@@ -1,4 +1,4 @@
-// A caller's mistakes. test/wrong_lot.sh has those that end the whole program.
+// Arguments that are out of range. wrong_lot.tests and split_lot.tests have the mistakes with lots.
 
 import parking { Conditions, Events, Mutexes }
 import sim

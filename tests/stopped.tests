@@ -95,7 +95,7 @@ test "a free that's stopped at its first stripe is finished with little work, wh
 }
 
 test "a group whose maker is stopped at its first stripe is freed with little work" (size: Bits) {
-  simulate(replay: "task_panic(Lot.make_room, 1)", () => {
+  simulate(replay: "task_panic(Lot.add_bytes, 1)", () => {
     expect_little_work(() => run_job(() => { _ = Mutexes.new("unfinished", 1 << size) }))
   })
 
