@@ -74,36 +74,45 @@ pub fn Condition.wait(self, take guard: Guard, timeout: Duration = forever) -> G
   }
 
   mutex = Mutex { address: guard.address, lot: guard.lot }
+  _bond = @bind(mutex)
+  seat = begin_wait(() => Lot.unlock_and_listen(mutex.address, mutex.lot, @address))
+  ticket = Ticket { seat }
+  guard.cancel_cleanup()
+  outcome = @listen(ticket, timeout) else ticket.wait_for_mutex()
+  ticket.redeem(outcome)
+  mutex.guard()
+}
 
-  // These can't be left to the mutex's step, since by then `bind` has counted a wait.
+// Checks that a wait with this mutex may begin, and counts it.
+inline fn Condition.bind(self, mutex: Mutex) -> Bond fails Interrupted {
+  // These can't be left to the mutex's step, since by then a wait has been counted.
   if mutex.lot != @lot { panic_in_wrong_lot() }
   if mutex.is_freed() { fail Interrupted.freed }
   is_bound = begin_wait(() => Lot.bind(@address, @lot, mutex.address))
   if not is_bound { panic("a condition was waited on with two mutexes at once") }
+  Bond { condition: @address }
+}
 
-  _bond = Bond { condition: @address }
-  seat = begin_wait(() => Lot.unlock_and_listen(mutex.address, mutex.lot, @address))
-  ticket = Ticket { seat }
-  guard.cancel_cleanup()
-
+// Sleeps as `Ticket.sleep` does, unless the condition has been freed.
+inline fn Condition.listen(self, ticket: Ticket, timeout: Duration) -> Outcome? {
   // Whoever has freed the condition since `bind` may have looked for its listeners too soon. An
   // `atomic` block would rule that out, but a package that has one must be trusted.
-  var outcome: Outcome? = none
   if @is_freed() {
-    Lot.close_condition(mutex.address, @address)
-  } else {
-    outcome = ticket.sleep(timeout, ticket.seat.is_lookout)
+    Lot.close_condition(ticket.seat.address, @address)
+    return none
   }
 
-  if outcome is none and Lot.stop_listening(mutex.address, ticket.seat.slot) {
-    outcome = match Lot.resume(mutex.address, ticket.seat.slot) {
-      :over(ending) => ending
-      :waiting(pending) => ticket.sleep(forever, pending.is_lookout)
-    }
-  }
+  ticket.sleep(timeout, ticket.seat.is_lookout)
+}
 
-  ticket.redeem(outcome)
-  mutex.guard()
+// Stops listening. If a notification came first, this waits for the mutex with no timeout.
+inline fn Ticket.wait_for_mutex(self) -> Outcome? {
+  Seat { address, slot, .. } = @seat
+  if not Lot.stop_listening(address, slot) { return none }
+  match Lot.resume(address, slot) {
+    :over(outcome) => outcome
+    :waiting(pending) => @sleep(forever, pending.is_lookout)
+  }
 }
 
 // Notifies the thread that has waited longest, and returns false if none is waiting. If that thread
