@@ -257,7 +257,7 @@ fn Groups.find(self, number: Int) -> Size? {
 
 fn Entry.name_in(self, names: [u8]) -> [u8] { names[@name_at..@name_at + @name_size] }
 
-fn Entry.holds(self, address: Int) -> Bool {
+internal fn Entry.holds(self, address: Int) -> Bool {
   @stage is not :gone and @first <= address < @first + @size
 }
 

@@ -8,7 +8,7 @@ part mutex, condition, event, freeing, report
 import tasks { Notify, WaitEnd }
 import ./groups { Entry, Group, Span }
 import ./shares { shares_of }
-import ./stripe { Freed, Outcome, Seat, Stripe, WrongLot, directory, stripe_count }
+import ./stripe { Freed, Outcome, Remains, Seat, Stripe, WrongLot, directory, stripe_count }
 import ./tally
 
 // On a thread that has nothing else to run, these take about 50 µs.

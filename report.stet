@@ -43,51 +43,71 @@ Contention is Shown {
 // Returns up to `count` of the objects that were waited for most often, busiest first. A wait
 // counts from when it begins. The stripes are read one by one, so other threads carry on meanwhile.
 pub fn hottest(count: Size) -> List<Contention> uses Lot {
-  var ranks = List<Rank>(), margin: Size = 0
+  var (counts, margin) = read_counts()
+  var leaders = List<Leader>()
+  for counted in take counts {
+    // A shifted group's addresses aren't in the order that its objects were made. So its tied
+    // objects are all taken, even past `count`, and the sort below chooses among them.
+    if leaders.last() is some(last) and last.ties_in_group_with(counted) {
+      leaders.push(Leader { counted, group: last.group })
+      continue
+    }
+
+    if leaders.size >= count { break }
+    match find_group(counted) {
+      :group(group) => leaders.push(Leader { counted, group })
+      :margin(covering) => margin = max(margin, covering)
+    }
+  }
+
+  leaders.sort_by(leader => (-leader.counted.count.waits, leader.serial_number()))
+  leaders.first_items(count).map(leader => leader.contention(margin))
+}
+
+type Counted { address: Int, count: tally.Count }
+
+// An object that's busy enough for a report.
+type Leader { counted: Counted, group: Frozen<Group> }
+
+// Returns every stripe's counts, busiest first and then by address, and the largest of the margins.
+fn read_counts() -> (List<Counted>, Size) {
+  var counts = List<Counted>(), margin: Size = 0
   for index in 0..stripe_count {
     found = Lot.wait_counts(index)
     margin = max(margin, found.margin)
-    for address, each in found.counts {
-      entry = each.freed_group?.entry
-        else Lot.entry_of(directory, address)
-        else find_group(address, edit margin)?.entry
-        else continue
-      ranks.push(Rank { address, serial_number: entry.serial_number(address), count: each })
-    }
+    for address, count in found.counts { counts.push(Counted { address, count }) }
   }
 
-  ranks.sort_by(rank => (-rank.count.waits, rank.serial_number))
-  var entries = List<Contention>()
-  for rank in ranks {
-    if entries.size == count { break }
-    group = rank.count.freed_group?.value else find_group(rank.address, edit margin) else continue
-    entries.push(Contention {
-      kind: group.entry.kind,
-      name: group.name,
-      index: rank.serial_number - group.entry.first,
-      waits: rank.count.waits,
-      missed_waits: rank.count.missed_waits,
-      time_queued: rank.count.time_queued,
-      is_freed: group.entry.stage is not :live,
-    })
-  }
-
-  for edit entry in entries { entry.margin = margin }
-  entries
+  // Two stable sorts by an Int are quicker than one by a pair.
+  counts.sort_by_int(each => each.address)
+  counts.sort_by_int(each => -each.count.waits)
+  (counts, margin)
 }
 
-type Rank { address: Int, serial_number: Int, count: tally.Count }
+// Since its count was read, an object may have been freed and lost the count too. It then has to be
+// left out, and this gives a margin that covers it.
+fn find_group(counted: Counted) -> Remains {
+  if counted.count.freed_group is some(group) { return :group(group) }
+  if Lot.group_of(directory, counted.address) is some(group) { return :group(Frozen.of(group)) }
+  Lot.remains_of(counted.address)
+}
 
-// Finds the group of an object that wasn't freed when its count was read. If it has since been
-// freed and lost its count too, it has to be left out, so this raises the margin to cover that.
-fn find_group(address: Int, edit margin: Size) -> Group? {
-  if Lot.group_of(directory, address) is some(group) { return group }
-  match Lot.remains_of(address) {
-    :group(group) => group.value
-    :margin(later) => {
-      margin = max(margin, later)
-      none
-    }
+fn Leader.ties_in_group_with(self, other: Counted) -> Bool {
+  other.count.waits == @counted.count.waits and @group.entry.holds(other.address)
+}
+
+fn Leader.serial_number(self) -> Int { @group.entry.serial_number(@counted.address) }
+
+fn Leader.contention(self, margin: Size) -> Contention {
+  Contention {
+    kind: @group.entry.kind,
+    name: @group.name,
+    index: @serial_number() - @group.entry.first,
+    waits: @counted.count.waits,
+    missed_waits: @counted.count.missed_waits,
+    time_queued: @counted.count.time_queued,
+    margin,
+    is_freed: @group.entry.stage is not :live,
   }
 }
 

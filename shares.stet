@@ -6,7 +6,7 @@ import ./stripe { position_of, stripe_count }
 // stripe of `last`.
 internal data Share { first: Size, last: Size }
 
-internal type Shares { first: Size, next_last: Int, end: Int }
+internal type Shares { first: Size, next_last: Size, end: Size }
 
 // Returns a group's share of each stripe that it reaches. Its last 127 addresses each end one.
 internal inline fn shares_of(first: Size, size: Size) -> Shares {
