@@ -1,12 +1,10 @@
 #!/bin/sh
 # Runs the full load in bench/load.stet, and checks its totals against those from before the package
 # was tuned. A lost wakeup shows as a run that doesn't end.
-set -eu
-folder=$(mktemp -d)
-trap 'rm -rf "$folder"' EXIT
+. test/programs/trials.sh
 
-stet build bench/load.stet -o "$folder/load"
-timeout 300 "$folder/load" > "$folder/output"
+build bench/load.stet
+timeout 300 "$program" > "$folder/output"
 cat "$folder/output"
 
 sed -n '1,4s/, in .*//p' "$folder/output" > "$folder/totals"

@@ -1,9 +1,7 @@
 #!/bin/sh
 # Adds the package to a program with only the grant that README.md names, and checks that README's
 # examples compile there. Inside its own folder a package may do more than it can as a dependency.
-set -eu
-folder=$(mktemp -d)
-trap 'rm -rf "$folder"' EXIT
+. test/programs/trials.sh
 
 mkdir "$folder/parking" "$folder/user"
 cp -R ./*.stet stripe "$folder/parking"

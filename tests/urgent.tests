@@ -1,4 +1,4 @@
-// Who gets a lock next when some of its callers are urgent. test/threads.stet has a crowd of them.
+// Who gets a lock next when some of its callers are urgent. test/threads.sh has a crowd of them.
 
 import cores
 import parking { Condition, Guard, Mutex }
