@@ -2,6 +2,7 @@ import cores
 import parking { Condition, Events, Mutex, Mutexes }
 import sim
 import tasks
+import /test/programs/checks { wait_once }
 import ./helpers { pause }
 
 with parking.Lot = parking.new_lot()
@@ -111,11 +112,6 @@ test "a wait from before a reset adds no time to the next report" {
   )
 
   expect report(9) == ["mutex shelf[0]: 1 wait, 1ms queued"]
-}
-
-fn wait_once(mutex: Mutex) {
-  _guard = mutex.lock()
-  expect mutex.lock(0s) fails :timed_out
 }
 
 // Seventeen rows of one stripe take turns for 1,000 waits each, and then a row of another has 2.

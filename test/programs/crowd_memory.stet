@@ -1,17 +1,11 @@
 // Crowds come and go, one stripe after another, while a few threads sleep through it all. What the
 // table keeps has to depend on those few, and not on the crowds.
 import parking { Events }
-import runtime
 import tasks
+import ./checks { memory_in_use }
 
 const gate_count = 127
 const crowd_size = 10_000
-
-// The runtime's figure is from a sample that may be 10 ms old.
-fn memory_in_use() -> Int {
-  _ = tasks.sleep(100ms)
-  runtime.read(:memory) else panic("a native program knows its memory")
-}
 
 // Returns once a crowd has gathered at a gate and left again.
 fn pass_through(gates: Events, index: Int) {

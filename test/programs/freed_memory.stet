@@ -2,18 +2,7 @@
 // runs each trial in a process of its own, so that none is measured with another's leftovers.
 import parking { Event, Mutex, Mutexes }
 import random
-import runtime
-import tasks
-
-fn insist(holds: Bool, rule: Str) {
-  if not holds { panic("broken: {rule}") }
-}
-
-// The runtime's figure is from a sample that may be 10 ms old.
-fn memory_in_use() -> Int {
-  _ = tasks.sleep(30ms)
-  runtime.read(:memory) else panic("a native program knows its memory")
-}
+import ./checks { insist, memory_in_use, wait_once }
 
 // Measures from when it's made. It keeps the most memory that it has seen.
 type Meter { baseline: Int, start: MonotonicTime, peak: Int = 0 }
@@ -30,7 +19,7 @@ fn Meter.read(edit self) -> Int {
 
 // The runtime holds on to a few megabytes of free blocks for a second or two.
 fn Meter.settles_under(edit self, limit: Int) -> Bool {
-  for _ in 0..200 {
+  for _ in 0..60 {
     if @read() < limit { return true }
   }
 
@@ -83,12 +72,6 @@ fn one_huge_group() {
     meter.finish("100 million mutexes")
     insist(meter.settles_under(2_000_000), "the lot then takes under 2 MB")
   }
-}
-
-fn wait_once(mutex: Mutex) {
-  _guard = mutex.try_lock() else panic("nobody else has the mutex")
-  _second = mutex.lock(0s) catch _ { return }
-  panic("a mutex was given to a second holder")
 }
 
 fn a_million_names() {

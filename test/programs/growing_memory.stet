@@ -2,18 +2,8 @@
 // once. test/growing_memory.sh runs each trial in a process of its own.
 import parking { Events, Mutexes }
 import random
-import runtime
 import tasks
-
-fn insist(holds: Bool, rule: Str) {
-  if not holds { panic("broken: {rule}") }
-}
-
-// The runtime gives free blocks back within a second or two.
-fn memory_at_rest() -> Int {
-  _ = tasks.sleep(3s)
-  runtime.read(:memory) else panic("a native program knows its memory")
-}
+import ./checks { insist, memory_at_rest }
 
 fn a_few_more_objects(size: Size) {
   with parking.Lot = parking.new_lot() {

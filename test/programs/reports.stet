@@ -1,19 +1,8 @@
 // Checks the reports on a million rows, which takes more waits than a simulated test has time for.
 import parking { Contention, Mutexes }
-import runtime
-import tasks
+import ./checks { insist, memory_at_rest, memory_in_use, wait_once }
 
 const row_count = 1_000_000
-
-fn insist(holds: Bool, rule: Str) {
-  if not holds { panic("broken: {rule}") }
-}
-
-fn wait_for(rows: Mutexes, row: Int) {
-  _guard = rows.at(row).try_lock() else panic("nobody else has the row")
-  _second = rows.at(row).lock(0s) catch _ { return }
-  panic("a row was given to a second holder")
-}
 
 fn summary(report: [Contention]) -> List<(Int, Int)> {
   report.map(each => (Int(each.index), Int(each.waits)))
@@ -23,7 +12,7 @@ fn many_rows_take_turns() {
   with parking.Lot = parking.new_lot() {
     rows = Mutexes.new("rows", row_count)
     for _ in 0..1000 {
-      for row in 0..3000 { wait_for(rows, row) }
+      for row in 0..3000 { wait_once(rows.at(row)) }
     }
 
     report = parking.hottest(3)
@@ -36,10 +25,10 @@ fn many_rows_take_turns() {
 fn report_on_three_hot_rows() -> List<Contention> {
   rows = Mutexes.new("rows", row_count)
   for row in 0..row_count {
-    if row % 2500 == 0 { wait_for(rows, 500_000) }
-    if row % 5000 == 0 { wait_for(rows, 600_000) }
-    if row % 10_000 == 0 { wait_for(rows, 700_000) }
-    wait_for(rows, row)
+    if row % 2500 == 0 { wait_once(rows.at(500_000)) }
+    if row % 5000 == 0 { wait_once(rows.at(600_000)) }
+    if row % 10_000 == 0 { wait_once(rows.at(700_000)) }
+    wait_once(rows.at(row))
   }
 
   parking.hottest(4)
@@ -68,24 +57,15 @@ fn enough_counts_are_exact() {
   insist(report.all(each => each.margin == 0), "an exact report has no margin")
 }
 
-// The runtime's figure is from a sample that may be 10 ms old.
-fn memory_in_use() -> Int {
-  _ = tasks.sleep(100ms)
-  runtime.read(:memory) else panic("a native program knows its memory")
-}
-
 fn counts_take_little_memory() {
   start = memory_in_use()
   with parking.Lot = parking.new_lot() {
     rows = Mutexes.new("rows", row_count)
-    at_rest = memory_in_use()
-    for row in 0..row_count { wait_for(rows, row) }
-
-    // For a second or two, the runtime may keep the blocks that the counts have outgrown.
-    _ = tasks.sleep(3s)
-    counts = memory_in_use() - at_rest
-    Log.line("the lot took {at_rest - start} bytes, and its counts {counts}")
-    insist(at_rest - start < row_count + 500_000, "counts take no memory before any wait")
+    before_waits = memory_in_use()
+    for row in 0..row_count { wait_once(rows.at(row)) }
+    counts = memory_at_rest() - before_waits
+    Log.line("the lot took {before_waits - start} bytes, and its counts {counts}")
+    insist(before_waits - start < row_count + 500_000, "counts take no memory before any wait")
     insist(counts < 3_000_000, "the counts take under 3 MB")
   }
 }

@@ -1,12 +1,8 @@
 // Stops jobs by a limit on processor time, at full size. test/stopped_jobs.sh runs each trial in a
 // process of its own.
 import parking { Event, Events, Mutexes }
-import runtime
 import tasks
-
-fn insist(holds: Bool, rule: Str) {
-  if not holds { panic("broken: {rule}") }
-}
+import ./checks { insist, memory_at_rest }
 
 // Runs a job with 50 ms of processor time, which may or may not be enough.
 fn run_limited(job: concurrent fn() fails parking.Interrupted) {
@@ -76,11 +72,9 @@ fn free_under_waiters(events: Events, waiters: Int = 127) {
   )
 }
 
-// The runtime gives free blocks back within a second or two.
 fn memory_after_a_free() -> Int {
   Events.new("small", 1000).free()
-  _ = tasks.sleep(3s)
-  runtime.read(:memory) else panic("a native program knows its memory")
+  memory_at_rest()
 }
 
 fn a_large_free() {

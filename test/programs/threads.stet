@@ -4,6 +4,7 @@ import cores
 import parking { Condition, Event, Events, Mutex, Mutexes }
 import random
 import tasks
+import ./checks { insist }
 
 // This is more than most machines have cores, so threads are also preempted at awkward moments.
 const thread_count = 8
@@ -27,10 +28,6 @@ fn Numbers.sum(self) -> Int { @values.filter((cell, _) => cell >= 0).values().su
 // The cells that aren't a mutex's own.
 const total = -1
 const stock = -2
-
-fn insist(holds: Bool, rule: Str) {
-  if not holds { panic("broken: {rule}") }
-}
 
 // Runs `work` in four tasks on each thread, and gives each its own number.
 fn crowd(work: concurrent fn(Int) fails parking.Interrupted) {
