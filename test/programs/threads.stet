@@ -12,22 +12,35 @@ const thread_count = 8
 // Each call is one step, so only a mutex makes a `get` and a `set` belong together.
 locked port Cells = Numbers { get, set, add, raise, sum }
 
-type Numbers { values: Map<Int, Int> = Map() }
+type Cell =
+  // The number that one of a trial's mutexes protects.
+  | under_mutex(Int)
+  | locks_taken
+  | clashes
+  | items_on_shelf
+  | items_taken
+  | sleepers_arrived
+  | sleepers_woken
+  | initializers_run
+  | waits_begun
+  // Counts the groups whose `free` has returned.
+  | freed_groups
+  | first_frees
 
-fn Numbers.get(self, cell: Int) -> Int { @values.get(cell) else 0 }
+type Numbers { values: Map<Cell, Int> = Map() }
 
-fn Numbers.set(edit self, cell: Int, value: Int) { @values[cell] = value }
+fn Numbers.get(self, cell: Cell) -> Int { @values.get(cell) else 0 }
 
-fn Numbers.add(edit self, cell: Int, amount: Int) { @values.get_or_insert(cell, 0) += amount }
+fn Numbers.set(edit self, cell: Cell, value: Int) { @values[cell] = value }
 
-fn Numbers.raise(edit self, cell: Int, value: Int) { @values[cell] = max(@get(cell), value) }
+fn Numbers.add(edit self, cell: Cell, amount: Int) { @values.get_or_insert(cell, 0) += amount }
+
+fn Numbers.raise(edit self, cell: Cell, value: Int) { @values[cell] = max(@get(cell), value) }
 
 // Adds up the mutexes' own cells.
-fn Numbers.sum(self) -> Int { @values.filter((cell, _) => cell >= 0).values().sum() }
-
-// The cells that aren't a mutex's own.
-const total = -1
-const stock = -2
+fn Numbers.sum(self) -> Int {
+  @values.filter((cell, _) => cell is :under_mutex(_)).values().sum()
+}
 
 // Runs `work` in four tasks on each thread, and gives each its own number.
 fn crowd(work: concurrent fn(Int) fails parking.Interrupted) {
@@ -44,16 +57,16 @@ fn locks_with_timeouts() {
       cell = rng.below(3)
       timeout = if worker % 2 == 0 { forever } else { short_time(edit rng) }
       _guard = mutexes.at(cell).lock(timeout) catch :timed_out { continue }
-      seen = Cells.get(cell)
+      seen = Cells.get(:under_mutex(cell))
       if rng.below(16) == 0 { _ = tasks.sleep(0s) }
-      Cells.set(cell, seen + 1)
+      Cells.set(:under_mutex(cell), seen + 1)
       successes += 1
     }
 
-    Cells.add(total, successes)
+    Cells.add(:locks_taken, successes)
   })
 
-  insist(Cells.get(0) + Cells.get(1) + Cells.get(2) == Cells.get(total), "one holder at a time")
+  insist(Cells.sum() == Cells.get(:locks_taken), "one holder at a time")
 }
 
 // Four threads lock urgently about one time in four, and two of them have short timeouts.
@@ -65,15 +78,15 @@ fn urgent_locks() {
       cell = rng.below(3)
       timeout = if thread % 2 == 0 { forever } else { short_time(edit rng) }
       _guard = lock(mutexes.at(cell), rng.below(4) == 0, timeout) catch :timed_out { continue }
-      Cells.set(cell, Cells.get(cell) + 1)
+      Cells.set(:under_mutex(cell), Cells.get(:under_mutex(cell)) + 1)
       successes += 1
     }
 
-    Cells.add(total, successes)
+    Cells.add(:locks_taken, successes)
   })
 
-  insist(Cells.get(total) >= 200_000, "a caller with no timeout gets its lock")
-  insist(Cells.sum() == Cells.get(total), "no addition is lost")
+  insist(Cells.get(:locks_taken) >= 200_000, "a caller with no timeout gets its lock")
+  insist(Cells.sum() == Cells.get(:locks_taken), "no addition is lost")
 }
 
 fn lock(mutex: Mutex, is_urgent: Bool, timeout: Duration = forever) -> parking.Guard {
@@ -96,12 +109,12 @@ fn an_urgent_crowd() {
       is_urgent = arrival % 2 == 1
       _guard = lock(mutex, is_urgent)
       place = arrival / 2 + if is_urgent { 0 } else { callers / 2 }
-      insist(Cells.get(total) == place, "urgent sleepers go first, and each sort in order")
-      Cells.add(total, 1)
+      insist(Cells.get(:locks_taken) == place, "urgent sleepers go first, and each sort in order")
+      Cells.add(:locks_taken, 1)
     }),
   )
 
-  insist(Cells.get(total) == callers, "every caller gets the lock")
+  insist(Cells.get(:locks_taken) == callers, "every caller gets the lock")
   insist(Clock.monotonic() - start < 10s, "a crowd of urgent callers takes under ten seconds")
 }
 
@@ -121,9 +134,9 @@ fn notifications_with_timeouts() {
     if worker == 0 {
       for _ in 0..items {
         guard = mutex.lock()
-        Cells.set(stock, 1)
+        Cells.set(:items_on_shelf, 1)
         filled.notify_one()
-        emptied.wait_until(guard, () => Cells.get(stock) == 0).unlock()
+        emptied.wait_until(guard, () => Cells.get(:items_on_shelf) == 0).unlock()
       }
 
       filled.notify_all()
@@ -131,16 +144,16 @@ fn notifications_with_timeouts() {
     }
 
     var may_look = true
-    while Cells.get(total) < items {
+    while Cells.get(:items_taken) < items {
       timeout = if worker % 3 == 1 { short_time(edit rng) } else { forever }
       deadline = if worker % 3 == 2 { short_time(edit rng) } else { forever }
       tasks.limit_waits(deadline, () => {
         var guard = mutex.lock()
-        if Cells.get(total) == items { return }
-        if not may_look or Cells.get(stock) == 0 { guard = filled.wait(guard, timeout) }
-        if Cells.get(stock) == 1 {
-          Cells.set(stock, 0)
-          Cells.add(total, 1)
+        if Cells.get(:items_taken) == items { return }
+        if not may_look or Cells.get(:items_on_shelf) == 0 { guard = filled.wait(guard, timeout) }
+        if Cells.get(:items_on_shelf) == 1 {
+          Cells.set(:items_on_shelf, 0)
+          Cells.add(:items_taken, 1)
           emptied.notify_one()
         }
       }) catch e {
@@ -153,7 +166,7 @@ fn notifications_with_timeouts() {
     }
   })
 
-  insist(Cells.get(total) == items, "each item is taken once")
+  insist(Cells.get(:items_taken) == items, "each item is taken once")
 }
 
 // A limit can stop a task at any step of a lock, a wait or an unlock.
@@ -165,14 +178,14 @@ fn stopped_holders() {
         limits: tasks.Limits { cpu: :total(2ms) },
         () => loop {
           _guard = mutex.lock()
-          Cells.set(0, thread)
-          if Cells.get(0) != thread { Cells.add(total, 1) }
+          Cells.set(:under_mutex(0), thread)
+          if Cells.get(:under_mutex(0)) != thread { Cells.add(:clashes, 1) }
         },
       ) catch tasks.StopReport(_) {}
     }
   })
 
-  insist(Cells.get(total) == 0, "one holder at a time")
+  insist(Cells.get(:clashes) == 0, "one holder at a time")
   insist(mutex.try_lock() is not none, "a stopped task lets go of its lock")
 }
 
@@ -185,18 +198,18 @@ fn a_large_broadcast() {
   sleepers = (thread_count - 1) * each_thread
   cores.each(thread_count, thread => {
     if thread == 0 {
-      _guard = arrived.wait_until(mutex.lock(), () => Cells.get(stock) == sleepers)
+      _guard = arrived.wait_until(mutex.lock(), () => Cells.get(:sleepers_arrived) == sleepers)
       insist(bell.notify_all() == sleepers, "a broadcast reaches every waiter")
       return
     }
 
     tasks.each_index(each_thread, _ => {
       guard = mutex.lock()
-      Cells.add(stock, 1)
+      Cells.add(:sleepers_arrived, 1)
       arrived.notify_one()
       again = bell.wait(guard)
-      Cells.set(total, Cells.get(total) + 1)
-      if Cells.get(total) == sleepers { done.set() }
+      Cells.set(:sleepers_woken, Cells.get(:sleepers_woken) + 1)
+      if Cells.get(:sleepers_woken) == sleepers { done.set() }
       again.unlock()
       done.wait()
     })
@@ -211,10 +224,10 @@ fn a_million_events() {
       events.at(index).run_once(() => { runs += 1 })
     }
 
-    Cells.add(total, runs)
+    Cells.add(:initializers_run, runs)
   })
 
-  insist(Cells.get(total) == events.size(), "each initializer runs once")
+  insist(Cells.get(:initializers_run) == events.size(), "each initializer runs once")
 }
 
 // Two callers queue behind an initializer. The first one's thread is then too busy to run it until
@@ -283,19 +296,15 @@ fn History.latest(self) -> Int { @groups.size - 1 }
 
 fn History.numbered(self, number: Int) -> Mutexes { @groups[number] }
 
-// More cells that aren't a mutex's own. The first counts the groups whose `free` has returned.
-const freed_groups = -3
-const first_frees = -4
-
 const replacements = 10_000
 
 fn visit_latest_batch(seed: Int) {
   var rng = random.new(u64(seed)), successes = 0
-  while Cells.get(freed_groups) < replacements {
+  while Cells.get(:freed_groups) < replacements {
     number = Batches.latest()
     index = rng.below(if rng.below(10) == 0 { 300 } else { 3 })
     timeout = if rng.below(4) == 0 { short_time(edit rng) } else { forever }
-    was_freed = number < Cells.get(freed_groups)
+    was_freed = number < Cells.get(:freed_groups)
     _guard = Batches.numbered(number).at(index).lock(timeout) catch e {
       insist(e is not :canceled, "nobody sleeps on for a freed mutex")
       continue
@@ -303,12 +312,12 @@ fn visit_latest_batch(seed: Int) {
 
     insist(not was_freed, "no lock succeeds after a free has returned")
     cell = number * 300 + index
-    seen = Cells.get(cell)
-    Cells.set(cell, seen + 1)
+    seen = Cells.get(:under_mutex(cell))
+    Cells.set(:under_mutex(cell), seen + 1)
     successes += 1
   }
 
-  Cells.add(total, successes)
+  Cells.add(:locks_taken, successes)
 }
 
 // One thread replaces the group, and it and another both free each old one.
@@ -316,8 +325,8 @@ fn free_old_batches(is_replacer: Bool) {
   for number in 0..replacements {
     if is_replacer { Batches.add(Mutexes.new("batch", 300)) }
     while Batches.latest() <= number { insist(tasks.sleep(0s) is :woke, "the other threads go on") }
-    if Batches.numbered(number).free() { Cells.add(first_frees, 1) }
-    Cells.raise(freed_groups, number + 1)
+    if Batches.numbered(number).free() { Cells.add(:first_frees, 1) }
+    Cells.raise(:freed_groups, number + 1)
   }
 }
 
@@ -330,8 +339,8 @@ fn replaced_batches() {
     })
   }
 
-  insist(Cells.get(first_frees) == replacements, "just one of two frees returns true")
-  insist(Cells.sum() == Cells.get(total), "no addition is lost")
+  insist(Cells.get(:first_frees) == replacements, "just one of two frees returns true")
+  insist(Cells.sum() == Cells.get(:locks_taken), "no addition is lost")
   insist(parking.object_count() == 300, "only the last group is left")
 }
 
@@ -342,13 +351,13 @@ fn freed_conditions() {
   cores.each(4, thread => {
     for round, (mutex, condition) in pairs {
       if thread == 0 {
-        while Cells.get(stock) < 3 * round + 1 {
+        while Cells.get(:waits_begun) < 3 * round + 1 {
           insist(tasks.sleep(0s) is :woke, "the other threads go on")
         }
 
         if round % 2 == 0 { mutex.free() } else { condition.free() }
       } else {
-        Cells.add(stock, 1)
+        Cells.add(:waits_begun, 1)
         _guard = condition.wait(mutex.lock()) catch :freed { continue }
         panic("a waiter woke with no notification")
       }
