@@ -2,16 +2,9 @@ import cores
 import parking { Condition, Mutex }
 import sim
 import tasks
-import ./helpers { Journal, Notes, pause }
+import ./helpers { Journal, Notes, listen, pause }
 
 with parking.Lot = parking.new_lot(each(0s, 1ms, forever)), Journal = Notes {}
-
-// Waits for one notification, and notes how that ended.
-fn listen(mutex: Mutex, condition: Condition, name: Str, timeout: Duration = forever) {
-  _guard = condition.wait(mutex.lock(), timeout) catch e { return Journal.note("{name} {e.name}") }
-
-  Journal.note("{name} notified")
-}
 
 test "a notification isn't kept for a later waiter" {
   mutex = Mutex.new("mutex")
@@ -27,13 +20,13 @@ test "notify_one picks the oldest waiter, and notify_all the rest" {
   condition = Condition.new("condition")
   tasks.each_index(4, n => {
     pause(n * 1ms)
-    if n < 3 { return listen(mutex, condition, "{n}") }
+    if n < 3 { return listen("{n}", mutex, condition) }
     expect condition.notify_one()
     pause(1s)
     Journal.note("broadcast to {condition.notify_all()}")
   })
 
-  expect Journal.text() == "0 notified, broadcast to 2, 1 notified, 2 notified"
+  expect Journal.text() == "0 locked, broadcast to 2, 1 locked, 2 locked"
 }
 
 test "a waiter that's notified in time outwaits its timeout for the mutex" {
@@ -41,7 +34,7 @@ test "a waiter that's notified in time outwaits its timeout for the mutex" {
   mutex = Mutex.new("mutex")
   condition = Condition.new("condition")
   _ = tasks.all(
-    () => listen(mutex, condition, "waiter", 5ms),
+    () => listen("waiter", mutex, condition, 5ms),
     () => {
       pause(1ms)
       _guard = mutex.lock()
@@ -51,7 +44,7 @@ test "a waiter that's notified in time outwaits its timeout for the mutex" {
     },
   )
 
-  expect Journal.text() == "unlocking, waiter notified"
+  expect Journal.text() == "unlocking, waiter locked"
 }
 
 test "a notification that races with a timeout or a cancel reaches exactly one waiter" {
@@ -62,13 +55,13 @@ test "a notification that races with a timeout or a cancel reaches exactly one w
   notify_at = each(4ms, 5ms)
   simulate(only: [], () => cores.each(3, core => match core {
     0 => if is_cancel {
-      tasks.limit_waits(5ms, () => listen(mutex, condition, "first"))
+      tasks.limit_waits(5ms, () => listen("first", mutex, condition))
     } else {
-      listen(mutex, condition, "first", 5ms)
+      listen("first", mutex, condition, 5ms)
     }
     1 => {
       pause(1ms)
-      listen(mutex, condition, "second", 1h)
+      listen("second", mutex, condition, 1h)
     }
     else => {
       pause(notify_at)
@@ -78,7 +71,7 @@ test "a notification that races with a timeout or a cancel reaches exactly one w
     }
   }))
 
-  expect Journal.lines().count(line => line.ends_with("notified")) == 1
+  expect Journal.lines().count(line => line.ends_with("locked")) == 1
   expect mutex.try_lock() is not none
 }
 
@@ -92,14 +85,14 @@ test "a waiter that's stopped by a panic passes its notification on" {
     match n {
       0 => tasks.isolated(() => {
         _ = tasks.all(
-          () => listen(mutex, condition, "first"),
+          () => listen("first", mutex, condition),
           () => {
             pause(5ms)
             panic("a bug beside the waiter")
           },
         )
       }) catch _ {}
-      1 => listen(mutex, condition, "second")
+      1 => listen("second", mutex, condition)
       else => {
         _guard = mutex.lock()
         condition.notify_one()
@@ -108,7 +101,7 @@ test "a waiter that's stopped by a panic passes its notification on" {
     }
   })
 
-  expect Journal.text() == "second notified"
+  expect Journal.text() == "second locked"
 }
 
 test "wait_until's timeout covers all of its waits" {
@@ -151,13 +144,13 @@ test "a condition takes one mutex at a time" {
   second = Mutex.new("second")
   condition = Condition.new("condition")
   _ = tasks.all(
-    () => listen(first, condition, "first", 1s),
+    () => listen("first", first, condition, 1s),
     () => {
       pause(1ms)
-      expect tasks.isolated(() => listen(second, condition, "early")) fails tasks.StopReport { .. }
+      expect tasks.isolated(() => listen("early", second, condition)) fails tasks.StopReport { .. }
     },
   )
 
-  listen(second, condition, "second", 1s)
+  listen("second", second, condition, 1s)
   expect Journal.text() == "first timed_out, second timed_out"
 }

@@ -4,7 +4,7 @@ import cores
 import parking { Condition, Conditions, Event, Events, Mutex, Mutexes }
 import sim
 import tasks
-import ./helpers { Journal, Notes, expect_panic, pause }
+import ./helpers { Journal, Notes, expect_panic, listen, pause }
 
 with parking.Lot = parking.new_lot(each(0s, forever)), Journal = Notes {}
 
@@ -12,11 +12,6 @@ data Broken {}
 
 fn lock(name: Str, mutex: Mutex, timeout: Duration = forever) {
   _guard = mutex.lock(timeout) catch e { return Journal.note("{name} {e.name}") }
-  Journal.note("{name} locked")
-}
-
-fn listen(name: Str, mutex: Mutex, condition: Condition, timeout: Duration = forever) {
-  _guard = condition.wait(mutex.lock(), timeout) catch e { return Journal.note("{name} {e.name}") }
   Journal.note("{name} locked")
 }
 

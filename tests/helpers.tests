@@ -1,3 +1,4 @@
+import parking { Condition, Mutex }
 import runtime
 import sim
 import tasks
@@ -20,4 +21,10 @@ pub fn expect_panic(message: Str, work: concurrent fn()) {
   sim.allow_panics(1)
   expect tasks.isolated(work) fails tasks.StopReport { .. }
   expect runtime.last_stop()?.message == message
+}
+
+// Waits for one notification, and notes how that ended.
+pub fn listen(name: Str, mutex: Mutex, condition: Condition, timeout: Duration = forever) {
+  _guard = condition.wait(mutex.lock(), timeout) catch e { return Journal.note("{name} {e.name}") }
+  Journal.note("{name} locked")
 }

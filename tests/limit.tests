@@ -2,19 +2,15 @@
 
 import cores
 import parking { Conditions, Events, Mutex, Mutexes }
-import runtime
 import sim
 import tasks
+import ./helpers { expect_panic }
 
-fn expect_refusal(make: concurrent fn()) {
-  sim.allow_panics(1)
-  expect tasks.isolated(make) fails tasks.StopReport { .. }
-  expect runtime.last_stop()?.message == "a group would pass its parking lot's limit on objects"
-}
+const over_limit = "a group would pass its parking lot's limit on objects"
 
 test "an enormous group stops only its caller" with parking.Lot = parking.new_lot() {
   size = each(4_000_000_001, 1_000_000_000_000_000, 1 << 56)
-  expect_refusal(() => { _ = Mutexes.new("enormous", size) })
+  expect_panic(over_limit, () => { _ = Mutexes.new("enormous", size) })
   rows = Mutexes.new("rows", 1_000_000)
   _guard = rows.at(999_999).lock()
   expect rows.at(999_999).try_lock() is none and rows.at(0).try_lock() is not none
@@ -23,10 +19,10 @@ test "an enormous group stops only its caller" with parking.Lot = parking.new_lo
 test "the limit is on all kinds together, and a refused group uses up nothing"
     with parking.Lot = parking.new_lot(max_objects: 1000) {
   _ = Mutexes.new("mutexes", 600)
-  expect_refusal(() => { _ = Events.new("events", 401) })
+  expect_panic(over_limit, () => { _ = Events.new("events", 401) })
   expect parking.object_count() == 600
   _ = Conditions.new("conditions", 400)
-  expect_refusal(() => { _ = Mutex.new("one more") })
+  expect_panic(over_limit, () => { _ = Mutex.new("one more") })
   expect Events.new("none", 0).size() == 0 and parking.object_count() == 1000
 }
 

@@ -20,14 +20,22 @@ fn visit(name: Str, mutex: Mutex, timeout: Duration = forever) {
 }
 
 // Holds the mutex while a caller comes for each letter of `names`, one every millisecond. A
-// millisecond after the last, it runs `work` and unlocks.
-fn hold_for(names: Str, mutex: Mutex, call: concurrent fn(Str), work: concurrent fn()) {
+// millisecond after the last, it runs `work` and unlocks, or with `unlocks_first` the other way
+// round.
+fn hold_for(
+  names: Str,
+  mutex: Mutex,
+  unlocks_first: Bool = false,
+  call: concurrent fn(Str),
+  work: concurrent fn(),
+) {
   sim.set_max_delay(0ms)
   tasks.each_index(names.size + 1, n => {
     pause(n * 1ms)
     if n > 0 { return call(names[n - 1..n]) }
-    _guard = mutex.lock()
+    var guard: Guard? = mutex.lock()
     pause((names.size + 1) * 1ms)
+    if unlocks_first { _ = guard.take() }
     work()
   })
 }
@@ -217,28 +225,20 @@ test "a stream of urgent callers can't starve an ordinary sleeper"
 test "an unlock hands the lock to an urgent sleeper, so the holder can't take it again" {
   mutex = Mutex.new("mutex")
   sleepers = each("AU", "A")
-  hold_then(sleepers, mutex, () => expect (mutex.try_lock() is none) == (sleepers == "AU"))
+  hold_for(
+    sleepers,
+    mutex,
+    unlocks_first: true,
+    name => visit(name, mutex),
+    () => expect (mutex.try_lock() is none) == (sleepers == "AU"),
+  )
   expect Journal.text() == if sleepers == "AU" { "U, A" } else { "A" }
 }
 
 test "a lock that was handed to an urgent sleeper stands if the mutex is then freed" {
   mutex = Mutex.new("mutex")
-  hold_then("AU", mutex, () => expect mutex.free())
+  hold_for("AU", mutex, unlocks_first: true, name => visit(name, mutex), () => expect mutex.free())
   expect Journal.lines().sorted() == ["A freed", "U"]
-}
-
-// Holds the mutex while a caller comes for each letter of `names`, and runs `work` straight after
-// unlocking it.
-fn hold_then(names: Str, mutex: Mutex, work: concurrent fn()) {
-  sim.set_max_delay(0ms)
-  tasks.each_index(names.size + 1, n => {
-    pause(n * 1ms)
-    if n > 0 { return visit(names[n - 1..n], mutex) }
-    guard = mutex.lock()
-    pause(1s)
-    guard.unlock()
-    work()
-  })
 }
 
 test "an urgent caller gets a busy row at the next unlock" {
