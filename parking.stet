@@ -1,5 +1,15 @@
 // Mutexes, conditions and one-time events that take a byte each, because all their sleeping threads
 // live in one shared table of wait queues.
+//
+// This module and its parts are the calls that a program makes. Each is a series of steps on the
+// lot's stripes, between which other threads may run, and the caller may be stopped. The steps are
+// in stripe.stet and stripe/, and the other modules are what a stripe is made of:
+// - states.stet holds the objects' bytes.
+// - queues.stet and slots.stet hold the sleepers, and audiences.stet finds a mutex's listeners.
+// - groups.stet gives out addresses, and shares.stet divides a group's among the stripes.
+// - tally.stet counts the waits for reports.
+// - lookouts.stet picks the sleepers that keep their threads awake.
+// - room.stet decides when containers grow and shrink.
 
 pub module
 

@@ -7,6 +7,8 @@
 //
 // A panic in a step would end the whole program. So a step that meets a caller's mistake refuses,
 // before it changes anything, and leaves the panic to its caller.
+//
+// Each part has the steps for one job. Read stripe/numbering.stet and stripe/sleepers.stet first.
 
 // A port's type has to be in a pub module, but programs have no need to import this one.
 pub module

@@ -1,18 +1,36 @@
 #!/bin/sh
-# Adds the package to a program with only the grant that README.md names, and checks that README's
-# examples compile there. Inside its own folder a package may do more than it can as a dependency.
+# Sets up a program by README.md's own commands, and checks that its examples do what it says.
+# Inside its own folder a package may do more than it can as a dependency.
 . test/programs/trials.sh
+readme="$PWD/README.md"
 
-mkdir "$folder/parking" "$folder/user"
+# Prints a block of README.md, given its language and its number among those.
+block() {
+  awk -v language="$1" -v number="$2" '
+    /^```/ { is_wanted = $0 == "```" language && ++count == number; next }
+    is_wanted
+  ' "$readme"
+}
+
+without_times() { sed 's/, [0-9.]*m\{0,1\}s queued$/, some time queued/'; }
+
+mkdir "$folder/parking"
 cp -R ./*.stet stripe "$folder/parking"
-awk -v to="$folder/user/example" '
-  /^```stet$/ { file = to (++count) ".stet"; next }
-  /^```$/ { file = "" }
-  file { print > file }
-' README.md
+cd "$folder"
+block sh 1 > setup.sh
+. ./setup.sh
 
-cd "$folder/user"
-head -n 1 ../parking/package.stet > package.stet
-stet add ../parking local/parking > added 2>&1 || true
-echo '  may use Clock, tasks' >> package.stet
-for example in example1.stet example2.stet; do stet check "$example"; done
+block stet 1 > src/main.stet
+timeout 300 stet run > "$folder/output"
+block text 1 | without_times > "$folder/expected"
+without_times < "$folder/output" | diff "$folder/expected" -
+
+# Only the server's port is changed, to one that's free.
+block stet 2 | sed "s/8080/$PORT/" > src/main.stet
+block sh 2 | sh -e
+build src/main.stet --dev
+timeout 60 "$program" &
+server=$!
+trap 'kill "$server"; wait "$server" || true; rm -rf "$folder"' EXIT
+answer=$(curl -sS --retry 30 --retry-delay 1 --retry-connrefused "http://127.0.0.1:$PORT/")
+test "$answer" = '2 objects'
