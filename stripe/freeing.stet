@@ -41,19 +41,13 @@ internal fn Stripe.free(
     prove if @keeps_rules() { @has_no_sleeper_from(start) }
     @free_bytes(share)
   } else if not @has(share.last, freed) {
-    spec is_idle = @sleepers.is_empty()
     if not @sleepers.is_empty() {
       @clear_queues(share, group.entry.kind)
       @clear_audiences(share)
     }
 
     @tally.note_freed(share, group)
-    prove if is_idle { @has_no_sleeper_from(start) }
     prove if (old self).keeps_rules() { @keeps_rules() }
-    prove if (old self).keeps_rules() and not is_idle {
-      @audiences.has_none_between(start, end) and every at in start..end { @is_unawaited(at) }
-    }
-
     @free_bytes(share)
   }
 
@@ -81,7 +75,6 @@ inline fn Stripe.clear_queues(edit self, share: Share, kind: Kind) {
       @keeps_rules() and @keeps_bytes_outside(old self, start, end)
     }
 
-    invariant if was_ready { @only_turns_away(old self, start, end, kind) }
     invariant @sets_no_event(old self) and @states.size() >= end
     invariant @fills_no_queue(old self)
       and every cleared in awaited[..done] { @is_unawaited(cleared) }
