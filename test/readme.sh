@@ -25,12 +25,16 @@ timeout 300 stet run > "$folder/output"
 block text 1 | without_times > "$folder/expected"
 without_times < "$folder/output" | diff "$folder/expected" -
 
-# Only the server's port is changed, to one that's free.
-block stet 2 | sed "s/8080/$PORT/" > src/main.stet
+# Only the server's port is changed, so that it picks a free one and logs which.
+block stet 2 | sed 's/8080/0/' > src/main.stet
 block sh 2 | sh -e
 build src/main.stet --dev
-timeout 60 "$program" &
+timeout 60 "$program" 2> "$folder/log" &
 server=$!
-trap 'kill "$server"; wait "$server" || true; rm -rf "$folder"' EXIT
-answer=$(curl -sS --retry 30 --retry-delay 1 --retry-connrefused "http://127.0.0.1:$PORT/")
-test "$answer" = '2 objects'
+trap 'kill "$server" && wait "$server" || true; rm -rf "$folder"' EXIT
+until url=$(grep -s -o 'http://127.0.0.1:[0-9]*' "$folder/log"); do
+  kill -0 "$server" || { cat "$folder/log"; exit 1; }
+  sleep 1
+done
+
+test "$(curl -sS "$url")" = '2 objects'
