@@ -1,6 +1,6 @@
 #!/bin/sh
 # Checks that the memory for crowds of sleepers is given back.
-. test/programs/trials.sh
+. tests/programs/trials.sh
 
-build test/programs/crowd_memory.stet --dev
+build tests/programs/crowd_memory.stet --dev
 "$program"

@@ -1,9 +1,9 @@
 #!/bin/sh
 # Checks that a lot's memory follows its objects down.
-. test/programs/trials.sh
+. tests/programs/trials.sh
 
 # Each has ten seconds. That's counted in processor time, since other scripts run beside this one.
 run_trial() { ulimit -t 10 && "$program" "$1"; }
 
-build test/programs/freed_memory.stet
+build tests/programs/freed_memory.stet
 run_trials events batches huge names long_name survivors wide_gaps narrow_gaps singles large_groups

@@ -1,7 +1,7 @@
 #!/bin/sh
 # Checks that a lot takes no more memory for having grown in steps.
-. test/programs/trials.sh
+. tests/programs/trials.sh
 
-build test/programs/growing_memory.stet
+build tests/programs/growing_memory.stet
 export STET_MEMORY=1200M
 run_trials large huge steps

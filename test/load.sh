@@ -1,7 +1,7 @@
 #!/bin/sh
 # Runs the full load in bench/load.stet, and checks its totals against those from before the package
 # was tuned. A lost wakeup shows as a run that doesn't end.
-. test/programs/trials.sh
+. tests/programs/trials.sh
 
 build bench/load.stet
 timeout 300 "$program" > "$folder/output"

@@ -1,7 +1,7 @@
 #!/bin/sh
 # Sets up a program by README.md's own commands, and checks that its examples do what it says.
 # Inside its own folder a package may do more than it can as a dependency.
-. test/programs/trials.sh
+. tests/programs/trials.sh
 readme="$PWD/README.md"
 
 # Prints a block of README.md, given its language and its number among those.

@@ -1,6 +1,6 @@
 #!/bin/sh
 # Checks the reports on a million rows.
-. test/programs/trials.sh
+. tests/programs/trials.sh
 
-build test/programs/reports.stet --dev
+build tests/programs/reports.stet --dev
 "$program"

@@ -1,6 +1,6 @@
 #!/bin/sh
 # Runs the package on real threads.
-. test/programs/trials.sh
+. tests/programs/trials.sh
 
-build test/programs/threads.stet --dev
+build tests/programs/threads.stet --dev
 "$program"

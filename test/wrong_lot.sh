@@ -1,7 +1,7 @@
 #!/bin/sh
 # Checks that each call panics on an object from another lot, and that a real process goes on
 # afterward with its own lot as it was.
-. test/programs/trials.sh
+. tests/programs/trials.sh
 
 run_trial() {
   timeout 60 "$program" "$1" > "$folder/output" &&
@@ -9,5 +9,5 @@ run_trial() {
     grep -q 'used outside the parking lot that it was made in' "$folder/log"
 }
 
-build test/programs/wrong_lot.stet --dev
+build tests/programs/wrong_lot.stet --dev
 run_trials lock lock_urgently try_lock wait notify_one notify_all is_set set wait_for_event run_once

@@ -2,7 +2,7 @@ import cores
 import parking { Condition, Events, Mutex, Mutexes }
 import sim
 import tasks
-import /test/programs/checks { wait_once }
+import /tests/programs/checks { wait_once }
 import ./helpers { pause }
 
 with parking.Lot = parking.new_lot()
